@@ -1,0 +1,54 @@
+# Notes
+
+## Open questions
+The brief leaves these open. Each says what the app does until the owner decides.
+
+- **Who appoints the curators?** A collections manager does. So a manager could take a curator who
+  objects off the committee, and then finalize. That can't be hidden: it goes in the minutes, the
+  objection stays on the request, and the decision lists who sat.
+- **Who are "all curators"?** Everyone who has that role when the request is finalized, and whose
+  account isn't disabled. That includes a curator who is invited and hasn't signed in yet.
+- **Do votes still count after another request is finalized?** Yes. Only the bar moves. The request
+  shows which votes were cast when more was left, and a curator can change theirs.
+- **What happens to a second request that falls short?** It keeps waiting, for the votes that it now
+  needs. Finalizing never turns a request down.
+- **Can a cut be undone, or material be written off?** No. The amount that was approved is the
+  amount that's deducted, and there's no way to record a loss, a reweighing or a returned sample.
+
+## Rules that must always hold
+
+### Who may see and do what
+- A visitor sees nothing but the forms for signing in. Nobody joins without an invitation.
+- Everyone who is signed in sees every specimen, request, vote, reason and decision. No vote is secret.
+- An observer only reads.
+- Only a curator votes, only in their own name, and only while the request is waiting.
+- Only a collections manager records specimens, and enters, changes, finalizes or closes requests.
+  A manager has no vote.
+- Only a manager invites people, gives roles, disables accounts and sees email addresses.
+
+### Votes and material
+- If at least half of the original material would remain, approval takes more than half of all the
+  curators. Exactly half of the material is enough, and exactly half of the curators isn't.
+- If less than half would remain, approval takes every curator.
+- Nothing is approved while there are no curators.
+- A curator has one vote on a request, and always gives a reason.
+- When requests are finalized together, each is judged on what the one before it left.
+- Material never falls below zero. The very last of it can be given, if every curator agrees.
+- Material is only taken by an approved request, once, and by exactly the amount that was voted on.
+- A specimen's original amount is fixed once a sample has been approved.
+- A decision is final. Nobody changes the request or its votes afterward.
+- Nothing in the minutes is ever changed or removed.
+
+## Other rules that a user would notice
+- Amounts are in milligrams, to two decimal places, from 0.01 mg up to 1,000 metric tons.
+- No two specimens have the same catalog number, whatever its capitals or spacing.
+- A specimen can be deleted only while it has no requests.
+- A request can't be entered for more than remains. Waiting requests reserve nothing, so together
+  they may ask for more.
+- A curator approves, opposes or abstains. Abstaining, like not voting, doesn't lower the bar.
+- Changing a request, or correcting its specimen's original amount, sets aside the votes cast on it.
+- A manager can decline a request only when it can't pass as the votes stand, or too little remains.
+  They can withdraw any waiting request, and have to say why.
+- Several requests for one specimen are finalized in the order that the manager chooses. If one that
+  was shown as passing no longer does, none is finalized, and the manager is told why.
+- A manager can demote or disable another manager, but not themselves.
