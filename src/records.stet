@@ -1,0 +1,45 @@
+// The rows that the server saves. A form shows the message that follows each `where`.
+import unicode
+import server/store
+import ../share/material { Amount }
+
+pub type UserName = Text
+  where not it.is_blank() and it.char_count() <= 100, "Enter a name of up to 100 characters."
+
+pub type Title = Text
+  where not it.is_blank() and it.char_count() <= 120, "Fill this in, with up to 120 characters."
+
+pub type Remarks = Text where it.char_count() <= 2_000, "Keep this to 2,000 characters."
+
+// ## Specimens
+
+pub type CatalogNumber = Text
+  where not it.is_blank() and it.char_count() <= 40, "Enter a number of up to 40 characters."
+
+pub data Specimen {
+  catalog_number: CatalogNumber,
+  name: Title,
+  collection: Title,
+  description: Remarks,
+  original: Amount,  // the usable material, before any sample was cut
+}
+
+// Two spellings of one catalog number have the same key.
+pub fn catalog_key(catalog_number: Str) -> Text {
+  var key = ""
+  for char in unicode.name_key(catalog_number).chars {
+    if not unicode.trim("{char}").is_empty() { key.push_char(char) }
+  }
+
+  key
+}
+
+expect catalog_key(" VP\u{a0}1204 a") == catalog_key("vp1204A")
+
+pub data SpecimenIndexes { catalog: store.Index<Text> }
+
+pub SpecimenIndexes is store.Indexes<Text, Specimen> {
+  fn add_keys(edit self, _id: Text, specimen: Specimen) {
+    @catalog.add_unique(catalog_key(specimen.catalog_number))
+  }
+}
