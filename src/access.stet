@@ -5,7 +5,12 @@
 // a `User`, which is why each function here asks for one.
 import server/backend { User }
 import ./records { Specimen }
+import ./roles { Role }
 import ./state { State }
+
+pub fn may_manage(user: User) -> Bool { user.role >= Role.manager.rank }
+
+pub fn may_vote(db: State, user_id: Str) -> Bool { db.curators.has(user_id) }
 
 pub fn all_specimens(db: State, _user: User) -> List<(Text, Specimen)> {
   db.specimens.all().to_list()

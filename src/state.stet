@@ -1,5 +1,7 @@
-// What the server saves, and the rules that it follows. Rows are held in memory, and each change is
-// synced to a log on disk before the reply is sent.
+// What the server saves. Rows are held in memory, and each change is synced to a log on disk before
+// the reply is sent. rules.stet has what every change must obey.
+part rules
+
 import server/members
 import server/saved_state
 import server/store
@@ -9,6 +11,8 @@ import ./roles { Role }
 pub type State {
   // By user id. Show these to others, and not email addresses.
   pub names: store.Table<Text, UserName> = store.Table(),
+  // The committee, by user id, with when each took their seat.
+  pub curators: store.Table<Text, Moment> = store.Table(),
   pub specimens: store.Table<Text, Specimen, store.InMemory, SpecimenIndexes> = store.Table(),
 }
 
@@ -21,27 +25,14 @@ pub const store_options: saved_state.Options = saved_state.Options {
   members: members.Options {
     token_transport: :cookie,
     names: :confirmed_emails,
-    // So that an admin who leaves can be removed by another. Any admin can then demote or disable
-    // the rest, so say that in your README.
-    top_role: Role.admin.rank(),
+    top_role: Role.manager.rank,  // So that a manager who leaves can be removed by another.
   },
 }
 
-pub State is saved_state.Stored {
-  keeps_members = true
-  keeps_jobs = true
-  staff_role = Role.staff.rank()  // The lowest rank for an export that takes `Staff`.
+pub fn State.name_of(self, user_id: Str) -> UserName {
+  @names.get(user_id) else panic("every account is given a name")
+}
 
-  // This runs after every change, whichever mutation, job or sign-up made it. If a rule is broken,
-  // nothing is saved. To add a rule, copy one of these, and test it in state.tests.
-  fn rules(before: State, after: State, edit tx: saved_state.Tx) {
-    // A new table won't compile until it's listed here. Give it a rule, or write `name: _`.
-    State { names, specimens: _ } = after
-
-    only_own_name = names.all_changes(before.names, (member_id, _, _) => member_id == tx.user_id)
-    tx.guard_rule(
-      "only staff can set someone else's name",
-      only_own_name or tx.role >= Role.staff.rank(),
-    )
-  }
+pub fn is_active_curator(member: members.Member) -> Bool {
+  member.role == Role.curator.rank and not member.disabled
 }

@@ -1,17 +1,64 @@
-// These tests break each rule in `State.rules` on purpose. The mutations never do, so nothing else
-// would notice if a rule were weakened or removed. The same works for a rule that you add.
+// These tests break each rule on purpose. The mutations never do, so nothing else would notice if
+// one were weakened or removed.
+import ../share/material { Milligrams }
 
-// Returns whether the rules let `user_id` make this edit.
-fn is_allowed(user_id: Str, role: Int = 0, make_edit: fn(edit State)) -> Bool {
-  before = State {}
-  var after = copy before, tx = saved_state.fake_tx(user_id, Moment.epoch(), role)
-  make_edit(edit after)
-  saved_state.run_rules(before, after, edit tx)
-  tx.broken_rule is none  // It's an Error, whose text() is the rule's message, or else its name.
+// The records that a change starts from, with the accounts that go with them.
+type Museum { db: State, accounts: members.Members, curators: List<Text> }
+
+// Has one specimen of 100 mg, whose id is "dodo".
+fn Museum.new(curator_count: Int) -> Museum {
+  var db = State {}, tx = saved_state.fake_tx("", Moment.epoch())
+  for i in 0..curator_count {
+    member = members.add_account(edit tx, "curator{i}@example.com", members.no_password(), database)
+    members.set_role(edit tx, member.id, Role.curator.rank, members.allowed_by_app(), database)
+    db.curators.insert(member.id, tx.now)
+  }
+
+  db.specimens.insert("dodo", dodo(100))
+  Museum { curators: db.curators.all().keys(), db, accounts: tx.members }
 }
 
-test "only staff can set someone else's name" {
-  expect is_allowed("ann", current => current.names.put("ann", "Ann"))
-  expect not is_allowed("bo", current => current.names.put("ann", "Ann"))
-  expect is_allowed("bo", Role.staff.rank(), current => current.names.put("ann", "Ann"))
+fn dodo(original: Int) -> Specimen {
+  Specimen {
+    catalog_number: "1",
+    name: "Dodo",
+    collection: "Birds",
+    description: "",
+    original: Milligrams(original),
+  }
+}
+
+// Returns the name of the rule that the edit breaks, or "allowed".
+fn Museum.verdict(self, role: Role, user_id: Str, make_edit: fn(edit State)) -> Text {
+  var after = copy @db, tx = saved_state.fake_tx(user_id, Moment.epoch(), role.rank)
+  tx.members = copy @accounts
+  make_edit(edit after)
+  saved_state.run_rules(@db, after, edit tx)
+  if tx.broken_rule is some(rule) { "{rule.text()}" } else { "allowed" }
+}
+
+fn Museum.as_manager(self, make_edit: fn(edit State)) -> Text {
+  @verdict(:manager, "mary", make_edit)
+}
+
+test "only a manager sets someone else's name" {
+  museum = Museum(1)
+  expect museum.verdict(:observer, "ann", db => db.names.put("ann", "Ann")) == "allowed"
+  expect museum.as_manager(db => db.names.put("ann", "Ann")) == "allowed"
+  expect museum.verdict(:curator, "bo", db => db.names.put("ann", "Ann"))
+    == "only a manager sets someone else's name"
+}
+
+test "only a manager keeps the records" {
+  (museum, role) = (Museum(1), each(Role.observer, Role.curator))
+  (ann, rule) = (museum.curators[0], "only a manager keeps the records")
+  expect museum.as_manager(db => db.specimens.put("dodo", dodo(5))) == "allowed"
+  expect museum.verdict(role, ann, db => db.specimens.put("dodo", dodo(5))) == rule
+  expect museum.verdict(role, ann, db => db.curators.remove(ann)) == rule
+}
+
+test "the committee is all of the curators" {
+  (museum, rule) = (Museum(2), "the committee is all of the curators")
+  expect museum.as_manager(db => db.curators.remove(museum.curators[0])) == rule
+  expect museum.as_manager(db => db.curators.put("mary", Moment.epoch())) == rule
 }

@@ -26,7 +26,7 @@ pub view Lobby(children: view()) in Layout { <main class="flow narrow">children(
 
 // Goes around the screens that need an account.
 pub view Shell(children: view()) in Layout {
-  live name = await Server.account.my_name()
+  live me = await Server.account.me()
   live section = router.segments().first() else ""
 
   // Shows each vote and decision as it's made.
@@ -39,10 +39,15 @@ pub view Shell(children: view()) in Layout {
         <a href="/" aria-current={if @section == "" { "page" }}>
           <Icon name={icons.bone}/>"Specimens"
         </a>
+        if @me.may_manage {
+          <a href="/people" aria-current={if @section == "people" { "page" }}>
+            <Icon name={icons.users}/>"People"
+          </a>
+        }
       </nav>
       <div class="row whoami">
-        <Avatar name={@name}/>
-        <a href="/account">{@name}</a>
+        <Avatar name={@me.name}/>
+        <a href="/account">{@me.name}</a>
         <button class="ghost icon" aria-label="Sign out" on.click={Server.sign_out("/")}>
           <Icon name={icons.log_out}/>
         </button>

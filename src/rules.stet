@@ -1,0 +1,33 @@
+// The rules that are checked after every change, whichever mutation made it. If one is broken,
+// nothing is saved. Each `proved require` has `stet prove` show that no mutation can break its
+// rule.
+part of state
+
+pub State is saved_state.Stored {
+  keeps_members = true
+  keeps_jobs = true
+  staff_role = Role.manager.rank
+
+  fn rules(before: State, after: State, edit tx: saved_state.Tx) {
+    // A new table won't compile until it's listed here.
+    State { names, curators, specimens } = after
+    is_manager = tx.role >= Role.manager.rank
+
+    is_own_name = names.all_changes(before.names, (id, _, _) => id == tx.user_id)
+    tx.guard_rule("only a manager sets someone else's name", is_own_name or is_manager)
+
+    leaves_records_alone = curators.all_changes(before.curators, (_, _, _) => false)
+      and specimens.all_changes(before.specimens, (_, _, _) => false)
+    kept_managers =
+      tx.keeps_rule("only a manager keeps the records", is_manager or leaves_records_alone)
+    proved require kept_managers
+
+    tx.guard_rule("the committee is all of the curators", after.seats_match(tx.members))
+  }
+}
+
+// A museum has few accounts, so this can look at all of them each time.
+fn State.seats_match(self, accounts: members.Members) -> Bool {
+  active = accounts.list().items.filter(is_active_curator)
+  active.size == @curators.size() and active.all(curator => @curators.has(curator.id))
+}
