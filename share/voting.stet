@@ -1,0 +1,65 @@
+// The committee's rule. The server decides by it, and the page uses it to show what would happen.
+import ./material { Amount, Stock }
+
+pub type Bar = majority | unanimity
+
+// Returns none if there's too little left, since no vote can approve that.
+pub fn bar_for(stock: Stock, amount: Amount) -> Bar? {
+  left = try stock.after(amount)
+  if left.has_half() { :majority } else { :unanimity }
+}
+
+// With no curators it's still 1, so an empty committee isn't unanimous.
+pub fn Bar.votes_needed(self, curators: Size) -> Int {
+  match self {
+    :majority => curators / 2 + 1
+    :unanimity => max(curators, 1)
+  }
+}
+
+// The votes that count. `withholding` is those who oppose or abstain.
+pub data Tally { curators: Size, approving: Size = 0, withholding: Size = 0 }
+
+// All that a request is judged on.
+pub data Standing { stock: Stock, amount: Amount, tally: Tally }
+
+pub type Prospect =
+  | passes
+  | undecided  // The curators who haven't voted could still carry it.
+  | blocked    // It can't pass unless a curator changes their vote.
+  | too_little_left
+  | no_curators
+
+pub fn Standing.left(self) -> Stock? { @stock.after(@amount) }
+pub fn Standing.bar(self) -> Bar? { bar_for(@stock, @amount) }
+pub fn Standing.votes_needed(self) -> Int? { (try @bar()).votes_needed(@tally.curators) }
+
+pub fn Standing.prospect(self) -> Prospect {
+  spec left = @stock.remaining.units - @amount.units
+  claim (result is :passes)
+    == if 2 * left >= @stock.original.units {
+      2 * @tally.approving > @tally.curators
+    } else {
+      left >= 0 and @tally.approving >= @tally.curators and @tally.approving > 0
+    }
+
+  needed = @votes_needed() else return :too_little_left
+  if @tally.approving >= needed { return :passes }
+  if @tally.curators == 0 { return :no_curators }
+  if @tally.curators - @tally.withholding < needed { :blocked } else { :undecided }
+}
+
+// A request never gets easier to pass because another has been cut, or because it asks for more.
+pub proof fn the_bar_never_falls(easier: Standing, harder: Standing) {
+  require harder.tally == easier.tally and harder.stock.original == easier.stock.original
+  require harder.stock.remaining <= easier.stock.remaining and harder.amount >= easier.amount
+  claim if harder.prospect() is :passes { easier.prospect() is :passes }
+}
+
+// Splitting a request in two gets no more material out of the same votes.
+pub proof fn splitting_gains_nothing(whole: Standing, first: Standing, second: Standing) {
+  require first.tally == whole.tally and second.tally == whole.tally
+  require first.stock == whole.stock and first.left() == second.stock
+  require first.amount + second.amount == whole.amount
+  claim if second.prospect() is :passes { whole.prospect() is :passes }
+}
