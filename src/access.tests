@@ -16,7 +16,7 @@ test "each role is refused every call that isn't theirs" {
 
 const for_everyone = """
   /_calls/session /_calls/sign_out /_calls/account/* /_calls/reset/*
-  /_calls/specimens/list
+  /_calls/specimens/list /_calls/specimens/one
   """
 
 // This is called twice on each server, with different names.

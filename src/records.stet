@@ -16,13 +16,16 @@ pub type Remarks = Text where it.char_count() <= 2_000, "Keep this to 2,000 char
 pub type CatalogNumber = Text
   where not it.is_blank() and it.char_count() <= 40, "Enter a number of up to 40 characters."
 
-pub data Specimen {
+// The part that a manager types in.
+pub data SpecimenDetails {
   catalog_number: CatalogNumber,
   name: Title,
   collection: Title,
   description: Remarks,
   original: Amount,  // the usable material, before any sample was cut
 }
+
+pub data Specimen { details: SpecimenDetails, recorded_at: Moment }
 
 // Two spellings of one catalog number have the same key.
 pub fn catalog_key(catalog_number: Str) -> Text {
@@ -40,6 +43,6 @@ pub data SpecimenIndexes { catalog: store.Index<Text> }
 
 pub SpecimenIndexes is store.Indexes<Text, Specimen> {
   fn add_keys(edit self, _id: Text, specimen: Specimen) {
-    @catalog.add_unique(catalog_key(specimen.catalog_number))
+    @catalog.add_unique(catalog_key(specimen.details.catalog_number))
   }
 }

@@ -1,8 +1,10 @@
 // The register of specimens.
+import calls { Edit, Seen }
 import fields
-import server/backend { User }
+import server/backend { Staff, Tx, User }
 import ../share/material { Amount }
 import ./access
+import ./records { Specimen, SpecimenDetails }
 import ./state { State }
 
 pub data ListedSpecimen {
@@ -15,12 +17,51 @@ pub data ListedSpecimen {
 
 pub ListedSpecimen is fields.Fields
 
-export query list(user: User, db: State) -> List<ListedSpecimen> {
-  access.all_specimens(db, user).map(((id, specimen)) => ListedSpecimen {
+export query list(_: User, db: State) -> List<ListedSpecimen> {
+  access.all_specimens(db).map(((id, specimen)) => ListedSpecimen {
     id,
-    catalog_number: specimen.catalog_number,
-    name: specimen.name,
-    collection: specimen.collection,
-    original: specimen.original,
+    catalog_number: specimen.details.catalog_number,
+    name: specimen.details.name,
+    collection: specimen.details.collection,
+    original: specimen.details.original,
   })
+}
+
+pub data SpecimenFile { id: Text, details: SpecimenDetails }
+
+export query one(_: User, db: State, id: Text) -> SpecimenFile {
+  SpecimenFile { id, details: access.specimen(db, id).details }
+}
+
+export mutation add(_: Staff, edit db: State, edit tx: Tx, details: SpecimenDetails) -> Text {
+  id = tx.new_id()
+  check_number_is_free(db, id, details.catalog_number)
+  db.specimens.insert(id, Specimen { details, recorded_at: tx.now })
+  id
+}
+
+export mutation update(
+  _: Staff,
+  edit db: State,
+  id: Text,
+  change: Edit<SpecimenDetails>,
+) -> SpecimenDetails {
+  saved = access.specimen(db, id)
+  details = change.over(saved.details)
+  check_number_is_free(db, id, details.catalog_number)
+  db.specimens.put(id, Specimen { ..saved, details })
+  details
+}
+
+export mutation delete(_: Staff, edit db: State, id: Text, seen: Seen<SpecimenDetails>) {
+  seen.check_unchanged(access.specimen(db, id).details)
+  db.specimens.remove(id)
+}
+
+// A second record of one specimen would let its material be given out twice.
+fn check_number_is_free(db: State, id: Str, catalog_number: Str) {
+  key = records.catalog_key(catalog_number)
+  if db.specimens.find(it => it.catalog, key) is some((other_id, other)) and other_id != id {
+    fail calls.invalid("That number belongs to “{other.details.name}”.", field: "catalog_number")
+  }
 }

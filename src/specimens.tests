@@ -1,14 +1,87 @@
 import test_tabs { css }
-import server/scenarios { anonymous }
+import server/scenarios { TestClient, anonymous }
 import ./account { signed_in }
 import ./main { play }
+import ./people { invited }
 
 with scenarios
+
+pub fn described(name: Str, original: Amount) -> SpecimenDetails {
+  SpecimenDetails {
+    catalog_number: "NH {name}",
+    name,
+    collection: "Birds",
+    description: "",
+    original,
+  }
+}
+
+pub fn recorded(manager: TestClient, name: Str, original: Amount) -> Text {
+  manager.send(Server.specimens.add(described(name, original)))
+}
 
 test "the register starts empty, and a visitor can't read it" with test_tabs {
   play(() => {
     tab = signed_in("manager").open_tab("/")
     expect tab.has_text(css("main"), "No specimens have been recorded yet.")
     expect anonymous().send(Server.specimens.list()) fails e and e.kind is :signed_out
+  })
+}
+
+test "a manager records a specimen, corrects it and deletes it" with test_tabs {
+  play(() => {
+    tab = signed_in("manager").open_tab("/")
+    tab.click("Record a specimen")
+    tab.type("Name", "Dodo skull")
+    tab.type("Catalog number", "ZC 11605")
+    tab.type("Collection", "Birds")
+    tab.type("Usable material (mg)", "1,200.5")
+    tab.click("Record")
+    expect tab.texts(css("h1")) == ["Dodo skull"] and tab.has_text(css("main"), "1,200.5 mg")
+
+    tab.click("Edit")
+    tab.type("Usable material (mg)", "120")
+    tab.click("Save")
+    expect tab.has_text(css("main"), "120 mg")
+
+    tab.click("Delete")
+    tab.click("Delete specimen")
+    expect tab.has_text(css("main"), "No specimens have been recorded yet.")
+  })
+}
+
+test "a mistake in the form is explained, and nothing is saved" with test_tabs {
+  play(() => {
+    manager = signed_in("manager")
+    _ = recorded(manager, "Dodo", 100)
+    tab = manager.open_tab("/")
+    tab.click("Record a specimen")
+    tab.type("Name", "Great auk")
+    tab.type("Catalog number", " nhDODO")
+    tab.type(test_tabs.role(:field, "Collection"), "Birds")
+    tab.type("Usable material (mg)", "5")
+    tab.click("Record")
+    expect tab.is_visible("That number belongs to “Dodo”.")
+
+    tab.type("Catalog number", "NH 2")
+    for mistake in ["0", "-5", "0.001", "lots"] {
+      tab.type("Usable material (mg)", mistake)
+      tab.click("Record")
+      expect tab.count(css(".field-error")) == 1
+    }
+
+    expect manager.send(Server.specimens.list()).size == 1
+  })
+}
+
+test "one manager can't overwrite or delete another's correction unseen" {
+  play(() => {
+    (first, (second, _)) = (signed_in("manager"), invited("bo", :manager))
+    (id, seen) = (recorded(first, "Dodo", 100), described("Dodo", 100))
+    _ = first.send(Server.specimens.update(id, Edit.of(seen, described("Dodo", 90))))
+    expect second.send(Server.specimens.update(id, Edit.of(seen, described("Dodo", 80)))) fails e
+      and e.code == "changed_elsewhere"
+    expect second.send(Server.specimens.delete(id, Seen.of(seen))) fails e
+      and e.code == "changed_elsewhere"
   })
 }

@@ -19,13 +19,15 @@ fn Museum.new(curator_count: Int) -> Museum {
 }
 
 fn dodo(original: Int) -> Specimen {
-  Specimen {
+  details = records.SpecimenDetails {
     catalog_number: "1",
     name: "Dodo",
     collection: "Birds",
     description: "",
     original: Milligrams(original),
   }
+
+  Specimen { details, recorded_at: Moment.epoch() }
 }
 
 // Returns the name of the rule that the edit breaks, or "allowed".

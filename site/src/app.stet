@@ -7,6 +7,7 @@ import ./people_screen
 import ./register_screen
 import ./reset_screens
 import ./sign_in { SignInForm }
+import ./specimen_screen
 
 const config = site.Config {}
 

@@ -1,9 +1,13 @@
 // Every specimen, and how much of it is left.
+import icons { Icon }
 import extra/data_table { DataTable }
+import ../../src/account
 import ../../src/specimens
 import ./layout { Shell }
+import ./specimen_forms { NewSpecimenDialog }
 
 view RegisterScreen() at "/" in Shell {
+  live me = await Server.account.me()
   live register = await Server.specimens.list()
   live columns = [
     data_table.column("name", "Specimen", cell_class: "wrap", also_shows: ["catalog_number"]),
@@ -11,8 +15,30 @@ view RegisterScreen() at "/" in Shell {
     data_table.column("original", "Original"),
   ]
   live table = data_table.table(@register, row => row.id, @columns, default_sort: "name")
+  var is_adding = false
 
   <title>"Specimens"</title>
-  <header><h1>"Specimens"</h1></header>
-  <DataTable table={@table} label="Specimens" empty="No specimens have been recorded yet."/>
+  <header>
+    <hgroup>
+      <h1>"Specimens"</h1>
+      <p>"Each specimen's usable material, and how much of it is left."</p>
+    </hgroup>
+    if @me.may_manage {
+      <button class="primary" on.click={@is_adding = true}>
+        <Icon name={icons.plus}/>"Record a specimen"
+      </button>
+    }
+  </header>
+  <DataTable table={@table} label="Specimens" empty="No specimens have been recorded yet.">
+    view cell(row, field) {
+      match field {
+        "name" => <div class="titled">
+          <a class="row-link" href="/specimens/{row.id}">{row.name}</a>
+          <small>{row.catalog_number}</small>
+        </div>
+        else => "{@table.cell_text(row, field)}"
+      }
+    }
+  </DataTable>
+  if @is_adding { <NewSpecimenDialog on.close={@is_adding = false}/> }
 }

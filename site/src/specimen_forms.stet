@@ -1,0 +1,61 @@
+// The dialogs in which a manager records a specimen, and corrects one.
+import editing { Draft }
+import router
+import widgets/dialog { Dialog }
+import ../../src/records { SpecimenDetails }
+import ../../src/specimens { SpecimenFile }
+import ./layout { Field, LongField }
+
+pub view NewSpecimenDialog(on.close) {
+  var draft = Draft<SpecimenDetails>.blank()
+
+  <Dialog aria-label="New specimen" on.close={on.close()}>
+    <form
+      edits={edit @draft}
+      key={1}
+      on.submit={
+        id = await Server.specimens.add(form)
+        router.push("/specimens/{id}")
+      }
+    >
+      <h2>"Record a specimen"</h2>
+      <SpecimenFields specimen={edit @draft}/>
+      <footer>
+        <button type="button" on.click={on.close()}>"Cancel"</button>
+        <button class="primary">"Record"</button>
+      </footer>
+    </form>
+  </Dialog>
+}
+
+pub view SpecimenEditor(file: SpecimenFile, on.close) {
+  var draft = Draft.of(file.details)
+
+  <Dialog aria-label="Edit the specimen" on.close={on.close()}>
+    <form
+      edits={edit @draft}
+      key={file.id}
+      on.submit={
+        await Server.specimens.update(file.id, form)
+        on.close()
+      }
+    >
+      <h2>"Edit the specimen"</h2>
+      <SpecimenFields specimen={edit @draft}/>
+      <footer>
+        <button type="button" on.click={on.close()}>"Cancel"</button>
+        <button class="primary">"Save"</button>
+      </footer>
+    </form>
+  </Dialog>
+}
+
+view SpecimenFields(edit specimen: Draft<SpecimenDetails>) {
+  <Field label="Name" value={edit @specimen.name} required/>
+  <div class="pair">
+    <Field label="Catalog number" value={edit @specimen.catalog_number} required/>
+    <Field label="Collection" value={edit @specimen.collection} required/>
+  </div>
+  <Field label="Usable material (mg)" inputmode="decimal" value={edit @specimen.original} required/>
+  <LongField label="Description (optional)" value={edit @specimen.description}/>
+}
