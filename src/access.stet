@@ -5,7 +5,7 @@
 // takes a `User` has already refused visitors, and one that takes `Staff` all but the managers.
 import calls
 import server/backend { User }
-import ./records { Specimen }
+import ./records { Request, Specimen }
 import ./roles { Role }
 import ./state { State }
 
@@ -17,4 +17,17 @@ pub fn all_specimens(db: State) -> List<(Text, Specimen)> { db.specimens.all().t
 
 pub fn specimen(db: State, id: Str) -> Specimen {
   db.specimens.get(id) else fail calls.not_found("That specimen isn't in the register.")
+}
+
+pub fn request(db: State, number: Int) -> Request {
+  db.requests.get(number) else fail calls.not_found("There's no request with that number.")
+}
+
+// Oldest first.
+pub fn waiting_requests(db: State) -> List<(Int, Request)> {
+  db.requests.all_by(it => it.waiting).to_list().sorted_by(row => row.0)
+}
+
+pub fn requests_for(db: State, specimen_id: Str) -> List<(Int, Request)> {
+  db.requests.all_with_key(it => it.specimen, specimen_id).to_list()
 }

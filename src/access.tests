@@ -4,6 +4,8 @@ import server/two_worlds
 import ./account { signed_in }
 import ./main { play }
 import ./people { invited }
+import ./requests { entered }
+import ./specimens { recorded }
 
 with scenarios
 
@@ -16,7 +18,7 @@ test "each role is refused every call that isn't theirs" {
 
 const for_everyone = """
   /_calls/session /_calls/sign_out /_calls/account/* /_calls/reset/*
-  /_calls/specimens/list /_calls/specimens/one
+  /_calls/specimens/list /_calls/specimens/one /_calls/requests/docket /_calls/requests/one
   """
 
 // This is called twice on each server, with different names.
@@ -27,6 +29,9 @@ fn set_up_users(name: Str) -> Customer {
   manager.send(Server.people.set_disabled(leaver_id, true))
   (signed_out, _) = invited("old-{name}")
   expect signed_out.post("/_calls/sign_out", "").status() == 204
+
+  _ = recorded(manager, "Spare {name}", 100)
+  _ = entered(manager, recorded(manager, name, 100), 10)
 
   Customer {
     people: [manager, copy curator, copy observer],

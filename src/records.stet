@@ -11,6 +11,9 @@ pub type Title = Text
 
 pub type Remarks = Text where it.char_count() <= 2_000, "Keep this to 2,000 characters."
 
+pub type Reason = Text
+  where not it.is_blank() and it.char_count() <= 2_000, "Say why, in up to 2,000 characters."
+
 // ## Specimens
 
 pub type CatalogNumber = Text
@@ -44,5 +47,33 @@ pub data SpecimenIndexes { catalog: store.Index<Text> }
 pub SpecimenIndexes is store.Indexes<Text, Specimen> {
   fn add_keys(edit self, _id: Text, specimen: Specimen) {
     @catalog.add_unique(catalog_key(specimen.details.catalog_number))
+  }
+}
+
+// ## Requests
+
+// What a researcher asks for.
+pub data Proposal {
+  researcher: UserName,
+  institution: Title,
+  method: Title,
+  purpose: Reason,
+  amount: Amount,
+}
+
+pub data Request {
+  specimen_id: Text,
+  proposal: Proposal,
+  revision: Int = 1,  // This goes up each time that the proposal is changed.
+  entered_at: Moment,
+}
+
+// Both are by the specimen's id.
+pub data RequestIndexes { specimen: store.Index<Text>, waiting: store.Index<Text> }
+
+pub RequestIndexes is store.Indexes<Int, Request> {
+  fn add_keys(edit self, _number: Int, request: Request) {
+    @specimen.add(request.specimen_id)
+    @waiting.add(request.specimen_id)
   }
 }

@@ -10,7 +10,7 @@ pub State is saved_state.Stored {
 
   fn rules(before: State, after: State, edit tx: saved_state.Tx) {
     // A new table won't compile until it's listed here.
-    State { names, curators, specimens } = after
+    State { names, curators, specimens, requests } = after
     is_manager = tx.role >= Role.manager.rank
 
     is_own_name = names.all_changes(before.names, (id, _, _) => id == tx.user_id)
@@ -18,11 +18,28 @@ pub State is saved_state.Stored {
 
     leaves_records_alone = curators.all_changes(before.curators, (_, _, _) => false)
       and specimens.all_changes(before.specimens, (_, _, _) => false)
+      and requests.all_changes(before.requests, (_, _, _) => false)
     kept_managers =
       tx.keeps_rule("only a manager keeps the records", is_manager or leaves_records_alone)
     proved require kept_managers
 
     tx.guard_rule("the committee is all of the curators", after.seats_match(tx.members))
+  }
+
+  // A new release also tests these on the rows that it starts with.
+  fn invariants(before: State, after: State, edit checks: saved_state.Checks) {
+    State { specimens, requests, .. } = after
+    has_specimen = requests.all_new_values(
+      before.requests,
+      it => it.specimen_id,
+      id => specimens.has(id),
+    )
+      and specimens.all_changes(
+        before.specimens,
+        (id, _, _) => specimens.has(id) or not after.has_requests(id),
+      )
+    kept_specimens = checks.keeps_rule("a request's specimen exists", has_specimen)
+    proved require kept_specimens
   }
 }
 

@@ -2,10 +2,11 @@
 import calls { Edit, Seen }
 import fields
 import server/backend { Staff, Tx, User }
-import ../share/material { Amount }
+import ../share/material { Amount, Stock }
 import ./access
 import ./records { Specimen, SpecimenDetails }
 import ./state { State }
+import ./summary { Summary }
 
 pub data ListedSpecimen {
   key id: Text,
@@ -27,10 +28,12 @@ export query list(_: User, db: State) -> List<ListedSpecimen> {
   })
 }
 
-pub data SpecimenFile { id: Text, details: SpecimenDetails }
+pub data SpecimenFile { id: Text, details: SpecimenDetails, stock: Stock, requests: List<Summary> }
 
 export query one(_: User, db: State, id: Text) -> SpecimenFile {
-  SpecimenFile { id, details: access.specimen(db, id).details }
+  details = access.specimen(db, id).details
+  requests = access.requests_for(db, id).map(((number, request)) => Summary(db, number, request))
+  SpecimenFile { id, details, stock: db.stock(id), requests }
 }
 
 export mutation add(_: Staff, edit db: State, edit tx: Tx, details: SpecimenDetails) -> Text {
@@ -55,6 +58,10 @@ export mutation update(
 
 export mutation delete(_: Staff, edit db: State, id: Text, seen: Seen<SpecimenDetails>) {
   seen.check_unchanged(access.specimen(db, id).details)
+  if db.has_requests(id) {
+    fail calls.invalid("This specimen has requests, so it stays in the register.")
+  }
+
   db.specimens.remove(id)
 }
 

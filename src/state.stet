@@ -5,7 +5,8 @@ part rules
 import server/members
 import server/saved_state
 import server/store
-import ./records { Specimen, SpecimenIndexes, UserName }
+import ../share/material { Stock }
+import ./records { Request, RequestIndexes, Specimen, SpecimenIndexes, UserName }
 import ./roles { Role }
 
 pub type State {
@@ -14,6 +15,8 @@ pub type State {
   // The committee, by user id, with when each took their seat.
   pub curators: store.Table<Text, Moment> = store.Table(),
   pub specimens: store.Table<Text, Specimen, store.InMemory, SpecimenIndexes> = store.Table(),
+  // By their numbers, which count from 1.
+  pub requests: store.Table<Int, Request, store.InMemory, RequestIndexes> = store.Table(),
 }
 
 pub State is store.Tables
@@ -35,4 +38,13 @@ pub fn State.name_of(self, user_id: Str) -> UserName {
 
 pub fn is_active_curator(member: members.Member) -> Bool {
   member.role == Role.curator.rank and not member.disabled
+}
+
+pub fn State.has_requests(self, specimen_id: Str) -> Bool {
+  @requests.count_by(it => it.specimen, specimen_id) > 0
+}
+
+pub fn State.stock(self, specimen_id: Str) -> Stock {
+  original = @specimens.get(specimen_id)?.details.original else panic("the specimen exists")
+  Stock { original, remaining: original }
 }

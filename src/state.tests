@@ -1,11 +1,12 @@
 // These tests break each rule on purpose. The mutations never do, so nothing else would notice if
 // one were weakened or removed.
 import ../share/material { Milligrams }
+import ./requests { proposed }
 
 // The records that a change starts from, with the accounts that go with them.
 type Museum { db: State, accounts: members.Members, curators: List<Text> }
 
-// Has one specimen of 100 mg, whose id is "dodo".
+// Has one specimen of 100 mg, whose id is "dodo". Requests 1 and 2 each ask for 30 mg of it.
 fn Museum.new(curator_count: Int) -> Museum {
   var db = State {}, tx = saved_state.fake_tx("", Moment.epoch())
   for i in 0..curator_count {
@@ -15,6 +16,7 @@ fn Museum.new(curator_count: Int) -> Museum {
   }
 
   db.specimens.insert("dodo", dodo(100))
+  for number in 1..=2 { db.requests.insert(number, asking_for(30)) }
   Museum { curators: db.curators.all().keys(), db, accounts: tx.members }
 }
 
@@ -28,6 +30,10 @@ fn dodo(original: Int) -> Specimen {
   }
 
   Specimen { details, recorded_at: Moment.epoch() }
+}
+
+fn asking_for(amount: Int, specimen_id: Str = "dodo") -> Request {
+  Request { specimen_id, proposal: proposed(Milligrams(amount)), entered_at: Moment.epoch() }
 }
 
 // Returns the name of the rule that the edit breaks, or "allowed".
@@ -56,6 +62,7 @@ test "only a manager keeps the records" {
   (ann, rule) = (museum.curators[0], "only a manager keeps the records")
   expect museum.as_manager(db => db.specimens.put("dodo", dodo(5))) == "allowed"
   expect museum.verdict(role, ann, db => db.specimens.put("dodo", dodo(5))) == rule
+  expect museum.verdict(role, ann, db => db.requests.put(3, asking_for(5))) == rule
   expect museum.verdict(role, ann, db => db.curators.remove(ann)) == rule
 }
 
@@ -63,4 +70,11 @@ test "the committee is all of the curators" {
   (museum, rule) = (Museum(2), "the committee is all of the curators")
   expect museum.as_manager(db => db.curators.remove(museum.curators[0])) == rule
   expect museum.as_manager(db => db.curators.put("mary", Moment.epoch())) == rule
+}
+
+test "a request's specimen exists" {
+  (museum, rule) = (Museum(1), "a request's specimen exists")
+  expect museum.as_manager(db => db.requests.put(3, asking_for(5))) == "allowed"
+  expect museum.as_manager(db => db.requests.put(3, asking_for(5, "unicorn"))) == rule
+  expect museum.as_manager(db => db.specimens.remove("dodo")) == rule
 }

@@ -1,0 +1,54 @@
+// Entering requests, and reading them.
+import calls { Edit }
+import server/backend { Staff, Tx, User }
+import ../share/material { Amount, Stock, mg }
+import ./access
+import ./records { Proposal, Request }
+import ./state { State }
+import ./summary { Summary }
+
+pub data Curator { key id: Text, name: Text }
+
+// What's before the committee.
+pub data Docket { waiting: List<Summary>, committee: List<Curator>, has_specimens: Bool }
+
+export query docket(_: User, db: State) -> Docket {
+  waiting = access.waiting_requests(db).map(((number, request)) => Summary(db, number, request))
+  committee = db.curators.all().keys().map(id => Curator { id, name: db.name_of(id) })
+  Docket { waiting, committee, has_specimens: db.specimens.size() > 0 }
+}
+
+export query one(_: User, db: State, number: Int) -> Summary {
+  Summary(db, number, access.request(db, number))
+}
+
+// Returns the new request's number.
+export mutation enter(
+  _: Staff,
+  edit db: State,
+  edit tx: Tx,
+  specimen_id: Text,
+  proposal: Proposal,
+) -> Int {
+  _ = access.specimen(db, specimen_id)
+  check_fits(proposal.amount, db.stock(specimen_id))
+  number = db.requests.size() + 1  // No request is ever removed.
+  db.requests.insert(number, Request { specimen_id, proposal, entered_at: tx.now })
+  number
+}
+
+export mutation revise(_: Staff, edit db: State, number: Int, change: Edit<Proposal>) -> Proposal {
+  saved = access.request(db, number)
+  proposal = change.over(saved.proposal)
+  if proposal == saved.proposal { return proposal }
+
+  check_fits(proposal.amount, db.stock(saved.specimen_id))
+  db.requests.put(number, Request { ..saved, proposal, revision: saved.revision + 1 })
+  proposal
+}
+
+fn check_fits(amount: Amount, stock: Stock) {
+  if amount > stock.remaining {
+    fail calls.invalid("That's more than the {mg(stock.remaining)} that remains.", field: "amount")
+  }
+}
