@@ -33,6 +33,15 @@ pub fn Stock.after(self, amount: Amount) -> Stock? {
 
 pub fn Stock.has_half(self) -> Bool { @remaining * 2 >= @original }
 
+// The largest sample that would leave at least half, or 0 if none would.
+pub fn Stock.above_half(self) -> Mass {
+  claim every amount: Amount {
+    (amount <= result) == (@after(amount) is some(left) and left.has_half())
+  }
+
+  Milligrams.units(max(0, @remaining.units - @original.units.ceil_div(2)))
+}
+
 // The share that remains, in tenths of a percent.
 fn Stock.per_mille(self) -> Int {
   // It's rounded down, so that just under half never reads as 50%.

@@ -1,7 +1,10 @@
 // The committee's rule. The server decides by it, and the page uses it to show what would happen.
 import ./material { Amount, Stock }
 
-pub type Bar = majority | unanimity
+pub table Bar | title: Str {
+  majority    | "Majority"
+  unanimity   | "Unanimity"
+}
 
 // Returns none if there's too little left, since no vote can approve that.
 pub fn bar_for(stock: Stock, amount: Amount) -> Bar? {

@@ -1,7 +1,9 @@
 import calls { Seen }
+import test_tabs { css }
 import server/scenarios { TestClient }
 import ./account { signed_in }
 import ./main { play }
+import ./people { invited }
 import ./specimens { described, recorded }
 
 with scenarios
@@ -46,5 +48,41 @@ test "a request needs a specimen, which then can't be deleted" {
     _ = entered(manager, dodo, 1)
     expect manager.send(Server.specimens.delete(dodo, Seen.of(described("Dodo", 100)))) fails e
       and e.message == "This specimen has requests, so it stays in the register."
+  })
+}
+
+// ## Through the page
+
+test "each request shows what it would leave, and the votes that calls for" with test_tabs {
+  play(() => {
+    manager = signed_in("manager")
+    for name in ["ann", "bo", "cy", "di"] { _ = invited(name, :curator) }
+    dodo = recorded(manager, "Dodo", 1_000)
+    _ = entered(manager, dodo, 500)
+    _ = entered(manager, recorded(manager, "Auk", 8), 8)
+    _ = entered(manager, dodo, 500.01)
+
+    tab = invited("olive").0.open_tab("/")
+    expect tab.texts(css(".rule dt")) == ["Majority, 3 of 4", "Unanimity, 4 of 4"]
+    expect tab.texts(css(".people p")) == ["ann", "bo", "cy", "di"]
+    expect tab.texts(css(".request a, .request p")) == [
+      "500 mg of Dodo",
+      "Leaves 500 mg, 50% of the original",
+      "Majority: needs 3 of 4, has 0",
+      "8 mg of Auk",
+      "Takes the last of the specimen",
+      "Unanimity: needs 4 of 4, has 0",
+      "500.01 mg of Dodo",
+      "Leaves 499.99 mg, 49.9% of the original",
+      "Unanimity: needs 4 of 4, has 0",
+    ]
+
+    tab.click("500.01 mg of Dodo")
+    expect tab.texts(css(".stats dd"))
+      == ["1,000 mg", "1,000 mg", "100%", "500.01 mg", "499.99 mg", "49.9%"]
+    tab.click("NH Dodo")
+    expect tab.texts(css(".stats dd"))
+      == ["1,000 mg", "1,000 mg", "100%", "500 mg", "1,000.01 mg", "More than remains"]
+    expect tab.texts(css(".request a")) == ["500 mg of Dodo", "500.01 mg of Dodo"]
   })
 }

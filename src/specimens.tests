@@ -22,7 +22,7 @@ pub fn recorded(manager: TestClient, name: Str, original: Amount) -> Text {
 
 test "the register starts empty, and a visitor can't read it" with test_tabs {
   play(() => {
-    tab = signed_in("manager").open_tab("/")
+    tab = signed_in("manager").open_tab("/specimens")
     expect tab.has_text(css("main"), "No specimens have been recorded yet.")
     expect anonymous().send(Server.specimens.list()) fails e and e.kind is :signed_out
   })
@@ -30,7 +30,7 @@ test "the register starts empty, and a visitor can't read it" with test_tabs {
 
 test "a manager records a specimen, corrects it and deletes it" with test_tabs {
   play(() => {
-    tab = signed_in("manager").open_tab("/")
+    tab = signed_in("manager").open_tab("/specimens")
     tab.click("Record a specimen")
     tab.type("Name", "Dodo skull")
     tab.type("Catalog number", "ZC 11605")
@@ -54,7 +54,7 @@ test "a mistake in the form is explained, and nothing is saved" with test_tabs {
   play(() => {
     manager = signed_in("manager")
     _ = recorded(manager, "Dodo", 100)
-    tab = manager.open_tab("/")
+    tab = manager.open_tab("/specimens")
     tab.click("Record a specimen")
     tab.type("Name", "Great auk")
     tab.type("Catalog number", " nhDODO")

@@ -3,8 +3,10 @@ import calls { CallError }
 import site
 import ./layout { Lobby }
 import ./account_screen
+import ./docket_screen
 import ./people_screen
 import ./register_screen
+import ./request_screen
 import ./reset_screens
 import ./sign_in { SignInForm }
 import ./specimen_screen
@@ -19,6 +21,6 @@ view ErrorPage(error: CallError) at else in Lobby {
     <SignInForm/>
   } else {
     <h1>{error.message}</h1>
-    <a href="/">"Back to the first screen"</a>
+    <a href="/">"Back to the requests"</a>
   }
 }

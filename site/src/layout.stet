@@ -36,7 +36,10 @@ pub view Shell(children: view()) in Layout {
     <header>
       <a class="brand" href="/"><Icon name={icons.shell}/>"The Last of the Specimen"</a>
       <nav>
-        <a href="/" aria-current={if @section == "" { "page" }}>
+        <a href="/" aria-current={if @section is "" | "requests" | "new-request" { "page" }}>
+          <Icon name={icons.vote}/>"Requests"
+        </a>
+        <a href="/specimens" aria-current={if @section == "specimens" { "page" }}>
           <Icon name={icons.bone}/>"Specimens"
         </a>
         if @me.may_manage {

@@ -6,7 +6,7 @@ import ../../src/specimens
 import ./layout { Shell }
 import ./specimen_forms { NewSpecimenDialog }
 
-view RegisterScreen() at "/" in Shell {
+view RegisterScreen() at "/specimens" in Shell {
   live me = await Server.account.me()
   live register = await Server.specimens.list()
   live columns = [

@@ -2,16 +2,20 @@
 import calls
 import router
 import widgets/dialog
-import ../../share/material { mg }
+import ../../share/material { Stock, mg }
 import ../../src/account
 import ../../src/specimens { SpecimenFile }
+import ../../src/summary { Summary }
+import ./gauge { Gauge }
 import ./layout { Shell }
+import ./request_list { RequestList }
 import ./specimen_forms { SpecimenEditor }
 
 view SpecimenScreen(id: Text) at "/specimens/{id}" in Shell {
   live me = await Server.account.me()
   live file = await Server.specimens.one(id)
   live specimen = @file.details
+  live waiting = @file.requests
 
   <title>{@specimen.name}</title>
   <header>
@@ -22,9 +26,37 @@ view SpecimenScreen(id: Text) at "/specimens/{id}" in Shell {
     if @me.may_manage { <ManagerButtons file={@file}/> }
   </header>
   if not @specimen.description.is_blank() { <p class="prose">{@specimen.description}</p> }
-  <dl class="stats">
-    <div><dt>"Original"</dt><dd>{mg(@specimen.original)}</dd></div>
-  </dl>
+  <Material stock={@file.stock} waiting={@waiting}/>
+  <section>
+    <header><h2>"Waiting requests"</h2></header>
+    if @waiting.is_empty() {
+      <p class="empty">"No requests are waiting for this specimen."</p>
+    } else {
+      <RequestList requests={@waiting}/>
+    }
+  </section>
+}
+
+view Material(stock: Stock, waiting: List<Summary>) {
+  live asked = waiting.sum(request => request.proposal.amount)
+
+  <div class="card stack">
+    <dl class="stats">
+      <div><dt>"Original"</dt><dd>{mg(stock.original)}</dd></div>
+      <div>
+        <dt>"Remains"</dt>
+        <dd>{mg(stock.remaining)}</dd>
+        <dd class.warning={not stock.has_half()}>{stock.percent()}</dd>
+      </div>
+      <div><dt>"A majority can still give"</dt><dd>{mg(stock.above_half())}</dd></div>
+      <div>
+        <dt>"Asked for"</dt>
+        <dd>{mg(@asked)}</dd>
+        if @asked > stock.remaining { <dd class="danger">"More than remains"</dd> }
+      </div>
+    </dl>
+    <Gauge stock={stock} has_key={true}/>
+  </div>
 }
 
 view ManagerButtons(file: SpecimenFile) {
@@ -40,12 +72,14 @@ view ManagerButtons(file: SpecimenFile) {
       is_destructive: true,
     ) {
       await Server.specimens.delete(file.id, @decision.seen)
-      router.replace("/")
+      router.replace("/specimens")
     }
   }
 
   <div class="row">
-    <button class="ghost" on.click={delete()}>"Delete"</button>
+    if file.requests.is_empty() {
+      <button class="ghost" on.click={delete()}>"Delete"</button>
+    }
     <button class="ghost" on.click={@is_editing = true}>"Edit"</button>
   </div>
   if @is_editing {

@@ -1,0 +1,90 @@
+// The first screen, which has the requests that are before the committee.
+import avatar { Avatar }
+import ../../share/voting { Bar }
+import ../../src/account
+import ../../src/requests { Curator, Docket }
+import ../../src/summary { Summary }
+import ./layout { Shell }
+import ./request_list { RequestList }
+
+view DocketScreen() at "/" in Shell {
+  live me = await Server.account.me()
+  live docket = await Server.requests.docket()
+
+  <title>"Requests"</title>
+  <header>
+    <hgroup>
+      <h1>"Before the committee"</h1>
+      <p>"{@docket.waiting.size.with_noun("request is", "requests are")} waiting."</p>
+    </hgroup>
+  </header>
+  <div class="with-aside">
+    <div>
+      if @me.may_manage { <FirstSteps docket={@docket}/> }
+      if @docket.waiting.is_empty() {
+        <p class="empty">"When a collections manager enters a request, it appears here."</p>
+      }
+      <Group title="Waiting" requests={@docket.waiting}/>
+    </div>
+    <Committee curators={@docket.committee}/>
+  </div>
+}
+
+view Group(title: Str, requests: List<Summary>) {
+  if not requests.is_empty() {
+    <section class="stack" aria-label={title}>
+      <h2>{title}</h2>
+      <RequestList requests={requests}/>
+    </section>
+  }
+}
+
+view FirstSteps(docket: Docket) {
+  if docket.committee.is_empty() {
+    <p class="alert warning">
+      <span>
+        "Nothing can be approved until you " <a href="/people">"invite the curators"</a> "."
+      </span>
+    </p>
+  }
+  if not docket.has_specimens {
+    <p class="alert">
+      <span>
+        "Before you can enter a request, " <a href="/specimens">"record a specimen"</a> "."
+      </span>
+    </p>
+  }
+}
+
+view Committee(curators: List<Curator>) {
+  <aside>
+    <section class="stack">
+      <h2>"What approval takes"</h2>
+      <dl class="rule">
+        <Threshold bar={:majority} curators={curators.size}>
+          "if at least half of the original material would remain"
+        </Threshold>
+        <Threshold bar={:unanimity} curators={curators.size}>"if less than half would"</Threshold>
+      </dl>
+    </section>
+    <section class="stack">
+      <h2>"Curators"</h2>
+      if curators.is_empty() { <p class="muted">"There are none yet."</p> }
+      <ul class="people">
+        for curator in curators {
+          <li><Avatar name={curator.name}/><p>{curator.name}</p></li>
+        }
+      </ul>
+    </section>
+  </aside>
+}
+
+view Threshold(bar: Bar, curators: Size, children: view()) {
+  <div class="bar-{bar.name}">
+    <dt>
+      {bar.title}
+      if curators > 0 { ", {bar.votes_needed(curators)} of {curators}" }
+    </dt>
+    <dd>children()</dd>
+  </div>
+}

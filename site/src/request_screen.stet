@@ -1,0 +1,71 @@
+// One request: what it would leave, who has voted and why, and what can be done about it.
+import locale
+import ../../share/material { mg }
+import ../../src/requests
+import ../../src/summary { Summary }
+import ./gauge { Gauge }
+import ./layout { Shell }
+import ./standing { ProspectBadge, Seats, votes_text }
+
+view RequestScreen(number: Int) at "/requests/{number}" in Shell {
+  live request = await Server.requests.one(number)
+  live proposal = @request.proposal
+
+  <title>"Request {number}"</title>
+  <header>
+    <hgroup>
+      <h1>"{mg(@proposal.amount)} of {@request.specimen_name}"</h1>
+      <p>
+        "Request {number} · "
+        <a href="/specimens/{@request.specimen_id}">{@request.catalog_number}</a>
+        " · entered {locale.moment_date(@request.entered_at)}"
+      </p>
+    </hgroup>
+  </header>
+  <Material request={@request}/>
+  <div class="with-aside">
+    <div>
+      <section class="stack">
+        <div class="heading">
+          <h2>"Votes"</h2>
+          <ProspectBadge standing={@request.standing}/>
+        </div>
+        <div class="tally">
+          <Seats standing={@request.standing}/><p>{votes_text(@request.standing)}</p>
+        </div>
+      </section>
+    </div>
+    <aside>
+      <section class="stack">
+        <h2>{@proposal.method}</h2>
+        <p class="prose">{@proposal.purpose}</p>
+        <div class="titled">
+          <span>{@proposal.researcher}</span><small>{@proposal.institution}</small>
+        </div>
+      </section>
+    </aside>
+  </div>
+}
+
+view Material(request: Summary) {
+  live stock = request.standing.stock
+  live amount = request.standing.amount
+
+  <div class="card stack">
+    <dl class="stats">
+      <div><dt>"Original"</dt><dd>{mg(@stock.original)}</dd></div>
+      <div><dt>"Remains now"</dt><dd>{mg(@stock.remaining)}</dd><dd>{@stock.percent()}</dd></div>
+      <div><dt>"Requested"</dt><dd>{mg(@amount)}</dd></div>
+      if request.standing.left() is some(left) {
+        <div>
+          <dt>"Would remain"</dt>
+          <dd>{mg(left.remaining)}</dd>
+          <dd class.warning={not left.has_half()}>{left.percent()}</dd>
+        </div>
+      } else {
+        <div><dt>"Short by"</dt><dd class="danger">{mg(@amount - @stock.remaining)}</dd></div>
+      }
+    </dl>
+    <Gauge stock={@stock} asked={@amount} has_key={true}/>
+  </div>
+}
