@@ -43,7 +43,7 @@ pub fn Stock.above_half(self) -> Mass {
 }
 
 // The share that remains, in tenths of a percent.
-fn Stock.per_mille(self) -> Int {
+pub fn Stock.per_mille(self) -> Int {
   // It's rounded down, so that just under half never reads as 50%.
   claim (result >= 500) == @has_half()
 

@@ -48,6 +48,9 @@ h2 { font-size: 1.3rem; overflow-wrap: anywhere }
 .measures > :first-child { flex: 1 1 15rem }
 .tally { --seat-size: 1.25rem; display: flex; flex-wrap: wrap; align-items: center; gap: 0.75rem 1.5rem }
 
+.entry { max-width: 44rem }
+.share { display: inline-grid; align-items: center; gap: 0.5rem; grid-template-columns: 8rem minmax(3rem, auto) }
+
 .rule { display: grid; gap: 0.75rem; margin: 0; grid-template-columns: 1fr }
 .rule > div { display: block; padding-inline-start: 0.75rem; border-inline-start: 4px solid var(--plenty) }
 .rule > .bar-unanimity { border-color: var(--scarce) }

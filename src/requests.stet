@@ -22,6 +22,9 @@ export query one(_: User, db: State, number: Int) -> Summary {
   Summary(db, number, access.request(db, number))
 }
 
+// For the form that enters a request, which only a manager should be able to open.
+export query committee_size(_: Staff, db: State) -> Size { db.curators.size() }
+
 // Returns the new request's number.
 export mutation enter(
   _: Staff,

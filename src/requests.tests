@@ -86,3 +86,36 @@ test "each request shows what it would leave, and the votes that calls for" with
     expect tab.texts(css(".request a")) == ["500 mg of Dodo", "500.01 mg of Dodo"]
   })
 }
+
+test "a manager sees what a request would take while entering it, and then edits it"
+    with test_tabs {
+  play(() => {
+    manager = signed_in("manager")
+    for name in ["ann", "bo", "cy"] { _ = invited(name, :curator) }
+    _ = (recorded(manager, "Auk", 8), recorded(manager, "Dodo", 200))
+
+    tab = manager.open_tab("/")
+    tab.click("Enter a request")
+    tab.press_in("Specimen", "enter")
+    for field in ["Researcher", "Institution", "Purpose", "Method"] { tab.type(field, "A {field}") }
+    tab.click("Choose another")
+    tab.type("Specimen", "dod")
+    tab.press("enter")
+    tab.type("Sample (mg)", "201")
+    tab.click("Put it to the curators")
+    expect tab.is_visible("That's more than the 200 mg that remains.")
+
+    tab.type("Sample (mg)", "150")
+    expect tab.texts(css(".measures p"))
+      == ["Leaves 50 mg, 25% of the original", "Unanimity: needs 3 of 3, has 0"]
+    tab.set_network(each(:ok, :lost_reply(1)))
+    tab.click("Put it to the curators")
+    expect scenarios.becomes_true(45s, () => tab.is_visible("150 mg of Dodo"))
+    expect manager.send(Server.requests.docket()).waiting.size == 1
+
+    tab.click("Edit")
+    tab.type("Sample (mg)", "20")
+    tab.click("Save")
+    expect tab.is_visible("20 mg of Dodo") and tab.is_visible("Majority: needs 2 of 3, has 0")
+  })
+}

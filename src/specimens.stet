@@ -2,7 +2,7 @@
 import calls { Edit, Seen }
 import fields
 import server/backend { Staff, Tx, User }
-import ../share/material { Amount, Stock }
+import ../share/material { Stock }
 import ./access
 import ./records { Specimen, SpecimenDetails }
 import ./state { State }
@@ -13,7 +13,9 @@ pub data ListedSpecimen {
   catalog_number: Text,
   name: Text,
   collection: Text,
-  original: Amount,
+  stock: Stock,
+  per_mille_left: Int,  // to sort by
+  waiting: Int,
 }
 
 pub ListedSpecimen is fields.Fields
@@ -24,7 +26,9 @@ export query list(_: User, db: State) -> List<ListedSpecimen> {
     catalog_number: specimen.details.catalog_number,
     name: specimen.details.name,
     collection: specimen.details.collection,
-    original: specimen.details.original,
+    stock: db.stock(id),
+    per_mille_left: db.stock(id).per_mille(),
+    waiting: db.requests.count_by(it => it.waiting, id),
   })
 }
 

@@ -1,5 +1,6 @@
 import test_tabs { css }
 import server/scenarios { TestClient, anonymous }
+import ../share/material { Amount }
 import ./account { signed_in }
 import ./main { play }
 import ./people { invited }

@@ -6,6 +6,7 @@ import ./account_screen
 import ./docket_screen
 import ./people_screen
 import ./register_screen
+import ./request_forms
 import ./request_screen
 import ./reset_screens
 import ./sign_in { SignInForm }

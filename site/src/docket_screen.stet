@@ -1,5 +1,6 @@
 // The first screen, which has the requests that are before the committee.
 import avatar { Avatar }
+import icons { Icon }
 import ../../share/voting { Bar }
 import ../../src/account
 import ../../src/requests { Curator, Docket }
@@ -17,6 +18,9 @@ view DocketScreen() at "/" in Shell {
       <h1>"Before the committee"</h1>
       <p>"{@docket.waiting.size.with_noun("request is", "requests are")} waiting."</p>
     </hgroup>
+    if @me.may_manage and @docket.has_specimens {
+      <a class="button primary" href="/new-request"><Icon name={icons.plus}/>"Enter a request"</a>
+    }
   </header>
   <div class="with-aside">
     <div>

@@ -1,8 +1,10 @@
 // Every specimen, and how much of it is left.
 import icons { Icon }
 import extra/data_table { DataTable }
+import ../../share/material { mg }
 import ../../src/account
 import ../../src/specimens
+import ./gauge { Gauge }
 import ./layout { Shell }
 import ./specimen_forms { NewSpecimenDialog }
 
@@ -12,7 +14,10 @@ view RegisterScreen() at "/specimens" in Shell {
   live columns = [
     data_table.column("name", "Specimen", cell_class: "wrap", also_shows: ["catalog_number"]),
     data_table.column("collection", "Collection", filter: true),
-    data_table.column("original", "Original"),
+    data_table.column("stock.original", "Original"),
+    data_table.column("stock.remaining", "Remains"),
+    data_table.column("per_mille_left", "Share left", searchable: false),
+    data_table.column("waiting", "Waiting"),
   ]
   live table = data_table.table(@register, row => row.id, @columns, default_sort: "name")
   var is_adding = false
@@ -36,6 +41,9 @@ view RegisterScreen() at "/specimens" in Shell {
           <a class="row-link" href="/specimens/{row.id}">{row.name}</a>
           <small>{row.catalog_number}</small>
         </div>
+        "stock.original" => "{mg(row.stock.original)}"
+        "stock.remaining" => "{mg(row.stock.remaining)}"
+        "per_mille_left" => <div class="share"><Gauge stock={row.stock}/>{row.stock.percent()}</div>
         else => "{@table.cell_text(row, field)}"
       }
     }

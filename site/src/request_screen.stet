@@ -1,13 +1,16 @@
 // One request: what it would leave, who has voted and why, and what can be done about it.
 import locale
 import ../../share/material { mg }
+import ../../src/account
 import ../../src/requests
 import ../../src/summary { Summary }
 import ./gauge { Gauge }
 import ./layout { Shell }
+import ./request_buttons { ManagerButtons }
 import ./standing { ProspectBadge, Seats, votes_text }
 
 view RequestScreen(number: Int) at "/requests/{number}" in Shell {
+  live me = await Server.account.me()
   live request = await Server.requests.one(number)
   live proposal = @request.proposal
 
@@ -21,6 +24,7 @@ view RequestScreen(number: Int) at "/requests/{number}" in Shell {
         " · entered {locale.moment_date(@request.entered_at)}"
       </p>
     </hgroup>
+    if @me.may_manage { <ManagerButtons request={@request}/> }
   </header>
   <Material request={@request}/>
   <div class="with-aside">

@@ -81,6 +81,9 @@ view ManagerButtons(file: SpecimenFile) {
       <button class="ghost" on.click={delete()}>"Delete"</button>
     }
     <button class="ghost" on.click={@is_editing = true}>"Edit"</button>
+    if file.stock.remaining > 0 {
+      <a class="button primary" href="/new-request?specimen={file.id}">"Enter a request"</a>
+    }
   </div>
   if @is_editing {
     <SpecimenEditor file={file} on.close={@is_editing = false}/>
