@@ -31,3 +31,8 @@ pub fn waiting_requests(db: State) -> List<(Int, Request)> {
 pub fn requests_for(db: State, specimen_id: Str) -> List<(Int, Request)> {
   db.requests.all_with_key(it => it.specimen, specimen_id).to_list()
 }
+
+pub fn request_to_vote_on(db: State, user_id: Str, number: Int) -> Request {
+  if not may_vote(db, user_id) { fail calls.forbidden("Only curators vote.") }
+  request(db, number)
+}

@@ -6,6 +6,7 @@ import ./main { play }
 import ./people { invited }
 import ./requests { entered }
 import ./specimens { recorded }
+import ./votes { vote }
 
 with scenarios
 
@@ -19,6 +20,7 @@ test "each role is refused every call that isn't theirs" {
 const for_everyone = """
   /_calls/session /_calls/sign_out /_calls/account/* /_calls/reset/*
   /_calls/specimens/list /_calls/specimens/one /_calls/requests/docket /_calls/requests/one
+  /_calls/votes/roll_call
   """
 
 // This is called twice on each server, with different names.
@@ -31,13 +33,14 @@ fn set_up_users(name: Str) -> Customer {
   expect signed_out.post("/_calls/sign_out", "").status() == 204
 
   _ = recorded(manager, "Spare {name}", 100)
-  _ = entered(manager, recorded(manager, name, 100), 10)
+  vote(curator, entered(manager, recorded(manager, name, 100), 10), :approve)
 
   Customer {
-    people: [manager, copy curator, copy observer],
+    people: [copy manager, copy curator, copy observer],
     refused: [
+      (manager, "/_calls/votes/cast"),
       (observer, "/_calls/* except {for_everyone}"),
-      (curator, "/_calls/* except {for_everyone}"),
+      (curator, "/_calls/* except {for_everyone} /_calls/votes/cast"),
       (
         leaver,
         "/_calls/* except /_calls/session /_calls/sign_out /_calls/account/sign_in /_calls/reset/*",

@@ -1,7 +1,7 @@
 // The rows that the server saves. A form shows the message that follows each `where`.
 import unicode
 import server/store
-import ../share/material { Amount }
+import ../share/material { Amount, Mass }
 
 pub type UserName = Text
   where not it.is_blank() and it.char_count() <= 100, "Enter a name of up to 100 characters."
@@ -64,7 +64,8 @@ pub data Proposal {
 pub data Request {
   specimen_id: Text,
   proposal: Proposal,
-  revision: Int = 1,  // This goes up each time that the proposal is changed.
+  // This goes up when what the curators are asked changes. Only votes on the latest one count.
+  revision: Int = 1,
   entered_at: Moment,
 }
 
@@ -77,3 +78,16 @@ pub RequestIndexes is store.Indexes<Int, Request> {
     @waiting.add(request.specimen_id)
   }
 }
+
+// ## Votes
+
+pub table Choice | verb: Str | past_tense: Str {
+  approve        | "Approve" | "approved"
+  oppose         | "Oppose"  | "opposed"
+  abstain        | "Abstain" | "abstained"
+}
+
+pub data Ballot { choice: Choice, reason: Reason }
+
+// `revision` and `remaining` are what the request and its specimen had when the vote was cast.
+pub data Vote { ballot: Ballot, revision: Int, remaining: Mass, cast_at: Moment }

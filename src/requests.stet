@@ -12,14 +12,15 @@ pub data Curator { key id: Text, name: Text }
 // What's before the committee.
 pub data Docket { waiting: List<Summary>, committee: List<Curator>, has_specimens: Bool }
 
-export query docket(_: User, db: State) -> Docket {
-  waiting = access.waiting_requests(db).map(((number, request)) => Summary(db, number, request))
+export query docket(user: User, db: State) -> Docket {
+  waiting =
+    access.waiting_requests(db).map(((number, request)) => Summary(db, user, number, request))
   committee = db.curators.all().keys().map(id => Curator { id, name: db.name_of(id) })
   Docket { waiting, committee, has_specimens: db.specimens.size() > 0 }
 }
 
-export query one(_: User, db: State, number: Int) -> Summary {
-  Summary(db, number, access.request(db, number))
+export query one(user: User, db: State, number: Int) -> Summary {
+  Summary(db, user, number, access.request(db, number))
 }
 
 // For the form that enters a request, which only a manager should be able to open.

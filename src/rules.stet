@@ -10,7 +10,7 @@ pub State is saved_state.Stored {
 
   fn rules(before: State, after: State, edit tx: saved_state.Tx) {
     // A new table won't compile until it's listed here.
-    State { names, curators, specimens, requests } = after
+    State { names, curators, specimens, requests, votes } = after
     is_manager = tx.role >= Role.manager.rank
 
     is_own_name = names.all_changes(before.names, (id, _, _) => id == tx.user_id)
@@ -24,6 +24,14 @@ pub State is saved_state.Stored {
     proved require kept_managers
 
     tx.guard_rule("the committee is all of the curators", after.seats_match(tx.members))
+
+    are_own_votes = votes.all_changes(before.votes, ((_, voter_id), _, _) => {
+      voter_id == tx.user_id and before.curators.has(voter_id)
+    })
+
+    kept_own_votes =
+      tx.keeps_rule("only a curator votes, and only in their own name", are_own_votes)
+    proved require kept_own_votes
   }
 
   // A new release also tests these on the rows that it starts with.

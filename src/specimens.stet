@@ -34,9 +34,10 @@ export query list(_: User, db: State) -> List<ListedSpecimen> {
 
 pub data SpecimenFile { id: Text, details: SpecimenDetails, stock: Stock, requests: List<Summary> }
 
-export query one(_: User, db: State, id: Text) -> SpecimenFile {
+export query one(user: User, db: State, id: Text) -> SpecimenFile {
   details = access.specimen(db, id).details
-  requests = access.requests_for(db, id).map(((number, request)) => Summary(db, number, request))
+  requests =
+    access.requests_for(db, id).map(((number, request)) => Summary(db, user, number, request))
   SpecimenFile { id, details, stock: db.stock(id), requests }
 }
 
@@ -56,8 +57,16 @@ export mutation update(
   saved = access.specimen(db, id)
   details = change.over(saved.details)
   check_number_is_free(db, id, details.catalog_number)
+  if details.original != saved.details.original { set_votes_aside(edit db, id) }
   db.specimens.put(id, Specimen { ..saved, details })
   details
+}
+
+// The curators voted on a share of the old amount, so they have to be asked again.
+fn set_votes_aside(edit db: State, specimen_id: Str) {
+  for number in db.waiting_for(specimen_id) {
+    _ = db.requests.update(number, request => { request.revision += 1 })
+  }
 }
 
 export mutation delete(_: Staff, edit db: State, id: Text, seen: Seen<SpecimenDetails>) {

@@ -6,7 +6,8 @@ import server/members
 import server/saved_state
 import server/store
 import ../share/material { Stock }
-import ./records { Request, RequestIndexes, Specimen, SpecimenIndexes, UserName }
+import ../share/voting { Standing, Tally }
+import ./records { Choice, Request, RequestIndexes, Specimen, SpecimenIndexes, UserName, Vote }
 import ./roles { Role }
 
 pub type State {
@@ -17,6 +18,8 @@ pub type State {
   pub specimens: store.Table<Text, Specimen, store.InMemory, SpecimenIndexes> = store.Table(),
   // By their numbers, which count from 1.
   pub requests: store.Table<Int, Request, store.InMemory, RequestIndexes> = store.Table(),
+  // By the request's number and the curator's id, so nobody has two.
+  pub votes: store.Table<(Int, Text), Vote> = store.Table(),
 }
 
 pub State is store.Tables
@@ -47,4 +50,30 @@ pub fn State.has_requests(self, specimen_id: Str) -> Bool {
 pub fn State.stock(self, specimen_id: Str) -> Stock {
   original = @specimens.get(specimen_id)?.details.original else panic("the specimen exists")
   Stock { original, remaining: original }
+}
+
+pub fn State.committee(self) -> List<Text> { @curators.all().keys() }
+
+// The numbers of a specimen's waiting requests.
+pub fn State.waiting_for(self, specimen_id: Str) -> List<Int> {
+  @requests.all_with_key(it => it.waiting, specimen_id).keys()
+}
+
+// Returns none if the curator hasn't voted on this revision of the request.
+pub fn State.choice_of(self, curator_id: Str, number: Int, revision: Int) -> Choice? {
+  vote = try @votes.get((number, curator_id))
+  if vote.revision == revision { vote.ballot.choice } else { none }
+}
+
+pub fn State.standing(self, number: Int, request: Request) -> Standing {
+  (stock, committee) = (@stock(request.specimen_id), @committee())
+  tally = Tally {
+    curators: committee.size,
+    approving: committee.count(id => @choice_of(id, number, request.revision) == :approve),
+    withholding: committee.count(
+      id => @choice_of(id, number, request.revision) is some(:oppose | :abstain)
+    ),
+  }
+
+  Standing { stock, amount: request.proposal.amount, tally }
 }

@@ -36,6 +36,16 @@ fn asking_for(amount: Int, specimen_id: Str = "dodo") -> Request {
   Request { specimen_id, proposal: proposed(Milligrams(amount)), entered_at: Moment.epoch() }
 }
 
+fn put_vote(edit db: State, number: Int, voter_id: Str, choice: Choice = :approve) {
+  ballot = records.Ballot { choice, reason: "I've read it." }
+  db.votes.put((number, voter_id), Vote {
+    ballot,
+    revision: 1,
+    remaining: 100,
+    cast_at: Moment.epoch(),
+  })
+}
+
 // Returns the name of the rule that the edit breaks, or "allowed".
 fn Museum.verdict(self, role: Role, user_id: Str, make_edit: fn(edit State)) -> Text {
   var after = copy @db, tx = saved_state.fake_tx(user_id, Moment.epoch(), role.rank)
@@ -77,4 +87,13 @@ test "a request's specimen exists" {
   expect museum.as_manager(db => db.requests.put(3, asking_for(5))) == "allowed"
   expect museum.as_manager(db => db.requests.put(3, asking_for(5, "unicorn"))) == rule
   expect museum.as_manager(db => db.specimens.remove("dodo")) == rule
+}
+
+test "only a curator votes, and only in their own name" {
+  (museum, rule) = (Museum(2), "only a curator votes, and only in their own name")
+  (ann, bo) = (museum.curators[0], museum.curators[1])
+  expect museum.verdict(:curator, ann, db => put_vote(edit db, 1, ann)) == "allowed"
+  expect museum.verdict(:curator, ann, db => put_vote(edit db, 1, bo)) == rule
+  expect museum.as_manager(db => put_vote(edit db, 1, ann)) == rule
+  expect museum.as_manager(db => put_vote(edit db, 1, "mary")) == rule
 }

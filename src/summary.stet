@@ -1,7 +1,8 @@
 // A request as every screen shows it.
-import ../share/voting { Standing, Tally }
+import server/backend { User }
+import ../share/voting { Standing }
 import ./access
-import ./records { Proposal, Request }
+import ./records { Choice, Proposal, Request }
 import ./state { State }
 
 pub data Summary {
@@ -13,9 +14,10 @@ pub data Summary {
   proposal: Proposal,
   entered_at: Moment,
   standing: Standing,
+  my_choice: Choice?,
 }
 
-pub fn Summary.new(db: State, number: Int, request: Request) -> Summary {
+pub fn Summary.new(db: State, user: User, number: Int, request: Request) -> Summary {
   specimen = access.specimen(db, request.specimen_id).details
   Summary {
     number,
@@ -25,10 +27,7 @@ pub fn Summary.new(db: State, number: Int, request: Request) -> Summary {
     catalog_number: specimen.catalog_number,
     proposal: request.proposal,
     entered_at: request.entered_at,
-    standing: Standing {
-      stock: db.stock(request.specimen_id),
-      amount: request.proposal.amount,
-      tally: Tally { curators: db.curators.size() },
-    },
+    standing: db.standing(number, request),
+    my_choice: db.choice_of(user.id, number, request.revision),
   }
 }

@@ -1,0 +1,77 @@
+// Curators' votes, and their reasons.
+import calls { Seen }
+import server/backend { Tx, User }
+import ../share/material { Mass, Stock }
+import ./access
+import ./records { Ballot, Request, Vote }
+import ./state { State }
+
+// What a curator has in front of them as they vote. With `earlier` in it, a vote that arrives late
+// can't replace a newer one.
+pub data Question { number: Int, revision: Int, stock: Stock, earlier: Ballot? }
+
+fn Question.new(db: State, number: Int, request: Request, curator_id: Str) -> Question {
+  Question {
+    number,
+    revision: request.revision,
+    stock: db.stock(request.specimen_id),
+    earlier: db.votes.get((number, curator_id))?.ballot,
+  }
+}
+
+// Replaces the curator's earlier vote, if they have one.
+export mutation cast(edit db: State, edit tx: Tx, seen: Seen<Question>, ballot: Ballot) {
+  number = seen.value.number
+  request = access.request_to_vote_on(db, tx.user_id, number)
+  question = Question(db, number, request, tx.user_id)
+  seen.check_unchanged(
+    question,
+    "The request, its specimen or your vote has changed. Look again before you vote.",
+  )
+
+  vote = Vote {
+    ballot,
+    revision: request.revision,
+    remaining: question.stock.remaining,
+    cast_at: tx.now,
+  }
+
+  db.votes.put((number, tx.user_id), vote)
+}
+
+pub type Weight = counts | request_changed | left_committee
+
+pub data ShownVote { ballot: Ballot, weight: Weight, remaining: Mass, cast_at: Moment }
+pub data Voter { key id: Text, name: Text, vote: ShownVote? }
+
+// `question` is none unless the user may vote.
+pub data RollCall { voters: List<Voter>, question: Question? }
+
+// Lists the committee, and then anyone who voted and has left it.
+export query roll_call(user: User, db: State, number: Int) -> RollCall {
+  request = access.request(db, number)
+  committee = db.committee()
+  former = db.votes.all().under(number).keys().map(key => key.1).filter(id => not committee.has(id))
+  voters = (committee + former).map(id => Voter {
+    id,
+    name: db.name_of(id),
+    vote: db.votes.get((number, id)).map(vote => ShownVote(vote, request, committee.has(id))),
+  })
+
+  may_vote = access.may_vote(db, user.id)
+  RollCall {
+    voters,
+    question: if may_vote { Question(db, number, request, user.id) } else { none },
+  }
+}
+
+fn ShownVote.new(vote: Vote, request: Request, is_seated: Bool) -> ShownVote {
+  weight = weigh(is_seated, is_current: vote.revision == request.revision)
+  ShownVote { ballot: vote.ballot, weight, remaining: vote.remaining, cast_at: vote.cast_at }
+}
+
+table weigh(is_seated: Bool, is_current: Bool) -> Weight {
+  false | _     => :left_committee
+  true  | false => :request_changed
+  true  | true  => :counts
+}

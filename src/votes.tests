@@ -1,0 +1,129 @@
+import calls { Edit }
+import server/scenarios { TestClient, anonymous }
+import ../share/voting { Tally }
+import ./account { signed_in }
+import ./main { play }
+import ./people { id_of, invited }
+import ./records { Choice, Reason }
+import ./requests { change_amount, entered }
+import ./specimens { described, recorded }
+
+with scenarios
+
+// A manager, three curators, and the id of a specimen of 1,000 mg.
+pub data Museum { manager: TestClient, ann: TestClient, bo: TestClient, cy: TestClient, dodo: Text }
+
+pub fn Museum.new() -> Museum {
+  manager = signed_in("manager")
+  Museum {
+    ann: invited("ann", :curator).0,
+    bo: invited("bo", :curator).0,
+    cy: invited("cy", :curator).0,
+    dodo: recorded(manager, "Dodo", 1_000),
+    manager,
+  }
+}
+
+// Returns what the curator's screen has for the request now.
+pub fn question_for(curator: TestClient, number: Int) -> Seen<Question> {
+  Seen.of(curator.send(Server.votes.roll_call(number)).question else panic("they may vote"))
+}
+
+pub fn vote(curator: TestClient, number: Int, choice: Choice, reason: Reason = "I've read it.") {
+  curator.send(Server.votes.cast(question_for(curator, number), Ballot { choice, reason }))
+}
+
+pub fn approve_by(curators: [TestClient], number: Int) {
+  for curator in curators { vote(curator, number, :approve) }
+}
+
+pub const in_favor: Ballot = Ballot { choice: :approve, reason: "It's worth it." }
+
+fn tally(reader: TestClient, number: Int) -> Tally {
+  reader.send(Server.requests.one(number)).standing.tally
+}
+
+test "a curator has one vote on each request, and can change it" {
+  play(() => {
+    Museum { manager, ann, bo, dodo, .. } = Museum()
+    (first, second) = (entered(manager, dodo, 10), entered(manager, dodo, 20))
+    approve_by([ann, ann, bo], first)
+    expect tally(ann, first) == Tally { curators: 3, approving: 2 }
+    expect tally(ann, second) == Tally { curators: 3 }
+
+    vote(ann, first, each(:oppose, :abstain))
+    expect tally(ann, first) == Tally { curators: 3, approving: 1, withholding: 1 }
+  })
+}
+
+test "a manager, an observer and a visitor have no vote" {
+  play(() => {
+    Museum { manager, ann, dodo, .. } = Museum()
+    casting = Server.votes.cast(question_for(ann, entered(manager, dodo, 10)), in_favor)
+    for other in [manager, invited("olive").0] {
+      expect other.send(Server.votes.roll_call(1)).question is none
+      expect other.send(casting) fails e and e.message == "Only curators vote."
+    }
+
+    expect anonymous().send(casting) fails e and e.kind is :signed_out
+  })
+}
+
+test "a vote stops counting when its curator leaves the committee" {
+  play(() => {
+    Museum { manager, ann, bo, dodo, .. } = Museum()
+    approve_by([ann, bo], entered(manager, dodo, 10))
+    id = id_of(manager, "ann")
+    manager.send(each(Server.people.set_disabled(id, true), Server.people.set_role(id, :manager)))
+    expect tally(bo, 1) == Tally { curators: 2, approving: 1 }
+    expect bo.send(Server.votes.roll_call(1)).voters[2].vote?.weight == :left_committee
+  })
+}
+
+test "an invited curator counts until the invitation is withdrawn" {
+  play(() => {
+    Museum { manager, dodo, .. } = Museum()
+    number = entered(manager, dodo, 10)
+    manager.send(Server.people.invite("di", "di@example.com", :curator))
+    expect tally(manager, number).curators == 4
+    manager.send(Server.people.withdraw(id_of(manager, "di")))
+    expect tally(manager, number).curators == 3
+  })
+}
+
+test "changing a request sets its votes aside, even if it's changed back" {
+  play(() => {
+    Museum { manager, ann, bo, dodo, .. } = Museum()
+    vote(ann, entered(manager, dodo, 10), :approve)
+    change_amount(manager, 1, 10)
+    expect tally(ann, 1).approving == 1
+
+    out_of_date = question_for(bo, 1)
+    change_amount(manager, 1, 400)
+    expect bo.send(Server.votes.cast(out_of_date, in_favor)) fails e
+      and e.message.contains("Look again")
+    change_amount(manager, 1, 10)
+    expect tally(ann, 1).approving == 0
+  })
+}
+
+test "correcting a specimen's amount sets votes aside, but correcting its name doesn't" {
+  play(() => {
+    Museum { manager, ann, dodo, .. } = Museum()
+    vote(ann, entered(manager, dodo, 600), :approve)
+    renamed = described("Raphus", 1_000)
+    _ = manager.send(Server.specimens.update(dodo, Edit.of(described("Dodo", 1_000), renamed)))
+    expect tally(ann, 1).approving == 1
+    _ = manager.send(Server.specimens.update(dodo, Edit.of(renamed, described("Raphus", 9_000))))
+    expect tally(ann, 1).approving == 0
+  })
+}
+
+test "a vote that arrives late doesn't replace the curator's newer one" {
+  play(() => {
+    Museum { manager, ann, dodo, .. } = Museum()
+    delayed = Server.votes.cast(question_for(ann, entered(manager, dodo, 10)), in_favor)
+    vote(ann, 1, :oppose)
+    expect ann.send(delayed) fails e and e.code == "changed_elsewhere"
+  })
+}
