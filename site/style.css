@@ -25,6 +25,7 @@ h2 { font-size: 1.3rem; overflow-wrap: anywhere }
 .with-aside { display: grid; gap: 2rem 3rem; align-items: start; grid-template-columns: minmax(0, 1fr) }
 .with-aside > * { display: grid; gap: 2rem; grid-template-columns: minmax(0, 1fr) }
 @media (min-width: 70rem) { .with-aside { grid-template-columns: minmax(0, 1fr) 17rem } }
+@media (width < 70rem) { .first-when-narrow { order: -1 } }
 
 .pair { display: grid; gap: 1rem; grid-template-columns: repeat(auto-fit, minmax(11rem, 1fr)) }
 .heading { display: flex; flex-wrap: wrap; align-items: baseline; justify-content: space-between; gap: 0.5rem 1rem }
@@ -56,6 +57,17 @@ h2 { font-size: 1.3rem; overflow-wrap: anywhere }
 .rule > .bar-unanimity { border-color: var(--scarce) }
 .rule dt { color: var(--foreground); font-weight: 600 }
 .rule dd { margin: 0; color: var(--muted-foreground) }
+
+/* Votes */
+
+.ballot { border-color: var(--ring) }
+.choices { display: flex; flex-wrap: wrap; gap: 0.5rem }
+.choices label { flex: 1; padding: 0.625rem 0.75rem; border: 1px solid var(--border); border-radius: var(--radius); cursor: pointer }
+.choices label:has(:checked) { border-color: var(--ring); background: var(--selected) }
+
+.voters { margin: 0; padding: 0; list-style: none }
+.voters li { display: flex; gap: 0.75rem; margin: 0; padding-block: 0.875rem; border-top: 1px solid var(--border) }
+.voters li > div { display: grid; flex: 1; align-content: center; gap: 0.25rem; min-width: 0 }
 
 /* Signing in */
 

@@ -1,5 +1,6 @@
 import calls { Edit }
-import server/scenarios { TestClient, anonymous }
+import test_tabs { css }
+import server/scenarios { TestClient, anonymous, becomes_true }
 import ../share/voting { Tally }
 import ./account { signed_in }
 import ./main { play }
@@ -125,5 +126,65 @@ test "a vote that arrives late doesn't replace the curator's newer one" {
     delayed = Server.votes.cast(question_for(ann, entered(manager, dodo, 10)), in_favor)
     vote(ann, 1, :oppose)
     expect ann.send(delayed) fails e and e.code == "changed_elsewhere"
+  })
+}
+
+// ## Through the page
+
+test "a curator votes and changes their mind, and a colleague's screen follows" with test_tabs {
+  play(() => {
+    Museum { manager, ann, bo, dodo, .. } = Museum()
+    vote(bo, entered(manager, dodo, 10), :abstain, "She's my student.")
+    (tab, watching) = (ann.open_tab("/requests/1"), manager.open_tab("/requests/1"))
+    expect not watching.is_visible("Cast my vote") and not tab.is_visible("Edit")
+
+    tab.click("Approve")
+    tab.type("Your reason", " ")
+    tab.click("Cast my vote")
+    expect tab.is_visible("Say why, in up to 2,000 characters.")
+    tab.type("Your reason", "A small price.")
+    tab.click("Cast my vote")
+    expect becomes_true(15s, () => watching.is_visible("Majority: needs 2 of 3, has 1"))
+    expect watching.texts(css(".voters strong, .voters .choice, .voters p"))
+      == ["ann", "Approve", "A small price.", "bo", "Abstain", "She's my student.", "cy", "No vote"]
+    expect [1, 2, 3].map(
+      seat => watching.attribute(css(".seats i:nth-child({seat})"), "class") else ""
+    ) == ["approving", "last-needed", "withholding"]
+
+    tab.click("Change my vote")
+    tab.click("Oppose")
+    tab.type("Your reason", "A scan would do.")
+    tab.click("Cast my vote")
+    expect becomes_true(15s, () => watching.is_visible("Blocked"))
+  })
+}
+
+test "each person's first screen starts with what's waiting on them" with test_tabs {
+  play(() => {
+    Museum { manager, ann, bo, dodo, .. } = Museum()
+    approve_by([ann, bo], entered(manager, dodo, 10))
+    _ = entered(manager, dodo, 20)
+
+    headings = css("section[aria-label] > h2, .request a")
+    expect ann.open_tab("/").texts(headings)
+      == ["Needs your vote", "20 mg of Dodo", "Waiting", "10 mg of Dodo"]
+    expect manager.open_tab("/").texts(headings)
+      == ["Ready to finalize", "10 mg of Dodo", "Waiting", "20 mg of Dodo"]
+  })
+}
+
+test "a curator is stopped once if the amount changes while they write" with test_tabs {
+  play(() => {
+    Museum { manager, ann, dodo, .. } = Museum()
+    tab = ann.open_tab("/requests/{entered(manager, dodo, 10)}")
+    tab.click("Approve")
+    tab.type("Your reason", "A small price.")
+    change_amount(manager, 1, 400)
+    expect becomes_true(15s, () => tab.is_visible("400 mg of Dodo"))
+
+    tab.click("Cast my vote")
+    expect tab.has_text(css("form"), "changed") and tally(ann, 1).approving == 0
+    tab.click("Cast my vote")
+    expect tally(ann, 1).approving == 1
   })
 }

@@ -2,7 +2,7 @@
 import avatar { Avatar }
 import icons { Icon }
 import ../../share/voting { Bar }
-import ../../src/account
+import ../../src/account { Me }
 import ../../src/requests { Curator, Docket }
 import ../../src/summary { Summary }
 import ./layout { Shell }
@@ -11,6 +11,8 @@ import ./request_list { RequestList }
 view DocketScreen() at "/" in Shell {
   live me = await Server.account.me()
   live docket = await Server.requests.docket()
+  live mine = @docket.waiting.filter(request => is_turn_of(@me, request))
+  live others = @docket.waiting.filter(request => not is_turn_of(@me, request))
 
   <title>"Requests"</title>
   <header>
@@ -28,10 +30,23 @@ view DocketScreen() at "/" in Shell {
       if @docket.waiting.is_empty() {
         <p class="empty">"When a collections manager enters a request, it appears here."</p>
       }
-      <Group title="Waiting" requests={@docket.waiting}/>
+      <Group
+        title={if @me.may_vote { "Needs your vote" } else { "Ready to finalize" }}
+        requests={@mine}
+      />
+      <Group title="Waiting" requests={@others}/>
     </div>
     <Committee curators={@docket.committee}/>
   </div>
+}
+
+fn is_turn_of(me: Me, request: Summary) -> Bool {
+  prospect = request.standing.prospect()
+  if me.may_vote {
+    return request.my_choice is none and prospect is not :too_little_left
+  }
+
+  me.may_manage and prospect is :passes
 }
 
 view Group(title: Str, requests: List<Summary>) {

@@ -93,6 +93,9 @@ pub view RequestEditor(request: Summary, on.close) {
       }
     >
       <h2>"Edit request {request.number}"</h2>
+      <p class="alert warning">
+        "Any change sets aside the votes so far, and the curators vote again."
+      </p>
       <ProposalFields
         proposal={edit @draft}
         stock={request.standing.stock}

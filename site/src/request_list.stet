@@ -21,6 +21,9 @@ view RequestCard(request: Summary) {
         <small>"No. {request.number} · {@proposal.method} · {@proposal.researcher}"</small>
       </div>
       <div class="row">
+        if request.my_choice is some(choice) {
+          <small class="muted">"You {choice.past_tense}"</small>
+        }
         <ProspectBadge standing={request.standing}/>
       </div>
     </div>

@@ -4,14 +4,17 @@ import ../../share/material { mg }
 import ../../src/account
 import ../../src/requests
 import ../../src/summary { Summary }
+import ../../src/votes
 import ./gauge { Gauge }
 import ./layout { Shell }
 import ./request_buttons { ManagerButtons }
+import ./roll_call { VoteForm, Voters }
 import ./standing { ProspectBadge, Seats, votes_text }
 
 view RequestScreen(number: Int) at "/requests/{number}" in Shell {
   live me = await Server.account.me()
   live request = await Server.requests.one(number)
+  live roll = await Server.votes.roll_call(number)
   live proposal = @request.proposal
 
   <title>"Request {number}"</title>
@@ -37,9 +40,13 @@ view RequestScreen(number: Int) at "/requests/{number}" in Shell {
         <div class="tally">
           <Seats standing={@request.standing}/><p>{votes_text(@request.standing)}</p>
         </div>
+        if @roll.question is some(question) {
+          <VoteForm question={question} counted={@request.my_choice}/>
+        }
+        <Voters voters={@roll.voters} remaining={@request.standing.stock.remaining}/>
       </section>
     </div>
-    <aside>
+    <aside class="first-when-narrow">
       <section class="stack">
         <h2>{@proposal.method}</h2>
         <p class="prose">{@proposal.purpose}</p>

@@ -42,6 +42,11 @@ pub view SpecimenEditor(file: SpecimenFile, on.close) {
     >
       <h2>"Edit the specimen"</h2>
       <SpecimenFields specimen={edit @draft}/>
+      if @draft.original.value() != file.details.original and not file.requests.is_empty() {
+        <p class="alert warning">
+          "Correcting the amount sets aside the votes on its waiting requests."
+        </p>
+      }
       <footer>
         <button type="button" on.click={on.close()}>"Cancel"</button>
         <button class="primary">"Save"</button>
