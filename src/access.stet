@@ -23,6 +23,15 @@ pub fn request(db: State, number: Int) -> Request {
   db.requests.get(number) else fail calls.not_found("There's no request with that number.")
 }
 
+pub fn waiting_request(db: State, number: Int) -> Request {
+  saved = request(db, number)
+  if saved.decision is not none {
+    fail calls.invalid("Request {number} has already been decided.")
+  }
+
+  saved
+}
+
 // Oldest first.
 pub fn waiting_requests(db: State) -> List<(Int, Request)> {
   db.requests.all_by(it => it.waiting).to_list().sorted_by(row => row.0)
@@ -34,5 +43,5 @@ pub fn requests_for(db: State, specimen_id: Str) -> List<(Int, Request)> {
 
 pub fn request_to_vote_on(db: State, user_id: Str, number: Int) -> Request {
   if not may_vote(db, user_id) { fail calls.forbidden("Only curators vote.") }
-  request(db, number)
+  waiting_request(db, number)
 }

@@ -2,6 +2,7 @@ import server/access_test { Customer }
 import server/scenarios { anonymous }
 import server/two_worlds
 import ./account { signed_in }
+import ./decisions { finalizing }
 import ./main { play }
 import ./people { invited }
 import ./requests { entered }
@@ -62,5 +63,8 @@ test "only a manager can tell what someone's email address is" {
       () => manager.post_call(Server.people.invite("Ann", "ann@example.com", :curator)),
       () => manager.post_call(Server.people.invite("Ann", "amy@example.com", :curator)),
     )
+
+    _ = bo.post_call(finalizing([1]))  // The test can't make up this call by itself.
+    _ = anonymous().post_call(finalizing([1]))
   })
 }

@@ -1,7 +1,7 @@
 // The rows that the server saves. A form shows the message that follows each `where`.
 import unicode
 import server/store
-import ../share/material { Amount, Mass }
+import ../share/material { Amount, Mass, Stock }
 
 pub type UserName = Text
   where not it.is_blank() and it.char_count() <= 100, "Enter a name of up to 100 characters."
@@ -67,6 +67,7 @@ pub data Request {
   // This goes up when what the curators are asked changes. Only votes on the latest one count.
   revision: Int = 1,
   entered_at: Moment,
+  decision: Decision? = none,  // It's waiting until it has one.
 }
 
 // Both are by the specimen's id.
@@ -75,7 +76,7 @@ pub data RequestIndexes { specimen: store.Index<Text>, waiting: store.Index<Text
 pub RequestIndexes is store.Indexes<Int, Request> {
   fn add_keys(edit self, _number: Int, request: Request) {
     @specimen.add(request.specimen_id)
-    @waiting.add(request.specimen_id)
+    if request.decision is none { @waiting.add(request.specimen_id) }
   }
 }
 
@@ -91,3 +92,21 @@ pub data Ballot { choice: Choice, reason: Reason }
 
 // `revision` and `remaining` are what the request and its specimen had when the vote was cast.
 pub data Vote { ballot: Ballot, revision: Int, remaining: Mass, cast_at: Moment }
+
+// ## Decisions
+
+// An approval has the place of its cut in the specimen's ledger.
+pub type Outcome = approved(place: Int) | declined | withdrawn
+
+// This keeps the material and the curators that the request was judged on, since both may change.
+pub data Decision {
+  outcome: Outcome,
+  note: Remarks,
+  stock: Stock,
+  committee: List<Text>,
+  manager_id: Text,
+  made_at: Moment,
+}
+
+// A line in a specimen's ledger: which request took a sample, and what that left.
+pub data Cut { request: Int, left: Mass }

@@ -42,7 +42,7 @@ export mutation enter(
 }
 
 export mutation revise(_: Staff, edit db: State, number: Int, change: Edit<Proposal>) -> Proposal {
-  saved = access.request(db, number)
+  saved = access.waiting_request(db, number)
   proposal = change.over(saved.proposal)
   if proposal == saved.proposal { return proposal }
 

@@ -10,7 +10,7 @@ pub State is saved_state.Stored {
 
   fn rules(before: State, after: State, edit tx: saved_state.Tx) {
     // A new table won't compile until it's listed here.
-    State { names, curators, specimens, requests, votes } = after
+    State { names, curators, specimens, requests, votes, cuts } = after
     is_manager = tx.role >= Role.manager.rank
 
     is_own_name = names.all_changes(before.names, (id, _, _) => id == tx.user_id)
@@ -32,6 +32,49 @@ pub State is saved_state.Stored {
     kept_own_votes =
       tx.keeps_rule("only a curator votes, and only in their own name", are_own_votes)
     proved require kept_own_votes
+
+    are_timely = votes.all_changes(before.votes, ((number, _), _, vote) => {
+      requests.get(number) is some(request)
+        and request.decision is none
+        and vote?.revision == request.revision
+    })
+
+    kept_timely = tx.keeps_rule("a vote is on a waiting request, as it now reads", are_timely)
+    proved require kept_timely
+
+    are_final = requests.all_old_rows(before.requests, request => request.decision is none)
+      and cuts.all_old_rows(before.cuts, _ => false)
+    kept_final = tx.keeps_rule("a decision is final", are_final)
+    proved require kept_final
+
+    have_votes = requests.all_changes(before.requests, (number, _, request) => {
+      request is some(saved) and before.has_the_votes(number, saved)
+    })
+
+    kept_votes = tx.keeps_rule("an approval has the votes for what it leaves", have_votes)
+    proved require kept_votes
+
+    are_cut = requests.all_changes(before.requests, (number, _, request) => {
+      request is some(saved) and after.is_in_ledger(number, saved)
+    })
+
+    kept_cuts = tx.keeps_rule("an approval is judged on the material in the ledger", are_cut)
+    proved require kept_cuts
+
+    follow_on = cuts.all_changes(before.cuts, ((specimen_id, place), _, cut) => {
+      cut is some(saved) and after.follows_on(specimen_id, place, saved)
+    })
+
+    kept_ledger = tx.keeps_rule("a cut takes its amount from what the last one left", follow_on)
+    proved require kept_ledger
+
+    are_fixed = specimens.all_changes(before.specimens, (id, old_row, new_row) => {
+      (some(was), some(now)) = (old_row, new_row) else return true
+      was.details.original == now.details.original or cuts.count_under(id) == 0
+    })
+
+    kept_originals = tx.keeps_rule("the original amount is fixed by the first cut", are_fixed)
+    proved require kept_originals
   }
 
   // A new release also tests these on the rows that it starts with.

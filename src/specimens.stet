@@ -57,7 +57,17 @@ export mutation update(
   saved = access.specimen(db, id)
   details = change.over(saved.details)
   check_number_is_free(db, id, details.catalog_number)
-  if details.original != saved.details.original { set_votes_aside(edit db, id) }
+  if details.original != saved.details.original {
+    if db.cut_count(id) > 0 {
+      fail calls.invalid(
+        "A sample has been approved, so the original amount is fixed.",
+        field: "original",
+      )
+    }
+
+    set_votes_aside(edit db, id)
+  }
+
   db.specimens.put(id, Specimen { ..saved, details })
   details
 }

@@ -1,13 +1,14 @@
 // What the server saves. Rows are held in memory, and each change is synced to a log on disk before
 // the reply is sent. rules.stet has what every change must obey.
 part rules
+part approval_rules
 
 import server/members
 import server/saved_state
 import server/store
 import ../share/material { Stock }
 import ../share/voting { Standing, Tally }
-import ./records { Choice, Request, RequestIndexes, Specimen, SpecimenIndexes, UserName, Vote }
+import ./records { Choice, Cut, Request, RequestIndexes, Specimen, SpecimenIndexes, UserName, Vote }
 import ./roles { Role }
 
 pub type State {
@@ -20,6 +21,9 @@ pub type State {
   pub requests: store.Table<Int, Request, store.InMemory, RequestIndexes> = store.Table(),
   // By the request's number and the curator's id, so nobody has two.
   pub votes: store.Table<(Int, Text), Vote> = store.Table(),
+  // The ledgers, by the specimen's id and a place that counts from 1. The last line of a ledger is
+  // the only record of what remains.
+  pub cuts: store.Table<(Text, Int), Cut> = store.Table(),
 }
 
 pub State is store.Tables
@@ -47,12 +51,25 @@ pub fn State.has_requests(self, specimen_id: Str) -> Bool {
   @requests.count_by(it => it.specimen, specimen_id) > 0
 }
 
+pub fn State.cut_count(self, specimen_id: Str) -> Int { @cuts.count_under(specimen_id) }
+
 pub fn State.stock(self, specimen_id: Str) -> Stock {
+  @stock_after(specimen_id, @cut_count(specimen_id))
+}
+
+// What a specimen had once that many samples had been cut.
+pub fn State.stock_after(self, specimen_id: Str, cuts: Int) -> Stock {
   original = @specimens.get(specimen_id)?.details.original else panic("the specimen exists")
-  Stock { original, remaining: original }
+  if cuts == 0 { return Stock { original, remaining: original } }
+  cut = @cuts.get((specimen_id, cuts)) else panic("a ledger has no gaps")
+  Stock { original, remaining: cut.left }
 }
 
 pub fn State.committee(self) -> List<Text> { @curators.all().keys() }
+
+pub fn State.committee_for(self, request: Request) -> List<Text> {
+  request.decision?.committee else @committee()
+}
 
 // The numbers of a specimen's waiting requests.
 pub fn State.waiting_for(self, specimen_id: Str) -> List<Int> {
@@ -65,8 +82,13 @@ pub fn State.choice_of(self, curator_id: Str, number: Int, revision: Int) -> Cho
   if vote.revision == revision { vote.ballot.choice } else { none }
 }
 
+// A request that has been decided stands as it did then.
 pub fn State.standing(self, number: Int, request: Request) -> Standing {
-  (stock, committee) = (@stock(request.specimen_id), @committee())
+  claim result.tally.approving
+    == count_approvals(@committee_for(request), @votes, number, request.revision)
+
+  stock = request.decision?.stock else @stock(request.specimen_id)
+  committee = @committee_for(request)
   tally = Tally {
     curators: committee.size,
     approving: committee.count(id => @choice_of(id, number, request.revision) == :approve),

@@ -97,3 +97,88 @@ test "only a curator votes, and only in their own name" {
   expect museum.as_manager(db => put_vote(edit db, 1, ann)) == rule
   expect museum.as_manager(db => put_vote(edit db, 1, "mary")) == rule
 }
+
+// ## Approvals
+
+// Approves a request without any of the checks in decisions.stet.
+fn force_cut(edit db: State, number: Int, place: Int, judged_on: Int, left: Int) {
+  decision = records.Decision {
+    outcome: :approved(place),
+    note: "",
+    stock: Stock { original: 100, remaining: Milligrams(judged_on) },
+    committee: db.committee(),
+    manager_id: "mary",
+    made_at: Moment.epoch(),
+  }
+
+  _ = db.requests.update(number, request => { request.decision = decision })
+  db.cuts.put(("dodo", place), Cut { request: number, left: Milligrams(left) })
+}
+
+// That many of the curators have approved both requests, and the rest have abstained.
+fn approved_by(approving: Int, out_of: Int) -> Museum {
+  var museum = Museum(out_of)
+  for i, id in museum.curators {
+    for number in 1..=2 {
+      put_vote(edit museum.db, number, id, if i < approving { :approve } else { :abstain })
+    }
+  }
+
+  museum
+}
+
+fn cut_first(edit db: State) { force_cut(edit db, 1, place: 1, judged_on: 100, left: 70) }
+
+fn cut_both(edit db: State) {
+  cut_first(edit db)
+  force_cut(edit db, 2, place: 2, judged_on: 70, left: 40)
+}
+
+test "an approval has the votes for what it leaves" {
+  rule = "an approval has the votes for what it leaves"
+  expect approved_by(3, out_of: 4).as_manager(cut_first) == "allowed"
+  expect approved_by(2, out_of: 4).as_manager(cut_first) == rule
+  expect approved_by(4, out_of: 4).as_manager(cut_both) == "allowed"
+  expect approved_by(3, out_of: 4).as_manager(cut_both) == rule
+  expect approved_by(0, out_of: 0).as_manager(db => {
+    db.requests.put(3, asking_for(90))
+    force_cut(edit db, 3, place: 1, judged_on: 100, left: 10)
+  }) == rule
+}
+
+test "an approval is judged on the material in the ledger" {
+  (museum, rule) =
+    (approved_by(2, out_of: 3), "an approval is judged on the material in the ledger")
+  expect museum.as_manager(db => {
+    cut_first(edit db)
+    force_cut(edit db, 2, place: 2, judged_on: 100, left: 40)
+  }) == rule
+
+  expect museum.as_manager(db => {
+    cut_first(edit db)
+    force_cut(edit db, 2, place: 1, judged_on: 100, left: 70)
+  }) == rule
+}
+
+test "a cut takes its amount from what the last one left" {
+  (museum, rule) = (approved_by(3, out_of: 3), "a cut takes its amount from what the last one left")
+  expect museum.as_manager(db => force_cut(edit db, 1, place: 1, judged_on: 90, left: 60)) == rule
+  expect museum.as_manager(db => force_cut(edit db, 1, place: 2, judged_on: 100, left: 70)) == rule
+  expect museum.as_manager(db => db.cuts.put(("dodo", 1), Cut { request: 1, left: 70 })) == rule
+  expect museum.as_manager(db => {
+    cut_first(edit db)
+    force_cut(edit db, 2, place: 2, judged_on: 100, left: 70)
+  }) == rule
+}
+
+test "nothing that a decision rests on changes afterward" {
+  var museum = approved_by(3, out_of: 3)
+  cut_first(edit museum.db)
+  ann = museum.curators[0]
+  expect museum.as_manager(db => db.requests.put(1, asking_for(30))) == "a decision is final"
+  expect museum.as_manager(db => db.cuts.remove(("dodo", 1))) == "a decision is final"
+  expect museum.as_manager(db => db.specimens.put("dodo", dodo(500)))
+    == "the original amount is fixed by the first cut"
+  expect museum.verdict(:curator, ann, db => put_vote(edit db, 1, ann, :oppose))
+    == "a vote is on a waiting request, as it now reads"
+}

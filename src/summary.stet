@@ -2,8 +2,22 @@
 import server/backend { User }
 import ../share/voting { Standing }
 import ./access
-import ./records { Choice, Proposal, Request }
+import ./records { Choice, Outcome, Proposal, Request }
 import ./state { State }
+
+pub table Verdict | title: Str  | tone: Literal {
+  approved        | "Approved"  | "success"
+  declined        | "Declined"  | "danger"
+  withdrawn       | "Withdrawn" | ""
+}
+
+table verdict_of(outcome: Outcome) -> Verdict {
+  :approved(_) => :approved
+  :declined    => :declined
+  :withdrawn   => :withdrawn
+}
+
+pub data ShownDecision { verdict: Verdict, note: Text, manager: Text, made_at: Moment }
 
 pub data Summary {
   key number: Int,
@@ -15,6 +29,7 @@ pub data Summary {
   entered_at: Moment,
   standing: Standing,
   my_choice: Choice?,
+  decision: ShownDecision?,
 }
 
 pub fn Summary.new(db: State, user: User, number: Int, request: Request) -> Summary {
@@ -29,5 +44,11 @@ pub fn Summary.new(db: State, user: User, number: Int, request: Request) -> Summ
     entered_at: request.entered_at,
     standing: db.standing(number, request),
     my_choice: db.choice_of(user.id, number, request.revision),
+    decision: request.decision.map(made => ShownDecision {
+      verdict: verdict_of(made.outcome),
+      note: made.note,
+      manager: db.name_of(made.manager_id),
+      made_at: made.made_at,
+    }),
   }
 }

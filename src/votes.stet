@@ -50,7 +50,7 @@ pub data RollCall { voters: List<Voter>, question: Question? }
 // Lists the committee, and then anyone who voted and has left it.
 export query roll_call(user: User, db: State, number: Int) -> RollCall {
   request = access.request(db, number)
-  committee = db.committee()
+  committee = db.committee_for(request)
   former = db.votes.all().under(number).keys().map(key => key.1).filter(id => not committee.has(id))
   voters = (committee + former).map(id => Voter {
     id,
@@ -58,7 +58,7 @@ export query roll_call(user: User, db: State, number: Int) -> RollCall {
     vote: db.votes.get((number, id)).map(vote => ShownVote(vote, request, committee.has(id))),
   })
 
-  may_vote = access.may_vote(db, user.id)
+  may_vote = request.decision is none and access.may_vote(db, user.id)
   RollCall {
     voters,
     question: if may_vote { Question(db, number, request, user.id) } else { none },

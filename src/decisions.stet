@@ -1,0 +1,84 @@
+// A manager's decisions, each of which is final.
+import calls { Seen }
+import server/backend { Staff, Tx }
+import ../share/material { Stock, mg }
+import ../share/voting { Standing }
+import ./access
+import ./records { Cut, Decision, Outcome, Remarks, Request }
+import ./state { State }
+
+// Which request a manager saw, and in what wording. The votes and the material aren't in it,
+// since a request is judged on those as they are when its turn comes.
+pub data Terms { number: Int, revision: Int }
+
+// Approves the requests in order, each on what the ones before it left. If any falls short, the
+// mutation fails, and so none is approved.
+export mutation finalize(_: Staff, edit db: State, edit tx: Tx, seen: Seen<List<Terms>>) {
+  seen.check_unchanged(seen.value.map(terms => current_terms(db, terms.number)))
+  for terms in seen.value {
+    invariant identical(db.votes, old db.votes) and identical(db.curators, old db.curators)
+    invariant every number: Int {
+      db.requests.row(number) == (old db).requests.row(number)
+        or (db.requests.row(number) is some(saved) and (old db).has_the_votes(number, saved))
+    }
+
+    approve(edit db, edit tx, terms.number)
+  }
+}
+
+fn current_terms(db: State, number: Int) -> Terms {
+  Terms { number, revision: access.waiting_request(db, number).revision }
+}
+
+fn approve(edit db: State, edit tx: Tx, number: Int) {
+  claim if succeeds {
+    db.requests.row(number) is some(saved) and (old db).has_the_votes(number, saved)
+  }
+
+  request = access.waiting_request(db, number)
+  left = check_passes(number, db.standing(number, request))
+  place = db.cut_count(request.specimen_id) + 1
+  decide(edit db, edit tx, number, request, :approved(place), note: "")
+  db.cuts.insert((request.specimen_id, place), Cut { request: number, left: left.remaining })
+}
+
+// Returns what the request leaves, or fails with why it can't be approved.
+fn check_passes(number: Int, standing: Standing) -> Stock {
+  claim succeeds == (standing.prospect() is :passes)
+
+  Standing { stock, amount, tally } = standing
+  left = standing.left()
+    else fail refusal(number, "asks for {mg(amount)}, with only {mg(stock.remaining)} left")
+  if standing.prospect() is :passes { return left }
+  if tally.curators == 0 { fail refusal(number, "has no curators to vote on it") }
+
+  needed = standing.votes_needed() else panic("there's enough left")
+  fail refusal(
+    number,
+    "would leave {mg(left.remaining)}, so it needs {needed} of {tally.curators} votes, and has {tally.approving}",
+  )
+}
+
+fn refusal(number: Int, why: Str) -> calls.CallError {
+  calls.invalid("Nothing was finalized. Request {number} {why}.")
+}
+
+fn decide(
+  edit db: State,
+  edit tx: Tx,
+  number: Int,
+  request: Request,
+  outcome: Outcome,
+  note: Remarks,
+) {
+  decision = Decision {
+    outcome,
+    note,
+    stock: db.stock(request.specimen_id),
+    committee: db.committee(),
+    manager_id: tx.user_id,
+    made_at: tx.now,
+  }
+
+  db.requests.put(number, Request { ..request, decision })
+}

@@ -1,0 +1,139 @@
+import calls { Edit, ExportCall }
+import tasks
+import server/scenarios { kill, start }
+import ../share/material { Amount, Mass }
+import ./account { signed_in }
+import ./main { play }
+import ./people { id_of, invited }
+import ./requests { change_amount, entered }
+import ./specimens { described, recorded }
+import ./votes { Museum, approve_by, in_favor, question_for, vote }
+
+with scenarios
+
+// The call that finalizes requests which haven't been edited.
+pub fn finalizing(numbers: [Int]) -> ExportCall<()> {
+  Server.decisions.finalize(Seen.of(numbers.map(number => Terms { number, revision: 1 })))
+}
+
+// Enters a request for the dodo, which that many of the three curators approve.
+pub fn backed(museum: Museum, amount: Amount, votes: Size) -> Int {
+  number = entered(museum.manager, museum.dodo, amount)
+  approve_by([museum.ann, museum.bo, museum.cy][..votes], number)
+  number
+}
+
+pub fn remaining(museum: Museum) -> Mass {
+  museum.manager.send(Server.specimens.one(museum.dodo)).stock.remaining
+}
+
+test "a majority can give half, and every curator has to agree to any more" {
+  play(() => {
+    museum = Museum()
+    museum.manager.send(finalizing([backed(museum, 500, votes: 2)]))
+    expect museum.manager.send(finalizing([backed(museum, 0.01, votes: 2)])) fails e
+      and e.message.ends_with("would leave 499.99 mg, so it needs 3 of 3 votes, and has 2.")
+
+    vote(museum.cy, 2, :approve)
+    museum.manager.send(finalizing([2]))
+    expect remaining(museum) == 499.99
+  })
+}
+
+test "of requests that are finalized in one call, each is judged on what the last left" {
+  play(() => {
+    museum = Museum()
+    (divided, unanimous) = (backed(museum, 300, votes: 2), backed(museum, 300, votes: 3))
+    expect museum.manager.send(finalizing([unanimous, divided])) fails e
+      and e.message.starts_with("Nothing was finalized. Request 1 would leave 400 mg")
+    expect museum.manager.send(finalizing([unanimous, unanimous])) fails e and e.kind is :invalid
+    expect remaining(museum) == 1_000
+
+    museum.manager.send(finalizing([divided, unanimous]))
+    expect remaining(museum) == 400
+  })
+}
+
+// Two managers each finalize a request at the same moment. Returns how many of them succeed.
+fn race(museum: Museum, amount: Amount, votes: Size) -> Int {
+  managers = [museum.manager, invited("max", :manager).0]
+  numbers = [backed(museum, amount, votes), backed(museum, amount, votes)]
+  replies = tasks.map_index(2, i => managers[i].post_call(finalizing([numbers[i]])))
+  replies.count(reply => reply.status() == 200)
+}
+
+data Race { amount: Amount, votes: Size, approved: Int, left: Mass }
+
+test "when two managers finalize at once, the second is judged on what the first left" {
+  case = each(
+    Race { amount: 250, votes: 2, approved: 2, left: 500 },
+    Race { amount: 300, votes: 2, approved: 1, left: 700 },
+    Race { amount: 500, votes: 3, approved: 2, left: 0 },
+    Race { amount: 600, votes: 3, approved: 1, left: 400 },
+  )
+
+  play(() => {
+    simulate(only: [], () => {
+      museum = Museum()
+      expect race(museum, case.amount, case.votes) == case.approved
+      expect remaining(museum) == case.left
+    })
+  })
+}
+
+test "a request isn't finalized on a screen that's out of date" {
+  play(() => {
+    museum = Museum()
+    (retracted, edited) = (backed(museum, 10, votes: 2), backed(museum, 10, votes: 2))
+    vote(museum.bo, retracted, :oppose)
+    expect museum.manager.send(finalizing([retracted])) fails e
+      and e.message.ends_with("and has 1.")
+
+    change_amount(museum.manager, edited, 400)
+    approve_by([museum.ann, museum.bo], edited)
+    expect museum.manager.send(finalizing([edited])) fails e and e.code == "changed_elsewhere"
+  })
+}
+
+test "a decision stands, whatever happens afterward" {
+  play(() => {
+    museum = Museum()
+    Museum { manager, cy, dodo, .. } = museum
+    too_late = Server.votes.cast(question_for(cy, backed(museum, 100, votes: 2)), in_favor)
+    manager.send(finalizing([1]))
+    as_decided = manager.send(Server.requests.one(1))
+
+    is_decided = "Request 1 has already been decided."
+    expect cy.send(too_late) fails e and e.message == is_decided
+    expect manager.send(finalizing([1])) fails e and e.message == is_decided
+    expect change_amount(manager, 1, 5) fails e and e.message == is_decided
+    correction = Edit.of(described("Dodo", 1_000), described("Dodo", 2_000))
+    expect manager.send(Server.specimens.update(dodo, correction)) fails e
+      and e.message.ends_with("the original amount is fixed.")
+
+    manager.send(finalizing([backed(museum, 900, votes: 3)]))
+    manager.send(Server.people.set_disabled(id_of(manager, "ann"), true))
+    kill()
+    start([])
+    expect manager.send(Server.requests.one(1)) == as_decided and remaining(museum) == 0
+  })
+}
+
+test "nothing is approved while there are no curators" {
+  play(() => {
+    manager = signed_in("manager")
+    number = entered(manager, recorded(manager, "Dodo", 100), 100)
+    expect manager.send(finalizing([number])) fails e and e.message.contains("has no curators")
+  })
+}
+
+test "a sample is cut once, even if the server crashes or its disk fails" {
+  play(() => {
+    museum = Museum()
+    call = finalizing([backed(museum, 100, votes: 2), backed(museum, 50, votes: 2)])
+    retrying = museum.manager.with_header("idempotency-key", "first-try")
+    _ = simulate(() => retrying.post_call(call))
+    retrying.send(call)
+    expect remaining(museum) == 850
+  })
+}
