@@ -52,6 +52,8 @@ pub fn Standing.prospect(self) -> Prospect {
   if @tally.curators - @tally.withholding < needed { :blocked } else { :undecided }
 }
 
+pub fn Standing.is_lost(self) -> Bool { @prospect() is :blocked | :too_little_left }
+
 // A request never gets easier to pass because another has been cut, or because it asks for more.
 pub proof fn the_bar_never_falls(easier: Standing, harder: Standing) {
   require harder.tally == easier.tally and harder.stock.original == easier.stock.original

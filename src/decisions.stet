@@ -4,7 +4,7 @@ import server/backend { Staff, Tx }
 import ../share/material { Stock, mg }
 import ../share/voting { Standing }
 import ./access
-import ./records { Cut, Decision, Outcome, Remarks, Request }
+import ./records { Cut, Decision, Outcome, Reason, Remarks, Request }
 import ./state { State }
 
 // Which request a manager saw, and in what wording. The votes and the material aren't in it,
@@ -24,6 +24,24 @@ export mutation finalize(_: Staff, edit db: State, edit tx: Tx, seen: Seen<List<
 
     approve(edit db, edit tx, terms.number)
   }
+}
+
+// Declining is recorded as the committee's answer, so the votes have to bear it out.
+export mutation decline(_: Staff, edit db: State, edit tx: Tx, seen: Seen<Terms>, note: Remarks) {
+  number = seen.value.number
+  seen.check_unchanged(current_terms(db, number))
+  request = access.waiting_request(db, number)
+  if not db.standing(number, request).is_lost() {
+    fail calls.invalid("Request {number} can still pass, so it can't be declined.")
+  }
+
+  decide(edit db, edit tx, number, request, :declined, note)
+}
+
+export mutation withdraw(_: Staff, edit db: State, edit tx: Tx, seen: Seen<Terms>, note: Reason) {
+  number = seen.value.number
+  seen.check_unchanged(current_terms(db, number))
+  decide(edit db, edit tx, number, access.waiting_request(db, number), :withdrawn, note)
 }
 
 fn current_terms(db: State, number: Int) -> Terms {

@@ -137,3 +137,47 @@ test "a sample is cut once, even if the server crashes or its disk fails" {
     expect remaining(museum) == 850
   })
 }
+
+fn as_entered(number: Int) -> Seen<Terms> { Seen.of(Terms { number, revision: 1 }) }
+
+test "a request is declined only once it can't pass, and that takes no material" {
+  play(() => {
+    museum = Museum()
+    declining = Server.decisions.decline(as_entered(backed(museum, 100, votes: 1)), "")
+    vote(museum.bo, 1, :oppose)
+    expect museum.manager.send(declining) fails e and e.message.contains("can still pass")
+
+    vote(museum.cy, 1, :abstain)
+    museum.manager.send(declining)
+    expect museum.ann.send(Server.requests.one(1)).decision?.verdict == :declined
+    expect remaining(museum) == 1_000
+  })
+}
+
+test "a withdrawn request can't be finalized, though it had the votes" {
+  play(() => {
+    museum = Museum()
+    museum.manager.send(
+      Server.decisions.withdraw(as_entered(backed(museum, 100, votes: 3)), "No grant.")
+    )
+    expect museum.manager.send(finalizing([1])) fails e
+      and e.message.contains("already been decided")
+    expect remaining(museum) == 1_000
+  })
+}
+
+test "only a manager decides a request" {
+  play(() => {
+    museum = Museum()
+    seen = as_entered(backed(museum, 100, votes: 3))
+    for other in [museum.ann, invited("olive").0] {
+      for call in [
+        finalizing([1]),
+        Server.decisions.decline(seen, ""),
+        Server.decisions.withdraw(seen, "No."),
+      ] {
+        expect other.send(call) fails e and e.kind is :forbidden
+      }
+    }
+  })
+}

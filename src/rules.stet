@@ -42,6 +42,14 @@ pub State is saved_state.Stored {
     kept_timely = tx.keeps_rule("a vote is on a waiting request, as it now reads", are_timely)
     proved require kept_timely
 
+    asks_again = requests.all_changes(before.requests, (_, old_row, new_row) => {
+      (some(was), some(now)) = (old_row, new_row) else return true
+      now.revision > was.revision or now == Request { ..was, decision: now.decision }
+    })
+
+    kept_revisions = tx.keeps_rule("changing a request sets its votes aside", asks_again)
+    proved require kept_revisions
+
     are_final = requests.all_old_rows(before.requests, request => request.decision is none)
       and cuts.all_old_rows(before.cuts, _ => false)
     kept_final = tx.keeps_rule("a decision is final", are_final)

@@ -98,6 +98,13 @@ test "only a curator votes, and only in their own name" {
   expect museum.as_manager(db => put_vote(edit db, 1, "mary")) == rule
 }
 
+test "changing a request sets its votes aside" {
+  (museum, larger) = (Museum(1), asking_for(50))
+  expect museum.as_manager(db => db.requests.put(1, Request { ..larger, revision: 2 })) == "allowed"
+  expect museum.as_manager(db => db.requests.put(1, larger))
+    == "changing a request sets its votes aside"
+}
+
 // ## Approvals
 
 // Approves a request without any of the checks in decisions.stet.
