@@ -2,7 +2,7 @@ import server/access_test { Customer }
 import server/scenarios { anonymous }
 import server/two_worlds
 import ./account { signed_in }
-import ./decisions { finalizing }
+import ./decisions { ways_to_decide }
 import ./main { play }
 import ./people { invited }
 import ./requests { entered }
@@ -64,7 +64,9 @@ test "only a manager can tell what someone's email address is" {
       () => manager.post_call(Server.people.invite("Ann", "amy@example.com", :curator)),
     )
 
-    _ = bo.post_call(finalizing([1]))  // The test can't make up this call by itself.
-    _ = anonymous().post_call(finalizing([1]))
+    // The test can't make up these calls by itself.
+    for outsider in [bo, anonymous()] {
+      for call in ways_to_decide(1) { _ = outsider.post_call(call) }
+    }
   })
 }

@@ -166,16 +166,17 @@ test "a withdrawn request can't be finalized, though it had the votes" {
   })
 }
 
+pub fn ways_to_decide(number: Int) -> List<ExportCall<()>> {
+  seen = as_entered(number)
+  [finalizing([number]), Server.decisions.decline(seen, ""), Server.decisions.withdraw(seen, "No.")]
+}
+
 test "only a manager decides a request" {
   play(() => {
     museum = Museum()
-    seen = as_entered(backed(museum, 100, votes: 3))
+    number = backed(museum, 100, votes: 3)
     for other in [museum.ann, invited("olive").0] {
-      for call in [
-        finalizing([1]),
-        Server.decisions.decline(seen, ""),
-        Server.decisions.withdraw(seen, "No."),
-      ] {
+      for call in ways_to_decide(number) {
         expect other.send(call) fails e and e.kind is :forbidden
       }
     }

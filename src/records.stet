@@ -67,6 +67,7 @@ pub data Request {
   // This goes up when what the curators are asked changes. Only votes on the latest one count.
   revision: Int = 1,
   entered_at: Moment,
+  cuts_before: Int = 0,  // How many samples the specimen had given when this amount was asked for.
   decision: Decision? = none,  // It's waiting until it has one.
 }
 

@@ -37,7 +37,8 @@ export mutation enter(
   _ = access.specimen(db, specimen_id)
   check_fits(proposal.amount, db.stock(specimen_id))
   number = db.requests.size() + 1  // No request is ever removed.
-  db.requests.insert(number, Request { specimen_id, proposal, entered_at: tx.now })
+  cuts_before = db.cut_count(specimen_id)
+  db.requests.insert(number, Request { specimen_id, proposal, entered_at: tx.now, cuts_before })
   number
 }
 
@@ -46,8 +47,13 @@ export mutation revise(_: Staff, edit db: State, number: Int, change: Edit<Propo
   proposal = change.over(saved.proposal)
   if proposal == saved.proposal { return proposal }
 
-  check_fits(proposal.amount, db.stock(saved.specimen_id))
-  db.requests.put(number, Request { ..saved, proposal, revision: saved.revision + 1 })
+  var revised = Request { ..saved, proposal, revision: saved.revision + 1 }
+  if proposal.amount != saved.proposal.amount {
+    check_fits(proposal.amount, db.stock(saved.specimen_id))
+    revised.cuts_before = db.cut_count(saved.specimen_id)
+  }
+
+  db.requests.put(number, revised)
   proposal
 }
 

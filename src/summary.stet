@@ -28,12 +28,16 @@ pub data Summary {
   proposal: Proposal,
   entered_at: Moment,
   standing: Standing,
+  is_bar_raised: Bool,  // by another request, which was finalized while this one waited
   my_choice: Choice?,
   decision: ShownDecision?,
 }
 
 pub fn Summary.new(db: State, user: User, number: Int, request: Request) -> Summary {
   specimen = access.specimen(db, request.specimen_id).details
+  standing = db.standing(number, request)
+  stock_when_asked = db.stock_after(request.specimen_id, request.cuts_before)
+  first_bar = voting.bar_for(stock_when_asked, request.proposal.amount)
   Summary {
     number,
     revision: request.revision,
@@ -42,7 +46,8 @@ pub fn Summary.new(db: State, user: User, number: Int, request: Request) -> Summ
     catalog_number: specimen.catalog_number,
     proposal: request.proposal,
     entered_at: request.entered_at,
-    standing: db.standing(number, request),
+    standing,
+    is_bar_raised: request.decision is none and standing.bar() != first_bar,
     my_choice: db.choice_of(user.id, number, request.revision),
     decision: request.decision.map(made => ShownDecision {
       verdict: verdict_of(made.outcome),

@@ -1,14 +1,71 @@
 // What a manager can do with a waiting request.
+import calls
+import widgets/dialog { Dialog }
+import ../../src/decisions { Terms }
+import ../../src/specimens
 import ../../src/summary { Summary }
+import ./finalizing
+import ./layout { LongField }
 import ./request_forms { RequestEditor }
 
+type Task = editing | declining | withdrawing
+
 pub view ManagerButtons(request: Summary) {
-  var is_editing = false
+  live decision = calls.deciding_on(finalizing.terms_of(request))
+  live batch = calls.deciding_on<List<Terms>>([finalizing.terms_of(request)])
+  var open: Task? = none
+
+  action finalize() {
+    skip if running
+
+    file = await Server.specimens.one(request.specimen_id)
+    left = file.stock.after(request.proposal.amount)
+      else fail calls.invalid("There's no longer enough left for this request.")
+    if await finalizing.confirm(file.requests, [request.number], left) {
+      await Server.decisions.finalize(@batch.seen)
+    }
+  }
 
   <div class="row">
-    <button class="ghost" on.click={@is_editing = true}>"Edit"</button>
+    <button class="ghost" on.click={@open = :editing}>"Edit"</button>
+    <button class="ghost" on.click={@open = :withdrawing}>"Withdraw"</button>
+    if request.standing.is_lost() { <button on.click={@open = :declining}>"Decline"</button> }
+    if request.standing.prospect() is :passes {
+      <button class="primary" on.click={finalize()}>"Finalize"</button>
+    }
   </div>
-  if @is_editing {
-    <RequestEditor request={request} on.close={@is_editing = false}/>
+  match @open {
+    some(:editing) => <RequestEditor request={request} on.close={@open = none}/>
+    some(:declining) => <Dialog aria-label="Decline the request" on.close={@open = none}>
+      <form on.submit={await Server.decisions.decline(@decision.seen, form)}>
+        <ClosingFields
+          verb="Decline"
+          number={request.number}
+          label="Note (optional)"
+          on.cancel={@open = none}
+        />
+      </form>
+    </Dialog>
+    some(:withdrawing) => <Dialog aria-label="Withdraw the request" on.close={@open = none}>
+      <form on.submit={await Server.decisions.withdraw(@decision.seen, form)}>
+        <ClosingFields
+          verb="Withdraw"
+          number={request.number}
+          label="Reason"
+          on.cancel={@open = none}
+        />
+      </form>
+    </Dialog>
+    none => {}
   }
+}
+
+view ClosingFields(verb: Str, number: Int, label: Str, on.cancel) {
+  <h2>"{verb} request {number}?"</h2>
+  <p class="muted">"This ends the vote, and takes no material. It can't be undone."</p>
+  <LongField label={label} name="note"/>
+  <footer>
+    <button type="button" on.click={on.cancel()}>"Cancel"</button>
+    <button class="danger">"{verb} request"</button>
+  </footer>
 }

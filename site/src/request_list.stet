@@ -24,6 +24,9 @@ view RequestCard(request: Summary) {
         if request.my_choice is some(choice) {
           <small class="muted">"You {choice.past_tense}"</small>
         }
+        if request.is_bar_raised and request.standing.bar() is not none {
+          <span class="badge warning">"Bar raised"</span>
+        }
         <ProspectBadge standing={request.standing}/>
       </div>
     </div>

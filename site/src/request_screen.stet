@@ -3,7 +3,7 @@ import locale
 import ../../share/material { mg }
 import ../../src/account
 import ../../src/requests
-import ../../src/summary { Summary }
+import ../../src/summary { ShownDecision, Summary }
 import ../../src/votes
 import ./gauge { Gauge }
 import ./layout { Shell }
@@ -27,15 +27,20 @@ view RequestScreen(number: Int) at "/requests/{number}" in Shell {
         " · entered {locale.moment_date(@request.entered_at)}"
       </p>
     </hgroup>
-    if @me.may_manage { <ManagerButtons request={@request}/> }
+    if @me.may_manage and @request.decision is none { <ManagerButtons request={@request}/> }
   </header>
+  if @request.decision is some(decision) {
+    <DecisionNotice decision={decision}/>
+  } else if @request.is_bar_raised {
+    <RaisedNotice is_out_of_reach={@request.standing.bar() is none}/>
+  }
   <Material request={@request}/>
   <div class="with-aside">
     <div>
       <section class="stack">
         <div class="heading">
           <h2>"Votes"</h2>
-          <ProspectBadge standing={@request.standing}/>
+          if @request.decision is none { <ProspectBadge standing={@request.standing}/> }
         </div>
         <div class="tally">
           <Seats standing={@request.standing}/><p>{votes_text(@request.standing)}</p>
@@ -58,18 +63,50 @@ view RequestScreen(number: Int) at "/requests/{number}" in Shell {
   </div>
 }
 
+view DecisionNotice(decision: ShownDecision) {
+  <div class="alert {decision.verdict.tone}" role="status">
+    <div>
+      <p>
+        <strong>"{decision.verdict.title} on {locale.moment_date(decision.made_at)}. "</strong>
+        "Recorded by {decision.manager}. The figures and votes are as they stood then."
+      </p>
+      if not decision.note.is_blank() { <p class="prose">{decision.note}</p> }
+    </div>
+  </div>
+}
+
+view RaisedNotice(is_out_of_reach: Bool) {
+  <p class="alert warning" role="status">
+    "Another sample has been approved since this one was asked for. "
+    if is_out_of_reach {
+      "There's no longer enough left for it."
+    } else {
+      "It would now leave less than half, so it needs every curator."
+    }
+  </p>
+}
+
 view Material(request: Summary) {
   live stock = request.standing.stock
   live amount = request.standing.amount
+  live is_taken = request.decision?.verdict == :approved
 
   <div class="card stack">
     <dl class="stats">
       <div><dt>"Original"</dt><dd>{mg(@stock.original)}</dd></div>
-      <div><dt>"Remains now"</dt><dd>{mg(@stock.remaining)}</dd><dd>{@stock.percent()}</dd></div>
+      <div>
+        <dt>
+          if request.decision is none { "Remains now" } else { "Remained then" }
+        </dt>
+        <dd>{mg(@stock.remaining)}</dd>
+        <dd>{@stock.percent()}</dd>
+      </div>
       <div><dt>"Requested"</dt><dd>{mg(@amount)}</dd></div>
       if request.standing.left() is some(left) {
         <div>
-          <dt>"Would remain"</dt>
+          <dt>
+            if @is_taken { "Left" } else { "Would remain" }
+          </dt>
           <dd>{mg(left.remaining)}</dd>
           <dd class.warning={not left.has_half()}>{left.percent()}</dd>
         </div>
@@ -77,6 +114,6 @@ view Material(request: Summary) {
         <div><dt>"Short by"</dt><dd class="danger">{mg(@amount - @stock.remaining)}</dd></div>
       }
     </dl>
-    <Gauge stock={@stock} asked={@amount} has_key={true}/>
+    <Gauge stock={@stock} asked={@amount} has_key={true} is_taken={@is_taken}/>
   </div>
 }

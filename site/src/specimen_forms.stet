@@ -41,7 +41,7 @@ pub view SpecimenEditor(file: SpecimenFile, on.close) {
       }
     >
       <h2>"Edit the specimen"</h2>
-      <SpecimenFields specimen={edit @draft}/>
+      <SpecimenFields specimen={edit @draft} is_cut={file.stock.remaining < file.stock.original}/>
       if @draft.original.value() != file.details.original and not file.requests.is_empty() {
         <p class="alert warning">
           "Correcting the amount sets aside the votes on its waiting requests."
@@ -55,12 +55,21 @@ pub view SpecimenEditor(file: SpecimenFile, on.close) {
   </Dialog>
 }
 
-view SpecimenFields(edit specimen: Draft<SpecimenDetails>) {
+view SpecimenFields(edit specimen: Draft<SpecimenDetails>, is_cut: Bool = false) {
   <Field label="Name" value={edit @specimen.name} required/>
   <div class="pair">
     <Field label="Catalog number" value={edit @specimen.catalog_number} required/>
     <Field label="Collection" value={edit @specimen.collection} required/>
   </div>
-  <Field label="Usable material (mg)" inputmode="decimal" value={edit @specimen.original} required/>
+  <Field
+    label="Usable material (mg)"
+    inputmode="decimal"
+    value={edit @specimen.original}
+    disabled={is_cut}
+    required
+  />
+  <small class="muted">
+    "This is the original amount. It's fixed once a sample has been approved."
+  </small>
   <LongField label="Description (optional)" value={edit @specimen.description}/>
 }

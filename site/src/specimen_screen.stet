@@ -15,7 +15,7 @@ view SpecimenScreen(id: Text) at "/specimens/{id}" in Shell {
   live me = await Server.account.me()
   live file = await Server.specimens.one(id)
   live specimen = @file.details
-  live waiting = @file.requests
+  live waiting = @file.requests.filter(request => request.decision is none)
 
   <title>{@specimen.name}</title>
   <header>

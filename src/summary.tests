@@ -1,0 +1,104 @@
+// What the screens show as requests are decided.
+import test_tabs { BrowserTab, css }
+import server/scenarios { becomes_true, wait }
+import ./decisions { backed, finalizing, remaining }
+import ./main { play }
+import ./people { invited }
+import ./votes { Museum }
+
+with scenarios, test_tabs
+
+fn figures(tab: BrowserTab) -> List<Text> { tab.texts(css(".stats dd")) }
+
+test "finalizing one request raises the bar on another, on a screen that's already open" {
+  play(() => {
+    museum = Museum()
+    _ = (
+      backed(museum, 300, votes: 2),
+      backed(museum, 250, votes: 2),
+      backed(museum, 200, votes: 1),
+    )
+    (office, watching) = (museum.manager.open_tab("/requests/1"), museum.cy.open_tab("/requests/2"))
+    expect watching.is_visible("Majority: needs 2 of 3, has 2")
+
+    office.click("Finalize")
+    expect office.is_visible(
+      "This leaves 700 mg, 70% of the original. Request 2 will then need every curator. It can't be undone."
+    )
+    office.click("Approve and deduct")
+    expect office.has_text(css(".alert"), "Approved on Mar 1, 2027.")
+    expect figures(office) == ["1,000 mg", "1,000 mg", "100%", "300 mg", "700 mg", "70%"]
+
+    expect becomes_true(15s, () => watching.is_visible("Unanimity: needs 3 of 3, has 2"))
+    expect watching.has_text(css(".alert"), "it needs every curator")
+    expect figures(watching) == ["1,000 mg", "700 mg", "70%", "250 mg", "450 mg", "45%"]
+    expect watching.texts(css(".voters .warning"))
+      == List.filled(2, Text("Cast when 1,000 mg remained"))
+    expect watching.attribute(css(".low .track .kept"), "style") == "width: 45%;"
+    expect watching.attribute(css(".low .track .asked"), "style") == "width: 25%;"
+
+    // This one needs every curator from the start, so its bar wasn't raised.
+    _ = backed(museum, 400, votes: 0)
+    office.visit("/")
+    expect office.texts(css(".request .badge")) == ["Bar raised", "Voting", "Voting", "Voting"]
+    office.visit("/specimens")
+    expect office.texts(css("td"))[1..] == ["Birds", "1,000 mg", "700 mg", "70%", "3"]
+    office.click("Dodo")
+    expect figures(office) == ["1,000 mg", "700 mg", "70%", "200 mg", "850 mg", "More than remains"]
+  })
+}
+
+test "a manager whose click is overtaken by another's is told what's left" {
+  play(() => {
+    museum = Museum()
+    (first, second) = (backed(museum, 600, votes: 3), backed(museum, 500, votes: 3))
+    slow = invited("max", :manager).0.open_tab("/requests/{second}")
+    slow.click("Finalize")
+    slow.set_network(:late_request(2s))
+    slow.click("Approve and deduct")
+    museum.manager.send(finalizing([first]))
+    expect becomes_true(
+      15s,
+      () => slow.has_text(
+        css("body"),
+        "Nothing was finalized. Request 2 asks for 500 mg, with only 400 mg left.",
+      ),
+    )
+
+    slow.set_network(:ok)
+    expect becomes_true(15s, () => slow.is_visible("Too little left"))
+    expect figures(slow) == ["1,000 mg", "400 mg", "40%", "500 mg", "100 mg"]
+    slow.click("Decline")
+    slow.click("Decline request")
+    expect slow.has_text(css(".alert"), "Declined on Mar 1, 2027. Recorded by max.")
+  })
+}
+
+test "a sample is deducted once, whatever the network does" {
+  play(() => {
+    museum = Museum()
+    tab = museum.manager.open_tab("/requests/{backed(museum, 100, votes: 2)}")
+    tab.click("Finalize")
+    tab.set_network(each(:lost_request(1), :lost_reply(1), :repeat(5s)))
+    tab.click("Approve and deduct")
+    wait(45s)
+    expect remaining(museum) == 900 and tab.has_text(css(".alert"), "Approved")
+    expect not tab.has_text(css("body"), "already been decided")
+  })
+}
+
+test "a request that's still open can only be withdrawn, and that takes a reason" {
+  play(() => {
+    museum = Museum()
+    tab = museum.manager.open_tab("/requests/{backed(museum, 100, votes: 1)}")
+    expect not tab.is_visible("Finalize") and not tab.is_visible("Decline")
+    tab.click("Withdraw")
+    tab.click("Withdraw request")
+    expect tab.is_visible("Say why, in up to 2,000 characters.")
+    tab.type("Reason", "The grant fell through.")
+    tab.click("Withdraw request")
+
+    later = museum.cy.open_tab("/requests/1")
+    expect later.is_visible("The grant fell through.") and not later.is_visible("Cast my vote")
+  })
+}
