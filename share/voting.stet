@@ -68,3 +68,24 @@ pub proof fn splitting_gains_nothing(whole: Standing, first: Standing, second: S
   require first.amount + second.amount == whole.amount
   claim if second.prospect() is :passes { whole.prospect() is :passes }
 }
+
+// What the next request is judged on. One that falls short takes nothing.
+pub fn Standing.passed_on(self) -> Stock {
+  if @prospect() is :passes and @left() is some(left) { left } else { @stock }
+}
+
+// Returns how each request would stand at its turn, if they were finalized in this order.
+pub fn in_turn(stock: Stock, requests: [Standing]) -> List<Standing> {
+  claim result.size == requests.size
+  claim every i, turn in result {
+    turn
+      == Standing { ..requests[i], stock: if i == 0 { stock } else { result[i - 1].passed_on() } }
+  }
+
+  var turns = List<Standing>()
+  for request in requests {
+    turns.push(Standing { ..request, stock: turns.last()?.passed_on() else stock })
+  }
+
+  turns
+}

@@ -44,6 +44,8 @@ h2 { font-size: 1.3rem; overflow-wrap: anywhere }
 .request a { color: inherit; font-family: var(--font-heading); font-size: 1.2rem; text-decoration: none }
 .request a::after { content: ""; position: absolute; inset: 0; z-index: 1 }
 
+.turns .request { flex: 1; min-width: 0; padding: 0.75rem 0.5rem }
+
 .measures { display: flex; flex-wrap: wrap; gap: 1rem 2.5rem; font-size: 0.85rem }
 .measures > div { display: grid; flex: 0 1 13.5rem; align-items: center; gap: 0.5rem; grid-template-rows: minmax(1rem, auto) auto }
 .measures > :first-child { flex: 1 1 15rem }

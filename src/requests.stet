@@ -14,13 +14,13 @@ pub data Docket { waiting: List<Summary>, committee: List<Curator>, has_specimen
 
 export query docket(user: User, db: State) -> Docket {
   waiting =
-    access.waiting_requests(db).map(((number, request)) => Summary(db, user, number, request))
+    access.waiting_requests(db).map(((number, request)) => Summary(db, user.id, number, request))
   committee = db.curators.all().keys().map(id => Curator { id, name: db.name_of(id) })
   Docket { waiting, committee, has_specimens: db.specimens.size() > 0 }
 }
 
 export query one(user: User, db: State, number: Int) -> Summary {
-  Summary(db, user, number, access.request(db, number))
+  Summary(db, user.id, number, access.request(db, number))
 }
 
 // For the form that enters a request, which only a manager should be able to open.

@@ -34,11 +34,18 @@ export query list(_: User, db: State) -> List<ListedSpecimen> {
 
 pub data SpecimenFile { id: Text, details: SpecimenDetails, stock: Stock, requests: List<Summary> }
 
-export query one(user: User, db: State, id: Text) -> SpecimenFile {
+fn SpecimenFile.new(db: State, user_id: Str, id: Str) -> SpecimenFile {
   details = access.specimen(db, id).details
   requests =
-    access.requests_for(db, id).map(((number, request)) => Summary(db, user, number, request))
+    access.requests_for(db, id).map(((number, request)) => Summary(db, user_id, number, request))
   SpecimenFile { id, details, stock: db.stock(id), requests }
+}
+
+export query one(user: User, db: State, id: Text) -> SpecimenFile { SpecimenFile(db, user.id, id) }
+
+// The same, for a screen that only a manager should be able to open.
+export query to_finalize(manager: Staff, db: State, id: Text) -> SpecimenFile {
+  SpecimenFile(db, manager.id, id)
 }
 
 export mutation add(_: Staff, edit db: State, edit tx: Tx, details: SpecimenDetails) -> Text {

@@ -1,5 +1,4 @@
 // A request as every screen shows it.
-import server/backend { User }
 import ../share/voting { Standing }
 import ./access
 import ./records { Choice, Outcome, Proposal, Request }
@@ -33,7 +32,7 @@ pub data Summary {
   decision: ShownDecision?,
 }
 
-pub fn Summary.new(db: State, user: User, number: Int, request: Request) -> Summary {
+pub fn Summary.new(db: State, user_id: Str, number: Int, request: Request) -> Summary {
   specimen = access.specimen(db, request.specimen_id).details
   standing = db.standing(number, request)
   stock_when_asked = db.stock_after(request.specimen_id, request.cuts_before)
@@ -48,7 +47,7 @@ pub fn Summary.new(db: State, user: User, number: Int, request: Request) -> Summ
     entered_at: request.entered_at,
     standing,
     is_bar_raised: request.decision is none and standing.bar() != first_bar,
-    my_choice: db.choice_of(user.id, number, request.revision),
+    my_choice: db.choice_of(user_id, number, request.revision),
     decision: request.decision.map(made => ShownDecision {
       verdict: verdict_of(made.outcome),
       note: made.note,

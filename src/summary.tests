@@ -102,3 +102,37 @@ test "a request that's still open can only be withdrawn, and that takes a reason
     expect later.is_visible("The grant fell through.") and not later.is_visible("Cast my vote")
   })
 }
+
+test "the order in which requests are finalized together decides which of them pass" {
+  play(() => {
+    museum = Museum()
+    _ = (
+      backed(museum, 300, votes: 3),
+      backed(museum, 250, votes: 2),
+      backed(museum, 100, votes: 2),
+    )
+    _ = backed(museum, 5, votes: 1)
+    expect not museum.ann.open_tab("/specimens/{museum.dodo}").is_visible("Finalize together")
+
+    tab = museum.manager.open_tab("/")
+    tab.click("Finalize together")
+    expect tab.texts(css(".turns .badge")) == ["Passes", "Keeps waiting", "Passes"]
+    expect tab.texts(css(".outcome p")) == [
+      "You approve requests 1 and 3, and 600 mg remains.",
+      "Request 2 will then need every curator.",
+    ]
+
+    tab.press_in("Move request 2", "space")
+    for key in ["arrowup", "space"] { tab.press(key) }
+    expect tab.texts(css(".turns .badge, .turns p")) == [
+      "Passes", "Leaves 750 mg, 75% of the original", "Majority: needs 2 of 3, has 2",
+      "Passes", "Leaves 450 mg, 45% of the original", "Unanimity: needs 3 of 3, has 3",
+      "Keeps waiting", "Leaves 350 mg, 35% of the original", "Unanimity: needs 3 of 3, has 2",
+    ]
+
+    tab.click("Finalize 2 requests")
+    tab.click("Approve and deduct")
+    expect remaining(museum) == 450
+    expect tab.texts(css(".request a")) == ["100 mg of Dodo", "5 mg of Dodo"]
+  })
+}

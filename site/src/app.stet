@@ -11,6 +11,7 @@ import ./request_screen
 import ./reset_screens
 import ./sign_in { SignInForm }
 import ./specimen_screen
+import ./together_screen
 
 const config = site.Config {}
 

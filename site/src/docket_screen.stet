@@ -26,7 +26,10 @@ view DocketScreen() at "/" in Shell {
   </header>
   <div class="with-aside">
     <div>
-      if @me.may_manage { <FirstSteps docket={@docket}/> }
+      if @me.may_manage {
+        <FirstSteps docket={@docket}/>
+        <Rivals ready={@mine}/>
+      }
       if @docket.waiting.is_empty() {
         <p class="empty">"When a collections manager enters a request, it appears here."</p>
       }
@@ -72,6 +75,19 @@ view FirstSteps(docket: Docket) {
         "Before you can enter a request, " <a href="/specimens">"record a specimen"</a> "."
       </span>
     </p>
+  }
+}
+
+// Points out each specimen that has more than one request ready.
+view Rivals(ready: List<Summary>) {
+  for id, name in Map.of(ready, request => (request.specimen_id, request.specimen_name)) key id {
+    count = ready.count(request => request.specimen_id == id)
+    if count > 1 {
+      <p class="alert heading">
+        <span>"{count} requests for {name} have the votes."</span>
+        <a href="/specimens/{id}/finalize">"Finalize together"</a>
+      </p>
+    }
   }
 }
 

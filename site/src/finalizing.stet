@@ -10,6 +10,10 @@ pub fn terms_of(request: Summary) -> Terms {
   Terms { number: request.number, revision: request.revision }
 }
 
+pub fn is_ready(request: Summary) -> Bool {
+  request.decision is none and request.standing.prospect() is :passes
+}
+
 // Gives "request 3" or "requests 3 and 5".
 pub fn named(numbers: [Int]) -> Text {
   noun = if numbers.size == 1 { "request" } else { "requests" }

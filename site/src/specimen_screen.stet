@@ -6,6 +6,7 @@ import ../../share/material { Stock, mg }
 import ../../src/account
 import ../../src/specimens { SpecimenFile }
 import ../../src/summary { Summary }
+import ./finalizing
 import ./gauge { Gauge }
 import ./layout { Shell }
 import ./request_list { RequestList }
@@ -28,7 +29,12 @@ view SpecimenScreen(id: Text) at "/specimens/{id}" in Shell {
   if not @specimen.description.is_blank() { <p class="prose">{@specimen.description}</p> }
   <Material stock={@file.stock} waiting={@waiting}/>
   <section>
-    <header><h2>"Waiting requests"</h2></header>
+    <header>
+      <h2>"Waiting requests"</h2>
+      if @me.may_manage and @waiting.count(finalizing.is_ready) > 1 {
+        <a class="button" href="/specimens/{id}/finalize">"Finalize together"</a>
+      }
+    </header>
     if @waiting.is_empty() {
       <p class="empty">"No requests are waiting for this specimen."</p>
     } else {
