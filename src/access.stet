@@ -32,6 +32,8 @@ pub fn waiting_request(db: State, number: Int) -> Request {
   saved
 }
 
+pub fn all_requests(db: State) -> List<(Int, Request)> { db.requests.all().to_list() }
+
 // Oldest first.
 pub fn waiting_requests(db: State) -> List<(Int, Request)> {
   db.requests.all_by(it => it.waiting).to_list().sorted_by(row => row.0)

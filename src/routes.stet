@@ -3,6 +3,7 @@ import server/backend
 import server/http
 import ./account
 import ./account_mail
+import ./archive
 import ./decisions
 import ./people
 import ./requests
@@ -21,6 +22,8 @@ pub fn config() -> http.Config {
 // A file's add_routes serves its queries and mutations.
 pub fn add(edit router: backend.Router) {
   account.add_routes(edit router)
+  archive.add_routes(edit router)
+  archive.add_download(edit router)
   decisions.add_routes(edit router)
   people.add_routes(edit router)
   requests.add_routes(edit router)

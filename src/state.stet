@@ -8,7 +8,9 @@ import server/saved_state
 import server/store
 import ../share/material { Stock }
 import ../share/voting { Standing, Tally }
-import ./records { Choice, Cut, Request, RequestIndexes, Specimen, SpecimenIndexes, UserName, Vote }
+import ./records {
+  Choice, Cut, Request, RequestIndexes, Specimen, SpecimenDetails, SpecimenIndexes, UserName, Vote,
+}
 import ./roles { Role }
 
 pub type State {
@@ -51,6 +53,11 @@ pub fn State.has_requests(self, specimen_id: Str) -> Bool {
   @requests.count_by(it => it.specimen, specimen_id) > 0
 }
 
+// For an id from a saved row. One from a caller goes to `access.specimen`.
+pub fn State.details_of(self, specimen_id: Str) -> SpecimenDetails {
+  @specimens.get(specimen_id)?.details else panic("a request's specimen exists")
+}
+
 pub fn State.cut_count(self, specimen_id: Str) -> Int { @cuts.count_under(specimen_id) }
 
 pub fn State.stock(self, specimen_id: Str) -> Stock {
@@ -59,7 +66,7 @@ pub fn State.stock(self, specimen_id: Str) -> Stock {
 
 // What a specimen had once that many samples had been cut.
 pub fn State.stock_after(self, specimen_id: Str, cuts: Int) -> Stock {
-  original = @specimens.get(specimen_id)?.details.original else panic("the specimen exists")
+  original = @details_of(specimen_id).original
   if cuts == 0 { return Stock { original, remaining: original } }
   cut = @cuts.get((specimen_id, cuts)) else panic("a ledger has no gaps")
   Stock { original, remaining: cut.left }

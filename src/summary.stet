@@ -1,6 +1,5 @@
 // A request as every screen shows it.
 import ../share/voting { Standing }
-import ./access
 import ./records { Choice, Outcome, Proposal, Request }
 import ./state { State }
 
@@ -33,7 +32,7 @@ pub data Summary {
 }
 
 pub fn Summary.new(db: State, user_id: Str, number: Int, request: Request) -> Summary {
-  specimen = access.specimen(db, request.specimen_id).details
+  specimen = db.details_of(request.specimen_id)
   standing = db.standing(number, request)
   stock_when_asked = db.stock_after(request.specimen_id, request.cuts_before)
   first_bar = voting.bar_for(stock_when_asked, request.proposal.amount)

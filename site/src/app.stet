@@ -3,6 +3,7 @@ import calls { CallError }
 import site
 import ./layout { Lobby }
 import ./account_screen
+import ./archive_screen
 import ./docket_screen
 import ./people_screen
 import ./register_screen

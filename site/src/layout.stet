@@ -42,6 +42,9 @@ pub view Shell(children: view()) in Layout {
         <a href="/specimens" aria-current={if @section == "specimens" { "page" }}>
           <Icon name={icons.bone}/>"Specimens"
         </a>
+        <a href="/decisions" aria-current={if @section == "decisions" { "page" }}>
+          <Icon name={icons.stamp}/>"Decisions"
+        </a>
         if @me.may_manage {
           <a href="/people" aria-current={if @section == "people" { "page" }}>
             <Icon name={icons.users}/>"People"

@@ -4,8 +4,10 @@ import router
 import widgets/dialog
 import ../../share/material { Stock, mg }
 import ../../src/account
+import ../../src/archive
 import ../../src/specimens { SpecimenFile }
 import ../../src/summary { Summary }
+import ./archive_screen { DecisionTable }
 import ./finalizing
 import ./gauge { Gauge }
 import ./layout { Shell }
@@ -15,6 +17,7 @@ import ./specimen_forms { SpecimenEditor }
 view SpecimenScreen(id: Text) at "/specimens/{id}" in Shell {
   live me = await Server.account.me()
   live file = await Server.specimens.one(id)
+  live decided = await Server.archive.list(id)
   live specimen = @file.details
   live waiting = @file.requests.filter(request => request.decision is none)
 
@@ -41,6 +44,12 @@ view SpecimenScreen(id: Text) at "/specimens/{id}" in Shell {
       <RequestList requests={@waiting}/>
     }
   </section>
+  if not @decided.is_empty() {
+    <section>
+      <h2>"Decided requests"</h2>
+      <DecisionTable decided={@decided} is_for_one_specimen={true}/>
+    </section>
+  }
 }
 
 view Material(stock: Stock, waiting: List<Summary>) {

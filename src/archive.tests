@@ -1,0 +1,51 @@
+import calls { Seen }
+import test_tabs { css }
+import server/scenarios { anonymous, wait }
+import ./decisions { Terms, backed, finalizing }
+import ./main { play }
+import ./requests { entered }
+import ./specimens { recorded }
+import ./votes { Museum }
+
+with scenarios
+
+// Request 2 and then request 1 are approved together, and 3 is withdrawn a day later. 4 is waiting.
+fn with_history() -> Museum {
+  museum = Museum()
+  (first, second) = (backed(museum, 400, votes: 3), backed(museum, 150.5, votes: 2))
+  museum.manager.send(finalizing([second, first]))
+  wait(24h)
+  number = entered(museum.manager, recorded(museum.manager, "=Auk", 80), 8)
+  museum.manager.send(
+    Server.decisions.withdraw(Seen.of(Terms { number, revision: 1 }), "No grant.")
+  )
+  _ = backed(museum, 1, votes: 0)
+  museum
+}
+
+test "decisions are listed newest first, each with what it left" with test_tabs {
+  play(() => {
+    museum = with_history()
+    tab = museum.cy.open_tab("/decisions")
+    expect tab.texts(css("td:not(:first-child)")).chunks(6).map(cells => cells.join(" | ")) == [
+      "=Auk | Mar 2, 2027 | Withdrawn | 0 of 3 | 8 mg | 80 mg",
+      "Dodo | Mar 1, 2027 | Approved | 3 of 3 | 400 mg | 449.5 mg",
+      "Dodo | Mar 1, 2027 | Approved | 2 of 3 | 150.5 mg | 849.5 mg",
+    ]
+
+    tab.visit("/specimens/{museum.dodo}")
+    expect tab.texts(css("td:last-child")) == ["449.5 mg", "849.5 mg"]
+  })
+}
+
+test "the spreadsheet has the same rows, runs no formula, and isn't for visitors" {
+  play(() => {
+    sheet = with_history().cy.get("/decisions.csv").body
+    expect sheet.lines()[1..] == [
+      `"3","2027-03-02","Withdrawn","'=Auk","NH =Auk","Dr. Reyes","Leiden","Ancient DNA","8.00","0","3","80.00"`,
+      "1,2027-03-01,Approved,Dodo,NH Dodo,Dr. Reyes,Leiden,Ancient DNA,400.00,3,3,449.50",
+      "2,2027-03-01,Approved,Dodo,NH Dodo,Dr. Reyes,Leiden,Ancient DNA,150.50,2,3,849.50",
+    ]
+    expect anonymous().get("/decisions.csv").status() == 401
+  })
+}
