@@ -21,7 +21,7 @@ test "each role is refused every call that isn't theirs" {
 const for_everyone = """
   /_calls/session /_calls/sign_out /_calls/account/* /_calls/reset/*
   /_calls/specimens/list /_calls/specimens/one /_calls/requests/docket /_calls/requests/one
-  /_calls/votes/roll_call /_calls/archive/list
+  /_calls/votes/roll_call /_calls/archive/list /_calls/minutes/latest /_calls/minutes/of_request
   """
 
 // This is called twice on each server, with different names.

@@ -1,7 +1,8 @@
 // Signing in, and a user's own account. Nobody joins by themselves, so see people.stet for that.
 import calls { Edit }
-import server/backend { Password, Session, User }
+import server/backend { Password, Session, Tx, User }
 import ./access
+import ./minutes
 import ./records { UserName }
 import ./roles { Role }
 import ./state { database, State }
@@ -17,8 +18,17 @@ export query me(user: User, db: State) -> Me {
   }
 }
 
-export mutation rename(user: User, edit db: State, change: Edit<UserName>) -> UserName {
+export mutation rename(
+  user: User,
+  edit db: State,
+  edit tx: Tx,
+  change: Edit<UserName>,
+) -> UserName {
   name = change.over(db.name_of(user.id))
+  if name != db.name_of(user.id) {
+    minutes.record(edit db, edit tx, "changed their name to {name}")
+  }
+
   db.names.put(user.id, name)
   name
 }

@@ -4,6 +4,7 @@ import server/backend { Staff, Tx }
 import ../share/material { Stock, mg }
 import ../share/voting { Standing }
 import ./access
+import ./minutes
 import ./records { Cut, Decision, Outcome, Reason, Remarks, Request }
 import ./state { State }
 
@@ -36,12 +37,14 @@ export mutation decline(_: Staff, edit db: State, edit tx: Tx, seen: Seen<Terms>
   }
 
   decide(edit db, edit tx, number, request, :declined, note)
+  minutes.record(edit db, edit tx, "declined request {number}", request: number, quote: note)
 }
 
 export mutation withdraw(_: Staff, edit db: State, edit tx: Tx, seen: Seen<Terms>, note: Reason) {
   number = seen.value.number
   seen.check_unchanged(current_terms(db, number))
   decide(edit db, edit tx, number, access.waiting_request(db, number), :withdrawn, note)
+  minutes.record(edit db, edit tx, "withdrew request {number}", request: number, quote: note)
 }
 
 fn current_terms(db: State, number: Int) -> Terms {
@@ -54,10 +57,39 @@ fn approve(edit db: State, edit tx: Tx, number: Int) {
   }
 
   request = access.waiting_request(db, number)
-  left = check_passes(number, db.standing(number, request))
+  standing = db.standing(number, request)
+  left = check_passes(number, standing)
   place = db.cut_count(request.specimen_id) + 1
   decide(edit db, edit tx, number, request, :approved(place), note: "")
   db.cuts.insert((request.specimen_id, place), Cut { request: number, left: left.remaining })
+
+  votes = "{standing.tally.approving} of {standing.tally.curators} in favor"
+  rest = "{mg(left.remaining)} of {db.details_of(request.specimen_id).name}"
+  minutes.record(
+    edit db,
+    edit tx,
+    "finalized request {number}, with {votes}, leaving {rest}",
+    request: number,
+  )
+  announce_raised_bars(edit db, edit tx, number, request.specimen_id, standing.stock)
+}
+
+// A bar is always worked out from the ledger, so the cut has already raised these.
+fn announce_raised_bars(
+  edit db: State,
+  edit tx: Tx,
+  finalized: Int,
+  specimen_id: Str,
+  earlier: Stock,
+) {
+  for number in db.waiting_for(specimen_id) {
+    amount = access.request(db, number).proposal.amount
+    bar = voting.bar_for(db.stock(specimen_id), amount)
+    if bar == voting.bar_for(earlier, amount) { continue }
+    effect = if bar is none { "asks for more than remains" } else { "needs every curator" }
+    deed = "finalized request {finalized}, so request {number} now {effect}"
+    minutes.record(edit db, edit tx, deed, request: number)
+  }
 }
 
 // Returns what the request leaves, or fails with why it can't be approved.

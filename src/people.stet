@@ -8,6 +8,7 @@ import server/backend { After, Staff, Tx }
 import server/members
 import server/password_reset
 import ./account_mail
+import ./minutes
 import ./records { UserName }
 import ./roles { Role }
 import ./state { database, State }
@@ -65,7 +66,7 @@ Invitation is backend.Change {
     member = password_reset.invite(edit tx, @email, members.as_staff(manager), database)
     members.set_role(edit tx, member.id, @role.rank, members.as_staff(manager), database)
     db.names.put(member.id, @name)
-    update_seat(edit db, tx, member.id)
+    update_seat(edit db, edit tx, member.id)
   }
 }
 
@@ -73,12 +74,12 @@ Invitation is backend.Change {
 // stays, since they may have counted as a curator in a decision.
 export mutation withdraw(manager: Staff, edit db: State, edit tx: Tx, id: Text) {
   members.withdraw_invitation(edit tx, id, members.as_staff(manager), database)
-  update_seat(edit db, tx, id)
+  update_seat(edit db, edit tx, id)
 }
 
 export mutation set_role(manager: Staff, edit db: State, edit tx: Tx, id: Text, role: Role) {
   members.set_role(edit tx, id, role.rank, members.as_staff(manager), database)
-  update_seat(edit db, tx, id)
+  update_seat(edit db, edit tx, id)
 }
 
 // For someone who has left. They're signed out and can't sign in, and their rows stay.
@@ -95,12 +96,18 @@ export mutation set_disabled(
     members.enable(edit tx, id, members.as_staff(manager), database)
   }
 
-  update_seat(edit db, tx, id)
+  update_seat(edit db, edit tx, id)
 }
 
 // Brings the committee into line with an account that has just changed.
-fn update_seat(edit db: State, tx: Tx, id: Str) {
+fn update_seat(edit db: State, edit tx: Tx, id: Str) {
   should_sit = tx.members.get(id) is some(member) and state.is_active_curator(member)
   if should_sit == db.curators.has(id) { return }
-  if should_sit { db.curators.insert(id, tx.now) } else { db.curators.remove(id) }
+  if should_sit {
+    db.curators.insert(id, tx.now)
+    minutes.record(edit db, edit tx, "added {db.name_of(id)} to the committee")
+  } else {
+    db.curators.remove(id)
+    minutes.record(edit db, edit tx, "removed {db.name_of(id)} from the committee")
+  }
 }

@@ -111,3 +111,23 @@ pub data Decision {
 
 // A line in a specimen's ledger: which request took a sample, and what that left.
 pub data Cut { request: Int, left: Mass }
+
+// ## Minutes
+
+// `author` is the name that they had at the time.
+pub data Entry {
+  author_id: Text,
+  author: Text,
+  deed: Text,
+  quote: Text,
+  request: Int?,
+  made_at: Moment,
+}
+
+pub data EntryIndexes { request: store.Index<Int> }
+
+pub EntryIndexes is store.Indexes<Text, Entry> {
+  fn add_keys(edit self, _id: Text, entry: Entry) {
+    if entry.request is some(number) { @request.add(number) }
+  }
+}

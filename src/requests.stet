@@ -3,6 +3,7 @@ import calls { Edit }
 import server/backend { Staff, Tx, User }
 import ../share/material { Amount, Stock, mg }
 import ./access
+import ./minutes
 import ./records { Proposal, Request }
 import ./state { State }
 import ./summary { Summary }
@@ -34,15 +35,23 @@ export mutation enter(
   specimen_id: Text,
   proposal: Proposal,
 ) -> Int {
-  _ = access.specimen(db, specimen_id)
+  specimen = access.specimen(db, specimen_id).details
   check_fits(proposal.amount, db.stock(specimen_id))
   number = db.requests.size() + 1  // No request is ever removed.
   cuts_before = db.cut_count(specimen_id)
   db.requests.insert(number, Request { specimen_id, proposal, entered_at: tx.now, cuts_before })
+  deed = "entered request {number} to sample {specimen.name}: {describe(proposal)}"
+  minutes.record(edit db, edit tx, deed, request: number, quote: proposal.purpose)
   number
 }
 
-export mutation revise(_: Staff, edit db: State, number: Int, change: Edit<Proposal>) -> Proposal {
+export mutation revise(
+  _: Staff,
+  edit db: State,
+  edit tx: Tx,
+  number: Int,
+  change: Edit<Proposal>,
+) -> Proposal {
   saved = access.waiting_request(db, number)
   proposal = change.over(saved.proposal)
   if proposal == saved.proposal { return proposal }
@@ -54,7 +63,14 @@ export mutation revise(_: Staff, edit db: State, number: Int, change: Edit<Propo
   }
 
   db.requests.put(number, revised)
+  deed = "changed request {number} to {describe(proposal)}"
+  new_purpose = if proposal.purpose == saved.proposal.purpose { "" } else { proposal.purpose }
+  minutes.record(edit db, edit tx, deed, request: number, quote: new_purpose)
   proposal
+}
+
+fn describe(proposal: Proposal) -> Text {
+  "{mg(proposal.amount)} for {proposal.researcher} ({proposal.institution}, {proposal.method})"
 }
 
 fn check_fits(amount: Amount, stock: Stock) {

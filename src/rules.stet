@@ -10,7 +10,7 @@ pub State is saved_state.Stored {
 
   fn rules(before: State, after: State, edit tx: saved_state.Tx) {
     // A new table won't compile until it's listed here.
-    State { names, curators, specimens, requests, votes, cuts } = after
+    State { names, curators, specimens, requests, votes, cuts, minutes } = after
     is_manager = tx.role >= Role.manager.rank
 
     is_own_name = names.all_changes(before.names, (id, _, _) => id == tx.user_id)
@@ -83,6 +83,10 @@ pub State is saved_state.Stored {
 
     kept_originals = tx.keeps_rule("the original amount is fixed by the first cut", are_fixed)
     proved require kept_originals
+
+    only_grow = minutes.all_old_rows(before.minutes, _ => false)
+    kept_minutes = tx.keeps_rule("the minutes are never changed", only_grow)
+    proved require kept_minutes
   }
 
   // A new release also tests these on the rows that it starts with.

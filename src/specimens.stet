@@ -2,8 +2,9 @@
 import calls { Edit, Seen }
 import fields
 import server/backend { Staff, Tx, User }
-import ../share/material { Stock }
+import ../share/material { Stock, mg }
 import ./access
+import ./minutes
 import ./records { Specimen, SpecimenDetails }
 import ./state { State }
 import ./summary { Summary }
@@ -52,17 +53,21 @@ export mutation add(_: Staff, edit db: State, edit tx: Tx, details: SpecimenDeta
   id = tx.new_id()
   check_number_is_free(db, id, details.catalog_number)
   db.specimens.insert(id, Specimen { details, recorded_at: tx.now })
+  minutes.record(edit db, edit tx, "recorded {describe(details)}")
   id
 }
 
 export mutation update(
   _: Staff,
   edit db: State,
+  edit tx: Tx,
   id: Text,
   change: Edit<SpecimenDetails>,
 ) -> SpecimenDetails {
   saved = access.specimen(db, id)
   details = change.over(saved.details)
+  if details == saved.details { return details }
+
   check_number_is_free(db, id, details.catalog_number)
   if details.original != saved.details.original {
     if db.cut_count(id) > 0 {
@@ -76,6 +81,7 @@ export mutation update(
   }
 
   db.specimens.put(id, Specimen { ..saved, details })
+  minutes.record(edit db, edit tx, "edited {saved.details.name}, which is now {describe(details)}")
   details
 }
 
@@ -86,13 +92,25 @@ fn set_votes_aside(edit db: State, specimen_id: Str) {
   }
 }
 
-export mutation delete(_: Staff, edit db: State, id: Text, seen: Seen<SpecimenDetails>) {
-  seen.check_unchanged(access.specimen(db, id).details)
+export mutation delete(
+  _: Staff,
+  edit db: State,
+  edit tx: Tx,
+  id: Text,
+  seen: Seen<SpecimenDetails>,
+) {
+  details = access.specimen(db, id).details
+  seen.check_unchanged(details)
   if db.has_requests(id) {
     fail calls.invalid("This specimen has requests, so it stays in the register.")
   }
 
   db.specimens.remove(id)
+  minutes.record(edit db, edit tx, "deleted {describe(details)}")
+}
+
+fn describe(details: SpecimenDetails) -> Text {
+  "{details.name} ({details.catalog_number}, {mg(details.original)})"
 }
 
 // A second record of one specimen would let its material be given out twice.

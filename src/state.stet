@@ -9,7 +9,8 @@ import server/store
 import ../share/material { Stock }
 import ../share/voting { Standing, Tally }
 import ./records {
-  Choice, Cut, Request, RequestIndexes, Specimen, SpecimenDetails, SpecimenIndexes, UserName, Vote,
+  Choice, Cut, Entry, EntryIndexes, Request, RequestIndexes, Specimen, SpecimenDetails,
+  SpecimenIndexes, UserName, Vote,
 }
 import ./roles { Role }
 
@@ -26,6 +27,7 @@ pub type State {
   // The ledgers, by the specimen's id and a place that counts from 1. The last line of a ledger is
   // the only record of what remains.
   pub cuts: store.Table<(Text, Int), Cut> = store.Table(),
+  pub minutes: store.Table<Text, Entry, store.InMemory, EntryIndexes> = store.Table(),
 }
 
 pub State is store.Tables

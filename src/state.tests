@@ -189,3 +189,23 @@ test "nothing that a decision rests on changes afterward" {
   expect museum.verdict(:curator, ann, db => put_vote(edit db, 1, ann, :oppose))
     == "a vote is on a waiting request, as it now reads"
 }
+
+// ## Minutes
+
+test "the minutes are never changed" {
+  entry = Entry {
+    author_id: "mary",
+    author: "Mary",
+    deed: "erred",
+    quote: "",
+    request: none,
+    made_at: Moment.epoch(),
+  }
+
+  var museum = Museum(1)
+  museum.db.minutes.put("1", entry)
+  rule = "the minutes are never changed"
+  expect museum.as_manager(db => db.minutes.put("2", entry)) == "allowed"
+  expect museum.as_manager(db => db.minutes.put("1", Entry { ..entry, author: "Ann" })) == rule
+  expect museum.as_manager(db => db.minutes.remove("1")) == rule
+}

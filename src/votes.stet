@@ -3,7 +3,8 @@ import calls { Seen }
 import server/backend { Tx, User }
 import ../share/material { Mass, Stock }
 import ./access
-import ./records { Ballot, Request, Vote }
+import ./minutes
+import ./records { Ballot, Choice, Request, Vote }
 import ./state { State }
 
 // What a curator has in front of them as they vote. With `earlier` in it, a vote that arrives late
@@ -37,6 +38,14 @@ export mutation cast(edit db: State, edit tx: Tx, seen: Seen<Question>, ballot: 
   }
 
   db.votes.put((number, tx.user_id), vote)
+  deed = "{in_minutes(ballot.choice)} request {number}"
+  minutes.record(edit db, edit tx, deed, request: number, quote: ballot.reason)
+}
+
+table in_minutes(choice: Choice) -> Str {
+  :approve => "voted for"
+  :oppose  => "voted against"
+  :abstain => "abstained on"
 }
 
 pub type Weight = counts | request_changed | left_committee

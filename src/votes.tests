@@ -5,7 +5,7 @@ import ../share/voting { Tally }
 import ./account { signed_in }
 import ./main { play }
 import ./people { id_of, invited }
-import ./records { Choice, Reason }
+import ./records { Reason }
 import ./requests { change_amount, entered }
 import ./specimens { described, recorded }
 

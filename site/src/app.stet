@@ -5,6 +5,7 @@ import ./layout { Lobby }
 import ./account_screen
 import ./archive_screen
 import ./docket_screen
+import ./minutes_screen
 import ./people_screen
 import ./register_screen
 import ./request_forms

@@ -45,6 +45,9 @@ pub view Shell(children: view()) in Layout {
         <a href="/decisions" aria-current={if @section == "decisions" { "page" }}>
           <Icon name={icons.stamp}/>"Decisions"
         </a>
+        <a href="/minutes" aria-current={if @section == "minutes" { "page" }}>
+          <Icon name={icons.scroll_text}/>"Minutes"
+        </a>
         if @me.may_manage {
           <a href="/people" aria-current={if @section == "people" { "page" }}>
             <Icon name={icons.users}/>"People"

@@ -2,11 +2,13 @@
 import locale
 import ../../share/material { mg }
 import ../../src/account
+import ../../src/minutes
 import ../../src/requests
 import ../../src/summary { ShownDecision, Summary }
 import ../../src/votes
 import ./gauge { Gauge }
 import ./layout { Shell }
+import ./minutes_screen { Timeline }
 import ./request_buttons { ManagerButtons }
 import ./roll_call { VoteForm, Voters }
 import ./standing { ProspectBadge, Seats, votes_text }
@@ -15,6 +17,7 @@ view RequestScreen(number: Int) at "/requests/{number}" in Shell {
   live me = await Server.account.me()
   live request = await Server.requests.one(number)
   live roll = await Server.votes.roll_call(number)
+  live history = await Server.minutes.of_request(number)
   live proposal = @request.proposal
 
   <title>"Request {number}"</title>
@@ -50,6 +53,7 @@ view RequestScreen(number: Int) at "/requests/{number}" in Shell {
         }
         <Voters voters={@roll.voters} remaining={@request.standing.stock.remaining}/>
       </section>
+      <section class="stack"><h2>"History"</h2><Timeline entries={@history}/></section>
     </div>
     <aside class="first-when-narrow">
       <section class="stack">

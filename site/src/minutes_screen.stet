@@ -1,0 +1,44 @@
+// Who did what, and when.
+import locale
+import ../../src/minutes { Minute }
+import ./layout { Shell }
+
+view MinutesScreen(before: Text? = none) at "/minutes" in Shell {
+  live page = await Server.minutes.latest(before)
+
+  <title>"Minutes"</title>
+  <header>
+    <hgroup>
+      <h1>"Minutes"</h1>
+      <p>"Every vote, decision and change to the committee. Nobody can alter these."</p>
+    </hgroup>
+  </header>
+  if @page.minutes.is_empty() { <p class="empty">"Nothing has happened yet."</p> }
+  <Timeline entries={@page.minutes} has_links={true}/>
+  <nav class="row">
+    if before is not none { <a href="/minutes">"Newest entries"</a> }
+    if @page.next is some(next) {
+      <a href="/minutes?before={next}" class="end">"Older entries"</a>
+    }
+  </nav>
+}
+
+pub view Timeline(entries: List<Minute>, has_links: Bool = false) {
+  <ol class="timeline">
+    for entry in entries {
+      <li>
+        <small class="muted">{locale.date_time(entry.made_at)}</small>
+        <div>
+          <p>
+            <strong>{entry.author}</strong>
+            " {entry.deed}. "
+            if has_links and entry.request is some(number) {
+              <a href="/requests/{number}" aria-label="Open request {number}">"Open"</a>
+            }
+          </p>
+          if not entry.quote.is_blank() { <blockquote class="prose">{entry.quote}</blockquote> }
+        </div>
+      </li>
+    }
+  </ol>
+}

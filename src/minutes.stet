@@ -1,0 +1,53 @@
+// The minutes say who did what, and when. Each entry keeps the words that it was written in, so
+// renaming a person or a specimen doesn't rewrite the past.
+import server/backend { Tx, User }
+import ./records { Entry }
+import ./state { State }
+
+// `deed` follows the caller's name, as in "entered request 4". `quote` is in their own words.
+pub fn record(edit db: State, edit tx: Tx, deed: Str, request: Int? = none, quote: Str = "") {
+  entry = Entry {
+    author_id: tx.user_id,
+    author: db.name_of(tx.user_id),
+    deed,
+    quote,
+    request,
+    made_at: tx.now,
+  }
+
+  db.minutes.insert(tx.new_id(), entry)
+}
+
+pub data Minute {
+  key id: Text,
+  author: Text,
+  deed: Text,
+  quote: Text,
+  request: Int?,
+  made_at: Moment,
+}
+
+fn Minute.new(id: Str, entry: Entry) -> Minute {
+  Entry { author, deed, quote, request, made_at, .. } = entry
+  Minute { id, author, deed, quote, request, made_at }
+}
+
+// `next` is what to pass as `before` for the following page, if there is one.
+pub data MinutesPage { minutes: List<Minute>, next: Text? }
+
+const page_size = 50
+
+// Newest first.
+export query latest(_: User, db: State, before: Text?) -> MinutesPage {
+  page =
+    db.minutes.all().reversed().page(before else "", page_size, (id, entry) => Minute(id, entry))
+  MinutesPage { minutes: page.items, next: page.next }
+}
+
+// Newest first.
+export query of_request(_: User, db: State, number: Int) -> List<Minute> {
+  db.minutes
+    .all_with_key(it => it.request, number)
+    .reversed()
+    .map(row => Minute(row.key(), row.value()))
+}

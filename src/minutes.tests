@@ -1,0 +1,69 @@
+import calls { Edit }
+import test_tabs { css }
+import server/scenarios
+import ./account { signed_in }
+import ./decisions { backed, finalizing }
+import ./main { play }
+import ./people { id_of }
+import ./requests { change_amount }
+import ./specimens { recorded }
+import ./votes { Museum, vote }
+
+with scenarios, test_tabs
+
+test "a request's history keeps a vote that was changed, and says what raised its bar" {
+  play(() => {
+    museum = Museum()
+    _ = (backed(museum, 300, votes: 2), backed(museum, 400, votes: 0))
+    vote(museum.ann, 2, :oppose, "Too much.")
+    change_amount(museum.manager, 2, 250)
+    vote(museum.ann, 2, :approve, "That's better.")
+    museum.manager.send(finalizing([1]))
+
+    tab = museum.cy.open_tab("/requests/2")
+    expect tab.texts(css(".timeline p, .timeline blockquote")) == [
+      "Collections manager finalized request 1, so request 2 now needs every curator.",
+      "ann voted for request 2.",
+      "That's better.",
+      "Collections manager changed request 2 to 250 mg for Dr. Reyes (Leiden, Ancient DNA).",
+      "ann voted against request 2.",
+      "Too much.",
+      "Collections manager entered request 2 to sample Dodo: 400 mg for Dr. Reyes (Leiden, Ancient DNA).",
+      "To find its nearest relatives.",
+    ]
+  })
+}
+
+test "a manager can't quietly get round a curator who objects" {
+  play(() => {
+    museum = Museum()
+    Museum { manager, cy, .. } = museum
+    vote(cy, backed(museum, 900, votes: 2), :oppose, "It's the only one.")
+    manager.send(Server.people.set_role(id_of(manager, "cy"), :observer))
+    manager.send(finalizing([1]))
+    manager.send(Server.people.set_role(id_of(manager, "cy"), :curator))
+    _ = manager.send(Server.account.rename(Edit.of("Collections manager", "Nobody")))
+
+    tab = cy.open_tab("/minutes")
+    expect tab.texts(css(".timeline p"))[..4] == [
+      "Collections manager changed their name to Nobody.",
+      "Collections manager added cy to the committee.",
+      "Collections manager finalized request 1, with 2 of 2 in favor, leaving 100 mg of Dodo. Open",
+      "Collections manager removed cy from the committee.",
+    ]
+
+    tab.visit("/requests/1")
+    expect tab.texts(css(".voters .warning")) == ["Not counted: they left the committee"]
+  })
+}
+
+test "the second page of the minutes starts where the first ends" {
+  play(() => {
+    manager = signed_in("manager")
+    for number in 1..=51 { _ = recorded(manager, "Egg {number}", 5) }
+    tab = manager.open_tab("/minutes")
+    expect tab.count(css(".timeline li")) == 50
+    tab.click("Older entries")
+    expect tab.texts(css(".timeline p")) == ["Collections manager recorded Egg 1 (NH Egg 1, 5 mg)."]
+  })
+}
