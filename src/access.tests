@@ -1,3 +1,4 @@
+import calls { Edit }
 import server/access_test { Customer }
 import server/scenarios { anonymous }
 import server/two_worlds
@@ -5,7 +6,7 @@ import ./account { signed_in }
 import ./decisions { ways_to_decide }
 import ./main { play }
 import ./people { invited }
-import ./requests { entered }
+import ./requests { entered, proposed }
 import ./specimens { recorded }
 import ./votes { vote }
 
@@ -67,6 +68,7 @@ test "only a manager can tell what someone's email address is" {
     // The test can't make up these calls by itself.
     for outsider in [bo, anonymous()] {
       for call in ways_to_decide(1) { _ = outsider.post_call(call) }
+      _ = outsider.post_call(Server.requests.revise(1, Edit.of(proposed(1), proposed(2))))
     }
   })
 }
