@@ -12,15 +12,27 @@
 }
 
 h1 { font-size: 2rem; overflow-wrap: anywhere }
-h2 { font-size: 1.3rem; overflow-wrap: anywhere }
+h2 { font-family: var(--font-heading); font-size: 1.4rem; overflow-wrap: anywhere }
 
 /* The frame */
 
 .brand { font-family: var(--font-heading); font-size: 1.15rem; line-height: 1.15; white-space: normal }
 .whoami { flex-wrap: nowrap; min-width: 0 }
-.whoami > a { flex: 1; overflow: hidden; color: inherit; text-decoration: none; text-overflow: ellipsis; white-space: nowrap }
+.whoami > a { display: flex; flex: 1; align-items: center; gap: 0.5rem; min-width: 0; color: inherit; text-decoration: none }
+.whoami .name { overflow: hidden; text-overflow: ellipsis; white-space: nowrap }
+
+@media (max-width: 40rem) {
+  .brand { font-size: 1rem; white-space: nowrap }
+  .whoami .name { display: none }
+}
 
 /* Layout */
+
+.flow > section, .columns > section { border-top: 1px solid var(--border) }
+.alert { max-width: none }
+.card .stats > div { padding-top: 0; border-top: 0 }
+.card + .with-aside { margin-top: 2rem }
+[role=option] .titled { padding-block: 0.4rem }
 
 .with-aside { display: grid; gap: 2rem 3rem; align-items: start; grid-template-columns: minmax(0, 1fr) }
 .with-aside > * { display: grid; gap: 2rem; grid-template-columns: minmax(0, 1fr) }
@@ -62,7 +74,7 @@ h2 { font-size: 1.3rem; overflow-wrap: anywhere }
 
 /* Votes */
 
-.ballot { border-color: var(--ring) }
+.ballot { max-width: none; border-color: var(--ring) }
 .choices { display: flex; flex-wrap: wrap; gap: 0.5rem }
 .choices label { flex: 1; padding: 0.625rem 0.75rem; border: 1px solid var(--border); border-radius: var(--radius); cursor: pointer }
 .choices label:has(:checked) { border-color: var(--ring); background: var(--selected) }
@@ -72,6 +84,12 @@ h2 { font-size: 1.3rem; overflow-wrap: anywhere }
 .voters li > div { display: grid; flex: 1; align-content: center; gap: 0.25rem; min-width: 0 }
 
 /* Signing in */
+
+.lobby { display: grid; min-height: 100dvh; padding: 1.5rem; gap: 1.5rem; place-content: center; grid-template-columns: minmax(0, 26rem) }
+.lobby:has(.welcome) { grid-template-columns: minmax(0, 56rem) }
+.welcome { display: grid; align-items: center; gap: 2.5rem 4rem; grid-template-columns: repeat(auto-fit, minmax(min(100%, 20rem), 1fr)) }
+.welcome h1 { font-size: clamp(2.25rem, 6vw, 3.5rem); line-height: 1.05 }
+.welcome .emblem { width: 3.5rem; height: 3.5rem; color: var(--plenty); stroke-width: 1.25 }
 
 .sign-in { width: 100%; max-width: 24rem; margin-inline: auto }
 .signed-out { visibility: hidden }

@@ -11,7 +11,7 @@ import ./register_screen
 import ./request_forms
 import ./request_screen
 import ./reset_screens
-import ./sign_in { SignInForm }
+import ./sign_in { Welcome }
 import ./specimen_screen
 import ./together_screen
 
@@ -22,7 +22,7 @@ const config = site.Config {}
 view ErrorPage(error: CallError) at else in Lobby {
   // If a session has just ended, the layout is already offering a sign-in.
   if error.kind is :signed_out and not Server.session_ended {
-    <SignInForm/>
+    <Welcome/>
   } else {
     <h1>{error.message}</h1>
     <a href="/">"Back to the requests"</a>

@@ -22,7 +22,7 @@ pub view Layout(children: view()) {
 }
 
 // Goes around the screens that need no account.
-pub view Lobby(children: view()) in Layout { <main class="flow narrow">children()</main> }
+pub view Lobby(children: view()) in Layout { <main class="lobby">children()</main> }
 
 // Goes around the screens that need an account.
 pub view Shell(children: view()) in Layout {
@@ -55,8 +55,9 @@ pub view Shell(children: view()) in Layout {
         }
       </nav>
       <div class="row whoami">
-        <Avatar name={@me.name}/>
-        <a href="/account">{@me.name}</a>
+        <a href="/account" aria-label="{@me.name}, your account">
+          <Avatar name={@me.name}/><span class="name">{@me.name}</span>
+        </a>
         <button class="ghost icon" aria-label="Sign out" on.click={Server.sign_out("/")}>
           <Icon name={icons.log_out}/>
         </button>

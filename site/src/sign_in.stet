@@ -1,8 +1,27 @@
 // Signing in, which loads the page afresh, at the same address.
+import icons { Icon }
+import ../../share/material { Stock }
 import ../../src/account
+import ./gauge { Gauge }
 import ./layout { Field }
 
-pub view SignInForm() {
+pub view Welcome() {
+  <div class="welcome">
+    <div class="stack">
+      <Icon name={icons.shell} class="emblem"/>
+      <h1>"The Last of the Specimen"</h1>
+      <p class="muted">
+        "A sample that's cut is gone for good. A majority of the curators can give up to half of a specimen. Past that, all of them have to agree."
+      </p>
+      <div aria-hidden="true">
+        <Gauge stock={Stock { original: 100, remaining: 78 }} asked={18}/>
+      </div>
+    </div>
+    <SignInForm/>
+  </div>
+}
+
+view SignInForm() {
   <div class="card stack sign-in">
     <h2>"Welcome"</h2>
     <form on.submit={await Server.account.sign_in(form)}>
@@ -31,7 +50,7 @@ pub view SignInAgain() {
     // This follows the form so that it doesn't get the focus, where a typed space would press it.
     <div class="row">
       <p>"Your session has ended."</p>
-      <button class="end" on.click={Nav.reload()}>"Continue as a visitor"</button>
+      <button class="end" on.click={Nav.reload()}>"Start over"</button>
     </div>
   </dialog>
 }

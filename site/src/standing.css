@@ -9,7 +9,7 @@
   print-color-adjust: exact;
 }
 
-.seats .approving { background: var(--success-mark); box-shadow: none }
+.seats .approving { background: var(--plenty); box-shadow: none }
 
 /* The slash tells these from approvals without relying on color. */
 .seats .withholding {
