@@ -29,7 +29,8 @@ h2 { font-family: var(--font-heading); font-size: 1.4rem; overflow-wrap: anywher
 /* Layout */
 
 .flow > section, .columns > section { border-top: 1px solid var(--border) }
-.alert { max-width: none }
+.with-aside > * > * { margin-block: 0 }
+.alert, .alert p { max-width: none }
 .card .stats > div { padding-top: 0; border-top: 0 }
 .card + .with-aside { margin-top: 2rem }
 [role=option] .titled { padding-block: 0.4rem }
@@ -86,6 +87,7 @@ h2 { font-family: var(--font-heading); font-size: 1.4rem; overflow-wrap: anywher
 /* Signing in */
 
 .lobby { display: grid; min-height: 100dvh; padding: 1.5rem; gap: 1.5rem; place-content: center; grid-template-columns: minmax(0, 26rem) }
+.shell .lobby { min-height: 60dvh }
 .lobby:has(.welcome) { grid-template-columns: minmax(0, 56rem) }
 .welcome { display: grid; align-items: center; gap: 2.5rem 4rem; grid-template-columns: repeat(auto-fit, minmax(min(100%, 20rem), 1fr)) }
 .welcome h1 { font-size: clamp(2.25rem, 6vw, 3.5rem); line-height: 1.05 }

@@ -1,4 +1,5 @@
 import calls { Edit }
+import test_tabs { css, open_tab }
 import server/access_test { Customer }
 import server/scenarios { anonymous }
 import server/two_worlds
@@ -69,6 +70,22 @@ test "only a manager can tell what someone's email address is" {
     for outsider in [bo, anonymous()] {
       for call in ways_to_decide(1) { _ = outsider.post_call(call) }
       _ = outsider.post_call(Server.requests.revise(1, Edit.of(proposed(1), proposed(2))))
+    }
+  })
+}
+
+test "a visitor is asked to sign in, and a curator is turned away from a manager's screens"
+    with test_tabs {
+  play(() => {
+    manager = signed_in("manager")
+    dodo = recorded(manager, "Dodo", 100)
+    visitor = open_tab("/requests/{entered(manager, dodo, 10)}")
+    expect visitor.has_text(css("main"), "Sign in") and not visitor.received_text().contains("Dodo")
+
+    tab = invited("ann", :curator).0.open_tab("/")
+    for path in [Text("/people"), "/new-request", "/specimens/{dodo}/finalize"] {
+      tab.visit(path)
+      expect tab.texts(css("main h1")) == ["You don't have permission to do that."]
     }
   })
 }

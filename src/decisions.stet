@@ -5,6 +5,7 @@ import ../share/material { Stock, mg }
 import ../share/voting { Standing }
 import ./access
 import ./minutes
+import ./notices
 import ./records { Cut, Decision, Outcome, Reason, Remarks, Request }
 import ./state { State }
 
@@ -89,6 +90,7 @@ fn announce_raised_bars(
     effect = if bar is none { "asks for more than remains" } else { "needs every curator" }
     deed = "finalized request {finalized}, so request {number} now {effect}"
     minutes.record(edit db, edit tx, deed, request: number)
+    notices.ask_for_votes(db, edit tx, number)
   }
 }
 

@@ -4,6 +4,7 @@ import server/backend { Staff, Tx, User }
 import ../share/material { Amount, Stock, mg }
 import ./access
 import ./minutes
+import ./notices
 import ./records { Proposal, Request }
 import ./state { State }
 import ./summary { Summary }
@@ -42,6 +43,7 @@ export mutation enter(
   db.requests.insert(number, Request { specimen_id, proposal, entered_at: tx.now, cuts_before })
   deed = "entered request {number} to sample {specimen.name}: {describe(proposal)}"
   minutes.record(edit db, edit tx, deed, request: number, quote: proposal.purpose)
+  notices.ask_for_votes(db, edit tx, number)
   number
 }
 
@@ -66,6 +68,7 @@ export mutation revise(
   deed = "changed request {number} to {describe(proposal)}"
   new_purpose = if proposal.purpose == saved.proposal.purpose { "" } else { proposal.purpose }
   minutes.record(edit db, edit tx, deed, request: number, quote: new_purpose)
+  notices.ask_for_votes(db, edit tx, number)
   proposal
 }
 

@@ -6,6 +6,7 @@ import ./account_mail
 import ./archive
 import ./decisions
 import ./minutes
+import ./notices
 import ./people
 import ./requests
 import ./reset
@@ -34,6 +35,7 @@ pub fn add(edit router: backend.Router) {
   votes.add_routes(edit router)
   backend.add_sign_out(edit router, database)
   router.background(() => account_mail.send_links(database))
+  router.background(() => notices.send_all())
 }
 
 // Says who sent each request.

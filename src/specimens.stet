@@ -5,6 +5,7 @@ import server/backend { Staff, Tx, User }
 import ../share/material { Stock, mg }
 import ./access
 import ./minutes
+import ./notices
 import ./records { Specimen, SpecimenDetails }
 import ./state { State }
 import ./summary { Summary }
@@ -77,7 +78,7 @@ export mutation update(
       )
     }
 
-    set_votes_aside(edit db, id)
+    set_votes_aside(edit db, edit tx, id)
   }
 
   db.specimens.put(id, Specimen { ..saved, details })
@@ -86,9 +87,12 @@ export mutation update(
 }
 
 // The curators voted on a share of the old amount, so they have to be asked again.
-fn set_votes_aside(edit db: State, specimen_id: Str) {
+fn set_votes_aside(edit db: State, edit tx: Tx, specimen_id: Str) {
   for number in db.waiting_for(specimen_id) {
     _ = db.requests.update(number, request => { request.revision += 1 })
+    deed = "corrected the original amount, which sets aside any votes on request {number}"
+    minutes.record(edit db, edit tx, deed, request: number)
+    notices.ask_for_votes(db, edit tx, number)
   }
 }
 

@@ -18,7 +18,11 @@ view DocketScreen() at "/" in Shell {
   <header>
     <hgroup>
       <h1>"Before the committee"</h1>
-      <p>"{@docket.waiting.size.with_noun("request is", "requests are")} waiting."</p>
+      if @docket.waiting.is_empty() {
+        <p>"Nothing is waiting."</p>
+      } else {
+        <p>"{@docket.waiting.size.with_noun("request is", "requests are")} waiting."</p>
+      }
     </hgroup>
     if @me.may_manage and @docket.has_specimens {
       <a class="button primary" href="/new-request"><Icon name={icons.plus}/>"Enter a request"</a>

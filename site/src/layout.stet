@@ -21,7 +21,7 @@ pub view Layout(children: view()) {
   if Server.session_ended { <title>"Sign in again"</title> }
 }
 
-// Goes around the screens that need no account.
+// Goes around the screens for choosing a password.
 pub view Lobby(children: view()) in Layout { <main class="lobby">children()</main> }
 
 // Goes around the screens that need an account.

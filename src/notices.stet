@@ -1,0 +1,68 @@
+// Mails a curator when a request needs their vote. A notice is queued in the change that calls for
+// it, and is written when it's sent, so its figures are current.
+import error
+import json { Json }
+import smtp
+import server/backend { Tx }
+import server/jobs
+import server/mail
+import ../share/material { mg }
+import ./mail_settings { Mailer }
+import ./state { database, State }
+
+data Notice { curator_id: Text, number: Int }
+Notice is Json { is_saved = true }
+
+data Notices {}
+
+Notices is jobs.Queue {
+  name = "notices"
+  Value = Notice
+}
+
+pub fn ask_for_votes(db: State, edit tx: Tx, number: Int) {
+  for curator_id in db.committee() {
+    Notices {}.add(edit tx, "committee", Notice { curator_id, number })
+  }
+}
+
+// Runs until the server stops. account_mail.stet logs what's wrong with the settings.
+pub fn send_all() {
+  (mailer, site_url) = (mail_settings.mailer(), mail_settings.site_url()) catch _ { return }
+  Notices {}.run_calls(database, :one_peer, job => send(mailer, site_url, job.value))
+}
+
+fn send(mailer: Mailer, site_url: Href, notice: Notice) {
+  text = compose(database.state(), site_url, notice) else return
+  curator = database.members().get(notice.curator_id) else return
+  address = smtp.Address.parse_international(curator.name)
+    else fail jobs.give_up(error.other("bad address"))
+  message = smtp.Mail {
+    sender: smtp.Mailbox { name: "", address: mailer.sender },
+    to: [smtp.Mailbox { name: "", address }],
+    subject: "Request {notice.number} needs your vote",
+    text,
+  }
+
+  with mail.Transport = mailer.relay { jobs.require_sent(mail.try_send("", message)) }
+}
+
+// Returns none if there's nothing to ask of this curator. The mail leaves out who asked and for
+// what specimen, which only those who sign in may see.
+fn compose(db: State, site_url: Href, notice: Notice) -> Text? {
+  Notice { curator_id, number } = notice
+  request = try db.requests.get(number)
+  has_approved = db.choice_of(curator_id, number, request.revision) == :approve
+  if has_approved or request.decision is not none or not db.curators.has(curator_id) { return none }
+
+  standing = db.standing(number, request)
+  (left, needed) = (try standing.left(), try standing.votes_needed())
+  link: Href = "{site_url}/requests/{number}"
+  """
+    Request {number} asks for a sample of {mg(standing.amount)}.
+    That leaves {left.percent()} of the original, and needs {needed} of {standing.tally.curators} votes.
+
+    {link}
+
+    """
+}
