@@ -1,5 +1,4 @@
-// Who may see and do what. Queries and mutations get their rows from these functions, and don't
-// test the user themselves.
+// Who may see and do what, and the rows that a caller's ids stand for.
 //
 // The committee works in the open, so everyone who is signed in may read every row. An export that
 // takes a `User` has already refused visitors, and one that takes `Staff` all but the managers.

@@ -1,6 +1,43 @@
-// What rules.stet asks of each approval and each cut. None of it uses share/voting.stet or
+// The rules for each approval and each cut. None of it uses share/voting.stet or
 // `State.standing`, which the mutations decide by, so a mistake in those can't be in the rules too.
 part of state
+
+fn check_approvals(before: State, after: State, edit tx: saved_state.Tx) {
+  State { specimens, requests, cuts, .. } = after
+  are_final = requests.all_old_rows(before.requests, request => request.decision is none)
+    and cuts.all_old_rows(before.cuts, _ => false)
+  kept_final = tx.keeps_rule("a decision is final", are_final)
+  proved require kept_final
+
+  have_votes = requests.all_changes(before.requests, (number, _, request) => {
+    request is some(saved) and before.has_the_votes(number, saved)
+  })
+
+  kept_votes = tx.keeps_rule("an approval has the votes for what it leaves", have_votes)
+  proved require kept_votes
+
+  are_cut = requests.all_changes(before.requests, (number, _, request) => {
+    request is some(saved) and after.is_in_ledger(number, saved)
+  })
+
+  kept_cuts = tx.keeps_rule("an approval is judged on the material in the ledger", are_cut)
+  proved require kept_cuts
+
+  follow_on = cuts.all_changes(before.cuts, ((specimen_id, place), _, cut) => {
+    cut is some(saved) and after.follows_on(specimen_id, place, saved)
+  })
+
+  kept_ledger = tx.keeps_rule("a cut takes its amount from what the last one left", follow_on)
+  proved require kept_ledger
+
+  are_fixed = specimens.all_changes(before.specimens, (id, old_row, new_row) => {
+    (some(was), some(now)) = (old_row, new_row) else return true
+    was.details.original == now.details.original or cuts.count_under(id) == 0
+  })
+
+  kept_originals = tx.keeps_rule("the original amount is fixed by the first cut", are_fixed)
+  proved require kept_originals
+}
 
 pub fn State.has_the_votes(self, number: Int, request: Request) -> Bool {
   decision = request.decision else return true

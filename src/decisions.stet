@@ -18,6 +18,7 @@ pub data Terms { number: Int, revision: Int }
 export mutation finalize(_: Staff, edit db: State, edit tx: Tx, seen: Seen<List<Terms>>) {
   seen.check_unchanged(seen.value.map(terms => current_terms(db, terms.number)))
   for terms in seen.value {
+    // These never run. They tell the prover that each request approved so far had its votes.
     invariant identical(db.votes, old db.votes) and identical(db.curators, old db.curators)
     invariant every number: Int {
       db.requests.row(number) == (old db).requests.row(number)
@@ -66,12 +67,8 @@ fn approve(edit db: State, edit tx: Tx, number: Int) {
 
   votes = "{standing.tally.approving} of {standing.tally.curators} in favor"
   rest = "{mg(left.remaining)} of {db.details_of(request.specimen_id).name}"
-  minutes.record(
-    edit db,
-    edit tx,
-    "finalized request {number}, with {votes}, leaving {rest}",
-    request: number,
-  )
+  deed = "finalized request {number}, with {votes}, leaving {rest}"
+  minutes.record(edit db, edit tx, deed, request: number)
   announce_raised_bars(edit db, edit tx, number, request.specimen_id, standing.stock)
 }
 
