@@ -4,6 +4,8 @@ import server/scenarios { becomes_true, wait }
 import ./decisions { backed, finalizing, remaining }
 import ./main { play }
 import ./people { invited }
+import ./requests { entered }
+import ./specimens { recorded }
 import ./votes { Museum }
 
 with scenarios, test_tabs
@@ -134,5 +136,44 @@ test "the order in which requests are finalized together decides which of them p
     tab.click("Approve and deduct")
     expect remaining(museum) == 450
     expect tab.texts(css(".request a")) == ["100 mg of Dodo", "5 mg of Dodo"]
+  })
+}
+
+test "a request that no longer fits says so, and stops asking for votes" {
+  play(() => {
+    museum = Museum()
+    _ = (
+      backed(museum, 600, votes: 3),
+      backed(museum, 500, votes: 0),
+      backed(museum, 10, votes: 1),
+      backed(museum, 20, votes: 0),
+    )
+    office = museum.manager.open_tab("/requests/1")
+    office.click("Finalize")
+    expect office.has_text(css("dialog"), "Request 2 will then ask for more than remains.")
+    office.click("Approve and deduct")
+    office.visit("/new-request")
+    expect office.is_visible("NH Dodo · 400 mg of 1,000 mg remains")
+
+    tab = museum.ann.open_tab("/")
+    expect tab.is_visible("3 requests are waiting.") and tab.is_visible("Only 400 mg remains")
+    expect tab.texts(css("section[aria-label] > h2, .request a, .request .muted")) == [
+      "Needs your vote", "20 mg of Dodo", "Waiting", "500 mg of Dodo", "10 mg of Dodo",
+      "You approved",
+    ]
+  })
+}
+
+test "the largest amounts and a long name fit on a phone" {
+  play(() => {
+    manager = Museum().manager
+    id = recorded(manager, "W".repeat(37), 1_000_000_000_000)
+    tab = manager.open_tab("/requests/{entered(manager, id, 499_999_999_999.99)}")
+    expect figures(tab)[4..] == ["500,000,000,000.01 mg", "50%"]
+    tab.resize(360, 740)
+    for path in [Text("/"), "/requests/1", "/specimens", "/specimens/{id}", "/minutes"] {
+      tab.visit(path)
+      expect not tab.overflows_horizontally(css("main"))
+    }
   })
 }

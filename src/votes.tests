@@ -1,4 +1,5 @@
 import calls { Edit }
+import tasks
 import test_tabs { css }
 import server/scenarios { TestClient, anonymous, becomes_true }
 import ../share/voting { Tally }
@@ -129,6 +130,17 @@ test "a vote that arrives late doesn't replace the curator's newer one" {
   })
 }
 
+test "curators who vote at the same moment are all counted" {
+  play(() => {
+    simulate(only: [], () => {
+      Museum { manager, ann, bo, cy, dodo } = Museum()
+      (number, curators) = (entered(manager, dodo, 10), [ann, bo, cy])
+      _ = tasks.map_index(3, i => vote(curators[i], number, :approve))
+      expect tally(manager, number).approving == 3
+    })
+  })
+}
+
 // ## Through the page
 
 test "a curator votes and changes their mind, and a colleague's screen follows" with test_tabs {
@@ -186,5 +198,17 @@ test "a curator is stopped once if the amount changes while they write" with tes
     expect tab.has_text(css("form"), "changed") and tally(ann, 1).approving == 0
     tab.click("Cast my vote")
     expect tally(ann, 1).approving == 1
+  })
+}
+
+test "a curator whose vote was set aside is told so, and asked again" with test_tabs {
+  play(() => {
+    Museum { manager, ann, dodo, .. } = Museum()
+    vote(ann, entered(manager, dodo, 10), :approve)
+    change_amount(manager, 1, 20)
+    tab = ann.open_tab("/requests/1")
+    expect tab.texts(css(".voters del, .voters .warning"))
+      == ["Approve", "Not counted: cast before the request or its specimen was changed"]
+    expect tab.is_visible("Cast my vote")
   })
 }

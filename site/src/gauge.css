@@ -30,7 +30,14 @@
 }
 
 .key, .large .track::before { font-size: 0.8rem; color: var(--muted-foreground) }
-.key { display: flex; flex-wrap: wrap; gap: 0.25rem 1.25rem; margin: 0; padding: 0; list-style: none }
+.key {
+  display: flex;
+  flex-wrap: wrap;
+  gap: 0.25rem 1.25rem;
+  margin: 0;
+  padding: 0;
+  list-style: none;
+}
 .key li { display: flex; align-items: center; gap: 0.4rem; margin: 0 }
 .key i { width: 0.75rem; height: 0.75rem }
 
