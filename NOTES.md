@@ -46,11 +46,14 @@ The brief leaves these open. Each says what the app does until the owner decides
 - A request can't be entered for more than remains. Waiting requests reserve nothing, so together
   they may ask for more.
 - A curator approves, opposes or abstains. Abstaining, like not voting, doesn't lower the bar.
+- A vote stops counting when its curator leaves the committee, and counts again if they return
+  while the request is still waiting.
 - Changing a request, or correcting its specimen's original amount, sets aside the votes cast on it.
 - A manager can decline a request only when it can't pass as the votes stand, or too little remains.
   They can withdraw any waiting request, and have to say why.
 - Several requests for one specimen are finalized in the order that the manager chooses. If one that
   was shown as passing no longer does, none is finalized, and the manager is told why.
+- Anyone can change their own name. The minutes record that, and keep the old name in old entries.
 - A manager can demote or disable another manager, but not themselves.
 - A curator is emailed when a request is entered or changed, or comes to need every curator, unless
   they have already approved it. The mail has the figures and a link, and no names.
