@@ -22,7 +22,7 @@ export mutation finalize(_: Staff, edit db: State, edit tx: Tx, seen: Seen<List<
     invariant identical(db.votes, old db.votes) and identical(db.curators, old db.curators)
     invariant every number: Int {
       db.requests.row(number) == (old db).requests.row(number)
-        or (db.requests.row(number) is some(saved) and (old db).has_the_votes(number, saved))
+        or is_duly_approved(old db, db, number)
     }
 
     approve(edit db, edit tx, terms.number)
@@ -53,10 +53,16 @@ fn current_terms(db: State, number: Int) -> Terms {
   Terms { number, revision: access.waiting_request(db, number).revision }
 }
 
+spec fn is_duly_approved(before: State, after: State, number: Int) -> Bool {
+  after.requests.row(number) is some(saved)
+    and saved.decision is some(decision)
+    and decision.outcome is :approved(_)
+    and decision.committee == before.curators.all().keys()
+    and before.has_the_votes(number, saved)
+}
+
 fn approve(edit db: State, edit tx: Tx, number: Int) {
-  claim if succeeds {
-    db.requests.row(number) is some(saved) and (old db).has_the_votes(number, saved)
-  }
+  claim if succeeds { is_duly_approved(old db, db, number) }
 
   request = access.waiting_request(db, number)
   standing = db.standing(number, request)

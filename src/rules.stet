@@ -14,6 +14,7 @@ pub State is saved_state.Stored {
     check_roles(before, after, edit tx)
     check_votes(before, after, edit tx)
     check_approvals(before, after, edit tx)
+    check_decisions(before, after, edit tx)
 
     only_grow = minutes.all_old_rows(before.minutes, _ => false)
     kept_minutes = tx.keeps_rule("the minutes are never changed", only_grow)

@@ -2,6 +2,7 @@
 // the reply is sent. rules.stet has what every change must obey.
 part rules
 part approval_rules
+part decision_rules
 
 import server/members
 import server/saved_state
@@ -9,7 +10,7 @@ import server/store
 import ../share/material { Stock }
 import ../share/voting { Standing, Tally }
 import ./records {
-  Choice, Cut, Entry, EntryIndexes, Request, RequestIndexes, Specimen, SpecimenDetails,
+  Choice, Cut, Decision, Entry, EntryIndexes, Request, RequestIndexes, Specimen, SpecimenDetails,
   SpecimenIndexes, UserName, Vote,
 }
 import ./roles { Role }

@@ -107,10 +107,10 @@ test "changing a request sets its votes aside" {
 
 // ## Approvals
 
-// Approves a request without any of the checks in decisions.stet.
-fn force_cut(edit db: State, number: Int, place: Int, judged_on: Int, left: Int) {
-  decision = records.Decision {
-    outcome: :approved(place),
+// Decides a request without any of the checks in decisions.stet.
+fn force_decision(edit db: State, number: Int, outcome: records.Outcome, judged_on: Int = 100) {
+  decision = Decision {
+    outcome,
     note: "",
     stock: Stock { original: 100, remaining: Milligrams(judged_on) },
     committee: db.committee(),
@@ -119,6 +119,10 @@ fn force_cut(edit db: State, number: Int, place: Int, judged_on: Int, left: Int)
   }
 
   _ = db.requests.update(number, request => { request.decision = decision })
+}
+
+fn force_cut(edit db: State, number: Int, place: Int, judged_on: Int, left: Int) {
+  force_decision(edit db, number, :approved(place), judged_on)
   db.cuts.put(("dodo", place), Cut { request: number, left: Milligrams(left) })
 }
 
@@ -188,6 +192,47 @@ test "nothing that a decision rests on changes afterward" {
     == "the original amount is fixed by the first cut"
   expect museum.verdict(:curator, ann, db => put_vote(edit db, 1, ann, :oppose))
     == "a vote is on a waiting request, as it now reads"
+}
+
+// ## What a decision records
+
+// Decides request 1, and then alters the record of that in the same change.
+fn verdict_if_altered(is_approved: Bool, alter: fn(edit Decision)) -> Text {
+  approved_by(2, out_of: 3).as_manager(db => {
+    if is_approved { cut_first(edit db) } else { force_decision(edit db, 1, :withdrawn) }
+    _ = db.requests.update(1, request => {
+      if edit request.decision is some(decision) { alter(edit decision) }
+    })
+  })
+}
+
+test "a decision says who made it, and when" {
+  (is_approved, rule) = (each(true, false), "a decision says who made it, and when")
+  expect verdict_if_altered(is_approved, _ => {}) == "allowed"
+  expect verdict_if_altered(is_approved, it => { it.manager_id = "max" }) == rule
+  expect verdict_if_altered(is_approved, it => { it.made_at += 1s }) == rule
+}
+
+test "a decision lists exactly those who sat" {
+  (is_approved, rule) = (each(true, false), "a decision lists exactly those who sat")
+  expect verdict_if_altered(is_approved, it => it.committee.truncate(2)) == rule
+  expect verdict_if_altered(is_approved, it => it.committee.push("mary")) == rule
+  expect verdict_if_altered(is_approved, it => { it.committee[2] = it.committee[0] }) == rule
+}
+
+test "a request is closed on the material in the ledger" {
+  rule = "a request is closed on the material in the ledger"
+  outcome = each(records.Outcome.declined, :withdrawn)
+  var museum = approved_by(0, out_of: 3)
+  expect museum.as_manager(db => force_decision(edit db, 2, outcome, judged_on: 100)) == "allowed"
+  expect museum.as_manager(db => force_decision(edit db, 2, outcome, judged_on: 70)) == rule
+
+  cut_first(edit museum.db)
+  expect museum.as_manager(db => force_decision(edit db, 2, outcome, judged_on: 70)) == "allowed"
+  expect museum.as_manager(db => force_decision(edit db, 2, outcome, judged_on: 100)) == rule
+
+  museum.db.specimens.put("dodo", dodo(200))
+  expect museum.as_manager(db => force_decision(edit db, 2, outcome, judged_on: 70)) == rule
 }
 
 // ## Minutes
