@@ -46,6 +46,18 @@ pub fn Standing.prospect(self) -> Prospect {
       left >= 0 and @tally.approving >= @tally.curators and @tally.approving > 0
     }
 
+  claim (result is :too_little_left) == (left < 0)
+  claim if result is not :passes and left >= 0 {
+    is_denied = if 2 * left >= @stock.original.units {
+      2 * @tally.withholding >= @tally.curators
+    } else {
+      @tally.withholding > 0
+    }
+
+    (result is :no_curators) == (@tally.curators == 0)
+      and (result is :blocked) == (@tally.curators > 0 and is_denied)
+  }
+
   needed = @votes_needed() else return :too_little_left
   if @tally.approving >= needed { return :passes }
   if @tally.curators == 0 { return :no_curators }
@@ -53,6 +65,16 @@ pub fn Standing.prospect(self) -> Prospect {
 }
 
 pub fn Standing.is_lost(self) -> Bool { @prospect() is :blocked | :too_little_left }
+
+// A request is lost just when it would fail even if everyone who hasn't voted were to approve.
+pub proof fn lost_means_hopeless(now: Standing, at_best: Standing) {
+  require now.tally.curators > 0
+  require now.tally.approving <= at_best.tally.approving
+  require at_best.tally.approving + now.tally.withholding == now.tally.curators
+  require at_best.tally.curators == now.tally.curators
+  require at_best.stock == now.stock and at_best.amount == now.amount
+  claim now.is_lost() == (at_best.prospect() is not :passes)
+}
 
 // A request never gets easier to pass because another has been cut, or because it asks for more.
 pub proof fn the_bar_never_falls(easier: Standing, harder: Standing) {

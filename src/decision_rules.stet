@@ -24,6 +24,13 @@ fn check_decisions(before: State, after: State, edit tx: saved_state.Tx) {
 
   kept_stocks = tx.keeps_rule("a request is closed on the material in the ledger", match_ledger)
   proved require kept_stocks
+
+  were_lost = all_new_decisions(before, after, (number, request, decision) => {
+    decision.outcome is not :declined or before.cannot_pass(number, request, decision.stock)
+  })
+
+  kept_declines = tx.keeps_rule("a request is declined only if it can't pass", were_lost)
+  proved require kept_declines
 }
 
 // Tests each request that this change has decided, with its number.
@@ -44,4 +51,27 @@ fn State.ledger_ends_at(self, specimen_id: Str, stock: Stock) -> Bool {
   last = @cuts.count_under(specimen_id)
   if last == 0 { return stock.remaining == stock.original }
   @cuts.get((specimen_id, last))?.left == stock.remaining
+}
+
+// A curator who hasn't voted may yet approve, and an empty committee has given no answer at all.
+fn State.cannot_pass(self, number: Int, request: Request, stock: Stock) -> Bool {
+  left = stock.remaining - request.proposal.amount
+  if left < 0 { return true }
+
+  committee = @curators.all().keys()
+  withheld = count_withheld(committee, @votes, number, request.revision)
+  withheld > 0 and (left * 2 < stock.original or withheld * 2 >= committee.size)
+}
+
+fn count_withheld(
+  committee: [Text],
+  votes: store.Table<(Int, Text), Vote>,
+  number: Int,
+  revision: Int,
+) -> Int {
+  committee.count(id => {
+    votes.get((number, id)) is some(vote)
+      and vote.revision == revision
+      and vote.ballot.choice is not :approve
+  })
 }

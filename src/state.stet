@@ -78,6 +78,10 @@ pub fn State.stock_after(self, specimen_id: Str, cuts: Int) -> Stock {
 pub fn State.committee(self) -> List<Text> { @curators.all().keys() }
 
 pub fn State.committee_for(self, request: Request) -> List<Text> {
+  // `standing` and its claims both call this, so only this claim would notice a mistake in it.
+  claim result
+    == if request.decision is some(decision) { decision.committee } else { @curators.all().keys() }
+
   request.decision?.committee else @committee()
 }
 
@@ -96,6 +100,10 @@ pub fn State.choice_of(self, curator_id: Str, number: Int, revision: Int) -> Cho
 pub fn State.standing(self, number: Int, request: Request) -> Standing {
   claim result.tally.approving
     == count_approvals(@committee_for(request), @votes, number, request.revision)
+  claim result.tally.withholding
+    == count_withheld(@committee_for(request), @votes, number, request.revision)
+  claim result.tally.curators == @committee_for(request).size
+  claim result.tally.approving + result.tally.withholding <= result.tally.curators
 
   stock = request.decision?.stock else @stock(request.specimen_id)
   committee = @committee_for(request)

@@ -235,6 +235,38 @@ test "a request is closed on the material in the ledger" {
   expect museum.as_manager(db => force_decision(edit db, 2, outcome, judged_on: 70)) == rule
 }
 
+// Declines a request for that amount, on which the first of the curators have made these choices.
+fn may_decline(amount: Int, curator_count: Int, choices: List<Choice>) -> Bool {
+  var museum = Museum(curator_count)
+  museum.db.requests.put(1, asking_for(amount))
+  for i, choice in choices { put_vote(edit museum.db, 1, museum.curators[i], choice) }
+  verdict = museum.as_manager(db => force_decision(edit db, 1, :declined))
+  expect verdict is "allowed" | "a request is declined only if it can't pass"
+  verdict == "allowed"
+}
+
+test may_decline {
+  50, 4, [:oppose, :abstain] => true
+  50, 5, [:oppose, :abstain] => false
+  50, 4, [:oppose, :approve] => false
+  51, 4, [:oppose, :approve] => true
+  51, 4, [:approve]          => false
+  100, 1, [:approve]         => false
+  101, 1, [:approve]         => true
+  50, 0, []                  => false
+}
+
+test "a request isn't declined on votes that no longer count" {
+  rule = "a request is declined only if it can't pass"
+  var museum = approved_by(0, out_of: 1)
+  museum.db.requests.put(1, Request { ..asking_for(30), revision: 2 })
+  expect museum.as_manager(db => force_decision(edit db, 1, :declined)) == rule
+
+  museum.db.requests.put(3, asking_for(90))
+  put_vote(edit museum.db, 3, "a former curator", :oppose)
+  expect museum.as_manager(db => force_decision(edit db, 3, :declined)) == rule
+}
+
 // ## Minutes
 
 test "the minutes are never changed" {
