@@ -56,7 +56,7 @@ fn check_roles(before: State, after: State, edit tx: saved_state.Tx) {
 }
 
 fn check_votes(before: State, after: State, edit tx: saved_state.Tx) {
-  State { requests, votes, .. } = after
+  State { specimens, requests, votes, .. } = after
   are_own_votes = votes.all_changes(before.votes, ((_, voter_id), _, _) => {
     voter_id == tx.user_id and before.curators.has(voter_id)
   })
@@ -80,6 +80,20 @@ fn check_votes(before: State, after: State, edit tx: saved_state.Tx) {
 
   kept_revisions = tx.keeps_rule("changing a request sets its votes aside", asks_again)
   proved require kept_revisions
+
+  // A larger original would otherwise lower the bar under votes that are already cast.
+  asks_all_again = specimens.all_changes(before.specimens, (id, old_row, new_row) => {
+    (some(was), some(now)) = (old_row, new_row) else return true
+    if was.details.original == now.details.original { return true }
+    before.requests.all_with_key(it => it.specimen, id).keys().all(number => {
+      request = before.requests.get(number) else return true
+      request.decision is not none
+        or (requests.get(number) is some(revised) and revised.revision > request.revision)
+    })
+  })
+
+  kept_corrections = tx.keeps_rule("correcting the original sets votes aside", asks_all_again)
+  proved require kept_corrections
 }
 
 // A museum has few accounts, so this can look at all of them each time.

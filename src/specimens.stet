@@ -88,7 +88,17 @@ export mutation update(
 
 // The curators voted on a share of the old amount, so they have to be asked again.
 fn set_votes_aside(edit db: State, edit tx: Tx, specimen_id: Str) {
-  for number in db.waiting_for(specimen_id) {
+  waiting = db.waiting_for(specimen_id)
+  for done, number in waiting {
+    // This never runs. It tells the prover that no request so far has been missed.
+    invariant every other: Int {
+      if (old db).requests.row(other) is some(was) {
+        db.requests.row(other) is some(now)
+          and now.revision >= was.revision
+          and if waiting[..done].has(other) { now.revision > was.revision }
+      }
+    }
+
     _ = db.requests.update(number, request => { request.revision += 1 })
     deed = "corrected the original amount, which sets aside any votes on request {number}"
     minutes.record(edit db, edit tx, deed, request: number)

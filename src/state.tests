@@ -70,7 +70,7 @@ test "only a manager sets someone else's name" {
 test "only a manager keeps the records" {
   (museum, role) = (Museum(1), each(Role.observer, Role.curator))
   (ann, rule) = (museum.curators[0], "only a manager keeps the records")
-  expect museum.as_manager(db => db.specimens.put("dodo", dodo(5))) == "allowed"
+  expect museum.as_manager(db => correct(edit db, 5, [1, 2])) == "allowed"
   expect museum.verdict(role, ann, db => db.specimens.put("dodo", dodo(5))) == rule
   expect museum.verdict(role, ann, db => db.requests.put(3, asking_for(5))) == rule
   expect museum.verdict(role, ann, db => db.curators.remove(ann)) == rule
@@ -103,6 +103,25 @@ test "changing a request sets its votes aside" {
   expect museum.as_manager(db => db.requests.put(1, Request { ..larger, revision: 2 })) == "allowed"
   expect museum.as_manager(db => db.requests.put(1, larger))
     == "changing a request sets its votes aside"
+}
+
+// Corrects the dodo's amount, and sets aside the votes on just those requests.
+fn correct(edit db: State, original: Int, setting_aside: [Int]) {
+  db.specimens.put("dodo", dodo(original))
+  for number in setting_aside {
+    _ = db.requests.update(number, it => { it.revision += 1 })
+  }
+}
+
+test "correcting the original sets votes aside" {
+  (original, rule) = (each(50, 500), "correcting the original sets votes aside")
+  var museum = Museum(1)
+  expect museum.as_manager(db => correct(edit db, original, [1, 2])) == "allowed"
+  expect museum.as_manager(db => correct(edit db, original, [1])) == rule
+  expect museum.as_manager(db => correct(edit db, original, [2])) == rule
+
+  force_decision(edit museum.db, 2, :withdrawn)
+  expect museum.as_manager(db => correct(edit db, original, [1])) == "allowed"
 }
 
 // ## Approvals
@@ -188,7 +207,7 @@ test "nothing that a decision rests on changes afterward" {
   ann = museum.curators[0]
   expect museum.as_manager(db => db.requests.put(1, asking_for(30))) == "a decision is final"
   expect museum.as_manager(db => db.cuts.remove(("dodo", 1))) == "a decision is final"
-  expect museum.as_manager(db => db.specimens.put("dodo", dodo(500)))
+  expect museum.as_manager(db => correct(edit db, 500, [2]))
     == "the original amount is fixed by the first cut"
   expect museum.verdict(:curator, ann, db => put_vote(edit db, 1, ann, :oppose))
     == "a vote is on a waiting request, as it now reads"
