@@ -18,8 +18,11 @@ pub data Terms { number: Int, revision: Int }
 export mutation finalize(_: Staff, edit db: State, edit tx: Tx, seen: Seen<List<Terms>>) {
   seen.check_unchanged(seen.value.map(terms => current_terms(db, terms.number)))
   for terms in seen.value {
-    // These never run. They tell the prover that each request approved so far had its votes.
+    // These never run. They tell the prover that each request approved so far had its votes, and
+    // is in the minutes.
     invariant identical(db.votes, old db.votes) and identical(db.curators, old db.curators)
+    invariant keeps_minutes(old db, db)
+    invariant state.decisions_are_minuted(old db, db)
     invariant every number: Int {
       db.requests.row(number) == (old db).requests.row(number)
         or is_duly_approved(old db, db, number)
@@ -61,8 +64,17 @@ spec fn is_duly_approved(before: State, after: State, number: Int) -> Bool {
     and before.has_the_votes(number, saved)
 }
 
+spec fn keeps_minutes(before: State, after: State) -> Bool {
+  every id: Text {
+    if before.minutes.row(id) is some(entry) { after.minutes.row(id) == entry }
+  }
+}
+
 fn approve(edit db: State, edit tx: Tx, number: Int) {
   claim if succeeds { is_duly_approved(old db, db, number) }
+  claim if succeeds {
+    keeps_minutes(old db, db) and state.decisions_are_minuted(old db, db)
+  }
 
   request = access.waiting_request(db, number)
   standing = db.standing(number, request)

@@ -124,10 +124,12 @@ pub data Entry {
   made_at: Moment,
 }
 
-pub data EntryIndexes { request: store.Index<Int> }
+// The rules find what a change has written by `made_at`.
+pub data EntryIndexes { request: store.Index<Int>, made_at: store.Index<Moment> }
 
 pub EntryIndexes is store.Indexes<Text, Entry> {
   fn add_keys(edit self, _id: Text, entry: Entry) {
     if entry.request is some(number) { @request.add(number) }
+    @made_at.add(entry.made_at)
   }
 }

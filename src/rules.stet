@@ -16,9 +16,11 @@ pub State is saved_state.Stored {
     check_approvals(before, after, edit tx)
     check_decisions(before, after, edit tx)
 
+    // Keep a rule here. Without one, the helpers' proofs aren't passed on to each mutation.
     only_grow = minutes.all_old_rows(before.minutes, _ => false)
     kept_minutes = tx.keeps_rule("the minutes are never changed", only_grow)
     proved require kept_minutes
+    check_minutes(before, after, edit tx)
   }
 
   // A new release also tests these on the rows that it starts with.

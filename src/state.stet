@@ -3,6 +3,7 @@
 part rules
 part approval_rules
 part decision_rules
+part minute_rules
 
 import server/members
 import server/saved_state
@@ -10,8 +11,8 @@ import server/store
 import ../share/material { Stock }
 import ../share/voting { Standing, Tally }
 import ./records {
-  Choice, Cut, Decision, Entry, EntryIndexes, Request, RequestIndexes, Specimen, SpecimenDetails,
-  SpecimenIndexes, UserName, Vote,
+  Ballot, Choice, Cut, Decision, Entry, EntryIndexes, Request, RequestIndexes, Specimen,
+  SpecimenDetails, SpecimenIndexes, UserName, Vote,
 }
 import ./roles { Role }
 

@@ -13,8 +13,10 @@ fn Museum.new(curator_count: Int) -> Museum {
     member = members.add_account(edit tx, "curator{i}@example.com", members.no_password(), database)
     members.set_role(edit tx, member.id, Role.curator.rank, members.allowed_by_app(), database)
     db.curators.insert(member.id, tx.now)
+    db.names.insert(member.id, "Curator {i}")
   }
 
+  db.names.insert("mary", "Mary")
   db.specimens.insert("dodo", dodo(100))
   for number in 1..=2 { db.requests.insert(number, asking_for(30)) }
   Museum { curators: db.curators.all().keys(), db, accounts: tx.members }
@@ -36,8 +38,17 @@ fn asking_for(amount: Int, specimen_id: Str = "dodo") -> Request {
   Request { specimen_id, proposal: proposed(Milligrams(amount)), entered_at: Moment.epoch() }
 }
 
+// The entries' ids count from "1".
+fn put_entry(edit db: State, author_id: Str, deed: Str, request: Int? = none, quote: Str = "") {
+  author: Text = db.names.get(author_id) else "A stranger"
+  entry = Entry { author_id, author, deed, quote, request, made_at: Moment.epoch() }
+  db.minutes.insert("{db.minutes.size() + 1}", entry)
+}
+
 fn put_vote(edit db: State, number: Int, voter_id: Str, choice: Choice = :approve) {
-  ballot = records.Ballot { choice, reason: "I've read it." }
+  ballot = Ballot { choice, reason: "I've read it." }
+  verbs = ["voted for", "voted against", "abstained on"]
+  put_entry(edit db, voter_id, "{verbs[Int(choice)]} request {number}", number, ballot.reason)
   db.votes.put((number, voter_id), Vote {
     ballot,
     revision: 1,
@@ -138,6 +149,13 @@ fn force_decision(edit db: State, number: Int, outcome: records.Outcome, judged_
   }
 
   _ = db.requests.update(number, request => { request.decision = decision })
+  deed = match outcome {
+    :approved(_) => "finalized request {number}, with enough in favor"
+    :declined => "declined request {number}"
+    :withdrawn => "withdrew request {number}"
+  }
+
+  put_entry(edit db, "mary", deed, number)
 }
 
 fn force_cut(edit db: State, number: Int, place: Int, judged_on: Int, left: Int) {
@@ -304,4 +322,94 @@ test "the minutes are never changed" {
   expect museum.as_manager(db => db.minutes.put("2", entry)) == "allowed"
   expect museum.as_manager(db => db.minutes.put("1", Entry { ..entry, author: "Ann" })) == rule
   expect museum.as_manager(db => db.minutes.remove("1")) == rule
+}
+
+fn alter_last_entry(edit db: State, alter: fn(edit Entry)) {
+  expect db.minutes.update("{db.minutes.size()}", alter)
+}
+
+test "an entry says who wrote it, and when" {
+  field = each("author_id", "author", "made_at")
+  expect Museum(1).as_manager(db => {
+    put_entry(edit db, "mary", "erred")
+    alter_last_entry(edit db, entry => match field {
+      "author_id" => entry.author_id = "max"
+      "author" => entry.author = "Curator 0"
+      else => entry.made_at += 1s
+    })
+  }) == "an entry says who wrote it, and when"
+}
+
+// The ways in which an entry can fail to say what happened.
+type Slip = left_out | wrong_deed | wrong_request | wrong_quote
+
+fn Slip.make(self, edit db: State, wrong_deed: Str) {
+  match self {
+    :left_out => db.minutes.remove("{db.minutes.size()}")
+    :wrong_deed => alter_last_entry(edit db, it => { it.deed = wrong_deed })
+    :wrong_request => alter_last_entry(edit db, it => { it.request = 9 })
+    :wrong_quote => alter_last_entry(edit db, it => { it.quote = "No comment." })
+  }
+}
+
+test "each vote is in the minutes" {
+  (museum, slip) = (Museum(1), each(Slip.all))
+  ann = museum.curators[0]
+  expect museum.verdict(:curator, ann, db => {
+    put_vote(edit db, 1, ann, :oppose)
+    slip.make(edit db, wrong_deed: "voted for request 1")
+  }) == "each vote is in the minutes"
+}
+
+test "an earlier entry doesn't stand for a new vote" {
+  var museum = Museum(1)
+  ann = copy museum.curators[0]
+  for choice in [Choice.approve, :oppose] { put_vote(edit museum.db, 1, ann, choice) }
+  expect museum.verdict(:curator, ann, db => {
+    put_vote(edit db, 1, ann, :approve)
+    db.minutes.remove("3")
+  }) == "each vote is in the minutes"
+}
+
+test "each decision is in the minutes" {
+  (slip, rule) = (each(Slip.all), "each decision is in the minutes")
+  expect approved_by(1, out_of: 1).as_manager(db => {
+    cut_both(edit db)
+    slip.make(edit db, wrong_deed: "finalized request 2, so request 3 now needs every curator")
+  }) == rule
+
+  for outcome in [records.Outcome.declined, :withdrawn] {
+    expect approved_by(0, out_of: 1).as_manager(db => {
+      force_decision(edit db, 1, outcome)
+      slip.make(edit db, wrong_deed: "finalized request 1, with enough in favor")
+    }) == rule
+  }
+}
+
+// Disables or enables the only curator's account, and moves their seat to match.
+fn verdict_on_seat(is_seated: Bool, deed: Str?) -> Text {
+  var museum = Museum(1), tx = saved_state.fake_tx("", Moment.epoch())
+  id = copy museum.curators[0]
+  if is_seated {
+    museum.db.curators.remove(id)
+  } else {
+    tx.members = copy museum.accounts
+    members.disable(edit tx, id, members.allowed_by_app(), database)
+    museum.accounts = tx.members
+  }
+
+  museum.as_manager(db => {
+    if is_seated { db.curators.put(id, Moment.epoch()) } else { db.curators.remove(id) }
+    if deed is some(words) { put_entry(edit db, "mary", words) }
+  })
+}
+
+test "each change to the committee is in the minutes" {
+  (added, removed) = ("added Curator 0 to the committee", "removed Curator 0 from the committee")
+  (is_seated, right, wrong) = each((true, added, removed), (false, removed, added))
+  rule = "each change to the committee is in the minutes"
+  expect verdict_on_seat(is_seated, right) == "allowed"
+  expect verdict_on_seat(is_seated, none) == rule
+  expect verdict_on_seat(is_seated, wrong) == rule
+  expect verdict_on_seat(is_seated, right.replace("Curator 0", "Mary")) == rule
 }

@@ -1,0 +1,99 @@
+// The rules for the minutes. An entry's words are all that a reader has, so these spell out the
+// words, and an entry about something else won't do.
+part of state
+
+fn check_minutes(before: State, after: State, edit tx: saved_state.Tx) {
+  State { names, curators, votes, minutes, .. } = after
+  are_signed = minutes.all_changes(before.minutes, (_, _, row) => {
+    entry = row else return true
+    entry.author_id == tx.user_id
+      and entry.made_at == tx.now
+      and (before.names.get(tx.user_id) == entry.author or names.get(tx.user_id) == entry.author)
+  })
+
+  kept_signed = tx.keeps_rule("an entry says who wrote it, and when", are_signed)
+  proved require kept_signed
+
+  has_votes = votes.all_changes(before.votes, ((number, _), _, row) => {
+    ballot = row?.ballot else return false
+    has_new_entry(before, after, tx.now, entry => tells_of_vote(entry, number, ballot))
+  })
+
+  kept_votes = tx.keeps_rule("each vote is in the minutes", has_votes)
+  proved require kept_votes
+
+  has_decisions = has_each_decision(before, after)
+  kept_decisions = tx.keeps_rule("each decision is in the minutes", has_decisions)
+  proved require kept_decisions
+
+  has_seats = curators.all_changes(before.curators, (id, _, seat) => {
+    name = names.get(id) else return false
+    is_seated = seat is not none
+    has_new_entry(before, after, tx.now, entry => tells_of_seat(entry, name, is_seated))
+  })
+
+  kept_seats = tx.keeps_rule("each change to the committee is in the minutes", has_seats)
+  proved require kept_seats
+}
+
+// Returns whether this change has written an entry that fits.
+fn has_new_entry(before: State, after: State, now: Moment, fits: fn(Entry) -> Bool) -> Bool {
+  claim every id: Text {
+    if before.minutes.row(id) is none and after.minutes.row(id) is some(entry) {
+      if entry.made_at == now and fits(entry) { result }
+    }
+  }
+
+  after.minutes.all_with_key(it => it.made_at, now).keys().any(id => {
+    not before.minutes.has(id) and after.minutes.get(id) is some(entry) and fits(entry)
+  })
+}
+
+fn has_each_decision(before: State, after: State) -> Bool {
+  claim if decisions_are_minuted(before, after) { result }
+
+  all_new_decisions(before, after, (number, _, decision) => {
+    has_new_entry(before, after, decision.made_at, it => tells_of_decision(it, number, decision))
+  })
+}
+
+// The same rule without the index, in the form that the loop in `decisions.finalize` keeps.
+pub spec fn decisions_are_minuted(before: State, after: State) -> Bool {
+  every number: Int {
+    if after.requests.row(number) is some(request) and request.decision is some(decision) {
+      before.requests.row(number)?.decision is not none or any id: Text {
+        before.minutes.row(id) is none
+          and after.minutes.row(id) is some(entry)
+          and entry.made_at == decision.made_at
+          and tells_of_decision(entry, number, decision)
+      }
+    }
+  }
+}
+
+fn tells_of_vote(entry: Entry, number: Int, ballot: Ballot) -> Bool {
+  verb = match ballot.choice {
+    :approve => "voted for"
+    :oppose => "voted against"
+    :abstain => "abstained on"
+  }
+
+  entry.request == number
+    and entry.deed == "{verb} request {number}"
+    and entry.quote == ballot.reason
+}
+
+fn tells_of_decision(entry: Entry, number: Int, decision: Decision) -> Bool {
+  says_outcome = match decision.outcome {
+    :approved(_) => entry.deed.starts_with("finalized request {number}, with ")
+    :declined => entry.deed == "declined request {number}"
+    :withdrawn => entry.deed == "withdrew request {number}"
+  }
+
+  says_outcome and entry.request == number and entry.quote == decision.note
+}
+
+fn tells_of_seat(entry: Entry, name: Str, is_seated: Bool) -> Bool {
+  if is_seated { return entry.deed == "added {name} to the committee" }
+  entry.deed == "removed {name} from the committee"
+}
