@@ -54,6 +54,7 @@ The brief leaves these open. Each says what the app does until the owner decides
 - Several requests for one specimen are finalized in the order that the manager chooses. If one that
   was shown as passing no longer does, none is finalized, and the manager is told why.
 - Anyone can change their own name. The minutes record that, and keep the old name in old entries.
+  They also record it when a manager invites someone again under another name.
 - A manager can demote or disable another manager, but not themselves.
 - A curator is emailed when a request is entered or changed, or comes to need every curator, unless
   they have already approved it. The mail has the figures and a link, and no names.

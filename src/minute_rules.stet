@@ -34,6 +34,16 @@ fn check_minutes(before: State, after: State, edit tx: saved_state.Tx) {
 
   kept_seats = tx.keeps_rule("each change to the committee is in the minutes", has_seats)
   proved require kept_seats
+
+  // A roll call shows people by the names that they have now.
+  has_names = names.all_changes(before.names, (id, old_row, new_row) => {
+    earlier = old_row else return true
+    name = new_row else return false
+    has_new_entry(before, after, tx.now, entry => tells_of_name(entry, id, earlier, name))
+  })
+
+  kept_names = tx.keeps_rule("each change of name is in the minutes", has_names)
+  proved require kept_names
 }
 
 // Returns whether this change has written an entry that fits.
@@ -96,4 +106,9 @@ fn tells_of_decision(entry: Entry, number: Int, decision: Decision) -> Bool {
 fn tells_of_seat(entry: Entry, name: Str, is_seated: Bool) -> Bool {
   if is_seated { return entry.deed == "added {name} to the committee" }
   entry.deed == "removed {name} from the committee"
+}
+
+fn tells_of_name(entry: Entry, user_id: Str, earlier: Str, name: Str) -> Bool {
+  (entry.author_id == user_id and entry.deed == "changed their name to {name}")
+    or entry.deed == "changed {earlier}'s name to {name}"
 }

@@ -57,6 +57,18 @@ test "a manager can't quietly get round a curator who objects" {
   })
 }
 
+test "inviting a curator again under another name is in the minutes" {
+  play(() => {
+    manager = signed_in("manager")
+    for name in ["Di", "Di", "Eve"] {
+      manager.send(Server.people.invite(name, "di@example.com", :curator))
+    }
+
+    expect manager.send(Server.minutes.latest(none)).minutes.map(it => it.deed)
+      == ["changed Di's name to Eve", "added Di to the committee"]
+  })
+}
+
 test "the second page of the minutes starts where the first ends" {
   play(() => {
     manager = signed_in("manager")

@@ -65,6 +65,12 @@ Invitation is backend.Change {
   fn save(self, manager: Staff, edit db: State, edit tx: Tx) {
     member = password_reset.invite(edit tx, @email, members.as_staff(manager), database)
     members.set_role(edit tx, member.id, @role.rank, members.as_staff(manager), database)
+
+    // An invitee may already be in the minutes and on roll calls, under the earlier name.
+    if db.names.get(member.id) is some(earlier) and earlier != @name {
+      minutes.record(edit db, edit tx, "changed {earlier}'s name to {@name}")
+    }
+
     db.names.put(member.id, @name)
     update_seat(edit db, edit tx, member.id)
   }

@@ -45,7 +45,8 @@ fn check_roles(before: State, after: State, edit tx: saved_state.Tx) {
   is_manager = tx.role >= Role.manager.rank
 
   is_own_name = names.all_changes(before.names, (id, _, _) => id == tx.user_id)
-  tx.guard_rule("only a manager sets someone else's name", is_own_name or is_manager)
+  kept_names = tx.keeps_rule("only a manager sets someone else's name", is_own_name or is_manager)
+  proved require kept_names
 
   leaves_records_alone = curators.all_changes(before.curators, (_, _, _) => false)
     and specimens.all_changes(before.specimens, (_, _, _) => false)

@@ -413,3 +413,19 @@ test "each change to the committee is in the minutes" {
   expect verdict_on_seat(is_seated, wrong) == rule
   expect verdict_on_seat(is_seated, right.replace("Curator 0", "Mary")) == rule
 }
+
+fn rename(edit db: State, user_id: Str, deed: Str) {
+  put_entry(edit db, "mary", deed)
+  db.names.put(user_id, "Eve")
+}
+
+test "each change of name is in the minutes" {
+  (museum, rule) = (Museum(1), "each change of name is in the minutes")
+  (ann, own) = (museum.curators[0], "changed their name to Eve")
+  expect museum.as_manager(db => rename(edit db, "mary", own)) == "allowed"
+  expect museum.as_manager(db => rename(edit db, ann, "changed Curator 0's name to Eve"))
+    == "allowed"
+  expect museum.as_manager(db => rename(edit db, ann, own)) == rule
+  expect museum.as_manager(db => db.names.put(ann, "Eve")) == rule
+  expect museum.as_manager(db => db.names.remove(ann)) == rule
+}
