@@ -10,10 +10,25 @@ import server/compression
 import server/config
 import server/earlier_pages
 import server/http
+import server/members
 import server/saved_state
 import ./people
 import ./routes
 import ./state { database }
+
+// These calls can make or unmake a curator, so they're kept to the functions that move the seat
+// too.
+claim never uses members.set_role except [
+  people.set_role,
+  people.Invitation.save,
+  people.add_first_manager,
+]
+
+claim never uses members.disable except [people.set_disabled]
+claim never uses members.enable except [people.set_disabled]
+claim never uses members.withdraw_invitation except [people.withdraw]
+claim never uses members.remove_account
+claim never uses members.delete_account
 
 fn main() {
   system.private_file_modes()  // so that this machine's other users can't read what it saves

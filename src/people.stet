@@ -63,6 +63,8 @@ data Invitation { name: UserName, email: Text, role: Role }
 
 Invitation is backend.Change {
   fn save(self, manager: Staff, edit db: State, edit tx: Tx) {
+    claim after members.set_role(_, changed) returned _ { update_seat(id: changed) returned _ }
+
     member = password_reset.invite(edit tx, @email, members.as_staff(manager), database)
     members.set_role(edit tx, member.id, @role.rank, members.as_staff(manager), database)
 
@@ -79,11 +81,17 @@ Invitation is backend.Change {
 // Removes someone who hasn't accepted, which ends their link and frees their address. Their name
 // stays, since they may have counted as a curator in a decision.
 export mutation withdraw(manager: Staff, edit db: State, edit tx: Tx, id: Text) {
+  claim after members.withdraw_invitation(_, changed) returned _ {
+    update_seat(id: changed) returned _
+  }
+
   members.withdraw_invitation(edit tx, id, members.as_staff(manager), database)
   update_seat(edit db, edit tx, id)
 }
 
 export mutation set_role(manager: Staff, edit db: State, edit tx: Tx, id: Text, role: Role) {
+  claim after members.set_role(_, changed) returned _ { update_seat(id: changed) returned _ }
+
   members.set_role(edit tx, id, role.rank, members.as_staff(manager), database)
   update_seat(edit db, edit tx, id)
 }
@@ -96,6 +104,9 @@ export mutation set_disabled(
   id: Text,
   is_disabled: Bool,
 ) {
+  claim after members.disable(_, changed) returned _ { update_seat(id: changed) returned _ }
+  claim after members.enable(_, changed) returned _ { update_seat(id: changed) returned _ }
+
   if is_disabled {
     members.disable(edit tx, id, members.as_staff(manager), database)
   } else {
@@ -107,6 +118,8 @@ export mutation set_disabled(
 
 // Brings the committee into line with an account that has just changed.
 fn update_seat(edit db: State, edit tx: Tx, id: Str) {
+  claim if succeeds { db.seat_matches(tx.members, id) }
+
   should_sit = tx.members.get(id) is some(member) and state.is_active_curator(member)
   if should_sit == db.curators.has(id) { return }
   if should_sit {

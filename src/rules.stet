@@ -12,6 +12,7 @@ pub State is saved_state.Stored {
     // A new table won't compile until it's listed here, as a reminder to give it a rule.
     State { names: _, curators: _, specimens: _, requests: _, votes: _, cuts: _, minutes } = after
     check_roles(before, after, edit tx)
+    check_committee(before, after, edit tx)
     check_votes(before, after, edit tx)
     check_approvals(before, after, edit tx)
     check_decisions(before, after, edit tx)
@@ -54,8 +55,19 @@ fn check_roles(before: State, after: State, edit tx: saved_state.Tx) {
   kept_managers =
     tx.keeps_rule("only a manager keeps the records", is_manager or leaves_records_alone)
   proved require kept_managers
+}
 
+// The prover can't see what Stet's library does to an account, so the first rule is only checked.
+// The second, with the claims in people.stet and main.stet, proves this app's part of it.
+fn check_committee(before: State, after: State, edit tx: saved_state.Tx) {
   tx.guard_rule("the committee is all of the curators", after.seats_match(tx.members))
+
+  follow_accounts = after.curators.all_changes(before.curators, (id, _, _) => {
+    after.seat_matches(tx.members, id)
+  })
+
+  kept_seats = tx.keeps_rule("a seat only changes to match its account", follow_accounts)
+  proved require kept_seats
 }
 
 fn check_votes(before: State, after: State, edit tx: saved_state.Tx) {
@@ -103,4 +115,10 @@ fn check_votes(before: State, after: State, edit tx: saved_state.Tx) {
 fn State.seats_match(self, accounts: members.Members) -> Bool {
   active = accounts.list().items.filter(is_active_curator)
   active.size == @curators.size() and active.all(curator => @curators.has(curator.id))
+}
+
+// This doesn't use `is_active_curator`, which the mutations go by.
+pub fn State.seat_matches(self, accounts: members.Members, id: Str) -> Bool {
+  account = accounts.get(id) else return not @curators.has(id)
+  @curators.has(id) == (account.role == Role.curator.rank and not account.disabled)
 }

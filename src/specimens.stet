@@ -94,7 +94,7 @@ fn set_votes_aside(edit db: State, edit tx: Tx, specimen_id: Str) {
     invariant every other: Int {
       if (old db).requests.row(other) is some(was) {
         db.requests.row(other) is some(now)
-          and now.decision == was.decision
+          and (now == was or now.decision is none)
           and now.revision >= was.revision
           and if waiting[..done].has(other) { now.revision > was.revision }
       } else {

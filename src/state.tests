@@ -93,6 +93,25 @@ test "the committee is all of the curators" {
   expect museum.as_manager(db => db.curators.put("mary", Moment.epoch())) == rule
 }
 
+// The rule above is checked first, so no change reaches the one that calls this with a bad seat.
+test "a seat only matches the account of a curator who isn't disabled" {
+  (role, is_disabled, is_seated) = (each(Role.all), each(true, false), each(true, false))
+  var db = State {}, tx = saved_state.fake_tx("", Moment.epoch())
+  member = members.add_account(edit tx, "ann@example.com", members.no_password(), database)
+  members.set_role(edit tx, member.id, role.rank, members.allowed_by_app(), database)
+  if is_disabled {
+    members.disable(edit tx, member.id, members.allowed_by_app(), database)
+  }
+
+  if is_seated {
+    for id in [member.id, "nobody"] { db.curators.put(id, tx.now) }
+  }
+
+  should_sit = role is :curator and not is_disabled
+  expect db.seat_matches(tx.members, member.id) == (is_seated == should_sit)
+  expect db.seat_matches(tx.members, "nobody") == (not is_seated)
+}
+
 test "a request's specimen exists" {
   (museum, rule) = (Museum(1), "a request's specimen exists")
   expect museum.as_manager(db => db.requests.put(3, asking_for(5))) == "allowed"
