@@ -8,6 +8,10 @@ pub table Bar | title: Str {
 
 // Returns none if there's too little left, since no vote can approve that.
 pub fn bar_for(stock: Stock, amount: Amount) -> Bar? {
+  spec rest = stock.remaining.units - amount.units
+  claim (result is none) == (rest < 0)
+  claim (result == :majority) == (2 * rest >= stock.original.units)
+
   left = try stock.after(amount)
   if left.has_half() { :majority } else { :unanimity }
 }
@@ -66,6 +70,12 @@ pub fn Standing.prospect(self) -> Prospect {
 
 pub fn Standing.is_lost(self) -> Bool { @prospect() is :blocked | :too_little_left }
 
+// The number that the screens show is the fewest approvals that pass a request.
+pub proof fn votes_needed_is_exact(standing: Standing) {
+  claim (standing.prospect() is :passes)
+    == (standing.votes_needed() is some(needed) and standing.tally.approving >= needed)
+}
+
 // A request is lost just when it would fail even if everyone who hasn't voted were to approve.
 pub proof fn lost_means_hopeless(now: Standing, at_best: Standing) {
   require now.tally.curators > 0
@@ -93,6 +103,13 @@ pub proof fn splitting_gains_nothing(whole: Standing, first: Standing, second: S
 
 // What the next request is judged on. One that falls short takes nothing.
 pub fn Standing.passed_on(self) -> Stock {
+  claim result.original == @stock.original
+  claim if @prospect() is :passes {
+    result.remaining + @amount == @stock.remaining
+  } else {
+    result.remaining == @stock.remaining
+  }
+
   if @prospect() is :passes and @left() is some(left) { left } else { @stock }
 }
 

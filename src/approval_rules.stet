@@ -50,6 +50,20 @@ pub fn State.has_the_votes(self, number: Int, request: Request) -> Bool {
   approvals == committee.size and approvals > 0
 }
 
+// The request is waiting, and has both the material and the votes.
+pub spec fn State.should_pass(self, number: Int) -> Bool {
+  request = @requests.row(number) else return false
+  committee = @curators.all().keys()
+  approvals = count_approvals(committee, @votes, number, request.revision)
+  request.decision is none and any stock: Stock {
+    left = stock.remaining.units - request.proposal.amount.units
+    @ledger_ends_at(request.specimen_id, stock)
+      and left >= 0
+      and approvals * 2 > committee.size
+      and (left * 2 >= stock.original.units or approvals == committee.size)
+  }
+}
+
 fn count_approvals(
   committee: [Text],
   votes: store.Table<(Int, Text), Vote>,

@@ -76,6 +76,9 @@ fn approve(edit db: State, edit tx: Tx, number: Int) {
     keeps_minutes(old db, db) and state.decisions_are_minuted(old db, db)
   }
 
+  // Refusing everything would keep every rule, so this says that a request which should pass does.
+  claim if (old db).should_pass(number) { succeeds }
+
   request = access.waiting_request(db, number)
   standing = db.standing(number, request)
   left = check_passes(number, standing)

@@ -105,6 +105,12 @@ pub fn State.standing(self, number: Int, request: Request) -> Standing {
     == count_withheld(@committee_for(request), @votes, number, request.revision)
   claim result.tally.curators == @committee_for(request).size
   claim result.tally.approving + result.tally.withholding <= result.tally.curators
+  claim result.amount == request.proposal.amount
+  claim if request.decision is some(decision) {
+    result.stock == decision.stock
+  } else {
+    @ledger_ends_at(request.specimen_id, result.stock)
+  }
 
   stock = request.decision?.stock else @stock(request.specimen_id)
   committee = @committee_for(request)
