@@ -1,0 +1,270 @@
+// Draws long meetings, in which people vote, edit, decide and change the committee in any order,
+// and compares what the server accepts and shows with the plain model in model.tests.
+import calls { Edit, Seen }
+import random { Rng }
+import server/scenarios { TestClient, kill, start }
+import ../share/material { Amount, Milligrams, Stock }
+import ./account { signed_in }
+import ./decisions { Terms }
+import ./main { play }
+import ./model { Material, Model, Person, Shown, Step }
+import ./people { id_of, invited }
+import ./records { Ballot, Choice, Proposal }
+import ./requests { entered, proposed }
+import ./roles { Role }
+import ./specimens { described, recorded }
+import ./summary { Summary }
+import ./votes { Question }
+import ./archive
+
+// The specimens are tiny, so that a cut often leaves exactly half, a hair less, or nothing.
+fn opening() -> Model {
+  Model {
+    people: [
+      Person { name: "ann", role: :curator },
+      Person { name: "bo", role: :curator },
+      Person { name: "cy", role: :curator },
+      Person { name: "di", role: :observer },
+      Person { name: "manager", role: :manager },
+    ],
+    specimens: [12, 15, 20].map(original => Material { original, remaining: original }),
+  }
+}
+
+// ## Drawing a meeting
+
+data Turn { actor: Int, step: Step, before: Model, after: Model? }
+
+const turns_in_a_meeting = 200
+
+fn draw_meeting(seed: u32) -> List<Turn> {
+  var rng = random.new(seed), now = opening(), turns = List<Turn>()
+  for _ in 0..turns_in_a_meeting {
+    step = draw_step(edit rng, now)
+    role: Role = if step is :vote(_, _) { :curator } else { :manager }
+    actor = mostly(edit rng, now.people.size, i => now.people[i].acts_as(role))
+    after = now.after(actor, step)
+    turns.push(Turn { actor, step, before: now, after })
+    if after is some(next) { now = next }
+  }
+
+  turns
+}
+
+fn draw_step(edit rng: Rng, now: Model) -> Step {
+  (specimen, person) = (rng.below(now.specimens.size), rng.below(now.people.size))
+  (amount, count) = (1 + rng.below(6), now.requests.size)
+  if count == 0 { return :enter(specimen, amount) }
+
+  request = mostly(edit rng, count, i => now.is_waiting(i))
+  match rng.below(100) {
+    0..=14 if now.requests.count(it => it.as_decided is none) < 4 => {
+      // Most join another request for the same specimen, so that they raise each other's bars.
+      :enter(if rng.chance(0.7) { now.requests[request].specimen } else { specimen }, amount)
+    }
+    15..=16 => :revise(request, amount, now.requests[request].method)
+    17..=18 => :revise(request, now.requests[request].amount, "Isotopes")
+    19..=21 => :correct(specimen, 10 + amount)
+    22..=27 => :set_role(person, [Role.observer, :manager, :curator, :curator][rng.below(4)])
+    28..=32 => :set_disabled(person, rng.chance(0.3))
+    33..=37 => {
+      var batch = List<Int>()
+      for _ in 0..=rng.below(3) {
+        next = mostly(edit rng, count, i => is_ready(now, i) and not batch.has(i))
+        batch.push(next)
+      }
+
+      :finalize(batch)
+    }
+    38..=40 => :finalize([request])
+    41..=43 => :decline(request)
+    44 => :withdraw(request)
+    45..=47 => :vote(request, :oppose)
+    48..=50 => :vote(request, :abstain)
+    else => :vote(request, :approve)
+  }
+}
+
+// Returns a number below `count`. Nine times in ten it's one that suits, if there is one.
+fn mostly(edit rng: Rng, count: Size, suits: fn(Int) -> Bool) -> Int {
+  suited = List.filled_by(count, i => Int(i)).filter(suits)
+  if rng.chance(0.9) and rng.choice(suited) is some(chosen) { chosen } else { rng.below(count) }
+}
+
+fn is_ready(now: Model, request: Int) -> Bool {
+  now.is_waiting(request) and now.shown(request).prospect is :passes
+}
+
+// If the draws stopped reaching these, the comparison below would pass and show little.
+test "a few meetings reach each of the hard cases" {
+  var turns = List<Turn>(), approved = List<Shown>()
+  for seed in 0..8 {
+    meeting = draw_meeting(u32(seed))
+    decided = meeting[turns_in_a_meeting - 1].before.requests.filter_map(it => it.as_decided)
+    approved += decided.filter(it => it.decision is some((:approved, _)))
+    turns += meeting
+  }
+
+  expect approved.any(it => it.amount == it.material.remaining)
+  expect approved.any(it => 2 * (it.material.remaining - it.amount) == it.material.original)
+  expect approved.any(it => it.roll.any(line => line.1 is some((_, :left_committee))))
+  expect turns.any(it => not it.before.people.any(person => person.acts_as(:curator)))
+  expect turns.any(it => it.step is :decline(_) and it.after is not none)
+
+  // Each of these requests would pass alone.
+  together = turns.filter(turn => {
+    :finalize(batch) = turn.step else return false
+    1 < batch.size == Set.of(batch).size
+      and batch.all(it => turn.before.after(turn.actor, :finalize([it])) is not none)
+  })
+
+  expect together.any(it => it.after is none) and together.any(it => it.after is not none)
+}
+
+// ## Holding it on the server
+
+// The lists are in the model's order.
+type Room { clients: List<TestClient>, user_ids: List<Text>, specimen_ids: List<Text> }
+
+fn Room.new(now: Model) -> Room {
+  manager = signed_in("manager")
+  _ = manager.send(Server.account.rename(Edit.of("Collections manager", "manager")))
+  Room {
+    clients: now.people.map(it => if it.name == "manager" {
+      copy manager
+    } else {
+      invited(it.name, it.role).0
+    }),
+    user_ids: now.people.map(it => id_of(manager, it.name)),
+    specimen_ids: now.specimens.map(
+      it => recorded(manager, "Egg {it.original}", hundredths(it.original))
+    ),
+  }
+}
+
+fn hundredths(count: Int) -> Amount { Milligrams.units(count) }
+
+fn Room.reader(self, now: Model) -> TestClient {
+  @clients[now.people.find_where(it => not it.is_disabled) else panic("a manager is always left")]
+}
+
+// Makes the call from a screen that's up to date, whether or not that would have offered it.
+fn Room.take_turn(edit self, turn: Turn) {
+  (actor, reader) = (copy @clients[turn.actor], @reader(turn.before))
+  match turn.step {
+    :enter(specimen, amount) => _ = entered(actor, @specimen_ids[specimen], hundredths(amount))
+    :revise(index, amount, method) => {
+      seen = reader.send(Server.requests.one(index + 1)).proposal
+      change = Edit.of(seen, Proposal { ..proposed(hundredths(amount)), method })
+      _ = actor.send(Server.requests.revise(index + 1, change))
+    }
+    :correct(specimen, original) => {
+      seen = reader.send(Server.specimens.one(@specimen_ids[specimen])).details
+      change = Edit.of(seen, described(seen.name, hundredths(original)))
+      _ = actor.send(Server.specimens.update(@specimen_ids[specimen], change))
+    }
+    :vote(index, choice) => {
+      seen = Seen.of(question(reader, index + 1, @user_ids[turn.actor]))
+      actor.send(Server.votes.cast(seen, Ballot { choice, reason: "I've read it." }))
+    }
+    :set_role(person, role) => actor.send(Server.people.set_role(@user_ids[person], role))
+    :set_disabled(person, is_disabled) => {
+      actor.send(Server.people.set_disabled(@user_ids[person], is_disabled))
+      if not is_disabled {
+        @clients[person] = signed_in(turn.before.people[person].name)
+      }
+    }
+    :finalize(batch) =>
+      actor.send(Server.decisions.finalize(Seen.of(batch.map(it => terms(reader, it)))))
+    :decline(index) => actor.send(Server.decisions.decline(Seen.of(terms(reader, index)), ""))
+    :withdraw(index) => actor.send(Server.decisions.withdraw(Seen.of(terms(reader, index)), "No."))
+  }
+}
+
+fn terms(reader: TestClient, index: Int) -> Terms {
+  Terms { number: index + 1, revision: reader.send(Server.requests.one(index + 1)).revision }
+}
+
+fn question(reader: TestClient, number: Int, user_id: Str) -> Question {
+  Summary { revision, standing, .. } = reader.send(Server.requests.one(number))
+  voters = reader.send(Server.votes.roll_call(number)).voters
+  earlier = voters.first_where(it => it.id == user_id)?.vote?.ballot
+  Question { number, revision, stock: standing.stock, earlier }
+}
+
+fn material_of(stock: Stock) -> Material {
+  Material { original: stock.original.units, remaining: stock.remaining.units }
+}
+
+fn shown(reader: TestClient, request: Summary) -> Shown {
+  standing = request.standing
+  voters = reader.send(Server.votes.roll_call(request.number)).voters.sorted_by(it => it.name)
+  Shown {
+    material: material_of(standing.stock),
+    amount: standing.amount.units,
+    needed: standing.votes_needed(),
+    curators: standing.tally.curators,
+    approving: standing.tally.approving,
+    withholding: standing.tally.withholding,
+    prospect: standing.prospect(),
+    is_bar_raised: request.is_bar_raised,
+    roll: voters.map(
+      voter => (copy voter.name, voter.vote.map(it => (it.ballot.choice, it.weight)))
+    ),
+    decision: request.decision.map(it => (it.verdict, copy it.manager)),
+  }
+}
+
+fn expect_docket(reader: TestClient, now: Model) {
+  waiting = List.filled_by(now.requests.size, i => Int(i)).filter(i => now.is_waiting(i))
+  docket = reader.send(Server.requests.docket())
+  expect docket.waiting.map(it => it.number - 1) == waiting
+  for request in docket.waiting {
+    expect shown(reader, request) == now.shown(request.number - 1)
+  }
+
+  expect docket.committee.map(it => it.name).sorted()
+    == now.people.filter(it => it.acts_as(:curator)).map(it => it.name)
+  expect reader.send(Server.specimens.list()).map(it => material_of(it.stock)) == now.specimens
+}
+
+// Each decision still reads as it did when it was made, on its page, in the table and in the sheet.
+fn expect_decisions(reader: TestClient, now: Model) {
+  rows = reader.send(Server.archive.list(none))
+  sheet = reader.get("/decisions.csv").body.replace(`"`, "")
+  decided = List.filled_by(now.requests.size, i => Int(i)).filter(i => not now.is_waiting(i))
+  expect rows.map(it => it.number - 1).sorted() == decided and sheet.lines().size == 1 + rows.size
+  for i, row in rows {
+    expected = now.shown(row.number - 1)
+    expect shown(reader, reader.send(Server.requests.one(row.number))) == expected
+
+    Shown { material, amount, approving, curators, decision, .. } = expected
+    left = material.remaining - if decision is some((:approved, _)) { amount } else { 0 }
+    figures = "{hundredths(amount)},{approving},{curators},{Milligrams.units(left)}"
+    expect "{row.amount},{row.approving},{row.curators},{row.left}" == figures
+    expect decision?.0 == row.verdict and sheet.lines()[1 + i].ends_with(",{figures}")
+  }
+}
+
+test "the server accepts, refuses and shows just what the model does" (seed: u32) with scenarios {
+  set_time_limit(2m)
+  play(() => {
+    var now = opening(), room = Room(opening())
+    for turn in draw_meeting(seed) {
+      if turn.after is some(next) {
+        room.take_turn(turn)
+        now = next
+      } else {
+        // A broken rule or a panic isn't a refusal.
+        expect room.take_turn(turn) fails e and e.kind is :invalid | :forbidden | :signed_out
+      }
+
+      expect_docket(room.reader(now), now)
+    }
+
+    kill()
+    start([])
+    expect_docket(room.reader(now), now)
+    expect_decisions(room.reader(now), now)
+  })
+}

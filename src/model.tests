@@ -1,0 +1,214 @@
+// A plain model of the committee, written from SPEC.md and NOTES.md. It calls none of the app's
+// code, and has no ledger, revisions or table of seats. meetings.tests compares the server with it.
+//
+// People, specimens and requests are known by their places in its lists, and amounts are in
+// hundredths of a milligram.
+import ../share/voting { Prospect }
+import ./records { Choice }
+import ./roles { Role }
+import ./summary { Verdict }
+import ./votes { Weight }
+
+pub type Step =
+  | enter(specimen: Int, amount: Int)
+  | revise(request: Int, amount: Int, method: Text)
+  | correct(specimen: Int, original: Int)
+  | vote(request: Int, choice: Choice)
+  | set_role(person: Int, role: Role)
+  | set_disabled(person: Int, is_disabled: Bool)
+  | finalize(requests: List<Int>)
+  | decline(request: Int)
+  | withdraw(request: Int)
+
+pub data Person { name: Text, role: Role, is_disabled: Bool = false }
+pub data Material { original: Int, remaining: Int }
+
+pub data Request {
+  specimen: Int,
+  amount: Int,
+  method: Text = "Ancient DNA",
+  taken_when_asked: Int,
+  votes: Map<Int, (Choice, Bool)> = Map(),  // by person, with whether it has been set aside
+  as_decided: Shown? = none,
+}
+
+// All that's shown of a request. `roll` has the committee and any other voters, by name.
+pub data Shown {
+  material: Material,
+  amount: Int,
+  needed: Int?,
+  curators: Int,
+  approving: Int,
+  withholding: Int,
+  prospect: Prospect,
+  is_bar_raised: Bool,
+  roll: List<(Text, (Choice, Weight)?)>,
+  decision: (Verdict, Text)? = none,  // with the manager's name
+}
+
+pub data Model { people: List<Person>, specimens: List<Material>, requests: List<Request> = [] }
+
+pub fn Person.acts_as(self, role: Role) -> Bool { @role == role and not @is_disabled }
+
+// 0 is a majority, 1 is everyone, and 2 is out of reach.
+fn Material.difficulty(self, amount: Int) -> Int {
+  left = @remaining - amount
+  if left < 0 { 2 } else if left >= @original - left { 0 } else { 1 }
+}
+
+fn Material.is_given(self, amount: Int, approving: Int, curators: Int) -> Bool {
+  match @difficulty(amount) {
+    0 => approving > curators - approving
+    1 => approving > 0 and approving >= curators
+    else => false
+  }
+}
+
+pub fn Model.shown(self, index: Int) -> Shown {
+  request = @requests[index]
+  if request.as_decided is some(shown) { return shown }
+
+  var roll = List<(Text, (Choice, Weight)?)>(), counted = List<Choice>()
+  for i, person in @people {
+    sits = person.acts_as(:curator)
+    if request.votes.get(i) is some((choice, is_set_aside)) {
+      weight: Weight = if not sits {
+        :left_committee
+      } else if is_set_aside {
+        :request_changed
+      } else {
+        :counts
+      }
+
+      roll.push((person.name, (choice, weight)))
+      if weight is :counts { counted.push(choice) }
+    } else if sits {
+      roll.push((person.name, none))
+    }
+  }
+
+  (material, amount) = (@specimens[request.specimen], request.amount)
+  curators = @people.count(it => it.acts_as(:curator))
+  approving = counted.count(it => it is :approve)
+  withholding = counted.size - approving
+  when_asked = Material { ..material, remaining: material.original - request.taken_when_asked }
+  Shown {
+    material,
+    amount,
+    needed: List
+      .filled_by(curators + 2, n => Int(n))
+      .first_where(n => material.is_given(amount, n, curators)),
+    curators,
+    approving,
+    withholding,
+    prospect: prospect(material, amount, curators, approving, withholding),
+    is_bar_raised: material.difficulty(amount) > when_asked.difficulty(amount),
+    roll,
+  }
+}
+
+fn prospect(
+  material: Material,
+  amount: Int,
+  curators: Int,
+  approving: Int,
+  withholding: Int,
+) -> Prospect {
+  if amount > material.remaining { return :too_little_left }
+  if curators == 0 { return :no_curators }
+  if material.is_given(amount, approving, curators) { return :passes }
+  if material.is_given(amount, curators - withholding, curators) { :undecided } else { :blocked }
+}
+
+// Returns the model once that person has taken the step, or none if it's refused.
+pub fn Model.after(self, actor: Int, step: Step) -> Model? {
+  if not @people[actor].acts_as(if step is :vote(_, _) { :curator } else { :manager }) {
+    return none
+  }
+
+  var next = copy self
+  if next.apply(actor, step) { next } else { none }
+}
+
+pub fn Model.is_waiting(self, index: Int) -> Bool { @requests[index].as_decided is none }
+
+fn Model.apply(edit self, actor: Int, step: Step) -> Bool {
+  match step {
+    :enter(specimen, amount) => {
+      Material { original, remaining } = @specimens[specimen]
+      @requests.push(Request { specimen, amount, taken_when_asked: original - remaining })
+      amount <= remaining
+    }
+    :revise(index, amount, method) => @is_waiting(index) and @revise(index, amount, method)
+    :correct(specimen, original) => @correct(specimen, original)
+    :vote(index, choice) => {
+      @requests[index].votes[actor] = (choice, false)
+      @is_waiting(index)
+    }
+    :set_role(person, role) => {
+      @people[person].role = role
+      person != actor
+    }
+    :set_disabled(person, is_disabled) => {
+      @people[person].is_disabled = is_disabled
+      person != actor
+    }
+    :finalize(indexes) => {
+      for index in indexes {
+        if @shown(index).prospect is not :passes or not @decide(index, :approved, actor) {
+          return false
+        }
+
+        @specimens[@requests[index].specimen].remaining -= @requests[index].amount
+      }
+
+      true
+    }
+    :decline(index) =>
+      @shown(index).prospect is :blocked | :too_little_left and @decide(index, :declined, actor)
+    :withdraw(index) => @decide(index, :withdrawn, actor)
+  }
+}
+
+fn Model.revise(edit self, index: Int, amount: Int, method: Str) -> Bool {
+  Material { original, remaining } = @specimens[@requests[index].specimen]
+  edit request = @requests[index]
+  if amount == request.amount and method == request.method { return true }
+  if amount != request.amount {
+    if amount > remaining { return false }
+    request.taken_when_asked = original - remaining
+  }
+
+  request.amount = amount
+  request.method = method
+  request.set_votes_aside()
+  true
+}
+
+fn Model.correct(edit self, specimen: Int, original: Int) -> Bool {
+  material = @specimens[specimen]
+  if original == material.original { return true }
+  if material.remaining < material.original { return false }
+  @specimens[specimen] = Material { original, remaining: original }
+  for edit request in @requests {
+    if request.specimen == specimen { request.set_votes_aside() }
+  }
+
+  true
+}
+
+fn Request.set_votes_aside(edit self) {
+  for person in @votes.keys() { @votes[person].1 = true }
+}
+
+fn Model.decide(edit self, index: Int, verdict: Verdict, actor: Int) -> Bool {
+  if not @is_waiting(index) { return false }
+  decided = Shown {
+    ..@shown(index),
+    is_bar_raised: false,
+    decision: (verdict, @people[actor].name),
+  }
+
+  @requests[index].as_decided = decided
+  true
+}
