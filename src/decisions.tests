@@ -81,6 +81,26 @@ test "when two managers finalize at once, the second is judged on what the first
   })
 }
 
+test "of an objection and a finalizing at the same moment, only the first goes through" {
+  play(() => {
+    simulate(only: [], () => {
+      museum = Museum()
+      number = backed(museum, 900, votes: 3)
+      objection = records.Ballot { choice: :oppose, reason: "Wait!" }
+      callers = [museum.manager, museum.cy]
+      racing = [finalizing([number]), Server.votes.cast(question_for(museum.cy, number), objection)]
+      first = each(0, 1)
+      statuses = tasks.map([first, 1 - first], i => callers[i].post_call(racing[i]).status())
+      expect statuses.sorted() == [200, 400]
+
+      is_approved = statuses[first] == 200
+      expect remaining(museum) == if is_approved { 100 } else { 1_000 }
+      expect museum.cy.send(Server.requests.one(number)).standing.tally.approving
+        == if is_approved { 3 } else { 2 }
+    })
+  })
+}
+
 test "a request isn't finalized on a screen that's out of date" {
   play(() => {
     museum = Museum()

@@ -1,3 +1,4 @@
+import tasks
 import test_tabs { css }
 import server/scenarios { TestClient, anonymous, checkpoint }
 import ./account { mailed_code, signed_in }
@@ -68,5 +69,25 @@ test "a manager can disable another, even the first, but not change themselves" 
     expect first.send(Server.people.list()) fails e and e.kind is :signed_out
     expect ann.send(Server.people.set_disabled(ann_id, true)) fails e and e.kind is :forbidden
     expect ann.send(Server.people.set_role(ann_id, :curator)) fails e and e.kind is :forbidden
+  })
+}
+
+test "when two managers remove each other at the same moment, one is left" with scenarios {
+  play(() => {
+    simulate(only: [], () => {
+      ((ann, ann_id), first) = (invited("ann", :manager), signed_in("manager"))
+      (managers, first_id) = ([first, ann], id_of(ann, "manager"))
+      racing = [
+        Server.people.set_role(ann_id, :curator),
+        each(
+          Server.people.set_role(first_id, :curator),
+          Server.people.set_disabled(first_id, true),
+        ),
+      ]
+
+      have_won = tasks.map_index(2, i => managers[i].post_call(racing[i]).status() == 200)
+      expect have_won[0] != have_won[1]
+      expect managers.map(it => it.post_call(Server.people.list()).status() == 200) == have_won
+    })
   })
 }
