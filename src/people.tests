@@ -91,3 +91,15 @@ test "when two managers remove each other at the same moment, one is left" with 
     })
   })
 }
+
+// Adding the first manager is the one way to give a role that doesn't go on to move a seat.
+test "starting with a curator's address as ADMIN_EMAIL doesn't make a manager who votes"
+    with scenarios {
+  play(() => {
+    (ann, _) = invited("ann", :curator)
+    scenarios.kill()
+    scenarios.start(["ADMIN_EMAIL=ann@example.com"])
+    me = ann.send(Server.account.me())
+    expect me.may_vote and not me.may_manage
+  })
+}
