@@ -94,13 +94,12 @@ fn tells_of_vote(entry: Entry, number: Int, ballot: Ballot) -> Bool {
 }
 
 fn tells_of_decision(entry: Entry, number: Int, decision: Decision) -> Bool {
-  says_outcome = match decision.outcome {
+  if entry.request != number or entry.quote != decision.note { return false }
+  match decision.outcome {
     :approved(_) => entry.deed.starts_with("finalized request {number}, with ")
     :declined => entry.deed == "declined request {number}"
     :withdrawn => entry.deed == "withdrew request {number}"
   }
-
-  says_outcome and entry.request == number and entry.quote == decision.note
 }
 
 fn tells_of_seat(entry: Entry, name: Str, is_seated: Bool) -> Bool {
