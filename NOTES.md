@@ -37,6 +37,14 @@ The brief leaves these open. Each says what the app does until the owner decides
 - Material is only taken by an approved request, once, and by exactly the amount that was voted on.
 - A specimen's original amount is fixed once a sample has been approved.
 - A decision is final. Nobody changes the request or its votes afterward.
+- Changing a request, or correcting its specimen's original amount, sets aside the votes cast on it.
+- A request is declined only when too little remains, or it would fail even if every curator who
+  hasn't voted approved.
+
+### The record
+- A decision keeps who sat, who made it, when, and the material that there was.
+- Each vote, decision, change to the committee and change of name is put in the minutes as it's made,
+  under the name of whoever made it.
 - Nothing in the minutes is ever changed or removed.
 
 ## Other rules that a user would notice
@@ -48,9 +56,8 @@ The brief leaves these open. Each says what the app does until the owner decides
 - A curator approves, opposes or abstains. Abstaining, like not voting, doesn't lower the bar.
 - A vote stops counting when its curator leaves the committee, and counts again if they return
   while the request is still waiting.
-- Changing a request, or correcting its specimen's original amount, sets aside the votes cast on it.
-- A manager can decline a request only when it can't pass as the votes stand, or too little remains.
-  They can withdraw any waiting request, and have to say why.
+- While there are no curators, a request that fits can't be declined.
+- A manager can withdraw any waiting request, and has to say why.
 - Several requests for one specimen are finalized in the order that the manager chooses. If one that
   was shown as passing no longer does, none is finalized, and the manager is told why.
 - Anyone can change their own name. The minutes record that, and keep the old name in old entries.

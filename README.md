@@ -19,25 +19,40 @@ Open http://127.0.0.1:8081 and sign in with those, as the first collections mana
     stet accept    # after a change to the saved types
 
 ## What's proved
-These hold for every change that the server can save, taking Stet's store on trust. They're also checked as each change is made.
+These hold for every change that the server can save, and they're also checked as each change is made.
 
 - A request is only approved with the votes of more than half of the committee, or of all of it if less than half of the original would remain. An empty committee approves nothing.
 - Each approval is judged on what the one before it left, and takes exactly its amount, once. That includes requests that are finalized together. Material never falls below zero.
-- Only someone on the committee votes, in their own name, on a request that's waiting. A vote cast before a request was edited doesn't count toward it.
-- Only a manager changes specimens, requests or the committee.
+- A request is only declined if too little remains, or if so many oppose or abstain that the rest couldn't carry it.
+- A decision lists exactly the committee that sat, the manager who made it, and its time. One that declines or withdraws records the material that the ledger then had.
+- Only someone on the committee votes, in their own name, on a request that's waiting. A vote doesn't count if it was cast before the request was edited, or before its specimen's original amount was changed.
+- Only a manager changes specimens, requests, the committee or someone else's name.
+- Each vote, decision, change to the committee and change of name adds an entry to the minutes that says so, under the name of whoever did it. A vote's entry has its choice and its reason. The figures in an approval's entry are only tested.
 - A decided request, its votes, the minutes, and a sampled specimen's original amount never change.
+- Someone is only put on the committee if their account is a curator's and isn't disabled, and only taken off if that's no longer so.
 
-It's also proved that the function which judges a request passes exactly those that have the votes and the material, that less material never makes one easier to pass, and that splitting one in two gains nothing. The preview of finalizing together judges each request on what the last left.
+These are proved of single functions.
+
+- The judging of a request passes exactly those that have the votes and the material, and says exactly when one is blocked, has too little left or has no curators. The number of votes that it says are needed is the fewest that pass. Less material never makes a request easier to pass, and splitting one in two gains nothing.
+- It's given the right figures: the material in the ledger, the size of the committee, and how many of those approve and withhold.
+- A waiting request that has the votes and the material isn't refused at its turn in a finalizing. That the call gets that far, doesn't panic and is saved is only tested.
+- The preview of finalizing together judges each request on what the last left.
+
+### Where the proofs stop
+- They take Stet's store and accounts on trust. They cover this build's changes, and not rows that an earlier one saved.
+- **That the committee is exactly the active curators is checked on every change, and only partly proved.** It's proved that when a manager invites someone, withdraws that, sets a role, or disables or enables an account, that person's seat is then made to match. The compiler refuses any other code that sets a role, or disables, enables or removes an account, apart from adding the first manager, which is only tested. The prover can't show that Stet's library changes only the account that it's asked to.
+- No proof says that a saved vote is the one that was sent, or follows a figure onto a screen.
 
 ## What's only tested
-- That a request which has the votes can really be finalized, even through a lost reply or a crash.
-- That the committee is exactly the curators whose accounts aren't disabled. That's checked on every change too.
+src/meetings.tests draws meetings of 200 steps, with votes, edits, corrections, changes to the committee and decisions, some by people who may not make them. It compares what the server accepts and sends with a plain model, in src/model.tests. That covers the waiting requests and their roll calls after each step, and the decisions and the spreadsheet after a restart.
+
+These are tested on chosen cases:
+- Finalizing through a lost reply or a crash, and people who act at the same moment.
 - That visitors see nothing, and that only managers see email addresses or change accounts. Everyone who signs in reads all of the app's own tables, so none is a private one.
-- That correcting a specimen's amount sets votes aside, and when a request may be declined.
-- What gets written in the minutes, the emails and the spreadsheet, and all that the screens show.
+- Invitations, the minutes' other entries, the emails, and all that the screens show.
 
 ## Reading it
-Start with the rule, in share/voting.stet. src/records.stet and src/state.stet have the data, and src/rules.stet and src/approval_rules.stet have what every change must obey. The other files in src/ export what the screens in site/src/ call.
+Start with the rule, in share/voting.stet. src/records.stet and src/state.stet have the data, and src/rules.stet and src/*_rules.stet have what every change must obey. The other files in src/ export what the screens in site/src/ call.
 
 The page uses Stet's look, data table, sortable list, combobox, dialogs, menus, toasts, avatars, relative times and icons. It leaves out tabs, since a curator should see the material and the reasons together, and tooltips, since each figure is written beside its drawing. With five screens in the menu, it has no need of shortcuts. The gauge and the marks for votes are its own, as there's no part for charts.
 
