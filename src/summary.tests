@@ -76,6 +76,24 @@ test "a manager whose click is overtaken by another's is told what's left" {
   })
 }
 
+test "a manager who agreed to leave 600 mg is asked again before the last of it goes" {
+  play(() => {
+    museum = Museum()
+    (first, second) = (backed(museum, 600, votes: 3), backed(museum, 400, votes: 3))
+    slow = invited("max", :manager).0.open_tab("/requests/{second}")
+    slow.click("Finalize")
+    expect slow.has_text(css("dialog"), "This leaves 600 mg, 60% of the original.")
+    museum.manager.send(finalizing([first]))
+    wait(1m)
+
+    slow.click("Approve and deduct")
+    expect remaining(museum) == 400
+    expect slow.has_text(css("dialog"), "This leaves 0 mg, 0% of the original.")
+    slow.click("Approve and deduct")
+    expect remaining(museum) == 0
+  })
+}
+
 test "a sample is deducted once, whatever the network does" {
   play(() => {
     museum = Museum()
