@@ -1,12 +1,13 @@
 // What the screens show as requests are decided.
 import test_tabs { BrowserTab, css }
 import server/scenarios { becomes_true, wait }
-import ./decisions { backed, finalizing, remaining }
+import ../share/material { mg }
+import ./decisions { backed, finalizing, remaining, ways_to_decide }
 import ./main { play }
 import ./people { invited }
-import ./requests { entered }
+import ./requests { change_amount, entered }
 import ./specimens { recorded }
-import ./votes { Museum }
+import ./votes { Museum, approve_by }
 
 with scenarios, test_tabs
 
@@ -91,6 +92,52 @@ test "a manager who agreed to leave 600 mg is asked again before the last of it 
     expect slow.has_text(css("dialog"), "This leaves 0 mg, 0% of the original.")
     slow.click("Approve and deduct")
     expect remaining(museum) == 0
+  })
+}
+
+// What a colleague can do while a manager is being asked to confirm.
+type Interruption = nothing | cut | cut_elsewhere | enter | enlarge | shrink | withdraw
+
+test "the last question that a manager agreed to says what their finalizing did" {
+  set_time_limit(2m)
+  (is_together, interruption) = (each(true, false), each(Interruption.all))
+  play(() => {
+    museum = Museum()
+    Museum { manager, ann, bo, cy, dodo } = museum
+    _ = (backed(museum, 100, votes: 3), backed(museum, 50, votes: 3))
+    (near_half, small) = (backed(museum, 450, votes: 0), backed(museum, 10, votes: 0))
+    tab = invited("max", :manager).0
+      .open_tab(if is_together { "/specimens/{dodo}/finalize" } else { "/requests/1" })
+    tab.click(if is_together { "Finalize 2 requests" } else { "Finalize" })
+
+    match interruption {
+      :nothing => {}
+      :cut => manager.send(finalizing([backed(museum, 20, votes: 2)]))
+      :cut_elsewhere => {
+        number = entered(manager, recorded(manager, "Auk", 80), 8)
+        approve_by([ann, bo, cy], number)
+        manager.send(finalizing([number]))
+      }
+      :enter => _ = entered(manager, dodo, 950)
+      :enlarge => change_amount(manager, small, 480)
+      :shrink => change_amount(manager, near_half, 5)
+      :withdraw => manager.send(ways_to_decide(near_half)[2])
+    }
+
+    before = manager.send(Server.specimens.one(dodo)).requests
+    var questions = List<Text>()
+    while tab.is_visible("Approve and deduct") and questions.size < 3 {
+      questions += tab.texts(css("dialog"))
+      tab.click("Approve and deduct")
+    }
+
+    expect questions.size == if interruption is :nothing | :cut_elsewhere { 1 } else { 2 }
+    (agreed, after) = (questions[questions.size - 1], manager.send(Server.specimens.one(dodo)))
+    expect agreed.contains("This leaves {mg(after.stock.remaining)},")
+    for i, request in after.requests {
+      is_raised = request.standing.bar() != before[i].standing.bar() and request.decision is none
+      expect agreed.contains("Request {request.number} will then") == is_raised
+    }
   })
 }
 
