@@ -60,6 +60,9 @@ The brief leaves these open. Each says what the app does until the owner decides
 - A manager can withdraw any waiting request, and has to say why.
 - Several requests for one specimen are finalized in the order that the manager chooses. If one that
   was shown as passing no longer does, none is finalized, and the manager is told why.
+- Before finalizing, a manager is told what will be left and whose bar will rise. If that has changed
+  by the time they agree, they're asked again. Two who agree at the same moment aren't, and the
+  second request is judged on what the first left.
 - Anyone can change their own name. The minutes record that, and keep the old name in old entries.
   They also record it when a manager invites someone again under another name.
 - A manager can demote or disable another manager, but not themselves.

@@ -1,9 +1,11 @@
 // Asks a manager to confirm what finalizing will do, since it can't be undone.
+import calls
 import locale
 import widgets/dialog
 import ../../share/material { Stock, mg }
-import ../../share/voting
+import ../../share/voting { Standing }
 import ../../src/decisions { Terms }
+import ../../src/specimens
 import ../../src/summary { Summary }
 
 pub fn terms_of(request: Summary) -> Terms {
@@ -34,15 +36,41 @@ pub fn knock_on_effects(requests: [Summary], finalized: [Int], left: Stock) -> L
   effects
 }
 
-pub fn confirm(requests: List<Summary>, finalized: List<Int>, left: Stock) -> Bool {
+// Says what finalizing these in order would do now. Returns none if they wouldn't all pass.
+fn forecast(specimen_id: Text, finalized: List<Int>) -> Text? {
+  file = await Server.specimens.one(specimen_id)
+  var left = file.stock
+  for number in finalized {
+    request = try file.requests.first_where(it => it.number == number and it.decision is none)
+    turn = Standing { ..request.standing, stock: left }
+    if turn.prospect() is not :passes { return none }
+    left = turn.passed_on()
+  }
+
   var sentences: List<Text> = [
     "This leaves {mg(left.remaining)}, {left.percent()} of the original.",
   ]
-  sentences += knock_on_effects(requests, finalized, left)
+  sentences += knock_on_effects(file.requests, finalized, left)
   sentences.push("It can't be undone.")
-  await dialog.confirm(
+  sentences.join(" ")
+}
+
+// The question may stay open while others work, so it's asked again if it's no longer true.
+pub fn confirm(specimen_id: Text, finalized: List<Int>) -> Bool {
+  var told = await forecast(specimen_id, finalized)
+    else fail calls.invalid("Something has just changed. Look again before you finalize.")
+  var preface = ""
+  while await dialog.confirm(
     "Approve {named(finalized)}?",
-    detail: sentences.join(" "),
+    detail: preface + told,
     accept: "Approve and deduct",
-  )
+  ) {
+    // If they no longer pass, the server refuses them, and says why.
+    latest = await forecast(specimen_id, finalized) else return true
+    if latest == told { return true }
+    told = latest
+    preface = "Nothing is approved yet, since something changed while you were deciding. "
+  }
+
+  false
 }

@@ -2,7 +2,6 @@
 import calls
 import widgets/dialog { Dialog }
 import ../../src/decisions { Terms }
-import ../../src/specimens
 import ../../src/summary { Summary }
 import ./finalizing
 import ./layout { LongField }
@@ -18,10 +17,7 @@ pub view ManagerButtons(request: Summary) {
   action finalize() {
     skip if running
 
-    file = await Server.specimens.one(request.specimen_id)
-    left = file.stock.after(request.proposal.amount)
-      else fail calls.invalid("There's no longer enough left for this request.")
-    if await finalizing.confirm(file.requests, [request.number], left) {
+    if await finalizing.confirm(request.specimen_id, [request.number]) {
       await Server.decisions.finalize(@batch.seen)
     }
   }

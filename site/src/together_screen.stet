@@ -42,7 +42,7 @@ view TogetherScreen(id: Text) at "/specimens/{id}/finalize" in Shell {
     // Only what the question names is sent, even if the screen changes behind it.
     // allow(unchecked-edit): the question restates these requests, and what they leave.
     (asked, seen) = (copy @numbers, Seen.of(@terms))
-    if await finalizing.confirm(@file.requests, asked, @left) {
+    if await finalizing.confirm(id, asked) {
       await Server.decisions.finalize(seen)
       toasts.show("Approved {named(asked)}.", kind: :success)
       router.push("/specimens/{id}")
