@@ -1,10 +1,11 @@
 import calls { Edit }
 import test_tabs { css }
-import server/scenarios
+import server/scenarios { TestClient }
 import ./account { signed_in }
 import ./decisions { backed, finalizing }
 import ./main { play }
 import ./people { id_of }
+import ./records { UserName }
 import ./requests { change_amount }
 import ./specimens { recorded }
 import ./votes { Museum, vote }
@@ -66,6 +67,22 @@ test "inviting a curator again under another name is in the minutes" {
 
     expect manager.send(Server.minutes.latest(none)).minutes.map(it => it.deed)
       == ["changed Di's name to Eve", "added Di to the committee"]
+  })
+}
+
+fn rename(person: TestClient, name: UserName) {
+  _ = person.send(Server.account.rename(Edit.of(person.send(Server.account.me()).name, name)))
+}
+
+test "a curator who borrows a colleague's name can't leave words in their mouth" {
+  play(() => {
+    museum = Museum()
+    number = backed(museum, 100, votes: 0)
+    rename(museum.bo, "ann")
+    vote(museum.bo, number, :oppose, "The researcher is a fraud.")
+    rename(museum.bo, "bo")
+    expect museum.cy.open_tab("/requests/1").texts(css(".timeline p"))[0]
+      == "ann (now bo) voted against request 1."
   })
 }
 
