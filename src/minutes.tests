@@ -1,4 +1,5 @@
 import calls { Edit }
+import random
 import test_tabs { css }
 import server/scenarios { TestClient }
 import ./account { signed_in }
@@ -83,6 +84,34 @@ test "a curator who borrows a colleague's name can't leave words in their mouth"
     rename(museum.bo, "bo")
     expect museum.cy.open_tab("/requests/1").texts(css(".timeline p"))[0]
       == "ann (now bo) voted against request 1."
+  })
+}
+
+test "however names are swapped, each entry leads to the one that its author has now" (seed: u32) {
+  play(() => {
+    museum = Museum()
+    (number, curators) = (backed(museum, 100, votes: 0), [museum.ann, museum.bo, museum.cy])
+    first_names: List<Text> = ["ann", "bo", "cy"]
+    var rng = random.new(seed), names = copy first_names, signed = List<(Int, Text)>()
+    for _ in 0..20 {
+      (renamed, voter) = (rng.below(3), rng.below(3))
+      names[renamed] = first_names[rng.below(3)]
+      rename(curators[renamed], names[renamed])
+      vote(curators[voter], number, :approve)
+      signed.push((voter, names[voter]))
+    }
+
+    expected = signed.reversed().map(((voter, earlier)) => {
+      now = names[voter]
+      if now == earlier { "{now} voted for" } else { "{earlier} (now {now}) voted for" }
+    })
+
+    tab = museum.manager.open_tab("/")
+    for path in ["/minutes", "/requests/1"] {
+      tab.visit(path)
+      lines = tab.texts(css(".timeline p")).filter(it => it.contains("voted for"))
+      expect lines.map(it => Text(it.cut_text(" request").0)) == expected
+    }
   })
 }
 
