@@ -63,8 +63,8 @@ The brief leaves these open. Each says what the app does until the owner decides
 - Before finalizing, a manager is told what will be left and whose bar will rise. If that has changed
   by the time they agree, they're asked again. Two who agree at the same moment aren't, and the
   second request is judged on what the first left.
-- Anyone can change their own name. The minutes record that, and keep the old name in old entries.
-  They also record it when a manager invites someone again under another name.
+- Anyone can change their own name. The minutes record that, and old entries show the old name with
+  the author's present one. They also record it when a manager invites someone again under another name.
 - A manager can demote or disable another manager, but not themselves.
 - A curator is emailed when a request is entered or changed, or comes to need every curator, unless
   they have already approved it. The mail has the figures and a link, and no names.

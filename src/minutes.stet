@@ -21,15 +21,16 @@ pub fn record(edit db: State, edit tx: Tx, deed: Str, request: Int? = none, quot
 pub data Minute {
   key id: Text,
   author: Text,
+  author_now: Text,  // Anyone can take any name for a while, so `author` alone could mislead.
   deed: Text,
   quote: Text,
   request: Int?,
   made_at: Moment,
 }
 
-fn Minute.new(id: Str, entry: Entry) -> Minute {
-  Entry { author, deed, quote, request, made_at, .. } = entry
-  Minute { id, author, deed, quote, request, made_at }
+fn Minute.new(db: State, id: Str, entry: Entry) -> Minute {
+  Entry { author_id, author, deed, quote, request, made_at } = entry
+  Minute { id, author, author_now: db.name_of(author_id), deed, quote, request, made_at }
 }
 
 // `next` is what to pass as `before` for the following page, if there is one.
@@ -39,8 +40,9 @@ const page_size = 50
 
 // Newest first.
 export query latest(_: User, db: State, before: Text?) -> MinutesPage {
-  page =
-    db.minutes.all().reversed().page(before else "", page_size, (id, entry) => Minute(id, entry))
+  page = db.minutes.all()
+    .reversed()
+    .page(before else "", page_size, (id, entry) => Minute(db, id, entry))
   MinutesPage { minutes: page.items, next: page.next }
 }
 
@@ -49,5 +51,5 @@ export query of_request(_: User, db: State, number: Int) -> List<Minute> {
   db.minutes
     .all_with_key(it => it.request, number)
     .reversed()
-    .map(row => Minute(row.key(), row.value()))
+    .map(row => Minute(db, row.key(), row.value()))
 }

@@ -48,10 +48,10 @@ test "a manager can't quietly get round a curator who objects" {
 
     tab = cy.open_tab("/minutes")
     expect tab.texts(css(".timeline p"))[..4] == [
-      "Collections manager changed their name to Nobody.",
-      "Collections manager added cy to the committee.",
-      "Collections manager finalized request 1, with 2 of 2 in favor, leaving 100 mg of Dodo. Open",
-      "Collections manager removed cy from the committee.",
+      "Collections manager (now Nobody) changed their name to Nobody.",
+      "Collections manager (now Nobody) added cy to the committee.",
+      "Collections manager (now Nobody) finalized request 1, with 2 of 2 in favor, leaving 100 mg of Dodo. Open",
+      "Collections manager (now Nobody) removed cy from the committee.",
     ]
 
     tab.visit("/requests/1")

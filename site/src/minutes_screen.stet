@@ -31,6 +31,7 @@ pub view Timeline(entries: List<Minute>, has_links: Bool = false) {
         <div>
           <p>
             <strong>{entry.author}</strong>
+            if entry.author_now != entry.author { " (now {entry.author_now})" }
             " {entry.deed}. "
             if has_links and entry.request is some(number) {
               <a href="/requests/{number}" aria-label="Open request {number}">"Open"</a>
