@@ -125,3 +125,22 @@ test "the second page of the minutes starts where the first ends" {
     expect tab.texts(css(".timeline p")) == ["Collections manager recorded Egg 1 (NH Egg 1, 5 mg)."]
   })
 }
+
+test "a curator who keeps voting can't swamp a request's screen, and no entry is lost" {
+  play(() => {
+    museum = Museum()
+    number = backed(museum, 100, votes: 0)
+    for round in 1..=60 { vote(museum.cy, number, :oppose, "No. {round}") }
+    tab = museum.manager.open_tab("/requests/{number}")
+    quotes = css(".timeline blockquote")
+    expect tab.count(quotes) == 50
+
+    newest = tab.texts(quotes)
+    tab.click("Older entries")
+    expect newest + tab.texts(quotes)
+      == List.filled_by(60, i => "No. {60 - i}") + ["To find its nearest relatives."]
+    expect not tab.is_visible("Older entries")
+    tab.click("Newest entries")
+    expect tab.texts(quotes) == newest
+  })
+}
