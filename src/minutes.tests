@@ -144,3 +144,44 @@ test "a curator who keeps voting can't swamp a request's screen, and no entry is
     expect tab.texts(quotes) == newest
   })
 }
+
+// These are all the writes that someone who isn't a manager can make to the app's tables.
+fn make_noise(museum: Museum, number: Int) {
+  for round in 0..30 {
+    vote(museum.cy, number, :oppose, "No. ".repeat(500))
+    rename(museum.cy, "{round % 2}".repeat(100))
+    vote(museum.cy, number, :abstain, "Hm. ".repeat(500))
+  }
+}
+
+fn bytes_to_open(reader: TestClient, paths: [Text]) -> List<Int> {
+  var sizes = List<Int>()
+  for path in paths {
+    tab = reader.open_tab("/account")
+    earlier = tab.received_text().size
+    tab.visit(path)
+    sizes.push(tab.received_text().size - earlier)
+    tab.close()
+  }
+
+  sizes
+}
+
+test "no screen keeps growing with what someone who isn't a manager does" {
+  set_time_limit(2m)
+  play(() => {
+    museum = Museum()
+    (number, specimen) = (backed(museum, 100, votes: 2), "/specimens/{museum.dodo}")
+    paths: List<Text> = [
+      "/", "/requests/{number}", "/new-request", "/specimens", specimen, "{specimen}/finalize",
+      "/decisions", "/minutes", "/people",
+    ]
+
+    make_noise(museum, number)
+    earlier = bytes_to_open(museum.manager, paths)
+    make_noise(museum, number)
+    for i, size in bytes_to_open(museum.manager, paths) {
+      expect size - earlier[i] < 2_000  // less than one more reason
+    }
+  })
+}
