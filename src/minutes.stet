@@ -46,10 +46,9 @@ export query latest(_: User, db: State, before: Text?) -> MinutesPage {
   MinutesPage { minutes: page.items, next: page.next }
 }
 
-// Newest first.
-export query of_request(_: User, db: State, number: Int) -> List<Minute> {
-  db.minutes
-    .all_with_key(it => it.request, number)
-    .reversed()
-    .map(row => Minute(db, row.key(), row.value()))
+// Newest first. A curator can add to these without end, by changing their vote.
+export query of_request(_: User, db: State, number: Int, before: Text?) -> MinutesPage {
+  entries = db.minutes.all_with_key(it => it.request, number).reversed()
+  page = entries.page(before else "", page_size, (id, entry) => Minute(db, id, entry))
+  MinutesPage { minutes: page.items, next: page.next }
 }

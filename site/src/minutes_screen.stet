@@ -15,12 +15,19 @@ view MinutesScreen(before: Text? = none) at "/minutes" in Shell {
   </header>
   if @page.minutes.is_empty() { <p class="empty">"Nothing has happened yet."</p> }
   <Timeline entries={@page.minutes} has_links={true}/>
-  <nav class="row">
-    if before is not none { <a href="/minutes">"Newest entries"</a> }
-    if @page.next is some(next) {
-      <a href="/minutes?before={next}" class="end">"Older entries"</a>
-    }
-  </nav>
+  <PageLinks address="/minutes" before={before} next={@page.next}/>
+}
+
+// For a screen at `address` that takes `before`, which says where its page of entries starts.
+pub view PageLinks(address: Href, before: Text?, next: Text?) {
+  if before is not none or next is not none {
+    <nav class="row" aria-label="Pages of entries">
+      if before is not none { <a href={address}>"Newest entries"</a> }
+      if next is some(cursor) {
+        <a href="{address}?before={cursor}" class="end">"Older entries"</a>
+      }
+    </nav>
+  }
 }
 
 pub view Timeline(entries: List<Minute>, has_links: Bool = false) {

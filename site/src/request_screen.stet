@@ -8,16 +8,16 @@ import ../../src/summary { ShownDecision, Summary }
 import ../../src/votes
 import ./gauge { Gauge }
 import ./layout { Shell }
-import ./minutes_screen { Timeline }
+import ./minutes_screen { PageLinks, Timeline }
 import ./request_buttons { ManagerButtons }
 import ./roll_call { VoteForm, Voters }
 import ./standing { ProspectBadge, Seats, votes_text }
 
-view RequestScreen(number: Int) at "/requests/{number}" in Shell {
+view RequestScreen(number: Int, before: Text? = none) at "/requests/{number}" in Shell {
   live me = await Server.account.me()
   live request = await Server.requests.one(number)
   live roll = await Server.votes.roll_call(number)
-  live history = await Server.minutes.of_request(number)
+  live history = await Server.minutes.of_request(number, before)
   live proposal = @request.proposal
 
   <title>"Request {number}"</title>
@@ -53,7 +53,11 @@ view RequestScreen(number: Int) at "/requests/{number}" in Shell {
         }
         <Voters voters={@roll.voters} remaining={@request.standing.stock.remaining}/>
       </section>
-      <section class="stack"><h2>"History"</h2><Timeline entries={@history}/></section>
+      <section class="stack">
+        <h2>"History"</h2>
+        <Timeline entries={@history.minutes}/>
+        <PageLinks address="/requests/{number}" before={before} next={@history.next}/>
+      </section>
     </div>
     <aside class="first-when-narrow">
       <section class="stack">
