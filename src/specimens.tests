@@ -86,3 +86,17 @@ test "one manager can't overwrite or delete another's correction unseen" {
       and e.code == "changed_elsewhere"
   })
 }
+
+fn numbered(catalog_number: records.CatalogNumber) -> SpecimenDetails {
+  SpecimenDetails { ..described("Dodo", 100), catalog_number }
+}
+
+test "a catalog number that was pasted from a document is still recognized" {
+  pasted = each("NH-\u{200b}1204", "NH-1204\u{200e}", "NH-12\u{ad}04", "NH\u{2011}1204")
+  play(() => {
+    manager = signed_in("manager")
+    _ = manager.send(Server.specimens.add(numbered("NH-1204")))
+    expect manager.send(Server.specimens.add(numbered(pasted))) fails e
+      and e.message == "That number belongs to “Dodo”."
+  })
+}
