@@ -49,7 +49,8 @@ The brief leaves these open. Each says what the app does until the owner decides
 
 ## Other rules that a user would notice
 - Amounts are in milligrams, to two decimal places, from 0.01 mg up to 1,000 metric tons.
-- No two specimens have the same catalog number, whatever its capitals or spacing.
+- A specimen can't be given another's catalog number, whatever its capitals, spacing, kind of dash or
+  invisible characters. Letters of two alphabets that look alike do count as different.
 - A specimen can be deleted only while it has no requests.
 - A request can't be entered for more than remains. Waiting requests reserve nothing, so together
   they may ask for more.

@@ -30,11 +30,14 @@ pub data SpecimenDetails {
 
 pub data Specimen { details: SpecimenDetails, recorded_at: Moment }
 
-// Two spellings of one catalog number have the same key.
+// Two spellings of one catalog number have the same key. One that's pasted from a document may have
+// invisible characters, or another kind of dash.
 pub fn catalog_key(catalog_number: Str) -> Text {
   var key = ""
   for char in unicode.name_key(catalog_number).chars {
-    if not unicode.trim("{char}").is_empty() { key.push_char(char) }
+    category = unicode.category(char)
+    if char.is_space() or category is :control or unicode.is_default_ignorable(char) { continue }
+    key.push_char(if category is :dash_punctuation or char == '\u{2212}' { '-' } else { char })
   }
 
   key
@@ -42,11 +45,13 @@ pub fn catalog_key(catalog_number: Str) -> Text {
 
 expect catalog_key(" VP\u{a0}1204 a") == catalog_key("vp1204A")
 
+// A rule keeps each new catalog number unique. If the index did, a store wouldn't open that has two
+// which an earlier build told apart.
 pub data SpecimenIndexes { catalog: store.Index<Text> }
 
 pub SpecimenIndexes is store.Indexes<Text, Specimen> {
   fn add_keys(edit self, _id: Text, specimen: Specimen) {
-    @catalog.add_unique(catalog_key(specimen.details.catalog_number))
+    @catalog.add(catalog_key(specimen.details.catalog_number))
   }
 }
 

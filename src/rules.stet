@@ -13,6 +13,7 @@ pub State is saved_state.Stored {
     State { names: _, curators: _, specimens: _, requests: _, votes: _, cuts: _, minutes } = after
     check_roles(before, after, edit tx)
     check_committee(before, after, edit tx)
+    check_catalog(before, after, edit tx)
     check_votes(before, after, edit tx)
     check_approvals(before, after, edit tx)
     check_decisions(before, after, edit tx)
@@ -68,6 +69,16 @@ fn check_committee(before: State, after: State, edit tx: saved_state.Tx) {
 
   kept_seats = tx.keeps_rule("a seat only changes to match its account", follow_accounts)
   proved require kept_seats
+}
+
+fn check_catalog(before: State, after: State, edit tx: saved_state.Tx) {
+  are_unique = after.specimens.all_new_values(
+    before.specimens,
+    it => it.details.catalog_number,
+    number => after.specimens.count_by(it => it.catalog, records.catalog_key(number)) == 1,
+  )
+
+  tx.guard_rule("a specimen isn't given another's catalog number", are_unique)
 }
 
 fn check_votes(before: State, after: State, edit tx: saved_state.Tx) {

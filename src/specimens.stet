@@ -69,7 +69,10 @@ export mutation update(
   details = change.over(saved.details)
   if details == saved.details { return details }
 
-  check_number_is_free(db, id, details.catalog_number)
+  if details.catalog_number != saved.details.catalog_number {
+    check_number_is_free(db, id, details.catalog_number)
+  }
+
   if details.original != saved.details.original {
     if db.cut_count(id) > 0 {
       fail calls.invalid(
@@ -133,7 +136,8 @@ fn describe(details: SpecimenDetails) -> Text {
 // A second record of one specimen would let its material be given out twice.
 fn check_number_is_free(db: State, id: Str, catalog_number: Str) {
   key = records.catalog_key(catalog_number)
-  if db.specimens.find(it => it.catalog, key) is some((other_id, other)) and other_id != id {
+  for (other_id, other) in db.specimens.all_with_key(it => it.catalog, key).to_list() {
+    if other_id == id { continue }
     fail calls.invalid("That number belongs to “{other.details.name}”.", field: "catalog_number")
   }
 }

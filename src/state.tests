@@ -119,6 +119,24 @@ test "a request's specimen exists" {
   expect museum.as_manager(db => db.specimens.remove("dodo")) == rule
 }
 
+fn put_specimen(edit db: State, id: Str, catalog_number: records.CatalogNumber, name: Str = "Auk") {
+  details = SpecimenDetails { ..dodo(100).details, catalog_number, name }
+  db.specimens.put(id, Specimen { ..dodo(100), details })
+}
+
+test "a specimen isn't given another's catalog number" {
+  rule = "a specimen isn't given another's catalog number"
+  var museum = Museum(1)
+  expect museum.as_manager(db => put_specimen(edit db, "auk", "2")) == "allowed"
+  expect museum.as_manager(db => put_specimen(edit db, "auk", "1\u{200b}")) == rule
+
+  // One that was saved with such a number can still be edited, or given a number of its own.
+  put_specimen(edit museum.db, "auk", "1\u{200b}")
+  expect museum.as_manager(db => put_specimen(edit db, "auk", "1\u{200b}", "Moa")) == "allowed"
+  expect museum.as_manager(db => put_specimen(edit db, "auk", "2")) == "allowed"
+  expect museum.as_manager(db => put_specimen(edit db, "auk", "1")) == rule
+}
+
 test "only a curator votes, and only in their own name" {
   (museum, rule) = (Museum(2), "only a curator votes, and only in their own name")
   (ann, bo) = (museum.curators[0], museum.curators[1])
