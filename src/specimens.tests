@@ -1,9 +1,11 @@
 import test_tabs { css }
-import server/scenarios { TestClient, anonymous }
+import server/scenarios { TestClient, anonymous, becomes_true }
 import ../share/material { Amount }
 import ./account { signed_in }
+import ./decisions { backed, finalizing }
 import ./main { play }
 import ./people { invited }
+import ./votes { Museum }
 
 with scenarios
 
@@ -98,5 +100,25 @@ test "a catalog number that was pasted from a document is still recognized" {
     _ = manager.send(Server.specimens.add(numbered("NH-1204")))
     expect manager.send(Server.specimens.add(numbered(pasted))) fails e
       and e.message == "That number belongs to “Dodo”."
+  })
+}
+
+test "an edit can still be saved if a sample is approved while the amount is being corrected"
+    with test_tabs {
+  play(() => {
+    museum = Museum()
+    number = backed(museum, 100, votes: 2)
+    tab = museum.manager.open_tab("/specimens/{museum.dodo}")
+    tab.click("Edit")
+    tab.type("Usable material (mg)", each("900", "", "lots"))
+    tab.type("Description (optional)", "From Mauritius.")
+    museum.manager.send(finalizing([number]))
+    expect becomes_true(15s, () => tab.is_disabled("Usable material (mg)"))
+
+    screen = tab.screen()
+    tab.click("Save")
+    expect museum.manager.send(Server.specimens.one(museum.dodo)).details
+      == SpecimenDetails { ..described("Dodo", 1_000), description: "From Mauritius." }
+    expect screen.contains("A sample has just been approved, so the amount stays at 1,000 mg.")
   })
 }
