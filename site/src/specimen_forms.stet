@@ -2,6 +2,7 @@
 import editing { Draft }
 import router
 import widgets/dialog { Dialog }
+import ../../share/material { mg }
 import ../../src/records { SpecimenDetails }
 import ../../src/specimens { SpecimenFile }
 import ./layout { Field, LongField }
@@ -30,6 +31,18 @@ pub view NewSpecimenDialog(on.close) {
 
 pub view SpecimenEditor(file: SpecimenFile, on.close) {
   var draft = Draft.of(file.details)
+  var is_overtaken = false
+  live is_cut = file.stock.remaining < file.stock.original
+
+  // A locked field would keep what was typed in it, and the form could never be saved.
+  task take_back_correction {
+    run while @is_cut
+
+    if @draft.original.value() != file.details.original {
+      @draft.original.set(file.details.original)
+      @is_overtaken = true
+    }
+  }
 
   <Dialog aria-label="Edit the specimen" on.close={on.close()}>
     <form
@@ -41,7 +54,12 @@ pub view SpecimenEditor(file: SpecimenFile, on.close) {
       }
     >
       <h2>"Edit the specimen"</h2>
-      <SpecimenFields specimen={edit @draft} is_cut={file.stock.remaining < file.stock.original}/>
+      <SpecimenFields specimen={edit @draft} is_cut={@is_cut}/>
+      if @is_overtaken {
+        <p class="alert warning" role="status">
+          "A sample has just been approved, so the amount stays at {mg(file.details.original)}."
+        </p>
+      }
       if @draft.original.value() != file.details.original and not file.requests.is_empty() {
         <p class="alert warning">
           "Correcting the amount sets aside the votes on its waiting requests."
