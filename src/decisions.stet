@@ -16,8 +16,14 @@ pub data Terms { number: Int, revision: Int }
 // Approves the requests in order, each on what the ones before it left. If any falls short, the
 // mutation fails, and so none is approved.
 export mutation finalize(_: Staff, edit db: State, edit tx: Tx, seen: Seen<List<Terms>>) {
+  claim if succeeds {
+    every terms in seen.value { is_duly_approved(old db, db, terms.number) }
+  }
+
+  claim if succeeds { changes_only(old db, db, seen.value) }
+
   seen.check_unchanged(seen.value.map(terms => current_terms(db, terms.number)))
-  for terms in seen.value {
+  for done, terms in seen.value {
     // These never run. They tell the prover that each request approved so far had its votes, and
     // is in the minutes.
     invariant identical(db.votes, old db.votes) and identical(db.curators, old db.curators)
@@ -27,6 +33,9 @@ export mutation finalize(_: Staff, edit db: State, edit tx: Tx, seen: Seen<List<
       db.requests.row(number) == (old db).requests.row(number)
         or is_duly_approved(old db, db, number)
     }
+
+    invariant every earlier in seen.value[..done] { is_duly_approved(old db, db, earlier.number) }
+    invariant changes_only(old db, db, seen.value)
 
     approve(edit db, edit tx, terms.number)
   }
@@ -62,6 +71,13 @@ spec fn is_duly_approved(before: State, after: State, number: Int) -> Bool {
     and decision.outcome is :approved(_)
     and decision.committee == before.curators.all().keys()
     and before.has_the_votes(number, saved)
+}
+
+spec fn changes_only(before: State, after: State, named: [Terms]) -> Bool {
+  every number: Int {
+    after.requests.row(number) == before.requests.row(number)
+      or any terms in named { terms.number == number }
+  }
 }
 
 spec fn keeps_minutes(before: State, after: State) -> Bool {

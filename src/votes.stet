@@ -22,6 +22,16 @@ fn Question.new(db: State, number: Int, request: Request, curator_id: Str) -> Qu
 
 // Replaces the curator's earlier vote, if they have one.
 export mutation cast(edit db: State, edit tx: Tx, seen: Seen<Question>, ballot: Ballot) {
+  claim if succeeds {
+    db.votes.row((seen.value.number, tx.user_id)) is some(saved)
+      and saved.ballot == ballot
+      and saved.revision == seen.value.revision
+  }
+
+  claim every key: (Int, Text) {
+    key == (seen.value.number, tx.user_id) or db.votes.row(key) == (old db).votes.row(key)
+  }
+
   number = seen.value.number
   request = access.request_to_vote_on(db, tx.user_id, number)
   question = Question(db, number, request, tx.user_id)
