@@ -30,6 +30,10 @@ claim never uses members.withdraw_invitation except [people.withdraw]
 claim never uses members.remove_account
 claim never uses members.delete_account
 
+// Whoever could set a curator's password or address could sign in as them, and vote.
+claim never uses members.set_password
+claim never uses members.set_name
+
 fn main() {
   system.private_file_modes()  // so that this machine's other users can't read what it saves
   host = settings.host("HOST") else "127.0.0.1"
