@@ -36,6 +36,19 @@ test "a request's history keeps a vote that was changed, and says what raised it
   })
 }
 
+test "each approval's entry has its own votes, and what it left" {
+  play(() => {
+    museum = Museum()
+    (divided, unanimous) = (backed(museum, 300.5, votes: 2), backed(museum, 400, votes: 3))
+    museum.manager.send(finalizing([divided, unanimous]))
+    expect museum.cy.send(Server.minutes.latest(none)).minutes[..3].map(it => it.deed) == [
+      "finalized request 2, with 3 of 3 in favor, leaving 299.5 mg of Dodo",
+      "finalized request 1, so request 2 now needs every curator",
+      "finalized request 1, with 2 of 3 in favor, leaving 699.5 mg of Dodo",
+    ]
+  })
+}
+
 test "a manager can't quietly get round a curator who objects" {
   play(() => {
     museum = Museum()
