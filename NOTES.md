@@ -3,9 +3,26 @@
 ## Open questions
 The brief leaves these open. Each says what the app does until the owner decides.
 
-- **Who appoints the curators?** A collections manager does. So a manager could take a curator who
-  objects off the committee, and then finalize. That can't be hidden: it goes in the minutes, the
-  objection stays on the request, and the decision lists who sat.
+- **Who appoints the curators?** A collections manager does, alone. So a manager could take a curator
+  who objects off the committee, and then finalize. It goes in the minutes, the objection stays on
+  the request, and the decision lists who sat. A manager could also replace a curator with an account
+  of their own under the same name, and vote with it. The roll call then looks unanimous, and only
+  the minutes show that someone was removed and added. The alternative is that a second person has to
+  agree to a change of committee, or that a request keeps the committee that it was entered under.
+- **Should changing a specimen's name or catalog number set votes aside?** It doesn't, so that a
+  slip can be corrected. So votes on one specimen count for another if a manager retypes it, and past
+  decisions show the new name and number. A sampled specimen can also be renumbered and recorded
+  again, after which a majority can give half of what's left. Only the minutes show the edit. The
+  alternative is to treat the number like the original amount: a change sets votes aside, and it's
+  fixed by the first sample.
+- **Should the committee be told who is made a manager?** It isn't: that's not in the minutes. An
+  invitation also outlasts its sender, so after disabling a manager, look under People for any that
+  they sent. The alternative is to record both, and withdraw those invitations.
+- **May two people have the same name?** Yes, and while they do, a roll call and the minutes can't
+  tell them apart. The alternative is to refuse a name that's in use.
+- **Should there be a limit on how much one person writes?** There's none. Each vote and change of
+  name adds to the minutes for good, so someone with an account and a script could fill the server's
+  memory in hours, until a manager disables them. The alternative is a daily limit.
 - **Who are "all curators"?** Everyone who has that role when the request is finalized, and whose
   account isn't disabled. That includes a curator who is invited and hasn't signed in yet.
 - **Do votes still count after another request is finalized?** Yes. Only the bar moves. The request
@@ -20,7 +37,7 @@ The brief leaves these open. Each says what the app does until the owner decides
 ### Who may see and do what
 - A visitor sees nothing but the forms for signing in. Nobody joins without an invitation.
 - Everyone who is signed in sees every specimen, request, vote, reason and decision. No vote is secret.
-- An observer only reads.
+- An observer only reads, apart from changing their own name and password.
 - Only a curator votes, only in their own name, and only while the request is waiting.
 - Only a collections manager records specimens, and enters, changes, finalizes or closes requests.
   A manager has no vote.
@@ -64,8 +81,9 @@ The brief leaves these open. Each says what the app does until the owner decides
 - Before finalizing, a manager is told what will be left and whose bar will rise. If that has changed
   by the time they agree, they're asked again. Two who agree at the same moment aren't, and the
   second request is judged on what the first left.
-- Anyone can change their own name. The minutes record that, and old entries show the old name with
-  the author's present one. They also record it when a manager invites someone again under another name.
+- Anyone can change their own name. The minutes record that, and old entries show their author's old
+  name with the present one. They also record it when a manager invites someone again under another
+  name.
 - A manager can demote or disable another manager, but not themselves.
 - A curator is emailed when a request is entered or changed, or comes to need every curator, unless
   they have already approved it. The mail has the figures and a link, and no names.

@@ -28,20 +28,24 @@ These hold for every change that the server can save, and they're also checked a
 - Only someone on the committee votes, in their own name, on a request that's waiting. A vote doesn't count if it was cast before the request was edited, or before its specimen's original amount was changed.
 - Only a manager changes specimens, requests, the committee or someone else's name.
 - Each vote, decision, change to the committee and change of name adds an entry to the minutes that says so, under the name of whoever did it. A vote's entry has its choice and its reason. The figures in an approval's entry are only tested.
-- A decided request, its votes, the minutes, and a sampled specimen's original amount never change.
+- A decided request, its votes, the minutes, and a sampled specimen's original amount never change. Its specimen's name and catalog number can, as can people's names, and the screens show the present ones.
 - Someone is only put on the committee if their account is a curator's and isn't disabled, and only taken off if that's no longer so.
 
 These are proved of single functions.
 
 - The judging of a request passes exactly those that have the votes and the material, and says exactly when one is blocked, has too little left or has no curators. The number of votes that it says are needed is the fewest that pass. Less material never makes a request easier to pass, and splitting one in two gains nothing.
 - It's given the right figures: the material in the ledger, the size of the committee, and how many of those approve and withhold.
+- A vote is saved with the choice and the reason that were sent, on the wording that the curator saw, and changes no other vote.
+- A finalizing that succeeds approves every request that it names, and changes no other.
 - A waiting request that has the votes and the material isn't refused at its turn in a finalizing. That the call gets that far, doesn't panic and is saved is only tested.
 - The preview of finalizing together judges each request on what the last left.
 
 ### Where the proofs stop
 - They take Stet's store and accounts on trust. They cover this build's changes, and not rows that an earlier one saved.
-- **That the committee is exactly the active curators is checked on every change, and only partly proved.** It's proved that when a manager invites someone, withdraws that, sets a role, or disables or enables an account, that person's seat is then made to match. The compiler refuses any other code that sets a role, or disables, enables or removes an account, apart from adding the first manager, which is only tested. The prover can't show that Stet's library changes only the account that it's asked to.
-- No proof says that a saved vote is the one that was sent, or follows a figure onto a screen.
+- **That the committee is exactly the active curators is checked on every change, and only partly proved.** It's proved that when a manager invites someone, withdraws that, sets a role, or disables or enables an account, that person's seat is then made to match. The compiler refuses any other code that sets a role, or disables, enables or removes an account, apart from adding the first manager, which is only tested. It also refuses Stet's calls for setting another person's password or address. The prover can't show that Stet's library changes only the account that it's asked to.
+- **They're about accounts and records, and not the people and specimens that those stand for.** A manager chooses who has a curator's account and what a specimen is called, so see the open questions in NOTES.md.
+- That a specimen isn't given another's catalog number is checked on every change, and not proved.
+- No proof follows a figure onto a screen.
 
 ## What's only tested
 src/meetings.tests draws meetings of 200 steps, with votes, edits, corrections, changes to the committee and decisions, some by people who may not make them. It compares what the server accepts and sends with a plain model, in src/model.tests. That covers the waiting requests and their roll calls after each step, and the decisions and the spreadsheet after a restart.
@@ -49,6 +53,7 @@ src/meetings.tests draws meetings of 200 steps, with votes, edits, corrections, 
 These are tested on chosen cases:
 - Finalizing through a lost reply or a crash, and people who act at the same moment.
 - That visitors see nothing, and that only managers see email addresses or change accounts. Everyone who signs in reads all of the app's own tables, so none is a private one.
+- That the question which a manager agrees to says what their finalizing then does.
 - Invitations, the minutes' other entries, the emails, and all that the screens show.
 
 ## Reading it
