@@ -4,10 +4,12 @@ import test_tabs { css }
 import server/scenarios { TestClient, anonymous, becomes_true }
 import ../share/voting { Tally }
 import ./account { signed_in }
+import ./decisions { finalizing, remaining, ways_to_decide }
 import ./main { play }
 import ./people { id_of, invited }
 import ./records { Reason }
 import ./requests { change_amount, entered }
+import ./roles { Role }
 import ./specimens { described, recorded }
 
 with scenarios
@@ -138,6 +140,80 @@ test "curators who vote at the same moment are all counted" {
       _ = tasks.map_index(3, i => vote(curators[i], number, :approve))
       expect tally(manager, number).approving == 3
     })
+  })
+}
+
+// ## Curators who leave
+
+pub fn give_role(manager: TestClient, name: Str, role: Role) {
+  manager.send(Server.people.set_role(id_of(manager, name), role))
+}
+
+fn expect_short(manager: TestClient, call: calls.ExportCall<()>, votes: Str) {
+  expect manager.send(call) fails e and e.message.ends_with("so it needs {votes}.")
+}
+
+test "curators who oppose or abstain keep their seats when they're taken off" with test_tabs {
+  play(() => {
+    Museum { manager, ann, bo, cy, dodo } = Museum()
+    vote(ann, entered(manager, dodo, 1_000), :approve)
+    vote(bo, 1, :oppose)
+    vote(cy, 1, :abstain)
+    relenting = Server.votes.cast(question_for(bo, 1), in_favor)
+    give_role(manager, "bo", each(:observer, :manager))
+    manager.send(Server.people.set_disabled(id_of(manager, "cy"), true))
+
+    expect_short(manager, finalizing([1]), "3 of 3 votes, and has 1")
+    expect bo.send(relenting) fails e and e.message == "Only curators vote."
+    expect not bo.open_tab("/requests/1").is_visible("Change my vote")
+
+    // The decision keeps them as they were, though one of them then returns.
+    manager.send(ways_to_decide(1)[1])
+    give_role(manager, "bo", :curator)
+    tab = ann.open_tab("/requests/1")
+    expect tab.has_text(css(".alert"), "Declined")
+    expect tab.is_visible("Unanimity: needs 3 of 3, has 1")
+    expect tab.texts(css(".voters strong, .voters .choice"))
+      == ["ann", "Approve", "bo", "Oppose", "cy", "Abstain"]
+    expect tab.texts(css(".voters .warning"))
+      == List.filled(2, Text("Left the committee, but their seat counts as withholding approval"))
+  })
+}
+
+test "an objection that an edit set aside keeps its seat too, until its curator returns" {
+  play(() => {
+    museum = Museum()
+    Museum { manager, ann, bo, cy, dodo } = museum
+    vote(ann, entered(manager, dodo, 100), :approve)
+    for objector in [bo, cy] { vote(objector, 1, :oppose) }
+    change_amount(manager, 1, 90)
+    for name in ["bo", "cy"] { give_role(manager, name, :observer) }
+    vote(ann, 1, :approve)
+    call = Server.decisions.finalize(Seen.of([decisions.Terms { number: 1, revision: 2 }]))
+    expect_short(manager, call, "2 of 3 votes, and has 1")
+
+    give_role(manager, "bo", :curator)
+    expect tally(ann, 1) == Tally { curators: 3, approving: 1, withholding: 1 }
+    vote(bo, 1, :approve)
+    manager.send(call)
+    expect tally(ann, 1) == Tally { curators: 3, approving: 2, withholding: 1 }
+    expect remaining(museum) == 910
+  })
+}
+
+test "a seat is only kept on the requests that its curator objected to" {
+  play(() => {
+    museum = Museum()
+    Museum { manager, ann, bo, cy, dodo } = museum
+    for _ in 0..2 { approve_by([ann, bo], entered(manager, dodo, 600)) }
+    vote(cy, 1, :oppose)
+    give_role(manager, "cy", :observer)
+    expect_short(manager, finalizing([1]), "3 of 3 votes, and has 2")
+
+    manager.send(finalizing([2]))
+    expect tally(ann, 2) == Tally { curators: 2, approving: 2 } and remaining(museum) == 400
+    standing = ann.send(Server.requests.one(entered(manager, dodo, 10))).standing
+    expect standing.votes_needed() == 2 and standing.tally.curators == 2
   })
 }
 
