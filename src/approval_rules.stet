@@ -99,3 +99,19 @@ fn State.follows_on(self, specimen_id: Str, place: Int, cut: Cut) -> Bool {
 
   place > 1 and @cuts.get((specimen_id, place - 1))?.left == available
 }
+
+// Taking a curator who opposed or abstained off the committee never helps that request pass,
+// whichever wording they voted on.
+pub proof fn removing_an_objector_never_helps(
+  before: State,
+  after: State,
+  objector: Text,
+  number: Int,
+  request: Request,
+) {
+  require before.votes.row((number, objector)) is some(vote) and vote.ballot.choice is not :approve
+  require identical(after.votes, before.votes)
+  require before.curators.has(objector) and not after.curators.has(objector)
+  require after.curators.differs_only_at(before.curators, objector)
+  claim if after.has_the_votes(number, request) { before.has_the_votes(number, request) }
+}
