@@ -3,12 +3,6 @@
 ## Open questions
 The brief leaves these open. Each says what the app does until the owner decides.
 
-- **Who appoints the curators?** A collections manager does, alone. So a manager could take a curator
-  who objects off the committee, and then finalize. It goes in the minutes, the objection stays on
-  the request, and the decision lists who sat. A manager could also replace a curator with an account
-  of their own under the same name, and vote with it. The roll call then looks unanimous, and only
-  the minutes show that someone was removed and added. The alternative is that a second person has to
-  agree to a change of committee, or that a request keeps the committee that it was entered under.
 - **Should changing a specimen's name or catalog number set votes aside?** It doesn't, so that a
   slip can be corrected. So votes on one specimen count for another if a manager retypes it, and past
   decisions show the new name and number. A sampled specimen can also be renumbered and recorded
@@ -41,13 +35,18 @@ The brief leaves these open. Each says what the app does until the owner decides
 - Only a curator votes, only in their own name, and only while the request is waiting.
 - Only a collections manager records specimens, and enters, changes, finalizes or closes requests.
   A manager has no vote.
-- Only a manager invites people, gives roles, disables accounts and sees email addresses.
+- Only a manager invites people, gives roles, disables accounts and sees email addresses. One manager
+  appoints curators alone.
 
 ### Votes and material
 - If at least half of the original material would remain, approval takes more than half of all the
   curators. Exactly half of the material is enough, and exactly half of the curators isn't.
 - If less than half would remain, approval takes every curator.
 - Nothing is approved while there are no curators.
+- Taking a curator who opposed or abstained off the committee never helps that request pass. However
+  they leave, they keep a seat on each waiting request where their latest vote opposes or abstains,
+  even if it was set aside. The seat counts among that request's curators, as withholding approval,
+  until it's decided or they return. They can't vote meanwhile.
 - A curator has one vote on a request, and always gives a reason.
 - When requests are finalized together, each is judged on what the one before it left.
 - Material never falls below zero. The very last of it can be given, if every curator agrees.
@@ -56,10 +55,10 @@ The brief leaves these open. Each says what the app does until the owner decides
 - A decision is final. Nobody changes the request or its votes afterward.
 - Changing a request, or correcting its specimen's original amount, sets aside the votes cast on it.
 - A request is declined only when too little remains, or it would fail even if every curator who
-  hasn't voted approved.
+  hasn't voted approved. A kept seat isn't one of those.
 
 ### The record
-- A decision keeps who sat, who made it, when, and the material that there was.
+- A decision keeps who sat, whose seats were kept, who made it, when, and the material that there was.
 - Each vote, decision, change to the committee and change of name is put in the minutes as it's made,
   under the name of whoever made it.
 - Nothing in the minutes is ever changed or removed.
@@ -72,9 +71,9 @@ The brief leaves these open. Each says what the app does until the owner decides
 - A request can't be entered for more than remains. Waiting requests reserve nothing, so together
   they may ask for more.
 - A curator approves, opposes or abstains. Abstaining, like not voting, doesn't lower the bar.
-- A vote stops counting when its curator leaves the committee, and counts again if they return
-  while the request is still waiting.
-- While there are no curators, a request that fits can't be declined.
+- An approval stops counting when its curator leaves the committee, and counts again if they return
+  while the request is still waiting. The roll call marks every voter who has left.
+- While a request has no curators and no kept seats, it can't be declined if it fits.
 - A manager can withdraw any waiting request, and has to say why.
 - Several requests for one specimen are finalized in the order that the manager chooses. If one that
   was shown as passing no longer does, none is finalized, and the manager is told why.

@@ -24,7 +24,8 @@ pub fn Bar.votes_needed(self, curators: Size) -> Int {
   }
 }
 
-// The votes that count. `withholding` is those who oppose or abstain.
+// The votes that count. `withholding` is those who oppose or abstain, or who did so and then left
+// the committee. They stay among the request's `curators`.
 pub data Tally { curators: Size, approving: Size = 0, withholding: Size = 0 }
 
 // All that a request is judged on.

@@ -45,9 +45,20 @@ pub fn State.has_the_votes(self, number: Int, request: Request) -> Bool {
 
   committee = @curators.all().keys()
   approvals = count_approvals(committee, @votes, number, request.revision)
+  seats = committee.size + @departed_objectors(number).size
   left = decision.stock.remaining - request.proposal.amount
-  if left * 2 >= decision.stock.original { return approvals * 2 > committee.size }
-  approvals == committee.size and approvals > 0
+  if left * 2 >= decision.stock.original { return approvals * 2 > seats }
+  approvals == seats and approvals > 0
+}
+
+pub fn State.departed_objectors(self, number: Int) -> List<Text> {
+  @voters_on(number).filter(id => @is_departed_objector(number, id))
+}
+
+fn State.is_departed_objector(self, number: Int, id: Str) -> Bool {
+  not @curators.has(id)
+    and @votes.get((number, id)) is some(vote)
+    and vote.ballot.choice is not :approve
 }
 
 // The request is waiting, and has both the material and the votes.
@@ -55,12 +66,13 @@ pub spec fn State.should_pass(self, number: Int) -> Bool {
   request = @requests.row(number) else return false
   committee = @curators.all().keys()
   approvals = count_approvals(committee, @votes, number, request.revision)
+  seats = committee.size + @departed_objectors(number).size
   request.decision is none and any stock: Stock {
     left = stock.remaining.units - request.proposal.amount.units
     @ledger_ends_at(request.specimen_id, stock)
       and left >= 0
-      and approvals * 2 > committee.size
-      and (left * 2 >= stock.original.units or approvals == committee.size)
+      and approvals * 2 > seats
+      and (left * 2 >= stock.original.units or approvals == seats)
   }
 }
 
@@ -70,11 +82,11 @@ fn count_approvals(
   number: Int,
   revision: Int,
 ) -> Int {
-  committee.count(id => {
-    votes.get((number, id)) is some(vote)
-      and vote.revision == revision
-      and vote.ballot.choice is :approve
-  })
+  committee.count(id => approves(votes.get((number, id)), revision))
+}
+
+fn approves(row: Vote?, revision: Int) -> Bool {
+  row is some(vote) and vote.revision == revision and vote.ballot.choice is :approve
 }
 
 fn State.is_in_ledger(self, number: Int, request: Request) -> Bool {
@@ -113,5 +125,31 @@ pub proof fn removing_an_objector_never_helps(
   require identical(after.votes, before.votes)
   require before.curators.has(objector) and not after.curators.has(objector)
   require after.curators.differs_only_at(before.curators, objector)
+  require before.committee() returns _ and after.committee() returns _
+  require before.voters_on(number) returns _ and after.voters_on(number) returns _
   claim if after.has_the_votes(number, request) { before.has_the_votes(number, request) }
+
+  // The committee loses at most one member, and gains no approval.
+  (was, now) = (before.curators.all().keys(), after.curators.all().keys())
+  pigeonhole(was, id => id, now + [objector])
+  filter_keeps_distinct(now, id => approves(after.votes.row((number, id)), request.revision))
+  pigeonhole(
+    now.filter(id => approves(after.votes.row((number, id)), request.revision)),
+    id => id,
+    was.filter(id => approves(before.votes.row((number, id)), request.revision)),
+  )
+
+  // The seat that's kept makes up for that member.
+  departed = before.departed_objectors(number)
+  voters = before.voters_on(number)
+  filter_keeps_distinct(voters, id => before.is_departed_objector(number, id))
+  distinct_push(departed, objector, id => id)
+  pigeonhole(departed + [objector], id => id, after.departed_objectors(number))
+}
+
+proof fn filter_keeps_distinct(ids: [Text], keeps: fn(Text) -> Bool) {
+  require ids.all_distinct(id => id)
+  claim ids.filter(keeps).all_distinct(id => id)
+
+  if ids.size > 0 { filter_keeps_distinct(ids[..ids.size - 1], keeps) }
 }

@@ -10,8 +10,9 @@ fn check_decisions(before: State, after: State, edit tx: saved_state.Tx) {
   kept_signed = tx.keeps_rule("a decision says who made it, and when", are_signed)
   proved require kept_signed
 
-  list_who_sat = all_new_decisions(before, after, (_, _, decision) => {
+  list_who_sat = all_new_decisions(before, after, (number, _, decision) => {
     decision.committee == before.curators.all().keys()
+      and decision.kept_seats == before.departed_objectors(number)
   })
 
   kept_committees = tx.keeps_rule("a decision lists exactly those who sat", list_who_sat)
@@ -58,9 +59,9 @@ fn State.cannot_pass(self, number: Int, request: Request, stock: Stock) -> Bool 
   left = stock.remaining - request.proposal.amount
   if left < 0 { return true }
 
-  committee = @curators.all().keys()
-  withheld = count_withheld(committee, @votes, number, request.revision)
-  withheld > 0 and (left * 2 < stock.original or withheld * 2 >= committee.size)
+  (committee, departed) = (@curators.all().keys(), @departed_objectors(number).size)
+  withheld = count_withheld(committee, @votes, number, request.revision) + departed
+  withheld > 0 and (left * 2 < stock.original or withheld * 2 >= committee.size + departed)
 }
 
 fn count_withheld(

@@ -70,6 +70,7 @@ spec fn is_duly_approved(before: State, after: State, number: Int) -> Bool {
     and saved.decision is some(decision)
     and decision.outcome is :approved(_)
     and decision.committee == before.curators.all().keys()
+    and decision.kept_seats == before.departed_objectors(number)
     and before.has_the_votes(number, saved)
 }
 
@@ -162,6 +163,7 @@ fn decide(
     note,
     stock: db.stock(request.specimen_id),
     committee: db.committee(),
+    kept_seats: db.kept_seats(number, request),
     manager_id: tx.user_id,
     made_at: tx.now,
   }

@@ -79,8 +79,16 @@ fn draw_step(edit rng: Rng, now: Model) -> Step {
     38..=40 => :finalize([request])
     41..=43 => :decline(request)
     44 => :withdraw(request)
-    45..=47 => :vote(request, :oppose)
-    48..=50 => :vote(request, :abstain)
+    45..=48 => :vote(request, :oppose)
+    49..=52 => :vote(request, :abstain)
+    53..=56 => {
+      objector = mostly(edit rng, now.people.size, i => {
+        now.requests[request].votes.get(i) is some((:oppose | :abstain, _))
+      })
+
+      if rng.chance(0.5) { :set_role(objector, :observer) } else { :set_disabled(objector, true) }
+    }
+    57..=62 => :set_role(person, :curator)
     else => :vote(request, :approve)
   }
 }
@@ -108,6 +116,7 @@ test "a few meetings reach each of the hard cases" {
   expect approved.any(it => it.amount == it.material.remaining)
   expect approved.any(it => 2 * (it.material.remaining - it.amount) == it.material.original)
   expect approved.any(it => it.roll.any(line => line.1 is some((_, :left_committee))))
+  expect approved.any(it => it.roll.any(line => line.1 is some((_, :seat_kept))))
   expect turns.any(it => not it.before.people.any(person => person.acts_as(:curator)))
   expect turns.any(it => it.step is :decline(_) and it.after is not none)
 

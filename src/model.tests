@@ -68,12 +68,12 @@ pub fn Model.shown(self, index: Int) -> Shown {
   request = @requests[index]
   if request.as_decided is some(shown) { return shown }
 
-  var roll = List<(Text, (Choice, Weight)?)>(), counted = List<Choice>()
+  var roll = List<(Text, (Choice, Weight)?)>(), counted = List<Choice>(), kept = 0
   for i, person in @people {
     sits = person.acts_as(:curator)
     if request.votes.get(i) is some((choice, is_set_aside)) {
       weight: Weight = if not sits {
-        :left_committee
+        if choice is :approve { :left_committee } else { :seat_kept }
       } else if is_set_aside {
         :request_changed
       } else {
@@ -81,14 +81,15 @@ pub fn Model.shown(self, index: Int) -> Shown {
       }
 
       roll.push((person.name, (choice, weight)))
-      if weight is :counts { counted.push(choice) }
+      if weight is :counts | :seat_kept { counted.push(choice) }
+      if weight is :seat_kept { kept += 1 }
     } else if sits {
       roll.push((person.name, none))
     }
   }
 
   (material, amount) = (@specimens[request.specimen], request.amount)
-  curators = @people.count(it => it.acts_as(:curator))
+  curators = @people.count(it => it.acts_as(:curator)) + kept
   approving = counted.count(it => it is :approve)
   withholding = counted.size - approving
   when_asked = Material { ..material, remaining: material.original - request.taken_when_asked }

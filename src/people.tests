@@ -35,7 +35,10 @@ test "a manager invites a curator, makes them an observer, and disables them"
     expect ann.send(Server.account.me()).may_vote
     office.click("Change ann@example.com")
     office.click("Make observer")
-    expect office.has_text(css("dialog"), "Their votes on waiting requests will stop counting")
+    expect office.has_text(
+      css("dialog"),
+      "They keep a seat on each waiting request that they opposed",
+    )
     office.click("Change role")
     expect not ann.send(Server.account.me()).may_vote
 

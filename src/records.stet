@@ -110,6 +110,7 @@ pub data Decision {
   note: Remarks,
   stock: Stock,
   committee: List<Text>,
+  kept_seats: List<Text> = [],  // Those who had left the committee after opposing or abstaining.
   manager_id: Text,
   made_at: Moment,
 }

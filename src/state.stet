@@ -86,6 +86,29 @@ pub fn State.committee_for(self, request: Request) -> List<Text> {
   request.decision?.committee else @committee()
 }
 
+// Those who have left the committee, and whose latest vote on the request opposes or abstains. They
+// keep their seats on it even if that vote was set aside, or an edit would get rid of them.
+pub fn State.kept_seats(self, number: Int, request: Request) -> List<Text> {
+  claim if request.decision is some(decision) {
+    result == decision.kept_seats
+  } else {
+    result == @departed_objectors(number)
+  }
+
+  if request.decision is some(decision) { return decision.kept_seats }
+  @voters_on(number).filter(id => {
+    not @curators.has(id) and @votes.get((number, id))?.ballot.choice is some(:oppose | :abstain)
+  })
+}
+
+pub fn State.voters_on(self, number: Int) -> List<Text> {
+  // The rules call this too, so only this claim would notice a mistake in it.
+  claim every id: Text { result.has(id) == (@votes.row((number, id)) is not none) }
+  claim result.all_distinct(id => id)
+
+  @votes.all().under(number).keys().map(key => key.1)
+}
+
 // The numbers of a specimen's waiting requests.
 pub fn State.waiting_for(self, specimen_id: Str) -> List<Int> {
   @requests.all_with_key(it => it.waiting, specimen_id).keys()
@@ -99,11 +122,12 @@ pub fn State.choice_of(self, curator_id: Str, number: Int, revision: Int) -> Cho
 
 // A request that has been decided stands as it did then.
 pub fn State.standing(self, number: Int, request: Request) -> Standing {
+  spec kept = @kept_seats(number, request).size
   claim result.tally.approving
     == count_approvals(@committee_for(request), @votes, number, request.revision)
   claim result.tally.withholding
-    == count_withheld(@committee_for(request), @votes, number, request.revision)
-  claim result.tally.curators == @committee_for(request).size
+    == count_withheld(@committee_for(request), @votes, number, request.revision) + kept
+  claim result.tally.curators == @committee_for(request).size + kept
   claim result.tally.approving + result.tally.withholding <= result.tally.curators
   claim result.amount == request.proposal.amount
   claim if request.decision is some(decision) {
@@ -113,13 +137,12 @@ pub fn State.standing(self, number: Int, request: Request) -> Standing {
   }
 
   stock = request.decision?.stock else @stock(request.specimen_id)
-  committee = @committee_for(request)
+  (committee, kept_seats) = (@committee_for(request), @kept_seats(number, request))
   tally = Tally {
-    curators: committee.size,
+    curators: committee.size + kept_seats.size,
     approving: committee.count(id => @choice_of(id, number, request.revision) == :approve),
-    withholding: committee.count(
-      id => @choice_of(id, number, request.revision) is some(:oppose | :abstain)
-    ),
+    withholding: kept_seats.size
+      + committee.count(id => @choice_of(id, number, request.revision) is some(:oppose | :abstain)),
   }
 
   Standing { stock, amount: request.proposal.amount, tally }

@@ -181,6 +181,7 @@ fn force_decision(edit db: State, number: Int, outcome: records.Outcome, judged_
     note: "",
     stock: Stock { original: 100, remaining: Milligrams(judged_on) },
     committee: db.committee(),
+    kept_seats: db.departed_objectors(number),
     manager_id: "mary",
     made_at: Moment.epoch(),
   }
@@ -229,6 +230,15 @@ test "an approval has the votes for what it leaves" {
     db.requests.put(3, asking_for(90))
     force_cut(edit db, 3, place: 1, judged_on: 100, left: 10)
   }) == rule
+}
+
+test "someone who objected and left is among those whom an approval needs" {
+  (choice, revision) = (each(Choice.all), each(0, 1))
+  var museum = approved_by(1, out_of: 1)
+  put_vote(edit museum.db, 1, "a former curator", choice)
+  _ = museum.db.votes.update((1, "a former curator"), it => { it.revision = revision })
+  expect museum.as_manager(cut_first)
+    == if choice is :approve { "allowed" } else { "an approval has the votes for what it leaves" }
 }
 
 test "an approval is judged on the material in the ledger" {
@@ -292,6 +302,16 @@ test "a decision lists exactly those who sat" {
   expect verdict_if_altered(is_approved, it => it.committee.truncate(2)) == rule
   expect verdict_if_altered(is_approved, it => it.committee.push("mary")) == rule
   expect verdict_if_altered(is_approved, it => { it.committee[2] = it.committee[0] }) == rule
+  expect verdict_if_altered(is_approved, it => it.kept_seats.push("mary")) == rule
+
+  var museum = Museum(1)
+  put_vote(edit museum.db, 1, "a former curator", :abstain)
+  expect museum.as_manager(db => {
+    force_decision(edit db, 1, :withdrawn)
+    _ = db.requests.update(1, request => {
+      if edit request.decision is some(decision) { decision.kept_seats.clear() }
+    })
+  }) == rule
 }
 
 test "a request is closed on the material in the ledger" {
@@ -337,8 +357,10 @@ test "a request isn't declined on votes that no longer count" {
   expect museum.as_manager(db => force_decision(edit db, 1, :declined)) == rule
 
   museum.db.requests.put(3, asking_for(90))
-  put_vote(edit museum.db, 3, "a former curator", :oppose)
+  put_vote(edit museum.db, 3, "a former curator", :approve)
   expect museum.as_manager(db => force_decision(edit db, 3, :declined)) == rule
+  put_vote(edit museum.db, 3, "a former curator", :oppose)
+  expect museum.as_manager(db => force_decision(edit db, 3, :declined)) == "allowed"
 }
 
 // ## Minutes

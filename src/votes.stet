@@ -58,7 +58,7 @@ table in_minutes(choice: Choice) -> Str {
   :abstain => "abstained on"
 }
 
-pub type Weight = counts | request_changed | left_committee
+pub type Weight = counts | request_changed | left_committee | seat_kept
 
 pub data ShownVote { ballot: Ballot, weight: Weight, remaining: Mass, cast_at: Moment }
 pub data Voter { key id: Text, name: Text, vote: ShownVote? }
@@ -69,12 +69,15 @@ pub data RollCall { voters: List<Voter>, question: Question? }
 // Lists the committee, and then anyone who voted and has left it.
 export query roll_call(user: User, db: State, number: Int) -> RollCall {
   request = access.request(db, number)
-  committee = db.committee_for(request)
-  former = db.votes.all().under(number).keys().map(key => key.1).filter(id => not committee.has(id))
+  (committee, kept_seats) = (db.committee_for(request), db.kept_seats(number, request))
+  former = db.voters_on(number).filter(id => not committee.has(id))
   voters = (committee + former).map(id => Voter {
     id,
     name: db.name_of(id),
-    vote: db.votes.get((number, id)).map(vote => ShownVote(vote, request, committee.has(id))),
+    vote: db.votes.get((number, id)).map(vote => {
+      is_current = vote.revision == request.revision
+      ShownVote(vote, weigh(committee.has(id), kept_seats.has(id), is_current))
+    }),
   })
 
   may_vote = request.decision is none and access.may_vote(db, user.id)
@@ -84,13 +87,13 @@ export query roll_call(user: User, db: State, number: Int) -> RollCall {
   }
 }
 
-fn ShownVote.new(vote: Vote, request: Request, is_seated: Bool) -> ShownVote {
-  weight = weigh(is_seated, is_current: vote.revision == request.revision)
+fn ShownVote.new(vote: Vote, weight: Weight) -> ShownVote {
   ShownVote { ballot: vote.ballot, weight, remaining: vote.remaining, cast_at: vote.cast_at }
 }
 
-table weigh(is_seated: Bool, is_current: Bool) -> Weight {
-  false | _     => :left_committee
-  true  | false => :request_changed
-  true  | true  => :counts
+table weigh(is_on_committee: Bool, keeps_seat: Bool, is_current: Bool) -> Weight {
+  false | true  | _     => :seat_kept
+  false | false | _     => :left_committee
+  true  | _     | false => :request_changed
+  true  | _     | true  => :counts
 }

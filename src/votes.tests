@@ -73,7 +73,7 @@ test "a manager, an observer and a visitor have no vote" {
   })
 }
 
-test "a vote stops counting when its curator leaves the committee" {
+test "an approval stops counting when its curator leaves the committee" with test_tabs {
   play(() => {
     Museum { manager, ann, bo, dodo, .. } = Museum()
     approve_by([ann, bo], entered(manager, dodo, 10))
@@ -81,6 +81,8 @@ test "a vote stops counting when its curator leaves the committee" {
     manager.send(each(Server.people.set_disabled(id, true), Server.people.set_role(id, :manager)))
     expect tally(bo, 1) == Tally { curators: 2, approving: 1 }
     expect bo.send(Server.votes.roll_call(1)).voters[2].vote?.weight == :left_committee
+    expect bo.open_tab("/requests/1").texts(css(".voters .warning"))
+      == ["Not counted: they left the committee"]
   })
 }
 

@@ -51,7 +51,7 @@ view RoleCell(person: Person) {
 }
 
 const on_joining = "They will count among “all curators” on every waiting request."
-const on_leaving = "Their votes on waiting requests will stop counting, and fewer may be needed."
+const on_leaving = "They keep a seat on each waiting request that they opposed or abstained on. On the others they stop counting, and fewer votes may be needed."
 
 view PersonMenu(person: Person) {
   live if_curator = if person.role is :curator { on_leaving } else { "" }
