@@ -86,3 +86,5 @@ The brief leaves these open. Each says what the app does until the owner decides
 - A manager can demote or disable another manager, but not themselves.
 - A curator is emailed when a request is entered or changed, or comes to need every curator, unless
   they have already approved it. The mail has the figures and a link, and no names.
+- A curator who is taken off the committee is emailed, even if they were disabled or have since been
+  seated again, unless they never accepted their invitation.

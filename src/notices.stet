@@ -1,5 +1,5 @@
-// Mails a curator when a request needs their vote. A notice is queued in the change that calls for
-// it, and is written when it's sent, so its figures are current.
+// Mails a curator when a request needs their vote, or they're taken off the committee. A notice is
+// queued in the change that calls for it. It's written when it's sent, so its figures are current.
 import error
 import json { Json }
 import smtp
@@ -26,21 +26,48 @@ pub fn ask_for_votes(db: State, edit tx: Tx, number: Int) {
   }
 }
 
-// Runs until the server stops. account_mail.stet logs what's wrong with the settings.
-pub fn send_all() {
-  (mailer, site_url) = (mail_settings.mailer(), mail_settings.site_url()) catch _ { return }
-  Notices {}.run_calls(database, :one_peer, job => send(mailer, site_url, job.value))
+// Each job is a former curator's id.
+data Removals {}
+Removals is jobs.Queue { name = "removals" }
+
+pub fn tell_of_removal(edit tx: Tx, curator_id: Str) {
+  Removals {}.add(edit tx, "committee", curator_id)
 }
 
-fn send(mailer: Mailer, site_url: Href, notice: Notice) {
-  text = compose(database.state(), site_url, notice) else return
-  curator = database.members().get(notice.curator_id) else return
+// These two run until the server stops. account_mail.stet logs what's wrong with the settings.
+pub fn send_calls_to_vote() {
+  (mailer, site_url) = (mail_settings.mailer(), mail_settings.site_url()) catch _ { return }
+  Notices {}.run_calls(database, :one_peer, job => {
+    text = compose(database.state(), site_url, job.value) else return
+    send(mailer, job.value.curator_id, "Request {job.value.number} needs your vote", text)
+  })
+}
+
+// The mail goes even if they've been seated again since, as they'd otherwise never know.
+pub fn send_removals() {
+  (mailer, site_url) = (mail_settings.mailer(), mail_settings.site_url()) catch _ { return }
+  link: Href = "{site_url}/minutes"
+  text = """
+    A collections manager took you off the committee.
+    You keep a seat on any waiting request where your latest vote opposes or abstains.
+
+    {link}
+
+    """
+
+  Removals {}.run_calls(database, :one_peer, job => {
+    send(mailer, job.value, "You were taken off the committee", text)
+  })
+}
+
+fn send(mailer: Mailer, curator_id: Str, subject: Str, text: Str) {
+  curator = database.members().get(curator_id) else return
   address = smtp.Address.parse_international(curator.name)
     else fail jobs.give_up(error.other("bad address"))
   message = smtp.Mail {
     sender: smtp.Mailbox { name: "", address: mailer.sender },
     to: [smtp.Mailbox { name: "", address }],
-    subject: "Request {notice.number} needs your vote",
+    subject,
     text,
   }
 

@@ -1,9 +1,10 @@
 import server/scenarios { Checkpoint, checkpoint, last_as_reply, wait }
+import ./account { signed_in }
 import ./decisions { finalizing }
 import ./main { play }
-import ./people { invited }
+import ./people { id_of, invited }
 import ./requests { change_amount, entered }
-import ./votes { Museum, approve_by }
+import ./votes { Museum, approve_by, give_role, vote }
 
 with scenarios
 
@@ -39,5 +40,52 @@ test "when the bar rises, those who haven't approved are told what it now takes"
       "",
       "https://app.example/requests/2",
     ]
+  })
+}
+
+test "a curator who is taken off is mailed once, even if they're disabled or seated again" {
+  play(() => {
+    (museum, (_, olive_id)) = (Museum(), invited("olive"))
+    Museum { manager, bo, cy, dodo, .. } = museum
+    vote(bo, entered(manager, dodo, 1_000), :oppose)
+    vote(cy, 1, :abstain)
+    wait(1m)
+    since = checkpoint()
+    give_role(manager, "bo", each(:observer, :manager))
+    for id in [id_of(manager, "cy"), olive_id] {
+      manager.send(Server.people.set_disabled(id, true))
+    }
+
+    give_role(manager, "cy", :observer)
+    give_role(manager, "bo", :curator)
+    expect mail_counts(since) == [0, 1, 1, 0]
+    expect last_as_reply(since.outgoing_calls("MAIL cy@example.com")).body.lines() == [
+      "A collections manager took you off the committee.",
+      "You keep a seat on any waiting request where your latest vote opposes or abstains.",
+      "",
+      "https://app.example/minutes",
+    ]
+
+    // A seat that's kept has no vote to ask for.
+    change_amount(manager, 1, 900)
+    expect mail_counts(since) == [1, 2, 1, 0]
+  })
+}
+
+test "one who never accepted their invitation isn't" {
+  play(() => {
+    manager = signed_in("manager")
+    manager.send(Server.people.invite("cy", "cy@example.com", :curator))
+    wait(1m)
+    (id, since) = (id_of(manager, "cy"), checkpoint())
+    (removal, new_invitations) = each(
+      (Server.people.set_role(id, :observer), 0),
+      (Server.people.set_disabled(id, true), 0),
+      (Server.people.withdraw(id), 0),
+      (Server.people.invite("cy", "cy@example.com", :observer), 1),
+    )
+
+    manager.send(removal)
+    expect mail_counts(since) == [0, 0, new_invitations, 0]
   })
 }

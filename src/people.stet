@@ -9,6 +9,7 @@ import server/members
 import server/password_reset
 import ./account_mail
 import ./minutes
+import ./notices
 import ./records { UserName }
 import ./roles { Role }
 import ./state { database, State }
@@ -128,5 +129,8 @@ fn update_seat(edit db: State, edit tx: Tx, id: Str) {
   } else {
     db.curators.remove(id)
     minutes.record(edit db, edit tx, "removed {db.name_of(id)} from the committee")
+    if tx.members.get(id) is some(member) and not member.invited {
+      notices.tell_of_removal(edit tx, id)
+    }
   }
 }

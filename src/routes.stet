@@ -35,7 +35,8 @@ pub fn add(edit router: backend.Router) {
   votes.add_routes(edit router)
   backend.add_sign_out(edit router, database)
   router.background(() => account_mail.send_links(database))
-  router.background(() => notices.send_all())
+  router.background(() => notices.send_calls_to_vote())
+  router.background(() => notices.send_removals())
 }
 
 // Says who sent each request.
