@@ -16,6 +16,11 @@ pub fn finalizing(numbers: [Int]) -> ExportCall<()> {
   Server.decisions.finalize(Seen.of(numbers.map(number => Terms { number, revision: 1 })))
 }
 
+// The same for one whose votes have been set aside once.
+pub fn finalizing_revised(number: Int) -> ExportCall<()> {
+  Server.decisions.finalize(Seen.of([Terms { number, revision: 2 }]))
+}
+
 // Enters a request for the dodo, which that many of the three curators approve.
 pub fn backed(museum: Museum, amount: Amount, votes: Size) -> Int {
   number = entered(museum.manager, museum.dodo, amount)

@@ -23,6 +23,13 @@ pub fn recorded(manager: TestClient, name: Str, original: Amount) -> Text {
   manager.send(Server.specimens.add(described(name, original)))
 }
 
+pub fn amend(manager: TestClient, id: Str, make_edit: fn(edit SpecimenDetails)) {
+  seen = manager.send(Server.specimens.one(id)).details
+  var details = copy seen
+  make_edit(edit details)
+  _ = manager.send(Server.specimens.update(id, Edit.of(seen, details)))
+}
+
 test "the register starts empty, and a visitor can't read it" with test_tabs {
   play(() => {
     tab = signed_in("manager").open_tab("/specimens")

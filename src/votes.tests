@@ -1,16 +1,15 @@
-import calls { Edit }
 import tasks
 import test_tabs { css }
 import server/scenarios { TestClient, anonymous, becomes_true }
 import ../share/voting { Tally }
 import ./account { signed_in }
-import ./decisions { finalizing, remaining, ways_to_decide }
+import ./decisions { finalizing, finalizing_revised, remaining, ways_to_decide }
 import ./main { play }
 import ./people { id_of, invited }
 import ./records { Reason }
 import ./requests { change_amount, entered }
 import ./roles { Role }
-import ./specimens { described, recorded }
+import ./specimens { amend, recorded }
 
 with scenarios
 
@@ -113,15 +112,36 @@ test "changing a request sets its votes aside, even if it's changed back" {
   })
 }
 
-test "correcting a specimen's amount sets votes aside, but correcting its name doesn't" {
+test "correcting a specimen's amount sets votes aside, but its collection and description don't" {
   play(() => {
     Museum { manager, ann, dodo, .. } = Museum()
     vote(ann, entered(manager, dodo, 600), :approve)
-    renamed = described("Raphus", 1_000)
-    _ = manager.send(Server.specimens.update(dodo, Edit.of(described("Dodo", 1_000), renamed)))
+    amend(manager, dodo, it => { it.collection = "Extinct birds" })
+    amend(manager, dodo, it => { it.description = "From Mauritius." })
     expect tally(ann, 1).approving == 1
-    _ = manager.send(Server.specimens.update(dodo, Edit.of(renamed, described("Raphus", 9_000))))
+    amend(manager, dodo, it => { it.original = 9_000 })
     expect tally(ann, 1).approving == 0
+  })
+}
+
+test "votes don't follow a specimen to another name or catalog number" with test_tabs {
+  (name, catalog_number) = each(("Solitaire", "NH Dodo"), ("Dodo", "D 2"))
+  play(() => {
+    Museum { manager, ann, bo, cy, dodo } = Museum()
+    approve_by([ann, bo], entered(manager, dodo, 500))
+    out_of_date = question_for(cy, 1)
+    amend(manager, dodo, it => {
+      it.name = name
+      it.catalog_number = catalog_number
+    })
+
+    expect tally(ann, 1).approving == 0
+    expect manager.send(finalizing([1])) fails e and e.code == "changed_elsewhere"
+    expect_short(manager, finalizing_revised(1), "2 of 3 votes, and has 0")
+    expect cy.send(Server.votes.cast(out_of_date, in_favor)) fails e
+      and e.message.contains("Look again")
+    expect cy.open_tab("/requests/1").texts(css(".timeline p"))[0]
+      == "Collections manager changed Dodo (NH Dodo) to {name} ({catalog_number}), which sets aside any votes on request 1."
   })
 }
 
@@ -191,13 +211,12 @@ test "an objection that an edit set aside keeps its seat too, until its curator 
     change_amount(manager, 1, 90)
     for name in ["bo", "cy"] { give_role(manager, name, :observer) }
     vote(ann, 1, :approve)
-    call = Server.decisions.finalize(Seen.of([decisions.Terms { number: 1, revision: 2 }]))
-    expect_short(manager, call, "2 of 3 votes, and has 1")
+    expect_short(manager, finalizing_revised(1), "2 of 3 votes, and has 1")
 
     give_role(manager, "bo", :curator)
     expect tally(ann, 1) == Tally { curators: 3, approving: 1, withholding: 1 }
     vote(bo, 1, :approve)
-    manager.send(call)
+    manager.send(finalizing_revised(1))
     expect tally(ann, 1) == Tally { curators: 3, approving: 2, withholding: 1 }
     expect remaining(museum) == 910
   })
