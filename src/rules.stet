@@ -107,10 +107,12 @@ fn check_votes(before: State, after: State, edit tx: saved_state.Tx) {
   kept_revisions = tx.keeps_rule("changing a request sets its votes aside", asks_again)
   proved require kept_revisions
 
-  // A larger original would otherwise lower the bar under votes that are already cast.
+  // Votes that are already cast would otherwise count for another specimen, or for a lower bar.
+  // This names the details that may change under them, so it covers one that's added later.
   asks_all_again = specimens.all_changes(before.specimens, (id, old_row, new_row) => {
     (some(was), some(now)) = (old_row, new_row) else return true
-    if was.details.original == now.details.original { return true }
+    SpecimenDetails { collection, description, .. } = now.details
+    if now.details == SpecimenDetails { ..was.details, collection, description } { return true }
     before.requests.all_with_key(it => it.specimen, id).keys().all(number => {
       request = before.requests.get(number) else return true
       request.decision is not none
@@ -118,7 +120,7 @@ fn check_votes(before: State, after: State, edit tx: saved_state.Tx) {
     })
   })
 
-  kept_corrections = tx.keeps_rule("correcting the original sets votes aside", asks_all_again)
+  kept_corrections = tx.keeps_rule("changing a specimen sets votes aside", asks_all_again)
   proved require kept_corrections
 }
 

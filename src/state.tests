@@ -161,8 +161,8 @@ fn correct(edit db: State, original: Int, setting_aside: [Int]) {
   }
 }
 
-test "correcting the original sets votes aside" {
-  (original, rule) = (each(50, 500), "correcting the original sets votes aside")
+test "changing a specimen sets votes aside" {
+  (original, rule) = (each(50, 500), "changing a specimen sets votes aside")
   var museum = Museum(1)
   expect museum.as_manager(db => correct(edit db, original, [1, 2])) == "allowed"
   expect museum.as_manager(db => correct(edit db, original, [1])) == rule
@@ -170,6 +170,21 @@ test "correcting the original sets votes aside" {
 
   force_decision(edit museum.db, 2, :withdrawn)
   expect museum.as_manager(db => correct(edit db, original, [1])) == "allowed"
+}
+
+test "only its collection and description can change under the votes" {
+  (museum, rule) = (Museum(1), "changing a specimen sets votes aside")
+  details = dodo(100).details
+  (changed, verdict) = each(
+    (SpecimenDetails { ..details, name: "dodo" }, rule),
+    (SpecimenDetails { ..details, catalog_number: "2" }, rule),
+    (SpecimenDetails { ..details, collection: "Eggs", description: "Cracked." }, "allowed"),
+  )
+
+  expect museum.as_manager(db => db.specimens.put("dodo", Specimen {
+    ..dodo(100),
+    details: changed,
+  })) == verdict
 }
 
 // ## Approvals
