@@ -53,7 +53,8 @@ The brief leaves these open. Each says what the app does until the owner decides
 - Material is only taken by an approved request, once, and by exactly the amount that was voted on.
 - A specimen's original amount is fixed once a sample has been approved.
 - A decision is final. Nobody changes the request or its votes afterward.
-- Changing a request, or correcting its specimen's original amount, sets aside the votes cast on it.
+- A vote only counts for the name and catalog number that its curator saw. Changing a request, or
+  its specimen's name, catalog number or original amount, sets aside the votes cast on it.
 - A request is declined only when too little remains, or it would fail even if every curator who
   hasn't voted approved. A kept seat isn't one of those.
 
@@ -67,6 +68,9 @@ The brief leaves these open. Each says what the app does until the owner decides
 - Amounts are in milligrams, to two decimal places, from 0.01 mg up to 1,000 metric tons.
 - A specimen can't be given another's catalog number, whatever its capitals, spacing, kind of dash or
   invisible characters. Letters of two alphabets that look alike do count as different.
+- Any change to a specimen's name or number sets votes aside, even one of capitals. The form warns of
+  that, each waiting request's history gives both wordings, and the curators are emailed. Changing
+  its collection or description sets nothing aside.
 - A specimen can be deleted only while it has no requests.
 - A request can't be entered for more than remains. Waiting requests reserve nothing, so together
   they may ask for more.

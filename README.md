@@ -48,7 +48,7 @@ These are proved of single functions.
 - No proof follows a figure onto a screen.
 
 ## What's only tested
-src/meetings.tests draws meetings of 200 steps, with votes, edits, corrections, changes to the committee and decisions, some by people who may not make them. It compares what the server accepts and sends with a plain model, in src/model.tests. That covers the waiting requests and their roll calls after each step, and the decisions and the spreadsheet after a restart.
+src/meetings.tests draws meetings of 300 steps, with votes, edits, corrections, changes to the committee and decisions, some by people who may not make them. It compares what the server accepts and sends with a plain model, in src/model.tests. That covers the waiting requests and their roll calls after each step, and the decisions and the spreadsheet after a restart.
 
 These are tested on chosen cases:
 - Finalizing through a lost reply or a crash, and people who act at the same moment.

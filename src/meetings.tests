@@ -9,7 +9,7 @@ import ./decisions { Terms }
 import ./main { play }
 import ./model { Material, Model, Person, Shown, Step }
 import ./people { id_of, invited }
-import ./records { Ballot, Choice, Proposal }
+import ./records { Ballot, Choice, Label, Proposal, SpecimenDetails }
 import ./requests { entered, proposed }
 import ./roles { Role }
 import ./specimens { described, recorded }
@@ -28,6 +28,7 @@ fn opening() -> Model {
       Person { name: "manager", role: :manager },
     ],
     specimens: [12, 15, 20].map(original => Material { original, remaining: original }),
+    labels: [12, 15, 20].map(original => described("Egg {original}", 1).label()),
   }
 }
 
@@ -35,7 +36,7 @@ fn opening() -> Model {
 
 data Turn { actor: Int, step: Step, before: Model, after: Model? }
 
-const turns_in_a_meeting = 200
+const turns_in_a_meeting = 300
 
 fn draw_meeting(seed: u32) -> List<Turn> {
   var rng = random.new(seed), now = opening(), turns = List<Turn>()
@@ -57,7 +58,7 @@ fn draw_step(edit rng: Rng, now: Model) -> Step {
   if count == 0 { return :enter(specimen, amount) }
 
   request = mostly(edit rng, count, i => now.is_waiting(i))
-  match rng.below(100) {
+  match rng.below(125) {
     0..=14 if now.requests.count(it => it.as_decided is none) < 4 => {
       // Most join another request for the same specimen, so that they raise each other's bars.
       :enter(if rng.chance(0.7) { now.requests[request].specimen } else { specimen }, amount)
@@ -67,7 +68,7 @@ fn draw_step(edit rng: Rng, now: Model) -> Step {
     19..=21 => :correct(specimen, 10 + amount)
     22..=27 => :set_role(person, [Role.observer, :manager, :curator, :curator][rng.below(4)])
     28..=32 => :set_disabled(person, rng.chance(0.3))
-    33..=37 => {
+    33..=37 | 68..=72 => {
       var batch = List<Int>()
       for _ in 0..=rng.below(3) {
         next = mostly(edit rng, count, i => is_ready(now, i) and not batch.has(i))
@@ -82,13 +83,19 @@ fn draw_step(edit rng: Rng, now: Model) -> Step {
     45..=48 => :vote(request, :oppose)
     49..=52 => :vote(request, :abstain)
     53..=56 => {
-      objector = mostly(edit rng, now.people.size, i => {
-        now.requests[request].votes.get(i) is some((:oppose | :abstain, _))
-      })
-
+      votes = now.requests[request].votes
+      objector = votes.keys().first_where(i => votes[i].0 is not :approve)
+        else return :vote(request, :oppose)
       if rng.chance(0.5) { :set_role(objector, :observer) } else { :set_disabled(objector, true) }
     }
-    57..=62 => :set_role(person, :curator)
+    57..=59 => :set_role(person, :curator)
+    60..=62 =>
+      :set_disabled(mostly(edit rng, now.people.size, i => now.people[i].is_disabled), false)
+    63 => :relabel(specimen, Label { ..now.labels[specimen], name: "Egg {amount}" })
+    64..=67 => {
+      catalog_number = ["D 1", "d1", "D 2", "D 3", "NH Egg 12"][rng.below(5)]
+      :relabel(specimen, Label { ..now.labels[specimen], catalog_number })
+    }
     else => :vote(request, :approve)
   }
 }
@@ -169,7 +176,12 @@ fn Room.take_turn(edit self, turn: Turn) {
     }
     :correct(specimen, original) => {
       seen = reader.send(Server.specimens.one(@specimen_ids[specimen])).details
-      change = Edit.of(seen, described(seen.name, hundredths(original)))
+      change = Edit.of(seen, SpecimenDetails { ..seen, original: hundredths(original) })
+      _ = actor.send(Server.specimens.update(@specimen_ids[specimen], change))
+    }
+    :relabel(specimen, Label { name, catalog_number }) => {
+      seen = reader.send(Server.specimens.one(@specimen_ids[specimen])).details
+      change = Edit.of(seen, SpecimenDetails { ..seen, name, catalog_number })
       _ = actor.send(Server.specimens.update(@specimen_ids[specimen], change))
     }
     :vote(index, choice) => {

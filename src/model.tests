@@ -4,7 +4,7 @@
 // People, specimens and requests are known by their places in its lists, and amounts are in
 // hundredths of a milligram.
 import ../share/voting { Prospect }
-import ./records { Choice }
+import ./records { Choice, Label }
 import ./roles { Role }
 import ./summary { Verdict }
 import ./votes { Weight }
@@ -13,6 +13,7 @@ pub type Step =
   | enter(specimen: Int, amount: Int)
   | revise(request: Int, amount: Int, method: Text)
   | correct(specimen: Int, original: Int)
+  | relabel(specimen: Int, label: Label)
   | vote(request: Int, choice: Choice)
   | set_role(person: Int, role: Role)
   | set_disabled(person: Int, is_disabled: Bool)
@@ -46,7 +47,12 @@ pub data Shown {
   decision: (Verdict, Text)? = none,  // with the manager's name
 }
 
-pub data Model { people: List<Person>, specimens: List<Material>, requests: List<Request> = [] }
+pub data Model {
+  people: List<Person>,
+  specimens: List<Material>,
+  labels: List<Label>,  // one for each specimen
+  requests: List<Request> = [],
+}
 
 pub fn Person.acts_as(self, role: Role) -> Bool { @role == role and not @is_disabled }
 
@@ -142,6 +148,7 @@ fn Model.apply(edit self, actor: Int, step: Step) -> Bool {
     }
     :revise(index, amount, method) => @is_waiting(index) and @revise(index, amount, method)
     :correct(specimen, original) => @correct(specimen, original)
+    :relabel(specimen, label) => @relabel(specimen, label)
     :vote(index, choice) => {
       @requests[index].votes[actor] = (choice, false)
       @is_waiting(index)
@@ -191,11 +198,30 @@ fn Model.correct(edit self, specimen: Int, original: Int) -> Bool {
   if original == material.original { return true }
   if material.remaining < material.original { return false }
   @specimens[specimen] = Material { original, remaining: original }
+  @set_votes_aside(specimen)
+  true
+}
+
+// The meetings' numbers only differ in capitals and spaces, if they're the same.
+fn plain(number: Str) -> Text { number.replace(" ", "").lower_ascii() }
+
+fn Model.relabel(edit self, specimen: Int, label: Label) -> Bool {
+  if label == @labels[specimen] { return true }
+  for other, held in @labels {
+    if other != specimen and plain(held.catalog_number) == plain(label.catalog_number) {
+      return false
+    }
+  }
+
+  @labels[specimen] = label
+  @set_votes_aside(specimen)
+  true
+}
+
+fn Model.set_votes_aside(edit self, specimen: Int) {
   for edit request in @requests {
     if request.specimen == specimen { request.set_votes_aside() }
   }
-
-  true
 }
 
 fn Request.set_votes_aside(edit self) {

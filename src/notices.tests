@@ -4,6 +4,7 @@ import ./decisions { finalizing }
 import ./main { play }
 import ./people { id_of, invited }
 import ./requests { change_amount, entered }
+import ./specimens { amend }
 import ./votes { Museum, approve_by, give_role, vote }
 
 with scenarios
@@ -23,6 +24,8 @@ test "the curators are mailed when a request is entered or changed" {
     expect mail_counts(since) == [1, 1, 1, 0]
     change_amount(museum.manager, number, 200)
     expect mail_counts(since) == [2, 2, 2, 0]
+    amend(museum.manager, museum.dodo, it => { it.name = "Solitaire" })
+    expect mail_counts(since) == [3, 3, 3, 0]
   })
 }
 

@@ -28,6 +28,13 @@ pub data SpecimenDetails {
   original: Amount,  // the usable material, before any sample was cut
 }
 
+// What tells people which specimen is meant.
+pub data Label { name: Title, catalog_number: CatalogNumber }
+
+pub fn SpecimenDetails.label(self) -> Label {
+  Label { name: @name, catalog_number: @catalog_number }
+}
+
 pub data Specimen { details: SpecimenDetails, recorded_at: Moment }
 
 // Two spellings of one catalog number have the same key. One that's pasted from a document may have

@@ -73,15 +73,15 @@ export mutation update(
     check_number_is_free(db, id, details.catalog_number)
   }
 
-  if details.original != saved.details.original {
-    if db.cut_count(id) > 0 {
-      fail calls.invalid(
-        "A sample has been approved, so the original amount is fixed.",
-        field: "original",
-      )
-    }
+  if details.original != saved.details.original and db.cut_count(id) > 0 {
+    fail calls.invalid(
+      "A sample has been approved, so the original amount is fixed.",
+      field: "original",
+    )
+  }
 
-    set_votes_aside(edit db, edit tx, id)
+  if change_to_question(saved.details, details) is some(cause) {
+    set_votes_aside(edit db, edit tx, id, cause)
   }
 
   db.specimens.put(id, Specimen { ..saved, details })
@@ -89,8 +89,18 @@ export mutation update(
   details
 }
 
-// The curators voted on a share of the old amount, so they have to be asked again.
-fn set_votes_aside(edit db: State, edit tx: Tx, specimen_id: Str) {
+// Says how an edit changes what the curators are asked, or returns none if it doesn't.
+fn change_to_question(was: SpecimenDetails, now: SpecimenDetails) -> Text? {
+  relabeled = "changed {was.name} ({was.catalog_number}) to {now.name} ({now.catalog_number})"
+  match (now.label() != was.label(), now.original != was.original) {
+    (false, false) => none
+    (false, true) => "corrected the original amount"
+    (true, false) => relabeled
+    (true, true) => "{relabeled} and corrected the original amount"
+  }
+}
+
+fn set_votes_aside(edit db: State, edit tx: Tx, specimen_id: Str, cause: Str) {
   waiting = db.waiting_for(specimen_id)
   for done, number in waiting {
     // This never runs. It tells the prover that no request so far has been missed.
@@ -106,7 +116,7 @@ fn set_votes_aside(edit db: State, edit tx: Tx, specimen_id: Str) {
     }
 
     _ = db.requests.update(number, request => { request.revision += 1 })
-    deed = "corrected the original amount, which sets aside any votes on request {number}"
+    deed = "{cause}, which sets aside any votes on request {number}"
     minutes.record(edit db, edit tx, deed, request: number)
     notices.ask_for_votes(db, edit tx, number)
   }

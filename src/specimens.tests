@@ -129,3 +129,26 @@ test "an edit can still be saved if a sample is approved while the amount is bei
     expect screen.contains("A sample has just been approved, so the amount stays at 1,000 mg.")
   })
 }
+
+test "the form warns of a change that sets votes aside, and each request's history gives it"
+    with test_tabs {
+  play(() => {
+    museum = Museum()
+    _ = (backed(museum, 100, votes: 2), backed(museum, 50, votes: 1))
+    tab = museum.manager.open_tab("/specimens/{museum.dodo}")
+    tab.click("Edit")
+    tab.type("Description (optional)", "From Mauritius.")
+    expect tab.count(css("dialog .alert")) == 0
+
+    (field, label) = each(("Name", "D 2 (NH Dodo)"), ("Catalog number", "Dodo (D 2)"))
+    tab.type(field, "D 2")
+    expect tab.texts(css("dialog .alert"))
+      == ["Changing the name or the catalog number sets aside the votes on its waiting requests."]
+    tab.type("Usable material (mg)", "900")
+    tab.click("Save")
+    for number in 1..=2 {
+      expect museum.cy.send(Server.minutes.of_request(number, none)).minutes[0].deed
+        == "changed Dodo (NH Dodo) to {label} and corrected the original amount, which sets aside any votes on request {number}"
+    }
+  })
+}

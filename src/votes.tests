@@ -298,6 +298,20 @@ test "a curator is stopped once if the amount changes while they write" with tes
   })
 }
 
+test "a vote that's on its way when the specimen is renamed is refused" with test_tabs {
+  play(() => {
+    Museum { manager, ann, dodo, .. } = Museum()
+    tab = ann.open_tab("/requests/{entered(manager, dodo, 10)}")
+    tab.click("Approve")
+    tab.type("Your reason", "A small price.")
+    tab.set_network(:late_request(2s))
+    tab.click("Cast my vote")
+    amend(manager, dodo, it => { it.name = "Solitaire" })
+    expect becomes_true(15s, () => tab.has_text(css("form"), "Look again"))
+    expect tab.is_visible("10 mg of Solitaire") and tally(ann, 1).approving == 0
+  })
+}
+
 test "a curator whose vote was set aside is told so, and asked again" with test_tabs {
   play(() => {
     Museum { manager, ann, dodo, .. } = Museum()

@@ -5,7 +5,7 @@ import ../../src/account
 import ../../src/minutes
 import ../../src/requests
 import ../../src/summary { ShownDecision, Summary }
-import ../../src/votes
+import ../../src/votes { Question }
 import ./gauge { Gauge }
 import ./layout { Shell }
 import ./minutes_screen { PageLinks, Timeline }
@@ -49,7 +49,11 @@ view RequestScreen(number: Int, before: Text? = none) at "/requests/{number}" in
           <Seats standing={@request.standing}/><p>{votes_text(@request.standing)}</p>
         </div>
         if @roll.question is some(question) {
-          <VoteForm question={question} counted={@request.my_choice}/>
+          // The two queries may be a moment apart, and a vote is on the wording that's drawn.
+          <VoteForm
+            question={Question { ..question, revision: @request.revision }}
+            counted={@request.my_choice}
+          />
         }
         <Voters voters={@roll.voters} remaining={@request.standing.stock.remaining}/>
       </section>

@@ -33,6 +33,8 @@ pub view SpecimenEditor(file: SpecimenFile, on.close) {
   var draft = Draft.of(file.details)
   var is_overtaken = false
   live is_cut = file.stock.remaining < file.stock.original
+  live is_relabeled = @draft.name.value() != file.details.name
+    or @draft.catalog_number.value() != file.details.catalog_number
 
   // A locked field would keep what was typed in it, and the form could never be saved.
   task take_back_correction {
@@ -63,6 +65,11 @@ pub view SpecimenEditor(file: SpecimenFile, on.close) {
       if @draft.original.value() != file.details.original and not file.requests.is_empty() {
         <p class="alert warning">
           "Correcting the amount sets aside the votes on its waiting requests."
+        </p>
+      }
+      if @is_relabeled and file.requests.any(request => request.decision is none) {
+        <p class="alert warning">
+          "Changing the name or the catalog number sets aside the votes on its waiting requests."
         </p>
       }
       <footer>
