@@ -4,7 +4,7 @@ import server/scenarios { anonymous, wait }
 import ./decisions { Terms, backed, finalizing }
 import ./main { play }
 import ./requests { entered }
-import ./specimens { recorded }
+import ./specimens { recorded, relabel }
 import ./votes { Museum }
 
 with scenarios
@@ -47,5 +47,37 @@ test "the spreadsheet has the same rows, runs no formula, and isn't for visitors
       "2,2027-03-01,Approved,Dodo,NH Dodo,Dr. Reyes,Leiden,Ancient DNA,150.50,2,3,849.50",
     ]
     expect anonymous().get("/decisions.csv").status() == 401
+  })
+}
+
+test "a decision keeps its specimen's name and number, and the screens add the present ones"
+    with test_tabs {
+  play(() => {
+    museum = Museum()
+    Museum { manager, cy, dodo, .. } = museum
+    relabel(manager, dodo, "Dodo", "D 1")
+    manager.send(finalizing([backed(museum, 500, votes: 2)]))
+    relabel(manager, dodo, "Raphus", "D 9")
+
+    // The apostrophe stops a spreadsheet from taking the number for a date.
+    expect cy.get("/decisions.csv").body.lines()[1].contains(`"Approved","Dodo","'D 1",`)
+
+    tab = cy.open_tab("/requests/1")
+    expect tab.texts(css("main h1, main hgroup p")) == [
+      "500 mg of Dodo",
+      "Request 1 · D 1 · entered Mar 1, 2027",
+      "The specimen is now Raphus (D 9).",
+    ]
+
+    for path in [Text("/decisions"), "/specimens/{dodo}"] {
+      tab.visit(path)
+      expect tab.texts(css("td:nth-child(2) .titled > *")) == ["Dodo", "D 1", "Now Raphus (D 9)"]
+    }
+
+    relabel(manager, dodo, "Dodo", "D 1")
+    for path in ["/requests/1", "/decisions"] {
+      tab.visit(path)
+      expect tab.has_text(css("main"), "D 1") and not tab.has_text(css("main"), "(D 1)")
+    }
   })
 }

@@ -5,6 +5,7 @@ import ./account { signed_in }
 import ./decisions { backed, finalizing }
 import ./main { play }
 import ./people { invited }
+import ./records { CatalogNumber, Title }
 import ./votes { Museum }
 
 with scenarios
@@ -28,6 +29,13 @@ pub fn amend(manager: TestClient, id: Str, make_edit: fn(edit SpecimenDetails)) 
   var details = copy seen
   make_edit(edit details)
   _ = manager.send(Server.specimens.update(id, Edit.of(seen, details)))
+}
+
+pub fn relabel(manager: TestClient, id: Str, name: Title, catalog_number: CatalogNumber) {
+  amend(manager, id, it => {
+    it.name = name
+    it.catalog_number = catalog_number
+  })
 }
 
 test "the register starts empty, and a visitor can't read it" with test_tabs {
@@ -96,7 +104,7 @@ test "one manager can't overwrite or delete another's correction unseen" {
   })
 }
 
-fn numbered(catalog_number: records.CatalogNumber) -> SpecimenDetails {
+fn numbered(catalog_number: CatalogNumber) -> SpecimenDetails {
   SpecimenDetails { ..described("Dodo", 100), catalog_number }
 }
 

@@ -9,7 +9,7 @@ import ./people { id_of, invited }
 import ./records { Reason }
 import ./requests { change_amount, entered }
 import ./roles { Role }
-import ./specimens { amend, recorded }
+import ./specimens { amend, recorded, relabel }
 
 with scenarios
 
@@ -130,10 +130,7 @@ test "votes don't follow a specimen to another name or catalog number" with test
     Museum { manager, ann, bo, cy, dodo } = Museum()
     approve_by([ann, bo], entered(manager, dodo, 500))
     out_of_date = question_for(cy, 1)
-    amend(manager, dodo, it => {
-      it.name = name
-      it.catalog_number = catalog_number
-    })
+    relabel(manager, dodo, name, catalog_number)
 
     expect tally(ann, 1).approving == 0
     expect manager.send(finalizing([1])) fails e and e.code == "changed_elsewhere"
