@@ -221,6 +221,7 @@ fn shown(reader: TestClient, request: Summary) -> Shown {
   standing = request.standing
   voters = reader.send(Server.votes.roll_call(request.number)).voters.sorted_by(it => it.name)
   Shown {
+    label: Label { name: request.specimen_name, catalog_number: request.catalog_number },
     material: material_of(standing.stock),
     amount: standing.amount.units,
     needed: standing.votes_needed(),
@@ -252,18 +253,20 @@ fn expect_docket(reader: TestClient, now: Model) {
 // Each decision still reads as it did when it was made, on its page, in the table and in the sheet.
 fn expect_decisions(reader: TestClient, now: Model) {
   rows = reader.send(Server.archive.list(none))
-  sheet = reader.get("/decisions.csv").body.replace(`"`, "")
+  sheet = reader.get("/decisions.csv").body.replace(`"`, "").replace("'", "")
   decided = List.filled_by(now.requests.size, i => Int(i)).filter(i => not now.is_waiting(i))
   expect rows.map(it => it.number - 1).sorted() == decided and sheet.lines().size == 1 + rows.size
   for i, row in rows {
     expected = now.shown(row.number - 1)
     expect shown(reader, reader.send(Server.requests.one(row.number))) == expected
 
-    Shown { material, amount, approving, curators, decision, .. } = expected
+    Shown { label, material, amount, approving, curators, decision, .. } = expected
     left = material.remaining - if decision is some((:approved, _)) { amount } else { 0 }
     figures = "{hundredths(amount)},{approving},{curators},{Milligrams.units(left)}"
     expect "{row.amount},{row.approving},{row.curators},{row.left}" == figures
     expect decision?.0 == row.verdict and sheet.lines()[1 + i].ends_with(",{figures}")
+    expect Label { name: row.specimen, catalog_number: row.catalog_number } == label
+    expect sheet.lines()[1 + i].contains(",{label.name},{label.catalog_number},")
   }
 }
 

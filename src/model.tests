@@ -35,6 +35,7 @@ pub data Request {
 
 // All that's shown of a request. `roll` has the committee and any other voters, by name.
 pub data Shown {
+  label: Label,
   material: Material,
   amount: Int,
   needed: Int?,
@@ -100,6 +101,7 @@ pub fn Model.shown(self, index: Int) -> Shown {
   withholding = counted.size - approving
   when_asked = Material { ..material, remaining: material.original - request.taken_when_asked }
   Shown {
+    label: @labels[request.specimen],
     material,
     amount,
     needed: List
