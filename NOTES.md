@@ -60,6 +60,9 @@ The brief leaves these open. Each says what the app does until the owner decides
 
 ### The record
 - A decision keeps who sat, whose seats were kept, who made it, when, and the material that there was.
+- It also keeps its specimen's name and catalog number. Its screen, the past decisions and the
+  spreadsheet give those, and the screens add the present ones where they differ. A decision that was
+  saved without them shows the present ones.
 - Each vote, decision, change to the committee and change of name is put in the minutes as it's made,
   under the name of whoever made it.
 - Nothing in the minutes is ever changed or removed.

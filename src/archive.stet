@@ -17,6 +17,7 @@ pub data Decided {
   verdict: Verdict,
   specimen: Text,
   catalog_number: Text,
+  relabeled_as: Text?,
   researcher: Text,
   institution: Text,
   method: Text,
@@ -39,6 +40,7 @@ fn row_for(request: Summary) -> Decided? {
     verdict: decision.verdict,
     specimen: request.specimen_name,
     catalog_number: request.catalog_number,
+    relabeled_as: request.relabeled_as,
     researcher: proposal.researcher,
     institution: proposal.institution,
     method: proposal.method,

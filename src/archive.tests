@@ -1,6 +1,6 @@
 import calls { Seen }
 import test_tabs { css }
-import server/scenarios { anonymous, wait }
+import server/scenarios { anonymous, becomes_true, wait }
 import ./decisions { Terms, backed, finalizing }
 import ./main { play }
 import ./requests { entered }
@@ -28,9 +28,9 @@ test "decisions are listed newest first, each with what it left" with test_tabs 
     museum = with_history()
     tab = museum.cy.open_tab("/decisions")
     expect tab.texts(css("td:not(:first-child)")).chunks(6).map(cells => cells.join(" | ")) == [
-      "=Auk | Mar 2, 2027 | Withdrawn | 0 of 3 | 8 mg | 80 mg",
-      "Dodo | Mar 1, 2027 | Approved | 3 of 3 | 400 mg | 449.5 mg",
-      "Dodo | Mar 1, 2027 | Approved | 2 of 3 | 150.5 mg | 849.5 mg",
+      "=Auk NH =Auk | Mar 2, 2027 | Withdrawn | 0 of 3 | 8 mg | 80 mg",
+      "Dodo NH Dodo | Mar 1, 2027 | Approved | 3 of 3 | 400 mg | 449.5 mg",
+      "Dodo NH Dodo | Mar 1, 2027 | Approved | 2 of 3 | 150.5 mg | 849.5 mg",
     ]
 
     tab.visit("/specimens/{museum.dodo}")
@@ -79,5 +79,19 @@ test "a decision keeps its specimen's name and number, and the screens add the p
       tab.visit(path)
       expect tab.has_text(css("main"), "D 1") and not tab.has_text(css("main"), "(D 1)")
     }
+  })
+}
+
+test "a specimen's screen follows a renaming, and its decisions are found by either name"
+    with test_tabs {
+  play(() => {
+    museum = with_history()
+    tab = museum.cy.open_tab("/specimens/{museum.dodo}")
+    relabel(museum.manager, museum.dodo, "Raphus", "D 9")
+    expect becomes_true(15s, () => tab.count(css("small", text: "Now Raphus (D 9)")) == 2)
+
+    tab.visit("/decisions")
+    tab.type(css("input[type=search]"), each("raphus", "nh dodo"))
+    expect becomes_true(5s, () => tab.texts(css("td:last-child")) == ["449.5 mg", "849.5 mg"])
   })
 }

@@ -18,6 +18,16 @@ fn check_decisions(before: State, after: State, edit tx: saved_state.Tx) {
   kept_committees = tx.keeps_rule("a decision lists exactly those who sat", list_who_sat)
   proved require kept_committees
 
+  name_specimen = all_new_decisions(before, after, (_, request, decision) => {
+    decision.label is some(label)
+      and before.specimens.get(request.specimen_id)?.details is some(details)
+      and label.name == details.name
+      and label.catalog_number == details.catalog_number
+  })
+
+  kept_labels = tx.keeps_rule("a decision keeps its specimen's name and number", name_specimen)
+  proved require kept_labels
+
   match_ledger = all_new_decisions(before, after, (_, request, decision) => {
     // An approval is tied to its own cut, by `is_in_ledger`.
     decision.outcome is :approved(_) or after.ledger_ends_at(request.specimen_id, decision.stock)

@@ -161,6 +161,7 @@ fn decide(
   decision = Decision {
     outcome,
     note,
+    label: db.details_of(request.specimen_id).label(),
     stock: db.stock(request.specimen_id),
     committee: db.committee(),
     kept_seats: db.kept_seats(number, request),

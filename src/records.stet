@@ -31,6 +31,8 @@ pub data SpecimenDetails {
 // What tells people which specimen is meant.
 pub data Label { name: Title, catalog_number: CatalogNumber }
 
+pub fn Label.text(self) -> Text { "{@name} ({@catalog_number})" }
+
 pub fn SpecimenDetails.label(self) -> Label {
   Label { name: @name, catalog_number: @catalog_number }
 }
@@ -111,10 +113,11 @@ pub data Vote { ballot: Ballot, revision: Int, remaining: Mass, cast_at: Moment 
 // An approval has the place of its cut in the specimen's ledger.
 pub type Outcome = approved(place: Int) | declined | withdrawn
 
-// This keeps the material and the curators that the request was judged on, since both may change.
+// This keeps the specimen, material and curators that the request was judged on, as all may change.
 pub data Decision {
   outcome: Outcome,
   note: Remarks,
+  label: Label? = none,  // Decisions that were saved before this field was added have none.
   stock: Stock,
   committee: List<Text>,
   kept_seats: List<Text> = [],  // Those who had left the committee after opposing or abstaining.

@@ -91,7 +91,7 @@ export mutation update(
 
 // Says how an edit changes what the curators are asked, or returns none if it doesn't.
 fn change_to_question(was: SpecimenDetails, now: SpecimenDetails) -> Text? {
-  relabeled = "changed {was.name} ({was.catalog_number}) to {now.name} ({now.catalog_number})"
+  relabeled = "changed {was.label().text()} to {now.label().text()}"
   match (now.label() != was.label(), now.original != was.original) {
     (false, false) => none
     (false, true) => "corrected the original amount"

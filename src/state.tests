@@ -1,6 +1,7 @@
 // These tests break each rule on purpose. The mutations never do, so nothing else would notice if
 // one were weakened or removed.
 import ../share/material { Milligrams }
+import ./records { Label }
 import ./requests { proposed }
 
 // The records that a change starts from, with the accounts that go with them.
@@ -194,6 +195,7 @@ fn force_decision(edit db: State, number: Int, outcome: records.Outcome, judged_
   decision = Decision {
     outcome,
     note: "",
+    label: db.details_of("dodo").label(),
     stock: Stock { original: 100, remaining: Milligrams(judged_on) },
     committee: db.committee(),
     kept_seats: db.departed_objectors(number),
@@ -327,6 +329,13 @@ test "a decision lists exactly those who sat" {
       if edit request.decision is some(decision) { decision.kept_seats.clear() }
     })
   }) == rule
+}
+
+test "a decision keeps its specimen's name and number" {
+  (is_approved, rule) = (each(true, false), "a decision keeps its specimen's name and number")
+  label = dodo(100).details.label()
+  wrong: Label? = each(none, Label { ..label, name: "Auk" }, Label { ..label, catalog_number: "2" })
+  expect verdict_if_altered(is_approved, it => { it.label = wrong }) == rule
 }
 
 test "a request is closed on the material in the ledger" {

@@ -21,8 +21,10 @@ pub data Summary {
   key number: Int,
   revision: Int,
   specimen_id: Text,
+  // A request that has been decided has the name and number that it was decided under.
   specimen_name: Text,
   catalog_number: Text,
+  relabeled_as: Text?,  // the present ones, if they differ
   proposal: Proposal,
   entered_at: Moment,
   standing: Standing,
@@ -32,7 +34,8 @@ pub data Summary {
 }
 
 pub fn Summary.new(db: State, user_id: Str, number: Int, request: Request) -> Summary {
-  specimen = db.details_of(request.specimen_id)
+  present = db.details_of(request.specimen_id).label()
+  label = request.decision?.label else present
   standing = db.standing(number, request)
   stock_when_asked = db.stock_after(request.specimen_id, request.cuts_before)
   first_bar = voting.bar_for(stock_when_asked, request.proposal.amount)
@@ -40,8 +43,9 @@ pub fn Summary.new(db: State, user_id: Str, number: Int, request: Request) -> Su
     number,
     revision: request.revision,
     specimen_id: request.specimen_id,
-    specimen_name: specimen.name,
-    catalog_number: specimen.catalog_number,
+    specimen_name: label.name,
+    catalog_number: label.catalog_number,
+    relabeled_as: if label == present { none } else { present.text() },
     proposal: request.proposal,
     entered_at: request.entered_at,
     standing,

@@ -5,8 +5,9 @@ import ../share/material { mg }
 import ./decisions { backed, finalizing, remaining, ways_to_decide }
 import ./main { play }
 import ./people { invited }
-import ./requests { change_amount, entered }
-import ./specimens { recorded }
+import ./records { Decision, Specimen }
+import ./requests { change_amount, entered, proposed }
+import ./specimens { described, recorded }
 import ./votes { Museum, approve_by }
 
 with scenarios, test_tabs
@@ -241,4 +242,33 @@ test "the largest amounts and a long name fit on a phone" {
       expect not tab.overflows_horizontally(css("main"))
     }
   })
+}
+
+test "a decision that was saved without its specimen's name shows the present one" {
+  var db = State {}
+  db.names.insert("mary", "Mary")
+  db.specimens.insert("dodo", Specimen {
+    details: described("Raphus", 9),
+    recorded_at: Moment.epoch(),
+  })
+
+  decision = Decision {
+    outcome: :withdrawn,
+    note: "",
+    stock: db.stock("dodo"),
+    committee: [],
+    manager_id: "mary",
+    made_at: Moment.epoch(),
+  }
+
+  request = Request {
+    specimen_id: "dodo",
+    proposal: proposed(1),
+    entered_at: Moment.epoch(),
+    decision,
+  }
+
+  shown = Summary(db, "mary", 1, request)
+  expect shown.specimen_name == "Raphus" and shown.catalog_number == "NH Raphus"
+  expect shown.relabeled_as is none
 }

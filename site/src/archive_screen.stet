@@ -23,11 +23,18 @@ view ArchiveScreen() at "/decisions" in Shell {
 }
 
 pub view DecisionTable(decided: List<Decided>, is_for_one_specimen: Bool = false) {
+  live repeats_heading = is_for_one_specimen and decided.all(row => row.relabeled_as is none)
   live columns = [
     data_table.column("researcher", "Request", cell_class: "wrap", also_shows: [
       "number", "method",
     ]),
-    data_table.column("specimen", "Specimen", hidden: is_for_one_specimen, cell_class: "wrap"),
+    data_table.column(
+      "specimen",
+      "Specimen",
+      hidden: @repeats_heading,
+      cell_class: "wrap",
+      also_shows: ["catalog_number", "relabeled_as"],
+    ),
     data_table.column("decided_at", "Date"),
     data_table.column("verdict", "Decision", filter: true),
     data_table.column("approving", "In favor"),
@@ -42,6 +49,11 @@ pub view DecisionTable(decided: List<Decided>, is_for_one_specimen: Bool = false
         "researcher" => <div class="titled">
           <a class="row-link" href="/requests/{row.number}">{row.researcher}</a>
           <small>"No. {row.number} · {row.method}"</small>
+        </div>
+        "specimen" => <div class="titled">
+          <span>{row.specimen}</span>
+          <small>{row.catalog_number}</small>
+          if row.relabeled_as is some(label) { <small>"Now {label}"</small> }
         </div>
         "decided_at" => "{locale.moment_date(row.decided_at)}"
         "verdict" => <span class="badge {row.verdict.tone}">{row.verdict.title}</span>

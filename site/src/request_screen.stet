@@ -29,6 +29,7 @@ view RequestScreen(number: Int, before: Text? = none) at "/requests/{number}" in
         <a href="/specimens/{@request.specimen_id}">{@request.catalog_number}</a>
         " · entered {locale.moment_date(@request.entered_at)}"
       </p>
+      if @request.relabeled_as is some(label) { <p>"The specimen is now {label}."</p> }
     </hgroup>
     if @me.may_manage and @request.decision is none { <ManagerButtons request={@request}/> }
   </header>
