@@ -1,5 +1,5 @@
 import test_tabs { css }
-import server/scenarios { TestClient, anonymous, becomes_true }
+import server/scenarios { TestClient, anonymous, becomes_true, kill, start }
 import ../share/material { Amount }
 import ./account { signed_in }
 import ./decisions { backed, finalizing }
@@ -115,6 +115,41 @@ test "a catalog number that was pasted from a document is still recognized" {
     _ = manager.send(Server.specimens.add(numbered("NH-1204")))
     expect manager.send(Server.specimens.add(numbered(pasted))) fails e
       and e.message == "That number belongs to “Dodo”."
+  })
+}
+
+test "a number that a sampled specimen gives up stays its own" with test_tabs {
+  play(() => {
+    museum = Museum()
+    Museum { manager, dodo, .. } = museum
+    relabel(manager, dodo, "Dodo", "D 1")
+    manager.send(finalizing([backed(museum, 500, votes: 2)]))
+    relabel(manager, dodo, "Raphus", "D 9")
+    if each(false, true) {
+      kill()
+      start([])
+    }
+
+    (auk, refusal) = (recorded(manager, "Auk", 8), "That's a former number of “Raphus”.")
+    expect manager.send(Server.specimens.add(numbered("d1"))) fails e and e.message == refusal
+    expect relabel(manager, auk, "Auk", "D 1") fails e and e.message == refusal
+    tab = museum.ann.open_tab("/specimens/{dodo}")
+    expect tab.texts(css("main hgroup p")) == ["D 9 · Birds", "Formerly D 1"]
+
+    relabel(manager, dodo, "Raphus", "D 1")
+    expect relabel(manager, auk, "Auk", "D 9") fails e and e.message == refusal
+    tab.reload()
+    expect tab.texts(css("main hgroup p")) == ["D 1 · Birds", "Formerly D 9"]
+  })
+}
+
+test "one that's given up before any sample is free for another" {
+  play(() => {
+    museum = Museum()
+    relabel(museum.manager, museum.dodo, "Dodo", "D 1")
+    _ = backed(museum, 500, votes: 2)
+    relabel(museum.manager, museum.dodo, "Dodo", "D 2")
+    _ = museum.manager.send(Server.specimens.add(numbered("D 1")))
   })
 }
 
