@@ -127,6 +127,13 @@ test "a few meetings reach each of the hard cases" {
   expect turns.any(it => not it.before.people.any(person => person.acts_as(:curator)))
   expect turns.any(it => it.step is :decline(_) and it.after is not none)
 
+  // This is only refused because a sampled specimen once had the number.
+  expect turns.any(turn => {
+    :relabel(specimen, label) = turn.step else return false
+    forgetful = Model { ..turn.before, numbers_since_sampled: [] }
+    turn.after is none and forgetful.after(turn.actor, :relabel(specimen, label)) is not none
+  })
+
   // Each of these requests would pass alone.
   together = turns.filter(turn => {
     :finalize(batch) = turn.step else return false

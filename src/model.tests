@@ -52,6 +52,7 @@ pub data Model {
   people: List<Person>,
   specimens: List<Material>,
   labels: List<Label>,  // one for each specimen
+  numbers_since_sampled: List<(Int, Text)> = [],  // each number that a sampled specimen has had
   requests: List<Request> = [],
 }
 
@@ -213,6 +214,15 @@ fn Model.relabel(edit self, specimen: Int, label: Label) -> Bool {
     if other != specimen and plain(held.catalog_number) == plain(label.catalog_number) {
       return false
     }
+  }
+
+  number = plain(label.catalog_number)
+  if @numbers_since_sampled.any(((owner, had)) => owner != specimen and had == number) {
+    return false
+  }
+
+  if @specimens[specimen].remaining < @specimens[specimen].original {
+    @numbers_since_sampled.push((specimen, plain(@labels[specimen].catalog_number)))
   }
 
   @labels[specimen] = label
