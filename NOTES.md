@@ -3,12 +3,6 @@
 ## Open questions
 The brief leaves these open. Each says what the app does until the owner decides.
 
-- **Should changing a specimen's name or catalog number set votes aside?** It doesn't, so that a
-  slip can be corrected. So votes on one specimen count for another if a manager retypes it, and past
-  decisions show the new name and number. A sampled specimen can also be renumbered and recorded
-  again, after which a majority can give half of what's left. Only the minutes show the edit. The
-  alternative is to treat the number like the original amount: a change sets votes aside, and it's
-  fixed by the first sample.
 - **Should the committee be told who is made a manager?** It isn't: that's not in the minutes. An
   invitation also outlasts its sender, so after disabling a manager, look under People for any that
   they sent. The alternative is to record both, and withdraw those invitations.
@@ -52,6 +46,8 @@ The brief leaves these open. Each says what the app does until the owner decides
 - Material never falls below zero. The very last of it can be given, if every curator agrees.
 - Material is only taken by an approved request, once, and by exactly the amount that was voted on.
 - A specimen's original amount is fixed once a sample has been approved.
+- No specimen is given a number that another gave up after being sampled. The one that gave it up can
+  take it back, and its screen shows its former numbers. Those given up before the app kept them are free.
 - A decision is final. Nobody changes the request or its votes afterward.
 - A vote only counts for the name and catalog number that its curator saw. Changing a request, or
   its specimen's name, catalog number or original amount, sets aside the votes cast on it.

@@ -51,7 +51,7 @@ pub data Shown {
 pub data Model {
   people: List<Person>,
   specimens: List<Material>,
-  labels: List<Label>,  // one for each specimen
+  labels: List<Label>,                            // one for each specimen
   numbers_since_sampled: List<(Int, Text)> = [],  // each number that a sampled specimen has had
   requests: List<Request> = [],
 }

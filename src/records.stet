@@ -64,6 +64,14 @@ pub SpecimenIndexes is store.Indexes<Text, Specimen> {
   }
 }
 
+pub data FormerNumberIndexes { catalog: store.Index<Text> }
+
+pub FormerNumberIndexes is store.Indexes<(Text, Text), Moment> {
+  fn add_keys(edit self, key: (Text, Text), _given_up_at: Moment) {
+    @catalog.add(catalog_key(key.1))
+  }
+}
+
 // ## Requests
 
 // What a researcher asks for.

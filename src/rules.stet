@@ -10,7 +10,17 @@ pub State is saved_state.Stored {
 
   fn rules(before: State, after: State, edit tx: saved_state.Tx) {
     // A new table won't compile until it's listed here, as a reminder to give it a rule.
-    State { names: _, curators: _, specimens: _, requests: _, votes: _, cuts: _, minutes } = after
+    State {
+      names: _,
+      curators: _,
+      specimens: _,
+      former_numbers: _,
+      requests: _,
+      votes: _,
+      cuts: _,
+      minutes,
+    } = after
+
     check_roles(before, after, edit tx)
     check_committee(before, after, edit tx)
     check_catalog(before, after, edit tx)
@@ -43,7 +53,7 @@ pub State is saved_state.Stored {
 }
 
 fn check_roles(before: State, after: State, edit tx: saved_state.Tx) {
-  State { names, curators, specimens, requests, .. } = after
+  State { names, curators, specimens, former_numbers, requests, .. } = after
   is_manager = tx.role >= Role.manager.rank
 
   is_own_name = names.all_changes(before.names, (id, _, _) => id == tx.user_id)
@@ -52,6 +62,7 @@ fn check_roles(before: State, after: State, edit tx: saved_state.Tx) {
 
   leaves_records_alone = curators.all_changes(before.curators, (_, _, _) => false)
     and specimens.all_changes(before.specimens, (_, _, _) => false)
+    and former_numbers.all_changes(before.former_numbers, (_, _, _) => false)
     and requests.all_changes(before.requests, (_, _, _) => false)
   kept_managers =
     tx.keeps_rule("only a manager keeps the records", is_manager or leaves_records_alone)
@@ -79,6 +90,27 @@ fn check_catalog(before: State, after: State, edit tx: saved_state.Tx) {
   )
 
   tx.guard_rule("a specimen isn't given another's catalog number", are_unique)
+
+  State { specimens, former_numbers, .. } = after
+  are_remembered = specimens.all_changes(before.specimens, (id, old_row, new_row) => {
+    number = old_row?.details.catalog_number else return true
+    new_row?.details.catalog_number == number
+      or before.cuts.count_under(id) == 0
+      or former_numbers.has((id, number))
+  }) and former_numbers.all_changes(before.former_numbers, (_, _, row) => row is not none)
+
+  kept_numbers = tx.keeps_rule("a sampled specimen's former numbers are kept", are_remembered)
+  proved require kept_numbers
+
+  are_own = specimens.all_changes(before.specimens, (id, old_row, new_row) => {
+    number = new_row?.details.catalog_number else return true
+    owners =
+      before.former_numbers.all_with_key(it => it.catalog, records.catalog_key(number)).keys()
+    old_row?.details.catalog_number == number or owners.all(key => key.0 == id)
+  })
+
+  kept_owners = tx.keeps_rule("a specimen isn't given another's former number", are_own)
+  proved require kept_owners
 }
 
 fn check_votes(before: State, after: State, edit tx: saved_state.Tx) {

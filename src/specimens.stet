@@ -34,13 +34,29 @@ export query list(_: User, db: State) -> List<ListedSpecimen> {
   })
 }
 
-pub data SpecimenFile { id: Text, details: SpecimenDetails, stock: Stock, requests: List<Summary> }
+pub data SpecimenFile {
+  id: Text,
+  details: SpecimenDetails,
+  former_numbers: List<Text>,
+  stock: Stock,
+  requests: List<Summary>,
+}
 
 fn SpecimenFile.new(db: State, user_id: Str, id: Str) -> SpecimenFile {
   details = access.specimen(db, id).details
   requests =
     access.requests_for(db, id).map(((number, request)) => Summary(db, user_id, number, request))
-  SpecimenFile { id, details, stock: db.stock(id), requests }
+  former_numbers = former_numbers_of(db, id, details.catalog_number)
+  SpecimenFile { id, details, former_numbers, stock: db.stock(id), requests }
+}
+
+// Oldest first, with one spelling of each, and without the number that it has now.
+fn former_numbers_of(db: State, id: Str, present: Str) -> List<Text> {
+  rows = db.former_numbers.all().under(id).to_list().sorted_by(row => row.1)
+  var spellings = Map.of(rows, (((_, number), _)) => (records.catalog_key(number), copy number))
+  present_key = records.catalog_key(present)
+  spellings.retain((key, _) => key != present_key)
+  spellings.values()
 }
 
 export query one(user: User, db: State, id: Text) -> SpecimenFile { SpecimenFile(db, user.id, id) }
@@ -71,6 +87,9 @@ export mutation update(
 
   if details.catalog_number != saved.details.catalog_number {
     check_number_is_free(db, id, details.catalog_number)
+    if db.cut_count(id) > 0 {
+      db.former_numbers.put((id, saved.details.catalog_number), tx.now)
+    }
   }
 
   if details.original != saved.details.original and db.cut_count(id) > 0 {
@@ -131,7 +150,9 @@ export mutation delete(
 ) {
   details = access.specimen(db, id).details
   seen.check_unchanged(details)
-  if db.has_requests(id) {
+
+  // Every cut has a request, but a proof can't assume that of saved rows.
+  if db.has_requests(id) or db.cut_count(id) > 0 {
     fail calls.invalid("This specimen has requests, so it stays in the register.")
   }
 
@@ -149,5 +170,11 @@ fn check_number_is_free(db: State, id: Str, catalog_number: Str) {
   for (other_id, other) in db.specimens.all_with_key(it => it.catalog, key).to_list() {
     if other_id == id { continue }
     fail calls.invalid("That number belongs to “{other.details.name}”.", field: "catalog_number")
+  }
+
+  former = db.former_numbers.all_with_key(it => it.catalog, key).keys()
+  if former.first_where(it => it.0 != id) is some((owner_id, _)) {
+    owner = db.details_of(owner_id).name
+    fail calls.invalid("That's a former number of “{owner}”.", field: "catalog_number")
   }
 }

@@ -143,6 +143,20 @@ test "a number that a sampled specimen gives up stays its own" with test_tabs {
   })
 }
 
+test "former numbers are listed oldest first, and a new spelling isn't a new number" {
+  play(() => {
+    museum = Museum()
+    museum.manager.send(finalizing([backed(museum, 500, votes: 2)]))
+    for number in ["Z 1", "z1", "A 2", "B 3", "b3"] {
+      scenarios.wait(1s)
+      relabel(museum.manager, museum.dodo, "Dodo", number)
+    }
+
+    expect museum.ann.send(Server.specimens.one(museum.dodo)).former_numbers
+      == ["NH Dodo", "z1", "A 2"]
+  })
+}
+
 test "one that's given up before any sample is free for another" {
   play(() => {
     museum = Museum()

@@ -11,8 +11,8 @@ import server/store
 import ../share/material { Stock }
 import ../share/voting { Standing, Tally }
 import ./records {
-  Ballot, Choice, Cut, Decision, Entry, EntryIndexes, Request, RequestIndexes, Specimen,
-  SpecimenDetails, SpecimenIndexes, UserName, Vote,
+  Ballot, Choice, Cut, Decision, Entry, EntryIndexes, FormerNumberIndexes, Request, RequestIndexes,
+  Specimen, SpecimenDetails, SpecimenIndexes, UserName, Vote,
 }
 import ./roles { Role }
 
@@ -22,6 +22,10 @@ pub type State {
   // The committee, by user id, with when each took their seat.
   pub curators: store.Table<Text, Moment> = store.Table(),
   pub specimens: store.Table<Text, Specimen, store.InMemory, SpecimenIndexes> = store.Table(),
+  // When a sampled specimen last gave up a catalog number, by its id and that number as it was
+  // written. The row stays if the specimen takes the number back.
+  pub former_numbers: store.Table<(Text, Text), Moment, store.InMemory, FormerNumberIndexes> =
+    store.Table(),
   // By their numbers, which count from 1.
   pub requests: store.Table<Int, Request, store.InMemory, RequestIndexes> = store.Table(),
   // By the request's number and the curator's id, so nobody has two.

@@ -86,6 +86,8 @@ test "only a manager keeps the records" {
   expect museum.verdict(role, ann, db => db.specimens.put("dodo", dodo(5))) == rule
   expect museum.verdict(role, ann, db => db.requests.put(3, asking_for(5))) == rule
   expect museum.verdict(role, ann, db => db.curators.remove(ann)) == rule
+  expect museum.verdict(role, ann, db => db.former_numbers.put(("dodo", "2"), Moment.epoch()))
+    == rule
 }
 
 test "the committee is all of the curators" {
@@ -293,6 +295,29 @@ test "nothing that a decision rests on changes afterward" {
     == "the original amount is fixed by the first cut"
   expect museum.verdict(:curator, ann, db => put_vote(edit db, 1, ann, :oppose))
     == "a vote is on a waiting request, as it now reads"
+}
+
+// Gives the dodo, whose number is "1", another.
+fn renumber(edit db: State, catalog_number: records.CatalogNumber) {
+  put_specimen(edit db, "dodo", catalog_number, "Dodo")
+  _ = db.requests.update(2, it => { it.revision += 1 })
+}
+
+test "a number that a sampled specimen gives up is kept, and is its own" {
+  var museum = approved_by(3, out_of: 3)
+  cut_first(edit museum.db)
+  rule = "a sampled specimen's former numbers are kept"
+  expect museum.as_manager(db => renumber(edit db, "2")) == rule
+
+  renumber(edit museum.db, "2")
+  museum.db.former_numbers.put(("dodo", "1"), Moment.epoch())
+  expect museum.as_manager(db => db.former_numbers.remove(("dodo", "1"))) == rule
+  expect museum.as_manager(db => put_specimen(edit db, "auk", " 1"))
+    == "a specimen isn't given another's former number"
+  expect museum.as_manager(db => {
+    renumber(edit db, "1")
+    db.former_numbers.put(("dodo", "2"), Moment.epoch())
+  }) == "allowed"
 }
 
 // ## What a decision records

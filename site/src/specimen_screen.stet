@@ -26,6 +26,7 @@ view SpecimenScreen(id: Text) at "/specimens/{id}" in Shell {
     <hgroup>
       <h1>{@specimen.name}</h1>
       <p>"{@specimen.catalog_number} · {@specimen.collection}"</p>
+      if not @file.former_numbers.is_empty() { <p>"Formerly {@file.former_numbers.join(", ")}"</p> }
     </hgroup>
     if @me.may_manage { <ManagerButtons file={@file}/> }
   </header>
