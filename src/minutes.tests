@@ -81,7 +81,7 @@ test "inviting a curator again under another name is in the minutes" {
   })
 }
 
-fn rename(person: TestClient, name: UserName) {
+pub fn rename(person: TestClient, name: UserName) {
   _ = person.send(Server.account.rename(Edit.of(person.send(Server.account.me()).name, name)))
 }
 

@@ -1,11 +1,13 @@
 import tasks
 import test_tabs { css }
-import server/scenarios { TestClient, anonymous, checkpoint }
+import server/scenarios { TestClient, anonymous, checkpoint, wait }
 import ./account { mailed_code, signed_in }
 import ./main { play }
+import ./minutes { rename }
 import ./people
 import ./reset
 import ./roles { Role }
+import ./votes { Museum }
 
 // Returns someone whom the manager has invited, and their account's id.
 pub fn invited(name: Str, role: Role = :observer) -> (TestClient, Text) {
@@ -104,5 +106,39 @@ test "starting with a curator's address as ADMIN_EMAIL doesn't make a manager wh
     scenarios.start(["ADMIN_EMAIL=ann@example.com"])
     me = ann.send(Server.account.me())
     expect me.may_vote and not me.may_manage
+  })
+}
+
+// ## Names
+
+const name_in_use = "Someone else has that name."
+
+test "nobody is given a name that another account has, even a disabled one" with scenarios {
+  play(() => {
+    Museum { manager, bo, .. } = Museum()
+    manager.send(Server.people.set_disabled(id_of(manager, "cy"), true))
+    wait(1m)
+    since = checkpoint()
+    expect manager.send(Server.people.invite("Cy", "new@example.com", :curator)) fails e
+      and e.message == name_in_use
+    wait(1m)
+    expect since.outgoing_calls("MAIL new@example.com").is_empty()
+    expect manager.send(Server.people.list()).size == 4
+
+    for name in [" ANN ", "a\u{200b}nn", "cy"] {
+      expect rename(bo, name) fails e and e.message == name_in_use
+    }
+
+    rename(bo, "BO")
+    expect bo.send(Server.account.me()).name == "BO"
+  })
+}
+
+test "a manager whom the settings add isn't given the last one's name" with scenarios {
+  play(() => {
+    expect signed_in("manager").send(Server.account.me()).name == "Collections manager"
+    scenarios.kill()
+    scenarios.start(["ADMIN_EMAIL=new@example.com"])
+    expect signed_in("new").send(Server.account.me()).name == "Collections manager 2"
   })
 }
