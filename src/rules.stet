@@ -23,6 +23,7 @@ pub State is saved_state.Stored {
 
     check_roles(before, after, edit tx)
     check_committee(before, after, edit tx)
+    check_names(before, after, edit tx)
     check_catalog(before, after, edit tx)
     check_votes(before, after, edit tx)
     check_approvals(before, after, edit tx)
@@ -80,6 +81,20 @@ fn check_committee(before: State, after: State, edit tx: saved_state.Tx) {
 
   kept_seats = tx.keeps_rule("a seat only changes to match its account", follow_accounts)
   proved require kept_seats
+}
+
+// Names are compared as catalog numbers are. Two accounts that already share one may keep it.
+fn check_names(before: State, after: State, edit tx: saved_state.Tx) {
+  are_free = after.names.all_changes(before.names, (id, old_row, new_row) => {
+    key = records.catalog_key(new_row else return true)
+    if old_row is some(earlier) and records.catalog_key(earlier) == key { return true }
+    after.names.all().to_list().all(((other, name)) => {
+      other == id or tx.members.get(other) is none or records.catalog_key(name) != key
+    })
+  })
+
+  kept_free = tx.keeps_rule("an account isn't given another's name", are_free)
+  proved require kept_free
 }
 
 fn check_catalog(before: State, after: State, edit tx: saved_state.Tx) {

@@ -522,9 +522,9 @@ test "each change to the committee is in the minutes" {
   expect verdict_on_seat(is_seated, right.replace("Curator 0", "Mary")) == rule
 }
 
-fn rename(edit db: State, user_id: Str, deed: Str) {
+fn rename(edit db: State, user_id: Str, deed: Str, name: UserName = "Eve") {
   put_entry(edit db, "mary", deed)
-  db.names.put(user_id, "Eve")
+  db.names.put(user_id, name)
 }
 
 test "each change of name is in the minutes" {
@@ -536,4 +536,22 @@ test "each change of name is in the minutes" {
   expect museum.as_manager(db => rename(edit db, ann, own)) == rule
   expect museum.as_manager(db => db.names.put(ann, "Eve")) == rule
   expect museum.as_manager(db => db.names.remove(ann)) == rule
+}
+
+fn Museum.verdict_on_name(self, user_id: Str, name: UserName) -> Text {
+  @as_manager(
+    db => rename(edit db, user_id, "changed {@db.name_of(user_id)}'s name to {name}", name)
+  )
+}
+
+test "an account isn't given another's name" {
+  var museum = Museum(2)
+  (ann, bo) = (copy museum.curators[0], copy museum.curators[1])
+  museum.db.names.put(ann, "Ann")
+  museum.db.names.put("a withdrawn invitee", "Di")
+  expect museum.verdict_on_name(bo, " ANN") == "an account isn't given another's name"
+  expect museum.verdict_on_name(bo, "Di") == "allowed"
+
+  museum.db.names.put(bo, "Ann")
+  expect museum.verdict_on_name(bo, " ANN") == "allowed"
 }
