@@ -6,8 +6,6 @@ The brief leaves these open. Each says what the app does until the owner decides
 - **Should the committee be told who is made a manager?** It isn't: that's not in the minutes. An
   invitation also outlasts its sender, so after disabling a manager, look under People for any that
   they sent. The alternative is to record both, and withdraw those invitations.
-- **May two people have the same name?** Yes, and while they do, a roll call and the minutes can't
-  tell them apart. The alternative is to refuse a name that's in use.
 - **Should there be a limit on how much one person writes?** There's none. Each vote and change of
   name adds to the minutes for good, so someone with an account and a script could fill the server's
   memory in hours, until a manager disables them. The alternative is a daily limit.
@@ -31,6 +29,8 @@ The brief leaves these open. Each says what the app does until the owner decides
   A manager has no vote.
 - Only a manager invites people, gives roles, disables accounts and sees email addresses. One manager
   appoints curators alone.
+- Nobody is given a name that another account has, even a disabled or invited one. Names are compared
+  as catalog numbers are. Two that already share a name keep it, and anyone can respell their own.
 
 ### Votes and material
 - If at least half of the original material would remain, approval takes more than half of all the
@@ -86,6 +86,8 @@ The brief leaves these open. Each says what the app does until the owner decides
 - Anyone can change their own name. The minutes record that, and old entries show their author's old
   name with the present one. They also record it when a manager invites someone again under another
   name.
+- Withdrawing an invitation frees its name. A manager whom ADMIN_EMAIL adds is called "Collections
+  manager", with a number after it if that's in use.
 - A manager can demote or disable another manager, but not themselves.
 - A curator is emailed when a request is entered or changed, or comes to need every curator, unless
   they have already approved it. The mail has the figures and a link, and no names.

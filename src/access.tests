@@ -70,6 +70,7 @@ test "only a manager can tell what someone's email address is" {
     for outsider in [bo, anonymous()] {
       for call in ways_to_decide(1) { _ = outsider.post_call(call) }
       _ = outsider.post_call(Server.requests.revise(1, Edit.of(proposed(1), proposed(2))))
+      _ = outsider.post_call(Server.account.rename(Edit.of("bo", "ann@example.com")))
     }
   })
 }

@@ -18,6 +18,8 @@ export query me(user: User, db: State) -> Me {
   }
 }
 
+pub const name_in_use = "Someone else has that name."
+
 export mutation rename(
   user: User,
   edit db: State,
@@ -25,6 +27,7 @@ export mutation rename(
   change: Edit<UserName>,
 ) -> UserName {
   name = change.over(db.name_of(user.id))
+  if not db.may_take_name(tx.members, user.id, name) { fail calls.invalid(name_in_use) }
   if name != db.name_of(user.id) {
     minutes.record(edit db, edit tx, "changed their name to {name}")
   }

@@ -89,9 +89,11 @@ test "a curator who borrows a colleague's name can't leave words in their mouth"
   play(() => {
     museum = Museum()
     number = backed(museum, 100, votes: 0)
+    rename(museum.ann, "Anne")
     rename(museum.bo, "ann")
     vote(museum.bo, number, :oppose, "The researcher is a fraud.")
     rename(museum.bo, "bo")
+    rename(museum.ann, "ann")
     expect museum.cy.open_tab("/requests/1").texts(css(".timeline p"))[0]
       == "ann (now bo) voted against request 1."
   })
@@ -101,12 +103,18 @@ test "however names are swapped, each entry leads to the one that its author has
   play(() => {
     museum = Museum()
     (number, curators) = (backed(museum, 100, votes: 0), [museum.ann, museum.bo, museum.cy])
-    first_names: List<Text> = ["ann", "bo", "cy"]
-    var rng = random.new(seed), names = copy first_names, signed = List<(Int, Text)>()
+    var names: List<Text> = ["ann", "bo", "cy"]
+    var rng = random.new(seed), signed = List<(Int, Text)>()
     for _ in 0..20 {
       (renamed, voter) = (rng.below(3), rng.below(3))
-      names[renamed] = first_names[rng.below(3)]
-      rename(curators[renamed], names[renamed])
+      wanted: Text = ["ann", "bo", "cy", "di", "eve"][rng.below(5)]
+      if names.has(wanted) and names[renamed] != wanted {
+        expect rename(curators[renamed], wanted) fails e and e.kind is :invalid
+      } else {
+        rename(curators[renamed], wanted)
+        names[renamed] = wanted
+      }
+
       vote(curators[voter], number, :approve)
       signed.push((voter, names[voter]))
     }

@@ -3,10 +3,12 @@
 //
 // Nothing here sets a password or an address, since whoever can do that can sign in as a curator,
 // and vote. People choose their own passwords, by a link that's mailed to them.
+import calls
 import fields
 import server/backend { After, Staff, Tx }
 import server/members
 import server/password_reset
+import ./account
 import ./account_mail
 import ./minutes
 import ./notices
@@ -23,9 +25,22 @@ pub fn add_first_manager() {
     database,
     Role.manager.rank,
     (draft, _) => {
-      draft.state.names.insert(draft.tx.user_id, "Collections manager")
+      name = placeholder_name(draft.state, draft.tx.members, draft.tx.user_id)
+      draft.state.names.insert(draft.tx.user_id, name)
     },
   )
+}
+
+fn placeholder_name(db: State, accounts: members.Members, id: Str) -> UserName {
+  claim db.may_take_name(accounts, id, result)
+
+  var name: UserName = "Collections manager", number = 1
+  while not db.may_take_name(accounts, id, name) {
+    number += 1
+    name = "Collections manager {number}"
+  }
+
+  name
 }
 
 pub data Person {
@@ -64,10 +79,15 @@ data Invitation { name: UserName, email: Text, role: Role }
 
 Invitation is backend.Change {
   fn save(self, manager: Staff, edit db: State, edit tx: Tx) {
-    claim after members.set_role(_, changed) returned _ { update_seat(id: changed) returned _ }
+    claim if succeeds {
+      after members.set_role(_, changed) returned _ { update_seat(id: changed) returned _ }
+    }
 
     member = password_reset.invite(edit tx, @email, members.as_staff(manager), database)
     members.set_role(edit tx, member.id, @role.rank, members.as_staff(manager), database)
+    if not db.may_take_name(tx.members, member.id, @name) {
+      fail calls.invalid(account.name_in_use, field: "name")
+    }
 
     // An invitee may already be in the minutes and on roll calls, under the earlier name.
     if db.names.get(member.id) is some(earlier) and earlier != @name {

@@ -1,5 +1,7 @@
+import calls { Edit }
 import tasks
 import test_tabs { css }
+import server/saved_state
 import server/scenarios { TestClient, anonymous, checkpoint, wait }
 import ./account { mailed_code, signed_in }
 import ./main { play }
@@ -132,6 +134,52 @@ test "nobody is given a name that another account has, even a disabled one" with
     rename(bo, "BO")
     expect bo.send(Server.account.me()).name == "BO"
   })
+}
+
+test "an invitee holds their name until their invitation is withdrawn" with scenarios, test_tabs {
+  play(() => {
+    manager = signed_in("manager")
+    for name in ["Di", "DI"] {
+      manager.send(Server.people.invite(name, "typo@example.com", :curator))
+    }
+
+    tab = manager.open_tab("/account")
+    tab.type("Your name", "di")
+    tab.click("Change name")
+    expect tab.is_visible(name_in_use)
+
+    tab.visit("/people")
+    tab.click("Invite someone")
+    tab.type("Their name", "Di")
+    tab.type("Their email", "di@example.com")
+    tab.click("Invite")
+    expect tab.texts(css(".field-error")) == [name_in_use]
+    manager.send(Server.people.withdraw(id_of(manager, "typo")))
+    tab.click("Invite")
+    expect manager.send(Server.people.list()).map(it => it.email).sorted()
+      == ["di@example.com", "manager@example.com"]
+  })
+}
+
+test "of two who take one name at the same moment, only the first gets it" with scenarios {
+  play(() => {
+    simulate(only: [], () => {
+      curators = [invited("ann", :curator).0, invited("bo", :curator).0]
+      racing = ["ann", "bo"].map(name => Server.account.rename(Edit.of(name, "Eve")))
+      statuses = tasks.map_index(2, i => curators[i].post_call(racing[i]).status())
+      expect statuses.sorted() == [200, 400]
+    })
+  })
+}
+
+test "two accounts that already share a name can each keep it" {
+  var db = State {}, tx = saved_state.fake_tx("", Moment.epoch())
+  for email in ["ann@example.com", "amy@example.com"] {
+    db.names.insert(members.add_account(edit tx, email, members.no_password(), database).id, "Ann")
+  }
+
+  expect db.names.all().keys().all(id => db.may_take_name(tx.members, id, "ANN"))
+  expect not db.may_take_name(tx.members, "a newcomer", "ANN")
 }
 
 test "a manager whom the settings add isn't given the last one's name" with scenarios {

@@ -53,6 +53,16 @@ pub fn State.name_of(self, user_id: Str) -> UserName {
   @names.get(user_id) else panic("every account is given a name")
 }
 
+// Names are compared as catalog numbers are. One's own can always be respelled, and that of a
+// withdrawn invitee is free, since they have no account.
+pub fn State.may_take_name(self, accounts: members.Members, user_id: Str, name: Str) -> Bool {
+  key = records.catalog_key(name)
+  if @names.get(user_id) is some(own) and records.catalog_key(own) == key { return true }
+  not @names.all().to_list().any(((id, held)) => {
+    accounts.get(id) is not none and records.catalog_key(held) == key
+  })
+}
+
 pub fn is_active_curator(member: members.Member) -> Bool {
   member.role == Role.curator.rank and not member.disabled
 }
