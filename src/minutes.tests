@@ -5,7 +5,7 @@ import server/scenarios { TestClient }
 import ./account { signed_in }
 import ./decisions { backed, finalizing }
 import ./main { play }
-import ./people { id_of }
+import ./people { id_of, invited }
 import ./records { UserName }
 import ./requests { change_amount }
 import ./specimens { recorded }
@@ -78,6 +78,29 @@ test "inviting a curator again under another name is in the minutes" {
 
     expect manager.send(Server.minutes.latest(none)).minutes.map(it => it.deed)
       == ["changed Di's name to Eve", "added Di to the committee"]
+  })
+}
+
+// Oldest first, each with its author.
+fn entries_on_managers(reader: TestClient) -> List<Text> {
+  entries = reader.send(Server.minutes.latest(none)).minutes.reversed()
+  entries.filter(it => it.deed.contains("a collections manager")).map(it => "{it.author} {it.deed}")
+}
+
+test "the minutes say each time that someone becomes a manager, or stops being one" {
+  play(() => {
+    manager = signed_in("manager")
+    rename(manager, "Mary")
+    (_, id) = invited("dee", :manager)
+    for is_disabled in [true, false] { manager.send(Server.people.set_disabled(id, is_disabled)) }
+    manager.send(Server.people.set_role(id, :observer))
+    expect entries_on_managers(manager) == [
+      "Collections manager was made a collections manager by the server's settings",
+      "Mary made dee a collections manager",
+      "Mary removed dee as a collections manager",
+      "Mary made dee a collections manager",
+      "Mary removed dee as a collections manager",
+    ]
   })
 }
 
