@@ -1,15 +1,17 @@
 import calls { Edit }
 import random
 import test_tabs { css }
-import server/scenarios { TestClient }
-import ./account { signed_in }
+import server/scenarios { TestClient, anonymous, checkpoint }
+import ./account { mailed_code, signed_in }
 import ./decisions { backed, finalizing }
 import ./main { play }
 import ./people { id_of, invited }
 import ./records { UserName }
 import ./requests { change_amount }
+import ./roles { Role }
 import ./specimens { recorded }
 import ./votes { Museum, vote }
+import ./reset
 
 with scenarios, test_tabs
 
@@ -82,8 +84,10 @@ test "inviting a curator again under another name is in the minutes" {
 }
 
 // Oldest first, each with its author.
-fn entries_on_managers(reader: TestClient) -> List<Text> {
-  entries = reader.send(Server.minutes.latest(none)).minutes.reversed()
+fn entries_on_managers(reader: TestClient, after: Text? = none) -> List<Text> {
+  entries = reader.send(Server.minutes.latest(none)).minutes
+    .reversed()
+    .filter(it => it.id > (after else ""))
   entries.filter(it => it.deed.contains("a collections manager")).map(it => "{it.author} {it.deed}")
 }
 
@@ -101,6 +105,55 @@ test "the minutes say each time that someone becomes a manager, or stops being o
       "Mary made dee a collections manager",
       "Mary removed dee as a collections manager",
     ]
+  })
+}
+
+// The names of those whom the People screen shows as managers, and not as disabled.
+fn managers(reader: TestClient) -> List<Text> {
+  everyone = reader.send(Server.people.list())
+  everyone.filter(it => it.role is :manager and not it.is_disabled).map(it => it.name)
+}
+
+// Does one of the things that a manager can do to an account, whether or not it will be refused.
+fn change_account(manager: TestClient, name: Str, edit rng: random.Rng) {
+  role = Role.all[rng.below(3)]
+  inviting = Server.people.invite(name, "{name}@example.com", role)
+  person = manager.send(Server.people.list()).first_where(it => it.name == name) else {
+    since = checkpoint()
+    manager.send(inviting)
+    if rng.chance(0.2) {
+      anonymous().send(Server.reset.set_password(mailed_code(name, since), "a-password"))
+    }
+
+    return
+  }
+
+  _ = manager.post_call(match rng.below(6) {
+    0 => inviting
+    1 => Server.people.withdraw(person.id)
+    2 | 3 => Server.people.set_role(person.id, role)
+    else => Server.people.set_disabled(person.id, rng.chance(0.5))
+  })
+}
+
+test "whatever is done to accounts, the minutes follow just who is a manager" (seed: u32) {
+  set_time_limit(2m)
+  play(() => {
+    (max, _) = invited("max", :manager)
+    var rng = random.new(seed)
+    for _ in 0..60 {
+      name = ["di", "eve"][rng.below(2)]
+      (was_manager, last) =
+        (managers(max).has(name), max.send(Server.minutes.latest(none)).minutes.first()?.id)
+      change_account(max, name, edit rng)
+      expected: List<Text> = match (was_manager, managers(max).has(name)) {
+        (false, true) => ["max made {name} a collections manager"]
+        (true, false) => ["max removed {name} as a collections manager"]
+        else => []
+      }
+
+      expect entries_on_managers(max, after: last) == expected
+    }
   })
 }
 
