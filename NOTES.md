@@ -3,9 +3,6 @@
 ## Open questions
 The brief leaves these open. Each says what the app does until the owner decides.
 
-- **Should the committee be told who is made a manager?** It isn't: that's not in the minutes. An
-  invitation also outlasts its sender, so after disabling a manager, look under People for any that
-  they sent. The alternative is to record both, and withdraw those invitations.
 - **Should there be a limit on how much one person writes?** There's none. Each vote and change of
   name adds to the minutes for good, so someone with an account and a script could fill the server's
   memory in hours, until a manager disables them. The alternative is a daily limit.
@@ -61,6 +58,8 @@ The brief leaves these open. Each says what the app does until the owner decides
   saved without them shows the present ones.
 - Each vote, decision, change to the committee and change of name is put in the minutes as it's made,
   under the name of whoever made it.
+- So is each time that someone becomes or stops being a manager, including by an invitation, its
+  withdrawal, disabling, enabling or ADMIN_EMAIL. One who is invited counts, and one who is disabled doesn't.
 - Nothing in the minutes is ever changed or removed.
 
 ## Other rules that a user would notice

@@ -16,8 +16,8 @@ import ./people
 import ./routes
 import ./state { database }
 
-// These calls can make or unmake a curator, so they're kept to the functions that move the seat
-// too.
+// These calls can make or unmake a curator or a manager, so they're kept to the functions that move
+// the seat and write the minutes too.
 claim never uses members.set_role except [
   people.set_role,
   people.Invitation.save,

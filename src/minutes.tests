@@ -15,6 +15,8 @@ import ./reset
 
 with scenarios, test_tabs
 
+const first_entry = "was made a collections manager by the server's settings"
+
 test "a request's history keeps a vote that was changed, and says what raised its bar" {
   play(() => {
     museum = Museum()
@@ -79,7 +81,7 @@ test "inviting a curator again under another name is in the minutes" {
     }
 
     expect manager.send(Server.minutes.latest(none)).minutes.map(it => it.deed)
-      == ["changed Di's name to Eve", "added Di to the committee"]
+      == ["changed Di's name to Eve", "added Di to the committee", first_entry]
   })
 }
 
@@ -99,7 +101,7 @@ test "the minutes say each time that someone becomes a manager, or stops being o
     for is_disabled in [true, false] { manager.send(Server.people.set_disabled(id, is_disabled)) }
     manager.send(Server.people.set_role(id, :observer))
     expect entries_on_managers(manager) == [
-      "Collections manager was made a collections manager by the server's settings",
+      "Collections manager {first_entry}",
       "Mary made dee a collections manager",
       "Mary removed dee as a collections manager",
       "Mary made dee a collections manager",
@@ -216,7 +218,10 @@ test "the second page of the minutes starts where the first ends" {
     tab = manager.open_tab("/minutes")
     expect tab.count(css(".timeline li")) == 50
     tab.click("Older entries")
-    expect tab.texts(css(".timeline p")) == ["Collections manager recorded Egg 1 (NH Egg 1, 5 mg)."]
+    expect tab.texts(css(".timeline p")) == [
+      "Collections manager recorded Egg 1 (NH Egg 1, 5 mg).",
+      "Collections manager {first_entry}.",
+    ]
   })
 }
 

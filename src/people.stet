@@ -27,6 +27,8 @@ pub fn add_first_manager() {
     (draft, _) => {
       name = placeholder_name(draft.state, draft.tx.members, draft.tx.user_id)
       draft.state.names.insert(draft.tx.user_id, name)
+      deed = "was made a collections manager by the server's settings"
+      minutes.record(edit draft.state, edit draft.tx, deed)
     },
   )
 }
@@ -84,6 +86,7 @@ Invitation is backend.Change {
     }
 
     member = password_reset.invite(edit tx, @email, members.as_staff(manager), database)
+    was_manager = is_manager(tx, member.id)
     members.set_role(edit tx, member.id, @role.rank, members.as_staff(manager), database)
     if not db.may_take_name(tx.members, member.id, @name) {
       fail calls.invalid(account.name_in_use, field: "name")
@@ -95,7 +98,7 @@ Invitation is backend.Change {
     }
 
     db.names.put(member.id, @name)
-    update_seat(edit db, edit tx, member.id)
+    follow_account(edit db, edit tx, member.id, was_manager)
   }
 }
 
@@ -106,15 +109,17 @@ export mutation withdraw(manager: Staff, edit db: State, edit tx: Tx, id: Text) 
     update_seat(id: changed) returned _
   }
 
+  was_manager = is_manager(tx, id)
   members.withdraw_invitation(edit tx, id, members.as_staff(manager), database)
-  update_seat(edit db, edit tx, id)
+  follow_account(edit db, edit tx, id, was_manager)
 }
 
 export mutation set_role(manager: Staff, edit db: State, edit tx: Tx, id: Text, role: Role) {
   claim after members.set_role(_, changed) returned _ { update_seat(id: changed) returned _ }
 
+  was_manager = is_manager(tx, id)
   members.set_role(edit tx, id, role.rank, members.as_staff(manager), database)
-  update_seat(edit db, edit tx, id)
+  follow_account(edit db, edit tx, id, was_manager)
 }
 
 // For someone who has left. They're signed out and can't sign in, and their rows stay.
@@ -128,16 +133,32 @@ export mutation set_disabled(
   claim after members.disable(_, changed) returned _ { update_seat(id: changed) returned _ }
   claim after members.enable(_, changed) returned _ { update_seat(id: changed) returned _ }
 
+  was_manager = is_manager(tx, id)
   if is_disabled {
     members.disable(edit tx, id, members.as_staff(manager), database)
   } else {
     members.enable(edit tx, id, members.as_staff(manager), database)
   }
 
-  update_seat(edit db, edit tx, id)
+  follow_account(edit db, edit tx, id, was_manager)
 }
 
-// Brings the committee into line with an account that has just changed.
+// An invitee counts, and someone who is disabled doesn't.
+fn is_manager(tx: Tx, id: Str) -> Bool {
+  tx.members.get(id) is some(member) and member.role >= Role.manager.rank and not member.disabled
+}
+
+// Brings the committee and the minutes into line with an account that has just changed.
+fn follow_account(edit db: State, edit tx: Tx, id: Str, was_manager: Bool) {
+  update_seat(edit db, edit tx, id)
+  if is_manager(tx, id) == was_manager { return }
+  if was_manager {
+    minutes.record(edit db, edit tx, "removed {db.name_of(id)} as a collections manager")
+  } else {
+    minutes.record(edit db, edit tx, "made {db.name_of(id)} a collections manager")
+  }
+}
+
 fn update_seat(edit db: State, edit tx: Tx, id: Str) {
   claim if succeeds { db.seat_matches(tx.members, id) }
 
