@@ -1,5 +1,5 @@
 import tasks
-import test_tabs { css }
+import test_tabs { BrowserTab, css }
 import server/scenarios { TestClient, anonymous, becomes_true }
 import ../share/voting { Tally }
 import ./account { signed_in }
@@ -237,6 +237,24 @@ test "a seat is only kept on the requests that its curator objected to" {
 
 // ## Through the page
 
+// The classes of the marks in the row of votes.
+fn marks(tab: BrowserTab) -> List<Text> {
+  List.filled_by(tab.count(css(".seats i")), i => {
+    tab.attribute(css(".seats i:nth-child({i + 1})"), "class") else ""
+  })
+}
+
+test "an approval, an abstention and an objection each have their own mark" with test_tabs {
+  play(() => {
+    Museum { manager, ann, bo, cy, dodo } = Museum()
+    vote(ann, entered(manager, dodo, 1_000), :approve)
+    vote(bo, 1, :oppose)
+    vote(cy, 1, :abstain)
+    expect marks(ann.open_tab(each("/", "/requests/1")))
+      == ["approving", "abstaining", "opposing last-needed"]
+  })
+}
+
 test "a curator votes and changes their mind, and a colleague's screen follows" with test_tabs {
   play(() => {
     Museum { manager, ann, bo, dodo, .. } = Museum()
@@ -253,9 +271,7 @@ test "a curator votes and changes their mind, and a colleague's screen follows" 
     expect becomes_true(15s, () => watching.is_visible("Majority: needs 2 of 3, has 1"))
     expect watching.texts(css(".voters strong, .voters .choice, .voters p"))
       == ["ann", "Approve", "A small price.", "bo", "Abstain", "She's my student.", "cy", "No vote"]
-    expect [1, 2, 3].map(
-      seat => watching.attribute(css(".seats i:nth-child({seat})"), "class") else ""
-    ) == ["approving", "last-needed", "withholding"]
+    expect marks(watching) == ["approving", "last-needed", "abstaining"]
 
     tab.click("Change my vote")
     tab.click("Oppose")
