@@ -1,6 +1,8 @@
+import random
 import tasks
 import test_tabs { BrowserTab, css }
 import server/scenarios { TestClient, anonymous, becomes_true }
+import ../share/material { Milligrams }
 import ../share/voting { Tally }
 import ./account { signed_in }
 import ./decisions { finalizing, finalizing_revised, remaining, ways_to_decide }
@@ -252,6 +254,32 @@ test "an approval, an abstention and an objection each have their own mark" with
     vote(cy, 1, :abstain)
     expect marks(ann.open_tab(each("/", "/requests/1")))
       == ["approving", "abstaining", "opposing last-needed"]
+  })
+}
+
+test "the row has a mark for each line of the roll call that counts, of its kind" (seed: u32)
+    with test_tabs {
+  set_time_limit(2m)
+  play(() => {
+    Museum { manager, ann, bo, cy, dodo } = Museum()
+    (curators, names) = ([ann, bo, cy], ["ann", "bo", "cy"])
+    tab = manager.open_tab("/requests/{entered(manager, dodo, 10)}")
+    var rng = random.new(seed)
+    for round in 1..=12 {
+      (who, choice) = (rng.below(3), Choice.all[rng.below(3)])
+      give_role(manager, names[who], :curator)
+      vote(curators[who], 1, choice)
+      if rng.chance(0.3) { give_role(manager, names[who], :observer) }
+      if rng.chance(0.2) { change_amount(manager, 1, Milligrams(10 + round)) }
+
+      tab.reload()
+      for (verb, mark) in [
+        ("Approve", "approving"), ("Oppose", "opposing"), ("Abstain", "abstaining"),
+      ] {
+        expect marks(tab).count(it => it.contains(mark))
+          == tab.texts(css(".voters span.choice")).count(it => it == verb)
+      }
+    }
   })
 }
 
