@@ -73,6 +73,8 @@ The brief leaves these open. Each says what the app does until the owner decides
 - A request can't be entered for more than remains. Waiting requests reserve nothing, so together
   they may ask for more.
 - A curator approves, opposes or abstains. Abstaining, like not voting, doesn't lower the bar.
+  In the row of votes, an approval is filled in, an abstention has a dash, and an objection a slash.
+  A kept seat has the mark of its vote.
 - An approval stops counting when its curator leaves the committee, and counts again if they return
   while the request is still waiting. The roll call marks every voter who has left.
 - While a request has no curators and no kept seats, it can't be declined if it fits.

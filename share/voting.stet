@@ -26,7 +26,12 @@ pub fn Bar.votes_needed(self, curators: Size) -> Int {
 
 // The votes that count. `withholding` is those who oppose or abstain, or who did so and then left
 // the committee. They stay among the request's `curators`.
-pub data Tally { curators: Size, approving: Size = 0, withholding: Size = 0 }
+pub data Tally {
+  curators: Size,
+  approving: Size = 0,
+  withholding: Size = 0,
+  abstaining: Size = 0,  // How many of those abstain. It's only shown, and decides nothing.
+}
 
 // All that a request is judged on.
 pub data Standing { stock: Stock, amount: Amount, tally: Tally }

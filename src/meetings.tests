@@ -235,6 +235,7 @@ fn shown(reader: TestClient, request: Summary) -> Shown {
     curators: standing.tally.curators,
     approving: standing.tally.approving,
     withholding: standing.tally.withholding,
+    abstaining: standing.tally.abstaining,
     prospect: standing.prospect(),
     is_bar_raised: request.is_bar_raised,
     roll: voters.map(

@@ -42,6 +42,7 @@ pub data Shown {
   curators: Int,
   approving: Int,
   withholding: Int,
+  abstaining: Int,
   prospect: Prospect,
   is_bar_raised: Bool,
   roll: List<(Text, (Choice, Weight)?)>,
@@ -111,6 +112,7 @@ pub fn Model.shown(self, index: Int) -> Shown {
     curators,
     approving,
     withholding,
+    abstaining: counted.count(it => it is :abstain),
     prospect: prospect(material, amount, curators, approving, withholding),
     is_bar_raised: material.difficulty(amount) > when_asked.difficulty(amount),
     roll,

@@ -157,6 +157,8 @@ pub fn State.standing(self, number: Int, request: Request) -> Standing {
     approving: committee.count(id => @choice_of(id, number, request.revision) == :approve),
     withholding: kept_seats.size
       + committee.count(id => @choice_of(id, number, request.revision) is some(:oppose | :abstain)),
+    abstaining: committee.count(id => @choice_of(id, number, request.revision) == :abstain)
+      + kept_seats.count(id => @votes.get((number, id))?.ballot.choice == :abstain),
   }
 
   Standing { stock, amount: request.proposal.amount, tally }

@@ -56,8 +56,9 @@ test "a curator has one vote on each request, and can change it" {
     expect tally(ann, first) == Tally { curators: 3, approving: 2 }
     expect tally(ann, second) == Tally { curators: 3 }
 
-    vote(ann, first, each(:oppose, :abstain))
-    expect tally(ann, first) == Tally { curators: 3, approving: 1, withholding: 1 }
+    (choice, abstaining) = each((Choice.oppose, 0), (Choice.abstain, 1))
+    vote(ann, first, choice)
+    expect tally(ann, first) == Tally { curators: 3, approving: 1, withholding: 1, abstaining }
   })
 }
 
@@ -194,6 +195,7 @@ test "curators who oppose or abstain keep their seats when they're taken off" wi
     tab = ann.open_tab("/requests/1")
     expect tab.has_text(css(".alert"), "Declined")
     expect tab.is_visible("Unanimity: needs 3 of 3, has 1")
+    expect marks(tab) == ["approving", "abstaining", "opposing last-needed"]
     expect tab.texts(css(".voters strong, .voters .choice"))
       == ["ann", "Approve", "bo", "Oppose", "cy", "Abstain"]
     expect tab.texts(css(".voters .warning"))
@@ -272,7 +274,8 @@ test "the row has a mark for each line of the roll call that counts, of its kind
       if rng.chance(0.3) { give_role(manager, names[who], :observer) }
       if rng.chance(0.2) { change_amount(manager, 1, Milligrams(10 + round)) }
 
-      tab.reload()
+      scenarios.wait(2s)
+      expect tab.texts(css(".voters strong")).has(names[who])
       for (verb, mark) in [
         ("Approve", "approving"), ("Oppose", "opposing"), ("Abstain", "abstaining"),
       ] {

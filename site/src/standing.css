@@ -11,8 +11,13 @@
 
 .seats .approving { background: var(--plenty); box-shadow: none }
 
-/* The slash tells these from approvals without relying on color. */
-.seats .withholding {
+/* The dash and the slash tell these from approvals, and from each other, without relying on color. */
+.seats .abstaining {
+  background: linear-gradient(var(--muted-foreground) 0 0) center / 55% 2px no-repeat;
+  box-shadow: inset 0 0 0 1.5px var(--muted-foreground);
+}
+
+.seats .opposing {
   background: linear-gradient(135deg, transparent 43%, var(--destructive) 0 57%, transparent 0);
   box-shadow: inset 0 0 0 1.5px var(--destructive);
 }

@@ -29,12 +29,14 @@ pub view ProspectBadge(standing: Standing) {
 // A mark for each curator, with a line after the last approval that's needed.
 pub view Seats(standing: Standing) {
   live tally = standing.tally
+  live last_open = @tally.curators - @tally.withholding
 
   <div class="seats" aria-hidden="true">
     for seat in 1..=@tally.curators {
       <i
         class.approving={seat <= @tally.approving}
-        class.withholding={seat > @tally.curators - @tally.withholding}
+        class.abstaining={@last_open < seat <= @last_open + @tally.abstaining}
+        class.opposing={seat > @last_open + @tally.abstaining}
         class.last-needed={standing.votes_needed() == seat}
       ></i>
     }
