@@ -3,17 +3,13 @@
 ## Open questions
 The brief leaves these open. Each says what the app does until the owner decides.
 
-- **Should there be a limit on how much one person writes?** There's none. Each vote and change of
-  name adds to the minutes for good, so someone with an account and a script could fill the server's
-  memory in hours, until a manager disables them. The alternative is a daily limit.
-- **Who are "all curators"?** Everyone who has that role when the request is finalized, and whose
-  account isn't disabled. That includes a curator who is invited and hasn't signed in yet.
-- **Do votes still count after another request is finalized?** Yes. Only the bar moves. The request
-  shows which votes were cast when more was left, and a curator can change theirs.
-- **What happens to a second request that falls short?** It keeps waiting, for the votes that it now
-  needs. Finalizing never turns a request down.
 - **Can a cut be undone, or material be written off?** No. The amount that was approved is the
   amount that's deducted, and there's no way to record a loss, a reweighing or a returned sample.
+- **Do objectors who left under an earlier build keep their seats?** Yes, on the requests that are
+  still waiting, so an upgrade can raise what those need. Past decisions stay as they were made.
+- **What of votes on a specimen that was retyped under an earlier build?** They still count, since a
+  vote doesn't record the name that it was cast on. The minutes show such edits, and editing the
+  request sets its votes aside.
 
 ## Rules that must always hold
 
@@ -33,6 +29,8 @@ The brief leaves these open. Each says what the app does until the owner decides
 - If at least half of the original material would remain, approval takes more than half of all the
   curators. Exactly half of the material is enough, and exactly half of the curators isn't.
 - If less than half would remain, approval takes every curator.
+- "All the curators" is everyone who has that role when the request is decided and isn't disabled,
+  including one who is only invited, along with any seats that are kept on that request.
 - Nothing is approved while there are no curators.
 - Taking a curator who opposed or abstained off the committee never helps that request pass. However
   they leave, they keep a seat on each waiting request where their latest vote opposes or abstains,
@@ -44,7 +42,8 @@ The brief leaves these open. Each says what the app does until the owner decides
 - Material is only taken by an approved request, once, and by exactly the amount that was voted on.
 - A specimen's original amount is fixed once a sample has been approved.
 - No specimen is given a number that another gave up after being sampled. The one that gave it up can
-  take it back, and its screen shows its former numbers. Those given up before the app kept them are free.
+  take it back, and its screen shows its former numbers. One that was given up under an earlier
+  build isn't known, and is free.
 - A decision is final. Nobody changes the request or its votes afterward.
 - A vote only counts for the name and catalog number that its curator saw. Changing a request, or
   its specimen's name, catalog number or original amount, sets aside the votes cast on it.
@@ -52,14 +51,15 @@ The brief leaves these open. Each says what the app does until the owner decides
   hasn't voted approved. A kept seat isn't one of those.
 
 ### The record
-- A decision keeps who sat, whose seats were kept, who made it, when, and the material that there was.
+- A decision keeps who sat, whose seats were kept, who made it, when, and the material there was.
 - It also keeps its specimen's name and catalog number. Its screen, the past decisions and the
   spreadsheet give those, and the screens add the present ones where they differ. A decision that was
   saved without them shows the present ones.
 - Each vote, decision, change to the committee and change of name is put in the minutes as it's made,
   under the name of whoever made it.
 - So is each time that someone becomes or stops being a manager, including by an invitation, its
-  withdrawal, disabling, enabling or ADMIN_EMAIL. One who is invited counts, and one who is disabled doesn't.
+  withdrawal, disabling, enabling or ADMIN_EMAIL. One who is invited counts, and one who is disabled
+  doesn't.
 - Nothing in the minutes is ever changed or removed.
 
 ## Other rules that a user would notice
@@ -78,6 +78,9 @@ The brief leaves these open. Each says what the app does until the owner decides
 - An approval stops counting when its curator leaves the committee, and counts again if they return
   while the request is still waiting. The roll call marks every voter who has left.
 - While a request has no curators and no kept seats, it can't be declined if it fits.
+- Votes still count after another request has raised the bar. The request shows which were cast when
+  more was left, and a curator can change theirs.
+- A request that falls short keeps waiting. Finalizing never turns one down.
 - A manager can withdraw any waiting request, and has to say why.
 - Several requests for one specimen are finalized in the order that the manager chooses. If one that
   was shown as passing no longer does, none is finalized, and the manager is told why.
@@ -90,6 +93,8 @@ The brief leaves these open. Each says what the app does until the owner decides
 - Withdrawing an invitation frees its name. A manager whom ADMIN_EMAIL adds is called "Collections
   manager", with a number after it if that's in use.
 - A manager can demote or disable another manager, but not themselves.
+- An invitation outlasts the manager who sent it.
+- There's no daily limit on how much one person writes.
 - A curator is emailed when a request is entered or changed, or comes to need every curator, unless
   they have already approved it. The mail has the figures and a link, and no names.
 - A curator who is taken off the committee is emailed, even if they were disabled or have since been

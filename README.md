@@ -3,8 +3,10 @@
 A museum's committee votes here on requests to cut samples from its specimens. Approval takes a majority of all the curators if at least half of the original material would remain, and every curator otherwise.
 
 - **A collections manager** records specimens, enters requests and finalizes them, alone or together in an order that they can try out first.
-- **Curators** vote and give their reasons. They're emailed when a request needs them, as when another has raised its bar.
+- **Curators** vote and give their reasons. They're emailed when a request needs them, as when another has raised its bar, and when they're taken off the committee.
 - **Everyone, including observers,** sees what each request would leave, the votes that it needs, the past decisions and the minutes.
+
+A curator who opposes or abstains keeps their seat on that request even if they're taken off the committee. **That protection has a limit, since a manager appoints curators alone.** A manager can still add curators, remove one who hasn't objected, or withdraw a request and enter it again. Each of those is in the minutes.
 
 [NOTES.md](NOTES.md) has the rules in full, and the open questions.
 
@@ -22,19 +24,23 @@ Open http://127.0.0.1:8081 and sign in with those, as the first collections mana
 These hold for every change that the server can save, and they're also checked as each change is made.
 
 - A request is only approved with the votes of more than half of the committee, or of all of it if less than half of the original would remain. An empty committee approves nothing.
+- On each request, the committee includes anyone who has left and whose latest vote on it opposes or abstains, even if that was set aside. They count as withholding approval.
 - Each approval is judged on what the one before it left, and takes exactly its amount, once. That includes requests that are finalized together. Material never falls below zero.
 - A request is only declined if too little remains, or if so many oppose or abstain that the rest couldn't carry it.
-- A decision lists exactly the committee that sat, the manager who made it, and its time. One that declines or withdraws records the material that the ledger then had.
-- Only someone on the committee votes, in their own name, on a request that's waiting. A vote doesn't count if it was cast before the request was edited, or before its specimen's original amount was changed.
+- A decision lists exactly the committee that sat, those whose seats were kept, the manager who made it, its time, and its specimen's name and catalog number. One that declines or withdraws records the material that the ledger then had.
+- Only someone on the committee votes, in their own name, on a request that's waiting. A vote doesn't count if it was cast before the request was edited, or before its specimen's name, catalog number or original amount was changed.
+- A number that a sampled specimen gives up is kept for good, and no other specimen is given it.
+- Nobody is given a name that another account has. Which spellings count as the same name or number is only tested.
 - Only a manager changes specimens, requests, the committee or someone else's name.
 - Each vote, decision, change to the committee and change of name adds an entry to the minutes that says so, under the name of whoever did it. A vote's entry has its choice and its reason. The figures in an approval's entry are only tested.
-- A decided request, its votes, the minutes, and a sampled specimen's original amount never change. Its specimen's name and catalog number can, as can people's names, and the screens show the present ones.
+- A decided request, its votes, the minutes, and a sampled specimen's original amount never change. People's names can, and the screens show the present ones.
 - Someone is only put on the committee if their account is a curator's and isn't disabled, and only taken off if that's no longer so.
 
 These are proved of single functions.
 
 - The judging of a request passes exactly those that have the votes and the material, and says exactly when one is blocked, has too little left or has no curators. The number of votes that it says are needed is the fewest that pass. Less material never makes a request easier to pass, and splitting one in two gains nothing.
-- It's given the right figures: the material in the ledger, the size of the committee, and how many of those approve and withhold.
+- It's given the right figures: the material in the ledger, the size of the committee with its kept seats, and how many of those approve and withhold. How many of those abstain is only tested.
+- If a request has the votes once a curator who opposed or abstained is taken off, it had them before.
 - A vote is saved with the choice and the reason that were sent, on the wording that the curator saw, and changes no other vote.
 - A finalizing that succeeds approves every request that it names, and changes no other.
 - A waiting request that has the votes and the material isn't refused at its turn in a finalizing. That the call gets that far, doesn't panic and is saved is only tested.
@@ -43,12 +49,14 @@ These are proved of single functions.
 ### Where the proofs stop
 - They take Stet's store and accounts on trust. They cover this build's changes, and not rows that an earlier one saved.
 - **That the committee is exactly the active curators is checked on every change, and only partly proved.** It's proved that when a manager invites someone, withdraws that, sets a role, or disables or enables an account, that person's seat is then made to match. The compiler refuses any other code that sets a role, or disables, enables or removes an account, apart from adding the first manager, which is only tested. It also refuses Stet's calls for setting another person's password or address. The prover can't show that Stet's library changes only the account that it's asked to.
-- **They're about accounts and records, and not the people and specimens that those stand for.** A manager chooses who has a curator's account and what a specimen is called, so see the open questions in NOTES.md.
-- That a specimen isn't given another's catalog number is checked on every change, and not proved.
+- **They're about accounts and records, and not the people and specimens that those stand for.** A manager chooses who has a curator's account, and could record one specimen twice under unrelated numbers.
+- That a specimen isn't given the catalog number that another has now is checked on every change, and not proved.
 - No proof follows a figure onto a screen.
 
 ## What's only tested
-src/meetings.tests draws meetings of 300 steps, with votes, edits, corrections, changes to the committee and decisions, some by people who may not make them. It compares what the server accepts and sends with a plain model, in src/model.tests. That covers the waiting requests and their roll calls after each step, and the decisions and the spreadsheet after a restart.
+src/meetings.tests draws meetings of 300 steps, with votes, edits, corrections, renumberings, changes to the committee and decisions, some by people who may not make them. It compares what the server accepts and sends with a plain model, in src/model.tests. That covers the waiting requests and their roll calls after each step, and the decisions and the spreadsheet after a restart.
+
+Other tests draw changes to accounts, and check that the minutes say just who became or stopped being a manager. They also draw votes, and compare the row of marks with the roll call.
 
 These are tested on chosen cases:
 - Finalizing through a lost reply or a crash, and people who act at the same moment.
@@ -68,5 +76,6 @@ For a hosting service, run `stet release --verify --target x86_64-linux-gnu` and
 - HOST=0.0.0.0 serves other machines, and PORT is 8080 by default. HOSTS lists the names that people call it by, separated by commas, such as notes.example.com or a router's nas.lan or nas.fritz.box. The server refuses any other, apart from an address or a local name such as localhost.
 - STET_BEHIND_PROXY=https says that a proxy in front of it handles TLS. With no proxy, as on a local network, set it to `none`. Passwords and cookies then travel unencrypted.
 - DATA is the folder that it saves in, which has to be on a disk that lasts. After the first start, set DATA_THERE=1, so that it won't start empty if that disk is missing. Back it up with `out/backup --from FOLDER --to NEW_FOLDER`, and never with cp.
+- Take a backup before an upgrade. A build from before decisions kept their specimen's name won't start on data that has one which does.
 - ADMIN_EMAIL and ADMIN_PASSWORD add the first collections manager. Use an address that's yours, since its mail can reset the password. If no manager can sign in, a new address adds another. Managers can demote or disable each other.
 - SMTP is the mail relay's HOST:PORT, and SMTP_LOGIN is user:password@HOST if it needs a login. MAIL_FROM is the sender's address, and SITE_URL is where a mail's links lead. Without these the server starts, but nobody can be invited.
