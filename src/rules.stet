@@ -88,13 +88,32 @@ fn check_names(before: State, after: State, edit tx: saved_state.Tx) {
   are_free = after.names.all_changes(before.names, (id, old_row, new_row) => {
     key = records.catalog_key(new_row else return true)
     if old_row is some(earlier) and records.catalog_key(earlier) == key { return true }
-    after.names.all().to_list().all(((other, name)) => {
-      other == id or tx.members.get(other) is none or records.catalog_key(name) != key
-    })
+    after.has_no_namesake(tx.members, id, key)
   })
 
   kept_free = tx.keeps_rule("an account isn't given another's name", are_free)
   proved require kept_free
+}
+
+fn State.has_no_namesake(self, accounts: members.Members, id: Str, key: Str) -> Bool {
+  claim result == no_other_account_is_named(@names, accounts, id, key)
+
+  @names.all().to_list().all(((other, name)) => {
+    other == id or accounts.get(other) is none or records.catalog_key(name) != key
+  })
+}
+
+spec fn no_other_account_is_named(
+  names: store.Table<Text, UserName>,
+  accounts: members.Members,
+  id: Str,
+  key: Str,
+) -> Bool {
+  every other: Text {
+    if other != id and names.row(other) is some(name) and accounts.get(other) is not none {
+      records.catalog_key(name) != key
+    }
+  }
 }
 
 fn check_catalog(before: State, after: State, edit tx: saved_state.Tx) {

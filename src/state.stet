@@ -56,6 +56,10 @@ pub fn State.name_of(self, user_id: Str) -> UserName {
 // Names are compared as catalog numbers are. One's own can always be respelled, and that of a
 // withdrawn invitee is free, since they have no account.
 pub fn State.may_take_name(self, accounts: members.Members, user_id: Str, name: Str) -> Bool {
+  claim result
+    == ((@names.row(user_id) is some(own) and records.catalog_key(own) == records.catalog_key(name))
+      or no_other_account_is_named(@names, accounts, user_id, records.catalog_key(name)))
+
   key = records.catalog_key(name)
   if @names.get(user_id) is some(own) and records.catalog_key(own) == key { return true }
   not @names.all().to_list().any(((id, held)) => {

@@ -11,7 +11,7 @@
 
 .seats .approving { background: var(--plenty); box-shadow: none }
 
-/* The dash and the slash tell these from approvals, and from each other, without relying on color. */
+/* The dash and the slash tell these apart, and from approvals, without relying on color. */
 .seats .abstaining {
   background: linear-gradient(var(--muted-foreground) 0 0) center / 55% 2px no-repeat;
   box-shadow: inset 0 0 0 1.5px var(--muted-foreground);
