@@ -1,15 +1,12 @@
 # Notes
 
 ## Open questions
-The brief leaves these open. Each says what the app does until the owner decides.
+Each says what the app does until the owner decides.
 
-- **Can a cut be undone, or material be written off?** No. The amount that was approved is the
-  amount that's deducted, and there's no way to record a loss, a reweighing or a returned sample.
-- **Do objectors who left under an earlier build keep their seats?** Yes, on the requests that are
-  still waiting, so an upgrade can raise what those need. Past decisions stay as they were made.
-- **What of votes on a specimen that was retyped under an earlier build?** They still count, since a
-  vote doesn't record the name that it was cast on. The minutes show such edits, and editing the
-  request sets its votes aside.
+- **Should a waiting return stop a request from being declined?** It doesn't. A request is judged only
+  on what remains, so one that a return would make fit can be declined before that's confirmed.
+- **Can a return that was confirmed by mistake be put right?** Only by recording a loss. A cut that
+  was typed too low is put right in the same way, so neither shows in that request's "Taken (mg)".
 
 ## Rules that must always hold
 
@@ -20,6 +17,8 @@ The brief leaves these open. Each says what the app does until the owner decides
 - Only a curator votes, only in their own name, and only while the request is waiting.
 - Only a collections manager records specimens, and enters, changes, finalizes or closes requests.
   A manager has no vote.
+- Only a manager records a cut or a loss, or enters or withdraws a return. Only a curator confirms or
+  rejects one, and whoever entered it can't confirm it, even after becoming a curator.
 - Only a manager invites people, gives roles, disables accounts and sees email addresses. One manager
   appoints curators alone.
 - Nobody is given a name that another account has, even a disabled or invited one. Names are compared
@@ -35,28 +34,49 @@ The brief leaves these open. Each says what the app does until the owner decides
 - Taking a curator who opposed or abstained off the committee never helps that request pass. However
   they leave, they keep a seat on each waiting request where their latest vote opposes or abstains,
   even if it was set aside. The seat counts among that request's curators, as withholding approval,
-  until it's decided or they return. They can't vote meanwhile.
+  until it's decided or they return. They can't vote meanwhile. That includes those who left under
+  an earlier build, so an upgrade can raise what a waiting request needs.
 - A curator has one vote on a request, and always gives a reason.
 - When requests are finalized together, each is judged on what the one before it left.
 - Material never falls below zero. The very last of it can be given, if every curator agrees.
-- Material is only taken by an approved request, once, and by exactly the amount that was voted on.
-- A specimen's original amount is fixed once a sample has been approved.
-- No specimen is given a number that another gave up after being sampled. The one that gave it up can
-  take it back, and its screen shows its former numbers. One that was given up under an earlier
-  build isn't known, and is free.
+- An approval deducts exactly the amount that was voted on, once, as it's made.
+- A specimen's first approval or loss fixes its original amount and keeps it from being deleted. No
+  return undoes that.
+- No specimen is given a number that another gave up after an approval or a loss. The one that gave it
+  up can take it back, and its screen shows its former numbers. One that was given up under an
+  earlier build isn't known, and is free.
 - A decision is final. Nobody changes the request or its votes afterward.
 - A vote only counts for the name and catalog number that its curator saw. Changing a request, or
-  its specimen's name, catalog number or original amount, sets aside the votes cast on it.
+  its specimen's name, catalog number or original amount, sets aside the votes cast on it. Votes on a
+  specimen that was retyped under an earlier build still count, until the request is edited.
 - A request is declined only when too little remains, or it would fail even if every curator who
   hasn't voted approved. A kept seat isn't one of those.
+
+### The ledger
+- What remains is the original, less approvals, excesses and losses, plus confirmed returns. The bar
+  is judged only on that.
+- The ledger has a line for each of those, in order. Lines never change.
+- Once a ledger has a line, what remains only rises when a curator confirms a return that someone else
+  entered.
+- An approval awaits its cut, which is recorded once, as 0 mg or more, with a reason if it differs.
+  An excess is deducted at once, and is refused if it's more than remains. A shortfall becomes a
+  waiting return, entered by that manager. An approval that was saved before cuts were recorded
+  counts as cut exactly.
+- A loss has a reason, is from 0.01 mg up to what remains, and is deducted at once.
+- A return has a reason, and is against a loss or a sample that's been cut. Nothing gets back more than
+  it took, counting any excess, and both its confirmed and its waiting returns.
+- A return changes nothing until one curator confirms it. Rejecting or withdrawing it takes a reason.
+  The first answer is final.
+- Confirming a return never, by itself, makes a waiting request pass. It sets aside the votes on each
+  that it takes from unanimity to a majority, or that fits again. Other votes stand.
 
 ### The record
 - A decision keeps who sat, whose seats were kept, who made it, when, and the material there was.
 - It also keeps its specimen's name and catalog number. Its screen, the past decisions and the
   spreadsheet give those, and the screens add the present ones where they differ. A decision that was
   saved without them shows the present ones.
-- Each vote, decision, change to the committee and change of name is put in the minutes as it's made,
-  under the name of whoever made it.
+- Each vote, decision, cut, loss, return, answer to a return, change to the committee and change of
+  name is put in the minutes as it's made, under the name of whoever made it.
 - So is each time that someone becomes or stops being a manager, including by an invitation, its
   withdrawal, disabling, enabling or ADMIN_EMAIL. One who is invited counts, and one who is disabled
   doesn't.
@@ -69,7 +89,7 @@ The brief leaves these open. Each says what the app does until the owner decides
 - Any change to a specimen's name or number sets votes aside, even one of capitals. The form warns of
   that, each waiting request's history gives both wordings, and the curators are emailed. Changing
   its collection or description sets nothing aside.
-- A specimen can be deleted only while it has no requests.
+- A specimen can be deleted only while it has no requests and no losses.
 - A request can't be entered for more than remains. Waiting requests reserve nothing, so together
   they may ask for more.
 - A curator approves, opposes or abstains. Abstaining, like not voting, doesn't lower the bar.
@@ -78,15 +98,25 @@ The brief leaves these open. Each says what the app does until the owner decides
 - An approval stops counting when its curator leaves the committee, and counts again if they return
   while the request is still waiting. The roll call marks every voter who has left.
 - While a request has no curators and no kept seats, it can't be declined if it fits.
-- Votes still count after another request has raised the bar. The request shows which were cast when
-  more was left, and a curator can change theirs.
+- Votes still count after an approval, an excess or a loss has raised the bar. The request shows which
+  were cast when more was left, and a curator can change theirs. Only its history says what raised it.
+- A request is marked "Bar raised" if its bar is higher than when its amount was asked for, or than
+  when a return last set its votes aside.
 - A request that falls short keeps waiting. Finalizing never turns one down.
 - A manager can withdraw any waiting request, and has to say why.
 - Several requests for one specimen are finalized in the order that the manager chooses. If one that
   was shown as passing no longer does, none is finalized, and the manager is told why.
 - Before finalizing, a manager is told what will be left and whose bar will rise. If that has changed
   by the time they agree, they're asked again. Two who agree at the same moment aren't, and the
-  second request is judged on what the first left.
+  second request is judged on what the first left. The same goes for a loss or an excess.
+- Before confirming a return, a curator is told whose votes it will set aside. If that list has changed
+  by the time they agree, nothing is confirmed, and they're told to look again.
+- A specimen should weigh what remains, plus its samples that await their cut, plus its waiting returns.
+- A sample's "Taken (mg)" is its approved amount, plus any excess, less its confirmed returns. So a
+  shortfall counts as taken until it's confirmed, and stays so if it's rejected or withdrawn.
+- Any manager can withdraw a return, and any curator can reject one, even the one who entered it. Its
+  amount can then be entered again.
+- The ledger shows people by their present names, as decisions do.
 - Anyone can change their own name. The minutes record that, and old entries show their author's old
   name with the present one. They also record it when a manager invites someone again under another
   name.
@@ -97,5 +127,7 @@ The brief leaves these open. Each says what the app does until the owner decides
 - There's no daily limit on how much one person writes.
 - A curator is emailed when a request is entered or changed, or comes to need every curator, unless
   they have already approved it. The mail has the figures and a link, and no names.
+- Every curator is emailed about an excess, and about a return unless it's answered before the mail
+  goes. A loss only sends mail about the requests whose bar it raises.
 - A curator who is taken off the committee is emailed, even if they were disabled or have since been
   seated again, unless they never accepted their invitation.
