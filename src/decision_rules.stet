@@ -29,7 +29,7 @@ fn check_decisions(before: State, after: State, edit tx: saved_state.Tx) {
   proved require kept_labels
 
   match_ledger = all_new_decisions(before, after, (_, request, decision) => {
-    // An approval is tied to its own cut, by `is_in_ledger`.
+    // An approval is tied to its own line, by `is_in_ledger`.
     decision.outcome is :approved(_) or after.ledger_ends_at(request.specimen_id, decision.stock)
   })
 
@@ -59,9 +59,9 @@ fn all_new_decisions(
 
 fn State.ledger_ends_at(self, specimen_id: Str, stock: Stock) -> Bool {
   if @specimens.get(specimen_id)?.details.original != stock.original { return false }
-  last = @cuts.count_under(specimen_id)
+  last = @ledger.count_under(specimen_id)
   if last == 0 { return stock.remaining == stock.original }
-  @cuts.get((specimen_id, last))?.left == stock.remaining
+  @ledger.get((specimen_id, last))?.left == stock.remaining
 }
 
 // A curator who hasn't voted may yet approve, and an empty committee has given no answer at all.

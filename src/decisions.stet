@@ -6,7 +6,7 @@ import ../share/voting { Standing }
 import ./access
 import ./minutes
 import ./notices
-import ./records { Cut, Decision, Outcome, Reason, Remarks, Request }
+import ./records { Decision, Line, Outcome, Reason, Remarks, Request }
 import ./state { State }
 
 // Which request a manager saw, and in what wording. The votes and the material aren't in it,
@@ -99,9 +99,12 @@ fn approve(edit db: State, edit tx: Tx, number: Int) {
   request = access.waiting_request(db, number)
   standing = db.standing(number, request)
   left = check_passes(number, standing)
-  place = db.cut_count(request.specimen_id) + 1
+  place = db.line_count(request.specimen_id) + 1
   decide(edit db, edit tx, number, request, :approved(place), note: "")
-  db.cuts.insert((request.specimen_id, place), Cut { request: number, left: left.remaining })
+  db.ledger.insert((request.specimen_id, place), Line {
+    cause: :approval(number),
+    left: left.remaining,
+  })
 
   votes = "{standing.tally.approving} of {standing.tally.curators} in favor"
   rest = "{mg(left.remaining)} of {db.details_of(request.specimen_id).name}"
@@ -110,7 +113,7 @@ fn approve(edit db: State, edit tx: Tx, number: Int) {
   announce_raised_bars(edit db, edit tx, number, request.specimen_id, standing.stock)
 }
 
-// A bar is always worked out from the ledger, so the cut has already raised these.
+// A bar is always worked out from the ledger, so its new line has already raised these.
 fn announce_raised_bars(
   edit db: State,
   edit tx: Tx,

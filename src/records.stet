@@ -89,9 +89,11 @@ pub data Request {
   // This goes up when what the curators are asked changes. Only votes on the latest one count.
   revision: Int = 1,
   entered_at: Moment,
-  cuts_before: Int = 0,  // How many samples the specimen had given when this amount was asked for.
+  lines_before: Int = 0,       // How long the specimen's ledger was when this amount was asked for.
   decision: Decision? = none,  // It's waiting until it has one.
 }
+
+pub Request is store.Row { lines_before as "cuts_before" }
 
 // Both are by the specimen's id.
 pub data RequestIndexes { specimen: store.Index<Text>, waiting: store.Index<Text> }
@@ -118,7 +120,7 @@ pub data Vote { ballot: Ballot, revision: Int, remaining: Mass, cast_at: Moment 
 
 // ## Decisions
 
-// An approval has the place of its cut in the specimen's ledger.
+// An approval has the place of its line in the specimen's ledger.
 pub type Outcome = approved(place: Int) | declined | withdrawn
 
 // This keeps the specimen, material and curators that the request was judged on, as all may change.
@@ -133,8 +135,21 @@ pub data Decision {
   made_at: Moment,
 }
 
-// A line in a specimen's ledger: which request took a sample, and what that left.
-pub data Cut { request: Int, left: Mass }
+// ## The ledger
+
+pub type Cause = approval(request: Int)
+
+// A line in a specimen's ledger: what changed its material, and what that left.
+pub data Line { cause: Cause, left: Mass }
+
+pub Line is store.Row {
+  version = 2
+  fn upgrade(take old: LineV1) -> Line { Line { cause: :approval(old.request), left: old.left } }
+}
+
+// A line as it was saved when a ledger had only approvals.
+data LineV1 { request: Int, left: Mass }
+pub LineV1 is store.Row
 
 // ## Minutes
 

@@ -39,8 +39,8 @@ export mutation enter(
   specimen = access.specimen(db, specimen_id).details
   check_fits(proposal.amount, db.stock(specimen_id))
   number = db.requests.size() + 1  // No request is ever removed.
-  cuts_before = db.cut_count(specimen_id)
-  db.requests.insert(number, Request { specimen_id, proposal, entered_at: tx.now, cuts_before })
+  lines_before = db.line_count(specimen_id)
+  db.requests.insert(number, Request { specimen_id, proposal, entered_at: tx.now, lines_before })
   deed = "entered request {number} to sample {specimen.name}: {describe(proposal)}"
   minutes.record(edit db, edit tx, deed, request: number, quote: proposal.purpose)
   notices.ask_for_votes(db, edit tx, number)
@@ -61,7 +61,7 @@ export mutation revise(
   var revised = Request { ..saved, proposal, revision: saved.revision + 1 }
   if proposal.amount != saved.proposal.amount {
     check_fits(proposal.amount, db.stock(saved.specimen_id))
-    revised.cuts_before = db.cut_count(saved.specimen_id)
+    revised.lines_before = db.line_count(saved.specimen_id)
   }
 
   db.requests.put(number, revised)

@@ -17,7 +17,7 @@ pub State is saved_state.Stored {
       former_numbers: _,
       requests: _,
       votes: _,
-      cuts: _,
+      ledger: _,
       minutes,
     } = after
 
@@ -129,7 +129,7 @@ fn check_catalog(before: State, after: State, edit tx: saved_state.Tx) {
   are_remembered = specimens.all_changes(before.specimens, (id, old_row, new_row) => {
     number = old_row?.details.catalog_number else return true
     new_row?.details.catalog_number == number
-      or before.cuts.count_under(id) == 0
+      or before.ledger.count_under(id) == 0
       or former_numbers.has((id, number))
   }) and former_numbers.all_changes(before.former_numbers, (_, _, row) => row is not none)
 

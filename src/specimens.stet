@@ -87,12 +87,12 @@ export mutation update(
 
   if details.catalog_number != saved.details.catalog_number {
     check_number_is_free(db, id, details.catalog_number)
-    if db.cut_count(id) > 0 {
+    if db.line_count(id) > 0 {
       db.former_numbers.put((id, saved.details.catalog_number), tx.now)
     }
   }
 
-  if details.original != saved.details.original and db.cut_count(id) > 0 {
+  if details.original != saved.details.original and db.line_count(id) > 0 {
     fail calls.invalid(
       "A sample has been approved, so the original amount is fixed.",
       field: "original",
@@ -151,8 +151,8 @@ export mutation delete(
   details = access.specimen(db, id).details
   seen.check_unchanged(details)
 
-  // Every cut has a request, but a proof can't assume that of saved rows.
-  if db.has_requests(id) or db.cut_count(id) > 0 {
+  // Every line has a request, but a proof can't assume that of saved rows.
+  if db.has_requests(id) or db.line_count(id) > 0 {
     fail calls.invalid("This specimen has requests, so it stays in the register.")
   }
 

@@ -11,7 +11,7 @@ import server/store
 import ../share/material { Stock }
 import ../share/voting { Standing, Tally }
 import ./records {
-  Ballot, Choice, Cut, Decision, Entry, EntryIndexes, FormerNumberIndexes, Request, RequestIndexes,
+  Ballot, Choice, Decision, Entry, EntryIndexes, FormerNumberIndexes, Line, Request, RequestIndexes,
   Specimen, SpecimenDetails, SpecimenIndexes, UserName, Vote,
 }
 import ./roles { Role }
@@ -32,11 +32,11 @@ pub type State {
   pub votes: store.Table<(Int, Text), Vote> = store.Table(),
   // The ledgers, by the specimen's id and a place that counts from 1. The last line of a ledger is
   // the only record of what remains.
-  pub cuts: store.Table<(Text, Int), Cut> = store.Table(),
+  pub ledger: store.Table<(Text, Int), Line> = store.Table(),
   pub minutes: store.Table<Text, Entry, store.InMemory, EntryIndexes> = store.Table(),
 }
 
-pub State is store.Tables
+pub State is store.Tables { ledger as "cuts" }
 
 pub const database = saved_state.Database<State>.new()
 
@@ -80,18 +80,18 @@ pub fn State.details_of(self, specimen_id: Str) -> SpecimenDetails {
   @specimens.get(specimen_id)?.details else panic("a request's specimen exists")
 }
 
-pub fn State.cut_count(self, specimen_id: Str) -> Int { @cuts.count_under(specimen_id) }
+pub fn State.line_count(self, specimen_id: Str) -> Int { @ledger.count_under(specimen_id) }
 
 pub fn State.stock(self, specimen_id: Str) -> Stock {
-  @stock_after(specimen_id, @cut_count(specimen_id))
+  @stock_after(specimen_id, @line_count(specimen_id))
 }
 
-// What a specimen had once that many samples had been cut.
-pub fn State.stock_after(self, specimen_id: Str, cuts: Int) -> Stock {
+// What a specimen had when its ledger had that many lines.
+pub fn State.stock_after(self, specimen_id: Str, lines: Int) -> Stock {
   original = @details_of(specimen_id).original
-  if cuts == 0 { return Stock { original, remaining: original } }
-  cut = @cuts.get((specimen_id, cuts)) else panic("a ledger has no gaps")
-  Stock { original, remaining: cut.left }
+  if lines == 0 { return Stock { original, remaining: original } }
+  line = @ledger.get((specimen_id, lines)) else panic("a ledger has no gaps")
+  Stock { original, remaining: line.left }
 }
 
 pub fn State.committee(self) -> List<Text> { @curators.all().keys() }

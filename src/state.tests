@@ -217,7 +217,7 @@ fn force_decision(edit db: State, number: Int, outcome: records.Outcome, judged_
 
 fn force_cut(edit db: State, number: Int, place: Int, judged_on: Int, left: Int) {
   force_decision(edit db, number, :approved(place), judged_on)
-  db.cuts.put(("dodo", place), Cut { request: number, left: Milligrams(left) })
+  db.ledger.put(("dodo", place), Line { cause: :approval(number), left: Milligrams(left) })
 }
 
 // That many of the curators have approved both requests, and the rest have abstained.
@@ -274,11 +274,12 @@ test "an approval is judged on the material in the ledger" {
   }) == rule
 }
 
-test "a cut takes its amount from what the last one left" {
-  (museum, rule) = (approved_by(3, out_of: 3), "a cut takes its amount from what the last one left")
+test "a line follows on from what the last one left" {
+  (museum, rule) = (approved_by(3, out_of: 3), "a line follows on from what the last one left")
   expect museum.as_manager(db => force_cut(edit db, 1, place: 1, judged_on: 90, left: 60)) == rule
   expect museum.as_manager(db => force_cut(edit db, 1, place: 2, judged_on: 100, left: 70)) == rule
-  expect museum.as_manager(db => db.cuts.put(("dodo", 1), Cut { request: 1, left: 70 })) == rule
+  expect museum.as_manager(db => db.ledger.put(("dodo", 1), Line { cause: :approval(1), left: 70 }))
+    == rule
   expect museum.as_manager(db => {
     cut_first(edit db)
     force_cut(edit db, 2, place: 2, judged_on: 100, left: 70)
@@ -290,9 +291,9 @@ test "nothing that a decision rests on changes afterward" {
   cut_first(edit museum.db)
   ann = museum.curators[0]
   expect museum.as_manager(db => db.requests.put(1, asking_for(30))) == "a decision is final"
-  expect museum.as_manager(db => db.cuts.remove(("dodo", 1))) == "a decision is final"
+  expect museum.as_manager(db => db.ledger.remove(("dodo", 1))) == "a decision is final"
   expect museum.as_manager(db => correct(edit db, 500, [2]))
-    == "the original amount is fixed by the first cut"
+    == "the original amount is fixed by the first line"
   expect museum.verdict(:curator, ann, db => put_vote(edit db, 1, ann, :oppose))
     == "a vote is on a waiting request, as it now reads"
 }

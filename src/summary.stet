@@ -37,7 +37,7 @@ pub fn Summary.new(db: State, user_id: Str, number: Int, request: Request) -> Su
   present = db.details_of(request.specimen_id).label()
   label = request.decision?.label else present
   standing = db.standing(number, request)
-  stock_when_asked = db.stock_after(request.specimen_id, request.cuts_before)
+  stock_when_asked = db.stock_after(request.specimen_id, request.lines_before)
   first_bar = voting.bar_for(stock_when_asked, request.proposal.amount)
   Summary {
     number,
