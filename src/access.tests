@@ -24,6 +24,7 @@ const for_everyone = """
   /_calls/session /_calls/sign_out /_calls/account/* /_calls/reset/*
   /_calls/specimens/list /_calls/specimens/one /_calls/requests/docket /_calls/requests/one
   /_calls/votes/roll_call /_calls/archive/list /_calls/minutes/latest /_calls/minutes/of_request
+  /_calls/ledger/of_specimen
   """
 
 // This is called twice on each server, with different names.

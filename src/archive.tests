@@ -34,7 +34,7 @@ test "decisions are listed newest first, each with what it left" with test_tabs 
     ]
 
     tab.visit("/specimens/{museum.dodo}")
-    expect tab.texts(css("td:last-child")) == ["449.5 mg", "849.5 mg"]
+    expect tab.texts(css(".decided td:last-child")) == ["449.5 mg", "849.5 mg"]
   })
 }
 
@@ -69,9 +69,10 @@ test "a decision keeps its specimen's name and number, and the screens add the p
       "The specimen is now Raphus (D 9).",
     ]
 
-    for path in [Text("/decisions"), "/specimens/{dodo}"] {
+    for (path, part) in [(Text("/decisions"), "main"), ("/specimens/{dodo}", ".decided")] {
       tab.visit(path)
-      expect tab.texts(css("td:nth-child(2) .titled > *")) == ["Dodo", "D 1", "Now Raphus (D 9)"]
+      expect tab.texts(css("{part} td:nth-child(2) .titled > *"))
+        == ["Dodo", "D 1", "Now Raphus (D 9)"]
     }
 
     relabel(manager, dodo, "Dodo", "D 1")

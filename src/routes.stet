@@ -5,6 +5,7 @@ import ./account
 import ./account_mail
 import ./archive
 import ./decisions
+import ./ledger
 import ./minutes
 import ./notices
 import ./people
@@ -27,6 +28,7 @@ pub fn add(edit router: backend.Router) {
   archive.add_routes(edit router)
   archive.add_download(edit router)
   decisions.add_routes(edit router)
+  ledger.add_routes(edit router)
   minutes.add_routes(edit router)
   people.add_routes(edit router)
   requests.add_routes(edit router)

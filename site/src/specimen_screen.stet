@@ -5,12 +5,14 @@ import widgets/dialog
 import ../../share/material { Stock, mg }
 import ../../src/account
 import ../../src/archive
+import ../../src/ledger
 import ../../src/specimens { SpecimenFile }
 import ../../src/summary { Summary }
 import ./archive_screen { DecisionTable }
 import ./finalizing
 import ./gauge { Gauge }
 import ./layout { Shell }
+import ./ledger_table { LedgerTable }
 import ./request_list { RequestList }
 import ./specimen_forms { SpecimenEditor }
 
@@ -18,6 +20,7 @@ view SpecimenScreen(id: Text) at "/specimens/{id}" in Shell {
   live me = await Server.account.me()
   live file = await Server.specimens.one(id)
   live decided = await Server.archive.list(id)
+  live book = await Server.ledger.of_specimen(id)
   live specimen = @file.details
   live waiting = @file.requests.filter(request => request.decision is none)
 
@@ -45,8 +48,16 @@ view SpecimenScreen(id: Text) at "/specimens/{id}" in Shell {
       <RequestList requests={@waiting}/>
     }
   </section>
+  <section class="ledger">
+    <h2>"Ledger"</h2>
+    if @book.lines.is_empty() {
+      <p class="empty">"Nothing has been deducted from this specimen."</p>
+    } else {
+      <LedgerTable lines={@book.lines}/>
+    }
+  </section>
   if not @decided.is_empty() {
-    <section>
+    <section class="decided">
       <h2>"Decided requests"</h2>
       <DecisionTable decided={@decided} is_for_one_specimen={true}/>
     </section>

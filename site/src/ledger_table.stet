@@ -1,0 +1,34 @@
+// A specimen's ledger, oldest line first.
+import locale
+import extra/data_table { DataTable }
+import ../../share/material { mg }
+import ../../src/ledger { ShownLine }
+
+pub view LedgerTable(lines: List<ShownLine>) {
+  live columns = [
+    data_table.column("place", "Line"),
+    data_table.column("kind", "What", cell_class: "wrap", also_shows: ["request"]),
+    data_table.column("made_at", "Date"),
+    data_table.column("person", "By", cell_class: "wrap"),
+    data_table.column("amount", "Amount"),
+    data_table.column("left", "Left after"),
+  ]
+  live table = data_table.table(lines, line => "{line.place}", @columns, default_sort: "place")
+
+  <DataTable table={@table} label="Lines of the ledger">
+    view cell(line, field) {
+      match field {
+        "kind" => <div class="titled">
+          <span>{line.kind.title}</span>
+          if line.request is some(number) {
+            <small><a href="/requests/{number}">"Request {number}"</a></small>
+          }
+        </div>
+        "made_at" => "{locale.moment_date(line.made_at)}"
+        "amount" => "−{mg(line.amount)}"
+        "left" => "{mg(line.left)}"
+        else => "{@table.cell_text(line, field)}"
+      }
+    }
+  </DataTable>
+}
