@@ -1,11 +1,10 @@
-// The rules for each approval and each line of a ledger. None of it uses share/voting.stet or
+// The rules for each approval. None of it uses share/voting.stet or
 // `State.standing`, which the mutations decide by, so a mistake in those can't be in the rules too.
 part of state
 
 fn check_approvals(before: State, after: State, edit tx: saved_state.Tx) {
-  State { specimens, requests, ledger, .. } = after
+  State { requests, .. } = after
   are_final = requests.all_old_rows(before.requests, request => request.decision is none)
-    and ledger.all_old_rows(before.ledger, _ => false)
   kept_final = tx.keeps_rule("a decision is final", are_final)
   proved require kept_final
 
@@ -22,21 +21,6 @@ fn check_approvals(before: State, after: State, edit tx: saved_state.Tx) {
 
   kept_lines = tx.keeps_rule("an approval is judged on the material in the ledger", have_lines)
   proved require kept_lines
-
-  follow_on = ledger.all_changes(before.ledger, ((specimen_id, place), _, line) => {
-    line is some(saved) and after.follows_on(specimen_id, place, saved)
-  })
-
-  kept_ledger = tx.keeps_rule("a line follows on from what the last one left", follow_on)
-  proved require kept_ledger
-
-  are_fixed = specimens.all_changes(before.specimens, (id, old_row, new_row) => {
-    (some(was), some(now)) = (old_row, new_row) else return true
-    was.details.original == now.details.original or ledger.count_under(id) == 0
-  })
-
-  kept_originals = tx.keeps_rule("the original amount is fixed by the first line", are_fixed)
-  proved require kept_originals
 }
 
 pub fn State.has_the_votes(self, number: Int, request: Request) -> Bool {
@@ -96,21 +80,6 @@ fn State.is_in_ledger(self, number: Int, request: Request) -> Bool {
   line.cause == :approval(number)
     and decision.stock.remaining == line.left + request.proposal.amount
     and @specimens.get(request.specimen_id)?.details.original == decision.stock.original
-}
-
-fn State.follows_on(self, specimen_id: Str, place: Int, line: Line) -> Bool {
-  :approval(number) = line.cause
-  request = @requests.get(number) else return false
-  if request.specimen_id != specimen_id or request.decision?.outcome != :approved(place) {
-    return false
-  }
-
-  available = line.left + request.proposal.amount
-  if place == 1 {
-    return @specimens.get(specimen_id)?.details.original == available
-  }
-
-  place > 1 and @ledger.get((specimen_id, place - 1))?.left == available
 }
 
 // Taking a curator who opposed or abstained off the committee never helps that request pass,

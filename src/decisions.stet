@@ -4,8 +4,8 @@ import server/backend { Staff, Tx }
 import ../share/material { Stock, mg }
 import ../share/voting { Standing }
 import ./access
+import ./ledger
 import ./minutes
-import ./notices
 import ./records { Decision, Line, Outcome, Reason, Remarks, Request }
 import ./state { State }
 
@@ -110,26 +110,8 @@ fn approve(edit db: State, edit tx: Tx, number: Int) {
   rest = "{mg(left.remaining)} of {db.details_of(request.specimen_id).name}"
   deed = "finalized request {number}, with {votes}, leaving {rest}"
   minutes.record(edit db, edit tx, deed, request: number)
-  announce_raised_bars(edit db, edit tx, number, request.specimen_id, standing.stock)
-}
-
-// A bar is always worked out from the ledger, so its new line has already raised these.
-fn announce_raised_bars(
-  edit db: State,
-  edit tx: Tx,
-  finalized: Int,
-  specimen_id: Str,
-  earlier: Stock,
-) {
-  for number in db.waiting_for(specimen_id) {
-    amount = access.request(db, number).proposal.amount
-    bar = voting.bar_for(db.stock(specimen_id), amount)
-    if bar == voting.bar_for(earlier, amount) { continue }
-    effect = if bar is none { "asks for more than remains" } else { "needs every curator" }
-    deed = "finalized request {finalized}, so request {number} now {effect}"
-    minutes.record(edit db, edit tx, deed, request: number)
-    notices.ask_for_votes(db, edit tx, number)
-  }
+  cause = "finalized request {number}"
+  ledger.announce_raised_bars(edit db, edit tx, request.specimen_id, standing.stock, cause)
 }
 
 // Returns what the request leaves, or fails with why it can't be approved.

@@ -1,13 +1,58 @@
 // Each specimen's ledger, which has every change to its material.
+import calls
 import fields
-import server/backend { User }
-import ../share/material { Mass }
+import server/backend { Staff, Tx, User }
+import ../share/material { Amount, Mass, Stock, mg }
+import ../share/voting
 import ./access
-import ./records { Line }
+import ./minutes
+import ./notices
+import ./records { Cause, Line, Loss, Reason }
 import ./state { State }
+
+export mutation record_loss(
+  _: Staff,
+  edit db: State,
+  edit tx: Tx,
+  specimen_id: Text,
+  amount: Amount,
+  reason: Reason,
+) {
+  name = access.specimen(db, specimen_id).details.name
+  stock = db.stock(specimen_id)
+  left = stock.after(amount) else fail calls.invalid(
+    "That's more than the {mg(stock.remaining)} that remains.",
+    field: "amount",
+  )
+
+  loss = Loss { amount, reason, manager_id: tx.user_id, made_at: tx.now }
+  db.add_line(specimen_id, Line { cause: :loss(loss), left: left.remaining })
+  cause = "recorded a loss of {mg(amount)}"
+  minutes.record(edit db, edit tx, "{cause}, leaving {mg(left.remaining)} of {name}", quote: reason)
+  announce_raised_bars(edit db, edit tx, specimen_id, stock, cause)
+}
+
+// A bar is always worked out from the ledger, so its new line has already raised these.
+pub fn announce_raised_bars(
+  edit db: State,
+  edit tx: Tx,
+  specimen_id: Str,
+  earlier: Stock,
+  cause: Str,
+) {
+  for number in db.waiting_for(specimen_id) {
+    amount = access.request(db, number).proposal.amount
+    bar = voting.bar_for(db.stock(specimen_id), amount)
+    if bar == voting.bar_for(earlier, amount) { continue }
+    effect = if bar is none { "asks for more than remains" } else { "needs every curator" }
+    minutes.record(edit db, edit tx, "{cause}, so request {number} now {effect}", request: number)
+    notices.ask_for_votes(db, edit tx, number)
+  }
+}
 
 pub table Kind | title: Str {
   approval     | "Approval"
+  loss         | "Loss"
 }
 
 pub data ShownLine {
@@ -18,22 +63,34 @@ pub data ShownLine {
   left: Mass,
   person: Text,  // who made it
   request: Int?,
+  reason: Text,
 }
 
 pub ShownLine is fields.Fields
 
-fn ShownLine.new(db: State, specimen_id: Str, place: Int, line: Line) -> ShownLine {
-  :approval(number) = line.cause
-  decision = db.requests.get(number)?.decision else panic("an approval has its decision")
-  ShownLine {
-    place,
-    kind: :approval,
-    made_at: decision.made_at,
-    amount: db.stock_after(specimen_id, place - 1).remaining - line.left,
-    left: line.left,
-    person: db.name_of(decision.manager_id),
-    request: number,
+// Who or what a line came from.
+data Origin { kind: Kind, user_id: Text, made_at: Moment, request: Int? = none, reason: Text = "" }
+
+fn origin_of(db: State, cause: Cause) -> Origin {
+  match cause {
+    :approval(request) => {
+      decision = db.requests.get(request)?.decision else panic("an approval has its decision")
+      Origin { kind: :approval, user_id: decision.manager_id, made_at: decision.made_at, request }
+    }
+    :loss(Loss { manager_id, made_at, reason, .. }) => Origin {
+      kind: :loss,
+      user_id: manager_id,
+      made_at,
+      reason,
+    }
   }
+}
+
+fn ShownLine.new(db: State, specimen_id: Str, place: Int, line: Line) -> ShownLine {
+  Origin { kind, user_id, made_at, request, reason } = origin_of(db, line.cause)
+  amount = db.stock_after(specimen_id, place - 1).remaining - line.left
+  person = db.name_of(user_id)
+  ShownLine { place, kind, made_at, amount, left: line.left, person, request, reason }
 }
 
 pub data Ledger { lines: List<ShownLine> }

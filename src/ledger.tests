@@ -1,10 +1,14 @@
+import calls { ExportCall, Seen }
+import json
+import tasks
 import test_tabs { BrowserTab, css }
-import server/scenarios { wait }
-import ./decisions { backed, finalizing }
+import server/scenarios { TestClient, wait }
+import ./decisions { backed, finalizing, remaining }
 import ./main { play }
 import ./people { invited }
-import ./specimens { recorded }
+import ./specimens { amend, described, recorded, relabel }
 import ./votes { Museum }
+import ./requests
 
 with scenarios
 
@@ -30,5 +34,94 @@ test "a specimen's screen has a line for each approval, in the order of their fi
 
     tab.visit("/specimens/{recorded(museum.manager, "Auk", 8)}")
     expect tab.is_visible("Nothing has been deducted from this specimen.")
+  })
+}
+
+pub fn losing(museum: Museum, amount: Amount, reason: Reason = "Dropped.") -> ExportCall<()> {
+  Server.ledger.record_loss(museum.dodo, amount, reason)
+}
+
+// Gives the votes that a request needs, and those that it has.
+pub fn score(museum: Museum, number: Int) -> (Int?, Int) {
+  standing = museum.manager.send(Server.requests.one(number)).standing
+  (standing.votes_needed(), standing.tally.approving)
+}
+
+// The last few entries in the minutes, oldest first.
+pub fn last_minutes(reader: TestClient, count: Size) -> List<Text> {
+  entries = reader.send(Server.minutes.latest(none)).minutes[..count].reversed()
+  entries.map(it => "{it.author} {it.deed}" + if it.quote == "" { "" } else { ": {it.quote}" })
+}
+
+test "a loss is deducted at once, up to all that remains" with test_tabs {
+  play(() => {
+    museum = Museum()
+    Museum { manager, ann, dodo, .. } = museum
+    manager.send(losing(museum, 600, "Cut in 1950"))
+    expect last_minutes(ann, 1)
+      == ["Collections manager recorded a loss of 600 mg, leaving 400 mg of Dodo: Cut in 1950"]
+
+    expect manager.send(losing(museum, 400.01)) fails e
+      and e.message == "That's more than the 400 mg that remains."
+    expect ann.send(losing(museum, 1)) fails e and e.kind is :forbidden
+    for (amount, reason, status) in [("0", "Dropped.", 400), ("1", " ", 400)] {
+      expect post_loss(manager, dodo, amount, reason) == status
+    }
+
+    expect amend(manager, dodo, it => { it.original = 2_000 }) fails e
+      and e.message == "Its ledger has a line, so the original amount is fixed."
+    expect manager.send(Server.specimens.delete(dodo, Seen.of(described("Dodo", 1_000)))) fails e
+      and e.message == "This specimen's ledger has a line, so it stays in the register."
+    expect remaining(museum) == 400 and score(museum, backed(museum, 10, votes: 0)) == (3, 0)
+
+    expect post_loss(manager, dodo, "400", "Fire.") == 200
+    expect lines_on(ann.open_tab("/specimens/{dodo}")) == [
+      "1 | Loss Cut in 1950 | Mar 1, 2027 | Collections manager | −600 mg | 400 mg",
+      "2 | Loss Fire. | Mar 1, 2027 | Collections manager | −400 mg | 0 mg",
+    ]
+  })
+}
+
+// Sends what the types wouldn't let a page send, and returns the status.
+fn post_loss(manager: TestClient, specimen_id: Str, amount: Str, reason: Str) -> Int {
+  body = json.fill(`{"specimen_id": ?, "amount": ?, "reason": ?}`, specimen_id, amount, reason)
+  manager.post("/_calls/ledger/record_loss", body).status()
+}
+
+test "a loss reserves a specimen's former numbers" {
+  play(() => {
+    museum = Museum()
+    museum.manager.send(losing(museum, 0.01))
+    relabel(museum.manager, museum.dodo, "Raphus", "D 9")
+    expect recorded(museum.manager, "Dodo", 5) fails e
+      and e.message == "That's a former number of “Raphus”."
+  })
+}
+
+test "a loss raises the bar on waiting requests, whose votes still count" {
+  play(() => {
+    museum = Museum()
+    for amount in [Amount(10), 400, 900] { _ = backed(museum, amount, votes: 2) }
+    museum.manager.send(losing(museum, 100.01))
+    expect [1, 2, 3].map(number => score(museum, number)) == [(2, 2), (3, 2), (none, 2)]
+    expect last_minutes(museum.ann, 2) == [
+      "Collections manager recorded a loss of 100.01 mg, so request 2 now needs every curator",
+      "Collections manager recorded a loss of 100.01 mg, so request 3 now asks for more than remains",
+    ]
+  })
+}
+
+test "of a finalizing and a loss that don't both fit, exactly one goes through" {
+  first = each(0, 1)
+  play(() => {
+    museum = Museum()
+    callers = [museum.manager, invited("max", :manager).0]
+    racing = [finalizing([backed(museum, 600, votes: 3)]), losing(museum, 500)]
+    statuses = simulate(only: [], () => {
+      tasks.map([first, 1 - first], i => callers[i].post_call(racing[i]).status())
+    })
+
+    expect statuses.sorted() == [200, 400]
+    expect remaining(museum) == if statuses[first] == 200 { 400 } else { 500 }
   })
 }

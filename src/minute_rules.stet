@@ -3,7 +3,7 @@
 part of state
 
 fn check_minutes(before: State, after: State, edit tx: saved_state.Tx) {
-  State { names, curators, votes, minutes, .. } = after
+  State { names, curators, votes, ledger, minutes, .. } = after
   are_signed = minutes.all_changes(before.minutes, (_, _, row) => {
     entry = row else return true
     entry.author_id == tx.user_id
@@ -25,6 +25,14 @@ fn check_minutes(before: State, after: State, edit tx: saved_state.Tx) {
   has_decisions = has_each_decision(before, after)
   kept_decisions = tx.keeps_rule("each decision is in the minutes", has_decisions)
   proved require kept_decisions
+
+  has_losses = ledger.all_changes(before.ledger, (_, _, line) => {
+    some(:loss(loss)) = line?.cause else return true
+    has_new_entry(before, after, tx.now, entry => tells_of_loss(entry, loss))
+  })
+
+  kept_losses = tx.keeps_rule("each loss is in the minutes", has_losses)
+  proved require kept_losses
 
   has_seats = curators.all_changes(before.curators, (id, _, seat) => {
     name = names.get(id) else return false
@@ -100,6 +108,10 @@ fn tells_of_decision(entry: Entry, number: Int, decision: Decision) -> Bool {
     :declined => entry.deed == "declined request {number}"
     :withdrawn => entry.deed == "withdrew request {number}"
   }
+}
+
+fn tells_of_loss(entry: Entry, loss: records.Loss) -> Bool {
+  entry.deed.starts_with("recorded a loss of {mg(loss.amount)}, ") and entry.quote == loss.reason
 }
 
 fn tells_of_seat(entry: Entry, name: Str, is_seated: Bool) -> Bool {

@@ -1,6 +1,7 @@
 import server/scenarios { Checkpoint, checkpoint, last_as_reply, wait }
 import ./account { signed_in }
-import ./decisions { finalizing }
+import ./decisions { backed, finalizing }
+import ./ledger { losing }
 import ./main { play }
 import ./people { id_of, invited }
 import ./requests { change_amount, entered }
@@ -43,6 +44,19 @@ test "when the bar rises, those who haven't approved are told what it now takes"
       "",
       "https://app.example/requests/2",
     ]
+  })
+}
+
+test "a loss sends the same mail, and only about a bar that it raises" {
+  play(() => {
+    museum = Museum()
+    _ = (backed(museum, 300, votes: 2), backed(museum, 10, votes: 0))
+    wait(1m)
+    since = checkpoint()
+    museum.manager.send(losing(museum, 300))
+    expect mail_counts(since) == [0, 0, 1, 0]
+    expect last_as_reply(since.outgoing_calls("MAIL cy@example.com")).body.lines()[1]
+      == "That leaves 40% of the original, and needs 3 of 3 votes."
   })
 }
 

@@ -137,7 +137,10 @@ pub data Decision {
 
 // ## The ledger
 
-pub type Cause = approval(request: Int)
+// Damage, a low weighing, or a cut that was made before the specimen was registered.
+pub data Loss { amount: Amount, reason: Reason, manager_id: Text, made_at: Moment }
+
+pub type Cause = approval(request: Int) | loss(Loss)
 
 // A line in a specimen's ledger: what changed its material, and what that left.
 pub data Line { cause: Cause, left: Mass }

@@ -27,6 +27,7 @@ pub State is saved_state.Stored {
     check_catalog(before, after, edit tx)
     check_votes(before, after, edit tx)
     check_approvals(before, after, edit tx)
+    check_ledger(before, after, edit tx)
     check_decisions(before, after, edit tx)
 
     // Keep a rule here. Without one, the helpers' proofs aren't passed on to each mutation.

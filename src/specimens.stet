@@ -93,10 +93,7 @@ export mutation update(
   }
 
   if details.original != saved.details.original and db.line_count(id) > 0 {
-    fail calls.invalid(
-      "A sample has been approved, so the original amount is fixed.",
-      field: "original",
-    )
+    fail calls.invalid("Its ledger has a line, so the original amount is fixed.", field: "original")
   }
 
   if change_to_question(saved.details, details) is some(cause) {
@@ -151,9 +148,12 @@ export mutation delete(
   details = access.specimen(db, id).details
   seen.check_unchanged(details)
 
-  // Every line has a request, but a proof can't assume that of saved rows.
-  if db.has_requests(id) or db.line_count(id) > 0 {
+  if db.has_requests(id) {
     fail calls.invalid("This specimen has requests, so it stays in the register.")
+  }
+
+  if db.line_count(id) > 0 {
+    fail calls.invalid("This specimen's ledger has a line, so it stays in the register.")
   }
 
   db.specimens.remove(id)

@@ -3,12 +3,13 @@
 part rules
 part approval_rules
 part decision_rules
+part ledger_rules
 part minute_rules
 
 import server/members
 import server/saved_state
 import server/store
-import ../share/material { Stock }
+import ../share/material { Mass, Stock, mg }
 import ../share/voting { Standing, Tally }
 import ./records {
   Ballot, Choice, Decision, Entry, EntryIndexes, FormerNumberIndexes, Line, Request, RequestIndexes,
@@ -81,6 +82,10 @@ pub fn State.details_of(self, specimen_id: Str) -> SpecimenDetails {
 }
 
 pub fn State.line_count(self, specimen_id: Str) -> Int { @ledger.count_under(specimen_id) }
+
+pub fn State.add_line(edit self, specimen_id: Str, line: Line) {
+  @ledger.insert((specimen_id, @line_count(specimen_id) + 1), line)
+}
 
 pub fn State.stock(self, specimen_id: Str) -> Stock {
   @stock_after(specimen_id, @line_count(specimen_id))

@@ -291,7 +291,7 @@ test "nothing that a decision rests on changes afterward" {
   cut_first(edit museum.db)
   ann = museum.curators[0]
   expect museum.as_manager(db => db.requests.put(1, asking_for(30))) == "a decision is final"
-  expect museum.as_manager(db => db.ledger.remove(("dodo", 1))) == "a decision is final"
+  expect museum.as_manager(db => db.ledger.remove(("dodo", 1))) == "a ledger's lines never change"
   expect museum.as_manager(db => correct(edit db, 500, [2]))
     == "the original amount is fixed by the first line"
   expect museum.verdict(:curator, ann, db => put_vote(edit db, 1, ann, :oppose))
@@ -319,6 +319,44 @@ test "a number that a sampled specimen gives up is kept, and is its own" {
     renumber(edit db, "1")
     db.former_numbers.put(("dodo", "2"), Moment.epoch())
   }) == "allowed"
+}
+
+// ## Losses
+
+// Mary records a loss from the dodo, which is its ledger's next line.
+fn force_loss(edit db: State, amount: Int, left: Int, manager_id: Str = "mary") {
+  loss = records.Loss {
+    amount: Milligrams(amount),
+    reason: "Dropped.",
+    manager_id,
+    made_at: Moment.epoch(),
+  }
+
+  db.add_line("dodo", Line { cause: :loss(loss), left: Milligrams(left) })
+  put_entry(edit db, "mary", "recorded a loss of {amount} mg, leaving less", quote: loss.reason)
+}
+
+test "a loss takes just its amount, and fixes the specimen in the register" {
+  rule = "a line follows on from what the last one left"
+  var museum = Museum(1)
+  for number in 1..=2 { museum.db.requests.remove(number) }
+  expect museum.as_manager(db => force_loss(edit db, 40, left: 60)) == "allowed"
+  expect museum.as_manager(db => force_loss(edit db, 40, left: 61)) == rule
+
+  force_loss(edit museum.db, 40, left: 60)
+  expect museum.as_manager(db => force_loss(edit db, 10, left: 50)) == "allowed"
+  expect museum.as_manager(db => force_loss(edit db, 10, left: 90)) == rule
+
+  museum.db.former_numbers.put(("dodo", "1"), Moment.epoch())
+  fixed = "the original amount is fixed by the first line"
+  expect museum.as_manager(db => correct(edit db, 500, [])) == fixed
+  expect museum.as_manager(db => db.specimens.remove("dodo")) == fixed
+}
+
+test "only a manager records a loss, and in their own name" {
+  (museum, rule) = (Museum(1), "only a manager records a loss, and in their own name")
+  expect museum.verdict(:curator, "mary", db => force_loss(edit db, 40, left: 60)) == rule
+  expect museum.as_manager(db => force_loss(edit db, 40, left: 60, manager_id: "max")) == rule
 }
 
 // ## What a decision records
@@ -493,6 +531,14 @@ test "each decision is in the minutes" {
       slip.make(edit db, wrong_deed: "finalized request 1, with enough in favor")
     }) == rule
   }
+}
+
+test "each loss is in the minutes" {
+  slip = each(Slip.left_out, :wrong_deed, :wrong_quote)
+  expect Museum(1).as_manager(db => {
+    force_loss(edit db, 40, left: 60)
+    slip.make(edit db, wrong_deed: "recorded a loss of 4 mg, leaving less")
+  }) == "each loss is in the minutes"
 }
 
 // Disables or enables the only curator's account, and moves their seat to match.

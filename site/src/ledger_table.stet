@@ -7,7 +7,7 @@ import ../../src/ledger { ShownLine }
 pub view LedgerTable(lines: List<ShownLine>) {
   live columns = [
     data_table.column("place", "Line"),
-    data_table.column("kind", "What", cell_class: "wrap", also_shows: ["request"]),
+    data_table.column("kind", "What", cell_class: "wrap", also_shows: ["request", "reason"]),
     data_table.column("made_at", "Date"),
     data_table.column("person", "By", cell_class: "wrap"),
     data_table.column("amount", "Amount"),
@@ -23,6 +23,7 @@ pub view LedgerTable(lines: List<ShownLine>) {
           if line.request is some(number) {
             <small><a href="/requests/{number}">"Request {number}"</a></small>
           }
+          if not line.reason.is_blank() { <small class="prose">{line.reason}</small> }
         </div>
         "made_at" => "{locale.moment_date(line.made_at)}"
         "amount" => "−{mg(line.amount)}"
