@@ -125,3 +125,63 @@ test "of a finalizing and a loss that don't both fit, exactly one goes through" 
     expect remaining(museum) == if statuses[first] == 200 { 400 } else { 500 }
   })
 }
+
+// Fills in the form on the dodo's screen, which then asks.
+fn begin_loss(museum: Museum, amount: Str) -> BrowserTab {
+  tab = museum.manager.open_tab("/specimens/{museum.dodo}")
+  tab.click("Record a loss")
+  tab.type("Lost (mg)", amount)
+  tab.type("Reason", "Dropped.")
+  tab.click("Record")
+  tab
+}
+
+test "a manager is warned before a loss, and no screen blames an approval for it" with test_tabs {
+  play(() => {
+    museum = Museum()
+    _ = backed(museum, 400, votes: 2)
+    tab = begin_loss(museum, "200")
+    expect tab.is_visible(
+      "This leaves 800 mg, 80% of the original. Request 1 will then need every curator. It can't be undone."
+    )
+
+    museum.manager.send(losing(museum, 500))
+    tab.click("Record and deduct")
+    expect remaining(museum) == 500
+      and tab.is_visible(
+        "Nothing is recorded yet, since something changed while you were deciding. This leaves 300 mg, 30% of the original. Request 1 will then ask for more than remains. It can't be undone."
+      )
+
+    tab.set_network(each(:ok, :lost_reply(2), :repeat(5s)))
+    tab.click("Record and deduct")
+    wait(45s)
+    expect remaining(museum) == 300 and tab.count(css("dialog")) == 0
+
+    tab.visit("/requests/1")
+    expect tab.texts(css(".alert, .key li")) == [
+      "Material has been deducted while this request waited, as its history shows. There's no longer enough left for it.",
+      "Would remain",
+      "This request",
+      "Cut or lost",
+    ]
+  })
+}
+
+test "a loss that's too large, or that the manager thinks better of, isn't recorded"
+    with test_tabs {
+  play(() => {
+    museum = Museum()
+    tab = begin_loss(museum, "1,000.01")
+    expect tab.texts(css(".field-error")) == ["That would deduct more than remains."]
+
+    tab.type("Lost (mg)", "1,000")
+    tab.click("Record")
+    tab.press("escape")
+    expect remaining(museum) == 1_000 and tab.value("Reason") == "Dropped."
+
+    tab.click("Record")
+    tab.click("Record and deduct")
+    expect remaining(museum) == 0
+    expect not tab.is_visible("Delete") and not tab.is_visible("Record a loss")
+  })
+}

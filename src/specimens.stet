@@ -39,6 +39,7 @@ pub data SpecimenFile {
   details: SpecimenDetails,
   former_numbers: List<Text>,
   stock: Stock,
+  is_fixed: Bool,  // Its ledger has a line, even if all of that has been returned.
   requests: List<Summary>,
 }
 
@@ -47,7 +48,8 @@ fn SpecimenFile.new(db: State, user_id: Str, id: Str) -> SpecimenFile {
   requests =
     access.requests_for(db, id).map(((number, request)) => Summary(db, user_id, number, request))
   former_numbers = former_numbers_of(db, id, details.catalog_number)
-  SpecimenFile { id, details, former_numbers, stock: db.stock(id), requests }
+  is_fixed = db.line_count(id) > 0
+  SpecimenFile { id, details, former_numbers, stock: db.stock(id), is_fixed, requests }
 }
 
 // Oldest first, with one spelling of each, and without the number that it has now.

@@ -3,6 +3,7 @@ import server/scenarios { TestClient, anonymous, becomes_true, kill, start }
 import ../share/material { Amount }
 import ./account { signed_in }
 import ./decisions { backed, finalizing }
+import ./ledger { losing }
 import ./main { play }
 import ./people { invited }
 import ./records { CatalogNumber, Title }
@@ -167,7 +168,7 @@ test "one that's given up before any sample is free for another" {
   })
 }
 
-test "an edit can still be saved if a sample is approved while the amount is being corrected"
+test "an edit can still be saved if material is deducted while the amount is being corrected"
     with test_tabs {
   play(() => {
     museum = Museum()
@@ -176,14 +177,14 @@ test "an edit can still be saved if a sample is approved while the amount is bei
     tab.click("Edit")
     tab.type("Usable material (mg)", each("900", "", "lots"))
     tab.type("Description (optional)", "From Mauritius.")
-    museum.manager.send(finalizing([number]))
+    museum.manager.send(each(finalizing([number]), losing(museum, 100)))
     expect becomes_true(15s, () => tab.is_disabled("Usable material (mg)"))
 
     screen = tab.screen()
     tab.click("Save")
     expect museum.manager.send(Server.specimens.one(museum.dodo)).details
       == SpecimenDetails { ..described("Dodo", 1_000), description: "From Mauritius." }
-    expect screen.contains("A sample has just been approved, so the amount stays at 1,000 mg.")
+    expect screen.contains("Material has just been deducted, so the amount stays at 1,000 mg.")
   })
 }
 

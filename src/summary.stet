@@ -28,7 +28,7 @@ pub data Summary {
   proposal: Proposal,
   entered_at: Moment,
   standing: Standing,
-  is_bar_raised: Bool,  // by another request, which was finalized while this one waited
+  is_bar_raised: Bool,  // by an approval, an excess or a loss, while it waited
   my_choice: Choice?,
   decision: ShownDecision?,
 }

@@ -1,8 +1,8 @@
-// Asks a manager to confirm what finalizing will do, since it can't be undone.
+// Asks a manager to confirm what finalizing, a loss or an excess will do, since it can't be undone.
 import calls
 import locale
 import widgets/dialog
-import ../../share/material { Stock, mg }
+import ../../share/material { Amount, Stock, mg }
 import ../../share/voting { Standing }
 import ../../src/decisions { Terms }
 import ../../src/specimens
@@ -36,10 +36,18 @@ pub fn knock_on_effects(requests: [Summary], finalized: [Int], left: Stock) -> L
   effects
 }
 
-// Says what finalizing these in order would do now. Returns none if they wouldn't all pass.
-fn forecast(specimen_id: Text, finalized: List<Int>) -> Text? {
+// What a manager is about to take from a specimen.
+type Deduction = approval(finalized: List<Int>) | unvoted(Amount)
+
+// Says what it would do now. Returns none if it would be refused.
+fn forecast(specimen_id: Text, deduction: Deduction) -> Text? {
   file = await Server.specimens.one(specimen_id)
-  var left = file.stock
+  var left = file.stock, finalized = List<Int>()
+  match deduction {
+    :approval(numbers) => finalized = numbers
+    :unvoted(amount) => left = try left.after(amount)
+  }
+
   for number in finalized {
     request = try file.requests.first_where(it => it.number == number and it.decision is none)
     turn = Standing { ..request.standing, stock: left }
@@ -55,21 +63,34 @@ fn forecast(specimen_id: Text, finalized: List<Int>) -> Text? {
   sentences.join(" ")
 }
 
-// The question may stay open while others work, so it's asked again if it's no longer true.
 pub fn confirm(specimen_id: Text, finalized: List<Int>) -> Bool {
-  var told = await forecast(specimen_id, finalized)
+  told = await forecast(specimen_id, :approval(finalized))
     else fail calls.invalid("Something has just changed. Look again before you finalize.")
-  var preface = ""
-  while await dialog.confirm(
-    "Approve {named(finalized)}?",
-    detail: preface + told,
-    accept: "Approve and deduct",
-  ) {
-    // If they no longer pass, the server refuses them, and says why.
-    latest = await forecast(specimen_id, finalized) else return true
+  await ask(specimen_id, :approval(finalized), "Approve {named(finalized)}?", told)
+}
+
+// For a loss or an excess, from a form whose field is named "amount".
+pub fn confirm_unvoted(specimen_id: Text, amount: Amount, title: Text) -> Bool {
+  told = await forecast(specimen_id, :unvoted(amount))
+    else fail calls.invalid("That would deduct more than remains.", field: "amount")
+  await ask(specimen_id, :unvoted(amount), title, told)
+}
+
+// The question may stay open while others work, so it's asked again if it's no longer true.
+fn ask(specimen_id: Text, deduction: Deduction, title: Text, take first_told: Text) -> Bool {
+  (accept, done) = if deduction is :approval(_) {
+    ("Approve and deduct", "approved")
+  } else {
+    ("Record and deduct", "recorded")
+  }
+
+  var told = first_told, preface = ""
+  while await dialog.confirm(title, detail: preface + told, accept: accept) {
+    // If it can no longer be done, the server refuses it, and says why.
+    latest = await forecast(specimen_id, deduction) else return true
     if latest == told { return true }
     told = latest
-    preface = "Nothing is approved yet, since something changed while you were deciding. "
+    preface = "Nothing is {done} yet, since something changed while you were deciding. "
   }
 
   false

@@ -1,7 +1,7 @@
 // A bar as long as a specimen's original material, with a mark at the halfway point.
 import ../../share/material { Mass, Stock, mg }
 
-// From the left, it has what would remain, what's asked for, and what has already been cut.
+// From the left, it has what would remain, what's asked for, and what has already gone.
 pub view Gauge(stock: Stock, asked: Mass = 0, has_key: Bool = false, is_taken: Bool = false) {
   live sample: Mass = min(asked, stock.remaining)
   live left = Stock { original: stock.original, remaining: stock.remaining - @sample }
@@ -23,7 +23,7 @@ pub view Gauge(stock: Stock, asked: Mass = 0, has_key: Bool = false, is_taken: B
           if asked == 0 { "Remains" } else if is_taken { "Left" } else { "Would remain" }
         </li>
         if @sample > 0 { <li><i class="asked"></i>"This request"</li> }
-        if @gone > 0 { <li><i class="gone"></i>"Cut earlier"</li> }
+        if @gone > 0 { <li><i class="gone"></i>"Cut or lost"</li> }
       </ul>
     }
   </div>

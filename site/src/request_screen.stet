@@ -90,7 +90,7 @@ view DecisionNotice(decision: ShownDecision) {
 
 view RaisedNotice(is_out_of_reach: Bool) {
   <p class="alert warning" role="status">
-    "Another sample has been approved since this one was asked for. "
+    "Material has been deducted while this request waited, as its history shows. "
     if is_out_of_reach {
       "There's no longer enough left for it."
     } else {

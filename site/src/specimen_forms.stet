@@ -32,13 +32,12 @@ pub view NewSpecimenDialog(on.close) {
 pub view SpecimenEditor(file: SpecimenFile, on.close) {
   var draft = Draft.of(file.details)
   var is_overtaken = false
-  live is_cut = file.stock.remaining < file.stock.original
   live is_relabeled = @draft.name.value() != file.details.name
     or @draft.catalog_number.value() != file.details.catalog_number
 
   // A locked field would keep what was typed in it, and the form could never be saved.
   task take_back_correction {
-    run while @is_cut
+    run while file.is_fixed
 
     if @draft.original.value() != file.details.original {
       @draft.original.set(file.details.original)
@@ -56,10 +55,10 @@ pub view SpecimenEditor(file: SpecimenFile, on.close) {
       }
     >
       <h2>"Edit the specimen"</h2>
-      <SpecimenFields specimen={edit @draft} is_cut={@is_cut}/>
+      <SpecimenFields specimen={edit @draft} is_fixed={file.is_fixed}/>
       if @is_overtaken {
         <p class="alert warning" role="status">
-          "A sample has just been approved, so the amount stays at {mg(file.details.original)}."
+          "Material has just been deducted, so the amount stays at {mg(file.details.original)}."
         </p>
       }
       if @draft.original.value() != file.details.original and not file.requests.is_empty() {
@@ -80,7 +79,7 @@ pub view SpecimenEditor(file: SpecimenFile, on.close) {
   </Dialog>
 }
 
-view SpecimenFields(edit specimen: Draft<SpecimenDetails>, is_cut: Bool = false) {
+view SpecimenFields(edit specimen: Draft<SpecimenDetails>, is_fixed: Bool = false) {
   <Field label="Name" value={edit @specimen.name} required/>
   <div class="pair">
     <Field label="Catalog number" value={edit @specimen.catalog_number} required/>
@@ -90,11 +89,11 @@ view SpecimenFields(edit specimen: Draft<SpecimenDetails>, is_cut: Bool = false)
     label="Usable material (mg)"
     inputmode="decimal"
     value={edit @specimen.original}
-    disabled={is_cut}
+    disabled={is_fixed}
     required
   />
   <small class="muted">
-    "This is the original amount. It's fixed once a sample has been approved."
+    "This is the original amount. It's fixed by the first approval or loss."
   </small>
   <LongField label="Description (optional)" value={edit @specimen.description}/>
 }

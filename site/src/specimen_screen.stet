@@ -12,6 +12,7 @@ import ./archive_screen { DecisionTable }
 import ./finalizing
 import ./gauge { Gauge }
 import ./layout { Shell }
+import ./ledger_forms { LossDialog }
 import ./ledger_table { LedgerTable }
 import ./request_list { RequestList }
 import ./specimen_forms { SpecimenEditor }
@@ -89,6 +90,7 @@ view Material(stock: Stock, waiting: List<Summary>) {
 view ManagerButtons(file: SpecimenFile) {
   live decision = calls.deciding_on(file.details)
   var is_editing = false
+  var is_recording_loss = false
 
   action delete() {
     skip if running
@@ -104,15 +106,19 @@ view ManagerButtons(file: SpecimenFile) {
   }
 
   <div class="row">
-    if file.requests.is_empty() {
+    if file.requests.is_empty() and not file.is_fixed {
       <button class="ghost" on.click={delete()}>"Delete"</button>
     }
     <button class="ghost" on.click={@is_editing = true}>"Edit"</button>
     if file.stock.remaining > 0 {
+      <button class="ghost" on.click={@is_recording_loss = true}>"Record a loss"</button>
       <a class="button primary" href="/new-request?specimen={file.id}">"Enter a request"</a>
     }
   </div>
   if @is_editing {
     <SpecimenEditor file={file} on.close={@is_editing = false}/>
+  }
+  if @is_recording_loss {
+    <LossDialog specimen_id={file.id} on.close={@is_recording_loss = false}/>
   }
 }
