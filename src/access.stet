@@ -4,7 +4,7 @@
 // takes a `User` has already refused visitors, and one that takes `Staff` all but the managers.
 import calls
 import server/backend { User }
-import ./records { Request, Specimen }
+import ./records { Request, Return, Specimen }
 import ./roles { Role }
 import ./state { State }
 
@@ -45,4 +45,21 @@ pub fn requests_for(db: State, specimen_id: Str) -> List<(Int, Request)> {
 pub fn request_to_vote_on(db: State, user_id: Str, number: Int) -> Request {
   if not may_vote(db, user_id) { fail calls.forbidden("Only curators vote.") }
   waiting_request(db, number)
+}
+
+pub fn waiting_return(db: State, number: Int) -> Return {
+  saved = db.returns.get(number) else fail calls.not_found("There's no return with that number.")
+  if saved.answer is some(answer) {
+    fail calls.invalid("Return {number} has already been {answer.ruling.name}.")
+  }
+
+  saved
+}
+
+pub fn return_to_judge(db: State, user_id: Str, number: Int) -> Return {
+  if not may_vote(db, user_id) {
+    fail calls.forbidden("Only curators confirm or reject a return.")
+  }
+
+  waiting_return(db, number)
 }

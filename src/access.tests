@@ -10,6 +10,8 @@ import ./people { invited }
 import ./requests { entered, proposed }
 import ./specimens { recorded }
 import ./votes { vote }
+import ./ledger
+import ./returns
 
 with scenarios
 
@@ -27,6 +29,8 @@ const for_everyone = """
   /_calls/ledger/of_specimen
   """
 
+const for_curators = "/_calls/votes/cast /_calls/returns/reject"
+
 // This is called twice on each server, with different names.
 fn set_up_users(name: Str) -> Customer {
   manager = signed_in("manager")
@@ -38,13 +42,16 @@ fn set_up_users(name: Str) -> Customer {
 
   _ = recorded(manager, "Spare {name}", 100)
   vote(curator, entered(manager, recorded(manager, name, 100), 10), :approve)
+  broken = recorded(manager, "Broken {name}", 100)
+  manager.send(Server.ledger.record_loss(broken, 50, "Dropped."))
+  _ = manager.send(Server.returns.enter(broken, 1, 10, "Found."))
 
   Customer {
     people: [copy manager, copy curator, copy observer],
     refused: [
-      (manager, "/_calls/votes/cast"),
+      (manager, for_curators),
       (observer, "/_calls/* except {for_everyone}"),
-      (curator, "/_calls/* except {for_everyone} /_calls/votes/cast"),
+      (curator, "/_calls/* except {for_everyone} {for_curators}"),
       (
         leaver,
         "/_calls/* except /_calls/session /_calls/sign_out /_calls/account/sign_in /_calls/reset/*",
@@ -71,6 +78,7 @@ test "only a manager can tell what someone's email address is" {
     for outsider in [bo, anonymous()] {
       for call in ways_to_decide(1) { _ = outsider.post_call(call) }
       _ = outsider.post_call(Server.requests.revise(1, Edit.of(proposed(1), proposed(2))))
+      _ = outsider.post_call(Server.returns.enter("dodo", 1, 1, "Found."))
       _ = outsider.post_call(Server.account.rename(Edit.of("bo", "ann@example.com")))
     }
   })

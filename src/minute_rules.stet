@@ -3,7 +3,7 @@
 part of state
 
 fn check_minutes(before: State, after: State, edit tx: saved_state.Tx) {
-  State { names, curators, votes, ledger, minutes, .. } = after
+  State { names, curators, votes, ledger, returns, minutes, .. } = after
   are_signed = minutes.all_changes(before.minutes, (_, _, row) => {
     entry = row else return true
     entry.author_id == tx.user_id
@@ -33,6 +33,14 @@ fn check_minutes(before: State, after: State, edit tx: saved_state.Tx) {
 
   kept_losses = tx.keeps_rule("each loss is in the minutes", has_losses)
   proved require kept_losses
+
+  has_returns = returns.all_changes(before.returns, (number, _, row) => {
+    row is some(saved)
+      and has_new_entry(before, after, tx.now, entry => tells_of_return(entry, number, saved))
+  })
+
+  kept_returns = tx.keeps_rule("each return and its answer are in the minutes", has_returns)
+  proved require kept_returns
 
   has_seats = curators.all_changes(before.curators, (id, _, seat) => {
     name = names.get(id) else return false
@@ -112,6 +120,18 @@ fn tells_of_decision(entry: Entry, number: Int, decision: Decision) -> Bool {
 
 fn tells_of_loss(entry: Entry, loss: records.Loss) -> Bool {
   entry.deed.starts_with("recorded a loss of {mg(loss.amount)}, ") and entry.quote == loss.reason
+}
+
+fn tells_of_return(entry: Entry, number: Int, row: Return) -> Bool {
+  verb = match row.answer?.ruling {
+    none => "entered"
+    some(:confirmed) => "confirmed"
+    some(:rejected) => "rejected"
+    some(:withdrawn) => "withdrew"
+  }
+
+  entry.deed.starts_with("{verb} return {number}, of {mg(row.amount)} to ")
+    and entry.quote == (row.answer?.note else row.reason)
 }
 
 fn tells_of_seat(entry: Entry, name: Str, is_seated: Bool) -> Bool {

@@ -1,5 +1,6 @@
-// Mails a curator when a request needs their vote, or they're taken off the committee. A notice is
-// queued in the change that calls for it. It's written when it's sent, so its figures are current.
+// Mails a curator when a request or a return needs them, or they're taken off the committee. A
+// notice is queued in the change that calls for it. It's written when it's sent, so its figures are
+// current.
 import error
 import json { Json }
 import smtp
@@ -10,6 +11,7 @@ import ../share/material { mg }
 import ./mail_settings { Mailer }
 import ./state { database, State }
 
+// `number` is a request's, or in the queue of returns, a return's.
 data Notice { curator_id: Text, number: Int }
 Notice is Json { is_saved = true }
 
@@ -26,6 +28,19 @@ pub fn ask_for_votes(db: State, edit tx: Tx, number: Int) {
   }
 }
 
+data Returns {}
+
+Returns is jobs.Queue {
+  name = "returns"
+  Value = Notice
+}
+
+pub fn ask_to_confirm(db: State, edit tx: Tx, number: Int) {
+  for curator_id in db.committee() {
+    Returns {}.add(edit tx, "committee", Notice { curator_id, number })
+  }
+}
+
 // Each job is a former curator's id.
 data Removals {}
 Removals is jobs.Queue { name = "removals" }
@@ -34,12 +49,20 @@ pub fn tell_of_removal(edit tx: Tx, curator_id: Str) {
   Removals {}.add(edit tx, "committee", curator_id)
 }
 
-// These two run until the server stops. account_mail.stet logs what's wrong with the settings.
+// These run until the server stops. account_mail.stet logs what's wrong with the settings.
 pub fn send_calls_to_vote() {
   (mailer, site_url) = (mail_settings.mailer(), mail_settings.site_url()) catch _ { return }
   Notices {}.run_calls(database, :one_peer, job => {
     text = compose(database.state(), site_url, job.value) else return
     send(mailer, job.value.curator_id, "Request {job.value.number} needs your vote", text)
+  })
+}
+
+pub fn send_calls_to_confirm() {
+  (mailer, site_url) = (mail_settings.mailer(), mail_settings.site_url()) catch _ { return }
+  Returns {}.run_calls(database, :one_peer, job => {
+    text = compose_return(database.state(), site_url, job.value) else return
+    send(mailer, job.value.curator_id, "Return {job.value.number} is waiting for a curator", text)
   })
 }
 
@@ -88,6 +111,21 @@ fn compose(db: State, site_url: Href, notice: Notice) -> Text? {
   """
     Request {number} asks for a sample of {mg(standing.amount)}.
     That leaves {left.percent()} of the original, and needs {needed} of {standing.tally.curators} votes.
+
+    {link}
+
+    """
+}
+
+fn compose_return(db: State, site_url: Href, notice: Notice) -> Text? {
+  Notice { curator_id, number } = notice
+  row = try db.returns.get(number)
+  if row.answer is not none or not db.curators.has(curator_id) { return none }
+
+  link: Href = "{site_url}/specimens/{row.specimen_id}"
+  """
+    Return {number} would put {mg(row.amount)} back on a specimen, which can lower the bar on its requests.
+    It changes nothing until one curator confirms it, and any curator can reject it.
 
     {link}
 

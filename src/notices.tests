@@ -5,6 +5,7 @@ import ./ledger { losing }
 import ./main { play }
 import ./people { id_of, invited }
 import ./requests { change_amount, entered }
+import ./returns { returned }
 import ./specimens { amend }
 import ./votes { Museum, approve_by, give_role, vote }
 
@@ -57,6 +58,22 @@ test "a loss sends the same mail, and only about a bar that it raises" {
     expect mail_counts(since) == [0, 0, 1, 0]
     expect last_as_reply(since.outgoing_calls("MAIL cy@example.com")).body.lines()[1]
       == "That leaves 40% of the original, and needs 3 of 3 votes."
+  })
+}
+
+test "the curators are mailed when a return waits" {
+  play(() => {
+    (museum, _) = (Museum(), invited("olive"))
+    museum.manager.send(losing(museum, 300))
+    since = checkpoint()
+    _ = returned(museum, 12.5, against: 1)
+    expect mail_counts(since) == [1, 1, 1, 0]
+    expect last_as_reply(since.outgoing_calls("MAIL cy@example.com")).body.lines() == [
+      "Return 1 would put 12.5 mg back on a specimen, which can lower the bar on its requests.",
+      "It changes nothing until one curator confirms it, and any curator can reject it.",
+      "",
+      "https://app.example/specimens/{museum.dodo}",
+    ]
   })
 }
 

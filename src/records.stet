@@ -154,6 +154,36 @@ pub Line is store.Row {
 data LineV1 { request: Int, left: Mass }
 pub LineV1 is store.Row
 
+// ## Returns
+
+pub table Ruling | title: Str  | tone: Literal {
+  confirmed      | "Confirmed" | "success"
+  rejected       | "Rejected"  | "danger"
+  withdrawn      | "Withdrawn" | ""
+}
+
+pub data Answer { ruling: Ruling, note: Remarks, user_id: Text, made_at: Moment }
+
+pub data Return {
+  specimen_id: Text,
+  against: Int,  // the place of a loss or an approval in that specimen's ledger
+  amount: Amount,
+  reason: Reason,
+  manager_id: Text,
+  entered_at: Moment,
+  answer: Answer? = none,  // It's waiting until it has one.
+}
+
+// `waiting` is by the specimen's id.
+pub data ReturnIndexes { line: store.Index<(Text, Int)>, waiting: store.Index<Text> }
+
+pub ReturnIndexes is store.Indexes<Int, Return> {
+  fn add_keys(edit self, _number: Int, row: Return) {
+    @line.add((row.specimen_id, row.against))
+    if row.answer is none { @waiting.add(row.specimen_id) }
+  }
+}
+
 // ## Minutes
 
 // `author` is the name that they had at the time.

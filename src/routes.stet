@@ -11,6 +11,7 @@ import ./notices
 import ./people
 import ./requests
 import ./reset
+import ./returns
 import ./specimens
 import ./state { database }
 import ./votes
@@ -33,11 +34,13 @@ pub fn add(edit router: backend.Router) {
   people.add_routes(edit router)
   requests.add_routes(edit router)
   reset.add_routes(edit router)
+  returns.add_routes(edit router)
   specimens.add_routes(edit router)
   votes.add_routes(edit router)
   backend.add_sign_out(edit router, database)
   router.background(() => account_mail.send_links(database))
   router.background(() => notices.send_calls_to_vote())
+  router.background(() => notices.send_calls_to_confirm())
   router.background(() => notices.send_removals())
 }
 

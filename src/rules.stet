@@ -18,6 +18,7 @@ pub State is saved_state.Stored {
       requests: _,
       votes: _,
       ledger: _,
+      returns: _,
       minutes,
     } = after
 
@@ -28,6 +29,7 @@ pub State is saved_state.Stored {
     check_votes(before, after, edit tx)
     check_approvals(before, after, edit tx)
     check_ledger(before, after, edit tx)
+    check_returns(before, after, edit tx)
     check_decisions(before, after, edit tx)
 
     // Keep a rule here. Without one, the helpers' proofs aren't passed on to each mutation.

@@ -4,16 +4,17 @@ part rules
 part approval_rules
 part decision_rules
 part ledger_rules
+part return_rules
 part minute_rules
 
 import server/members
 import server/saved_state
 import server/store
-import ../share/material { Mass, Stock, mg }
+import ../share/material { Mass, Milligrams, Stock, mg }
 import ../share/voting { Standing, Tally }
 import ./records {
   Ballot, Choice, Decision, Entry, EntryIndexes, FormerNumberIndexes, Line, Request, RequestIndexes,
-  Specimen, SpecimenDetails, SpecimenIndexes, UserName, Vote,
+  Return, ReturnIndexes, Specimen, SpecimenDetails, SpecimenIndexes, UserName, Vote,
 }
 import ./roles { Role }
 
@@ -34,6 +35,8 @@ pub type State {
   // The ledgers, by the specimen's id and a place that counts from 1. The last line of a ledger is
   // the only record of what remains.
   pub ledger: store.Table<(Text, Int), Line> = store.Table(),
+  // By their numbers, which count from 1.
+  pub returns: store.Table<Int, Return, store.InMemory, ReturnIndexes> = store.Table(),
   pub minutes: store.Table<Text, Entry, store.InMemory, EntryIndexes> = store.Table(),
 }
 
@@ -97,6 +100,21 @@ pub fn State.stock_after(self, specimen_id: Str, lines: Int) -> Stock {
   if lines == 0 { return Stock { original, remaining: original } }
   line = @ledger.get((specimen_id, lines)) else panic("a ledger has no gaps")
   Stock { original, remaining: line.left }
+}
+
+// What a loss took. Returns none if that line can't have a return.
+pub fn State.taken_at(self, specimen_id: Str, place: Int) -> Mass? {
+  match (try @ledger.get((specimen_id, place))).cause {
+    :loss(loss) => loss.amount
+    else => none
+  }
+}
+
+// The total of a line's returns that are confirmed or waiting.
+pub fn State.claimed_back(self, specimen_id: Str, place: Int) -> Milligrams {
+  @returns.all_with_key(it => it.line, (specimen_id, place)).values().sum(row => {
+    if row.answer?.ruling is none | some(:confirmed) { row.amount } else { Milligrams(0) }
+  })
 }
 
 pub fn State.committee(self) -> List<Text> { @curators.all().keys() }

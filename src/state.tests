@@ -1,6 +1,5 @@
 // These tests break each rule on purpose. The mutations never do, so nothing else would notice if
 // one were weakened or removed.
-import ../share/material { Milligrams }
 import ./records { Label }
 import ./requests { proposed }
 
@@ -359,6 +358,81 @@ test "only a manager records a loss, and in their own name" {
   expect museum.as_manager(db => force_loss(edit db, 40, left: 60, manager_id: "max")) == rule
 }
 
+// ## Returns
+
+// Mary enters a return against that line of the dodo's ledger.
+fn put_return(edit db: State, amount: Int, against: Int = 1, manager_id: Str = "mary") {
+  number = db.returns.size() + 1
+  db.returns.put(number, Return {
+    specimen_id: "dodo",
+    against,
+    amount: Milligrams(amount),
+    reason: "Found.",
+    manager_id,
+    entered_at: Moment.epoch(),
+  })
+
+  put_entry(edit db, "mary", "entered return {number}, of {amount} mg to Dodo", quote: "Found.")
+}
+
+fn put_answer(edit db: State, user_id: Str, ruling: records.Ruling, number: Int = 1) {
+  answer = records.Answer { ruling, note: "", user_id, made_at: Moment.epoch() }
+  _ = db.returns.update(number, it => { it.answer = answer })
+  verb = ["confirmed", "rejected", "withdrew"][Int(ruling)]
+  amount = db.returns.get(number)?.amount else panic("it was entered")
+  put_entry(edit db, user_id, "{verb} return {number}, of {mg(amount)} to Dodo")
+}
+
+// The dodo has lost 40 mg, and a return of 10 mg of that is waiting.
+fn with_return() -> Museum {
+  var museum = Museum(2)
+  force_loss(edit museum.db, 40, left: 60)
+  put_return(edit museum.db, 10)
+  museum
+}
+
+test "a manager enters a return, and it then waits" {
+  (museum, rule) = (with_return(), "a manager enters a return, and it then waits")
+  expect museum.verdict(:curator, "mary", db => put_return(edit db, 5)) == rule
+  expect museum.as_manager(db => put_return(edit db, 5, manager_id: "max")) == rule
+  expect museum.as_manager(db => {
+    put_return(edit db, 5)
+    put_answer(edit db, "mary", :withdrawn, 2)
+  }) == rule
+}
+
+test "a return only changes by its first answer" {
+  rule = "a return only changes by its first answer"
+  var museum = with_return()
+  expect museum.as_manager(db => db.returns.remove(1)) == rule
+  expect museum.as_manager(db => {
+    _ = db.returns.update(1, it => { it.amount = 40 })
+  }) == rule
+
+  put_answer(edit museum.db, museum.curators[0], :rejected)
+  expect museum.as_manager(db => put_answer(edit db, "mary", :withdrawn)) == rule
+}
+
+test "nothing gets back more than it took" {
+  rule = "nothing gets back more than it took"
+  var museum = with_return()
+  expect museum.as_manager(db => put_return(edit db, 30)) == "allowed"
+  expect museum.as_manager(db => put_return(edit db, 31)) == rule
+  expect museum.as_manager(db => put_return(edit db, 1, against: 2)) == rule
+  put_answer(edit museum.db, "mary", :withdrawn)
+  expect museum.as_manager(db => put_return(edit db, 40)) == "allowed"
+}
+
+test "a return is answered by someone who may" {
+  (museum, rule) = (with_return(), "a return is answered by someone who may")
+  (ann, bo) = (museum.curators[0], museum.curators[1])
+  expect museum.verdict(:curator, ann, db => put_answer(edit db, ann, :rejected)) == "allowed"
+  expect museum.verdict(:curator, ann, db => put_answer(edit db, bo, :rejected)) == rule
+  expect museum.verdict(:curator, ann, db => put_answer(edit db, ann, :withdrawn)) == rule
+  expect museum.as_manager(db => put_answer(edit db, "mary", :withdrawn)) == "allowed"
+  expect museum.as_manager(db => put_answer(edit db, "mary", :rejected)) == rule
+}
+
 // ## What a decision records
 
 // Decides request 1, and then alters the record of that in the same change.
@@ -539,6 +613,14 @@ test "each loss is in the minutes" {
     force_loss(edit db, 40, left: 60)
     slip.make(edit db, wrong_deed: "recorded a loss of 4 mg, leaving less")
   }) == "each loss is in the minutes"
+}
+
+test "each return and its answer are in the minutes" {
+  (slip, is_answer) = (each(Slip.left_out, :wrong_deed, :wrong_quote), each(true, false))
+  expect with_return().as_manager(db => {
+    if is_answer { put_answer(edit db, "mary", :withdrawn) } else { put_return(edit db, 5) }
+    slip.make(edit db, wrong_deed: "entered return 1, of 10 mg to Dodo")
+  }) == "each return and its answer are in the minutes"
 }
 
 // Disables or enables the only curator's account, and moves their seat to match.
