@@ -63,3 +63,12 @@ pub fn return_to_judge(db: State, user_id: Str, number: Int) -> Return {
 
   waiting_return(db, number)
 }
+
+pub fn return_to_confirm(db: State, user_id: Str, number: Int) -> Return {
+  saved = return_to_judge(db, user_id, number)
+  if saved.manager_id == user_id {
+    fail calls.forbidden("You entered this return, so another curator has to confirm it.")
+  }
+
+  saved
+}

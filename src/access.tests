@@ -29,7 +29,9 @@ const for_everyone = """
   /_calls/ledger/of_specimen
   """
 
-const for_curators = "/_calls/votes/cast /_calls/returns/reject"
+const for_curators = """
+  /_calls/votes/cast /_calls/returns/to_confirm /_calls/returns/confirm /_calls/returns/reject
+  """
 
 // This is called twice on each server, with different names.
 fn set_up_users(name: Str) -> Customer {

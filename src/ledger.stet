@@ -7,7 +7,7 @@ import ../share/voting
 import ./access
 import ./minutes
 import ./notices
-import ./records { Cause, Line, Loss, Reason }
+import ./records { Answer, Cause, Line, Loss, Reason }
 import ./state { State }
 
 export mutation record_loss(
@@ -53,6 +53,7 @@ pub fn announce_raised_bars(
 pub table Kind | title: Str {
   approval     | "Approval"
   loss         | "Loss"
+  returned     | "Return"
 }
 
 pub data ShownLine {
@@ -61,7 +62,7 @@ pub data ShownLine {
   made_at: Moment,
   amount: Mass,
   left: Mass,
-  person: Text,  // who made it
+  person: Text,  // who made it, or confirmed it
   request: Int?,
   reason: Text,
 }
@@ -83,12 +84,18 @@ fn origin_of(db: State, cause: Cause) -> Origin {
       made_at,
       reason,
     }
+    :returned(number) => {
+      row = db.returns.get(number) else panic("a return's line has its return")
+      Answer { user_id, made_at, .. } = row.answer else panic("it has been confirmed")
+      Origin { kind: :returned, user_id, made_at, reason: row.reason }
+    }
   }
 }
 
 fn ShownLine.new(db: State, specimen_id: Str, place: Int, line: Line) -> ShownLine {
   Origin { kind, user_id, made_at, request, reason } = origin_of(db, line.cause)
-  amount = db.stock_after(specimen_id, place - 1).remaining - line.left
+  earlier = db.stock_after(specimen_id, place - 1).remaining
+  amount = if kind is :returned { line.left - earlier } else { earlier - line.left }
   person = db.name_of(user_id)
   ShownLine { place, kind, made_at, amount, left: line.left, person, request, reason }
 }

@@ -39,6 +39,10 @@ fn State.follows_on(self, specimen_id: Str, place: Int, line: Line) -> Bool {
       and request.decision?.outcome == :approved(place)
       and line.left == available - request.proposal.amount
     :loss(loss) => line.left == available - loss.amount
+    :returned(number) => @returns.get(number) is some(row)
+      and row.specimen_id == specimen_id
+      and row.answer?.ruling == :confirmed
+      and line.left == available + row.amount
   }
 }
 
@@ -46,4 +50,8 @@ fn State.follows_on(self, specimen_id: Str, place: Int, line: Line) -> Bool {
 fn State.left_before(self, specimen_id: Str, place: Int) -> Mass? {
   if place == 1 { return (try @specimens.get(specimen_id)).details.original }
   if place > 1 { @ledger.get((specimen_id, place - 1))?.left } else { none }
+}
+
+fn State.last_cause(self, specimen_id: Str) -> records.Cause? {
+  @ledger.get((specimen_id, @ledger.count_under(specimen_id)))?.cause
 }

@@ -5,7 +5,7 @@ import ./ledger { losing }
 import ./main { play }
 import ./people { id_of, invited }
 import ./requests { change_amount, entered }
-import ./returns { returned }
+import ./returns { confirming, returned }
 import ./specimens { amend }
 import ./votes { Museum, approve_by, give_role, vote }
 
@@ -74,6 +74,24 @@ test "the curators are mailed when a return waits" {
       "",
       "https://app.example/specimens/{museum.dodo}",
     ]
+  })
+}
+
+test "the committee is asked again about a request whose votes a return sets aside" {
+  play(() => {
+    museum = Museum()
+    museum.manager.send(losing(museum, 400))
+    _ = (
+      backed(museum, 200, votes: 2),
+      backed(museum, 10, votes: 0),
+      returned(museum, 400, against: 1),
+    )
+    wait(1m)
+    since = checkpoint()
+    museum.ann.send(confirming(1, eased: [1]))
+    expect mail_counts(since) == [1, 1, 1, 0]
+    expect last_as_reply(since.outgoing_calls("MAIL ann@example.com")).body.lines()[1]
+      == "That leaves 80% of the original, and needs 2 of 3 votes."
   })
 }
 

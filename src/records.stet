@@ -89,7 +89,8 @@ pub data Request {
   // This goes up when what the curators are asked changes. Only votes on the latest one count.
   revision: Int = 1,
   entered_at: Moment,
-  lines_before: Int = 0,       // How long the specimen's ledger was when this amount was asked for.
+  // How long the ledger was when this amount was asked for, or when a return last lowered its bar.
+  lines_before: Int = 0,
   decision: Decision? = none,  // It's waiting until it has one.
 }
 
@@ -140,7 +141,7 @@ pub data Decision {
 // Damage, a low weighing, or a cut that was made before the specimen was registered.
 pub data Loss { amount: Amount, reason: Reason, manager_id: Text, made_at: Moment }
 
-pub type Cause = approval(request: Int) | loss(Loss)
+pub type Cause = approval(request: Int) | loss(Loss) | returned(number: Int)
 
 // A line in a specimen's ledger: what changed its material, and what that left.
 pub data Line { cause: Cause, left: Mass }

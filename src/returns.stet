@@ -1,11 +1,12 @@
 // Material that comes back. A return can lower the bar, so it waits for a curator to confirm it.
-import calls
-import server/backend { Staff, Tx }
-import ../share/material { Amount, mg }
+import calls { Seen }
+import server/backend { Staff, Tx, User }
+import ../share/material { Amount, Stock, mg }
+import ../share/voting
 import ./access
 import ./minutes
 import ./notices
-import ./records { Answer, Reason, Remarks, Return, Ruling }
+import ./records { Answer, Line, Reason, Remarks, Request, Return, Ruling }
 import ./state { State }
 
 // `against` is the place of a loss or an approval in the ledger. Returns the new return's number.
@@ -31,6 +32,56 @@ export mutation enter(
   record(edit db, edit tx, "entered", number, row, reason)
   notices.ask_to_confirm(db, edit tx, number)
   number
+}
+
+// What a curator agrees to: a return, and the requests whose votes confirming it sets aside.
+pub data Confirmation { number: Int, eased: List<Int> }
+
+export query to_confirm(user: User, db: State, number: Int) -> Confirmation {
+  Confirmation { number, eased: eased_by(db, access.return_to_confirm(db, user.id, number)) }
+}
+
+export mutation confirm(edit db: State, edit tx: Tx, seen: Seen<Confirmation>) {
+  number = seen.value.number
+  row = access.return_to_confirm(db, tx.user_id, number)
+  eased = eased_by(db, row)
+  seen.check_unchanged(
+    Confirmation { number, eased },
+    "Nothing was confirmed, since the votes that it would set aside have changed. Look again.",
+  )
+
+  left = stock_with(db, row).remaining
+  db.add_line(row.specimen_id, Line { cause: :returned(number), left })
+  answer(edit db, edit tx, number, row, :confirmed, note: "")
+  record(edit db, edit tx, "confirmed", number, row, quote: "")
+  for request in eased { ask_again(edit db, edit tx, request, number) }
+}
+
+// What the specimen has once this waiting return is confirmed.
+fn stock_with(db: State, row: Return) -> Stock {
+  Stock { original, remaining } = db.stock(row.specimen_id)
+  Stock { original, remaining: remaining + row.amount }
+}
+
+// The waiting requests whose bar it would lower. More material never raises one.
+fn eased_by(db: State, row: Return) -> List<Int> {
+  (stock, restored) = (db.stock(row.specimen_id), stock_with(db, row))
+  db.waiting_for(row.specimen_id).filter(number => {
+    amount = db.requests.get(number)?.proposal.amount else panic("an index only has saved rows")
+    voting.bar_for(restored, amount) != voting.bar_for(stock, amount)
+  })
+}
+
+fn ask_again(edit db: State, edit tx: Tx, number: Int, return_number: Int) {
+  saved = access.request(db, number)
+  lines_before = db.line_count(saved.specimen_id)
+  db.requests.put(number, Request { ..saved, revision: saved.revision + 1, lines_before })
+
+  bar = voting.bar_for(db.stock(saved.specimen_id), saved.proposal.amount)
+  effect = if bar == :majority { "needs only a majority" } else { "fits again" }
+  deed = "confirmed return {return_number}, so request {number} now {effect}, which sets aside any votes on it"
+  minutes.record(edit db, edit tx, deed, request: number)
+  notices.ask_for_votes(db, edit tx, number)
 }
 
 // A return's figures never change, so its number says all that was seen.

@@ -67,7 +67,13 @@ fn check_roles(before: State, after: State, edit tx: saved_state.Tx) {
   leaves_records_alone = curators.all_changes(before.curators, (_, _, _) => false)
     and specimens.all_changes(before.specimens, (_, _, _) => false)
     and former_numbers.all_changes(before.former_numbers, (_, _, _) => false)
-    and requests.all_changes(before.requests, (_, _, _) => false)
+    and requests.all_changes(before.requests, (_, old_row, new_row) => {
+      // A curator who confirms a return sets aside the votes on the requests that it eases.
+      (some(was), some(now)) = (old_row, new_row) else return false
+      now == Request { ..was, revision: was.revision + 1, lines_before: now.lines_before }
+        and is_eased(before, after, was)
+    })
+
   kept_managers =
     tx.keeps_rule("only a manager keeps the records", is_manager or leaves_records_alone)
   proved require kept_managers

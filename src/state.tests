@@ -433,6 +433,63 @@ test "a return is answered by someone who may" {
   expect museum.as_manager(db => put_answer(edit db, "mary", :rejected)) == rule
 }
 
+// Confirms return 1, and sets aside the votes on just those requests.
+fn force_return(edit db: State, user_id: Str, left: Int = 70, setting_aside: [Int] = []) {
+  put_answer(edit db, user_id, :confirmed)
+  db.add_line("dodo", Line { cause: :returned(1), left: Milligrams(left) })
+  for number in setting_aside {
+    _ = db.requests.update(number, it => { it.revision += 1 })
+  }
+}
+
+test "a return is confirmed by a curator who didn't enter it, and adds its amount once" {
+  var museum = with_return()
+  (ann, bo) = (copy museum.curators[0], copy museum.curators[1])
+  _ = museum.db.returns.update(1, it => { it.manager_id = bo })
+  (answered, rises) =
+    ("a return is answered by someone who may", "material only rises by a curator's confirming")
+  expect museum.verdict(:curator, ann, db => force_return(edit db, ann)) == "allowed"
+  expect museum.verdict(:curator, bo, db => force_return(edit db, bo)) == answered
+  expect museum.as_manager(db => force_return(edit db, "mary")) == answered
+  expect museum.verdict(:curator, ann, db => put_answer(edit db, ann, :confirmed)) == answered
+  expect museum.verdict(:curator, ann, db => force_return(edit db, ann, left: 71))
+    == "a line follows on from what the last one left"
+
+  again = Line { cause: :returned(1), left: 80 }
+  expect museum.verdict(:curator, ann, db => {
+    force_return(edit db, ann)
+    db.add_line("dodo", again)
+  }) == rises
+
+  force_return(edit museum.db, ann)
+  expect museum.verdict(:curator, ann, db => db.add_line("dodo", again)) == rises
+}
+
+test "a return sets aside the votes on just the requests whose bar it lowers" {
+  // It takes what remains from 60 mg to 70 mg.
+  (amount, is_lowered) = each(
+    (10, false),
+    (11, true),
+    (20, true),
+    (21, false),
+    (60, false),
+    (61, true),
+    (70, true),
+    (71, false),
+  )
+  var museum = with_return()
+  ann = copy museum.curators[0]
+  museum.db.requests.put(1, asking_for(amount))
+  expect museum.verdict(:curator, ann, db => force_return(edit db, ann))
+    == if is_lowered { "a return that lowers a bar sets votes aside" } else { "allowed" }
+  expect museum.verdict(:curator, ann, db => force_return(edit db, ann, setting_aside: [1]))
+    == if is_lowered { "allowed" } else { "only a manager keeps the records" }
+  expect museum.verdict(:curator, ann, db => {
+    force_return(edit db, ann)
+    db.requests.put(1, Request { ..asking_for(5), revision: 2 })
+  }) == "only a manager keeps the records"
+}
+
 // ## What a decision records
 
 // Decides request 1, and then alters the record of that in the same change.

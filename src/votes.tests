@@ -363,7 +363,7 @@ test "a curator whose vote was set aside is told so, and asked again" with test_
     change_amount(manager, 1, 20)
     tab = ann.open_tab("/requests/1")
     expect tab.texts(css(".voters del, .voters .warning"))
-      == ["Approve", "Not counted: cast before the request or its specimen was changed"]
+      == ["Approve", "Not counted: cast before an edit, or a return that lowered the bar"]
     expect tab.is_visible("Cast my vote")
   })
 }

@@ -26,7 +26,7 @@ pub view LedgerTable(lines: List<ShownLine>) {
           if not line.reason.is_blank() { <small class="prose">{line.reason}</small> }
         </div>
         "made_at" => "{locale.moment_date(line.made_at)}"
-        "amount" => "−{mg(line.amount)}"
+        "amount" => "{if line.kind is :returned { "+" } else { "−" }}{mg(line.amount)}"
         "left" => "{mg(line.left)}"
         else => "{@table.cell_text(line, field)}"
       }

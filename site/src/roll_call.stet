@@ -98,7 +98,7 @@ fn caveat(vote: ShownVote, remaining: Mass) -> Text? {
   match vote.weight {
     :left_committee => "Not counted: they left the committee"
     :seat_kept => "Left the committee, but their seat counts as withholding approval"
-    :request_changed => "Not counted: cast before the request or its specimen was changed"
+    :request_changed => "Not counted: cast before an edit, or a return that lowered the bar"
     :counts if vote.remaining > remaining => "Cast when {mg(vote.remaining)} remained"
     :counts => none
   }
