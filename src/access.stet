@@ -4,7 +4,7 @@
 // takes a `User` has already refused visitors, and one that takes `Staff` all but the managers.
 import calls
 import server/backend { User }
-import ./records { Request, Return, Specimen }
+import ./records { Request, Return, Sample, Specimen }
 import ./roles { Role }
 import ./state { State }
 
@@ -45,6 +45,12 @@ pub fn requests_for(db: State, specimen_id: Str) -> List<(Int, Request)> {
 pub fn request_to_vote_on(db: State, user_id: Str, number: Int) -> Request {
   if not may_vote(db, user_id) { fail calls.forbidden("Only curators vote.") }
   waiting_request(db, number)
+}
+
+// For a request that has been approved.
+pub fn uncut_sample(db: State, number: Int) -> Sample {
+  if db.samples.get(number) is some(sample) and sample.cut is none { return sample }
+  fail calls.invalid("Request {number}'s cut has already been recorded.")
 }
 
 pub fn waiting_return(db: State, number: Int) -> Return {

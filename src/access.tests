@@ -12,6 +12,7 @@ import ./specimens { recorded }
 import ./votes { vote }
 import ./ledger
 import ./returns
+import ./samples
 
 with scenarios
 
@@ -81,6 +82,7 @@ test "only a manager can tell what someone's email address is" {
       for call in ways_to_decide(1) { _ = outsider.post_call(call) }
       _ = outsider.post_call(Server.requests.revise(1, Edit.of(proposed(1), proposed(2))))
       _ = outsider.post_call(Server.returns.enter("dodo", 1, 1, "Found."))
+      _ = outsider.post_call(Server.samples.record_cut(1, 1, "The saw."))
       _ = outsider.post_call(Server.account.rename(Edit.of("bo", "ann@example.com")))
     }
   })

@@ -6,7 +6,7 @@ import ../share/voting { Standing }
 import ./access
 import ./ledger
 import ./minutes
-import ./records { Decision, Line, Outcome, Reason, Remarks, Request }
+import ./records { Decision, Line, Outcome, Reason, Remarks, Request, Sample }
 import ./state { State }
 
 // Which request a manager saw, and in what wording. The votes and the material aren't in it,
@@ -105,6 +105,8 @@ fn approve(edit db: State, edit tx: Tx, number: Int) {
     cause: :approval(number),
     left: left.remaining,
   })
+
+  db.samples.insert(number, Sample { specimen_id: request.specimen_id })
 
   votes = "{standing.tally.approving} of {standing.tally.curators} in favor"
   rest = "{mg(left.remaining)} of {db.details_of(request.specimen_id).name}"

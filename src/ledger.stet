@@ -7,7 +7,8 @@ import ../share/voting
 import ./access
 import ./minutes
 import ./notices
-import ./records { Answer, Cause, Line, Loss, Reason }
+import ./records { Answer, Cause, Cut, Line, Loss, Reason }
+import ./returns
 import ./state { State }
 
 export mutation record_loss(
@@ -52,6 +53,7 @@ pub fn announce_raised_bars(
 
 pub table Kind | title: Str {
   approval     | "Approval"
+  excess       | "Beyond the approval"
   loss         | "Loss"
   returned     | "Return"
 }
@@ -78,6 +80,11 @@ fn origin_of(db: State, cause: Cause) -> Origin {
       decision = db.requests.get(request)?.decision else panic("an approval has its decision")
       Origin { kind: :approval, user_id: decision.manager_id, made_at: decision.made_at, request }
     }
+    :excess(request) => {
+      Cut { manager_id, made_at, reason, .. } =
+        db.samples.get(request)?.cut else panic("an excess has its cut")
+      Origin { kind: :excess, user_id: manager_id, made_at, request, reason }
+    }
     :loss(Loss { manager_id, made_at, reason, .. }) => Origin {
       kind: :loss,
       user_id: manager_id,
@@ -87,7 +94,13 @@ fn origin_of(db: State, cause: Cause) -> Origin {
     :returned(number) => {
       row = db.returns.get(number) else panic("a return's line has its return")
       Answer { user_id, made_at, .. } = row.answer else panic("it has been confirmed")
-      Origin { kind: :returned, user_id, made_at, reason: row.reason }
+      Origin {
+        kind: :returned,
+        user_id,
+        made_at,
+        request: returns.request_of(db, row),
+        reason: row.reason,
+      }
     }
   }
 }

@@ -38,6 +38,11 @@ fn State.follows_on(self, specimen_id: Str, place: Int, line: Line) -> Bool {
       and request.specimen_id == specimen_id
       and request.decision?.outcome == :approved(place)
       and line.left == available - request.proposal.amount
+    :excess(number) => @requests.get(number) is some(request)
+      and request.specimen_id == specimen_id
+      and @samples.get(number)?.cut is some(cut)
+      and cut.amount > request.proposal.amount
+      and line.left == available - (cut.amount - request.proposal.amount)
     :loss(loss) => line.left == available - loss.amount
     :returned(number) => @returns.get(number) is some(row)
       and row.specimen_id == specimen_id

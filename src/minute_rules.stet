@@ -3,7 +3,7 @@
 part of state
 
 fn check_minutes(before: State, after: State, edit tx: saved_state.Tx) {
-  State { names, curators, votes, ledger, returns, minutes, .. } = after
+  State { names, curators, votes, samples, ledger, returns, minutes, .. } = after
   are_signed = minutes.all_changes(before.minutes, (_, _, row) => {
     entry = row else return true
     entry.author_id == tx.user_id
@@ -25,6 +25,14 @@ fn check_minutes(before: State, after: State, edit tx: saved_state.Tx) {
   has_decisions = has_each_decision(before, after)
   kept_decisions = tx.keeps_rule("each decision is in the minutes", has_decisions)
   proved require kept_decisions
+
+  has_cuts = samples.all_changes(before.samples, (number, _, row) => {
+    cut = row?.cut else return true
+    has_new_entry(before, after, tx.now, entry => tells_of_cut(entry, number, cut))
+  })
+
+  kept_cuts = tx.keeps_rule("each cut is in the minutes", has_cuts)
+  proved require kept_cuts
 
   has_losses = ledger.all_changes(before.ledger, (_, _, line) => {
     some(:loss(loss)) = line?.cause else return true
@@ -116,6 +124,12 @@ fn tells_of_decision(entry: Entry, number: Int, decision: Decision) -> Bool {
     :declined => entry.deed == "declined request {number}"
     :withdrawn => entry.deed == "withdrew request {number}"
   }
+}
+
+fn tells_of_cut(entry: Entry, number: Int, cut: records.Cut) -> Bool {
+  entry.request == number
+    and entry.deed.starts_with("recorded a cut of {mg(cut.amount)} for request {number}, ")
+    and entry.quote == cut.reason
 }
 
 fn tells_of_loss(entry: Entry, loss: records.Loss) -> Bool {

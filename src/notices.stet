@@ -1,6 +1,6 @@
-// Mails a curator when a request or a return needs them, or they're taken off the committee. A
-// notice is queued in the change that calls for it. It's written when it's sent, so its figures are
-// current.
+// Mails a curator when a request or a return needs them, when a cut goes beyond its approval, or
+// when they're taken off the committee. A notice is queued in the change that calls for it. It's
+// written when it's sent, so its figures are current.
 import error
 import json { Json }
 import smtp
@@ -41,6 +41,19 @@ pub fn ask_to_confirm(db: State, edit tx: Tx, number: Int) {
   }
 }
 
+data Excesses {}
+
+Excesses is jobs.Queue {
+  name = "excesses"
+  Value = Notice
+}
+
+pub fn tell_of_excess(db: State, edit tx: Tx, number: Int) {
+  for curator_id in db.committee() {
+    Excesses {}.add(edit tx, "committee", Notice { curator_id, number })
+  }
+}
+
 // Each job is a former curator's id.
 data Removals {}
 Removals is jobs.Queue { name = "removals" }
@@ -63,6 +76,19 @@ pub fn send_calls_to_confirm() {
   Returns {}.run_calls(database, :one_peer, job => {
     text = compose_return(database.state(), site_url, job.value) else return
     send(mailer, job.value.curator_id, "Return {job.value.number} is waiting for a curator", text)
+  })
+}
+
+pub fn send_excesses() {
+  (mailer, site_url) = (mail_settings.mailer(), mail_settings.site_url()) catch _ { return }
+  Excesses {}.run_calls(database, :one_peer, job => {
+    text = compose_excess(database.state(), site_url, job.value) else return
+    send(
+      mailer,
+      job.value.curator_id,
+      "Request {job.value.number} was cut beyond its approval",
+      text,
+    )
   })
 }
 
@@ -126,6 +152,22 @@ fn compose_return(db: State, site_url: Href, notice: Notice) -> Text? {
   """
     Return {number} would put {mg(row.amount)} back on a specimen, which can lower the bar on its requests.
     It changes nothing until one curator confirms it, and any curator can reject it.
+
+    {link}
+
+    """
+}
+
+fn compose_excess(db: State, site_url: Href, notice: Notice) -> Text? {
+  Notice { curator_id, number } = notice
+  if not db.curators.has(curator_id) { return none }
+
+  approved = (try db.requests.get(number)).proposal.amount
+  cut = try db.samples.get(number)?.cut
+  link: Href = "{site_url}/requests/{number}"
+  """
+    Request {number} was approved for {mg(approved)}, and {mg(cut.amount)} came off.
+    The {mg(cut.amount - approved)} beyond the approval has been deducted.
 
     {link}
 

@@ -1,4 +1,5 @@
 import server/scenarios { Checkpoint, checkpoint, last_as_reply, wait }
+import ../share/material { Mass }
 import ./account { signed_in }
 import ./decisions { backed, finalizing }
 import ./ledger { losing }
@@ -6,6 +7,7 @@ import ./main { play }
 import ./people { id_of, invited }
 import ./requests { change_amount, entered }
 import ./returns { confirming, returned }
+import ./samples { cutting }
 import ./specimens { amend }
 import ./votes { Museum, approve_by, give_role, vote }
 
@@ -92,6 +94,28 @@ test "the committee is asked again about a request whose votes a return sets asi
     expect mail_counts(since) == [1, 1, 1, 0]
     expect last_as_reply(since.outgoing_calls("MAIL ann@example.com")).body.lines()[1]
       == "That leaves 80% of the original, and needs 2 of 3 votes."
+  })
+}
+
+test "the curators are mailed about an excess, any bar that it raises, and a shortfall's return" {
+  (amount, counts, first_line) = each(
+    (Mass(100), [0, 0, 0, 0], ""),
+    (Mass(110), [1, 1, 1, 0], "Request 1 was approved for 100 mg, and 110 mg came off."),
+    (Mass(130), [1, 1, 2, 0], "Request 1 was approved for 100 mg, and 130 mg came off."),
+    (Mass(90), [1, 1, 1, 0], "Return 1 would put 10 mg back on a specimen"),
+  )
+
+  play(() => {
+    museum = Museum()
+    museum.manager.send(finalizing([backed(museum, 100, votes: 2)]))
+    _ = backed(museum, 390, votes: 2)
+    wait(1m)
+    since = checkpoint()
+    museum.manager.send(cutting(1, amount))
+    expect mail_counts(since) == counts
+    for mail in since.outgoing_calls("MAIL ann@example.com") {
+      expect last_as_reply([mail]).body.starts_with(first_line)
+    }
   })
 }
 

@@ -136,12 +136,29 @@ pub data Decision {
   made_at: Moment,
 }
 
+// ## Samples
+
+// What really came off the specimen.
+pub data Cut { amount: Mass, reason: Remarks, manager_id: Text, made_at: Moment }
+
+// An approved request's sample, which awaits its cut until it has one.
+pub data Sample { specimen_id: Text, cut: Cut? = none }
+
+// By the specimen's id.
+pub data SampleIndexes { uncut: store.Index<Text> }
+
+pub SampleIndexes is store.Indexes<Int, Sample> {
+  fn add_keys(edit self, _number: Int, sample: Sample) {
+    if sample.cut is none { @uncut.add(sample.specimen_id) }
+  }
+}
+
 // ## The ledger
 
 // Damage, a low weighing, or a cut that was made before the specimen was registered.
 pub data Loss { amount: Amount, reason: Reason, manager_id: Text, made_at: Moment }
 
-pub type Cause = approval(request: Int) | loss(Loss) | returned(number: Int)
+pub type Cause = approval(request: Int) | excess(request: Int) | loss(Loss) | returned(number: Int)
 
 // A line in a specimen's ledger: what changed its material, and what that left.
 pub data Line { cause: Cause, left: Mass }

@@ -97,6 +97,11 @@ fn State.left_at_end(self, specimen_id: Str) -> Mass? {
 fn State.could_give_back(self, specimen_id: Str, place: Int, total: Milligrams) -> Bool {
   match @ledger.get((specimen_id, place))?.cause {
     some(:loss(loss)) => total <= loss.amount
+    some(:approval(number)) => {
+      approved = @requests.get(number)?.proposal.amount else return false
+      sample = @samples.get(number) else return total <= approved
+      sample.cut is some(cut) and (total <= approved or total <= cut.amount)
+    }
     else => false
   }
 }

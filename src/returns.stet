@@ -19,6 +19,17 @@ export mutation enter(
   amount: Amount,
   reason: Reason,
 ) -> Int {
+  add(edit db, edit tx, specimen_id, against, amount, reason)
+}
+
+pub fn add(
+  edit db: State,
+  edit tx: Tx,
+  specimen_id: Str,
+  against: Int,
+  amount: Amount,
+  reason: Reason,
+) -> Int {
   taken = db.taken_at(specimen_id, against)
     else fail calls.invalid("A return has to be against a loss, or a sample that's been cut.")
   room = taken - db.claimed_back(specimen_id, against)
@@ -104,6 +115,17 @@ fn answer(edit db: State, edit tx: Tx, number: Int, row: Return, ruling: Ruling,
 
 fn record(edit db: State, edit tx: Tx, verb: Str, number: Int, row: Return, quote: Str) {
   name = db.details_of(row.specimen_id).name
-  deed = "{verb} return {number}, of {mg(row.amount)} to {name}, against line {row.against} of its ledger"
-  minutes.record(edit db, edit tx, deed, quote: quote)
+  deed = "{verb} return {number}, of {mg(row.amount)} to {name}, against {source_of(db, row)}"
+  minutes.record(edit db, edit tx, deed, request: request_of(db, row), quote: quote)
+}
+
+// Returns none for a return that's against a loss.
+pub fn request_of(db: State, row: Return) -> Int? {
+  :approval(number) = (try db.ledger.get((row.specimen_id, row.against))).cause else return none
+  number
+}
+
+fn source_of(db: State, row: Return) -> Text {
+  number = request_of(db, row) else return "line {row.against} of its ledger"
+  "request {number}"
 }

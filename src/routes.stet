@@ -12,6 +12,7 @@ import ./people
 import ./requests
 import ./reset
 import ./returns
+import ./samples
 import ./specimens
 import ./state { database }
 import ./votes
@@ -35,12 +36,14 @@ pub fn add(edit router: backend.Router) {
   requests.add_routes(edit router)
   reset.add_routes(edit router)
   returns.add_routes(edit router)
+  samples.add_routes(edit router)
   specimens.add_routes(edit router)
   votes.add_routes(edit router)
   backend.add_sign_out(edit router, database)
   router.background(() => account_mail.send_links(database))
   router.background(() => notices.send_calls_to_vote())
   router.background(() => notices.send_calls_to_confirm())
+  router.background(() => notices.send_excesses())
   router.background(() => notices.send_removals())
 }
 

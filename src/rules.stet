@@ -17,6 +17,7 @@ pub State is saved_state.Stored {
       former_numbers: _,
       requests: _,
       votes: _,
+      samples: _,
       ledger: _,
       returns: _,
       minutes,
@@ -29,6 +30,7 @@ pub State is saved_state.Stored {
     check_votes(before, after, edit tx)
     check_approvals(before, after, edit tx)
     check_ledger(before, after, edit tx)
+    check_cuts(before, after, edit tx)
     check_returns(before, after, edit tx)
     check_decisions(before, after, edit tx)
 

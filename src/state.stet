@@ -4,6 +4,7 @@ part rules
 part approval_rules
 part decision_rules
 part ledger_rules
+part cut_rules
 part return_rules
 part minute_rules
 
@@ -14,7 +15,8 @@ import ../share/material { Mass, Milligrams, Stock, mg }
 import ../share/voting { Standing, Tally }
 import ./records {
   Ballot, Choice, Decision, Entry, EntryIndexes, FormerNumberIndexes, Line, Request, RequestIndexes,
-  Return, ReturnIndexes, Specimen, SpecimenDetails, SpecimenIndexes, UserName, Vote,
+  Return, ReturnIndexes, Sample, SampleIndexes, Specimen, SpecimenDetails, SpecimenIndexes,
+  UserName, Vote,
 }
 import ./roles { Role }
 
@@ -32,6 +34,9 @@ pub type State {
   pub requests: store.Table<Int, Request, store.InMemory, RequestIndexes> = store.Table(),
   // By the request's number and the curator's id, so nobody has two.
   pub votes: store.Table<(Int, Text), Vote> = store.Table(),
+  // By the request's number. An approval that has none was saved before cuts were recorded, and
+  // counts as cut exactly.
+  pub samples: store.Table<Int, Sample, store.InMemory, SampleIndexes> = store.Table(),
   // The ledgers, by the specimen's id and a place that counts from 1. The last line of a ledger is
   // the only record of what remains.
   pub ledger: store.Table<(Text, Int), Line> = store.Table(),
@@ -102,10 +107,16 @@ pub fn State.stock_after(self, specimen_id: Str, lines: Int) -> Stock {
   Stock { original, remaining: line.left }
 }
 
-// What a loss took. Returns none if that line can't have a return.
+// What a loss took, or a sample with any excess. Returns none for any other line, and for a sample
+// that awaits its cut.
 pub fn State.taken_at(self, specimen_id: Str, place: Int) -> Mass? {
   match (try @ledger.get((specimen_id, place))).cause {
     :loss(loss) => loss.amount
+    :approval(number) => {
+      approved = (try @requests.get(number)).proposal.amount
+      sample = @samples.get(number) else return approved
+      max((try sample.cut).amount, approved)
+    }
     else => none
   }
 }

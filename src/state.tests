@@ -214,8 +214,9 @@ fn force_decision(edit db: State, number: Int, outcome: records.Outcome, judged_
   put_entry(edit db, "mary", deed, number)
 }
 
-fn force_cut(edit db: State, number: Int, place: Int, judged_on: Int, left: Int) {
+fn force_approval(edit db: State, number: Int, place: Int, judged_on: Int, left: Int) {
   force_decision(edit db, number, :approved(place), judged_on)
+  db.samples.put(number, Sample { specimen_id: "dodo" })
   db.ledger.put(("dodo", place), Line { cause: :approval(number), left: Milligrams(left) })
 }
 
@@ -231,22 +232,24 @@ fn approved_by(approving: Int, out_of: Int) -> Museum {
   museum
 }
 
-fn cut_first(edit db: State) { force_cut(edit db, 1, place: 1, judged_on: 100, left: 70) }
+fn approve_first(edit db: State) {
+  force_approval(edit db, 1, place: 1, judged_on: 100, left: 70)
+}
 
-fn cut_both(edit db: State) {
-  cut_first(edit db)
-  force_cut(edit db, 2, place: 2, judged_on: 70, left: 40)
+fn approve_both(edit db: State) {
+  approve_first(edit db)
+  force_approval(edit db, 2, place: 2, judged_on: 70, left: 40)
 }
 
 test "an approval has the votes for what it leaves" {
   rule = "an approval has the votes for what it leaves"
-  expect approved_by(3, out_of: 4).as_manager(cut_first) == "allowed"
-  expect approved_by(2, out_of: 4).as_manager(cut_first) == rule
-  expect approved_by(4, out_of: 4).as_manager(cut_both) == "allowed"
-  expect approved_by(3, out_of: 4).as_manager(cut_both) == rule
+  expect approved_by(3, out_of: 4).as_manager(approve_first) == "allowed"
+  expect approved_by(2, out_of: 4).as_manager(approve_first) == rule
+  expect approved_by(4, out_of: 4).as_manager(approve_both) == "allowed"
+  expect approved_by(3, out_of: 4).as_manager(approve_both) == rule
   expect approved_by(0, out_of: 0).as_manager(db => {
     db.requests.put(3, asking_for(90))
-    force_cut(edit db, 3, place: 1, judged_on: 100, left: 10)
+    force_approval(edit db, 3, place: 1, judged_on: 100, left: 10)
   }) == rule
 }
 
@@ -255,7 +258,7 @@ test "someone who objected and left is among those whom an approval needs" {
   var museum = approved_by(1, out_of: 1)
   put_vote(edit museum.db, 1, "a former curator", choice)
   _ = museum.db.votes.update((1, "a former curator"), it => { it.revision = revision })
-  expect museum.as_manager(cut_first)
+  expect museum.as_manager(approve_first)
     == if choice is :approve { "allowed" } else { "an approval has the votes for what it leaves" }
 }
 
@@ -263,31 +266,33 @@ test "an approval is judged on the material in the ledger" {
   (museum, rule) =
     (approved_by(2, out_of: 3), "an approval is judged on the material in the ledger")
   expect museum.as_manager(db => {
-    cut_first(edit db)
-    force_cut(edit db, 2, place: 2, judged_on: 100, left: 40)
+    approve_first(edit db)
+    force_approval(edit db, 2, place: 2, judged_on: 100, left: 40)
   }) == rule
 
   expect museum.as_manager(db => {
-    cut_first(edit db)
-    force_cut(edit db, 2, place: 1, judged_on: 100, left: 70)
+    approve_first(edit db)
+    force_approval(edit db, 2, place: 1, judged_on: 100, left: 70)
   }) == rule
 }
 
 test "a line follows on from what the last one left" {
   (museum, rule) = (approved_by(3, out_of: 3), "a line follows on from what the last one left")
-  expect museum.as_manager(db => force_cut(edit db, 1, place: 1, judged_on: 90, left: 60)) == rule
-  expect museum.as_manager(db => force_cut(edit db, 1, place: 2, judged_on: 100, left: 70)) == rule
+  expect museum.as_manager(db => force_approval(edit db, 1, place: 1, judged_on: 90, left: 60))
+    == rule
+  expect museum.as_manager(db => force_approval(edit db, 1, place: 2, judged_on: 100, left: 70))
+    == rule
   expect museum.as_manager(db => db.ledger.put(("dodo", 1), Line { cause: :approval(1), left: 70 }))
     == rule
   expect museum.as_manager(db => {
-    cut_first(edit db)
-    force_cut(edit db, 2, place: 2, judged_on: 100, left: 70)
+    approve_first(edit db)
+    force_approval(edit db, 2, place: 2, judged_on: 100, left: 70)
   }) == rule
 }
 
 test "nothing that a decision rests on changes afterward" {
   var museum = approved_by(3, out_of: 3)
-  cut_first(edit museum.db)
+  approve_first(edit museum.db)
   ann = museum.curators[0]
   expect museum.as_manager(db => db.requests.put(1, asking_for(30))) == "a decision is final"
   expect museum.as_manager(db => db.ledger.remove(("dodo", 1))) == "a ledger's lines never change"
@@ -305,7 +310,7 @@ fn renumber(edit db: State, catalog_number: records.CatalogNumber) {
 
 test "a number that a sampled specimen gives up is kept, and is its own" {
   var museum = approved_by(3, out_of: 3)
-  cut_first(edit museum.db)
+  approve_first(edit museum.db)
   rule = "a sampled specimen's former numbers are kept"
   expect museum.as_manager(db => renumber(edit db, "2")) == rule
 
@@ -490,12 +495,92 @@ test "a return sets aside the votes on just the requests whose bar it lowers" {
   }) == "only a manager keeps the records"
 }
 
+// ## Cuts
+
+// Request 1 has been approved for 30 mg, and awaits its cut.
+fn with_sample() -> Museum {
+  var museum = approved_by(1, out_of: 1)
+  approve_first(edit museum.db)
+  museum
+}
+
+fn put_cut(edit db: State, amount: Int, reason: Str = "The saw.", manager_id: Str = "mary") {
+  cut = records.Cut { amount: Milligrams(amount), reason, manager_id, made_at: Moment.epoch() }
+  db.samples.put(1, Sample { specimen_id: "dodo", cut })
+  put_entry(edit db, "mary", "recorded a cut of {amount} mg for request 1, or so", 1, reason)
+}
+
+fn put_excess(edit db: State, left: Int) {
+  db.add_line("dodo", Line { cause: :excess(1), left: Milligrams(left) })
+}
+
+test "a new approval awaits its cut" {
+  is_cut = each(true, false)
+  expect approved_by(1, out_of: 1).as_manager(db => {
+    approve_first(edit db)
+    if is_cut { put_cut(edit db, 30) } else { db.samples.remove(1) }
+  }) == "a new approval awaits its cut"
+}
+
+test "a manager records a cut once, and in their own name" {
+  rule = "a manager records a cut once, and in their own name"
+  var museum = with_sample()
+  expect museum.as_manager(db => put_cut(edit db, 30)) == "allowed"
+  expect museum.as_manager(db => put_cut(edit db, 30, manager_id: "max")) == rule
+  expect museum.verdict(:curator, "mary", db => put_cut(edit db, 30)) == rule
+  expect museum.as_manager(db => db.samples.remove(1)) == rule
+  expect museum.as_manager(db => db.samples.put(2, Sample { specimen_id: "dodo" })) == rule
+
+  put_cut(edit museum.db, 30)
+  expect museum.as_manager(db => put_cut(edit db, 30, "Again.")) == rule
+
+  // This is how an approval was saved before cuts were recorded.
+  museum.db.samples.remove(1)
+  expect museum.as_manager(db => db.samples.put(1, Sample { specimen_id: "dodo" })) == rule
+}
+
+// Records a cut for the 30 mg, with a line that leaves that much, or a return of that much.
+fn verdict_on_cut(amount: Int, reason: Str, left: Int?, returned: Int?) -> Text {
+  with_sample().as_manager(db => {
+    put_cut(edit db, amount, reason)
+    if left is some(rest) { put_excess(edit db, rest) }
+    if returned is some(shortfall) { put_return(edit db, shortfall) }
+  })
+}
+
+test verdict_on_cut {
+  35, "The saw.", 65, none   => "allowed"
+  25, "The saw.", none, 5    => "allowed"
+  35, "The saw.", 66, none   => "a line follows on from what the last one left"
+  25, "The saw.", 75, 5      => "a line follows on from what the last one left"
+  35, " ", 65, none          => "a cut that differs has a reason, and an excess or a return"
+  35, "The saw.", none, none => "a cut that differs has a reason, and an excess or a return"
+  25, "The saw.", none, none => "a cut that differs has a reason, and an excess or a return"
+  25, "The saw.", none, 6    => "a cut that differs has a reason, and an excess or a return"
+  35, "The saw.", 65, 35     => "allowed"
+  35, "The saw.", 65, 36     => "nothing gets back more than it took"
+}
+
+test "an excess is deducted once, and a sample that awaits its cut gets nothing back" {
+  rule = "an excess is deducted once, as its cut is recorded"
+  var museum = with_sample()
+  expect museum.as_manager(db => put_return(edit db, 1)) == "nothing gets back more than it took"
+  expect museum.as_manager(db => {
+    put_cut(edit db, 35)
+    for left in [65, 60] { put_excess(edit db, left) }
+  }) == rule
+
+  put_cut(edit museum.db, 35)
+  put_excess(edit museum.db, 65)
+  expect museum.as_manager(db => put_excess(edit db, 60)) == rule
+}
+
 // ## What a decision records
 
 // Decides request 1, and then alters the record of that in the same change.
 fn verdict_if_altered(is_approved: Bool, alter: fn(edit Decision)) -> Text {
   approved_by(2, out_of: 3).as_manager(db => {
-    if is_approved { cut_first(edit db) } else { force_decision(edit db, 1, :withdrawn) }
+    if is_approved { approve_first(edit db) } else { force_decision(edit db, 1, :withdrawn) }
     _ = db.requests.update(1, request => {
       if edit request.decision is some(decision) { alter(edit decision) }
     })
@@ -540,7 +625,7 @@ test "a request is closed on the material in the ledger" {
   expect museum.as_manager(db => force_decision(edit db, 2, outcome, judged_on: 100)) == "allowed"
   expect museum.as_manager(db => force_decision(edit db, 2, outcome, judged_on: 70)) == rule
 
-  cut_first(edit museum.db)
+  approve_first(edit museum.db)
   expect museum.as_manager(db => force_decision(edit db, 2, outcome, judged_on: 70)) == "allowed"
   expect museum.as_manager(db => force_decision(edit db, 2, outcome, judged_on: 100)) == rule
 
@@ -652,7 +737,7 @@ test "an earlier entry doesn't stand for a new vote" {
 test "each decision is in the minutes" {
   (slip, rule) = (each(Slip.all), "each decision is in the minutes")
   expect approved_by(1, out_of: 1).as_manager(db => {
-    cut_both(edit db)
+    approve_both(edit db)
     slip.make(edit db, wrong_deed: "finalized request 2, so request 3 now needs every curator")
   }) == rule
 
@@ -662,6 +747,14 @@ test "each decision is in the minutes" {
       slip.make(edit db, wrong_deed: "finalized request 1, with enough in favor")
     }) == rule
   }
+}
+
+test "each cut is in the minutes" {
+  slip = each(Slip.all)
+  expect with_sample().as_manager(db => {
+    put_cut(edit db, 30)
+    slip.make(edit db, wrong_deed: "recorded a cut of 3 mg for request 1, or so")
+  }) == "each cut is in the minutes"
 }
 
 test "each loss is in the minutes" {

@@ -1,0 +1,104 @@
+import calls { ExportCall }
+import tasks
+import test_tabs
+import server/scenarios
+import ./decisions { backed, finalizing, remaining, ways_to_decide }
+import ./ledger { last_minutes, lines_on, score }
+import ./main { play }
+import ./people { invited }
+import ./returns { confirming, returned }
+import ./votes { Museum }
+
+with scenarios
+
+pub fn cutting(number: Int, amount: Mass, reason: Remarks = "The saw.") -> ExportCall<()> {
+  Server.samples.record_cut(number, amount, reason)
+}
+
+// A museum in which request 1 has been approved for that amount.
+pub fn with_sample(amount: Amount) -> Museum {
+  museum = Museum()
+  museum.manager.send(finalizing([backed(museum, amount, votes: 2)]))
+  museum
+}
+
+test "an excess is deducted at once, unless it's more than remains" with test_tabs {
+  play(() => {
+    museum = with_sample(100)
+    Museum { manager, ann, dodo, .. } = museum
+    _ = backed(museum, 400, votes: 2)
+    expect manager.send(cutting(1, 1_000.01)) fails e
+      and e.message == "That's 900.01 mg beyond the approval, and only 900 mg remains."
+
+    manager.send(cutting(1, 130))
+    expect remaining(museum) == 870 and score(museum, 2) == (3, 2)
+    expect last_minutes(ann, 2) == [
+      "Collections manager recorded a cut of 130 mg for request 1, which is 30 mg beyond the approval: The saw.",
+      "Collections manager recorded an excess of 30 mg on request 1, so request 2 now needs every curator",
+    ]
+
+    expect lines_on(ann.open_tab("/specimens/{dodo}"))[1]
+      == "2 | Beyond the approval Request 1 The saw. | Mar 1, 2027 | Collections manager | −30 mg | 870 mg"
+    expect manager.send(cutting(1, 100)) fails e
+      and e.message == "Request 1's cut has already been recorded."
+
+    // The excess comes back with its sample, and not by itself.
+    expect returned(museum, 1, against: 2) fails e and e.kind is :invalid
+    expect returned(museum, 130.01, against: 1) fails e and e.message.starts_with("Only 130 mg")
+    ann.send(confirming(returned(museum, 130, against: 1), eased: [2]))
+    expect remaining(museum) == 1_000
+  })
+}
+
+test "only a manager records a cut, for an approved request, and says why it differs" {
+  play(() => {
+    museum = with_sample(100)
+    Museum { manager, ann, .. } = museum
+    _ = (backed(museum, 10, votes: 3), backed(museum, 10, votes: 3))
+    manager.send(ways_to_decide(3)[2])
+    for number in 2..=3 {
+      expect manager.send(cutting(number, 10)) fails e and e.message.ends_with("been approved.")
+    }
+
+    expect ann.send(cutting(1, 100)) fails e and e.kind is :forbidden
+    for amount in [Mass(99.99), 100.01] {
+      expect manager.send(cutting(1, amount, " ")) fails e and e.message.starts_with("Say why")
+    }
+
+    manager.send(cutting(1, 100, ""))
+    expect last_minutes(ann, 1)
+      == ["Collections manager recorded a cut of 100 mg for request 1, exactly as approved"]
+    expect remaining(museum) == 900
+  })
+}
+
+test "a shortfall, even of everything, waits as a return that its manager entered" {
+  play(() => {
+    museum = with_sample(100)
+    invited("max", :manager).0.send(cutting(1, 0))
+    expect remaining(museum) == 900
+      and last_minutes(museum.ann, 2) == [
+        "max recorded a cut of 0 mg for request 1, which is 100 mg short of the approval: The saw.",
+        "max entered return 1, of 100 mg to Dodo, against request 1: The saw.",
+      ]
+
+    expect returned(museum, 0.01, against: 1) fails e and e.message.starts_with("Only 0 mg")
+    museum.ann.send(confirming(1))
+    expect remaining(museum) == 1_000
+  })
+}
+
+test "of two managers who record one cut at the same moment, only one does" {
+  first = each(0, 1)
+  play(() => {
+    museum = with_sample(100)
+    managers = [museum.manager, invited("max", :manager).0]
+    racing = [cutting(1, 130), cutting(1, 150)]
+    statuses = simulate(only: [], () => {
+      tasks.map([first, 1 - first], i => managers[i].post_call(racing[i]).status())
+    })
+
+    expect statuses.sorted() == [200, 400]
+    expect remaining(museum) == if statuses[first] == 200 { 870 } else { 850 }
+  })
+}
