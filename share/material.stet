@@ -17,6 +17,15 @@ pub fn mg(mass: Milligrams) -> Text {
   "{whole}.{hundredths.zero_pad(2)} mg"
 }
 
+// Says how a cut compares with its approval, as the end of a sentence.
+pub fn compared(cut: Mass, approved: Amount) -> Text {
+  if cut > approved { return "which is {mg(cut - approved)} beyond the approval" }
+
+  if cut < approved { return "which is {mg(approved - cut)} short of the approval" }
+
+  "exactly as approved"
+}
+
 // A specimen's material at one time.
 pub data Stock { original: Amount, remaining: Mass } where remaining <= original
 

@@ -27,7 +27,7 @@ const for_everyone = """
   /_calls/session /_calls/sign_out /_calls/account/* /_calls/reset/*
   /_calls/specimens/list /_calls/specimens/one /_calls/requests/docket /_calls/requests/one
   /_calls/votes/roll_call /_calls/archive/list /_calls/minutes/latest /_calls/minutes/of_request
-  /_calls/ledger/of_specimen
+  /_calls/ledger/of_specimen /_calls/samples/of_request
   """
 
 const for_curators = """

@@ -8,6 +8,7 @@ import server/sheets
 import server/verbs { Verbs }
 import ../share/material { Amount, Mass }
 import ./access
+import ./samples
 import ./state { database, State }
 import ./summary { Summary, Verdict }
 
@@ -24,13 +25,14 @@ pub data Decided {
   amount: Amount,
   approving: Int,
   curators: Int,
-  left: Mass,  // after the decision, so one that wasn't approved takes nothing from it
+  left: Mass,    // after the decision, so one that wasn't approved takes nothing from it
+  taken: Mass?,  // as of now, with any excess and returns
 }
 
 pub Decided is fields.Fields
 
 // Returns none for a request that's still waiting.
-fn row_for(request: Summary) -> Decided? {
+fn row_for(request: Summary, taken: Mass?) -> Decided? {
   decision = try request.decision
   Summary { proposal, standing, .. } = request
   left = if decision.verdict is :approved { standing.passed_on() } else { standing.stock }
@@ -48,6 +50,7 @@ fn row_for(request: Summary) -> Decided? {
     approving: standing.tally.approving,
     curators: standing.tally.curators,
     left: left.remaining,
+    taken,
   }
 }
 
@@ -60,7 +63,12 @@ fn rows(db: State, user_id: Str, specimen_id: Text?) -> List<Decided> {
   }
 
   requests
-    .filter_map(((number, request)) => row_for(Summary(db, user_id, number, request)))
+    .filter_map(
+      ((number, request)) => row_for(
+        Summary(db, user_id, number, request),
+        samples.taken(db, request),
+      )
+    )
     .sorted_by(row => (-row.decided_at.ms(), row.left))
 }
 
@@ -95,6 +103,7 @@ fn to_sheet(decided: [Decided]) -> csv.Writer {
       "{row.approving}",
       "{row.curators}",
       "{row.left}",
+      row.taken.map(mass => "{mass}") else "",
     ])
   }
 
@@ -103,5 +112,5 @@ fn to_sheet(decided: [Decided]) -> csv.Writer {
 
 const headings: List<Text> = [
   "Request", "Date (UTC)", "Decision", "Specimen", "Catalog number", "Researcher", "Institution",
-  "Method", "Requested (mg)", "Approving", "Curators", "Left (mg)",
+  "Method", "Requested (mg)", "Approving", "Curators", "Left (mg)", "Taken (mg)",
 ]

@@ -4,6 +4,7 @@ import server/scenarios { anonymous, becomes_true, wait }
 import ./decisions { Terms, backed, finalizing }
 import ./main { play }
 import ./requests { entered }
+import ./samples { cutting }
 import ./specimens { recorded, relabel }
 import ./votes { Museum }
 
@@ -40,11 +41,14 @@ test "decisions are listed newest first, each with what it left" with test_tabs 
 
 test "the spreadsheet has the same rows, runs no formula, and isn't for visitors" {
   play(() => {
-    sheet = with_history().cy.get("/decisions.csv").body
+    museum = with_history()
+    museum.manager.send(cutting(2, 160))
+    sheet = museum.cy.get("/decisions.csv").body
+    expect sheet.lines()[0].ends_with(",Left (mg),Taken (mg)")
     expect sheet.lines()[1..] == [
-      `"3","2027-03-02","Withdrawn","'=Auk","NH =Auk","Dr. Reyes","Leiden","Ancient DNA","8.00","0","3","80.00"`,
-      "1,2027-03-01,Approved,Dodo,NH Dodo,Dr. Reyes,Leiden,Ancient DNA,400.00,3,3,449.50",
-      "2,2027-03-01,Approved,Dodo,NH Dodo,Dr. Reyes,Leiden,Ancient DNA,150.50,2,3,849.50",
+      `"3","2027-03-02","Withdrawn","'=Auk","NH =Auk","Dr. Reyes","Leiden","Ancient DNA","8.00","0","3","80.00",""`,
+      "1,2027-03-01,Approved,Dodo,NH Dodo,Dr. Reyes,Leiden,Ancient DNA,400.00,3,3,449.50,",
+      "2,2027-03-01,Approved,Dodo,NH Dodo,Dr. Reyes,Leiden,Ancient DNA,150.50,2,3,849.50,160.00",
     ]
     expect anonymous().get("/decisions.csv").status() == 401
   })

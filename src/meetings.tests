@@ -272,7 +272,7 @@ fn expect_decisions(reader: TestClient, now: Model) {
     left = material.remaining - if decision is some((:approved, _)) { amount } else { 0 }
     figures = "{hundredths(amount)},{approving},{curators},{Milligrams.units(left)}"
     expect "{row.amount},{row.approving},{row.curators},{row.left}" == figures
-    expect decision?.0 == row.verdict and sheet.lines()[1 + i].ends_with(",{figures}")
+    expect decision?.0 == row.verdict and sheet.lines()[1 + i].ends_with(",{figures},")
     expect Label { name: row.specimen, catalog_number: row.catalog_number } == label
     expect sheet.lines()[1 + i].contains(",{label.name},{label.catalog_number},")
   }

@@ -6,19 +6,30 @@ import ./access
 import ./minutes
 import ./notices
 import ./records { Proposal, Request }
+import ./samples { Uncut }
 import ./state { State }
 import ./summary { Summary }
 
 pub data Curator { key id: Text, name: Text }
 
 // What's before the committee.
-pub data Docket { waiting: List<Summary>, committee: List<Curator>, has_specimens: Bool }
+pub data Docket {
+  waiting: List<Summary>,
+  uncut: List<Uncut>,
+  committee: List<Curator>,
+  has_specimens: Bool,
+}
 
 export query docket(user: User, db: State) -> Docket {
   waiting =
     access.waiting_requests(db).map(((number, request)) => Summary(db, user.id, number, request))
   committee = db.curators.all().keys().map(id => Curator { id, name: db.name_of(id) })
-  Docket { waiting, committee, has_specimens: db.specimens.size() > 0 }
+  Docket {
+    waiting,
+    uncut: samples.uncut(db, none),
+    committee,
+    has_specimens: db.specimens.size() > 0,
+  }
 }
 
 export query one(user: User, db: State, number: Int) -> Summary {

@@ -1,12 +1,12 @@
 // What really came off a specimen for an approved request.
 import calls
-import server/backend { Staff, Tx }
-import ../share/material { Amount, Mass, mg }
+import server/backend { Staff, Tx, User }
+import ../share/material { Amount, Mass, compared, mg }
 import ./access
 import ./ledger
 import ./minutes
 import ./notices
-import ./records { Cut, Line, Remarks, Sample }
+import ./records { Cut, Line, Remarks, Request, Sample }
 import ./returns
 import ./state { State }
 
@@ -38,18 +38,6 @@ export mutation record_cut(
   }
 }
 
-fn compared(amount: Mass, approved: Amount) -> Text {
-  if amount > approved {
-    return "which is {mg(amount - approved)} beyond the approval"
-  }
-
-  if amount < approved {
-    return "which is {mg(approved - amount)} short of the approval"
-  }
-
-  "exactly as approved"
-}
-
 fn deduct_excess(edit db: State, edit tx: Tx, number: Int, specimen_id: Str, excess: Amount) {
   stock = db.stock(specimen_id)
   left = stock.after(excess) else fail calls.invalid(
@@ -61,4 +49,54 @@ fn deduct_excess(edit db: State, edit tx: Tx, number: Int, specimen_id: Str, exc
   notices.tell_of_excess(db, edit tx, number)
   cause = "recorded an excess of {mg(excess)} on request {number}"
   ledger.announce_raised_bars(edit db, edit tx, specimen_id, stock, cause)
+}
+
+// The approved amount, plus any excess, less confirmed returns. It's none until the sample is cut.
+pub fn taken(db: State, request: Request) -> Mass? {
+  some(:approved(place)) = request.decision?.outcome else return none
+  confirmed = db.returns
+    .all_with_key(it => it.line, (request.specimen_id, place))
+    .values()
+    .filter(row => row.answer?.ruling == :confirmed)
+  (try db.taken_at(request.specimen_id, place)) - confirmed.sum(row => row.amount)
+}
+
+pub data ShownCut { amount: Mass, reason: Text, manager: Text, made_at: Moment }
+
+// An approval that was saved before cuts were recorded has `taken`, and no `cut`.
+pub data SampleFile { cut: ShownCut?, taken: Mass? }
+
+// Returns none unless the request has been approved.
+export query of_request(_: User, db: State, number: Int) -> SampleFile? {
+  request = access.request(db, number)
+  some(:approved(_)) = request.decision?.outcome else return none
+  cut = db.samples.get(number)?.cut.map(it => ShownCut {
+    amount: it.amount,
+    reason: it.reason,
+    manager: db.name_of(it.manager_id),
+    made_at: it.made_at,
+  })
+
+  SampleFile { cut, taken: taken(db, request) }
+}
+
+pub data Uncut { key number: Int, specimen_name: Text, researcher: Text, amount: Amount }
+
+// The samples that await their cut, for one specimen or for all. Oldest request first.
+pub fn uncut(db: State, specimen_id: Text?) -> List<Uncut> {
+  numbers = if specimen_id is some(id) {
+    db.samples.all_with_key(it => it.uncut, id).keys()
+  } else {
+    db.samples.all_by(it => it.uncut).keys().sorted()
+  }
+
+  numbers.map(number => {
+    request = db.requests.get(number) else panic("a sample has its request")
+    Uncut {
+      number,
+      specimen_name: db.details_of(request.specimen_id).name,
+      researcher: request.proposal.researcher,
+      amount: request.proposal.amount,
+    }
+  })
 }

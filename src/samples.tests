@@ -1,6 +1,6 @@
 import calls { ExportCall }
 import tasks
-import test_tabs
+import test_tabs { css }
 import server/scenarios
 import ./decisions { backed, finalizing, remaining, ways_to_decide }
 import ./ledger { last_minutes, lines_on, score }
@@ -100,5 +100,45 @@ test "of two managers who record one cut at the same moment, only one does" {
 
     expect statuses.sorted() == [200, 400]
     expect remaining(museum) == if statuses[first] == 200 { 870 } else { 850 }
+  })
+}
+
+test "a manager finds a sample that awaits its cut, and is warned before an excess" with test_tabs {
+  play(() => {
+    museum = with_sample(100)
+    _ = backed(museum, 400, votes: 2)
+    watching = museum.ann.open_tab("/requests/1")
+    expect watching.texts(css(".sample p, .sample button"))
+      == ["The sample has been deducted, and awaits its cut."]
+
+    tab = museum.manager.open_tab("/")
+    expect tab.texts(css(".uncut .titled > *")) == ["100 mg of Dodo", "No. 1 · Dr. Reyes"]
+    tab.click("100 mg of Dodo")
+    tab.click("Record the cut")
+    tab.type("Came off (mg)", "130")
+    tab.click("Record")
+    expect tab.texts(css(".field-error")) == ["Say why it isn't the 100 mg that was approved."]
+
+    tab.type("Reason, if it differs", "The saw.")
+    tab.click("Record")
+    expect remaining(museum) == 900
+      and tab.is_visible(
+        "This leaves 870 mg, 87% of the original. Request 2 will then need every curator. It can't be undone."
+      )
+
+    tab.click("Record and deduct")
+    expect tab.texts(css(".sample p, .sample small")) == [
+      "130 mg came off, which is 30 mg beyond the approval.",
+      "The saw.",
+      "Recorded by Collections manager on Mar 1, 2027",
+      "130 mg is taken, counting any excess and confirmed returns.",
+    ]
+
+    expect not tab.is_visible("Record the cut") and tab.count(css("dialog")) == 0
+    expect museum.ann.get("/decisions.csv").body.lines()[1].ends_with(",100.00,2,3,900.00,130.00")
+    for path in ["/", "/requests/2"] {
+      tab.visit(path)
+      expect tab.count(css(".uncut, .sample")) == 0
+    }
   })
 }

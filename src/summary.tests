@@ -223,9 +223,9 @@ test "a request that no longer fits says so, and stops asking for votes" {
 
     tab = museum.ann.open_tab("/")
     expect tab.is_visible("3 requests are waiting.") and tab.is_visible("Only 400 mg remains")
-    expect tab.texts(css("section[aria-label] > h2, .request a, .request .muted")) == [
+    expect tab.texts(css("section[aria-label] > h2, .uncut h2, .request a, .request .muted")) == [
       "Needs your vote", "20 mg of Dodo", "Waiting", "500 mg of Dodo", "10 mg of Dodo",
-      "You approved",
+      "You approved", "Awaiting their cut", "600 mg of Dodo",
     ]
   })
 }

@@ -7,6 +7,7 @@ import ../../src/requests { Curator, Docket }
 import ../../src/summary { Summary }
 import ./layout { Shell }
 import ./request_list { RequestList }
+import ./sample_views { UncutSamples }
 
 view DocketScreen() at "/" in Shell {
   live me = await Server.account.me()
@@ -19,7 +20,7 @@ view DocketScreen() at "/" in Shell {
     <hgroup>
       <h1>"Before the committee"</h1>
       if @docket.waiting.is_empty() {
-        <p>"Nothing is waiting."</p>
+        <p>"No requests are waiting."</p>
       } else {
         <p>"{@docket.waiting.size.with_noun("request is", "requests are")} waiting."</p>
       }
@@ -42,6 +43,7 @@ view DocketScreen() at "/" in Shell {
         requests={@mine}
       />
       <Group title="Waiting" requests={@others}/>
+      <UncutSamples samples={@docket.uncut}/>
     </div>
     <Committee curators={@docket.committee}/>
   </div>

@@ -1,8 +1,10 @@
 // The dialogs in which a manager tells the ledger what has happened to a specimen.
 import widgets/dialog { Dialog }
-import ../../share/material { Amount, mg }
+import ../../share/material { Amount, Mass, mg }
 import ../../src/ledger
-import ../../src/records { Reason }
+import ../../src/records { Reason, Remarks }
+import ../../src/samples
+import ../../src/summary { Summary }
 import ./finalizing
 import ./layout { Field, LongField }
 
@@ -22,10 +24,42 @@ pub view LossDialog(specimen_id: Text, on.close) {
       </p>
       <Field label="Lost (mg)" name="amount" inputmode="decimal" required autofocus/>
       <LongField label="Reason" name="reason" required/>
-      <footer>
-        <button type="button" on.click={on.close()}>"Cancel"</button>
-        <button class="primary">"Record"</button>
-      </footer>
+      <Buttons verb="Record" on.cancel={on.close()}/>
     </form>
   </Dialog>
+}
+
+pub view CutDialog(request: Summary, on.close) {
+  live approved = request.proposal.amount
+
+  fn record(amount: Mass, reason: Remarks) {
+    // Without a reason, the server refuses it, so there's nothing to warn of yet.
+    if amount > @approved and not reason.is_blank() {
+      excess = amount - @approved
+      title = "Record {mg(excess)} beyond the approval?"
+      if not await finalizing.confirm_unvoted(request.specimen_id, excess, title) { return }
+    }
+
+    await Server.samples.record_cut(request.number, amount, reason)
+    await on.close()
+  }
+
+  <Dialog aria-label="The cut" on.close={on.close()}>
+    <form on.submit={await record(form)}>
+      <h2>"Record the cut for request {request.number}"</h2>
+      <p class="muted">
+        "{mg(@approved)} was approved. Any more is deducted at once, and any less becomes a return for a curator to confirm. A cut is only recorded once."
+      </p>
+      <Field label="Came off (mg)" name="amount" inputmode="decimal" required autofocus/>
+      <LongField label="Reason, if it differs" name="reason"/>
+      <Buttons verb="Record" on.cancel={on.close()}/>
+    </form>
+  </Dialog>
+}
+
+view Buttons(verb: Str, on.cancel) {
+  <footer>
+    <button type="button" on.click={on.cancel()}>"Cancel"</button>
+    <button class="primary">{verb}</button>
+  </footer>
 }

@@ -4,6 +4,7 @@ import ../../share/material { mg }
 import ../../src/account
 import ../../src/minutes
 import ../../src/requests
+import ../../src/samples
 import ../../src/summary { ShownDecision, Summary }
 import ../../src/votes { Question }
 import ./gauge { Gauge }
@@ -11,6 +12,7 @@ import ./layout { Shell }
 import ./minutes_screen { PageLinks, Timeline }
 import ./request_buttons { ManagerButtons }
 import ./roll_call { VoteForm, Voters }
+import ./sample_views { SampleSection }
 import ./standing { ProspectBadge, Seats, votes_text }
 
 view RequestScreen(number: Int, before: Text? = none) at "/requests/{number}" in Shell {
@@ -18,6 +20,7 @@ view RequestScreen(number: Int, before: Text? = none) at "/requests/{number}" in
   live request = await Server.requests.one(number)
   live roll = await Server.votes.roll_call(number)
   live history = await Server.minutes.of_request(number, before)
+  live sample = await Server.samples.of_request(number)
   live proposal = @request.proposal
 
   <title>"Request {number}"</title>
@@ -41,6 +44,9 @@ view RequestScreen(number: Int, before: Text? = none) at "/requests/{number}" in
   <Material request={@request}/>
   <div class="with-aside">
     <div>
+      if @sample is some(sample) {
+        <SampleSection request={@request} sample={sample} may_manage={@me.may_manage}/>
+      }
       <section class="stack">
         <div class="heading">
           <h2>"Votes"</h2>
