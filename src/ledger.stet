@@ -2,13 +2,14 @@
 import calls
 import fields
 import server/backend { Staff, Tx, User }
-import ../share/material { Amount, Mass, Stock, mg }
+import ../share/material { Amount, Mass, Milligrams, Stock, mg }
 import ../share/voting
 import ./access
 import ./minutes
 import ./notices
 import ./records { Answer, Cause, Cut, Line, Loss, Reason }
-import ./returns
+import ./returns { ShownReturn }
+import ./samples { Uncut }
 import ./state { State }
 
 export mutation record_loss(
@@ -67,6 +68,7 @@ pub data ShownLine {
   person: Text,  // who made it, or confirmed it
   request: Int?,
   reason: Text,
+  returnable: Mass?,
 }
 
 pub ShownLine is fields.Fields
@@ -109,14 +111,27 @@ fn ShownLine.new(db: State, specimen_id: Str, place: Int, line: Line) -> ShownLi
   Origin { kind, user_id, made_at, request, reason } = origin_of(db, line.cause)
   earlier = db.stock_after(specimen_id, place - 1).remaining
   amount = if kind is :returned { line.left - earlier } else { earlier - line.left }
-  person = db.name_of(user_id)
-  ShownLine { place, kind, made_at, amount, left: line.left, person, request, reason }
+  (person, returnable) = (db.name_of(user_id), db.returnable(specimen_id, place))
+  ShownLine { place, kind, made_at, amount, left: line.left, person, request, reason, returnable }
 }
 
-pub data Ledger { lines: List<ShownLine> }
+pub data Ledger {
+  lines: List<ShownLine>,
+  uncut: List<Uncut>,
+  returns: List<ShownReturn>,  // those that are waiting
+  should_weigh: Milligrams,
+}
 
-export query of_specimen(_: User, db: State, id: Text) -> Ledger {
+export query of_specimen(user: User, db: State, id: Text) -> Ledger {
   _ = access.specimen(db, id)
   rows = db.ledger.all().under(id).to_list()
-  Ledger { lines: rows.map((((_, place), line)) => ShownLine(db, id, place, line)) }
+  (uncut, waiting) = (samples.uncut(db, id), returns.waiting(db, user.id, id))
+  Ledger {
+    should_weigh: db.stock(id).remaining
+      + uncut.sum(it => it.amount)
+      + waiting.sum(it => it.amount),
+    lines: rows.map((((_, place), line)) => ShownLine(db, id, place, line)),
+    uncut,
+    returns: waiting,
+  }
 }

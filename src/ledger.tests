@@ -47,6 +47,12 @@ pub fn score(museum: Museum, number: Int) -> (Int?, Int) {
   (standing.votes_needed(), standing.tally.approving)
 }
 
+// What the dodo's screen says that it should weigh.
+pub fn weight(museum: Museum) -> Text {
+  sentence = museum.cy.open_tab("/specimens/{museum.dodo}").texts(css(".weight strong")).join("")
+  sentence.replace("It should weigh ", "").replace("mg.", "mg")
+}
+
 // The last few entries in the minutes, oldest first.
 pub fn last_minutes(reader: TestClient, count: Size) -> List<Text> {
   entries = reader.send(Server.minutes.latest(none)).minutes[..count].reversed()

@@ -6,6 +6,7 @@ import ./access
 import ./minutes
 import ./notices
 import ./records { Proposal, Request }
+import ./returns { ShownReturn }
 import ./samples { Uncut }
 import ./state { State }
 import ./summary { Summary }
@@ -16,6 +17,7 @@ pub data Curator { key id: Text, name: Text }
 pub data Docket {
   waiting: List<Summary>,
   uncut: List<Uncut>,
+  returns: List<ShownReturn>,
   committee: List<Curator>,
   has_specimens: Bool,
 }
@@ -27,6 +29,7 @@ export query docket(user: User, db: State) -> Docket {
   Docket {
     waiting,
     uncut: samples.uncut(db, none),
+    returns: returns.waiting(db, user.id, none),
     committee,
     has_specimens: db.specimens.size() > 0,
   }

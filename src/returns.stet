@@ -30,9 +30,8 @@ pub fn add(
   amount: Amount,
   reason: Reason,
 ) -> Int {
-  taken = db.taken_at(specimen_id, against)
+  room = db.returnable(specimen_id, against)
     else fail calls.invalid("A return has to be against a loss, or a sample that's been cut.")
-  room = taken - db.claimed_back(specimen_id, against)
   if amount > room {
     fail calls.invalid("Only {mg(room)} of that can still be returned.", field: "amount")
   }
@@ -128,4 +127,50 @@ pub fn request_of(db: State, row: Return) -> Int? {
 fn source_of(db: State, row: Return) -> Text {
   number = request_of(db, row) else return "line {row.against} of its ledger"
   "request {number}"
+}
+
+pub data ShownAnswer { ruling: Ruling, note: Text, person: Text, made_at: Moment }
+
+pub data ShownReturn {
+  key number: Int,
+  specimen_id: Text,
+  specimen_name: Text,
+  source: Text,  // what it's against
+  amount: Amount,
+  reason: Text,
+  manager: Text,
+  entered_at: Moment,
+  is_mine: Bool,
+  answer: ShownAnswer?,
+}
+
+pub fn ShownReturn.new(db: State, user_id: Str, number: Int, row: Return) -> ShownReturn {
+  ShownReturn {
+    number,
+    specimen_id: row.specimen_id,
+    specimen_name: db.details_of(row.specimen_id).name,
+    source: source_of(db, row),
+    amount: row.amount,
+    reason: row.reason,
+    manager: db.name_of(row.manager_id),
+    entered_at: row.entered_at,
+    is_mine: row.manager_id == user_id,
+    answer: row.answer.map(it => ShownAnswer {
+      ruling: it.ruling,
+      note: it.note,
+      person: db.name_of(it.user_id),
+      made_at: it.made_at,
+    }),
+  }
+}
+
+// For one specimen or for all. Oldest first.
+pub fn waiting(db: State, user_id: Str, specimen_id: Text?) -> List<ShownReturn> {
+  rows = if specimen_id is some(id) {
+    db.returns.all_with_key(it => it.waiting, id).to_list()
+  } else {
+    db.returns.all_by(it => it.waiting).to_list().sorted_by(row => row.0)
+  }
+
+  rows.map(((number, row)) => ShownReturn(db, user_id, number, row))
 }

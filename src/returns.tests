@@ -1,11 +1,12 @@
 import calls { ExportCall }
 import tasks
-import test_tabs
+import test_tabs { css }
 import server/scenarios { TestClient, kill, start }
 import ./decisions { backed, finalizing, finalizing_revised, remaining }
-import ./ledger { last_minutes, lines_on, losing, score }
+import ./ledger { last_minutes, lines_on, losing, score, weight }
 import ./main { play }
 import ./people { invited }
+import ./samples { cutting, with_sample }
 import ./votes { Museum, give_role, vote }
 import ./requests
 
@@ -132,5 +133,108 @@ test "a bar that a return has lowered is marked as raised if it rises again" {
     expect not museum.ann.send(Server.requests.one(number)).is_bar_raised
     museum.manager.send(losing(museum, 350))
     expect museum.ann.send(Server.requests.one(number)).is_bar_raised
+  })
+}
+
+test "a curator is told which votes a shortfall's return sets aside, and the others stand"
+    with test_tabs {
+  play(() => {
+    museum = with_sample(400)
+    Museum { manager, ann, cy, .. } = museum
+    for amount in [Amount(200), 50] { vote(cy, backed(museum, amount, votes: 2), :oppose) }
+    manager.send(cutting(1, 300))
+    expect remaining(museum) == 600 and weight(museum) == "700 mg" and score(museum, 2) == (3, 2)
+
+    tab = ann.open_tab("/")
+    expect tab.texts(css(".returns .titled > *, .returns p")) == [
+      "100 mg back to Dodo",
+      "Return 1, against request 1 · entered by Collections manager on Mar 1, 2027",
+      "The saw.",
+    ]
+
+    tab.click("Confirm return 1")
+    expect tab.is_visible(
+      "This adds 100 mg to what remains of Dodo. That lowers the bar on request 2, so the votes so far are set aside, and the committee is asked again. It can't be undone."
+    )
+
+    tab.click("Confirm and add")
+    expect remaining(museum) == 700 and weight(museum) == "700 mg"
+    expect score(museum, 2) == (2, 0) and score(museum, 3) == (2, 2)
+    for call in [finalizing([2]), finalizing_revised(2)] {
+      expect manager.send(call) fails e and e.kind is :invalid
+    }
+
+    expect tab.texts(css("section[aria-label] > h2, .request a, .returns a"))
+      == ["Needs your vote", "200 mg of Dodo", "Waiting", "50 mg of Dodo"]
+    tab.visit("/requests/2")
+    expect tab.texts(css(".timeline p"))[0]
+      == "ann confirmed return 1, so request 2 now needs only a majority, which sets aside any votes on it."
+  })
+}
+
+test "a request's screen has its returns, and what they leave taken" with test_tabs {
+  play(() => {
+    museum = with_sample(200)
+    Museum { manager, ann, bo, cy, dodo } = museum
+    office = manager.open_tab("/requests/1")
+    expect not office.is_visible("Enter a return")
+    expect returned(museum, 1, against: 1) fails e and e.message.ends_with("that's been cut.")
+
+    manager.send(cutting(1, 200, ""))
+    office.reload()
+    for amount in ["120", "80.01", "80"] {
+      if not office.is_visible("Returned (mg)") { office.click("Enter a return") }
+      office.type("Returned (mg)", amount)
+      office.type("Reason", "Unused.")
+      office.click("Put it to the curators")
+      expect office.is_visible("Only 80 mg of that can still be returned.") == (amount == "80.01")
+    }
+
+    tab = bo.open_tab("/requests/1")
+    tab.click("Reject return 1")
+    tab.type("Reason", "It's contaminated.")
+    tab.click("Reject the return")
+    expect cy.send(confirming(1)) fails e and e.message == "Return 1 has already been rejected."
+    ann.send(confirming(2))
+    tab.reload()
+    expect tab.texts(css(".sample strong, .returns a, .returns p, .returns .muted")) == [
+      "120 mg is taken",
+      "120 mg back to Dodo", "Unused.", "Rejected by bo on Mar 1, 2027", "It's contaminated.",
+      "80 mg back to Dodo", "Unused.", "Confirmed by ann on Mar 1, 2027",
+    ]
+
+    tab.visit("/specimens/{dodo}")
+    expect lines_on(tab) == [
+      "1 | Approval Request 1 | Mar 1, 2027 | Collections manager | −200 mg | 800 mg",
+      "2 | Return Request 1 Unused. | Mar 1, 2027 | ann | +80 mg | 880 mg",
+    ]
+
+    expect returned(museum, 120, against: 1) == 3
+  })
+}
+
+test "a manager enters a return from the ledger, and each person gets just their own buttons"
+    with test_tabs {
+  play(() => {
+    (museum, (dee, _), (olive, _)) = (Museum(), invited("dee", :manager), invited("olive"))
+    for amount in [Amount(5), 500] { museum.manager.send(losing(museum, amount)) }
+    tab = dee.open_tab("/specimens/{museum.dodo}")
+    tab.click("Enter a return against line 2")
+    tab.type("Returned (mg)", "500")
+    tab.type("Reason", "The wrong specimen.")
+    tab.click("Put it to the curators")
+    expect weight(museum) == "995 mg" and not tab.is_visible("Enter a return against line 2")
+
+    give_role(museum.manager, "dee", :curator)
+    buttons = [museum.manager, museum.ann, dee, olive].map(
+      it => it.open_tab("/").texts(css(".returns button")).join(", ")
+    )
+    expect buttons == ["Withdraw", "Confirm, Reject", "Reject", ""]
+
+    office = museum.manager.open_tab("/specimens/{museum.dodo}")
+    office.click("Withdraw return 1")
+    office.type("Reason", "It was right.")
+    office.click("Withdraw the return")
+    expect weight(museum) == "495 mg" and office.count(css(".returns")) == 0
   })
 }

@@ -7,7 +7,7 @@ import ./ledger
 import ./minutes
 import ./notices
 import ./records { Cut, Line, Remarks, Request, Sample }
-import ./returns
+import ./returns { ShownReturn }
 import ./state { State }
 
 export mutation record_cut(
@@ -64,12 +64,18 @@ pub fn taken(db: State, request: Request) -> Mass? {
 pub data ShownCut { amount: Mass, reason: Text, manager: Text, made_at: Moment }
 
 // An approval that was saved before cuts were recorded has `taken`, and no `cut`.
-pub data SampleFile { cut: ShownCut?, taken: Mass? }
+pub data SampleFile {
+  place: Int,
+  cut: ShownCut?,
+  taken: Mass?,
+  returnable: Mass?,
+  returns: List<ShownReturn>,
+}
 
 // Returns none unless the request has been approved.
-export query of_request(_: User, db: State, number: Int) -> SampleFile? {
+export query of_request(user: User, db: State, number: Int) -> SampleFile? {
   request = access.request(db, number)
-  some(:approved(_)) = request.decision?.outcome else return none
+  some(:approved(place)) = request.decision?.outcome else return none
   cut = db.samples.get(number)?.cut.map(it => ShownCut {
     amount: it.amount,
     reason: it.reason,
@@ -77,7 +83,14 @@ export query of_request(_: User, db: State, number: Int) -> SampleFile? {
     made_at: it.made_at,
   })
 
-  SampleFile { cut, taken: taken(db, request) }
+  rows = db.returns.all_with_key(it => it.line, (request.specimen_id, place)).to_list()
+  SampleFile {
+    place,
+    cut,
+    taken: taken(db, request),
+    returnable: db.returnable(request.specimen_id, place),
+    returns: rows.map(((key, row)) => ShownReturn(db, user.id, key, row)),
+  }
 }
 
 pub data Uncut { key number: Int, specimen_name: Text, researcher: Text, amount: Amount }

@@ -3,7 +3,7 @@ import tasks
 import test_tabs { css }
 import server/scenarios
 import ./decisions { backed, finalizing, remaining, ways_to_decide }
-import ./ledger { last_minutes, lines_on, score }
+import ./ledger { last_minutes, lines_on, score, weight }
 import ./main { play }
 import ./people { invited }
 import ./returns { confirming, returned }
@@ -26,12 +26,13 @@ test "an excess is deducted at once, unless it's more than remains" with test_ta
   play(() => {
     museum = with_sample(100)
     Museum { manager, ann, dodo, .. } = museum
+    expect remaining(museum) == 900 and weight(museum) == "1,000 mg"
     _ = backed(museum, 400, votes: 2)
     expect manager.send(cutting(1, 1_000.01)) fails e
       and e.message == "That's 900.01 mg beyond the approval, and only 900 mg remains."
 
     manager.send(cutting(1, 130))
-    expect remaining(museum) == 870 and score(museum, 2) == (3, 2)
+    expect remaining(museum) == 870 and weight(museum) == "870 mg" and score(museum, 2) == (3, 2)
     expect last_minutes(ann, 2) == [
       "Collections manager recorded a cut of 130 mg for request 1, which is 30 mg beyond the approval: The saw.",
       "Collections manager recorded an excess of 30 mg on request 1, so request 2 now needs every curator",

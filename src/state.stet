@@ -128,6 +128,11 @@ pub fn State.claimed_back(self, specimen_id: Str, place: Int) -> Milligrams {
   })
 }
 
+// The most that a new return against that line can be for, or none if it can't have one.
+pub fn State.returnable(self, specimen_id: Str, place: Int) -> Milligrams? {
+  (try @taken_at(specimen_id, place)) - @claimed_back(specimen_id, place)
+}
+
 pub fn State.committee(self) -> List<Text> { @curators.all().keys() }
 
 pub fn State.committee_for(self, request: Request) -> List<Text> {

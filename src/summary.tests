@@ -201,7 +201,9 @@ test "the order in which requests are finalized together decides which of them p
     tab.click("Finalize 2 requests")
     tab.click("Approve and deduct")
     expect remaining(museum) == 450
-    expect tab.texts(css(".request a")) == ["100 mg of Dodo", "5 mg of Dodo"]
+    expect tab.texts(css(".request a"))
+      == ["100 mg of Dodo", "5 mg of Dodo", "300 mg of Dodo", "250 mg of Dodo"]
+    expect tab.texts(css(".uncut a")) == ["300 mg of Dodo", "250 mg of Dodo"]
   })
 }
 

@@ -7,6 +7,7 @@ import ../../src/requests { Curator, Docket }
 import ../../src/summary { Summary }
 import ./layout { Shell }
 import ./request_list { RequestList }
+import ./return_views { WaitingReturns }
 import ./sample_views { UncutSamples }
 
 view DocketScreen() at "/" in Shell {
@@ -42,6 +43,7 @@ view DocketScreen() at "/" in Shell {
         title={if @me.may_vote { "Needs your vote" } else { "Ready to finalize" }}
         requests={@mine}
       />
+      <WaitingReturns returns={@docket.returns} me={@me}/>
       <Group title="Waiting" requests={@others}/>
       <UncutSamples samples={@docket.uncut}/>
     </div>

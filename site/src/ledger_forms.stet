@@ -3,6 +3,7 @@ import widgets/dialog { Dialog }
 import ../../share/material { Amount, Mass, mg }
 import ../../src/ledger
 import ../../src/records { Reason, Remarks }
+import ../../src/returns
 import ../../src/samples
 import ../../src/summary { Summary }
 import ./finalizing
@@ -57,7 +58,27 @@ pub view CutDialog(request: Summary, on.close) {
   </Dialog>
 }
 
-view Buttons(verb: Str, on.cancel) {
+// `against` is a line's place in the specimen's ledger.
+pub view ReturnDialog(specimen_id: Text, against: Int, returnable: Mass, on.close) {
+  <Dialog aria-label="New return" on.close={on.close()}>
+    <form
+      on.submit={
+        _ = await Server.returns.enter(specimen_id, against, form)
+        on.close()
+      }
+    >
+      <h2>"Enter a return against line {against}"</h2>
+      <p class="muted">
+        "Up to {mg(returnable)} can be returned, which is also how to put a mistyped figure right. It changes nothing until a curator confirms it."
+      </p>
+      <Field label="Returned (mg)" name="amount" inputmode="decimal" required autofocus/>
+      <LongField label="Reason" name="reason" required/>
+      <Buttons verb="Put it to the curators" on.cancel={on.close()}/>
+    </form>
+  </Dialog>
+}
+
+pub view Buttons(verb: Str, on.cancel) {
   <footer>
     <button type="button" on.click={on.cancel()}>"Cancel"</button>
     <button class="primary">{verb}</button>

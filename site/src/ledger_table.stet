@@ -3,8 +3,9 @@ import locale
 import extra/data_table { DataTable }
 import ../../share/material { mg }
 import ../../src/ledger { ShownLine }
+import ./ledger_forms { ReturnDialog }
 
-pub view LedgerTable(lines: List<ShownLine>) {
+pub view LedgerTable(specimen_id: Text, lines: List<ShownLine>, may_manage: Bool) {
   live columns = [
     data_table.column("place", "Line"),
     data_table.column("kind", "What", cell_class: "wrap", also_shows: ["request", "reason"]),
@@ -12,8 +13,16 @@ pub view LedgerTable(lines: List<ShownLine>) {
     data_table.column("person", "By", cell_class: "wrap"),
     data_table.column("amount", "Amount"),
     data_table.column("left", "Left after"),
+    data_table.column(
+      "returnable",
+      "Return",
+      sortable: false,
+      hidden: not may_manage,
+      searchable: false,
+    ),
   ]
   live table = data_table.table(lines, line => "{line.place}", @columns, default_sort: "place")
+  var chosen: Int? = none
 
   <DataTable table={@table} label="Lines of the ledger">
     view cell(line, field) {
@@ -28,8 +37,25 @@ pub view LedgerTable(lines: List<ShownLine>) {
         "made_at" => "{locale.moment_date(line.made_at)}"
         "amount" => "{if line.kind is :returned { "+" } else { "−" }}{mg(line.amount)}"
         "left" => "{mg(line.left)}"
+        "returnable" => if line.returnable is some(room) and room > 0 {
+          <button
+            class="ghost small"
+            aria-label="Enter a return against line {line.place}"
+            on.click={@chosen = line.place}
+          >
+            "Enter a return"
+          </button>
+        }
         else => "{@table.cell_text(line, field)}"
       }
     }
   </DataTable>
+  if lines.first_where(it => it.place == @chosen) is some(line) and line.returnable is some(room) {
+    <ReturnDialog
+      specimen_id={specimen_id}
+      against={line.place}
+      returnable={room}
+      on.close={@chosen = none}
+    />
+  }
 }

@@ -45,7 +45,7 @@ view RequestScreen(number: Int, before: Text? = none) at "/requests/{number}" in
   <div class="with-aside">
     <div>
       if @sample is some(sample) {
-        <SampleSection request={@request} sample={sample} may_manage={@me.may_manage}/>
+        <SampleSection request={@request} sample={sample} me={@me}/>
       }
       <section class="stack">
         <div class="heading">

@@ -1,18 +1,24 @@
 // Approved samples: what came off for one, and those that await their cut.
 import locale
-import ../../share/material { compared, mg }
+import ../../share/material { Mass, compared, mg }
+import ../../src/account { Me }
 import ../../src/samples { SampleFile, Uncut }
 import ../../src/summary { Summary }
-import ./ledger_forms { CutDialog }
+import ./ledger_forms { CutDialog, ReturnDialog }
+import ./return_views { ReturnList }
 
-pub view SampleSection(request: Summary, sample: SampleFile, may_manage: Bool) {
+pub view SampleSection(request: Summary, sample: SampleFile, me: Me) {
+  live returnable: Mass = sample.returnable else 0
   var is_recording = false
+  var is_returning = false
 
   <section class="stack sample">
     <div class="heading">
       <h2>"The cut"</h2>
-      if may_manage and sample.taken is none {
+      if me.may_manage and sample.taken is none {
         <button class="primary" on.click={@is_recording = true}>"Record the cut"</button>
+      } else if me.may_manage and @returnable > 0 {
+        <button on.click={@is_returning = true}>"Enter a return"</button>
       }
     </div>
     if sample.cut is some(cut) {
@@ -29,7 +35,16 @@ pub view SampleSection(request: Summary, sample: SampleFile, may_manage: Bool) {
     if sample.taken is some(taken) {
       <p><strong>"{mg(taken)} is taken"</strong>", counting any excess and confirmed returns."</p>
     }
+    if not sample.returns.is_empty() { <ReturnList returns={sample.returns} me={me}/> }
   </section>
+  if @is_returning {
+    <ReturnDialog
+      specimen_id={request.specimen_id}
+      against={sample.place}
+      returnable={@returnable}
+      on.close={@is_returning = false}
+    />
+  }
   if @is_recording {
     <CutDialog request={request} on.close={@is_recording = false}/>
   }

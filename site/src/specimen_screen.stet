@@ -2,7 +2,7 @@
 import calls
 import router
 import widgets/dialog
-import ../../share/material { Stock, mg }
+import ../../share/material { Milligrams, Stock, mg }
 import ../../src/account
 import ../../src/archive
 import ../../src/ledger
@@ -15,6 +15,8 @@ import ./layout { Shell }
 import ./ledger_forms { LossDialog }
 import ./ledger_table { LedgerTable }
 import ./request_list { RequestList }
+import ./return_views { WaitingReturns }
+import ./sample_views { UncutSamples }
 import ./specimen_forms { SpecimenEditor }
 
 view SpecimenScreen(id: Text) at "/specimens/{id}" in Shell {
@@ -35,7 +37,7 @@ view SpecimenScreen(id: Text) at "/specimens/{id}" in Shell {
     if @me.may_manage { <ManagerButtons file={@file}/> }
   </header>
   if not @specimen.description.is_blank() { <p class="prose">{@specimen.description}</p> }
-  <Material stock={@file.stock} waiting={@waiting}/>
+  <Material stock={@file.stock} waiting={@waiting} should_weigh={@book.should_weigh}/>
   <section>
     <header>
       <h2>"Waiting requests"</h2>
@@ -49,12 +51,14 @@ view SpecimenScreen(id: Text) at "/specimens/{id}" in Shell {
       <RequestList requests={@waiting}/>
     }
   </section>
+  <WaitingReturns returns={@book.returns} me={@me}/>
+  <UncutSamples samples={@book.uncut}/>
   <section class="ledger">
     <h2>"Ledger"</h2>
     if @book.lines.is_empty() {
       <p class="empty">"Nothing has been deducted from this specimen."</p>
     } else {
-      <LedgerTable lines={@book.lines}/>
+      <LedgerTable specimen_id={id} lines={@book.lines} may_manage={@me.may_manage}/>
     }
   </section>
   if not @decided.is_empty() {
@@ -65,7 +69,7 @@ view SpecimenScreen(id: Text) at "/specimens/{id}" in Shell {
   }
 }
 
-view Material(stock: Stock, waiting: List<Summary>) {
+view Material(stock: Stock, waiting: List<Summary>, should_weigh: Milligrams) {
   live asked = waiting.sum(request => request.proposal.amount)
 
   <div class="card stack">
@@ -84,6 +88,10 @@ view Material(stock: Stock, waiting: List<Summary>) {
       </div>
     </dl>
     <Gauge stock={stock} has_key={true}/>
+    <p class="weight">
+      <strong>"It should weigh {mg(should_weigh)}."</strong>
+      " That's what remains, plus any samples that await their cut and any waiting returns. The bar is judged only on what remains."
+    </p>
   </div>
 }
 
