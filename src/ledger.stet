@@ -67,6 +67,7 @@ pub data ShownLine {
   left: Mass,
   person: Text,  // who made it, or confirmed it
   request: Int?,
+  against: Int?,  // for a return, the place of its loss or approval
   reason: Text,
   returnable: Mass?,
 }
@@ -74,7 +75,14 @@ pub data ShownLine {
 pub ShownLine is fields.Fields
 
 // Who or what a line came from.
-data Origin { kind: Kind, user_id: Text, made_at: Moment, request: Int? = none, reason: Text = "" }
+data Origin {
+  kind: Kind,
+  user_id: Text,
+  made_at: Moment,
+  request: Int? = none,
+  against: Int? = none,
+  reason: Text = "",
+}
 
 fn origin_of(db: State, cause: Cause) -> Origin {
   match cause {
@@ -101,6 +109,7 @@ fn origin_of(db: State, cause: Cause) -> Origin {
         user_id,
         made_at,
         request: returns.request_of(db, row),
+        against: row.against,
         reason: row.reason,
       }
     }
@@ -108,11 +117,22 @@ fn origin_of(db: State, cause: Cause) -> Origin {
 }
 
 fn ShownLine.new(db: State, specimen_id: Str, place: Int, line: Line) -> ShownLine {
-  Origin { kind, user_id, made_at, request, reason } = origin_of(db, line.cause)
+  Origin { kind, user_id, made_at, request, against, reason } = origin_of(db, line.cause)
   earlier = db.stock_after(specimen_id, place - 1).remaining
   amount = if kind is :returned { line.left - earlier } else { earlier - line.left }
   (person, returnable) = (db.name_of(user_id), db.returnable(specimen_id, place))
-  ShownLine { place, kind, made_at, amount, left: line.left, person, request, reason, returnable }
+  ShownLine {
+    place,
+    kind,
+    made_at,
+    amount,
+    left: line.left,
+    person,
+    request,
+    against,
+    reason,
+    returnable,
+  }
 }
 
 pub data Ledger {

@@ -168,7 +168,7 @@ test "a manager is warned before a loss, and no screen blames an approval for it
       "Material has been deducted while this request waited, as its history shows. There's no longer enough left for it.",
       "Would remain",
       "This request",
-      "Cut or lost",
+      "Already deducted",
     ]
   })
 }

@@ -90,7 +90,7 @@ test "a return is confirmed once, by a curator who didn't enter it" with test_ta
     expect remaining(museum) == 950
       and lines_on(olive.open_tab("/specimens/{dodo}")) == [
         "1 | Loss Dropped. | Mar 1, 2027 | Collections manager | −500 mg | 500 mg",
-        "2 | Return It was 50 mg. | Mar 1, 2027 | {winner} | +450 mg | 950 mg",
+        "2 | Return Against line 1 It was 50 mg. | Mar 1, 2027 | {winner} | +450 mg | 950 mg",
       ]
   })
 }
@@ -154,7 +154,7 @@ test "a curator is told which votes a shortfall's return sets aside, and the oth
 
     tab.click("Confirm return 1")
     expect tab.is_visible(
-      "This adds 100 mg to what remains of Dodo. That lowers the bar on request 2, so the votes so far are set aside, and the committee is asked again. It can't be undone."
+      "This adds 100 mg to what remains of Dodo. It lowers the bar on request 2, where the votes are set aside and the committee is asked again. It can't be undone."
     )
 
     tab.click("Confirm and add")

@@ -9,6 +9,8 @@ import ./records { Decision, Specimen }
 import ./requests { change_amount, entered, proposed }
 import ./specimens { described, recorded }
 import ./votes { Museum, approve_by }
+import ./ledger
+import ./returns
 
 with scenarios, test_tabs
 
@@ -238,6 +240,8 @@ test "the largest amounts and a long name fit on a phone" {
     id = recorded(manager, "W".repeat(37), 1_000_000_000_000)
     tab = manager.open_tab("/requests/{entered(manager, id, 499_999_999_999.99)}")
     expect figures(tab)[4..] == ["500,000,000,000.01 mg", "50%"]
+    manager.send(Server.ledger.record_loss(id, 999_999_999_999.99, "W".repeat(2_000)))
+    _ = manager.send(Server.returns.enter(id, 1, 999_999_999_999.99, "W".repeat(2_000)))
     tab.resize(360, 740)
     for path in [Text("/"), "/requests/1", "/specimens", "/specimens/{id}", "/minutes"] {
       tab.visit(path)

@@ -43,8 +43,8 @@ view DocketScreen() at "/" in Shell {
         title={if @me.may_vote { "Needs your vote" } else { "Ready to finalize" }}
         requests={@mine}
       />
-      <WaitingReturns returns={@docket.returns} me={@me}/>
       <Group title="Waiting" requests={@others}/>
+      <WaitingReturns returns={@docket.returns} me={@me}/>
       <UncutSamples samples={@docket.uncut}/>
     </div>
     <Committee curators={@docket.committee}/>

@@ -23,7 +23,7 @@ pub view Gauge(stock: Stock, asked: Mass = 0, has_key: Bool = false, is_taken: B
           if asked == 0 { "Remains" } else if is_taken { "Left" } else { "Would remain" }
         </li>
         if @sample > 0 { <li><i class="asked"></i>"This request"</li> }
-        if @gone > 0 { <li><i class="gone"></i>"Cut or lost"</li> }
+        if @gone > 0 { <li><i class="gone"></i>"Already deducted"</li> }
       </ul>
     }
   </div>

@@ -13,15 +13,15 @@ pub view LedgerTable(specimen_id: Text, lines: List<ShownLine>, may_manage: Bool
     data_table.column("person", "By", cell_class: "wrap"),
     data_table.column("amount", "Amount"),
     data_table.column("left", "Left after"),
-    data_table.column(
-      "returnable",
-      "Return",
-      sortable: false,
-      hidden: not may_manage,
-      searchable: false,
-    ),
   ]
-  live table = data_table.table(lines, line => "{line.place}", @columns, default_sort: "place")
+  live actions: List<data_table.Column> = if may_manage {
+    [data_table.actions_column("Returns", width: 130)]
+  } else {
+    []
+  }
+
+  live table =
+    data_table.table(lines, line => "{line.place}", @columns + @actions, default_sort: "place")
   var chosen: Int? = none
 
   <DataTable table={@table} label="Lines of the ledger">
@@ -32,12 +32,15 @@ pub view LedgerTable(specimen_id: Text, lines: List<ShownLine>, may_manage: Bool
           if line.request is some(number) {
             <small><a href="/requests/{number}">"Request {number}"</a></small>
           }
+          if line.request is none and line.against is some(place) {
+            <small>"Against line {place}"</small>
+          }
           if not line.reason.is_blank() { <small class="prose">{line.reason}</small> }
         </div>
         "made_at" => "{locale.moment_date(line.made_at)}"
         "amount" => "{if line.kind is :returned { "+" } else { "−" }}{mg(line.amount)}"
         "left" => "{mg(line.left)}"
-        "returnable" => if line.returnable is some(room) and room > 0 {
+        "actions" => if line.returnable is some(room) and room > 0 {
           <button
             class="ghost small"
             aria-label="Enter a return against line {line.place}"

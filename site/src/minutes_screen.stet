@@ -10,7 +10,9 @@ view MinutesScreen(before: Text? = none) at "/minutes" in Shell {
   <header>
     <hgroup>
       <h1>"Minutes"</h1>
-      <p>"Every vote, decision and change of curator or manager. Nobody can alter these."</p>
+      <p>
+        "Every vote, decision, cut, loss, return and change of curator or manager. Nobody can alter these."
+      </p>
     </hgroup>
   </header>
   if @page.minutes.is_empty() { <p class="empty">"Nothing has happened yet."</p> }

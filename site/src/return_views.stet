@@ -63,7 +63,7 @@ view Answers(row: ShownReturn, is_curator: Bool) {
     votes = if told.eased.is_empty() {
       Text("No votes are set aside.")
     } else {
-      "That lowers the bar on {named(told.eased)}, so the votes so far are set aside, and the committee is asked again."
+      "It lowers the bar on {named(told.eased)}, where the votes are set aside and the committee is asked again."
     }
 
     detail = "This adds {mg(row.amount)} to what remains of {row.specimen_name}. {votes} It can't be undone."
@@ -90,9 +90,7 @@ view Answers(row: ShownReturn, is_curator: Bool) {
     if is_curator and not row.is_mine {
       <button aria-label="Confirm return {row.number}" on.click={confirm()}>"Confirm"</button>
     }
-    <button class="ghost" aria-label="{@verb} return {row.number}" on.click={@is_refusing = true}>
-      {@verb}
-    </button>
+    <button aria-label="{@verb} return {row.number}" on.click={@is_refusing = true}>{@verb}</button>
     if is_curator and row.is_mine {
       <small class="muted">"You entered this, so another curator has to confirm it."</small>
     }
