@@ -1,5 +1,5 @@
-// Draws long meetings, in which people vote, edit, decide and change the committee in any order,
-// and compares what the server accepts and shows with the plain model in model.tests.
+// Draws long meetings, in which people vote, edit, decide, cut, return and change the committee in
+// any order, and compares what the server accepts and shows with the plain model in model.tests.
 import calls { Edit, Seen }
 import random { Rng }
 import server/scenarios { TestClient, kill, start }
@@ -9,13 +9,16 @@ import ./decisions { Terms }
 import ./main { play }
 import ./model { Material, Model, Person, Shown, Step }
 import ./people { id_of, invited }
-import ./records { Ballot, Choice, Label, Proposal, SpecimenDetails }
+import ./records { Ballot, Choice, Label, Proposal, Ruling, SpecimenDetails }
 import ./requests { entered, proposed }
+import ./returns { confirming }
 import ./roles { Role }
 import ./specimens { described, recorded }
 import ./summary { Summary }
 import ./votes { Question }
 import ./archive
+import ./samples
+import ./ledger
 
 // The specimens are tiny, so that a cut often leaves exactly half, a hair less, or nothing.
 fn opening() -> Model {
@@ -36,14 +39,13 @@ fn opening() -> Model {
 
 data Turn { actor: Int, step: Step, before: Model, after: Model? }
 
-const turns_in_a_meeting = 300
+const turns_in_a_meeting = 400
 
 fn draw_meeting(seed: u32) -> List<Turn> {
   var rng = random.new(seed), now = opening(), turns = List<Turn>()
   for _ in 0..turns_in_a_meeting {
     step = draw_step(edit rng, now)
-    role: Role = if step is :vote(_, _) { :curator } else { :manager }
-    actor = mostly(edit rng, now.people.size, i => now.people[i].acts_as(role))
+    actor = mostly(edit rng, now.people.size, i => now.people[i].acts_as(step.role()))
     after = now.after(actor, step)
     turns.push(Turn { actor, step, before: now, after })
     if after is some(next) { now = next }
@@ -56,6 +58,7 @@ fn draw_step(edit rng: Rng, now: Model) -> Step {
   (specimen, person) = (rng.below(now.specimens.size), rng.below(now.people.size))
   (amount, count) = (1 + rng.below(6), now.requests.size)
   if count == 0 { return :enter(specimen, amount) }
+  if rng.chance(0.25) { return draw_ledger_step(edit rng, now, specimen) }
 
   request = mostly(edit rng, count, i => now.is_waiting(i))
   match rng.below(125) {
@@ -100,6 +103,31 @@ fn draw_step(edit rng: Rng, now: Model) -> Step {
   }
 }
 
+fn draw_ledger_step(edit rng: Rng, now: Model, specimen: Int) -> Step {
+  amount = 1 + rng.below(5)
+  request = mostly(edit rng, now.requests.size, i => now.requests[i].awaits_cut())
+  match rng.below(20) {
+    0..=1 => :lose(
+      now.requests[mostly(edit rng, now.requests.size, i => now.is_waiting(i))].specimen,
+      amount,
+    )
+    2 if rng.chance(0.3) => :lose(specimen, amount)
+    3..=9 if not now.lines.is_empty() =>
+      :give_back(now.lines[rng.below(now.lines.size)].source, amount)
+    10..=15 if not now.returns.is_empty() => {
+      index = mostly(edit rng, now.returns.size, i => now.returns[i].ruling is none)
+
+      // A manager who is made a curator may then try to confirm their own.
+      if rng.chance(0.1) { return :set_role(now.returns[index].entered_by, :curator) }
+      :answer(index, if rng.chance(0.6) { :confirmed } else { Ruling.all[rng.below(3)] })
+    }
+    else => {
+      cut = max(0, now.requests[request].amount + rng.below(7) - 3)
+      :cut(request, cut, if rng.chance(0.8) { "The saw." } else { "" })
+    }
+  }
+}
+
 // Returns a number below `count`. Nine times in ten it's one that suits, if there is one.
 fn mostly(edit rng: Rng, count: Size, suits: fn(Int) -> Bool) -> Int {
   suited = List.filled_by(count, i => Int(i)).filter(suits)
@@ -108,6 +136,10 @@ fn mostly(edit rng: Rng, count: Size, suits: fn(Int) -> Bool) -> Int {
 
 fn is_ready(now: Model, request: Int) -> Bool {
   now.is_waiting(request) and now.shown(request).prospect is :passes
+}
+
+fn ready(now: Model) -> List<Int> {
+  List.filled_by(now.requests.size, i => Int(i)).filter(i => is_ready(now, i))
 }
 
 // If the draws stopped reaching these, the comparison below would pass and show little.
@@ -132,6 +164,25 @@ test "a few meetings reach each of the hard cases" {
     :relabel(specimen, label) = turn.step else return false
     forgetful = Model { ..turn.before, numbers_since_sampled: [] }
     turn.after is none and forgetful.after(turn.actor, :relabel(specimen, label)) is not none
+  })
+
+  // A return sets aside votes that would otherwise have carried a request, and leaves others.
+  confirmed = turns.filter(it => it.step is :answer(_, :confirmed) and it.after is not none)
+  eased = confirmed.flat_map(turn => {
+    :answer(index, _) = turn.step else panic("it's an answer")
+    turn.before.eased_by(index).map(i => turn.before.shown(i))
+  })
+
+  expect eased.any(it => it.needed is none and it.approving > 0)
+  expect eased.any(it => it.needed is not none and 2 * it.approving > it.curators)
+  expect confirmed.any(it => it.after is some(next) and not ready(next).is_empty())
+  expect turns.any(it => it.before.lines.any(line => line.kind is :excess))
+  expect turns.any(turn => {
+    :answer(index, :confirmed) = turn.step else return false
+    waiting = turn.before.returns[index]
+    waiting.ruling is none
+      and waiting.entered_by == turn.actor
+      and turn.before.people[turn.actor].acts_as(:curator)
   })
 
   // Each of these requests would pass alone.
@@ -206,6 +257,22 @@ fn Room.take_turn(edit self, turn: Turn) {
       actor.send(Server.decisions.finalize(Seen.of(batch.map(it => terms(reader, it)))))
     :decline(index) => actor.send(Server.decisions.decline(Seen.of(terms(reader, index)), ""))
     :withdraw(index) => actor.send(Server.decisions.withdraw(Seen.of(terms(reader, index)), "No."))
+    :cut(index, amount, reason) =>
+      actor.send(Server.samples.record_cut(index + 1, Milligrams.units(amount), reason))
+    :lose(specimen, amount) =>
+      actor.send(Server.ledger.record_loss(@specimen_ids[specimen], hundredths(amount), "Dropped."))
+    :give_back(source, amount) => {
+      specimen = turn.before.specimen_of(source)
+      at = turn.before.ledger(specimen).find_where(it => it.source == source)
+        else panic("it has a line")
+      _ = actor.send(
+        Server.returns.enter(@specimen_ids[specimen], at + 1, hundredths(amount), "Found.")
+      )
+    }
+    :answer(index, :confirmed) =>
+      actor.send(confirming(index + 1, turn.before.eased_by(index).map(i => i + 1)))
+    :answer(index, :rejected) => actor.send(Server.returns.reject(index + 1, "No."))
+    :answer(index, :withdrawn) => actor.send(Server.returns.withdraw(index + 1, "No."))
   }
 }
 
@@ -253,9 +320,22 @@ fn expect_docket(reader: TestClient, now: Model) {
     expect shown(reader, request) == now.shown(request.number - 1)
   }
 
+  expect docket.uncut.map(it => it.number - 1)
+    == List.filled_by(now.requests.size, i => Int(i)).filter(i => now.requests[i].awaits_cut())
+  expect docket.returns.map(it => it.number - 1)
+    == List.filled_by(now.returns.size, i => Int(i)).filter(i => now.returns[i].ruling is none)
   expect docket.committee.map(it => it.name).sorted()
     == now.people.filter(it => it.acts_as(:curator)).map(it => it.name)
   expect reader.send(Server.specimens.list()).map(it => material_of(it.stock)) == now.specimens
+}
+
+fn Room.expect_ledgers(self, now: Model) {
+  for specimen, id in @specimen_ids {
+    book = @reader(now).send(Server.ledger.of_specimen(id))
+    expect book.should_weigh.units == now.should_weigh(specimen)
+    expect book.lines.map(it => (it.kind, it.amount.units, it.left.units, copy it.person))
+      == now.ledger(specimen).map(it => (it.kind, it.amount, it.left, copy it.person))
+  }
 }
 
 // Each decision still reads as it did when it was made, on its page, in the table and in the sheet.
@@ -272,7 +352,8 @@ fn expect_decisions(reader: TestClient, now: Model) {
     left = material.remaining - if decision is some((:approved, _)) { amount } else { 0 }
     figures = "{hundredths(amount)},{approving},{curators},{Milligrams.units(left)}"
     expect "{row.amount},{row.approving},{row.curators},{row.left}" == figures
-    expect decision?.0 == row.verdict and sheet.lines()[1 + i].ends_with(",{figures},")
+    taken = now.taken(row.number - 1).map(it => "{Milligrams.units(it)}") else ""
+    expect decision?.0 == row.verdict and sheet.lines()[1 + i].ends_with(",{figures},{taken}")
     expect Label { name: row.specimen, catalog_number: row.catalog_number } == label
     expect sheet.lines()[1 + i].contains(",{label.name},{label.catalog_number},")
   }
@@ -285,6 +366,8 @@ test "the server accepts, refuses and shows just what the model does" (seed: u32
     for turn in draw_meeting(seed) {
       if turn.after is some(next) {
         room.take_turn(turn)
+        if turn.step is :answer(_, _) { expect ready(next).all(i => is_ready(now, i)) }
+        if next.lines != now.lines or next.returns != now.returns { room.expect_ledgers(next) }
         now = next
       } else {
         // A broken rule or a panic isn't a refusal.
@@ -297,6 +380,7 @@ test "the server accepts, refuses and shows just what the model does" (seed: u32
     kill()
     start([])
     expect_docket(room.reader(now), now)
+    room.expect_ledgers(now)
     expect_decisions(room.reader(now), now)
   })
 }

@@ -1,10 +1,11 @@
 // A plain model of the committee, written from SPEC.md and NOTES.md. It calls none of the app's
-// code, and has no ledger, revisions or table of seats. meetings.tests compares the server with it.
+// code, and has no revisions or table of seats. meetings.tests compares the server with it.
 //
-// People, specimens and requests are known by their places in its lists, and amounts are in
+// People, specimens, requests, losses and returns are known by their places in its lists, and amounts are in
 // hundredths of a milligram.
 import ../share/voting { Prospect }
-import ./records { Choice, Label }
+import ./ledger { Kind }
+import ./records { Choice, Label, Ruling }
 import ./roles { Role }
 import ./summary { Verdict }
 import ./votes { Weight }
@@ -20,6 +21,15 @@ pub type Step =
   | finalize(requests: List<Int>)
   | decline(request: Int)
   | withdraw(request: Int)
+  | cut(request: Int, amount: Int, reason: Text)
+  | lose(specimen: Int, amount: Int)
+  | give_back(source: Source, amount: Int)
+  | answer(index: Int, ruling: Ruling)
+
+pub type Source = sample(request: Int) | loss(index: Int)
+pub data Loss { specimen: Int, amount: Int }
+pub data Return { source: Source, amount: Int, entered_by: Int, ruling: Ruling? = none }
+pub data Line { source: Source, kind: Kind, amount: Int, left: Int, person: Text }
 
 pub data Person { name: Text, role: Role, is_disabled: Bool = false }
 pub data Material { original: Int, remaining: Int }
@@ -31,6 +41,7 @@ pub data Request {
   taken_when_asked: Int,
   votes: Map<Int, (Choice, Bool)> = Map(),  // by person, with whether it has been set aside
   as_decided: Shown? = none,
+  cut: Int? = none,
 }
 
 // All that's shown of a request. `roll` has the committee and any other voters, by name.
@@ -55,6 +66,9 @@ pub data Model {
   labels: List<Label>,                            // one for each specimen
   numbers_since_sampled: List<(Int, Text)> = [],  // each number that a sampled specimen has had
   requests: List<Request> = [],
+  losses: List<Loss> = [],
+  returns: List<Return> = [],
+  lines: List<Line> = [],
 }
 
 pub fn Person.acts_as(self, role: Role) -> Bool { @role == role and not @is_disabled }
@@ -132,9 +146,13 @@ fn prospect(
   if material.is_given(amount, curators - withholding, curators) { :undecided } else { :blocked }
 }
 
+pub fn Step.role(self) -> Role {
+  if self is :vote(_, _) | :answer(_, :confirmed | :rejected) { :curator } else { :manager }
+}
+
 // Returns the model once that person has taken the step, or none if it's refused.
 pub fn Model.after(self, actor: Int, step: Step) -> Model? {
-  if not @people[actor].acts_as(if step is :vote(_, _) { :curator } else { :manager }) {
+  if not @people[actor].acts_as(step.role()) {
     return none
   }
 
@@ -172,7 +190,7 @@ fn Model.apply(edit self, actor: Int, step: Step) -> Bool {
           return false
         }
 
-        @specimens[@requests[index].specimen].remaining -= @requests[index].amount
+        @write(:sample(index), :approval, @requests[index].amount, actor)
       }
 
       true
@@ -180,6 +198,19 @@ fn Model.apply(edit self, actor: Int, step: Step) -> Bool {
     :decline(index) =>
       @shown(index).prospect is :blocked | :too_little_left and @decide(index, :declined, actor)
     :withdraw(index) => @decide(index, :withdrawn, actor)
+    :cut(index, amount, reason) => @cut(index, amount, reason, actor)
+    :lose(specimen, amount) => {
+      if amount > @specimens[specimen].remaining { return false }
+      @losses.push(Loss { specimen, amount })
+      @write(:loss(@losses.size - 1), :loss, amount, actor)
+      true
+    }
+    :give_back(source, amount) => {
+      took = @took(source) else return false
+      @returns.push(Return { source, amount, entered_by: actor })
+      @returned(source, none) + @returned(source, :confirmed) <= took
+    }
+    :answer(index, ruling) => @answer(index, ruling, actor)
   }
 }
 
@@ -201,7 +232,7 @@ fn Model.revise(edit self, index: Int, amount: Int, method: Str) -> Bool {
 fn Model.correct(edit self, specimen: Int, original: Int) -> Bool {
   material = @specimens[specimen]
   if original == material.original { return true }
-  if material.remaining < material.original { return false }
+  if not @ledger(specimen).is_empty() { return false }
   @specimens[specimen] = Material { original, remaining: original }
   @set_votes_aside(specimen)
   true
@@ -223,7 +254,7 @@ fn Model.relabel(edit self, specimen: Int, label: Label) -> Bool {
     return false
   }
 
-  if @specimens[specimen].remaining < @specimens[specimen].original {
+  if not @ledger(specimen).is_empty() {
     @numbers_since_sampled.push((specimen, plain(@labels[specimen].catalog_number)))
   }
 
@@ -252,4 +283,91 @@ fn Model.decide(edit self, index: Int, verdict: Verdict, actor: Int) -> Bool {
 
   @requests[index].as_decided = decided
   true
+}
+
+// ## Cuts, losses and returns
+
+pub fn Model.specimen_of(self, source: Source) -> Int {
+  match source {
+    :sample(index) => @requests[index].specimen
+    :loss(index) => @losses[index].specimen
+  }
+}
+
+pub fn Model.ledger(self, specimen: Int) -> List<Line> {
+  @lines.filter(line => @specimen_of(line.source) == specimen)
+}
+
+fn Model.write(edit self, source: Source, kind: Kind, amount: Int, actor: Int) {
+  specimen = @specimen_of(source)
+  left = @specimens[specimen].remaining + if kind is :returned { amount } else { -amount }
+  @specimens[specimen].remaining = left
+  @lines.push(Line { source, kind, amount, left, person: @people[actor].name })
+}
+
+pub fn Request.awaits_cut(self) -> Bool { @as_decided?.decision?.0 == :approved and @cut is none }
+
+// With any excess. It's none for a request that hasn't been cut.
+fn Model.took(self, source: Source) -> Int? {
+  match source {
+    :sample(index) => max(try @requests[index].cut, @requests[index].amount)
+    :loss(index) => @losses[index].amount
+  }
+}
+
+fn Model.returned(self, source: Source, ruling: Ruling?) -> Int {
+  @returns.filter(it => it.source == source and it.ruling == ruling).sum(it => it.amount)
+}
+
+pub fn Model.taken(self, index: Int) -> Int? {
+  (try @took(:sample(index))) - @returned(:sample(index), :confirmed)
+}
+
+pub fn Model.should_weigh(self, specimen: Int) -> Int {
+  uncut = @requests.filter(it => it.specimen == specimen and it.awaits_cut())
+  waiting = @returns.filter(it => it.ruling is none and @specimen_of(it.source) == specimen)
+  @specimens[specimen].remaining + uncut.sum(it => it.amount) + waiting.sum(it => it.amount)
+}
+
+fn Model.cut(edit self, index: Int, amount: Int, reason: Str, actor: Int) -> Bool {
+  excess = amount - @requests[index].amount
+  if not @requests[index].awaits_cut() or (excess != 0 and reason == "") { return false }
+  if excess > @specimens[@requests[index].specimen].remaining { return false }
+  @requests[index].cut = amount
+  if excess > 0 { @write(:sample(index), :excess, excess, actor) }
+  if excess < 0 {
+    @returns.push(Return { source: :sample(index), amount: -excess, entered_by: actor })
+  }
+
+  true
+}
+
+// The waiting requests that a return would take from unanimity to a majority, or make fit again.
+pub fn Model.eased_by(self, index: Int) -> List<Int> {
+  specimen = @specimen_of(@returns[index].source)
+  was = @specimens[specimen]
+  now = Material { ..was, remaining: was.remaining + @returns[index].amount }
+  List.filled_by(@requests.size, i => Int(i)).filter(i => {
+    amount = @requests[i].amount
+    @is_waiting(i)
+      and @requests[i].specimen == specimen
+      and (was.difficulty(amount), now.difficulty(amount)) is (1, 0) | (2, 0 | 1)
+  })
+}
+
+fn Model.answer(edit self, index: Int, ruling: Ruling, actor: Int) -> Bool {
+  Return { source, amount, entered_by, ruling: earlier } = copy @returns[index]
+  if earlier is not none { return false }
+  @returns[index].ruling = ruling
+  if ruling is not :confirmed { return true }
+
+  eased = @eased_by(index)
+  @write(source, :returned, amount, actor)
+  Material { original, remaining } = @specimens[@specimen_of(source)]
+  for i in eased {
+    @requests[i].set_votes_aside()
+    @requests[i].taken_when_asked = original - remaining
+  }
+
+  actor != entered_by
 }

@@ -1,12 +1,16 @@
 // test/old_store has a store that was written, in a scene, by the last build that didn't record
 // cuts. It has `Museum()`, in which request 1 took 300 mg while request 2 waited for 250 mg with
 // two approvals. Request 3, for 600 mg, was entered afterward.
-import server/scenarios { kill, start, write_file }
+import test_tabs { css }
+import server/scenarios { day, kill, start, wait, write_file }
 import ./account { signed_in }
 import ./decisions { remaining }
+import ./ledger { lines_on, weight }
 import ./main { play }
 import ./votes { Museum }
-import ./specimens
+import ./returns { confirming, returned }
+import ./samples { cutting }
+import ./specimens { amend }
 import ./requests
 
 with scenarios
@@ -20,6 +24,9 @@ fn old_museum() -> Museum {
   write_file("data/state.0", journal)
   write_file("data/state.1", spare_journal)
   start([])
+
+  // Every scene uses the same idempotency keys, so those in the store have to expire.
+  wait(day * 7)
   manager = signed_in("manager")
   dodo = copy manager.send(Server.specimens.list())[0].id
   Museum { manager, ann: signed_in("ann"), bo: signed_in("bo"), cy: signed_in("cy"), dodo }
@@ -32,5 +39,41 @@ test "an old store has the same material, and the same bars raised" {
     expect remaining(museum) == 700
     expect waiting.map(it => (it.number, it.is_bar_raised, it.standing.tally.approving))
       == [(2, true, 2), (3, false, 1)]
+  })
+}
+
+test "an old approval counts as cut exactly, and returning all of it undoes no decision"
+    with test_tabs {
+  play(() => {
+    museum = old_museum()
+    Museum { manager, ann, dodo, .. } = museum
+    expect ann.send(Server.requests.docket()).uncut.is_empty() and weight(museum) == "700 mg"
+    expect manager.send(cutting(1, 310)) fails e and e.message.ends_with("already been recorded.")
+    expect ann.get("/decisions.csv").body.lines()[1].ends_with(",700.00,300.00")
+    expect returned(museum, 300.01, against: 1) fails e and e.message.starts_with("Only 300 mg")
+
+    ann.send(confirming(returned(museum, 300, against: 1), eased: [2]))
+    kill()
+    start([])
+    expect remaining(museum) == 1_000
+    expect ann.get("/decisions.csv").body.lines()[1].ends_with(",700.00,0.00")
+    tab = ann.open_tab("/specimens/{dodo}")
+    expect lines_on(tab) == [
+      "1 | Approval Request 1 | Mar 1, 2027 | Collections manager | −300 mg | 700 mg",
+      "2 | Return Request 1 Found. | Mar 8, 2027 | ann | +300 mg | 1,000 mg",
+    ]
+
+    tab.visit("/requests/1")
+    expect tab.texts(css(".stats dd"))[4] == "700 mg"
+      and tab.texts(css(".sample > p")) == [
+        "This was approved before cuts were recorded, so it counts as cut exactly.",
+        "0 mg is taken, counting any excess and confirmed returns.",
+      ]
+
+    expect amend(manager, dodo, it => { it.original = 2_000 }) fails e
+      and e.message.ends_with("the original amount is fixed.")
+    office = manager.open_tab("/specimens/{dodo}")
+    office.click("Edit")
+    expect office.is_disabled("Usable material (mg)")
   })
 }
