@@ -53,7 +53,7 @@ pub spec fn State.should_pass(self, number: Int) -> Bool {
   seats = committee.size + @departed_objectors(number).size
   request.decision is none and any stock: Stock {
     left = stock.remaining.units - request.proposal.amount.units
-    @ledger_ends_at(request.specimen_id, stock)
+    @has_stock(request.specimen_id, stock)
       and left >= 0
       and approvals * 2 > seats
       and (left * 2 >= stock.original.units or approvals == seats)

@@ -57,7 +57,19 @@ fn all_new_decisions(
   })
 }
 
+pub spec fn State.has_stock(self, specimen_id: Str, stock: Stock) -> Bool {
+  last = @ledger.count_in(:under(specimen_id))
+  @specimens.row(specimen_id)?.details.original == stock.original
+    and if last == 0 {
+      stock.remaining == stock.original
+    } else {
+      0 < last <= Int.max_value() and @ledger.row((specimen_id, last))?.left == stock.remaining
+    }
+}
+
 fn State.ledger_ends_at(self, specimen_id: Str, stock: Stock) -> Bool {
+  claim result == @has_stock(specimen_id, stock)
+
   if @specimens.get(specimen_id)?.details.original != stock.original { return false }
   last = @ledger.count_under(specimen_id)
   if last == 0 { return stock.remaining == stock.original }

@@ -27,7 +27,7 @@ export mutation finalize(_: Staff, edit db: State, edit tx: Tx, seen: Seen<List<
     // These never run. They tell the prover that each request approved so far had its votes, and
     // is in the minutes.
     invariant identical(db.votes, old db.votes) and identical(db.curators, old db.curators)
-    invariant keeps_minutes(old db, db)
+    invariant minutes.are_kept(old db, db)
     invariant state.decisions_are_minuted(old db, db)
     invariant every number: Int {
       db.requests.row(number) == (old db).requests.row(number)
@@ -36,6 +36,7 @@ export mutation finalize(_: Staff, edit db: State, edit tx: Tx, seen: Seen<List<
 
     invariant every earlier in seen.value[..done] { is_duly_approved(old db, db, earlier.number) }
     invariant changes_only(old db, db, seen.value)
+    invariant only_adds_approvals(old db, db)
 
     approve(edit db, edit tx, terms.number)
   }
@@ -81,16 +82,22 @@ spec fn changes_only(before: State, after: State, named: [Terms]) -> Bool {
   }
 }
 
-spec fn keeps_minutes(before: State, after: State) -> Bool {
-  every id: Text {
-    if before.minutes.row(id) is some(entry) { after.minutes.row(id) == entry }
-  }
+spec fn only_adds_approvals(before: State, after: State) -> Bool {
+  (every key: (Text, Int) {
+    after.ledger.row(key) == before.ledger.row(key)
+      or after.ledger.row(key)?.cause is some(:approval(_))
+  })
+    and every number: Int {
+      after.samples.row(number) == before.samples.row(number)
+        or after.samples.row(number)?.cut is none
+    }
 }
 
 fn approve(edit db: State, edit tx: Tx, number: Int) {
+  claim if succeeds { only_adds_approvals(old db, db) }
   claim if succeeds { is_duly_approved(old db, db, number) }
   claim if succeeds {
-    keeps_minutes(old db, db) and state.decisions_are_minuted(old db, db)
+    minutes.are_kept(old db, db) and state.decisions_are_minuted(old db, db)
   }
 
   // Refusing everything would keep every rule, so this says that a request which should pass does.

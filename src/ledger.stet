@@ -42,6 +42,8 @@ pub fn announce_raised_bars(
   earlier: Stock,
   cause: Str,
 ) {
+  claim minutes.are_kept(old db, db) and minutes.are_signed(old db, db, tx.user_id, tx.now)
+
   for number in db.waiting_for(specimen_id) {
     amount = access.request(db, number).proposal.amount
     bar = voting.bar_for(db.stock(specimen_id), amount)

@@ -18,6 +18,23 @@ pub fn record(edit db: State, edit tx: Tx, deed: Str, request: Int? = none, quot
   db.minutes.insert(tx.new_id(), entry)
 }
 
+pub spec fn are_kept(before: State, after: State) -> Bool {
+  every id: Text {
+    if before.minutes.row(id) is some(entry) { after.minutes.row(id) == entry }
+  }
+}
+
+// Each entry that's new was written by this user at this time.
+pub spec fn are_signed(before: State, after: State, user_id: Str, now: Moment) -> Bool {
+  every id: Text {
+    if before.minutes.row(id) is none and after.minutes.row(id) is some(entry) {
+      entry.author_id == user_id
+        and entry.made_at == now
+        and after.names.row(user_id) == entry.author
+    }
+  }
+}
+
 pub data Minute {
   key id: Text,
   author: Text,

@@ -1,8 +1,8 @@
 // A plain model of the committee, written from SPEC.md and NOTES.md. It calls none of the app's
 // code, and has no revisions or table of seats. meetings.tests compares the server with it.
 //
-// People, specimens, requests, losses and returns are known by their places in its lists, and amounts are in
-// hundredths of a milligram.
+// People, specimens, requests, losses and returns are known by their places in its lists, and
+// amounts are in hundredths of a milligram.
 import ../share/voting { Prospect }
 import ./ledger { Kind }
 import ./records { Choice, Label, Ruling }
@@ -152,9 +152,7 @@ pub fn Step.role(self) -> Role {
 
 // Returns the model once that person has taken the step, or none if it's refused.
 pub fn Model.after(self, actor: Int, step: Step) -> Model? {
-  if not @people[actor].acts_as(step.role()) {
-    return none
-  }
+  if not @people[actor].acts_as(step.role()) { return none }
 
   var next = copy self
   if next.apply(actor, step) { next } else { none }

@@ -192,12 +192,14 @@ pub data Return {
   answer: Answer? = none,  // It's waiting until it has one.
 }
 
-// `waiting` is by the specimen's id.
+// `line` totals the returns against each line that are confirmed or waiting, in hundredths of a
+// milligram. `waiting` is by the specimen's id.
 pub data ReturnIndexes { line: store.Index<(Text, Int)>, waiting: store.Index<Text> }
 
 pub ReturnIndexes is store.Indexes<Int, Return> {
   fn add_keys(edit self, _number: Int, row: Return) {
-    @line.add((row.specimen_id, row.against))
+    is_claimed = row.answer?.ruling is none | some(:confirmed)
+    @line.add_amount((row.specimen_id, row.against), if is_claimed { row.amount.units } else { 0 })
     if row.answer is none { @waiting.add(row.specimen_id) }
   }
 }

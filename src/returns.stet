@@ -30,15 +30,18 @@ pub fn add(
   amount: Amount,
   reason: Reason,
 ) -> Int {
-  room = db.returnable(specimen_id, against)
+  taken = db.taken_at(specimen_id, against)
     else fail calls.invalid("A return has to be against a loss, or a sample that's been cut.")
-  if amount > room {
-    fail calls.invalid("Only {mg(room)} of that can still be returned.", field: "amount")
-  }
-
+  room = taken - db.claimed_back(specimen_id, against)
   number = db.returns.size() + 1  // No return is ever removed.
   row = Return { specimen_id, against, amount, reason, manager_id: tx.user_id, entered_at: tx.now }
   db.returns.insert(number, row)
+
+  // The total now counts this return, and failing saves nothing.
+  if db.claimed_back(specimen_id, against) > taken {
+    fail calls.invalid("Only {mg(room)} of that can still be returned.", field: "amount")
+  }
+
   record(edit db, edit tx, "entered", number, row, reason)
   notices.ask_to_confirm(db, edit tx, number)
   number
@@ -52,19 +55,69 @@ export query to_confirm(user: User, db: State, number: Int) -> Confirmation {
 }
 
 export mutation confirm(edit db: State, edit tx: Tx, seen: Seen<Confirmation>) {
+  // Confirming a return never, by itself, makes a waiting request pass.
+  claim every request: Int {
+    if succeeds and has_no_later_votes(old db, request) and db.should_pass(request) {
+      (old db).should_pass(request)
+    }
+  }
+
   number = seen.value.number
   row = access.return_to_confirm(db, tx.user_id, number)
-  eased = eased_by(db, row)
   seen.check_unchanged(
-    Confirmation { number, eased },
+    Confirmation { number, eased: eased_by(db, row) },
     "Nothing was confirmed, since the votes that it would set aside have changed. Look again.",
   )
 
-  left = stock_with(db, row).remaining
-  db.add_line(row.specimen_id, Line { cause: :returned(number), left })
+  (stock, restored) = (db.stock(row.specimen_id), stock_with(db, row))
+  db.add_line(row.specimen_id, Line { cause: :returned(number), left: restored.remaining })
   answer(edit db, edit tx, number, row, :confirmed, note: "")
   record(edit db, edit tx, "confirmed", number, row, quote: "")
-  for request in eased { ask_again(edit db, edit tx, request, number) }
+  set_votes_aside(edit db, edit tx, row.specimen_id, stock, restored, number)
+  proof passes_nothing(old db, db, row.specimen_id, stock, restored)
+}
+
+// The rules only let a vote be cast on a request as it then reads, but a proof can't assume that of
+// saved rows.
+spec fn has_no_later_votes(db: State, number: Int) -> Bool {
+  every id: Text {
+    if db.votes.row((number, id)) is some(vote) and db.requests.row(number) is some(request) {
+      vote.revision <= request.revision
+    }
+  }
+}
+
+proof fn passes_nothing(
+  before: State,
+  after: State,
+  specimen_id: Str,
+  stock: Stock,
+  restored: Stock,
+) {
+  require identical(after.votes, before.votes) and identical(after.curators, before.curators)
+  require before.has_stock(specimen_id, stock) and after.has_stock(specimen_id, restored)
+  require restored.original == stock.original
+  require every id: Text {
+    every other: Stock {
+      if id != specimen_id and after.has_stock(id, other) { before.has_stock(id, other) }
+    }
+  }
+
+  require every number: Int {
+    follows_return(
+      before.requests.row(number),
+      after.requests.row(number),
+      specimen_id,
+      stock,
+      restored,
+    )
+  }
+
+  claim every number: Int {
+    if has_no_later_votes(before, number) and after.should_pass(number) {
+      before.should_pass(number)
+    }
+  }
 }
 
 // What the specimen has once this waiting return is confirmed.
@@ -73,25 +126,85 @@ fn stock_with(db: State, row: Return) -> Stock {
   Stock { original, remaining: remaining + row.amount }
 }
 
-// The waiting requests whose bar it would lower. More material never raises one.
+// More material never raises a bar.
+fn lowers_bar(stock: Stock, restored: Stock, request: Request) -> Bool {
+  voting.bar_for(restored, request.proposal.amount)
+    != voting.bar_for(stock, request.proposal.amount)
+}
+
 fn eased_by(db: State, row: Return) -> List<Int> {
   (stock, restored) = (db.stock(row.specimen_id), stock_with(db, row))
   db.waiting_for(row.specimen_id).filter(number => {
-    amount = db.requests.get(number)?.proposal.amount else panic("an index only has saved rows")
-    voting.bar_for(restored, amount) != voting.bar_for(stock, amount)
+    db.requests.get(number) is some(request) and lowers_bar(stock, restored, request)
   })
 }
 
-fn ask_again(edit db: State, edit tx: Tx, number: Int, return_number: Int) {
-  saved = access.request(db, number)
-  lines_before = db.line_count(saved.specimen_id)
-  db.requests.put(number, Request { ..saved, revision: saved.revision + 1, lines_before })
+fn set_votes_aside(
+  edit db: State,
+  edit tx: Tx,
+  specimen_id: Str,
+  stock: Stock,
+  restored: Stock,
+  return_number: Int,
+) {
+  claim minutes.are_kept(old db, db) and minutes.are_signed(old db, db, tx.user_id, tx.now)
+  claim if succeeds {
+    every number: Int {
+      follows_return(
+        (old db).requests.row(number),
+        db.requests.row(number),
+        specimen_id,
+        stock,
+        restored,
+      )
+    }
+  }
 
-  bar = voting.bar_for(db.stock(saved.specimen_id), saved.proposal.amount)
-  effect = if bar == :majority { "needs only a majority" } else { "fits again" }
-  deed = "confirmed return {return_number}, so request {number} now {effect}, which sets aside any votes on it"
-  minutes.record(edit db, edit tx, deed, request: number)
-  notices.ask_for_votes(db, edit tx, number)
+  (waiting, lines_before) = (db.waiting_for(specimen_id), db.line_count(specimen_id))
+  for done, number in waiting {
+    // This never runs. It tells the prover which requests have been changed so far.
+    invariant every other: Int {
+      if (old db).requests.row(other) is some(was)
+          and waiting[..done].has(other)
+          and lowers_bar(stock, restored, was) {
+        is_set_aside(was, db.requests.row(other))
+      } else {
+        db.requests.row(other) == (old db).requests.row(other)
+      }
+    }
+
+    saved = access.request(db, number)
+    if not lowers_bar(stock, restored, saved) { continue }
+    db.requests.put(number, Request { ..saved, revision: saved.revision + 1, lines_before })
+
+    bar = voting.bar_for(restored, saved.proposal.amount)
+    effect = if bar == :majority { "needs only a majority" } else { "fits again" }
+    deed = "confirmed return {return_number}, so request {number} now {effect}, which sets aside any votes on it"
+    minutes.record(edit db, edit tx, deed, request: number)
+    notices.ask_for_votes(db, edit tx, number)
+  }
+}
+
+// A request's votes are set aside if the return lowers its bar, and it's otherwise left alone.
+spec fn follows_return(
+  old_row: Request?,
+  new_row: Request?,
+  specimen_id: Str,
+  stock: Stock,
+  restored: Stock,
+) -> Bool {
+  was = old_row else return new_row is none
+  if was.specimen_id == specimen_id and was.decision is none and lowers_bar(stock, restored, was) {
+    is_set_aside(was, new_row)
+  } else {
+    new_row == was
+  }
+}
+
+spec fn is_set_aside(was: Request, row: Request?) -> Bool {
+  row is some(now)
+    and now.revision == was.revision + 1
+    and was == Request { ..now, revision: was.revision, lines_before: was.lines_before }
 }
 
 // A return's figures never change, so its number says all that was seen.

@@ -123,9 +123,7 @@ pub fn State.taken_at(self, specimen_id: Str, place: Int) -> Mass? {
 
 // The total of a line's returns that are confirmed or waiting.
 pub fn State.claimed_back(self, specimen_id: Str, place: Int) -> Milligrams {
-  @returns.all_with_key(it => it.line, (specimen_id, place)).values().sum(row => {
-    if row.answer?.ruling is none | some(:confirmed) { row.amount } else { Milligrams(0) }
-  })
+  Milligrams.units(@returns.sum_by(it => it.line, (specimen_id, place)))
 }
 
 // The most that a new return against that line can be for, or none if it can't have one.

@@ -72,6 +72,7 @@ view Answers(row: ShownReturn, is_curator: Bool) {
       detail: detail,
       accept: "Confirm and add",
     ) {
+      // allow(unchecked-edit): the question restates `told`, which no refresh changes.
       await Server.returns.confirm(Seen.of(told))
     }
   }
