@@ -20,6 +20,19 @@ export mutation record_loss(
   amount: Amount,
   reason: Reason,
 ) {
+  claim every stock: Stock {
+    if (old db).has_stock(specimen_id, stock) { succeeds == (amount <= stock.remaining) }
+  }
+
+  claim if succeeds {
+    any place: Int {
+      (old db).ledger.row((specimen_id, place)) is none
+        and db.ledger.row((specimen_id, place))?.cause is some(:loss(saved))
+        and saved.amount == amount
+        and saved.reason == reason
+    }
+  }
+
   name = access.specimen(db, specimen_id).details.name
   stock = db.stock(specimen_id)
   left = stock.after(amount) else fail calls.invalid(

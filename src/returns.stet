@@ -19,6 +19,12 @@ export mutation enter(
   amount: Amount,
   reason: Reason,
 ) -> Int {
+  claim if succeeds {
+    db.returns.row(result) is some(saved)
+      and (saved.specimen_id, saved.against, saved.amount) == (specimen_id, against, amount)
+      and saved.reason == reason
+  }
+
   add(edit db, edit tx, specimen_id, against, amount, reason)
 }
 
@@ -60,6 +66,10 @@ export mutation confirm(edit db: State, edit tx: Tx, seen: Seen<Confirmation>) {
     if succeeds and has_no_later_votes(old db, request) and db.should_pass(request) {
       (old db).should_pass(request)
     }
+  }
+
+  claim if succeeds {
+    db.returns.row(seen.value.number)?.answer?.ruling == :confirmed
   }
 
   number = seen.value.number

@@ -18,6 +18,10 @@ export mutation record_cut(
   amount: Mass,
   reason: Remarks,
 ) {
+  claim if succeeds {
+    db.samples.row(number)?.cut is some(saved) and saved.amount == amount and saved.reason == reason
+  }
+
   request = access.request(db, number)
   some(:approved(place)) =
     request.decision?.outcome else fail calls.invalid("Request {number} hasn't been approved.")
