@@ -38,7 +38,9 @@ export mutation finalize(_: Staff, edit db: State, edit tx: Tx, seen: Seen<List<
     invariant changes_only(old db, db, seen.value)
     invariant only_adds_approvals(old db, db)
 
+    spec so_far = db
     approve(edit db, edit tx, terms.number)
+    proof minutes_add_up(old db, so_far, db)
   }
 }
 
@@ -80,6 +82,17 @@ spec fn changes_only(before: State, after: State, named: [Terms]) -> Bool {
     after.requests.row(number) == before.requests.row(number)
       or any terms in named { terms.number == number }
   }
+}
+
+proof fn minutes_add_up(first: State, middle: State, last: State) {
+  require state.decisions_are_minuted(first, middle) and minutes.are_kept(first, middle)
+  require state.decisions_are_minuted(middle, last) and minutes.are_kept(middle, last)
+  require every number: Int {
+    middle.requests.row(number)?.decision is none
+      or last.requests.row(number) == middle.requests.row(number)
+  }
+
+  claim state.decisions_are_minuted(first, last)
 }
 
 spec fn only_adds_approvals(before: State, after: State) -> Bool {
