@@ -3,10 +3,13 @@
 ## Open questions
 Each says what the app does until the owner decides.
 
-- **Should a waiting return stop a request from being declined?** It doesn't. A request is judged only
-  on what remains, so one that a return would make fit can be declined before that's confirmed.
-- **Can a return that was confirmed by mistake be put right?** Only by recording a loss. A cut that
-  was typed too low is put right in the same way, so neither shows in that request's "Taken (mg)".
+- **Should a reading above what a specimen should weigh add material?** The ticket "Record a weighing"
+  corrects any difference at once. But material only comes back by a return that a curator confirms,
+  or a manager could lower the bar alone. So such a weighing is saved and minuted, and changes no
+  amount. The manager is pointed to a return, or to the original amount while the ledger is empty.
+- **What if a reading is short by more than remains?** That can happen while a sample awaits its cut
+  or a return waits. Material never falls below zero, so it's refused, as such a loss is, until those
+  are settled.
 
 ## Rules that must always hold
 
@@ -17,8 +20,8 @@ Each says what the app does until the owner decides.
 - Only a curator votes, only in their own name, and only while the request is waiting.
 - Only a collections manager records specimens, and enters, changes, finalizes or closes requests.
   A manager has no vote.
-- Only a manager records a cut or a loss, or enters or withdraws a return. Only a curator confirms or
-  rejects one, and whoever entered it can't confirm it, even after becoming a curator.
+- Only a manager records a cut, a loss or a weighing, or enters or withdraws a return. Only a curator
+  confirms or rejects one, and whoever entered it can't confirm it, even after becoming a curator.
 - Only a manager invites people, gives roles, disables accounts and sees email addresses. One manager
   appoints curators alone.
 - Nobody is given a name that another account has, even a disabled or invited one. Names are compared
@@ -62,7 +65,11 @@ Each says what the app does until the owner decides.
   An excess is deducted at once, and is refused if it's more than remains. A shortfall becomes a
   waiting return, entered by that manager. An approval that was saved before cuts were recorded
   counts as cut exactly.
-- A loss has a reason, is from 0.01 mg up to what remains, and is deducted at once.
+- A loss has a reason, is from 0.01 mg up to what remains, and is deducted at once. The reason for
+  one that a weighing found is its reading, with any note.
+- A weighing is only saved against the figure that its manager saw for what the specimen should weigh,
+  so no difference is counted twice.
+- A reading below that figure is a loss of exactly the difference. Any other adds no line.
 - A return has a reason, and is against a loss or a sample that's been cut. Nothing gets back more than
   it took, counting any excess, and both its confirmed and its waiting returns.
 - A return changes nothing until one curator confirms it. Rejecting or withdrawing it takes a reason.
@@ -75,8 +82,8 @@ Each says what the app does until the owner decides.
 - It also keeps its specimen's name and catalog number. Its screen, the past decisions and the
   spreadsheet give those, and the screens add the present ones where they differ. A decision that was
   saved without them shows the present ones.
-- Each vote, decision, cut, loss, return, answer to a return, change to the committee and change of
-  name is put in the minutes as it's made, under the name of whoever made it.
+- Each vote, decision, cut, loss, weighing, return, answer to a return, change to the committee and
+  change of name is put in the minutes as it's made, under the name of whoever made it.
 - So is each time that someone becomes or stops being a manager, including by an invitation, its
   withdrawal, disabling, enabling or ADMIN_EMAIL. One who is invited counts, and one who is disabled
   doesn't.
@@ -112,6 +119,19 @@ Each says what the app does until the owner decides.
 - Before confirming a return, a curator is told whose votes it will set aside. If that list has changed
   by the time they agree, nothing is confirmed, and they're told to look again.
 - A specimen should weigh what remains, plus its samples that await their cut, plus its waiting returns.
+- A reading is 0 mg or more, and its note is optional. If what the specimen should weigh isn't what the
+  manager saw, nothing is saved, and they're told to look again. Only that figure is compared, so an
+  approval or a confirmed return in between doesn't stop a weighing.
+- A weighing's loss has the same warning, emails and returns as any other, and its line shows the
+  reading and the note. A weighing that adds no line doesn't fix the original amount, or keep the
+  specimen from being deleted.
+- The minutes give a weighing's reading, what it should have weighed, and the note. Any loss has its
+  own entry after that.
+- A specimen's screen gives the date and the reading of its last weighing, and who recorded it, by
+  their present name. The list of specimens can be sorted by that date.
+- A waiting return doesn't stop a request from being declined, even one that it would make fit.
+- A cut that was typed too low, or a return that was confirmed by mistake, is put right by a loss,
+  which doesn't show in that request's "Taken (mg)".
 - A sample's "Taken (mg)" is its approved amount, plus any excess, less its confirmed returns. So a
   shortfall counts as taken until it's confirmed, and stays so if it's rejected or withdrawn.
 - Any manager can withdraw a return, and any curator can reject one, even the one who entered it. Its
