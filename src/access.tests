@@ -48,6 +48,8 @@ fn set_up_users(name: Str) -> Customer {
   broken = recorded(manager, "Broken {name}", 100)
   manager.send(Server.ledger.record_loss(broken, 50, "Dropped."))
   _ = manager.send(Server.returns.enter(broken, 1, 10, "Found."))
+  mistake = manager.send(Server.returns.enter(broken, 1, 5, "Found."))
+  manager.send(Server.returns.withdraw(mistake, "It was dust."))
 
   Customer {
     people: [copy manager, copy curator, copy observer],

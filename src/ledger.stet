@@ -33,6 +33,12 @@ export mutation record_loss(
     }
   }
 
+  loss = Loss { amount, reason, manager_id: tx.user_id, made_at: tx.now }
+  deduct_loss(edit db, edit tx, specimen_id, loss)
+}
+
+pub fn deduct_loss(edit db: State, edit tx: Tx, specimen_id: Str, loss: Loss) {
+  Loss { amount, reason, .. } = loss
   name = access.specimen(db, specimen_id).details.name
   stock = db.stock(specimen_id)
   left = stock.after(amount) else fail calls.invalid(
@@ -40,7 +46,6 @@ export mutation record_loss(
     field: "amount",
   )
 
-  loss = Loss { amount, reason, manager_id: tx.user_id, made_at: tx.now }
   db.add_line(specimen_id, Line { cause: :loss(loss), left: left.remaining })
   cause = "recorded a loss of {mg(amount)}"
   minutes.record(edit db, edit tx, "{cause}, leaving {mg(left.remaining)} of {name}", quote: reason)
@@ -82,7 +87,8 @@ pub data ShownLine {
   left: Mass,
   person: Text,  // who made it, or confirmed it
   request: Int?,
-  against: Int?,  // for a return, the place of its loss or approval
+  against: Int?,   // for a return, the place of its loss or approval
+  reading: Mass?,  // for a loss that a weighing found
   reason: Text,
   returnable: Mass?,
 }
@@ -96,6 +102,7 @@ data Origin {
   made_at: Moment,
   request: Int? = none,
   against: Int? = none,
+  reading: Mass? = none,
   reason: Text = "",
 }
 
@@ -110,10 +117,11 @@ fn origin_of(db: State, cause: Cause) -> Origin {
         db.samples.get(request)?.cut else panic("an excess has its cut")
       Origin { kind: :excess, user_id: manager_id, made_at, request, reason }
     }
-    :loss(Loss { manager_id, made_at, reason, .. }) => Origin {
+    :loss(Loss { manager_id, made_at, reading, reason, .. }) => Origin {
       kind: :loss,
       user_id: manager_id,
       made_at,
+      reading,
       reason,
     }
     :returned(number) => {
@@ -132,7 +140,7 @@ fn origin_of(db: State, cause: Cause) -> Origin {
 }
 
 fn ShownLine.new(db: State, specimen_id: Str, place: Int, line: Line) -> ShownLine {
-  Origin { kind, user_id, made_at, request, against, reason } = origin_of(db, line.cause)
+  Origin { kind, user_id, made_at, request, against, reading, reason } = origin_of(db, line.cause)
   earlier = db.stock_after(specimen_id, place - 1).remaining
   amount = if kind is :returned { line.left - earlier } else { earlier - line.left }
   (person, returnable) = (db.name_of(user_id), db.returnable(specimen_id, place))
@@ -145,6 +153,7 @@ fn ShownLine.new(db: State, specimen_id: Str, place: Int, line: Line) -> ShownLi
     person,
     request,
     against,
+    reading,
     reason,
     returnable,
   }
@@ -160,13 +169,10 @@ pub data Ledger {
 export query of_specimen(user: User, db: State, id: Text) -> Ledger {
   _ = access.specimen(db, id)
   rows = db.ledger.all().under(id).to_list()
-  (uncut, waiting) = (samples.uncut(db, id), returns.waiting(db, user.id, id))
   Ledger {
-    should_weigh: db.stock(id).remaining
-      + uncut.sum(it => it.amount)
-      + waiting.sum(it => it.amount),
+    should_weigh: db.should_weigh(id),
     lines: rows.map((((_, place), line)) => ShownLine(db, id, place, line)),
-    uncut,
-    returns: waiting,
+    uncut: samples.uncut(db, id),
+    returns: returns.waiting(db, user.id, id),
   }
 }

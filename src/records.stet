@@ -1,7 +1,7 @@
 // The rows that the server saves. A form shows the message that follows each `where`.
 import unicode
 import server/store
-import ../share/material { Amount, Mass, Stock }
+import ../share/material { Amount, Mass, Milligrams, Stock }
 
 pub type UserName = Text
   where not it.is_blank() and it.char_count() <= 100, "Enter a name of up to 100 characters."
@@ -155,8 +155,15 @@ pub SampleIndexes is store.Indexes<Int, Sample> {
 
 // ## The ledger
 
-// Damage, a low weighing, or a cut that was made before the specimen was registered.
-pub data Loss { amount: Amount, reason: Reason, manager_id: Text, made_at: Moment }
+// Damage, a low weighing, or a cut that was made before the specimen was registered. One that
+// a weighing found has its reading, and its note as the reason.
+pub data Loss {
+  amount: Amount,
+  reason: Remarks,
+  reading: Mass? = none,
+  manager_id: Text,
+  made_at: Moment,
+} where reading is not none or not reason.is_blank()
 
 pub type Cause = approval(request: Int) | excess(request: Int) | loss(Loss) | returned(number: Int)
 
@@ -171,6 +178,17 @@ pub Line is store.Row {
 // A line as it was saved when a ledger had only approvals.
 data LineV1 { request: Int, left: Mass }
 pub LineV1 is store.Row
+
+// ## Weighings
+
+// `expected` is what the specimen should have weighed.
+pub data Weighing {
+  reading: Mass,
+  expected: Milligrams,
+  note: Remarks,
+  manager_id: Text,
+  made_at: Moment,
+}
 
 // ## Returns
 

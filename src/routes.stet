@@ -16,6 +16,7 @@ import ./samples
 import ./specimens
 import ./state { database }
 import ./votes
+import ./weighings
 
 // To keep one user from filling the server, add `calls_per_tenant` (`stet doc OVERLOAD`).
 pub fn config() -> http.Config {
@@ -39,6 +40,7 @@ pub fn add(edit router: backend.Router) {
   samples.add_routes(edit router)
   specimens.add_routes(edit router)
   votes.add_routes(edit router)
+  weighings.add_routes(edit router)
   backend.add_sign_out(edit router, database)
   router.background(() => account_mail.send_links(database))
   router.background(() => notices.send_calls_to_vote())

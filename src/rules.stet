@@ -20,6 +20,7 @@ pub State is saved_state.Stored {
       samples: _,
       ledger: _,
       returns: _,
+      weighings: _,
       minutes,
     } = after
 

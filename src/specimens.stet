@@ -159,6 +159,7 @@ export mutation delete(
   }
 
   db.specimens.remove(id)
+  db.weighings.remove(id)
   minutes.record(edit db, edit tx, "deleted {describe(details)}")
 }
 

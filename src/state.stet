@@ -16,7 +16,7 @@ import ../share/voting { Standing, Tally }
 import ./records {
   Ballot, Choice, Decision, Entry, EntryIndexes, FormerNumberIndexes, Line, Request, RequestIndexes,
   Return, ReturnIndexes, Sample, SampleIndexes, Specimen, SpecimenDetails, SpecimenIndexes,
-  UserName, Vote,
+  UserName, Vote, Weighing,
 }
 import ./roles { Role }
 
@@ -42,6 +42,8 @@ pub type State {
   pub ledger: store.Table<(Text, Int), Line> = store.Table(),
   // By their numbers, which count from 1.
   pub returns: store.Table<Int, Return, store.InMemory, ReturnIndexes> = store.Table(),
+  // Each specimen's last weighing, by its id. The minutes have the earlier ones.
+  pub weighings: store.Table<Text, Weighing> = store.Table(),
   pub minutes: store.Table<Text, Entry, store.InMemory, EntryIndexes> = store.Table(),
 }
 
@@ -105,6 +107,16 @@ pub fn State.stock_after(self, specimen_id: Str, lines: Int) -> Stock {
   if lines == 0 { return Stock { original, remaining: original } }
   line = @ledger.get((specimen_id, lines)) else panic("a ledger has no gaps")
   Stock { original, remaining: line.left }
+}
+
+// What remains, plus the samples that await their cut and the returns that are waiting.
+pub fn State.should_weigh(self, specimen_id: Str) -> Milligrams {
+  uncut = @samples.all_with_key(it => it.uncut, specimen_id).keys().map(number => {
+    @requests.get(number)?.proposal.amount else panic("a sample has its request")
+  })
+
+  waiting = @returns.all_with_key(it => it.waiting, specimen_id).values()
+  @stock(specimen_id).remaining + uncut.sum() + waiting.sum(row => row.amount)
 }
 
 // What a loss took, or a sample with any excess. Returns none for any other line, and for a sample

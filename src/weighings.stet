@@ -1,0 +1,46 @@
+// What a specimen weighed on the balance, compared with what the books say that it should.
+import calls { Seen }
+import server/backend { Staff, Tx }
+import ../share/material { Mass, Milligrams, mg }
+import ./access
+import ./ledger
+import ./minutes
+import ./records { Loss, Remarks, Weighing }
+import ./state { State }
+
+// `seen` is what the manager was shown that the specimen should weigh.
+export mutation record(
+  _: Staff,
+  edit db: State,
+  edit tx: Tx,
+  specimen_id: Text,
+  seen: Seen<Milligrams>,
+  reading: Mass,
+  note: Remarks,
+) {
+  name = access.specimen(db, specimen_id).details.name
+  (expected, remaining) = (db.should_weigh(specimen_id), db.stock(specimen_id).remaining)
+  seen.check_unchanged(
+    expected,
+    "Nothing was saved, since it should now weigh {mg(expected)}. Look again.",
+  )
+
+  missing = expected - reading
+  if missing > remaining {
+    fail calls.invalid(
+      "That's {mg(missing)} short, and only {mg(remaining)} remains. Settle its cuts and returns first.",
+      field: "reading",
+    )
+  }
+
+  (manager_id, made_at) = (tx.user_id, tx.now)
+  db.weighings.put(specimen_id, Weighing { reading, expected, note, manager_id, made_at })
+  deed = "recorded a weighing of {mg(reading)} for {name}, which should have weighed {mg(expected)}"
+  minutes.record(edit db, edit tx, deed, quote: note)
+
+  // A high reading adds nothing. More material can lower a bar, so that takes a curator.
+  if missing > 0 {
+    loss = Loss { amount: missing, reason: note, reading, manager_id, made_at }
+    ledger.deduct_loss(edit db, edit tx, specimen_id, loss)
+  }
+}
