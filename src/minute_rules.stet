@@ -3,7 +3,7 @@
 part of state
 
 fn check_minutes(before: State, after: State, edit tx: saved_state.Tx) {
-  State { names, curators, votes, samples, ledger, returns, minutes, .. } = after
+  State { names, curators, votes, samples, ledger, returns, weighings, minutes, .. } = after
   are_signed = minutes.all_changes(before.minutes, (_, _, row) => {
     entry = row else return true
     entry.author_id == tx.user_id
@@ -41,6 +41,15 @@ fn check_minutes(before: State, after: State, edit tx: saved_state.Tx) {
 
   kept_losses = tx.keeps_rule("each loss is in the minutes", has_losses)
   proved require kept_losses
+
+  has_weighings = weighings.all_changes(before.weighings, (id, _, row) => {
+    weighing = row else return true
+    name = after.specimens.get(id)?.details.name else return false
+    has_new_entry(before, after, tx.now, entry => tells_of_weighing(entry, name, weighing))
+  })
+
+  kept_weighings = tx.keeps_rule("each weighing is in the minutes", has_weighings)
+  proved require kept_weighings
 
   has_returns = returns.all_changes(before.returns, (number, _, row) => {
     row is some(saved)
@@ -134,6 +143,13 @@ fn tells_of_cut(entry: Entry, number: Int, cut: records.Cut) -> Bool {
 
 fn tells_of_loss(entry: Entry, loss: records.Loss) -> Bool {
   entry.deed.starts_with("recorded a loss of {mg(loss.amount)}, ") and entry.quote == loss.reason
+}
+
+fn tells_of_weighing(entry: Entry, name: Str, weighing: Weighing) -> Bool {
+  Weighing { reading, expected, note, .. } = weighing
+  entry.deed
+      == "recorded a weighing of {mg(reading)} for {name}, which should have weighed {mg(expected)}"
+    and entry.quote == note
 }
 
 fn tells_of_return(entry: Entry, number: Int, row: Return) -> Bool {

@@ -33,6 +33,7 @@ pub State is saved_state.Stored {
     check_ledger(before, after, edit tx)
     check_cuts(before, after, edit tx)
     check_returns(before, after, edit tx)
+    check_weighings(before, after, edit tx)
     check_decisions(before, after, edit tx)
 
     // Keep a rule here. Without one, the helpers' proofs aren't passed on to each mutation.

@@ -6,6 +6,7 @@ part decision_rules
 part ledger_rules
 part cut_rules
 part return_rules
+part weighing_rules
 part minute_rules
 
 import server/members

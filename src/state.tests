@@ -575,6 +575,81 @@ test "an excess is deducted once, and a sample that awaits its cut gets nothing 
   expect museum.as_manager(db => put_excess(edit db, 60)) == rule
 }
 
+// ## Weighings
+
+// Mary weighs the dodo, and deducts nothing.
+fn put_weighing(edit db: State, reading: Int, expected: Int, manager_id: Str = "mary") {
+  db.weighings.put("dodo", Weighing {
+    reading: Milligrams(reading),
+    expected: Milligrams(expected),
+    note: "Dusty.",
+    manager_id,
+    made_at: Moment.epoch(),
+  })
+
+  deed = "recorded a weighing of {reading} mg for Dodo, which should have weighed {expected} mg"
+  put_entry(edit db, "mary", deed, quote: "Dusty.")
+}
+
+test "a manager records a weighing, and it stays until the next" {
+  rule = "a manager records a weighing, and it stays until the next"
+  var museum = Museum(1)
+  for number in 1..=2 { museum.db.requests.remove(number) }
+  expect museum.as_manager(db => put_weighing(edit db, 100, 100)) == "allowed"
+  expect museum.verdict(:curator, "mary", db => put_weighing(edit db, 100, 100)) == rule
+  expect museum.as_manager(db => put_weighing(edit db, 100, 100, manager_id: "max")) == rule
+
+  put_weighing(edit museum.db, 100, 100)
+  expect museum.as_manager(db => {
+    _ = db.weighings.update("dodo", it => { it.made_at += 1s })
+  }) == rule
+
+  expect museum.as_manager(db => db.weighings.remove("dodo")) == rule
+  expect museum.as_manager(db => {
+    db.weighings.remove("dodo")
+    db.specimens.remove("dodo")
+  }) == "allowed"
+}
+
+test "a weighing is against what the specimen should weigh" {
+  rule = "a weighing is against what the specimen should weigh"
+  (museum, right, remaining) = each((with_sample(), 100, 70), (with_return(), 70, 60))
+  expect museum.as_manager(db => put_weighing(edit db, right, right)) == "allowed"
+  expect museum.as_manager(db => put_weighing(edit db, right, remaining)) == rule
+}
+
+// Weighs the dodo of 100 mg, and records those losses, which show that reading and note.
+fn verdict_on_weighing(reading: Int, losses: List<Int>, shown: Int, reason: Str) -> Text {
+  Museum(1).as_manager(db => {
+    put_weighing(edit db, reading, 100)
+    for lost in losses {
+      (amount, made_at) = (Milligrams(lost), Moment.epoch())
+      loss = records.Loss {
+        amount,
+        reason,
+        reading: Milligrams(shown),
+        manager_id: "mary",
+        made_at,
+      }
+
+      db.add_line("dodo", Line { cause: :loss(loss), left: db.stock("dodo").remaining - amount })
+      put_entry(edit db, "mary", "recorded a loss of {lost} mg, leaving less", quote: reason)
+    }
+  })
+}
+
+test verdict_on_weighing {
+  90, [10], 90, "Dusty."     => "allowed"
+  110, [], 110, "Dusty."     => "allowed"
+  90, [], 90, "Dusty."       => "a weighing deducts just what it finds missing"
+  90, [9], 90, "Dusty."      => "a weighing deducts just what it finds missing"
+  90, [10, 10], 90, "Dusty." => "a weighing deducts just what it finds missing"
+  90, [10], 91, "Dusty."     => "a weighing deducts just what it finds missing"
+  90, [10], 90, ""           => "a weighing deducts just what it finds missing"
+  100, [10], 100, "Dusty."   => "a weighing deducts just what it finds missing"
+  110, [10], 110, "Dusty."   => "a weighing deducts just what it finds missing"
+}
+
 // ## What a decision records
 
 // Decides request 1, and then alters the record of that in the same change.
@@ -763,6 +838,17 @@ test "each loss is in the minutes" {
     force_loss(edit db, 40, left: 60)
     slip.make(edit db, wrong_deed: "recorded a loss of 4 mg, leaving less")
   }) == "each loss is in the minutes"
+}
+
+test "each weighing is in the minutes" {
+  slip = each(Slip.left_out, :wrong_deed, :wrong_quote)
+  expect Museum(1).as_manager(db => {
+    put_weighing(edit db, 110, 100)
+    slip.make(
+      edit db,
+      wrong_deed: "recorded a weighing of 110 mg for Dodo, which should have weighed 110 mg",
+    )
+  }) == "each weighing is in the minutes"
 }
 
 test "each return and its answer are in the minutes" {
