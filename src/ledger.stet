@@ -11,6 +11,7 @@ import ./records { Answer, Cause, Cut, Line, Loss, Reason }
 import ./returns { ShownReturn }
 import ./samples { Uncut }
 import ./state { State }
+import ./weighings { ShownWeighing }
 
 export mutation record_loss(
   _: Staff,
@@ -164,6 +165,7 @@ pub data Ledger {
   uncut: List<Uncut>,
   returns: List<ShownReturn>,  // those that are waiting
   should_weigh: Milligrams,
+  last_weighing: ShownWeighing?,
 }
 
 export query of_specimen(user: User, db: State, id: Text) -> Ledger {
@@ -171,6 +173,7 @@ export query of_specimen(user: User, db: State, id: Text) -> Ledger {
   rows = db.ledger.all().under(id).to_list()
   Ledger {
     should_weigh: db.should_weigh(id),
+    last_weighing: weighings.last(db, id),
     lines: rows.map((((_, place), line)) => ShownLine(db, id, place, line)),
     uncut: samples.uncut(db, id),
     returns: returns.waiting(db, user.id, id),

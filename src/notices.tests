@@ -10,6 +10,7 @@ import ./returns { confirming, returned }
 import ./samples { cutting }
 import ./specimens { amend }
 import ./votes { Museum, approve_by, give_role, vote }
+import ./weighings { weighing }
 
 with scenarios
 
@@ -47,6 +48,21 @@ test "when the bar rises, those who haven't approved are told what it now takes"
       "",
       "https://app.example/requests/2",
     ]
+  })
+}
+
+test "a weighing only sends mail if its loss raises a bar" {
+  play(() => {
+    museum = Museum()
+    _ = backed(museum, 500, votes: 2)
+    wait(1m)
+    since = checkpoint()
+    for reading in [Mass(1_000), 1_010] { museum.manager.send(weighing(museum, reading)) }
+    expect mail_counts(since) == [0, 0, 0, 0]
+    museum.manager.send(weighing(museum, 999.99))
+    expect mail_counts(since) == [0, 0, 1, 0]
+    expect last_as_reply(since.outgoing_calls("MAIL cy@example.com")).body.lines()[1]
+      == "That leaves 49.9% of the original, and needs 3 of 3 votes."
   })
 }
 

@@ -44,3 +44,11 @@ export mutation record(
     ledger.deduct_loss(edit db, edit tx, specimen_id, loss)
   }
 }
+
+pub data ShownWeighing { reading: Mass, expected: Milligrams, manager: Text, made_at: Moment }
+
+// Returns none if the specimen has never been weighed.
+pub fn last(db: State, specimen_id: Str) -> ShownWeighing? {
+  Weighing { reading, expected, manager_id, made_at, .. } = try db.weighings.get(specimen_id)
+  ShownWeighing { reading, expected, manager: db.name_of(manager_id), made_at }
+}

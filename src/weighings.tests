@@ -1,10 +1,11 @@
 import calls { ExportCall }
 import json
 import tasks
-import server/scenarios { TestClient }
+import test_tabs { BrowserTab, css }
+import server/scenarios { becomes_true, kill, start, wait }
 import ../share/material { Amount }
 import ./decisions { backed, finalizing, remaining }
-import ./ledger { ShownLine, last_minutes, losing, score }
+import ./ledger { ShownLine, last_minutes, lines_on, losing, score }
 import ./main { play }
 import ./people { invited }
 import ./returns { confirming, returned }
@@ -182,5 +183,165 @@ test "the longest note is kept whole" {
     (museum, note) = (Museum(), "é".repeat(2_000))
     museum.manager.send(weighing(museum, 990, note: note))
     expect lines(museum)[0].reason == note
+  })
+}
+
+// ## On the screen
+
+// What the dodo's screen says of its last weighing.
+pub fn weighed(tab: BrowserTab) -> Text { tab.texts(css(".weighed, .card .alert")).join(" ") }
+
+// Opens the form on the dodo's screen, and types the reading.
+fn begin_weighing(museum: Museum, reading: Str) -> BrowserTab {
+  tab = museum.manager.open_tab("/specimens/{museum.dodo}")
+  tab.click("Record a weighing")
+  tab.type("Reading (mg)", reading)
+  tab
+}
+
+test "a specimen's screen gives its last weighing, also after a restart" with test_tabs {
+  play(() => {
+    museum = Museum()
+    tab = museum.ann.open_tab("/specimens/{museum.dodo}")
+    expect weighed(tab) == "It has never been weighed." and not tab.is_visible("Record a weighing")
+
+    office = begin_weighing(museum, "1,000")
+    office.click("Record")
+    expect office.count(css("dialog")) == 0 and office.is_visible("Delete")
+    kill()
+    start([])
+    tab.reload()
+    expect weighed(tab)
+      == "Last weighed on Mar 1, 2027, at 1,000 mg. Recorded by Collections manager."
+    expect tab.is_visible("Nothing has been deducted from this specimen.")
+    tab.visit("/minutes")
+    expect tab.texts(css(".timeline p"))[0]
+      == "Collections manager recorded a weighing of 1,000 mg for Dodo, which should have weighed 1,000 mg."
+
+    wait(24h)
+    invited("max", :manager).0.send(weighing(museum, 985.5, note: "Stocktaking"))
+    tab.visit("/specimens/{museum.dodo}")
+    expect weighed(tab) == "Last weighed on Mar 2, 2027, at 985.5 mg. Recorded by max."
+    expect lines_on(tab)
+      == ["1 | Loss Weighed at 985.5 mg Stocktaking | Mar 2, 2027 | max | −14.5 mg | 985.5 mg"]
+  })
+}
+
+test "a manager is warned before a weighing's loss, as before any other" with test_tabs {
+  play(() => {
+    museum = Museum()
+    _ = backed(museum, 500, votes: 2)
+    tab = begin_weighing(museum, "999.99")
+    tab.click("Record")
+    expect tab.is_visible("Record a loss of 0.01 mg?")
+      and tab.is_visible(
+        "This leaves 999.99 mg, 99.9% of the original. Request 1 will then need every curator. It can't be undone."
+      )
+
+    tab.press("escape")
+    expect weighed(tab) == "It has never been weighed." and tab.value("Reading (mg)") == "999.99"
+
+    tab.click("Record")
+    tab.set_network(each(:ok, :lost_reply(3), :repeat(5s)))
+    tab.click("Record and deduct")
+    wait(45s)
+    expect tab.count(css("dialog")) == 0 and score(museum, 1) == (3, 2)
+    expect lines(museum).map(it => it.left) == [999.99]
+
+    // Their own change doesn't stop their next weighing.
+    tab.set_network(:ok)
+    tab.click("Record a weighing")
+    expect tab.value("Reading (mg)") == ""
+    tab.type("Reading (mg)", "999.99")
+    tab.click("Record")
+    expect tab.count(css("dialog")) == 0 and lines(museum).size == 1
+  })
+}
+
+test "a manager whose figure changes before they agree is told to look again" with test_tabs {
+  is_asking = each(true, false)
+  play(() => {
+    museum = Museum()
+    tab = begin_weighing(museum, "980")
+    if is_asking { tab.click("Record") }
+    invited("max", :manager).0.send(weighing(museum, 990))
+    wait(20s)
+    if not is_asking { tab.click("Record") }
+    tab.click("Record and deduct")
+    expect tab.is_visible(
+      "That wasn't saved, because this has changed since you opened it. Please check it and try again."
+    )
+
+    expect remaining(museum) == 990 and tab.has_text(css("dialog"), "It should weigh 990 mg.")
+    tab.click("Record")
+    expect tab.is_visible("Record a loss of 10 mg?")
+    tab.click("Record and deduct")
+    expect lines(museum).map(it => it.left) == [990, 980]
+  })
+}
+
+test "so is one whose weighing is overtaken on its way" with test_tabs {
+  reading = each("980", "1,000")
+  play(() => {
+    (museum, (max, _)) = (Museum(), invited("max", :manager))
+    tab = begin_weighing(museum, reading)
+    tab.set_network(:late_request(5s))  // This holds up the save, and not the warning.
+    tab.click("Record")
+    if reading == "980" { tab.click("Record and deduct") }
+    max.send(weighing(museum, 990))
+    wait(45s)
+    expect tab.is_visible("Nothing was saved, since it should now weigh 990 mg. Look again.")
+    expect weighed(tab) == "Last weighed on Mar 1, 2027, at 990 mg. Recorded by max."
+  })
+}
+
+test "the form explains a reading that it refuses, and takes one of 0 mg" with test_tabs {
+  play(() => {
+    museum = with_sample(400)
+    tab = begin_weighing(museum, "")
+    expect tab.texts(css("dialog .alert"))
+      == ["If a sample has already come off, record its cut first, or it will be deducted twice."]
+    for (mistake, message) in [
+      ("", "This is required."),
+      ("-1", "Enter a number from 0 to 1000000000000."),
+      ("5.001", "Enter a plain number such as 1.50, with at most 2 decimal places."),
+      ("399", "That's 601 mg short, and only 600 mg remains. Settle its cuts and returns first."),
+    ] {
+      tab.type("Reading (mg)", mistake)
+      tab.click("Record")
+      expect tab.texts(css(".field-error")) == [message]
+        and weighed(tab) == "It has never been weighed."
+    }
+
+    museum.manager.send(cutting(1, 1_000))
+    tab.visit("/specimens/{museum.dodo}")
+    tab.click("Record a weighing")
+    tab.type("Reading (mg)", "0")
+    tab.click("Record")
+    expect weighed(tab).contains(", at 0 mg.") and books(museum) == (0, 0)
+  })
+}
+
+test "the screen says that a high reading added nothing, until the books are put right"
+    with test_tabs {
+  play(() => {
+    museum = Museum()
+    tab = begin_weighing(museum, "1,010")
+    tab.click("Record")
+    expect weighed(tab).ends_with(
+      "That's 10 mg more than it should weigh, and nothing was added. If the original amount is wrong, a manager can still correct it."
+    )
+
+    museum.manager.send(losing(museum, 100))
+    museum.manager.send(weighing(museum, 905, seen: 900))
+    tab.reload()
+    expect weighed(tab).ends_with(
+      "That's 5 mg more than it should weigh, and nothing was added. Material only comes back by a return, which a curator confirms."
+    )
+
+    _ = returned(museum, 5, against: 1)
+    tab.reload()
+    expect weighed(tab)
+      == "Last weighed on Mar 1, 2027, at 905 mg. Recorded by Collections manager."
   })
 }

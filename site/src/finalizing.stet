@@ -2,9 +2,10 @@
 import calls
 import locale
 import widgets/dialog
-import ../../share/material { Amount, Stock, mg }
+import ../../share/material { Amount, Milligrams, Stock, mg }
 import ../../share/voting { Standing }
 import ../../src/decisions { Terms }
+import ../../src/ledger
 import ../../src/specimens
 import ../../src/summary { Summary }
 
@@ -37,7 +38,10 @@ pub fn knock_on_effects(requests: [Summary], finalized: [Int], left: Stock) -> L
 }
 
 // What a manager is about to take from a specimen.
-type Deduction = approval(finalized: List<Int>) | unvoted(Amount)
+type Deduction =
+  | approval(finalized: List<Int>)
+  | unvoted(Amount)
+  | weighing(expected: Milligrams, missing: Amount)
 
 // Says what it would do now. Returns none if it would be refused.
 fn forecast(specimen_id: Text, deduction: Deduction) -> Text? {
@@ -46,6 +50,11 @@ fn forecast(specimen_id: Text, deduction: Deduction) -> Text? {
   match deduction {
     :approval(numbers) => finalized = numbers
     :unvoted(amount) => left = try left.after(amount)
+    :weighing(expected, missing) => {
+      book = await Server.ledger.of_specimen(specimen_id)
+      if book.should_weigh != expected { return none }
+      left = try left.after(missing)
+    }
   }
 
   for number in finalized {
@@ -74,6 +83,13 @@ pub fn confirm_unvoted(specimen_id: Text, amount: Amount, title: Text) -> Bool {
   told = await forecast(specimen_id, :unvoted(amount))
     else fail calls.invalid("That would deduct more than remains.", field: "amount")
   await ask(specimen_id, :unvoted(amount), title, told)
+}
+
+// For a reading that's below what the manager saw that the specimen should weigh.
+pub fn confirm_weighing(specimen_id: Text, expected: Milligrams, missing: Amount) -> Bool {
+  // If it can't be done, the server refuses it, and says why.
+  told = await forecast(specimen_id, :weighing(expected, missing)) else return true
+  await ask(specimen_id, :weighing(expected, missing), "Record a loss of {mg(missing)}?", told)
 }
 
 // The question may stay open while others work, so it's asked again if it's no longer true.

@@ -8,7 +8,9 @@ import ./ledger_forms { ReturnDialog }
 pub view LedgerTable(specimen_id: Text, lines: List<ShownLine>, may_manage: Bool) {
   live columns = [
     data_table.column("place", "Line"),
-    data_table.column("kind", "What", cell_class: "wrap", also_shows: ["request", "reason"]),
+    data_table.column("kind", "What", cell_class: "wrap", also_shows: [
+      "request", "reading", "reason",
+    ]),
     data_table.column("made_at", "Date"),
     data_table.column("person", "By", cell_class: "wrap"),
     data_table.column("amount", "Amount"),
@@ -35,6 +37,7 @@ pub view LedgerTable(specimen_id: Text, lines: List<ShownLine>, may_manage: Bool
           if line.request is none and line.against is some(place) {
             <small>"Against line {place}"</small>
           }
+          if line.reading is some(reading) { <small>"Weighed at {mg(reading)}"</small> }
           if not line.reason.is_blank() { <small class="prose">{line.reason}</small> }
         </div>
         "made_at" => "{locale.moment_date(line.made_at)}"

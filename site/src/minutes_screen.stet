@@ -11,7 +11,7 @@ view MinutesScreen(before: Text? = none) at "/minutes" in Shell {
     <hgroup>
       <h1>"Minutes"</h1>
       <p>
-        "Every vote, decision, cut, loss, return and change of curator or manager. Nobody can alter these."
+        "Every vote, decision, cut, loss, weighing, return and change of curator or manager. Nobody can alter these."
       </p>
     </hgroup>
   </header>

@@ -2,10 +2,10 @@
 import calls
 import router
 import widgets/dialog
-import ../../share/material { Milligrams, Stock, mg }
+import ../../share/material { Stock, mg }
 import ../../src/account
 import ../../src/archive
-import ../../src/ledger
+import ../../src/ledger { Ledger }
 import ../../src/specimens { SpecimenFile }
 import ../../src/summary { Summary }
 import ./archive_screen { DecisionTable }
@@ -18,6 +18,7 @@ import ./request_list { RequestList }
 import ./return_views { WaitingReturns }
 import ./sample_views { UncutSamples }
 import ./specimen_forms { SpecimenEditor }
+import ./weighing_views { LastWeighing, WeighingButton }
 
 view SpecimenScreen(id: Text) at "/specimens/{id}" in Shell {
   live me = await Server.account.me()
@@ -34,10 +35,10 @@ view SpecimenScreen(id: Text) at "/specimens/{id}" in Shell {
       <p>"{@specimen.catalog_number} · {@specimen.collection}"</p>
       if not @file.former_numbers.is_empty() { <p>"Formerly {@file.former_numbers.join(", ")}"</p> }
     </hgroup>
-    if @me.may_manage { <ManagerButtons file={@file}/> }
+    if @me.may_manage { <ManagerButtons file={@file} book={@book}/> }
   </header>
   if not @specimen.description.is_blank() { <p class="prose">{@specimen.description}</p> }
-  <Material stock={@file.stock} waiting={@waiting} should_weigh={@book.should_weigh}/>
+  <Material stock={@file.stock} waiting={@waiting} book={@book}/>
   <section>
     <header>
       <h2>"Waiting requests"</h2>
@@ -69,7 +70,7 @@ view SpecimenScreen(id: Text) at "/specimens/{id}" in Shell {
   }
 }
 
-view Material(stock: Stock, waiting: List<Summary>, should_weigh: Milligrams) {
+view Material(stock: Stock, waiting: List<Summary>, book: Ledger) {
   live asked = waiting.sum(request => request.proposal.amount)
 
   <div class="card stack">
@@ -89,13 +90,14 @@ view Material(stock: Stock, waiting: List<Summary>, should_weigh: Milligrams) {
     </dl>
     <Gauge stock={stock} has_key={true}/>
     <p class="weight">
-      <strong>"It should weigh {mg(should_weigh)}."</strong>
+      <strong>"It should weigh {mg(book.should_weigh)}."</strong>
       " That's what remains, plus any samples that await their cut and any waiting returns. The bar is judged only on what remains."
     </p>
+    <LastWeighing book={book}/>
   </div>
 }
 
-view ManagerButtons(file: SpecimenFile) {
+view ManagerButtons(file: SpecimenFile, book: Ledger) {
   live decision = calls.deciding_on(file.details)
   var is_editing = false
   var is_recording_loss = false
@@ -118,6 +120,7 @@ view ManagerButtons(file: SpecimenFile) {
       <button class="ghost" on.click={delete()}>"Delete"</button>
     }
     <button class="ghost" on.click={@is_editing = true}>"Edit"</button>
+    <WeighingButton specimen_id={file.id} book={book}/>
     if file.stock.remaining > 0 {
       <button class="ghost" on.click={@is_recording_loss = true}>"Record a loss"</button>
       <a class="button primary" href="/new-request?specimen={file.id}">"Enter a request"</a>
