@@ -128,7 +128,8 @@ Each says what the app does until the owner decides.
 - The minutes give a weighing's reading, what it should have weighed, and the note. Any loss has its
   own entry after that.
 - A specimen's screen gives the date and the reading of its last weighing, and who recorded it, by
-  their present name. The list of specimens can be sorted by that date.
+  their present name. The list of specimens can be sorted by that date, and those that have never been
+  weighed come last either way.
 - A waiting return doesn't stop a request from being declined, even one that it would make fit.
 - A cut that was typed too low, or a return that was confirmed by mistake, is put right by a loss,
   which doesn't show in that request's "Taken (mg)".

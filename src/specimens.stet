@@ -18,6 +18,7 @@ pub data ListedSpecimen {
   stock: Stock,
   per_mille_left: Int,  // to sort by
   waiting: Int,
+  weighed_at: Moment?,
 }
 
 pub ListedSpecimen is fields.Fields
@@ -31,6 +32,7 @@ export query list(_: User, db: State) -> List<ListedSpecimen> {
     stock: db.stock(id),
     per_mille_left: db.stock(id).per_mille(),
     waiting: db.requests.count_by(it => it.waiting, id),
+    weighed_at: db.weighings.get(id)?.made_at,
   })
 }
 

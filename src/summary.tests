@@ -48,7 +48,7 @@ test "finalizing one request raises the bar on another, on a screen that's alrea
     office.visit("/")
     expect office.texts(css(".request .badge")) == ["Bar raised", "Voting", "Voting", "Voting"]
     office.visit("/specimens")
-    expect office.texts(css("td"))[1..] == ["Birds", "1,000 mg", "700 mg", "70%", "3"]
+    expect office.texts(css("td"))[1..] == ["Birds", "1,000 mg", "700 mg", "70%", "3", "Never"]
     office.click("Dodo")
     expect figures(office) == ["1,000 mg", "700 mg", "70%", "200 mg", "850 mg", "More than remains"]
   })

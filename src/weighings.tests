@@ -10,7 +10,7 @@ import ./main { play }
 import ./people { invited }
 import ./returns { confirming, returned }
 import ./samples { cutting, with_sample }
-import ./specimens { amend, described }
+import ./specimens { amend, described, recorded }
 import ./votes { Museum }
 
 with scenarios
@@ -343,5 +343,37 @@ test "the screen says that a high reading added nothing, until the books are put
     tab.reload()
     expect weighed(tab)
       == "Last weighed on Mar 1, 2027, at 905 mg. Recorded by Collections manager."
+  })
+}
+
+// Each row's name and last weighing, in the list of specimens.
+fn dates_on(tab: BrowserTab) -> List<Text> {
+  tab.texts(css("tbody td")).chunks(7).map(cells => "{cells[0].cut(' ').0}: {cells[6]}")
+}
+
+test "the list gives each specimen's last weighing, and is sorted by its date" with test_tabs {
+  play(() => {
+    museum = Museum()
+    Museum { manager, ann, .. } = museum
+    (moa, _) = (recorded(manager, "Moa", 8), recorded(manager, "Emu", 8))
+    manager.send(weighing(museum, 1_000))
+    for id in [moa, recorded(manager, "Auk", 8)] {
+      wait(24h * 4)
+      manager.send(Server.weighings.record(id, Seen.of(8), 8, ""))
+    }
+
+    wait(24h)
+    manager.send(weighing(museum, 1_000))
+    kill()
+    start([])
+    tab = ann.open_tab("/specimens")
+    expect dates_on(tab)
+      == ["Auk: Mar 9, 2027", "Dodo: Mar 10, 2027", "Emu: Never", "Moa: Mar 5, 2027"]
+    tab.click("Last weighed")
+    expect dates_on(tab)
+      == ["Moa: Mar 5, 2027", "Auk: Mar 9, 2027", "Dodo: Mar 10, 2027", "Emu: Never"]
+    tab.click("Last weighed")
+    expect dates_on(tab)
+      == ["Dodo: Mar 10, 2027", "Auk: Mar 9, 2027", "Moa: Mar 5, 2027", "Emu: Never"]
   })
 }

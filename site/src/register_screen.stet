@@ -1,5 +1,6 @@
 // Every specimen, and how much of it is left.
 import icons { Icon }
+import locale
 import extra/data_table { DataTable }
 import ../../share/material { mg }
 import ../../src/account
@@ -18,6 +19,7 @@ view RegisterScreen() at "/specimens" in Shell {
     data_table.column("stock.remaining", "Remains"),
     data_table.column("per_mille_left", "Share left", searchable: false),
     data_table.column("waiting", "Waiting"),
+    data_table.column("weighed_at", "Last weighed", searchable: false),
   ]
   live table = data_table.table(@register, row => row.id, @columns, default_sort: "name")
   var is_adding = false
@@ -44,6 +46,11 @@ view RegisterScreen() at "/specimens" in Shell {
         "stock.original" => "{mg(row.stock.original)}"
         "stock.remaining" => "{mg(row.stock.remaining)}"
         "per_mille_left" => <div class="share"><Gauge stock={row.stock}/>{row.stock.percent()}</div>
+        "weighed_at" => if row.weighed_at is some(moment) {
+          "{locale.moment_date(moment)}"
+        } else {
+          "Never"
+        }
         else => "{@table.cell_text(row, field)}"
       }
     }
