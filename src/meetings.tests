@@ -1,5 +1,6 @@
-// Draws long meetings, in which people vote, edit, decide, cut, return and change the committee in
-// any order, and compares what the server accepts and shows with the plain model in model.tests.
+// Draws long meetings, in which people vote, edit, decide, cut, weigh, return and change the
+// committee in any order, and compares what the server accepts and shows with the plain model in
+// model.tests.
 import calls { Edit, Seen }
 import random { Rng }
 import server/scenarios { TestClient, kill, start }
@@ -19,6 +20,7 @@ import ./votes { Question }
 import ./archive
 import ./samples
 import ./ledger
+import ./weighings
 
 // The specimens are tiny, so that a cut often leaves exactly half, a hair less, or nothing.
 fn opening() -> Model {
@@ -39,7 +41,7 @@ fn opening() -> Model {
 
 data Turn { actor: Int, step: Step, before: Model, after: Model? }
 
-const turns_in_a_meeting = 400
+const turns_in_a_meeting = 450
 
 fn draw_meeting(seed: u32) -> List<Turn> {
   var rng = random.new(seed), now = opening(), turns = List<Turn>()
@@ -58,7 +60,12 @@ fn draw_step(edit rng: Rng, now: Model) -> Step {
   (specimen, person) = (rng.below(now.specimens.size), rng.below(now.people.size))
   (amount, count) = (1 + rng.below(6), now.requests.size)
   if count == 0 { return :enter(specimen, amount) }
+  if rng.chance(0.04) { return draw_weighing(edit rng, now, specimen) }
   if rng.chance(0.25) { return draw_ledger_step(edit rng, now, specimen) }
+
+  // Few meetings would approve a request that has a kept seat, if that were left to chance.
+  contested = ready(now).filter(i => now.shown(i).roll.any(it => it.1 is some((_, :seat_kept))))
+  if contested.first() is some(first) and rng.chance(0.3) { return :finalize([first]) }
 
   request = mostly(edit rng, count, i => now.is_waiting(i))
   match rng.below(125) {
@@ -128,6 +135,15 @@ fn draw_ledger_step(edit rng: Rng, now: Model, specimen: Int) -> Step {
   }
 }
 
+// Some are against a figure that's out of date. Most find little missing, or they'd leave nothing
+// to vote on, but a few find more missing than remains.
+fn draw_weighing(edit rng: Rng, now: Model, specimen: Int) -> Step {
+  figure = now.should_weigh(specimen)
+  seen = if rng.chance(0.85) { figure } else { rng.below(figure + 3) }
+  missing = if rng.chance(0.1) { now.specimens[specimen].remaining + 1 } else { 1 - rng.below(4) }
+  :weigh(specimen, seen, max(0, figure - missing))
+}
+
 // Returns a number below `count`. Nine times in ten it's one that suits, if there is one.
 fn mostly(edit rng: Rng, count: Size, suits: fn(Int) -> Bool) -> Int {
   suited = List.filled_by(count, i => Int(i)).filter(suits)
@@ -184,6 +200,25 @@ test "a few meetings reach each of the hard cases" {
       and waiting.entered_by == turn.actor
       and turn.before.people[turn.actor].acts_as(:curator)
   })
+
+  // Weighings by a manager, as how far each was out, whether its figure was current, and its fate.
+  weighed = turns.filter_map(turn => {
+    :weigh(specimen, seen, reading) = turn.step else return none
+    if not turn.before.people[turn.actor].acts_as(:manager) { return none }
+    some(
+      (
+        (reading - seen).clamp(-1, 1),
+        seen == turn.before.should_weigh(specimen),
+        turn.after is not none,
+      )
+    )
+  })
+
+  for case in [
+    (-1, true, true), (0, true, true), (1, true, true), (-1, true, false), (-1, false, false),
+  ] {
+    expect weighed.has(case)
+  }
 
   // Each of these requests would pass alone.
   together = turns.filter(turn => {
@@ -261,6 +296,12 @@ fn Room.take_turn(edit self, turn: Turn) {
       actor.send(Server.samples.record_cut(index + 1, Milligrams.units(amount), reason))
     :lose(specimen, amount) =>
       actor.send(Server.ledger.record_loss(@specimen_ids[specimen], hundredths(amount), "Dropped."))
+    :weigh(specimen, seen, reading) => {
+      figure = Seen.of(Milligrams.units(seen))
+      actor.send(
+        Server.weighings.record(@specimen_ids[specimen], figure, Milligrams.units(reading), "")
+      )
+    }
     :give_back(source, amount) => {
       specimen = turn.before.specimen_of(source)
       at = turn.before.ledger(specimen).find_where(it => it.source == source)
@@ -333,6 +374,10 @@ fn Room.expect_ledgers(self, now: Model) {
   for specimen, id in @specimen_ids {
     book = @reader(now).send(Server.ledger.of_specimen(id))
     expect book.should_weigh.units == now.should_weigh(specimen)
+    expect book.last_weighing.map(it => (it.reading.units, copy it.manager))
+      == now.weighings
+        .last_where(it => it.specimen == specimen)
+        .map(it => (it.reading, copy it.person))
     expect book.lines.map(it => (it.kind, it.amount.units, it.left.units, copy it.person))
       == now.ledger(specimen).map(it => (it.kind, it.amount, it.left, copy it.person))
   }
@@ -367,7 +412,10 @@ test "the server accepts, refuses and shows just what the model does" (seed: u32
       if turn.after is some(next) {
         room.take_turn(turn)
         if turn.step is :answer(_, _) { expect ready(next).all(i => is_ready(now, i)) }
-        if next.lines != now.lines or next.returns != now.returns { room.expect_ledgers(next) }
+        if (next.lines, next.returns, next.weighings) != (now.lines, now.returns, now.weighings) {
+          room.expect_ledgers(next)
+        }
+
         now = next
       } else {
         // A broken rule or a panic isn't a refusal.

@@ -23,11 +23,13 @@ pub type Step =
   | withdraw(request: Int)
   | cut(request: Int, amount: Int, reason: Text)
   | lose(specimen: Int, amount: Int)
+  | weigh(specimen: Int, seen: Int, reading: Int)
   | give_back(source: Source, amount: Int)
   | answer(index: Int, ruling: Ruling)
 
 pub type Source = sample(request: Int) | loss(index: Int)
 pub data Loss { specimen: Int, amount: Int }
+pub data Weighing { specimen: Int, reading: Int, person: Text }
 pub data Return { source: Source, amount: Int, entered_by: Int, ruling: Ruling? = none }
 pub data Line { source: Source, kind: Kind, amount: Int, left: Int, person: Text }
 
@@ -69,6 +71,7 @@ pub data Model {
   losses: List<Loss> = [],
   returns: List<Return> = [],
   lines: List<Line> = [],
+  weighings: List<Weighing> = [],
 }
 
 pub fn Person.acts_as(self, role: Role) -> Bool { @role == role and not @is_disabled }
@@ -202,6 +205,11 @@ fn Model.apply(edit self, actor: Int, step: Step) -> Bool {
       @losses.push(Loss { specimen, amount })
       @write(:loss(@losses.size - 1), :loss, amount, actor)
       true
+    }
+    :weigh(specimen, seen, reading) => {
+      @weighings.push(Weighing { specimen, reading, person: @people[actor].name })
+      seen == @should_weigh(specimen)
+        and (reading >= seen or @apply(actor, :lose(specimen, seen - reading)))
     }
     :give_back(source, amount) => {
       took = @took(source) else return false

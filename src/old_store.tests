@@ -1,6 +1,9 @@
 // test/old_store has a store that was written, in a scene, by the last build that didn't record
 // cuts. It has `Museum()`, in which request 1 took 300 mg while request 2 waited for 250 mg with
 // two approvals. Request 3, for 600 mg, was entered afterward.
+//
+// test/store_with_loss has one by the last build that didn't record weighings. Its dodo has lost
+// 100 mg, and its spare journal was the same as the other's.
 import test_tabs { css }
 import server/scenarios { day, kill, start, wait, write_file }
 import ./account { signed_in }
@@ -11,15 +14,17 @@ import ./votes { Museum }
 import ./returns { confirming, returned }
 import ./samples { cutting }
 import ./specimens { amend }
+import ./weighings { weighed, weighing }
 import ./requests
 
 with scenarios
 
-const journal: [u8] = embed "../test/old_store/state.0"
+const before_cuts: [u8] = embed "../test/old_store/state.0"
+const before_weighings: [u8] = embed "../test/store_with_loss/state.0"
 const spare_journal: [u8] = embed "../test/old_store/state.1"
 
 // Starts the server again, on that store.
-fn old_museum() -> Museum {
+fn old_museum(journal: [u8]) -> Museum {
   kill()
   write_file("data/state.0", journal)
   write_file("data/state.1", spare_journal)
@@ -34,7 +39,7 @@ fn old_museum() -> Museum {
 
 test "an old store has the same material, and the same bars raised" {
   play(() => {
-    museum = old_museum()
+    museum = old_museum(before_cuts)
     waiting = museum.ann.send(Server.requests.docket()).waiting
     expect remaining(museum) == 700
     expect waiting.map(it => (it.number, it.is_bar_raised, it.standing.tally.approving))
@@ -45,7 +50,7 @@ test "an old store has the same material, and the same bars raised" {
 test "an old approval counts as cut exactly, and returning all of it undoes no decision"
     with test_tabs {
   play(() => {
-    museum = old_museum()
+    museum = old_museum(before_cuts)
     Museum { manager, ann, dodo, .. } = museum
     expect ann.send(Server.requests.docket()).uncut.is_empty() and weight(museum) == "700 mg"
     expect manager.send(cutting(1, 310)) fails e and e.message.ends_with("already been recorded.")
@@ -75,5 +80,22 @@ test "an old approval counts as cut exactly, and returning all of it undoes no d
     office = manager.open_tab("/specimens/{dodo}")
     office.click("Edit")
     expect office.is_disabled("Usable material (mg)")
+  })
+}
+
+test "an old specimen has never been weighed, and its loss keeps its line" with test_tabs {
+  play(() => {
+    museum = old_museum(before_weighings)
+    tab = museum.ann.open_tab("/specimens/{museum.dodo}")
+    expect weighed(tab) == "It has never been weighed."
+
+    museum.manager.send(weighing(museum, 899, seen: 900))
+    kill()
+    start([])
+    tab.reload()
+    expect lines_on(tab) == [
+      "1 | Loss Dropped. | Mar 1, 2027 | Collections manager | −100 mg | 900 mg",
+      "2 | Loss Weighed at 899 mg | Mar 8, 2027 | Collections manager | −1 mg | 899 mg",
+    ]
   })
 }
