@@ -2,7 +2,7 @@ import calls { ExportCall }
 import tasks
 import test_tabs { css }
 import server/scenarios { TestClient, kill, start }
-import ./decisions { backed, finalizing, finalizing_revised, remaining }
+import ./decisions { backed, finalizing, finalizing_revised, remaining, ways_to_decide }
 import ./ledger { last_minutes, lines_on, losing, score, weight }
 import ./main { play }
 import ./people { invited }
@@ -40,6 +40,17 @@ test "a line's returns can't total more than it took, unless some were rejected 
       "{deed} return 1, of 120 mg to Dodo, against line 1 of its ledger: No.",
       "Collections manager entered return 3, of 200 mg to Dodo, against line 1 of its ledger: Found.",
     ]
+  })
+}
+
+test "a waiting return doesn't stop a request that it would make fit from being declined" {
+  play(() => {
+    museum = Museum()
+    number = backed(museum, 900, votes: 3)
+    museum.manager.send(losing(museum, 200))
+    _ = returned(museum, 200, against: 1)
+    museum.manager.send(ways_to_decide(number)[1])
+    expect last_minutes(museum.ann, 1) == ["Collections manager declined request 1"]
   })
 }
 
