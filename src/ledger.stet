@@ -39,6 +39,21 @@ export mutation record_loss(
 }
 
 pub fn deduct_loss(edit db: State, edit tx: Tx, specimen_id: Str, loss: Loss) {
+  claim every stock: Stock {
+    if (old db).has_stock(specimen_id, stock) {
+      succeeds == (loss.amount <= stock.remaining)
+        and if succeeds {
+          stock.after(loss.amount) is some(left) and db.has_stock(specimen_id, left)
+        }
+    }
+  }
+
+  claim if succeeds
+      and (old db).should_weigh(specimen_id) returns was
+      and db.should_weigh(specimen_id) returns now {
+    now == was - loss.amount
+  }
+
   Loss { amount, reason, .. } = loss
   name = access.specimen(db, specimen_id).details.name
   stock = db.stock(specimen_id)

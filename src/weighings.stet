@@ -1,7 +1,7 @@
 // What a specimen weighed on the balance, compared with what the books say that it should.
 import calls { Seen }
 import server/backend { Staff, Tx }
-import ../share/material { Mass, Milligrams, mg }
+import ../share/material { Mass, Milligrams, Stock, mg }
 import ./access
 import ./ledger
 import ./minutes
@@ -18,6 +18,31 @@ export mutation record(
   reading: Mass,
   note: Remarks,
 ) {
+  spec figure = (old db).should_weigh(specimen_id)
+  claim every stock: Stock {
+    if (old db).has_stock(specimen_id, stock) {
+      succeeds == (seen.value == figure and figure - reading <= stock.remaining)
+    }
+  }
+
+  claim if succeeds {
+    db.weighings.row(specimen_id) is some(saved)
+      and (saved.reading, saved.expected) == (reading, seen.value)
+      and saved.note == note
+  }
+
+  // The books then agree with a low reading, so the same difference can't be found again.
+  claim if succeeds and db.should_weigh(specimen_id) returns now { now == min(reading, figure) }
+
+  // No reading gives a manager more material to hand out.
+  claim every was: Stock {
+    every now: Stock {
+      if succeeds and (old db).has_stock(specimen_id, was) and db.has_stock(specimen_id, now) {
+        now.remaining <= was.remaining and now.original == was.original
+      }
+    }
+  }
+
   name = access.specimen(db, specimen_id).details.name
   (expected, remaining) = (db.should_weigh(specimen_id), db.stock(specimen_id).remaining)
   seen.check_unchanged(
