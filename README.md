@@ -2,11 +2,13 @@
 
 A museum's committee votes here on requests to cut samples from its specimens. Approval takes a majority of all the curators if at least half of the original material would remain, and every curator otherwise.
 
-- **A collections manager** records specimens, enters requests and finalizes them, alone or together in an order that they can try out first. They also record what really came off for each sample, record losses, and enter returns.
+- **A collections manager** records specimens, enters requests and finalizes them, alone or together in an order that they can try out first. They also record what really came off for each sample, record losses and weighings, and enter returns.
 - **Curators** vote and give their reasons. One of them confirms or rejects each return. They're emailed when a request or a return needs them, as when a bar has risen, when a cut goes beyond its approval, and when they're taken off the committee.
-- **Everyone, including observers,** sees what each request would leave, the votes that it needs, each specimen's ledger and what it should weigh, the past decisions and the minutes.
+- **Everyone, including observers,** sees what each request would leave, the votes that it needs, each specimen's ledger, what it should weigh and when it was last weighed, the past decisions and the minutes.
 
 A curator who opposes or abstains keeps their seat on that request even if they're taken off the committee. **That protection has a limit, since a manager appoints curators alone.** A manager can still add curators, remove one who hasn't objected, or withdraw a request and enter it again. They could also appoint the curator who confirms their return. Each of those is in the minutes.
+
+A weighing that comes out low is deducted at once, as a loss. **One that comes out high is recorded, and adds nothing,** since material only comes back by a return that a curator confirms.
 
 [NOTES.md](NOTES.md) has the rules in full, and the open questions.
 
@@ -31,13 +33,14 @@ These hold for every change that the server can save, and they're also checked a
 - A new approval awaits its cut, which a manager records once. One that differs has a reason, and either its excess is deducted or its shortfall is entered as a return.
 - A return is entered by a manager, against a loss or a sample that's been cut. Only a curator rejects it, only a manager withdraws it, and its first answer is final.
 - A return that takes a waiting request from unanimity to a majority, or makes it fit again, sets its votes aside. A curator's confirming changes no other request.
+- Only a manager records a weighing, in their own name, and against what the specimen should then weigh. A low reading adds one line, a loss of exactly the difference, with the reading and the note. Any other adds no line.
 - A request is only declined if too little remains, or if so many oppose or abstain that the rest couldn't carry it.
 - A decision lists exactly the committee that sat, those whose seats were kept, the manager who made it, its time, and its specimen's name and catalog number. One that declines or withdraws records the material that the ledger then had.
 - Only someone on the committee votes, in their own name, on a request that's waiting. A vote doesn't count if it was cast before the request was edited, or before its specimen's name, catalog number or original amount was changed.
 - A number that a specimen gives up after an approval or a loss is kept for good, and no other specimen is given it.
 - Nobody is given a name that another account has. Which spellings count as the same name or number is only tested.
 - Only a manager records a loss, or changes specimens, the committee or someone else's name. The same goes for requests, apart from a return's setting votes aside.
-- Each vote, decision, cut, loss, return, answer to a return, change to the committee and change of name adds an entry to the minutes that says so, under the name of whoever did it. A vote's entry has its choice and its reason. The figures in an approval's entry are only tested, and so is all but the amount and the reason in the entry for a cut, a loss or a return.
+- Each vote, decision, cut, loss, weighing, return, answer to a return, change to the committee and change of name adds an entry to the minutes that says so, under the name of whoever did it. A vote's entry has its choice and its reason, and a weighing's has its reading, what it should have weighed and its note. The figures in an approval's entry are only tested, and so is all but the amount and the reason in the entry for a cut, a loss or a return.
 - A decided request, its votes and the minutes never change. People's names can, and the screens show the present ones.
 - Someone is only put on the committee if their account is a curator's and isn't disabled, and only taken off if that's no longer so.
 
@@ -51,6 +54,7 @@ These are proved of single functions.
 - A waiting request that has the votes and the material isn't refused at its turn in a finalizing. That the call gets that far, doesn't panic and is saved is only tested.
 - Confirming a return makes no request pass that didn't before. That supposes that no saved vote is on a later wording than its request has, which the rules on votes keep so.
 - A cut, a loss and a return are saved with the amount and the reason that were sent. A loss is refused just when it's more than remains. That cuts, returns and answers which should go through do so is only tested.
+- A weighing is refused just when the specimen should weigh something other than the figure that was sent as seen, or the reading is short by more than remains. It's saved with the reading and the note that were sent, and never adds material. After a low one, the specimen should weigh exactly the reading, so that difference can't be counted again.
 - The preview of finalizing together judges each request on what the last left.
 
 ### Where the proofs stop
@@ -59,18 +63,19 @@ These are proved of single functions.
 - **They're about accounts and records, and not the people and specimens that those stand for.** A manager chooses who has a curator's account, and could record one specimen twice under unrelated numbers.
 - **That nothing gets back more than it took is checked on every call that enters a return.** It's proved that none is saved if the total of that line's returns would then be more than it took. That the total counts just the confirmed and the waiting ones is only tested.
 - That a specimen isn't given the catalog number that another has now is checked on every change, and not proved.
+- **What a specimen should weigh is worked out by one function, which the screen, the weighing and its rule all use.** That it adds up the right samples and returns is only tested, and so is that the page sends the figure that it showed.
 - No proof follows a figure onto a screen.
 
 ## What's only tested
-src/meetings.tests draws meetings of 400 steps, with votes, edits, corrections, renumberings, changes to the committee, decisions, cuts, losses and returns, some by people who may not make them. It compares what the server accepts and sends with a plain model, in src/model.tests. That covers the waiting requests and their roll calls after each step, the ledgers and what each specimen should weigh, and the decisions and the spreadsheet after a restart.
+src/meetings.tests draws meetings of 450 steps, with votes, edits, corrections, renumberings, changes to the committee, decisions, cuts, losses, weighings and returns, some by people who may not make them. It compares what the server accepts and sends with a plain model, in src/model.tests. That covers the waiting requests and their roll calls after each step, the ledgers, what each specimen should weigh and its last weighing, and the decisions and the spreadsheet after a restart.
 
 Other tests draw changes to accounts, and check that the minutes say just who became or stopped being a manager. They also draw votes, and compare the row of marks with the roll call.
 
 These are tested on chosen cases:
 - Finalizing through a lost reply or a crash, and people who act at the same moment.
 - That visitors see nothing, and that only managers see email addresses or change accounts. Everyone who signs in reads all of the app's own tables, so none is a private one.
-- That the question which a manager agrees to says what their finalizing, loss or excess then does, and that a curator is told whose votes a return sets aside.
-- That a store from before cuts were recorded opens, and its approvals count as cut exactly. test/old_store has one.
+- That the question which a manager agrees to says what their finalizing, loss, weighing or excess then does, and that a curator is told whose votes a return sets aside.
+- That a store from before cuts were recorded opens, and its approvals count as cut exactly. test/old_store has one, and test/store_with_loss has one from before weighings.
 - Invitations, the minutes' other entries, the emails, and all that the screens show.
 
 ## Reading it
@@ -85,6 +90,6 @@ For a hosting service, run `stet release --verify --target x86_64-linux-gnu` and
 - HOST=0.0.0.0 serves other machines, and PORT is 8080 by default. HOSTS lists the names that people call it by, separated by commas, such as notes.example.com or a router's nas.lan or nas.fritz.box. The server refuses any other, apart from an address or a local name such as localhost.
 - STET_BEHIND_PROXY=https says that a proxy in front of it handles TLS. With no proxy, as on a local network, set it to `none`. Passwords and cookies then travel unencrypted.
 - DATA is the folder that it saves in, which has to be on a disk that lasts. After the first start, set DATA_THERE=1, so that it won't start empty if that disk is missing. Back it up with `out/backup --from FOLDER --to NEW_FOLDER`, and never with cp.
-- Take a backup before an upgrade. Going back to a build from before cuts were recorded needs it, since the ledgers are now saved differently.
+- Take a backup before an upgrade. Going back to a build from before weighings were recorded needs it, since such a build refuses the new data.
 - ADMIN_EMAIL and ADMIN_PASSWORD add the first collections manager. Use an address that's yours, since its mail can reset the password. If no manager can sign in, a new address adds another. Managers can demote or disable each other.
 - SMTP is the mail relay's HOST:PORT, and SMTP_LOGIN is user:password@HOST if it needs a login. MAIL_FROM is the sender's address, and SITE_URL is where a mail's links lead. Without these the server starts, but nobody can be invited.
