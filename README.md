@@ -33,38 +33,44 @@ These hold for every change that the server can save, and they're also checked a
 - A new approval awaits its cut, which a manager records once. One that differs has a reason, and either its excess is deducted or its shortfall is entered as a return.
 - A return is entered by a manager, against a loss or a sample that's been cut. Only a curator rejects it, only a manager withdraws it, and its first answer is final.
 - A return that takes a waiting request from unanimity to a majority, or makes it fit again, sets its votes aside. A curator's confirming changes no other request.
-- Only a manager records a weighing, in their own name, and against what the specimen should then weigh. A low reading adds one line, a loss of exactly the difference, with the reading and the note. Any other adds no line.
+- Only a manager records a weighing, in their own name. A reading below what the specimen should weigh adds one line: a loss of exactly the difference, with the reading and the note. Any other reading adds no line.
 - A request is only declined if too little remains, or if so many oppose or abstain that the rest couldn't carry it.
 - A decision lists exactly the committee that sat, those whose seats were kept, the manager who made it, its time, and its specimen's name and catalog number. One that declines or withdraws records the material that the ledger then had.
 - Only someone on the committee votes, in their own name, on a request that's waiting. A vote doesn't count if it was cast before the request was edited, or before its specimen's name, catalog number or original amount was changed.
 - A number that a specimen gives up after an approval or a loss is kept for good, and no other specimen is given it.
-- Nobody is given a name that another account has. Which spellings count as the same name or number is only tested.
+- Nobody is given a name that another account has.
 - Only a manager records a loss, or changes specimens, the committee or someone else's name. The same goes for requests, apart from a return's setting votes aside.
-- Each vote, decision, cut, loss, weighing, return, answer to a return, change to the committee and change of name adds an entry to the minutes that says so, under the name of whoever did it. A vote's entry has its choice and its reason, and a weighing's has its reading, what it should have weighed and its note. The figures in an approval's entry are only tested, and so is all but the amount and the reason in the entry for a cut, a loss or a return.
+- Each vote, decision, cut, loss, weighing, return, answer to a return, change to the committee and change of name adds an entry to the minutes that says so, under the name of whoever did it.
+- A vote's entry has its choice and its reason. A weighing's has its reading, what it should have weighed and its note. The entry for a cut, a loss or a return has its amount and its reason. Other figures in the minutes, including an approval's, are only tested.
 - A decided request, its votes and the minutes never change. People's names can, and the screens show the present ones.
 - Someone is only put on the committee if their account is a curator's and isn't disabled, and only taken off if that's no longer so.
 
 These are proved of single functions.
 
-- The judging of a request passes exactly those that have the votes and the material, and says exactly when one is blocked, has too little left or has no curators. The number of votes that it says are needed is the fewest that pass. Less material never makes a request easier to pass, and splitting one in two gains nothing.
-- It's given the right figures: the material in the ledger, the size of the committee with its kept seats, and how many of those approve and withhold. How many of those abstain is only tested.
-- If a request has the votes once a curator who opposed or abstained is taken off, it had them before.
+- The judging of a request passes exactly those that have the votes and the material, and says exactly when one is blocked, has too little left or has no curators. The number of votes that it says are needed is the fewest that pass.
+- With the same votes, less material never makes a request easier to pass. If a request is split in two, both parts only pass if the whole would.
+- The judging is given the right figures: the material in the ledger, the size of the committee with its kept seats, and how many of those approve and withhold. How many of those abstain is only tested.
+- Taking off a curator who opposed or abstained never gives that request the votes.
 - A vote is saved with the choice and the reason that were sent, on the wording that the curator saw, and changes no other vote.
-- A finalizing that succeeds approves every request that it names, and changes no other.
-- A waiting request that has the votes and the material isn't refused at its turn in a finalizing. That the call gets that far, doesn't panic and is saved is only tested.
-- Confirming a return makes no request pass that didn't before. That supposes that no saved vote is on a later wording than its request has, which the rules on votes keep so.
-- A cut, a loss and a return are saved with the amount and the reason that were sent. A loss is refused just when it's more than remains. That cuts, returns and answers which should go through do so is only tested.
-- A weighing is refused just when the specimen should weigh something other than the figure that was sent as seen, or the reading is short by more than remains. It's saved with the reading and the note that were sent, and never adds material. After a low one, the specimen should weigh exactly the reading, so that difference can't be counted again.
+- A finalizing that succeeds approves every request that it names, and changes no other. That it takes them in the manager's order is only tested.
+- A waiting request that has the votes and the material isn't refused when a finalizing reaches it.
+- Confirming a return makes no request pass that didn't before. The proof assumes that the saved votes obey the rules above.
+- A cut, a loss and a return are saved with the amount and the reason that were sent. A loss is refused just when it's more than remains.
+- A weighing is refused in just two cases: what the specimen should weigh isn't the figure that the manager saw, or the reading is short by more than remains.
+- A weighing is saved with the reading and the note that were sent, and never adds material. Right after a low one, the specimen should weigh exactly the reading, so the same reading again deducts nothing more.
 - The preview of finalizing together judges each request on what the last left.
 
 ### Where the proofs stop
 - They take Stet's store and accounts on trust. They cover this build's changes, and not rows that an earlier one saved.
+- **A weighing can still deduct the same material twice.** It counts every awaited cut and every waiting return as being on the balance. If the sample has already come off, or the return is later rejected or withdrawn because the material isn't there, the books end up too low. So settle those before weighing.
+- **Two names or catalog numbers that look the same can count as different,** as with letters of another alphabet, or a few invisible characters. Which spellings count as the same is only tested.
 - **That the committee is exactly the active curators is checked on every change, and only partly proved.** It's proved that when a manager invites someone, withdraws that, sets a role, or disables or enables an account, that person's seat is then made to match. The compiler refuses any other code that sets a role, or disables, enables or removes an account, apart from adding the first manager, which is only tested. It also refuses Stet's calls for setting another person's password or address. The prover can't show that Stet's library changes only the account that it's asked to.
 - **They're about accounts and records, and not the people and specimens that those stand for.** A manager chooses who has a curator's account, and could record one specimen twice under unrelated numbers.
 - **That nothing gets back more than it took is checked on every call that enters a return.** It's proved that none is saved if the total of that line's returns would then be more than it took. That the total counts just the confirmed and the waiting ones is only tested.
 - That a specimen isn't given the catalog number that another has now is checked on every change, and not proved.
-- **What a specimen should weigh is worked out by one function, which the screen, the weighing and its rule all use.** That it adds up the right samples and returns is only tested, and so is that the page sends the figure that it showed.
-- No proof follows a figure onto a screen.
+- **What a specimen should weigh is worked out by one function, which the screen, the weighing and its rule all use.** That it adds up the right samples and returns is only tested.
+- The proofs mostly say what can't be saved. That a valid change is saved, with no crash on the way, is only tested.
+- No proof covers the screens. That they show the right figures, and send the server just what a person saw and typed, is only tested.
 
 ## What's only tested
 src/meetings.tests draws meetings of 450 steps, with votes, edits, corrections, renumberings, changes to the committee, decisions, cuts, losses, weighings and returns, some by people who may not make them. It compares what the server accepts and sends with a plain model, in src/model.tests. That covers the waiting requests and their roll calls after each step, the ledgers, what each specimen should weigh and its last weighing, and the decisions and the spreadsheet after a restart.
