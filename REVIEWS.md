@@ -37,3 +37,33 @@ Each of these was seen, and may be deliberate.
 - On the page: English and German ways of typing a reading, double clicks, going back or offline during the warning, lost replies, a weighing while a curator writes or a manager orders requests, bad addresses, markup in a note, and a phone's width.
 - Accounts: inviting an address that's in use, an invitation left for 100 days, and disabling someone whose screen is open.
 - Not settled: with a tab open, one simulated wait of 15, 31 or 40 days stopped with "The page sent more than 1000 requests with no time passing", and one of 13 or 29 days didn't. That may come from the simulated clock's jumps, so it isn't counted as a bug.
+
+## 2027-01-08, a second review, of 2160dd3
+
+This one looked where the first didn't: mail, upgrades, a large register, damaged data, and the forms other than the weighing's. One small bug was seen. The code hasn't changed, so the three above are still open.
+
+### Bug
+
+**4. "Enter a request" can't find a specimen by its exact catalog number, if 50 earlier ones match too.**
+- Input: record 50 specimens named "Ammonite", numbered `A 101` to `A 150`, and then one more, numbered `A 1`. Under "Enter a request", type `A 1`.
+- Right answer: `A 1` is offered. The field says "Find the specimen by its name or catalog number", and that's the whole of its number.
+- What it did: it listed `A 101` to `A 150`, without `A 1`, and with no word that any were left out. Enter chose `A 101`. `Ammonite A 1` gave the same list, and `A1`, or `A 1` with a space after it, gave "No specimen in the register matches." The button on the specimen's own screen is a way round it.
+
+### For the owner to decide
+Each of these was seen, and may be deliberate. The curators are ann, bo and cy, and the specimen has 1,000 mg.
+- **The original amount can be raised far above a weighing, with no warning.** After a reading of 1,000 mg, it was changed to 10,000 mg. A request for 1,000 mg, which is all that the balance found, then said "Leaves 9,000 mg" and passed on 2 of 3. The specimen's screen gives both figures, but doesn't say that they disagree, as it does for a high reading. The ticket allows the correction.
+- **A manager can have a request declined though it has the votes.** ann and bo approved 100 mg, and cy opposed. Making bo an observer, declining it and seating him again all went through. It's on record as "Declined", which is meant as the committee's answer. README.md says that such a curator can be removed, but not that it can turn the result this way.
+- **A new curator isn't told of the requests that are already waiting.** With 43 waiting, di got only her invitation, though she counted on each from then on. README.md says that curators are emailed when a request needs them, but NOTES.md's list of mails leaves this out.
+- **A cut that really went beyond what remains can't be recorded.** With 400 mg and 600 mg approved, a first cut of 430 mg is refused until the second has been recorded as 570 mg and its return confirmed. The ticket on cuts asked for the refusal, but the message doesn't give that way out.
+- **The spreadsheet puts an apostrophe before most catalog numbers,** as in `'D 1` and `'NHMUK PV R 1204`, so they won't match the museum's own lists. It keeps them from being read as dates, and a test expects it, but neither README.md nor NOTES.md mentions it.
+- **Spaces don't count in a catalog number,** so `Z 1 23` and `Z 12 3` can't both be recorded. NOTES.md has the rule.
+
+### What else was tried, with no bug found
+- Mail, through a relay on this machine: one curator's address refused or deferred, which held up nobody else's; the relay down across a restart, after which each curator got one mail; odd addresses; and no mail settings at all.
+- Upgrades: data written by 0301920 and by 5a47718, opened directly and by way of later builds, with a departed objector and two look-alike catalog numbers. Decisions and minutes were kept, and going back was refused with nothing lost.
+- Data: a journal that was cut short, emptied, missing or changed by a byte, each of which stopped the server from starting; a second server on one folder; a full or failing disk; and the clock set back, which kept the minutes in order.
+- Eight callers at once entering, voting, finalizing, cutting, losing and returning. The ledger's 663 lines added up, and the minutes had the approvals and losses in the same order.
+- In Chromium: 30,000 specimens, whose list opened in about a second; nine windows at once; dragging requests into another order; and long names and links at three widths.
+- In scenes: votes, edits, declines and finalizings that another person overtakes; Back and reload with a form open; a lost reply to a loss, and a second press; and a request's amount in six locales.
+- The first review's "more than 1000 requests" depends on how the simulated clock jumps. Waits of 15 and 20 days fail with `jumps: 50` and pass with `jumps: 7`, and 15 days passes with the tab hidden or offline. It isn't counted as a bug.
+- Not tried: out/backup and the Dockerfile, since `stet deploy` needs a tool that this machine lacks. `stet release --verify` built the release, but couldn't verify it for the same reason.
