@@ -76,6 +76,12 @@ test "a low reading is a loss like any other, and is deducted once" {
 test "a sample that awaits its cut is still on the balance" {
   play(() => {
     museum = with_sample(100)
+
+    // Another specimen's return doesn't stop the weighing.
+    auk = recorded(museum.manager, "Auk", 8)
+    museum.manager.send(Server.ledger.record_loss(auk, 1, "Dropped."))
+    _ = museum.manager.send(Server.returns.enter(auk, 1, 1, "Found."))
+
     museum.manager.send(weighing(museum, 990))
     expect lines(museum)[1].amount == 10 and books(museum) == (890, 990)
     museum.manager.send(cutting(1, 100))
@@ -83,14 +89,45 @@ test "a sample that awaits its cut is still on the balance" {
   })
 }
 
-test "so is a return that waits" {
+const settle_first = "A low reading can't be saved while return 1 is waiting. Settle it first."
+
+test "a low reading is refused while a return waits, so a mistyped cut isn't deducted twice" {
   play(() => {
     museum = with_sample(400)
-    museum.manager.send(cutting(1, 300))
-    museum.manager.send(weighing(museum, 680, seen: 700))
-    expect lines(museum)[1].amount == 20 and books(museum) == (580, 680)
-    museum.ann.send(confirming(1, eased: []))
-    expect books(museum) == (680, 680)
+    Museum { manager, ann, .. } = museum
+    manager.send(cutting(1, 300))
+    _ = backed(museum, 100, votes: 2)
+    earlier = (lines(museum), last_minutes(ann, 1))
+    for reading in [Mass(600), 699.99, 0] {
+      expect manager.send(weighing(museum, reading, seen: 700)) fails e
+        and e.message == settle_first
+    }
+
+    expect (lines(museum), last_minutes(ann, 1)) == earlier
+    (person, answer) =
+      each((manager, Server.returns.withdraw(1, "No.")), (ann, Server.returns.reject(1, "No.")))
+    person.send(answer)
+    manager.send(weighing(museum, 600, seen: 600))
+    expect lines(museum).size == 1 and books(museum) == (600, 600) and score(museum, 2) == (2, 2)
+  })
+}
+
+test "other readings are saved while a return waits, and a low one is once it's confirmed" {
+  play(() => {
+    museum = Museum()
+    Museum { manager, ann, .. } = museum
+    manager.send(losing(museum, 100))
+    _ = returned(museum, 100, against: 1)
+    expect manager.send(weighing(museum, 900)) fails e and e.message == settle_first
+    for reading in [Mass(1_000), 1_001] {
+      manager.send(weighing(museum, reading))
+      expect ann.send(Server.ledger.of_specimen(museum.dodo)).last_weighing?.reading == reading
+        and lines(museum).size == 1
+    }
+
+    ann.send(confirming(1))
+    manager.send(weighing(museum, 980))
+    expect lines(museum)[2].amount == 20 and books(museum) == (980, 980)
   })
 }
 
@@ -319,6 +356,26 @@ test "the form explains a reading that it refuses, and takes one of 0 mg" with t
     tab.type("Reading (mg)", "0")
     tab.click("Record")
     expect weighed(tab).contains(", at 0 mg.") and books(museum) == (0, 0)
+  })
+}
+
+test "the form names the returns to settle, and doesn't ask about a loss that it can't record"
+    with test_tabs {
+  play(() => {
+    museum = Museum()
+    museum.manager.send(losing(museum, 100))
+    for amount in [Amount(10), 20, 70] { _ = returned(museum, amount, against: 1) }
+    tab = begin_weighing(museum, "900")
+    all_three =
+      "A low reading can't be saved while returns 1, 2 and 3 are waiting. Settle them first."
+    expect tab.texts(css("dialog p"))
+      == ["It should weigh 1,000 mg. Any more is recorded, and adds nothing.", all_three]
+    tab.click("Record")
+    expect tab.texts(css(".field-error")) == [all_three] and not tab.is_visible("Record and deduct")
+
+    tab.type("Reading (mg)", "1,000")
+    tab.click("Record")
+    expect weighed(tab).contains(", at 1,000 mg.") and lines(museum).size == 1
   })
 }
 
