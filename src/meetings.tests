@@ -60,7 +60,10 @@ fn draw_step(edit rng: Rng, now: Model) -> Step {
   (specimen, person) = (rng.below(now.specimens.size), rng.below(now.people.size))
   (amount, count) = (1 + rng.below(6), now.requests.size)
   if count == 0 { return :enter(specimen, amount) }
-  if rng.chance(0.04) { return draw_weighing(edit rng, now, specimen) }
+
+  // A return seldom waits for long, so its specimen is weighed more often meanwhile.
+  weighing_chance = if now.waiting_returns(specimen).is_empty() { 0.04 } else { 0.2 }
+  if rng.chance(weighing_chance) { return draw_weighing(edit rng, now, specimen) }
   if rng.chance(0.25) { return draw_ledger_step(edit rng, now, specimen) }
 
   // Few meetings would approve a request that has a kept seat, if that were left to chance.
@@ -219,6 +222,14 @@ test "a few meetings reach each of the hard cases" {
   ] {
     expect weighed.has(case)
   }
+
+  // This is only refused because a return waits.
+  expect turns.any(turn => {
+    :weigh(specimen, seen, reading) = turn.step else return false
+    turn.after is none
+      and seen == turn.before.should_weigh(specimen)
+      and turn.before.after(turn.actor, :lose(specimen, seen - reading)) is not none
+  })
 
   // Each of these requests would pass alone.
   together = turns.filter(turn => {

@@ -208,8 +208,9 @@ fn Model.apply(edit self, actor: Int, step: Step) -> Bool {
     }
     :weigh(specimen, seen, reading) => {
       @weighings.push(Weighing { specimen, reading, person: @people[actor].name })
-      seen == @should_weigh(specimen)
-        and (reading >= seen or @apply(actor, :lose(specimen, seen - reading)))
+      if seen != @should_weigh(specimen) { return false }
+      if reading >= seen { return true }
+      @waiting_returns(specimen).is_empty() and @apply(actor, :lose(specimen, seen - reading))
     }
     :give_back(source, amount) => {
       took = @took(source) else return false
@@ -329,9 +330,13 @@ pub fn Model.taken(self, index: Int) -> Int? {
   (try @took(:sample(index))) - @returned(:sample(index), :confirmed)
 }
 
+pub fn Model.waiting_returns(self, specimen: Int) -> List<Return> {
+  @returns.filter(it => it.ruling is none and @specimen_of(it.source) == specimen)
+}
+
 pub fn Model.should_weigh(self, specimen: Int) -> Int {
   uncut = @requests.filter(it => it.specimen == specimen and it.awaits_cut())
-  waiting = @returns.filter(it => it.ruling is none and @specimen_of(it.source) == specimen)
+  waiting = @waiting_returns(specimen)
   @specimens[specimen].remaining + uncut.sum(it => it.amount) + waiting.sum(it => it.amount)
 }
 

@@ -618,23 +618,19 @@ test "a weighing is against what the specimen should weigh" {
   expect museum.as_manager(db => put_weighing(edit db, right, remaining)) == rule
 }
 
-// Weighs the dodo of 100 mg, and records those losses, which show that reading and note.
+// Mary records a loss from the dodo, which shows that reading and note.
+fn put_weighed_loss(edit db: State, lost: Int, shown: Int, reason: Str = "Dusty.") {
+  (amount, made_at) = (Milligrams(lost), Moment.epoch())
+  loss = records.Loss { amount, reason, reading: Milligrams(shown), manager_id: "mary", made_at }
+  db.add_line("dodo", Line { cause: :loss(loss), left: db.stock("dodo").remaining - amount })
+  put_entry(edit db, "mary", "recorded a loss of {lost} mg, leaving less", quote: reason)
+}
+
+// Weighs the dodo of 100 mg, and records those losses.
 fn verdict_on_weighing(reading: Int, losses: List<Int>, shown: Int, reason: Str) -> Text {
   Museum(1).as_manager(db => {
     put_weighing(edit db, reading, 100)
-    for lost in losses {
-      (amount, made_at) = (Milligrams(lost), Moment.epoch())
-      loss = records.Loss {
-        amount,
-        reason,
-        reading: Milligrams(shown),
-        manager_id: "mary",
-        made_at,
-      }
-
-      db.add_line("dodo", Line { cause: :loss(loss), left: db.stock("dodo").remaining - amount })
-      put_entry(edit db, "mary", "recorded a loss of {lost} mg, leaving less", quote: reason)
-    }
+    for lost in losses { put_weighed_loss(edit db, lost, shown, reason) }
   })
 }
 
@@ -648,6 +644,21 @@ test verdict_on_weighing {
   90, [10], 90, ""           => "a weighing deducts just what it finds missing"
   100, [10], 100, "Dusty."   => "a weighing deducts just what it finds missing"
   110, [10], 110, "Dusty."   => "a weighing deducts just what it finds missing"
+}
+
+test "no weighing deducts while a return waits" {
+  var museum = with_return()
+  expect museum.as_manager(db => force_loss(edit db, 5, left: 55)) == "allowed"
+  expect museum.as_manager(db => {
+    put_weighing(edit db, 65, 70)
+    put_weighed_loss(edit db, 5, 65)
+  }) == "no weighing deducts while a return waits"
+
+  put_answer(edit museum.db, "mary", :withdrawn)
+  expect museum.as_manager(db => {
+    put_weighing(edit db, 55, 60)
+    put_weighed_loss(edit db, 5, 55)
+  }) == "allowed"
 }
 
 // ## What a decision records

@@ -36,4 +36,13 @@ fn check_weighings(before: State, after: State, edit tx: saved_state.Tx) {
 
   kept_settled = tx.keeps_rule("a weighing deducts just what it finds missing", are_settled)
   proved require kept_settled
+
+  // If the return were then turned down, the same material would have been deducted twice.
+  await_returns = ledger.all_changes(before.ledger, ((id, _), _, line) => {
+    some(:loss(loss)) = line?.cause else return true
+    loss.reading is none or before.returns.all_with_key(it => it.waiting, id).keys().is_empty()
+  })
+
+  kept_waiting = tx.keeps_rule("no weighing deducts while a return waits", await_returns)
+  proved require kept_waiting
 }

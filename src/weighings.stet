@@ -34,6 +34,13 @@ export mutation record(
   // The books then agree with a low reading, so the same difference can't be found again.
   claim if succeeds and db.should_weigh(specimen_id) returns now { now == min(reading, figure) }
 
+  // Material that a waiting return may or may not bring back is never deducted again.
+  claim every number: Int {
+    if succeeds and (old db).returns.row(number) is some(row) and row.specimen_id == specimen_id {
+      row.answer is not none or identical(db.ledger, old db.ledger)
+    }
+  }
+
   // No reading gives a manager more material to hand out.
   claim every was: Stock {
     every now: Stock {
