@@ -1,15 +1,7 @@
 # Notes
 
 ## Open questions
-Each says what the app does until the owner decides.
-
-- **Should a reading above what a specimen should weigh add material?** The ticket "Record a weighing"
-  corrects any difference at once. But material only comes back by a return that a curator confirms,
-  or a manager could lower the bar alone. So such a weighing is saved and minuted, and changes no
-  amount. The manager is pointed to a return, or to the original amount while the ledger is empty.
-- **What if a reading is short by more than remains?** That can happen while a sample awaits its cut
-  or a return waits. Material never falls below zero, so it's refused, as such a loss is, until those
-  are settled.
+None.
 
 ## Rules that must always hold
 
@@ -69,7 +61,10 @@ Each says what the app does until the owner decides.
   one that a weighing found is its reading, with any note.
 - A weighing is only saved against the figure that its manager saw for what the specimen should weigh,
   so no difference is counted twice.
-- A reading below that figure is a loss of exactly the difference. Any other adds no line.
+- A reading below that figure is a loss of exactly the difference, and is refused if that's more than
+  remains. Any other adds no line, so a high reading adds nothing.
+- No weighing deducts anything while its specimen has a waiting return. A low reading is refused until
+  each is confirmed, rejected or withdrawn.
 - A return has a reason, and is against a loss or a sample that's been cut. Nothing gets back more than
   it took, counting any excess, and both its confirmed and its waiting returns.
 - A return changes nothing until one curator confirms it. Rejecting or withdrawing it takes a reason.
@@ -122,6 +117,10 @@ Each says what the app does until the owner decides.
 - A reading is 0 mg or more, and its note is optional. If what the specimen should weigh isn't what the
   manager saw, nothing is saved, and they're told to look again. Only that figure is compared, so an
   approval or a confirmed return in between doesn't stop a weighing.
+- The form for a weighing names the specimen's waiting returns beforehand, and so does the refusal of a
+  low reading. A sample that awaits its cut only gets a warning.
+- After a high reading, the manager is pointed to a return, or to the original amount while the ledger
+  is empty.
 - A weighing's loss has the same warning, emails and returns as any other, and its line shows the
   reading and the note. A weighing that adds no line doesn't fix the original amount, or keep the
   specimen from being deleted.

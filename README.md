@@ -8,9 +8,9 @@ A museum's committee votes here on requests to cut samples from its specimens. A
 
 A curator who opposes or abstains keeps their seat on that request even if they're taken off the committee. **That protection has a limit, since a manager appoints curators alone.** A manager can still add curators, remove one who hasn't objected, or withdraw a request and enter it again. They could also appoint the curator who confirms their return. Each of those is in the minutes.
 
-A weighing that comes out low is deducted at once, as a loss. **One that comes out high is recorded, and adds nothing,** since material only comes back by a return that a curator confirms.
+A weighing that comes out low is deducted at once, as a loss. It's refused while the specimen has a waiting return, or if it's short by more than remains. **One that comes out high is recorded, and adds nothing,** since material only comes back by a return that a curator confirms.
 
-[NOTES.md](NOTES.md) has the rules in full, and the open questions.
+[NOTES.md](NOTES.md) has the rules in full.
 
 ## Starting it
 
@@ -34,6 +34,7 @@ These hold for every change that the server can save, and they're also checked a
 - A return is entered by a manager, against a loss or a sample that's been cut. Only a curator rejects it, only a manager withdraws it, and its first answer is final.
 - A return that takes a waiting request from unanimity to a majority, or makes it fit again, sets its votes aside. A curator's confirming changes no other request.
 - Only a manager records a weighing, in their own name. A reading below what the specimen should weigh adds one line: a loss of exactly the difference, with the reading and the note. Any other reading adds no line.
+- No weighing deducts anything while its specimen has a waiting return.
 - A request is only declined if too little remains, or if so many oppose or abstain that the rest couldn't carry it.
 - A decision lists exactly the committee that sat, those whose seats were kept, the manager who made it, its time, and its specimen's name and catalog number. One that declines or withdraws records the material that the ledger then had.
 - Only someone on the committee votes, in their own name, on a request that's waiting. A vote doesn't count if it was cast before the request was edited, or before its specimen's name, catalog number or original amount was changed.
@@ -56,13 +57,13 @@ These are proved of single functions.
 - A waiting request that has the votes and the material isn't refused when a finalizing reaches it.
 - Confirming a return makes no request pass that didn't before. The proof assumes that the saved votes obey the rules above.
 - A cut, a loss and a return are saved with the amount and the reason that were sent. A loss is refused just when it's more than remains.
-- A weighing is refused in just two cases: what the specimen should weigh isn't the figure that the manager saw, or the reading is short by more than remains.
+- A weighing is refused in just three cases: what the specimen should weigh isn't the figure that the manager saw, the reading is low while a return waits, or it's short by more than remains.
 - A weighing is saved with the reading and the note that were sent, and never adds material. Right after a low one, the specimen should weigh exactly the reading, so the same reading again deducts nothing more.
 - The preview of finalizing together judges each request on what the last left.
 
 ### Where the proofs stop
 - They take Stet's store and accounts on trust. They cover this build's changes, and not rows that an earlier one saved.
-- **A weighing can still deduct the same material twice.** It counts every awaited cut and every waiting return as being on the balance. If the sample has already come off, or the return is later rejected or withdrawn because the material isn't there, the books end up too low. So settle those before weighing.
+- **A weighing can deduct a sample twice, if it has come off and its cut isn't recorded yet.** A sample that awaits its cut counts as being on the balance, and the form only warns of that. So record the cut before weighing.
 - **Two names or catalog numbers that look the same can count as different,** as with letters of another alphabet, or a few invisible characters. Which spellings count as the same is only tested.
 - **That the committee is exactly the active curators is checked on every change, and only partly proved.** It's proved that when a manager invites someone, withdraws that, sets a role, or disables or enables an account, that person's seat is then made to match. The compiler refuses any other code that sets a role, or disables, enables or removes an account, apart from adding the first manager, which is only tested. It also refuses Stet's calls for setting another person's password or address. The prover can't show that Stet's library changes only the account that it's asked to.
 - **They're about accounts and records, and not the people and specimens that those stand for.** A manager chooses who has a curator's account, and could record one specimen twice under unrelated numbers.

@@ -1,7 +1,7 @@
 // What a specimen weighed on the balance, compared with what the books say that it should.
 import calls { Seen }
 import server/backend { Staff, Tx }
-import ../share/material { Mass, Milligrams, Stock, mg }
+import ../share/material { Mass, Milligrams, Stock, mg, settle_first }
 import ./access
 import ./ledger
 import ./minutes
@@ -19,9 +19,18 @@ export mutation record(
   note: Remarks,
 ) {
   spec figure = (old db).should_weigh(specimen_id)
+  spec has_waiting_return = any number: Int {
+    (old db).returns.row(number) is some(row)
+      and row.specimen_id == specimen_id
+      and row.answer is none
+  }
+
   claim every stock: Stock {
     if (old db).has_stock(specimen_id, stock) {
-      succeeds == (seen.value == figure and figure - reading <= stock.remaining)
+      succeeds
+        == (seen.value == figure
+          and figure - reading <= stock.remaining
+          and (reading >= figure or not has_waiting_return))
     }
   }
 
@@ -35,11 +44,7 @@ export mutation record(
   claim if succeeds and db.should_weigh(specimen_id) returns now { now == min(reading, figure) }
 
   // Material that a waiting return may or may not bring back is never deducted again.
-  claim every number: Int {
-    if succeeds and (old db).returns.row(number) is some(row) and row.specimen_id == specimen_id {
-      row.answer is not none or identical(db.ledger, old db.ledger)
-    }
-  }
+  claim if succeeds and has_waiting_return { identical(db.ledger, old db.ledger) }
 
   // No reading gives a manager more material to hand out.
   claim every was: Stock {
@@ -57,7 +62,13 @@ export mutation record(
     "Nothing was saved, since it should now weigh {mg(expected)}. Look again.",
   )
 
+  // The balance can't tell whether a waiting return is real.
   missing = expected - reading
+  waiting = db.returns.all_with_key(it => it.waiting, specimen_id).keys()
+  if missing > 0 and settle_first(waiting) is some(refusal) {
+    fail calls.invalid(refusal, field: "reading")
+  }
+
   if missing > remaining {
     fail calls.invalid(
       "That's {mg(missing)} short, and only {mg(remaining)} remains. Settle its cuts and returns first.",

@@ -89,7 +89,7 @@ test "a sample that awaits its cut is still on the balance" {
   })
 }
 
-const settle_first = "A low reading can't be saved while return 1 is waiting. Settle it first."
+const return_1_waits = "A low reading can't be saved while return 1 is waiting. Settle it first."
 
 test "a low reading is refused while a return waits, so a mistyped cut isn't deducted twice" {
   play(() => {
@@ -100,7 +100,7 @@ test "a low reading is refused while a return waits, so a mistyped cut isn't ded
     earlier = (lines(museum), last_minutes(ann, 1))
     for reading in [Mass(600), 699.99, 0] {
       expect manager.send(weighing(museum, reading, seen: 700)) fails e
-        and e.message == settle_first
+        and e.message == return_1_waits
     }
 
     expect (lines(museum), last_minutes(ann, 1)) == earlier
@@ -118,7 +118,7 @@ test "other readings are saved while a return waits, and a low one is once it's 
     Museum { manager, ann, .. } = museum
     manager.send(losing(museum, 100))
     _ = returned(museum, 100, against: 1)
-    expect manager.send(weighing(museum, 900)) fails e and e.message == settle_first
+    expect manager.send(weighing(museum, 900)) fails e and e.message == return_1_waits
     for reading in [Mass(1_000), 1_001] {
       manager.send(weighing(museum, reading))
       expect ann.send(Server.ledger.of_specimen(museum.dodo)).last_weighing?.reading == reading
@@ -192,6 +192,25 @@ test "of two weighings against the same figure, exactly one is saved" {
 
     expect statuses.sorted() == [200, 400] and lines(museum).size == 1
     expect remaining(museum) == if statuses[first] == 200 { 990 } else { 980 }
+  })
+}
+
+test "of a low reading and a return at the same moment, the reading is only saved if it's first" {
+  first = each(0, 1)
+  play(() => {
+    (museum, (max, _)) = (Museum(), invited("max", :manager))
+    museum.manager.send(losing(museum, 100))
+    statuses = simulate(only: [], () => {
+      tasks.map([first, 1 - first], i => if i == 0 {
+        museum.manager.post_call(weighing(museum, 890, seen: 900)).status()
+      } else {
+        max.post_call(Server.returns.enter(museum.dodo, 1, 100, "Found.")).status()
+      })
+    })
+
+    is_saved = statuses[first] == 200
+    expect statuses[1 - first] == 200 and remaining(museum) == if is_saved { 890 } else { 900 }
+    expect last_minutes(max, 1)[0].starts_with("max entered return 1")
   })
 }
 

@@ -2,7 +2,7 @@
 import calls
 import locale
 import widgets/dialog
-import ../../share/material { Amount, Milligrams, Stock, mg }
+import ../../share/material { Amount, Milligrams, Stock, mg, settle_first }
 import ../../share/voting { Standing }
 import ../../src/decisions { Terms }
 import ../../src/ledger
@@ -43,7 +43,7 @@ type Deduction =
   | unvoted(Amount)
   | weighing(expected: Milligrams, missing: Amount)
 
-// Says what it would do now. Returns none if it would be refused.
+// Says what it would do now. Returns none if the server would refuse it.
 fn forecast(specimen_id: Text, deduction: Deduction) -> Text? {
   file = await Server.specimens.one(specimen_id)
   var left = file.stock, finalized = List<Int>()
@@ -53,6 +53,12 @@ fn forecast(specimen_id: Text, deduction: Deduction) -> Text? {
     :weighing(expected, missing) => {
       book = await Server.ledger.of_specimen(specimen_id)
       if book.should_weigh != expected { return none }
+
+      // If this were left to the server, a return that's confirmed meanwhile would let it by unasked.
+      if settle_first(book.returns.map(it => it.number)) is some(refusal) {
+        fail calls.invalid(refusal, field: "reading")
+      }
+
       left = try left.after(missing)
     }
   }

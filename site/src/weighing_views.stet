@@ -2,7 +2,7 @@
 import calls
 import locale
 import widgets/dialog { Dialog }
-import ../../share/material { Amount, Mass, mg }
+import ../../share/material { Amount, Mass, mg, settle_first }
 import ../../src/ledger { Ledger }
 import ../../src/records { Remarks }
 import ../../src/weighings
@@ -52,8 +52,13 @@ pub view WeighingButton(specimen_id: Text, book: Ledger) {
       <form on.submit={await record(form)}>
         <h2>"Record a weighing"</h2>
         <p class="muted">
-          "It should weigh {mg(book.should_weigh)}. Any less is deducted at once, as a loss. Any more is recorded, and adds nothing."
+          "It should weigh {mg(book.should_weigh)}. "
+          if book.returns.is_empty() { "Any less is deducted at once, as a loss. " }
+          "Any more is recorded, and adds nothing."
         </p>
+        if settle_first(book.returns.map(it => it.number)) is some(refusal) {
+          <p class="alert warning">{refusal}</p>
+        }
         if not book.uncut.is_empty() {
           <p class="alert warning">
             "If a sample has already come off, record its cut first, or it will be deducted twice."
