@@ -4,13 +4,17 @@
 //
 // test/store_with_loss has one by the last build that didn't record weighings. Its dodo has lost
 // 100 mg, and its spare journal was the same as the other's.
+//
+// test/store_with_namesakes has one by the last build that took U+2800 and U+202E for ordinary
+// characters. Its tests below give its names, numbers, ledger and minutes.
 import test_tabs { css }
 import server/scenarios { day, kill, start, wait, write_file }
 import ./account { signed_in }
 import ./decisions { remaining }
 import ./ledger { lines_on, weight }
 import ./main { play }
-import ./votes { Museum }
+import ./minutes { rename }
+import ./votes { Museum, vote }
 import ./returns { confirming, returned }
 import ./samples { cutting }
 import ./specimens { amend }
@@ -21,6 +25,7 @@ with scenarios
 
 const before_cuts: [u8] = embed "../test/old_store/state.0"
 const before_weighings: [u8] = embed "../test/store_with_loss/state.0"
+const with_namesakes: [u8] = embed "../test/store_with_namesakes/state.0"
 const spare_journal: [u8] = embed "../test/old_store/state.1"
 
 // Starts the server again, on that store.
@@ -96,6 +101,45 @@ test "an old specimen has never been weighed, and its loss keeps its line" with 
     expect lines_on(tab) == [
       "1 | Loss Dropped. | Mar 1, 2027 | Collections manager | −100 mg | 900 mg",
       "2 | Loss Weighed at 899 mg | Mar 8, 2027 | Collections manager | −1 mg | 899 mg",
+    ]
+  })
+}
+
+test "names and numbers that would now be refused stay, and stop nobody's work" {
+  play(() => {
+    Museum { manager, bo, cy, .. } = old_museum(with_namesakes)
+    expect manager.send(Server.requests.docket()).committee.map(it => it.name)
+      == ["Ann", "Ann\u{2800}", "\u{202e}yC\u{202c}"]
+    for curator in [bo, cy] {
+      vote(curator, 1, :approve)
+      rename(curator, curator.send(Server.account.me()).name)
+    }
+
+    rename(bo, "Bo")
+    for listed in manager.send(Server.specimens.list()) {
+      amend(manager, listed.id, it => { it.description = "From Mauritius." })
+    }
+
+    kill()
+    start([])
+    expect manager.send(Server.specimens.list()).map(it => it.catalog_number)
+      == ["1", "1\u{2800}", "2\u{200e}"]
+    expect manager.send(Server.requests.one(1)).standing.tally.approving == 2
+  })
+}
+
+test "a weighing that deducted while a return waited keeps its line, and old entries their words" {
+  play(() => {
+    Museum { ann, dodo, .. } = old_museum(with_namesakes)
+    book = ann.send(Server.ledger.of_specimen(dodo))
+    expect book.lines.map(it => (it.reading, it.left)) == [(none, 900), (990, 890)]
+    expect book.returns.map(it => it.amount) == [100]
+    expect ann.send(Server.minutes.latest(none)).minutes[..5].map(it => it.deed) == [
+      "entered request 1 to sample Dodo: 100 mg for Dr. Reyes (Leiden, Ancient DNA)",
+      "recorded a loss of 10 mg, leaving 890 mg of Dodo",
+      "recorded a weighing of 990 mg for Dodo, which should have weighed 1,000 mg",
+      "entered return 1, of 100 mg to Dodo, against line 1 of its ledger",
+      "recorded a loss of 100 mg, leaving 900 mg of Dodo",
     ]
   })
 }

@@ -136,6 +136,36 @@ test "nobody is given a name that another account has, even a disabled one" with
   })
 }
 
+pub const nothing_visible = "Nothing in that can be seen."
+
+pub const changes_direction =
+  "That has an invisible character that changes the direction of text. Please type it afresh."
+
+test "invisible characters don't give anyone a colleague's name, or no name at all" with scenarios {
+  play(() => {
+    Museum { manager, ann, bo, .. } = Museum()
+    rename(ann, "Ann")
+    for (name, refusal) in [
+      ("\u{202e}nnA\u{202c}", changes_direction),
+      ("\u{202e}Bob", changes_direction),
+      ("\u{202e}bo", changes_direction),
+      ("Ann\u{2800}", name_in_use),
+      ("\u{2800}", nothing_visible),
+      ("\u{3164}", nothing_visible),
+    ] {
+      expect rename(bo, name) fails e and e.message == refusal
+      expect manager.send(Server.people.invite(name, "new@example.com", :curator)) fails e
+        and e.message == refusal
+    }
+
+    for i, name in ["Zoë", "نور", "李娜"] {
+      rename(bo, name)
+      rename(bo, "bo")
+      manager.send(Server.people.invite(name, "new{i}@example.com", :curator))
+    }
+  })
+}
+
 test "an invitee holds their name until their invitation is withdrawn" with scenarios, test_tabs {
   play(() => {
     manager = signed_in("manager")

@@ -5,7 +5,7 @@ import ./account { signed_in }
 import ./decisions { backed, finalizing }
 import ./ledger { losing }
 import ./main { play }
-import ./people { invited }
+import ./people { changes_direction, invited, nothing_visible }
 import ./records { CatalogNumber, Title }
 import ./votes { Museum }
 
@@ -116,6 +116,22 @@ test "a catalog number that was pasted from a document is still recognized" {
     _ = manager.send(Server.specimens.add(numbered("NH-1204")))
     expect manager.send(Server.specimens.add(numbered(pasted))) fails e
       and e.message == "That number belongs to “Dodo”."
+  })
+}
+
+test "invisible characters don't give a specimen another's number, or no number at all" {
+  play(() => {
+    manager = signed_in("manager")
+    for number in ["1", "12"] { _ = manager.send(Server.specimens.add(numbered(number))) }
+    auk = recorded(manager, "Auk", 8)
+    for (number, refusal) in [
+      ("1\u{2800}", "That number belongs to “Dodo”."),
+      ("\u{202e}21\u{202c}", changes_direction),
+      ("\u{2800}", nothing_visible),
+    ] {
+      expect manager.send(Server.specimens.add(numbered(number))) fails e and e.message == refusal
+      expect relabel(manager, auk, "Auk", number) fails e and e.message == refusal
+    }
   })
 }
 
