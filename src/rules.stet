@@ -106,6 +106,13 @@ fn check_names(before: State, after: State, edit tx: saved_state.Tx) {
 
   kept_free = tx.keeps_rule("an account isn't given another's name", are_free)
   proved require kept_free
+
+  are_legible = after.names.all_changes(before.names, (_, old_row, new_row) => {
+    new_row == old_row or records.spelling_fault(new_row else return true) is none
+  })
+
+  kept_legible = tx.keeps_rule("a new name reads as it's spelled", are_legible)
+  proved require kept_legible
 }
 
 fn State.has_no_namesake(self, accounts: members.Members, id: Str, key: Str) -> Bool {
@@ -139,6 +146,14 @@ fn check_catalog(before: State, after: State, edit tx: saved_state.Tx) {
   tx.guard_rule("a specimen isn't given another's catalog number", are_unique)
 
   State { specimens, former_numbers, .. } = after
+  are_legible = specimens.all_changes(before.specimens, (_, old_row, new_row) => {
+    number = new_row?.details.catalog_number else return true
+    old_row?.details.catalog_number == number or records.spelling_fault(number) is none
+  })
+
+  kept_legible = tx.keeps_rule("a new catalog number reads as it's spelled", are_legible)
+  proved require kept_legible
+
   are_remembered = specimens.all_changes(before.specimens, (id, old_row, new_row) => {
     number = old_row?.details.catalog_number else return true
     new_row?.details.catalog_number == number

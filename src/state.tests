@@ -139,6 +139,16 @@ test "a specimen isn't given another's catalog number" {
   expect museum.as_manager(db => put_specimen(edit db, "auk", "1")) == rule
 }
 
+test "a new catalog number reads as it's spelled" {
+  number = each("\u{202e}32", "\u{3164}")
+  var museum = Museum(1)
+  expect museum.as_manager(db => put_specimen(edit db, "auk", number))
+    == "a new catalog number reads as it's spelled"
+
+  put_specimen(edit museum.db, "auk", number)
+  expect museum.as_manager(db => put_specimen(edit db, "auk", number, "Moa")) == "allowed"
+}
+
 test "only a curator votes, and only in their own name" {
   (museum, rule) = (Museum(2), "only a curator votes, and only in their own name")
   (ann, bo) = (museum.curators[0], museum.curators[1])
@@ -930,4 +940,9 @@ test "an account isn't given another's name" {
 
   museum.db.names.put(bo, "Ann")
   expect museum.verdict_on_name(bo, " ANN") == "allowed"
+}
+
+test "a new name reads as it's spelled" {
+  (museum, name) = (Museum(1), each("\u{202e}Curator 0", "\u{3164}"))
+  expect museum.verdict_on_name(museum.curators[0], name) == "a new name reads as it's spelled"
 }
