@@ -18,6 +18,9 @@ None.
   appoints curators alone.
 - Nobody is given a name that another account has, even a disabled or invited one. Names are compared
   as catalog numbers are. Two that already share a name keep it, and anyone can respell their own.
+- Invisible characters never give anyone a colleague's name, or a specimen another's number. A new
+  name or catalog number is refused if nothing in it is visible, or if it has an invisible character
+  that changes the direction of text. One that's already saved stays until it's changed.
 
 ### Votes and material
 - If at least half of the original material would remain, approval takes more than half of all the
@@ -87,7 +90,13 @@ None.
 ## Other rules that a user would notice
 - Amounts are in milligrams, to two decimal places, from 0.01 mg up to 1,000 metric tons.
 - A specimen can't be given another's catalog number, whatever its capitals, spacing, kind of dash or
-  invisible characters. Letters of two alphabets that look alike do count as different.
+  invisible characters. A character that's drawn as a blank counts as a space. Letters of two
+  alphabets that look alike do count as different.
+- The characters that change direction are Unicode's twelve controls for it. In a name or number with
+  right-to-left letters, so is a blank that would swap its words, such as U+2800 or a tab. Joiners, as
+  in Persian, are allowed.
+- Those checks are for accounts' names and catalog numbers, and not for a researcher's or a specimen's
+  name.
 - Any change to a specimen's name or number sets votes aside, even one of capitals. The form warns of
   that, each waiting request's history gives both wordings, and the curators are emailed. Changing
   its collection or description sets nothing aside.

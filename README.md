@@ -40,6 +40,7 @@ These hold for every change that the server can save, and they're also checked a
 - Only someone on the committee votes, in their own name, on a request that's waiting. A vote doesn't count if it was cast before the request was edited, or before its specimen's name, catalog number or original amount was changed.
 - A number that a specimen gives up after an approval or a loss is kept for good, and no other specimen is given it.
 - Nobody is given a name that another account has.
+- No new name of an account, and no new catalog number, fails the check for having nothing visible or an invisible character that changes the direction of text. Which characters those are is only tested.
 - Only a manager records a loss, or changes specimens, the committee or someone else's name. The same goes for requests, apart from a return's setting votes aside.
 - Each vote, decision, cut, loss, weighing, return, answer to a return, change to the committee and change of name adds an entry to the minutes that says so, under the name of whoever did it.
 - A vote's entry has its choice and its reason. A weighing's has its reading, what it should have weighed and its note. The entry for a cut, a loss or a return has its amount and its reason. Other figures in the minutes, including an approval's, are only tested.
@@ -64,7 +65,7 @@ These are proved of single functions.
 ### Where the proofs stop
 - They take Stet's store and accounts on trust. They cover this build's changes, and not rows that an earlier one saved.
 - **A weighing can deduct a sample twice, if it has come off and its cut isn't recorded yet.** A sample that awaits its cut counts as being on the balance, and the form only warns of that. So record the cut before weighing.
-- **Two names or catalog numbers that look the same can count as different,** as with letters of another alphabet, or a few invisible characters. Which spellings count as the same is only tested.
+- **Two names or catalog numbers that look the same can count as different,** as with look-alike letters of another alphabet. One that was saved with a character that changes its direction is compared as it's spelled, and not as it's drawn. Which spellings count as the same is only tested.
 - **That the committee is exactly the active curators is checked on every change, and only partly proved.** It's proved that when a manager invites someone, withdraws that, sets a role, or disables or enables an account, that person's seat is then made to match. The compiler refuses any other code that sets a role, or disables, enables or removes an account, apart from adding the first manager, which is only tested. It also refuses Stet's calls for setting another person's password or address. The prover can't show that Stet's library changes only the account that it's asked to.
 - **They're about accounts and records, and not the people and specimens that those stand for.** A manager chooses who has a curator's account, and could record one specimen twice under unrelated numbers.
 - **That nothing gets back more than it took is checked on every call that enters a return.** It's proved that none is saved if the total of that line's returns would then be more than it took. That the total counts just the confirmed and the waiting ones is only tested.
@@ -82,7 +83,7 @@ These are tested on chosen cases:
 - Finalizing through a lost reply or a crash, and people who act at the same moment.
 - That visitors see nothing, and that only managers see email addresses or change accounts. Everyone who signs in reads all of the app's own tables, so none is a private one.
 - That the question which a manager agrees to says what their finalizing, loss, weighing or excess then does, and that a curator is told whose votes a return sets aside.
-- That a store from before cuts were recorded opens, and its approvals count as cut exactly. test/old_store has one, and test/store_with_loss has one from before weighings.
+- That a store from before cuts were recorded opens, and its approvals count as cut exactly. test/old_store has one, test/store_with_loss has one from before weighings, and test/store_with_namesakes has names and numbers that would now be refused.
 - Invitations, the minutes' other entries, the emails, and all that the screens show.
 
 ## Reading it

@@ -18,7 +18,10 @@ export query me(user: User, db: State) -> Me {
   }
 }
 
-pub const name_in_use = "Someone else has that name."
+// For a name that `may_take_name` refuses.
+pub fn why_not_named(name: Str) -> Text {
+  records.spelling_fault(name) else "Someone else has that name."
+}
 
 export mutation rename(
   user: User,
@@ -27,7 +30,7 @@ export mutation rename(
   change: Edit<UserName>,
 ) -> UserName {
   name = change.over(db.name_of(user.id))
-  if not db.may_take_name(tx.members, user.id, name) { fail calls.invalid(name_in_use) }
+  if not db.may_take_name(tx.members, user.id, name) { fail calls.invalid(why_not_named(name)) }
   if name != db.name_of(user.id) {
     minutes.record(edit db, edit tx, "changed their name to {name}")
   }

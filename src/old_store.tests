@@ -17,7 +17,7 @@ import ./minutes { rename }
 import ./votes { Museum, vote }
 import ./returns { confirming, returned }
 import ./samples { cutting }
-import ./specimens { amend }
+import ./specimens { amend, relabel }
 import ./weighings { weighed, weighing }
 import ./requests
 
@@ -125,6 +125,15 @@ test "names and numbers that would now be refused stay, and stop nobody's work" 
     expect manager.send(Server.specimens.list()).map(it => it.catalog_number)
       == ["1", "1\u{2800}", "2\u{200e}"]
     expect manager.send(Server.requests.one(1)).standing.tally.approving == 2
+  })
+}
+
+test "a number that was saved with a blank is compared without it" {
+  play(() => {
+    Museum { manager, dodo, .. } = old_museum(with_namesakes)
+    relabel(manager, dodo, "Dodo", "3")
+    expect relabel(manager, dodo, "Dodo", "1") fails e
+      and e.message == "That number belongs to “Auk”."
   })
 }
 

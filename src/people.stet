@@ -89,7 +89,7 @@ Invitation is backend.Change {
     was_manager = is_manager(tx, member.id)
     members.set_role(edit tx, member.id, @role.rank, members.as_staff(manager), database)
     if not db.may_take_name(tx.members, member.id, @name) {
-      fail calls.invalid(account.name_in_use, field: "name")
+      fail calls.invalid(account.why_not_named(@name), field: "name")
     }
 
     // An invitee may already be in the minutes and on roll calls, under the earlier name.

@@ -42,14 +42,15 @@ pub data Specimen { details: SpecimenDetails, recorded_at: Moment }
 // Two spellings of one catalog number have the same key. One that's pasted from a document may have
 // invisible characters, or another kind of dash.
 pub fn catalog_key(catalog_number: Str) -> Text {
-  var key = ""
-  for char in unicode.name_key(catalog_number).chars {
-    category = unicode.category(char)
-    if char.is_space() or category is :control or unicode.is_default_ignorable(char) { continue }
-    key.push_char(if category is :dash_punctuation or char == '\u{2212}' { '-' } else { char })
+  var visible = ""
+  for char in catalog_number.chars {
+    if is_unseen(char) { continue }
+    is_dash = unicode.category(char) is :dash_punctuation or char == '\u{2212}'
+    visible.push_char(if is_dash { '-' } else { char })
   }
 
-  key
+  // This comes last, so that it joins an accent to its letter whatever was between them.
+  unicode.name_key(visible)
 }
 
 expect catalog_key(" VP\u{a0}1204 a") == catalog_key("vp1204A")

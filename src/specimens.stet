@@ -72,7 +72,7 @@ export query to_finalize(manager: Staff, db: State, id: Text) -> SpecimenFile {
 
 export mutation add(_: Staff, edit db: State, edit tx: Tx, details: SpecimenDetails) -> Text {
   id = tx.new_id()
-  check_number_is_free(db, id, details.catalog_number)
+  check_new_number(db, id, details.catalog_number)
   db.specimens.insert(id, Specimen { details, recorded_at: tx.now })
   minutes.record(edit db, edit tx, "recorded {describe(details)}")
   id
@@ -90,7 +90,7 @@ export mutation update(
   if details == saved.details { return details }
 
   if details.catalog_number != saved.details.catalog_number {
-    check_number_is_free(db, id, details.catalog_number)
+    check_new_number(db, id, details.catalog_number)
     if db.line_count(id) > 0 {
       db.former_numbers.put((id, saved.details.catalog_number), tx.now)
     }
@@ -170,7 +170,7 @@ fn describe(details: SpecimenDetails) -> Text {
 }
 
 // A second record of one specimen would let its material be given out twice.
-fn check_number_is_free(db: State, id: Str, catalog_number: Str) {
+fn check_new_number(db: State, id: Str, catalog_number: Str) {
   key = records.catalog_key(catalog_number)
   for (other_id, other) in db.specimens.all_with_key(it => it.catalog, key).to_list() {
     if other_id == id { continue }
@@ -181,5 +181,9 @@ fn check_number_is_free(db: State, id: Str, catalog_number: Str) {
   if former.first_where(it => it.0 != id) is some((owner_id, _)) {
     owner = db.details_of(owner_id).name
     fail calls.invalid("That's a former number of “{owner}”.", field: "catalog_number")
+  }
+
+  if records.spelling_fault(catalog_number) is some(fault) {
+    fail calls.invalid(fault, field: "catalog_number")
   }
 }

@@ -65,13 +65,16 @@ pub fn State.name_of(self, user_id: Str) -> UserName {
   @names.get(user_id) else panic("every account is given a name")
 }
 
-// Names are compared as catalog numbers are. One's own can always be respelled, and that of a
-// withdrawn invitee is free, since they have no account.
+// Names are compared as catalog numbers are. One's own can be respelled, and that of a withdrawn
+// invitee is free, since they have no account. One with a fault can only be kept.
 pub fn State.may_take_name(self, accounts: members.Members, user_id: Str, name: Str) -> Bool {
+  spec is_free = (@names.row(user_id) is some(own)
+      and records.catalog_key(own) == records.catalog_key(name))
+    or no_other_account_is_named(@names, accounts, user_id, records.catalog_key(name))
   claim result
-    == ((@names.row(user_id) is some(own) and records.catalog_key(own) == records.catalog_key(name))
-      or no_other_account_is_named(@names, accounts, user_id, records.catalog_key(name)))
+    == (is_free and (records.spelling_fault(name) is none or @names.row(user_id) == name))
 
+  if records.spelling_fault(name) is not none { return @names.get(user_id) == name }
   key = records.catalog_key(name)
   if @names.get(user_id) is some(own) and records.catalog_key(own) == key { return true }
   not @names.all().to_list().any(((id, held)) => {
