@@ -1,6 +1,7 @@
 // Signing in, and a user's own account. Nobody joins by themselves, so see people.stet for that.
 import calls { Edit }
 import server/backend { Password, Session, Tx, User }
+import ../share/spelling
 import ./access
 import ./minutes
 import ./records { UserName }
@@ -20,7 +21,7 @@ export query me(user: User, db: State) -> Me {
 
 // For a name that `may_take_name` refuses.
 pub fn why_not_named(name: Str) -> Text {
-  records.spelling_fault(name) else "Someone else has that name."
+  spelling.fault_in(name) else "Someone else has that name."
 }
 
 export mutation rename(

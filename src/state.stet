@@ -13,6 +13,7 @@ import server/members
 import server/saved_state
 import server/store
 import ../share/material { Mass, Milligrams, Stock, mg }
+import ../share/spelling
 import ../share/voting { Standing, Tally }
 import ./records {
   Ballot, Choice, Decision, Entry, EntryIndexes, FormerNumberIndexes, Line, Request, RequestIndexes,
@@ -69,16 +70,15 @@ pub fn State.name_of(self, user_id: Str) -> UserName {
 // invitee is free, since they have no account. One with a fault can only be kept.
 pub fn State.may_take_name(self, accounts: members.Members, user_id: Str, name: Str) -> Bool {
   spec is_free = (@names.row(user_id) is some(own)
-      and records.catalog_key(own) == records.catalog_key(name))
-    or no_other_account_is_named(@names, accounts, user_id, records.catalog_key(name))
-  claim result
-    == (is_free and (records.spelling_fault(name) is none or @names.row(user_id) == name))
+      and spelling.catalog_key(own) == spelling.catalog_key(name))
+    or no_other_account_is_named(@names, accounts, user_id, spelling.catalog_key(name))
+  claim result == (is_free and (spelling.fault_in(name) is none or @names.row(user_id) == name))
 
-  if records.spelling_fault(name) is not none { return @names.get(user_id) == name }
-  key = records.catalog_key(name)
-  if @names.get(user_id) is some(own) and records.catalog_key(own) == key { return true }
+  if spelling.fault_in(name) is not none { return @names.get(user_id) == name }
+  key = spelling.catalog_key(name)
+  if @names.get(user_id) is some(own) and spelling.catalog_key(own) == key { return true }
   not @names.all().to_list().any(((id, held)) => {
-    accounts.get(id) is not none and records.catalog_key(held) == key
+    accounts.get(id) is not none and spelling.catalog_key(held) == key
   })
 }
 

@@ -39,15 +39,15 @@ test "nothing that can't be seen makes a name or a number a new one, wherever it
 }
 
 test "a name in any alphabet is accepted, but not one that's only of what can't be seen" {
-  for name in names { expect spelling_fault(name) is none }
-  for char in unseen_characters() { expect spelling_fault("{char} {char}") is not none }
+  for name in names { expect fault_in(name) is none }
+  for char in unseen_characters() { expect fault_in("{char} {char}") is not none }
 }
 
 test "of all that can't be seen, a Latin name is only refused for what sets a direction" {
   controls = characters_with("Bidi_Control")
   expect controls.size == 12
   for char in unseen_characters() + controls {
-    expect (spelling_fault("An{char}n") is not none) == controls.has(char)
+    expect (fault_in("An{char}n") is not none) == controls.has(char)
   }
 }
 
@@ -55,7 +55,7 @@ test "a blank can't swap the words of a name that's written from right to left" 
   for blank in "\u{2800}\u{3164}\u{115f}\u{1160}\u{ffa0}\u{13441}\u{1d159}\u{2029}\t".chars {
     for script in ["Arabic", "Hebrew", "Syriac", "Thaana", "Nko", "Adlam", "Hanifi_Rohingya"] {
       for letter in characters_with(script).filter(unicode.is_letter) {
-        expect spelling_fault("{letter}{blank}{letter}") is not none
+        expect fault_in("{letter}{blank}{letter}") is not none
       }
     }
   }
