@@ -1,10 +1,11 @@
 import calls { Seen }
-import test_tabs { css }
+import test_tabs { BrowserTab, css }
 import server/scenarios { TestClient }
 import ./account { signed_in }
 import ./main { play }
 import ./people { invited }
-import ./specimens { described, recorded }
+import ./records { SpecimenDetails }
+import ./specimens { described, numbered, recorded }
 
 with scenarios
 
@@ -117,5 +118,41 @@ test "a manager sees what a request would take while entering it, and then edits
     tab.type("Sample (mg)", "20")
     tab.click("Save")
     expect tab.is_visible("20 mg of Dodo") and tab.is_visible("Majority: needs 2 of 3, has 0")
+  })
+}
+
+// Records an ammonite under each number, in that order, and opens the form for a request.
+fn picker_for(numbers: [Text]) -> BrowserTab {
+  manager = signed_in("manager")
+  for number in numbers {
+    _ = manager.send(Server.specimens.add(SpecimenDetails { ..numbered(number), name: "Ammonite" }))
+  }
+
+  manager.open_tab("/new-request")
+}
+
+// The catalog numbers that the form offers, or that of the specimen which has been chosen.
+fn numbers_on(tab: BrowserTab) -> List<Text> {
+  tab.texts(css(".titled small")).map(it => Text(it.cut_text(" · ").0))
+}
+
+test "a specimen whose whole number is typed comes first, and a list that's cut short says so"
+    with test_tabs {
+  play(() => {
+    tab = picker_for(List.filled_by(50, i => "A {101 + i}") + ["A 1"])
+    for typed in ["A 1", "a1", "A 1 "] {
+      tab.type("Specimen", typed)
+      expect numbers_on(tab).first() == "A 1"
+      tab.press("enter")
+      expect numbers_on(tab) == ["A 1"] and tab.is_visible("Put it to the curators")
+      tab.click("Choose another")
+    }
+
+    tab.type("Specimen", "Ammonite")
+    expect numbers_on(tab).size == 50
+    expect tab.texts(css(".entry [role=status]"))
+      == ["Only 50 of 51 matches are listed. Type more of the name, or the whole catalog number."]
+    tab.type("Specimen", "A 15")
+    expect numbers_on(tab) == ["A 150"] and not tab.has_text(css(".entry"), "are listed")
   })
 }

@@ -105,7 +105,7 @@ test "one manager can't overwrite or delete another's correction unseen" {
   })
 }
 
-fn numbered(catalog_number: CatalogNumber) -> SpecimenDetails {
+pub fn numbered(catalog_number: CatalogNumber) -> SpecimenDetails {
   SpecimenDetails { ..described("Dodo", 100), catalog_number }
 }
 
