@@ -1,4 +1,5 @@
 import calls { Seen }
+import random
 import test_tabs { BrowserTab, css }
 import server/scenarios { TestClient }
 import ./account { signed_in }
@@ -154,5 +155,33 @@ test "a specimen whose whole number is typed comes first, and a list that's cut 
       == ["Only 50 of 51 matches are listed. Type more of the name, or the whole catalog number."]
     tab.type("Specimen", "A 15")
     expect numbers_on(tab) == ["A 150"] and not tab.has_text(css(".entry"), "are listed")
+  })
+}
+
+test "in any register, a whole number picks its specimen, and no match is left out unsaid" (
+  seed: u32,
+) with test_tabs {
+  play(() => {
+    // The short numbers are inside the longer ones.
+    var rng = random.new(seed), numbers: List<Text> = ["A-1", "A-10", "A-11", "BA-1", "1"]
+    numbers += List.filled_by(43 + rng.below(12), i => "A-{100 + i}")
+    rng.shuffle(edit numbers)
+    tab = picker_for(numbers)
+    for _ in 0..3 {
+      number = rng.choice(numbers.filter(it => it.size < 5)) else panic("some are short")
+      dash = ["-", " - ", "\u{2011}", "-\u{200b}"][rng.below(4)]
+      tab.type("Specimen", number.lower_ascii().replace("-", dash))
+      tab.press("enter")
+      expect numbers_on(tab) == [number]
+      tab.click("Choose another")
+    }
+
+    for typed in ["", "A-1", "A-10", "1", "monite A"] {
+      tab.type("Specimen", typed)
+      (matches, listed) = (numbers.filter(it => "Ammonite {it}".contains(typed)), numbers_on(tab))
+      expect Set.of(listed).size == listed.size and listed.all(it => matches.has(it))
+      expect tab.has_text(css(".entry"), "Only {listed.size} of {matches.size} matches")
+        == (listed.size < matches.size)
+    }
   })
 }
