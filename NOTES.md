@@ -101,6 +101,8 @@ None.
   that, each waiting request's history gives both wordings, and the curators are emailed. Changing
   its collection or description sets nothing aside.
 - A specimen can be deleted only while it has no requests and no losses.
+- "Enter a request" lists up to 50 specimens whose name or number has what's typed, and says so if
+  there are more. One whose whole number is typed comes first, compared as for duplicates.
 - A request can't be entered for more than remains. Waiting requests reserve nothing, so together
   they may ask for more.
 - A curator approves, opposes or abstains. Abstaining, like not voting, doesn't lower the bar.

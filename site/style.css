@@ -107,6 +107,8 @@ h2 { font-family: var(--font-heading); font-size: 1.4rem }
 }
 
 .entry { max-width: 44rem }
+/* It scrolls, so that the note under it stays in sight. */
+.entry [role="listbox"] { grid-auto-rows: max-content; max-height: 50vh; overflow-y: auto }
 .share {
   display: inline-grid;
   align-items: center;

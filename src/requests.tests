@@ -151,7 +151,7 @@ test "a specimen whose whole number is typed comes first, and a list that's cut 
 
     tab.type("Specimen", "Ammonite")
     expect numbers_on(tab).size == 50
-    expect tab.texts(css(".entry [role=status]"))
+    expect tab.texts(css(".entry > .muted"))
       == ["Only 50 of 51 matches are listed. Type more of the name, or the whole catalog number."]
     tab.type("Specimen", "A 15")
     expect numbers_on(tab) == ["A 150"] and not tab.has_text(css(".entry"), "are listed")

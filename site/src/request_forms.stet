@@ -5,6 +5,7 @@ import text_search
 import widgets/combobox { Combobox }
 import widgets/dialog { Dialog }
 import ../../share/material { Stock, mg }
+import ../../share/spelling { catalog_key }
 import ../../share/voting { Standing, Tally }
 import ../../src/records { Proposal }
 import ../../src/requests
@@ -51,10 +52,26 @@ view NewRequestScreen(edit specimen: Text = "") at "/new-request" in Shell {
   </form>
 }
 
+const most_listed = 50
+
 view SpecimenPicker(register: List<ListedSpecimen>, on.pick: Text) {
   var typed = ""
-  live matches =
-    register.filter(it => text_search.contains("{it.name} {it.catalog_number}", @typed))
+  live keys = register.map(it => catalog_key(it.catalog_number))
+
+  // Enter picks the first, so a specimen whose whole number is typed goes there.
+  live matches = {
+    key = catalog_key(@typed)
+    var whole = List<ListedSpecimen>(), partial = List<ListedSpecimen>()
+    for i, listed in register {
+      if key != "" and key == @keys[i] {
+        whole.push(listed)
+      } else if text_search.contains("{listed.name} {listed.catalog_number}", @typed) {
+        partial.push(listed)
+      }
+    }
+
+    whole + partial
+  }
 
   <Combobox
     aria-label="Specimen"
@@ -62,13 +79,18 @@ view SpecimenPicker(register: List<ListedSpecimen>, on.pick: Text) {
     mode={:always_open}
     no_options="No specimen in the register matches."
     text={@typed}
-    options={@matches[..min(@matches.size, 50)]}
+    options={@matches[..min(@matches.size, most_listed)]}
     on.input={@typed = value}
     on.pick={on.pick(value.id)}
     autofocus
   >
     view row(listed) { <SpecimenLabel listed={listed}/> }
   </Combobox>
+  <p class="muted" role="status">
+    if @matches.size > most_listed {
+      "Only {most_listed} of {@matches.size.with_commas()} matches are listed. Type more of the name, or the whole catalog number."
+    }
+  </p>
 }
 
 view SpecimenLabel(listed: ListedSpecimen) {
