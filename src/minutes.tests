@@ -1,4 +1,4 @@
-import calls { Edit }
+import calls { Edit, Seen }
 import random
 import test_tabs { css }
 import server/scenarios { TestClient, anonymous, checkpoint }
@@ -9,9 +9,11 @@ import ./people { id_of, invited }
 import ./records { UserName }
 import ./requests { change_amount }
 import ./roles { Role }
-import ./specimens { recorded }
+import ./returns { confirming }
+import ./specimens { recorded, relabel }
 import ./votes { Museum, vote }
 import ./reset
+import ./weighings
 
 with scenarios, test_tabs
 
@@ -49,6 +51,27 @@ test "each approval's entry has its own votes, and what it left" {
       "finalized request 2, with 3 of 3 in favor, leaving 299.5 mg of Dodo",
       "finalized request 1, so request 2 now needs every curator",
       "finalized request 1, with 2 of 3 in favor, leaving 699.5 mg of Dodo",
+    ]
+  })
+}
+
+test "an entry gives the catalog number that its specimen had then" {
+  play(() => {
+    Museum { manager, ann, dodo, .. } = Museum()
+    relabel(manager, dodo, "Dodo", "AV 1")
+    second = recorded(manager, "Dodo", 1_000)
+    relabel(manager, second, "Dodo", "AV 2")
+    manager.send(Server.weighings.record(dodo, Seen.of(1_000), 1_000, ""))
+    manager.send(Server.weighings.record(second, Seen.of(1_000), 990, ""))
+    ann.send(confirming(manager.send(Server.returns.enter(second, 1, 10, "Found."))))
+    relabel(manager, second, "Dodo", "AV 3")
+    expect ann.open_tab("/minutes").texts(css(".timeline p"))[..6].reversed() == [
+      "Collections manager recorded a weighing of 1,000 mg for Dodo (AV 1), which should have weighed 1,000 mg.",
+      "Collections manager recorded a weighing of 990 mg for Dodo (AV 2), which should have weighed 1,000 mg.",
+      "Collections manager recorded a loss of 10 mg, leaving 990 mg of Dodo (AV 2).",
+      "Collections manager entered return 1, of 10 mg to Dodo (AV 2), against line 1 of its ledger.",
+      "ann confirmed return 1, of 10 mg to Dodo (AV 2), against line 1 of its ledger.",
+      "Collections manager edited Dodo (AV 2), which is now Dodo (AV 3, 1,000 mg).",
     ]
   })
 }
