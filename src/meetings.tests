@@ -20,6 +20,7 @@ import ./votes { Question }
 import ./archive
 import ./samples
 import ./ledger
+import ./minutes
 import ./weighings
 
 // The specimens are tiny, so that a cut often leaves exactly half, a hair less, or nothing.
@@ -394,6 +395,22 @@ fn Room.expect_ledgers(self, now: Model) {
   }
 }
 
+// Every specimen is called "Egg …". No entry since `last_read` has such a name without the number
+// that went with it before or after the step. Returns the newest entry's id.
+fn expect_numbered(reader: TestClient, last_read: Str, labels: [Label]) -> Text {
+  entries = reader.send(Server.minutes.latest(none)).minutes
+  for entry in entries.filter(it => it.id > last_read) {
+    var rest = copy entry.deed
+    for Label { name, catalog_number } in labels {
+      for end in [")", ","] { rest = rest.replace("{name} ({catalog_number}{end}", "") }
+    }
+
+    expect not rest.contains("Egg")
+  }
+
+  entries[0].id
+}
+
 // Each decision still reads as it did when it was made, on its page, in the table and in the sheet.
 fn expect_decisions(reader: TestClient, now: Model) {
   rows = reader.send(Server.archive.list(none))
@@ -419,6 +436,7 @@ test "the server accepts, refuses and shows just what the model does" (seed: u32
   set_time_limit(2m)
   play(() => {
     var now = opening(), room = Room(opening())
+    var last_read = expect_numbered(room.reader(now), "", now.labels)
     for turn in draw_meeting(seed) {
       if turn.after is some(next) {
         room.take_turn(turn)
@@ -427,6 +445,7 @@ test "the server accepts, refuses and shows just what the model does" (seed: u32
           room.expect_ledgers(next)
         }
 
+        last_read = expect_numbered(room.reader(next), last_read, now.labels + next.labels)
         now = next
       } else {
         // A broken rule or a panic isn't a refusal.

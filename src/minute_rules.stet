@@ -34,9 +34,10 @@ fn check_minutes(before: State, after: State, edit tx: saved_state.Tx) {
   kept_cuts = tx.keeps_rule("each cut is in the minutes", has_cuts)
   proved require kept_cuts
 
-  has_losses = ledger.all_changes(before.ledger, (_, _, line) => {
-    some(:loss(loss)) = line?.cause else return true
-    has_new_entry(before, after, tx.now, entry => tells_of_loss(entry, loss))
+  has_losses = ledger.all_changes(before.ledger, ((id, _), _, row) => {
+    some(Line { cause: :loss(loss), left }) = row else return true
+    specimen = after.words_for(id) else return false
+    has_new_entry(before, after, tx.now, entry => tells_of_loss(entry, specimen, loss, left))
   })
 
   kept_losses = tx.keeps_rule("each loss is in the minutes", has_losses)
@@ -44,16 +45,17 @@ fn check_minutes(before: State, after: State, edit tx: saved_state.Tx) {
 
   has_weighings = weighings.all_changes(before.weighings, (id, _, row) => {
     weighing = row else return true
-    name = after.specimens.get(id)?.details.name else return false
-    has_new_entry(before, after, tx.now, entry => tells_of_weighing(entry, name, weighing))
+    specimen = after.words_for(id) else return false
+    has_new_entry(before, after, tx.now, entry => tells_of_weighing(entry, specimen, weighing))
   })
 
   kept_weighings = tx.keeps_rule("each weighing is in the minutes", has_weighings)
   proved require kept_weighings
 
   has_returns = returns.all_changes(before.returns, (number, _, row) => {
-    row is some(saved)
-      and has_new_entry(before, after, tx.now, entry => tells_of_return(entry, number, saved))
+    saved = row else return false
+    specimen = after.words_for(saved.specimen_id) else return false
+    has_new_entry(before, after, tx.now, entry => tells_of_return(entry, specimen, number, saved))
   })
 
   kept_returns = tx.keeps_rule("each return and its answer are in the minutes", has_returns)
@@ -77,6 +79,12 @@ fn check_minutes(before: State, after: State, edit tx: saved_state.Tx) {
 
   kept_names = tx.keeps_rule("each change of name is in the minutes", has_names)
   proved require kept_names
+}
+
+// Many specimens share a name, so an entry gives the catalog number too.
+fn State.words_for(self, specimen_id: Str) -> Text? {
+  details = (try @specimens.get(specimen_id)).details
+  "{details.name} ({details.catalog_number})"
 }
 
 // Returns whether this change has written an entry that fits.
@@ -130,6 +138,8 @@ fn tells_of_decision(entry: Entry, number: Int, decision: Decision) -> Bool {
   if entry.request != number or entry.quote != decision.note { return false }
   match decision.outcome {
     :approved(_) => entry.deed.starts_with("finalized request {number}, with ")
+      and decision.label is some(label)
+      and entry.deed.ends_with(" of {label.name} ({label.catalog_number})")
     :declined => entry.deed == "declined request {number}"
     :withdrawn => entry.deed == "withdrew request {number}"
   }
@@ -141,18 +151,19 @@ fn tells_of_cut(entry: Entry, number: Int, cut: records.Cut) -> Bool {
     and entry.quote == cut.reason
 }
 
-fn tells_of_loss(entry: Entry, loss: records.Loss) -> Bool {
-  entry.deed.starts_with("recorded a loss of {mg(loss.amount)}, ") and entry.quote == loss.reason
+fn tells_of_loss(entry: Entry, specimen: Str, loss: records.Loss, left: Mass) -> Bool {
+  entry.deed == "recorded a loss of {mg(loss.amount)}, leaving {mg(left)} of {specimen}"
+    and entry.quote == loss.reason
 }
 
-fn tells_of_weighing(entry: Entry, name: Str, weighing: Weighing) -> Bool {
+fn tells_of_weighing(entry: Entry, specimen: Str, weighing: Weighing) -> Bool {
   Weighing { reading, expected, note, .. } = weighing
   entry.deed
-      == "recorded a weighing of {mg(reading)} for {name}, which should have weighed {mg(expected)}"
+      == "recorded a weighing of {mg(reading)} for {specimen}, which should have weighed {mg(expected)}"
     and entry.quote == note
 }
 
-fn tells_of_return(entry: Entry, number: Int, row: Return) -> Bool {
+fn tells_of_return(entry: Entry, specimen: Str, number: Int, row: Return) -> Bool {
   verb = match row.answer?.ruling {
     none => "entered"
     some(:confirmed) => "confirmed"
@@ -160,7 +171,7 @@ fn tells_of_return(entry: Entry, number: Int, row: Return) -> Bool {
     some(:withdrawn) => "withdrew"
   }
 
-  entry.deed.starts_with("{verb} return {number}, of {mg(row.amount)} to ")
+  entry.deed.starts_with("{verb} return {number}, of {mg(row.amount)} to {specimen}, ")
     and entry.quote == (row.answer?.note else row.reason)
 }
 

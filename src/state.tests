@@ -216,7 +216,7 @@ fn force_decision(edit db: State, number: Int, outcome: records.Outcome, judged_
 
   _ = db.requests.update(number, request => { request.decision = decision })
   deed = match outcome {
-    :approved(_) => "finalized request {number}, with enough in favor"
+    :approved(_) => "finalized request {number}, with enough in favor, leaving less of Dodo (1)"
     :declined => "declined request {number}"
     :withdrawn => "withdrew request {number}"
   }
@@ -347,7 +347,8 @@ fn force_loss(edit db: State, amount: Int, left: Int, manager_id: Str = "mary") 
   }
 
   db.add_line("dodo", Line { cause: :loss(loss), left: Milligrams(left) })
-  put_entry(edit db, "mary", "recorded a loss of {amount} mg, leaving less", quote: loss.reason)
+  deed = "recorded a loss of {amount} mg, leaving {left} mg of Dodo (1)"
+  put_entry(edit db, "mary", deed, quote: loss.reason)
 }
 
 test "a loss takes just its amount, and fixes the specimen in the register" {
@@ -387,7 +388,8 @@ fn put_return(edit db: State, amount: Int, against: Int = 1, manager_id: Str = "
     entered_at: Moment.epoch(),
   })
 
-  put_entry(edit db, "mary", "entered return {number}, of {amount} mg to Dodo", quote: "Found.")
+  deed = "entered return {number}, of {amount} mg to Dodo (1), against a line"
+  put_entry(edit db, "mary", deed, quote: "Found.")
 }
 
 fn put_answer(edit db: State, user_id: Str, ruling: records.Ruling, number: Int = 1) {
@@ -395,7 +397,7 @@ fn put_answer(edit db: State, user_id: Str, ruling: records.Ruling, number: Int 
   _ = db.returns.update(number, it => { it.answer = answer })
   verb = ["confirmed", "rejected", "withdrew"][Int(ruling)]
   amount = db.returns.get(number)?.amount else panic("it was entered")
-  put_entry(edit db, user_id, "{verb} return {number}, of {mg(amount)} to Dodo")
+  put_entry(edit db, user_id, "{verb} return {number}, of {mg(amount)} to Dodo (1), against a line")
 }
 
 // The dodo has lost 40 mg, and a return of 10 mg of that is waiting.
@@ -597,7 +599,7 @@ fn put_weighing(edit db: State, reading: Int, expected: Int, manager_id: Str = "
     made_at: Moment.epoch(),
   })
 
-  deed = "recorded a weighing of {reading} mg for Dodo, which should have weighed {expected} mg"
+  deed = "recorded a weighing of {reading} mg for Dodo (1), which should have weighed {expected} mg"
   put_entry(edit db, "mary", deed, quote: "Dusty.")
 }
 
@@ -633,7 +635,8 @@ fn put_weighed_loss(edit db: State, lost: Int, shown: Int, reason: Str = "Dusty.
   (amount, made_at) = (Milligrams(lost), Moment.epoch())
   loss = records.Loss { amount, reason, reading: Milligrams(shown), manager_id: "mary", made_at }
   db.add_line("dodo", Line { cause: :loss(loss), left: db.stock("dodo").remaining - amount })
-  put_entry(edit db, "mary", "recorded a loss of {lost} mg, leaving less", quote: reason)
+  deed = "recorded a loss of {lost} mg, leaving {mg(db.stock("dodo").remaining)} of Dodo (1)"
+  put_entry(edit db, "mary", deed, quote: reason)
 }
 
 // Weighs the dodo of 100 mg, and records those losses.
@@ -857,7 +860,7 @@ test "each loss is in the minutes" {
   slip = each(Slip.left_out, :wrong_deed, :wrong_quote)
   expect Museum(1).as_manager(db => {
     force_loss(edit db, 40, left: 60)
-    slip.make(edit db, wrong_deed: "recorded a loss of 4 mg, leaving less")
+    slip.make(edit db, wrong_deed: "recorded a loss of 4 mg, leaving 60 mg of Dodo (1)")
   }) == "each loss is in the minutes"
 }
 
@@ -867,7 +870,7 @@ test "each weighing is in the minutes" {
     put_weighing(edit db, 110, 100)
     slip.make(
       edit db,
-      wrong_deed: "recorded a weighing of 110 mg for Dodo, which should have weighed 110 mg",
+      wrong_deed: "recorded a weighing of 110 mg for Dodo (1), which should have weighed 110 mg",
     )
   }) == "each weighing is in the minutes"
 }
@@ -876,8 +879,29 @@ test "each return and its answer are in the minutes" {
   (slip, is_answer) = (each(Slip.left_out, :wrong_deed, :wrong_quote), each(true, false))
   expect with_return().as_manager(db => {
     if is_answer { put_answer(edit db, "mary", :withdrawn) } else { put_return(edit db, 5) }
-    slip.make(edit db, wrong_deed: "entered return 1, of 10 mg to Dodo")
+    slip.make(edit db, wrong_deed: "entered return 1, of 10 mg to Dodo (1), against a line")
   }) == "each return and its answer are in the minutes"
+}
+
+test "an entry that gives no catalog number, or another one, won't do" {
+  wrong = each("Dodo", "Dodo (2)")
+  (museum, kind, rule) = each(
+    (approved_by(1, out_of: 1), "approval", "each decision is in the minutes"),
+    (Museum(1), "loss", "each loss is in the minutes"),
+    (Museum(1), "weighing", "each weighing is in the minutes"),
+    (with_return(), "return", "each return and its answer are in the minutes"),
+  )
+
+  expect museum.as_manager(db => {
+    match kind {
+      "approval" => approve_first(edit db)
+      "loss" => force_loss(edit db, 40, left: 60)
+      "weighing" => put_weighing(edit db, 100, 100)
+      else => put_return(edit db, 5)
+    }
+
+    alter_last_entry(edit db, it => { it.deed = it.deed.replace("Dodo (1)", wrong) })
+  }) == rule
 }
 
 // Disables or enables the only curator's account, and moves their seat to match.
