@@ -85,6 +85,7 @@ None.
 - So is each time that someone becomes or stops being a manager, including by an invitation, its
   withdrawal, disabling, enabling or ADMIN_EMAIL. One who is invited counts, and one who is disabled
   doesn't.
+- A new entry that names a specimen also gives the catalog number that it has then.
 - Nothing in the minutes is ever changed or removed.
 
 ## Other rules that a user would notice

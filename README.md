@@ -43,7 +43,7 @@ These hold for every change that the server can save, and they're also checked a
 - No new name of an account, and no new catalog number, fails the check for having nothing visible or an invisible character that changes the direction of text. Which characters those are is only tested.
 - Only a manager records a loss, or changes specimens, the committee or someone else's name. The same goes for requests, apart from a return's setting votes aside.
 - Each vote, decision, cut, loss, weighing, return, answer to a return, change to the committee and change of name adds an entry to the minutes that says so, under the name of whoever did it.
-- A vote's entry has its choice and its reason. A weighing's has its reading, what it should have weighed and its note. The entry for a cut, a loss or a return has its amount and its reason. Other figures in the minutes, including an approval's, are only tested.
+- A vote's entry has its choice and its reason. A weighing's has its reading, what it should have weighed and its note. The entry for a cut, a loss or a return has its amount and its reason. Those for an approval, a loss, a weighing and a return give the specimen's name and the catalog number that it has then. Other figures in the minutes, including an approval's, are only tested.
 - A decided request, its votes and the minutes never change. People's names can, and the screens show the present ones.
 - Someone is only put on the committee if their account is a curator's and isn't disabled, and only taken off if that's no longer so.
 
@@ -75,9 +75,9 @@ These are proved of single functions.
 - No proof covers the screens. That they show the right figures, and send the server just what a person saw and typed, is only tested.
 
 ## What's only tested
-src/meetings.tests draws meetings of 450 steps, with votes, edits, corrections, renumberings, changes to the committee, decisions, cuts, losses, weighings and returns, some by people who may not make them. It compares what the server accepts and sends with a plain model, in src/model.tests. That covers the waiting requests and their roll calls after each step, the ledgers, what each specimen should weigh and its last weighing, and the decisions and the spreadsheet after a restart.
+src/meetings.tests draws meetings of 450 steps, with votes, edits, corrections, renumberings, changes to the committee, decisions, cuts, losses, weighings and returns, some by people who may not make them. It compares what the server accepts and sends with a plain model, in src/model.tests. That covers the waiting requests and their roll calls after each step, the ledgers, what each specimen should weigh and its last weighing, and the decisions and the spreadsheet after a restart. It also checks that no new entry in the minutes names a specimen without its number.
 
-Other tests draw changes to accounts, and check that the minutes say just who became or stopped being a manager. They also draw votes, and compare the row of marks with the roll call.
+Other tests draw changes to accounts, and check that the minutes say just who became or stopped being a manager. They also draw votes, and compare the row of marks with the roll call, and draw registers, to check which specimen "Enter a request" picks and that it counts those it leaves out.
 
 These are tested on chosen cases:
 - Finalizing through a lost reply or a crash, and people who act at the same moment.

@@ -80,10 +80,10 @@ test "a decision keeps its specimen's name and number, and the screens add the p
     }
 
     relabel(manager, dodo, "Dodo", "D 1")
-    for path in ["/requests/1", "/decisions"] {
-      tab.visit(path)
-      expect tab.has_text(css("main"), "D 1") and not tab.has_text(css("main"), "(D 1)")
-    }
+    tab.visit("/requests/1")
+    expect tab.texts(css("main hgroup p")) == ["Request 1 · D 1 · entered Mar 1, 2027"]
+    tab.visit("/decisions")
+    expect tab.has_text(css("main"), "D 1") and not tab.has_text(css("main"), "(D 1)")
   })
 }
 

@@ -129,7 +129,7 @@ fn approve(edit db: State, edit tx: Tx, number: Int) {
   db.samples.insert(number, Sample { specimen_id: request.specimen_id })
 
   votes = "{standing.tally.approving} of {standing.tally.curators} in favor"
-  rest = "{mg(left.remaining)} of {db.details_of(request.specimen_id).name}"
+  rest = "{mg(left.remaining)} of {db.details_of(request.specimen_id).label().text()}"
   deed = "finalized request {number}, with {votes}, leaving {rest}"
   minutes.record(edit db, edit tx, deed, request: number)
   cause = "finalized request {number}"

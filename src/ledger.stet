@@ -55,7 +55,7 @@ pub fn deduct_loss(edit db: State, edit tx: Tx, specimen_id: Str, loss: Loss) {
   }
 
   Loss { amount, reason, .. } = loss
-  name = access.specimen(db, specimen_id).details.name
+  label = access.specimen(db, specimen_id).details.label().text()
   stock = db.stock(specimen_id)
   left = stock.after(amount) else fail calls.invalid(
     "That's more than the {mg(stock.remaining)} that remains.",
@@ -64,7 +64,8 @@ pub fn deduct_loss(edit db: State, edit tx: Tx, specimen_id: Str, loss: Loss) {
 
   db.add_line(specimen_id, Line { cause: :loss(loss), left: left.remaining })
   cause = "recorded a loss of {mg(amount)}"
-  minutes.record(edit db, edit tx, "{cause}, leaving {mg(left.remaining)} of {name}", quote: reason)
+  deed = "{cause}, leaving {mg(left.remaining)} of {label}"
+  minutes.record(edit db, edit tx, deed, quote: reason)
   announce_raised_bars(edit db, edit tx, specimen_id, stock, cause)
 }
 

@@ -64,8 +64,9 @@ test "a loss is deducted at once, up to all that remains" with test_tabs {
     museum = Museum()
     Museum { manager, ann, dodo, .. } = museum
     manager.send(losing(museum, 600, "Cut in 1950"))
-    expect last_minutes(ann, 1)
-      == ["Collections manager recorded a loss of 600 mg, leaving 400 mg of Dodo: Cut in 1950"]
+    expect last_minutes(ann, 1) == [
+      "Collections manager recorded a loss of 600 mg, leaving 400 mg of Dodo (NH Dodo): Cut in 1950",
+    ]
 
     expect manager.send(losing(museum, 400.01)) fails e
       and e.message == "That's more than the 400 mg that remains."

@@ -36,7 +36,7 @@ test "a request's history keeps a vote that was changed, and says what raised it
       "Collections manager changed request 2 to 250 mg for Dr. Reyes (Leiden, Ancient DNA).",
       "ann voted against request 2.",
       "Too much.",
-      "Collections manager entered request 2 to sample Dodo: 400 mg for Dr. Reyes (Leiden, Ancient DNA).",
+      "Collections manager entered request 2 to sample Dodo (NH Dodo): 400 mg for Dr. Reyes (Leiden, Ancient DNA).",
       "To find its nearest relatives.",
     ]
   })
@@ -48,9 +48,9 @@ test "each approval's entry has its own votes, and what it left" {
     (divided, unanimous) = (backed(museum, 300.5, votes: 2), backed(museum, 400, votes: 3))
     museum.manager.send(finalizing([divided, unanimous]))
     expect museum.cy.send(Server.minutes.latest(none)).minutes[..3].map(it => it.deed) == [
-      "finalized request 2, with 3 of 3 in favor, leaving 299.5 mg of Dodo",
+      "finalized request 2, with 3 of 3 in favor, leaving 299.5 mg of Dodo (NH Dodo)",
       "finalized request 1, so request 2 now needs every curator",
-      "finalized request 1, with 2 of 3 in favor, leaving 699.5 mg of Dodo",
+      "finalized request 1, with 2 of 3 in favor, leaving 699.5 mg of Dodo (NH Dodo)",
     ]
   })
 }
@@ -90,7 +90,7 @@ test "a manager can't quietly get round a curator who hasn't voted" {
     expect tab.texts(css(".timeline p"))[..4] == [
       "Collections manager (now Nobody) changed their name to Nobody.",
       "Collections manager (now Nobody) added cy to the committee.",
-      "Collections manager (now Nobody) finalized request 1, with 2 of 2 in favor, leaving 100 mg of Dodo. Open",
+      "Collections manager (now Nobody) finalized request 1, with 2 of 2 in favor, leaving 100 mg of Dodo (NH Dodo). Open",
       "Collections manager (now Nobody) removed cy from the committee.",
     ]
   })

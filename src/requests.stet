@@ -55,7 +55,7 @@ export mutation enter(
   number = db.requests.size() + 1  // No request is ever removed.
   lines_before = db.line_count(specimen_id)
   db.requests.insert(number, Request { specimen_id, proposal, entered_at: tx.now, lines_before })
-  deed = "entered request {number} to sample {specimen.name}: {describe(proposal)}"
+  deed = "entered request {number} to sample {specimen.label().text()}: {describe(proposal)}"
   minutes.record(edit db, edit tx, deed, request: number, quote: proposal.purpose)
   notices.ask_for_votes(db, edit tx, number)
   number

@@ -236,8 +236,8 @@ fn answer(edit db: State, edit tx: Tx, number: Int, row: Return, ruling: Ruling,
 }
 
 fn record(edit db: State, edit tx: Tx, verb: Str, number: Int, row: Return, quote: Str) {
-  name = db.details_of(row.specimen_id).name
-  deed = "{verb} return {number}, of {mg(row.amount)} to {name}, against {source_of(db, row)}"
+  label = db.details_of(row.specimen_id).label().text()
+  deed = "{verb} return {number}, of {mg(row.amount)} to {label}, against {source_of(db, row)}"
   minutes.record(edit db, edit tx, deed, request: request_of(db, row), quote: quote)
 }
 

@@ -37,8 +37,8 @@ test "a line's returns can't total more than it took, unless some were rejected 
     person.send(call)
     expect returned(museum, 200, against: 1) == 3 and remaining(museum) == 750
     expect last_minutes(bo, 2) == [
-      "{deed} return 1, of 120 mg to Dodo, against line 1 of its ledger: No.",
-      "Collections manager entered return 3, of 200 mg to Dodo, against line 1 of its ledger: Found.",
+      "{deed} return 1, of 120 mg to Dodo (NH Dodo), against line 1 of its ledger: No.",
+      "Collections manager entered return 3, of 200 mg to Dodo (NH Dodo), against line 1 of its ledger: Found.",
     ]
   })
 }

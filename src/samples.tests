@@ -80,7 +80,7 @@ test "a shortfall, even of everything, waits as a return that its manager entere
     expect remaining(museum) == 900
       and last_minutes(museum.ann, 2) == [
         "max recorded a cut of 0 mg for request 1, which is 100 mg short of the approval: The saw.",
-        "max entered return 1, of 100 mg to Dodo, against request 1: The saw.",
+        "max entered return 1, of 100 mg to Dodo (NH Dodo), against request 1: The saw.",
       ]
 
     expect returned(museum, 0.01, against: 1) fails e and e.message.starts_with("Only 0 mg")

@@ -106,7 +106,8 @@ export mutation update(
   }
 
   db.specimens.put(id, Specimen { ..saved, details })
-  minutes.record(edit db, edit tx, "edited {saved.details.name}, which is now {describe(details)}")
+  deed = "edited {saved.details.label().text()}, which is now {describe(details)}"
+  minutes.record(edit db, edit tx, deed)
   details
 }
 

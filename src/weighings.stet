@@ -55,7 +55,7 @@ export mutation record(
     }
   }
 
-  name = access.specimen(db, specimen_id).details.name
+  label = access.specimen(db, specimen_id).details.label().text()
   (expected, remaining) = (db.should_weigh(specimen_id), db.stock(specimen_id).remaining)
   seen.check_unchanged(
     expected,
@@ -78,7 +78,8 @@ export mutation record(
 
   (manager_id, made_at) = (tx.user_id, tx.now)
   db.weighings.put(specimen_id, Weighing { reading, expected, note, manager_id, made_at })
-  deed = "recorded a weighing of {mg(reading)} for {name}, which should have weighed {mg(expected)}"
+  deed =
+    "recorded a weighing of {mg(reading)} for {label}, which should have weighed {mg(expected)}"
   minutes.record(edit db, edit tx, deed, quote: note)
 
   // A high reading adds nothing. More material can lower a bar, so that takes a curator.

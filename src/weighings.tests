@@ -40,7 +40,7 @@ test "a weighing that agrees is minuted, and leaves the specimen free to correct
     manager.send(weighing(museum, 1_000))
     expect lines(museum).is_empty()
     expect last_minutes(ann, 1) == [
-      "Collections manager recorded a weighing of 1,000 mg for Dodo, which should have weighed 1,000 mg",
+      "Collections manager recorded a weighing of 1,000 mg for Dodo (NH Dodo), which should have weighed 1,000 mg",
     ]
 
     amend(manager, dodo, it => { it.original = 2_000 })
@@ -63,9 +63,9 @@ test "a low reading is a loss like any other, and is deducted once" {
       == [(:loss, 14.5, 985.5, "Stocktaking")]
     expect books(museum) == (985.5, 985.5)
     expect last_minutes(ann, 3) == [
-      "Collections manager recorded a weighing of 985.5 mg for Dodo, which should have weighed 1,000 mg: Stocktaking",
-      "Collections manager recorded a loss of 14.5 mg, leaving 985.5 mg of Dodo: Stocktaking",
-      "Collections manager recorded a weighing of 985.5 mg for Dodo, which should have weighed 985.5 mg",
+      "Collections manager recorded a weighing of 985.5 mg for Dodo (NH Dodo), which should have weighed 1,000 mg: Stocktaking",
+      "Collections manager recorded a loss of 14.5 mg, leaving 985.5 mg of Dodo (NH Dodo): Stocktaking",
+      "Collections manager recorded a weighing of 985.5 mg for Dodo (NH Dodo), which should have weighed 985.5 mg",
     ]
 
     expect returned(museum, 14.51, against: 1) fails e and e.message.starts_with("Only 14.5 mg")
@@ -143,7 +143,7 @@ test "a high reading is minuted, but only a confirmed return adds material or lo
     manager.send(weighing(museum, 960, seen: 900))
     expect lines(museum).size == 1 and books(museum) == (900, 900) and score(museum, 1) == (3, 2)
     expect last_minutes(ann, 1) == [
-      "Collections manager recorded a weighing of 960 mg for Dodo, which should have weighed 900 mg",
+      "Collections manager recorded a weighing of 960 mg for Dodo (NH Dodo), which should have weighed 900 mg",
     ]
 
     ann.send(confirming(returned(museum, 60, against: 1), eased: [1]))
@@ -272,7 +272,7 @@ test "a specimen's screen gives its last weighing, also after a restart" with te
     expect tab.is_visible("Nothing has been deducted from this specimen.")
     tab.visit("/minutes")
     expect tab.texts(css(".timeline p"))[0]
-      == "Collections manager recorded a weighing of 1,000 mg for Dodo, which should have weighed 1,000 mg."
+      == "Collections manager recorded a weighing of 1,000 mg for Dodo (NH Dodo), which should have weighed 1,000 mg."
 
     wait(24h)
     invited("max", :manager).0.send(weighing(museum, 985.5, note: "Stocktaking"))

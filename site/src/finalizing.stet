@@ -54,7 +54,7 @@ fn forecast(specimen_id: Text, deduction: Deduction) -> Text? {
       book = await Server.ledger.of_specimen(specimen_id)
       if book.should_weigh != expected { return none }
 
-      // If this were left to the server, a return that's confirmed meanwhile would let it by unasked.
+      // The server would save it, with no question asked, if the return were confirmed meanwhile.
       if settle_first(book.returns.map(it => it.number)) is some(refusal) {
         fail calls.invalid(refusal, field: "reading")
       }
