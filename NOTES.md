@@ -123,6 +123,9 @@ None.
 - Before finalizing, a manager is told what will be left and whose bar will rise. If that has changed
   by the time they agree, they're asked again. Two who agree at the same moment aren't, and the
   second request is judged on what the first left. The same goes for a loss or an excess.
+- Someone who leaves the site with a question open is told nothing. One who had agreed, and had no
+  answer yet, is warned that their change may not have been saved. So is one who leaves while the
+  page is still fetching the figures for its question, before that has opened.
 - Before confirming a return, a curator is told whose votes it will set aside. If that list has changed
   by the time they agree, nothing is confirmed, and they're told to look again.
 - A specimen should weigh what remains, plus its samples that await their cut, plus its waiting returns.

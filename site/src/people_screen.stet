@@ -56,9 +56,7 @@ const on_leaving = "They keep a seat on each waiting request that they opposed o
 view PersonMenu(person: Person) {
   live if_curator = if person.role is :curator { on_leaving } else { "" }
 
-  action give(role: Role) {
-    skip if running
-
+  fn give(role: Role) {
     detail = if role is :curator { on_joining } else { @if_curator }
     if await dialog.confirm(
       "Change {person.name}'s role to {role.name}?",
@@ -69,9 +67,7 @@ view PersonMenu(person: Person) {
     }
   }
 
-  action disable() {
-    skip if running
-
+  fn disable() {
     if await dialog.confirm(
       "Disable {person.name}'s account?",
       detail: @if_curator,
@@ -85,12 +81,12 @@ view PersonMenu(person: Person) {
   <Menu class="ghost icon small" aria-label="Change {person.email}">
     view label() { <Icon name={icons.ellipsis}/> }
     for role in Role.all if role != person.role {
-      <MenuItem on.click={give(role)}>"Make {role.name}"</MenuItem>
+      <MenuItem on.click={await give(role)}>"Make {role.name}"</MenuItem>
     }
     if person.is_disabled {
       <MenuItem on.click={Server.people.set_disabled(person.id, false)}>"Enable account"</MenuItem>
     } else {
-      <MenuItem on.click={disable()}>"Disable account"</MenuItem>
+      <MenuItem on.click={await disable()}>"Disable account"</MenuItem>
     }
     if person.is_invited {
       <MenuItem on.click={Server.people.withdraw(person.id)}>"Withdraw invitation"</MenuItem>

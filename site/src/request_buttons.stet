@@ -14,9 +14,7 @@ pub view ManagerButtons(request: Summary) {
   live batch = calls.deciding_on<List<Terms>>([finalizing.terms_of(request)])
   var open: Task? = none
 
-  action finalize() {
-    skip if running
-
+  fn finalize() {
     if await finalizing.confirm(request.specimen_id, [request.number]) {
       await Server.decisions.finalize(@batch.seen)
     }
@@ -27,7 +25,7 @@ pub view ManagerButtons(request: Summary) {
     <button class="ghost" on.click={@open = :withdrawing}>"Withdraw"</button>
     if request.standing.is_lost() { <button on.click={@open = :declining}>"Decline"</button> }
     if request.standing.prospect() is :passes {
-      <button class="primary" on.click={finalize()}>"Finalize"</button>
+      <button class="primary" on.click={await finalize()}>"Finalize"</button>
     }
   </div>
   match @open {

@@ -56,9 +56,7 @@ view Answers(row: ShownReturn, is_curator: Bool) {
   live verb = if is_curator { "Reject" } else { "Withdraw" }
   var is_refusing = false
 
-  action confirm() {
-    skip if running
-
+  fn confirm() {
     told = await Server.returns.to_confirm(row.number)
     votes = if told.eased.is_empty() {
       Text("No votes are set aside.")
@@ -89,7 +87,7 @@ view Answers(row: ShownReturn, is_curator: Bool) {
 
   <div class="row">
     if is_curator and not row.is_mine {
-      <button aria-label="Confirm return {row.number}" on.click={confirm()}>"Confirm"</button>
+      <button aria-label="Confirm return {row.number}" on.click={await confirm()}>"Confirm"</button>
     }
     <button aria-label="{@verb} return {row.number}" on.click={@is_refusing = true}>{@verb}</button>
     if is_curator and row.is_mine {

@@ -102,9 +102,7 @@ view ManagerButtons(file: SpecimenFile, book: Ledger) {
   var is_editing = false
   var is_recording_loss = false
 
-  action delete() {
-    skip if running
-
+  fn delete() {
     if await dialog.confirm(
       "Delete {file.details.name}?",
       accept: "Delete specimen",
@@ -117,7 +115,7 @@ view ManagerButtons(file: SpecimenFile, book: Ledger) {
 
   <div class="row">
     if file.requests.is_empty() and not file.is_fixed {
-      <button class="ghost" on.click={delete()}>"Delete"</button>
+      <button class="ghost" on.click={await delete()}>"Delete"</button>
     }
     <button class="ghost" on.click={@is_editing = true}>"Edit"</button>
     <WeighingButton specimen_id={file.id} book={book}/>

@@ -36,9 +36,7 @@ view TogetherScreen(id: Text) at "/specimens/{id}/finalize" in Shell {
     move.apply(edit @order, number => number)
   }
 
-  action finalize() {
-    skip if running
-
+  fn finalize() {
     // Only what the question names is sent, even if the screen changes behind it.
     // allow(unchecked-edit): the question restates these requests, and what they leave.
     (asked, seen) = (copy @numbers, Seen.of(@terms))
@@ -85,7 +83,7 @@ view TogetherScreen(id: Text) at "/specimens/{id}/finalize" in Shell {
           for effect in finalizing.knock_on_effects(@file.requests, @numbers, @left) {
             <p class="warning">{effect}</p>
           }
-          <button class="primary" on.click={finalize()}>
+          <button class="primary" on.click={await finalize()}>
             "Finalize {@numbers.size.with_noun("request", "requests")}"
           </button>
         </section>
