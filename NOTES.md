@@ -1,7 +1,13 @@
 # Notes
 
 ## Open questions
-None.
+Each says what the app does until the owner decides.
+
+- **May someone whose saved name is "Ann" followed by U+2800 respell it as "Ann"?** It now counts as a
+  name that they share with Ann, and anyone can respell their own. So they may, and it's in the minutes.
+- **Should a specimen's or a researcher's name be refused for a character that changes direction?**
+  Only accounts' names and catalog numbers are. Such a name can turn the rest of its entry in the
+  minutes backward, including the catalog number.
 
 ## Rules that must always hold
 
@@ -96,8 +102,6 @@ None.
 - The characters that change direction are Unicode's twelve controls for it. In a name or number with
   right-to-left letters, so is a blank that would swap its words, such as U+2800 or a tab. Joiners, as
   in Persian, are allowed.
-- Those checks are for accounts' names and catalog numbers, and not for a researcher's or a specimen's
-  name.
 - Any change to a specimen's name or number sets votes aside, even one of capitals. The form warns of
   that, each waiting request's history gives both wordings, and the curators are emailed. Changing
   its collection or description sets nothing aside.
@@ -111,11 +115,13 @@ None.
   A kept seat has the mark of its vote.
 - An approval stops counting when its curator leaves the committee, and counts again if they return
   while the request is still waiting. The roll call marks every voter who has left.
+- So a manager can unseat a curator who approved, and then decline the request. The minutes show it.
 - While a request has no curators and no kept seats, it can't be declined if it fits.
 - Votes still count after an approval, an excess or a loss has raised the bar. The request shows which
   were cast when more was left, and a curator can change theirs. Only its history says what raised it.
 - A request is marked "Bar raised" if its bar is higher than when its amount was asked for, or than
-  when a return last set its votes aside.
+  when a return last set its votes aside. Correcting the original amount sets the votes aside, so it
+  doesn't mark a request "Bar raised".
 - A request that falls short keeps waiting. Finalizing never turns one down.
 - A manager can withdraw any waiting request, and has to say why.
 - Several requests for one specimen are finalized in the order that the manager chooses. If one that
@@ -149,6 +155,7 @@ None.
   which doesn't show in that request's "Taken (mg)".
 - A sample's "Taken (mg)" is its approved amount, plus any excess, less its confirmed returns. So a
   shortfall counts as taken until it's confirmed, and stays so if it's rejected or withdrawn.
+- The spreadsheet puts an apostrophe before most catalog numbers, so that they aren't read as dates.
 - Any manager can withdraw a return, and any curator can reject one, even the one who entered it. Its
   amount can then be entered again.
 - The ledger shows people by their present names, as decisions do.
@@ -162,6 +169,7 @@ None.
 - There's no daily limit on how much one person writes.
 - A curator is emailed when a request is entered or changed, or comes to need every curator, unless
   they have already approved it. The mail has the figures and a link, and no names.
+- A new curator isn't emailed about requests that were already waiting.
 - Every curator is emailed about an excess, and about a return unless it's answered before the mail
   goes. A loss only sends mail about the requests whose bar it raises.
 - A curator who is taken off the committee is emailed, even if they were disabled or have since been

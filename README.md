@@ -3,10 +3,10 @@
 A museum's committee votes here on requests to cut samples from its specimens. Approval takes a majority of all the curators if at least half of the original material would remain, and every curator otherwise.
 
 - **A collections manager** records specimens, enters requests and finalizes them, alone or together in an order that they can try out first. They also record what really came off for each sample, record losses and weighings, and enter returns.
-- **Curators** vote and give their reasons. One of them confirms or rejects each return. They're emailed when a request or a return needs them, as when a bar has risen, when a cut goes beyond its approval, and when they're taken off the committee.
+- **Curators** vote and give their reasons. One of them confirms or rejects each return. They're emailed when a request or a return needs them, as when a bar has risen, when a cut goes beyond its approval, and when they're taken off the committee. A new curator isn't emailed about requests that were already waiting.
 - **Everyone, including observers,** sees what each request would leave, the votes that it needs, each specimen's ledger, what it should weigh and when it was last weighed, the past decisions and the minutes.
 
-A curator who opposes or abstains keeps their seat on that request even if they're taken off the committee. **That protection has a limit, since a manager appoints curators alone.** A manager can still add curators, remove one who hasn't objected, or withdraw a request and enter it again. They could also appoint the curator who confirms their return. Each of those is in the minutes.
+A curator who opposes or abstains keeps their seat on that request even if they're taken off the committee. **That protection has a limit, since a manager appoints curators alone.** A manager can still add curators, remove one who hasn't objected, or withdraw a request and enter it again. They can unseat one who approved, and then decline the request. They could also appoint the curator who confirms their return. Each of those is in the minutes.
 
 A weighing that comes out low is deducted at once, as a loss. It's refused while the specimen has a waiting return, or if it's short by more than remains. **One that comes out high is recorded, and adds nothing,** since material only comes back by a return that a curator confirms.
 
