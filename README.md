@@ -10,7 +10,7 @@ A curator who opposes or abstains keeps their seat on that request even if they'
 
 A weighing that comes out low is deducted at once, as a loss. It's refused while the specimen has a waiting return, or if it's short by more than remains. **One that comes out high is recorded, and adds nothing,** since material only comes back by a return that a curator confirms.
 
-[NOTES.md](NOTES.md) has the rules in full.
+[NOTES.md](NOTES.md) has the rules in full, and the open questions.
 
 ## Starting it
 
@@ -40,7 +40,7 @@ These hold for every change that the server can save, and they're also checked a
 - Only someone on the committee votes, in their own name, on a request that's waiting. A vote doesn't count if it was cast before the request was edited, or before its specimen's name, catalog number or original amount was changed.
 - A number that a specimen gives up after an approval or a loss is kept for good, and no other specimen is given it.
 - Nobody is given a name that another account has.
-- No new name of an account, and no new catalog number, fails the check for having nothing visible or an invisible character that changes the direction of text. Which characters those are is only tested.
+- An account's new name, or a new catalog number, is only saved if it passes the check in share/spelling.stet. That the check refuses one with nothing visible, or with an invisible character that changes the direction of text, is only tested.
 - Only a manager records a loss, or changes specimens, the committee or someone else's name. The same goes for requests, apart from a return's setting votes aside.
 - Each vote, decision, cut, loss, weighing, return, answer to a return, change to the committee and change of name adds an entry to the minutes that says so, under the name of whoever did it.
 - A vote's entry has its choice and its reason. A weighing's has its reading, what it should have weighed and its note. The entry for a cut, a loss or a return has its amount and its reason. Those for an approval, a loss, a weighing and a return give the specimen's name and the catalog number that it has then. Other figures in the minutes, including an approval's, are only tested.
@@ -77,7 +77,7 @@ These are proved of single functions.
 ## What's only tested
 src/meetings.tests draws meetings of 450 steps, with votes, edits, corrections, renumberings, changes to the committee, decisions, cuts, losses, weighings and returns, some by people who may not make them. It compares what the server accepts and sends with a plain model, in src/model.tests. That covers the waiting requests and their roll calls after each step, the ledgers, what each specimen should weigh and its last weighing, and the decisions and the spreadsheet after a restart. It also checks that no new entry in the minutes names a specimen without its number.
 
-Other tests draw changes to accounts, and check that the minutes say just who became or stopped being a manager. They also draw votes, and compare the row of marks with the roll call, and draw registers, to check which specimen "Enter a request" picks and that it counts those it leaves out.
+Other tests draw changes to accounts, and check that the minutes say just who became or stopped being a manager. They also draw votes, and compare the row of marks with the roll call. Drawn registers check which specimen "Enter a request" picks, and that it counts those it leaves out.
 
 These are tested on chosen cases:
 - Finalizing through a lost reply or a crash, and people who act at the same moment.

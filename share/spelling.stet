@@ -58,8 +58,7 @@ fn is_right_to_left(char: Char) -> Bool {
     | 0x1e800..=0x1efff
 }
 
-// A blank that counts as a left-to-right letter, or as a break, swaps the words on either side of
-// it.
+// A blank that counts as a left-to-right letter, or as a break, swaps the words beside it.
 fn splits_right_to_left(char: Char) -> Bool {
   is_unseen(char)
     and unicode.category(char) is :other_letter | :other_symbol | :control | :paragraph_separator
