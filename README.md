@@ -10,7 +10,7 @@ A curator who opposes or abstains keeps their seat on that request even if they'
 
 A weighing that comes out low is deducted at once, as a loss. It's refused while the specimen has a waiting return, or if it's short by more than remains. **One that comes out high is recorded, and adds nothing,** since material only comes back by a return that a curator confirms.
 
-[NOTES.md](NOTES.md) has the rules in full, and the open questions.
+[NOTES.md](NOTES.md) has the rules in full.
 
 ## Starting it
 
@@ -66,6 +66,7 @@ These are proved of single functions.
 - They take Stet's store and accounts on trust. They cover this build's changes, and not rows that an earlier one saved.
 - **A weighing can deduct a sample twice, if it has come off and its cut isn't recorded yet.** A sample that awaits its cut counts as being on the balance, and the form only warns of that. So record the cut before weighing.
 - **Two names or catalog numbers that look the same can count as different,** as with look-alike letters of another alphabet. One that was saved with a character that changes its direction is compared as it's spelled, and not as it's drawn. Which spellings count as the same is only tested.
+- **A specimen's or a researcher's name isn't checked for characters that change the direction of text,** since only a manager types those.
 - **That the committee is exactly the active curators is checked on every change, and only partly proved.** It's proved that when a manager invites someone, withdraws that, sets a role, or disables or enables an account, that person's seat is then made to match. The compiler refuses any other code that sets a role, or disables, enables or removes an account, apart from adding the first manager, which is only tested. It also refuses Stet's calls for setting another person's password or address. The prover can't show that Stet's library changes only the account that it's asked to.
 - **They're about accounts and records, and not the people and specimens that those stand for.** A manager chooses who has a curator's account, and could record one specimen twice under unrelated numbers.
 - **That nothing gets back more than it took is checked on every call that enters a return.** It's proved that none is saved if the total of that line's returns would then be more than it took. That the total counts just the confirmed and the waiting ones is only tested.
