@@ -3,14 +3,12 @@ import test_tabs { css, open_tab }
 import server/access_test { Customer }
 import server/scenarios { anonymous }
 import server/two_worlds
-import ./account { signed_in }
-import ./decisions { ways_to_decide }
-import ./main { play }
-import ./people { invited }
-import ./requests { entered, proposed }
-import ./specimens { recorded }
-import ./votes { vote }
+import ./account
+import ./helpers { entered, invited, proposed, recorded, signed_in, vote, ways_to_decide }
 import ./ledger
+import ./main { play }
+import ./people
+import ./requests
 import ./returns
 import ./samples
 

@@ -1,12 +1,9 @@
 import calls { Seen }
 import test_tabs { css }
 import server/scenarios { anonymous, becomes_true, wait }
-import ./decisions { Terms, backed, finalizing }
+import ./decisions { Terms }
+import ./helpers { Museum, backed, cutting, entered, finalizing, recorded, relabel }
 import ./main { play }
-import ./requests { entered }
-import ./samples { cutting }
-import ./specimens { recorded, relabel }
-import ./votes { Museum }
 
 with scenarios
 

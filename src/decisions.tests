@@ -1,36 +1,18 @@
-import calls { Edit, ExportCall }
+import calls { Edit }
 import tasks
 import server/scenarios { kill, start }
 import ../share/material { Amount, Mass }
-import ./account { signed_in }
+import ./helpers {
+  Museum, approve_by, as_entered, backed, change_amount, described, entered, finalizing, id_of,
+  in_favor, invited, question_for, recorded, remaining, signed_in, vote, ways_to_decide,
+}
 import ./main { play }
-import ./people { id_of, invited }
-import ./requests { change_amount, entered }
-import ./specimens { described, recorded }
-import ./votes { Museum, approve_by, in_favor, question_for, vote }
+import ./people
+import ./requests
+import ./specimens
+import ./votes
 
 with scenarios
-
-// The call that finalizes requests which haven't been edited.
-pub fn finalizing(numbers: [Int]) -> ExportCall<()> {
-  Server.decisions.finalize(Seen.of(numbers.map(number => Terms { number, revision: 1 })))
-}
-
-// The same for one whose votes have been set aside once.
-pub fn finalizing_revised(number: Int) -> ExportCall<()> {
-  Server.decisions.finalize(Seen.of([Terms { number, revision: 2 }]))
-}
-
-// Enters a request for the dodo, which that many of the three curators approve.
-pub fn backed(museum: Museum, amount: Amount, votes: Size) -> Int {
-  number = entered(museum.manager, museum.dodo, amount)
-  approve_by([museum.ann, museum.bo, museum.cy][..votes], number)
-  number
-}
-
-pub fn remaining(museum: Museum) -> Mass {
-  museum.manager.send(Server.specimens.one(museum.dodo)).stock.remaining
-}
 
 test "a majority can give half, and every curator has to agree to any more" {
   play(() => {
@@ -163,8 +145,6 @@ test "a sample is cut once, even if the server crashes or its disk fails" {
   })
 }
 
-fn as_entered(number: Int) -> Seen<Terms> { Seen.of(Terms { number, revision: 1 }) }
-
 test "a request is declined only once it can't pass, and that takes no material" {
   play(() => {
     museum = Museum()
@@ -189,11 +169,6 @@ test "a withdrawn request can't be finalized, though it had the votes" {
       and e.message.contains("already been decided")
     expect remaining(museum) == 1_000
   })
-}
-
-pub fn ways_to_decide(number: Int) -> List<ExportCall<()>> {
-  seen = as_entered(number)
-  [finalizing([number]), Server.decisions.decline(seen, ""), Server.decisions.withdraw(seen, "No.")]
 }
 
 test "only a manager decides a request" {

@@ -2,13 +2,8 @@
 import test_server
 import test_tabs { BrowserTab, css }
 import server/scenarios { wait }
-import ./decisions { backed, remaining }
-import ./ledger { losing }
+import ./helpers { Museum, backed, losing, recorded, remaining, returned, with_sample }
 import ./main { play }
-import ./returns { returned }
-import ./samples { with_sample }
-import ./specimens { recorded }
-import ./votes { Museum }
 import ./minutes
 import ./requests
 

@@ -1,21 +1,16 @@
-import calls { ExportCall, Seen }
+import calls { Seen }
 import json
 import tasks
 import test_tabs { BrowserTab, css }
 import server/scenarios { TestClient, wait }
-import ./decisions { backed, finalizing, remaining }
+import ./helpers {
+  Museum, amend, backed, described, finalizing, invited, last_minutes, lines_on, losing, recorded,
+  relabel, remaining, score,
+}
 import ./main { play }
-import ./people { invited }
-import ./specimens { amend, described, recorded, relabel }
-import ./votes { Museum }
-import ./requests
+import ./specimens
 
 with scenarios
-
-// The ledger on a specimen's screen, as someone who has no buttons sees it.
-pub fn lines_on(tab: BrowserTab) -> List<Text> {
-  tab.texts(css(".ledger td")).chunks(6).map(cells => cells.join(" | "))
-}
 
 test "a specimen's screen has a line for each approval, in the order of their finalizing"
     with test_tabs {
@@ -35,28 +30,6 @@ test "a specimen's screen has a line for each approval, in the order of their fi
     tab.visit("/specimens/{recorded(museum.manager, "Auk", 8)}")
     expect tab.is_visible("Nothing has been deducted from this specimen.")
   })
-}
-
-pub fn losing(museum: Museum, amount: Amount, reason: Reason = "Dropped.") -> ExportCall<()> {
-  Server.ledger.record_loss(museum.dodo, amount, reason)
-}
-
-// Gives the votes that a request needs, and those that it has.
-pub fn score(museum: Museum, number: Int) -> (Int?, Int) {
-  standing = museum.manager.send(Server.requests.one(number)).standing
-  (standing.votes_needed(), standing.tally.approving)
-}
-
-// What the dodo's screen says that it should weigh.
-pub fn weight(museum: Museum) -> Text {
-  sentence = museum.cy.open_tab("/specimens/{museum.dodo}").texts(css(".weight strong")).join("")
-  sentence.replace("It should weigh ", "").replace("mg.", "mg")
-}
-
-// The last few entries in the minutes, oldest first.
-pub fn last_minutes(reader: TestClient, count: Size) -> List<Text> {
-  entries = reader.send(Server.minutes.latest(none)).minutes[..count].reversed()
-  entries.map(it => "{it.author} {it.deed}" + if it.quote == "" { "" } else { ": {it.quote}" })
 }
 
 test "a loss is deducted at once, up to all that remains" with test_tabs {

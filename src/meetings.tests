@@ -5,22 +5,23 @@ import calls { Edit, Seen }
 import random { Rng }
 import server/scenarios { TestClient, kill, start }
 import ../share/material { Amount, Milligrams, Stock }
-import ./account { signed_in }
+import ./account
+import ./archive
 import ./decisions { Terms }
+import ./helpers { confirming, described, entered, id_of, invited, proposed, recorded, signed_in }
+import ./ledger
 import ./main { play }
+import ./minutes
 import ./model { Material, Model, Person, Shown, Step }
-import ./people { id_of, invited }
-import ./records { Ballot, Choice, Label, Proposal, Ruling, SpecimenDetails }
-import ./requests { entered, proposed }
-import ./returns { confirming }
+import ./people
+import ./records { Ballot, Label, Proposal, Ruling, SpecimenDetails }
+import ./requests
+import ./returns
 import ./roles { Role }
-import ./specimens { described, recorded }
+import ./samples
+import ./specimens
 import ./summary { Summary }
 import ./votes { Question }
-import ./archive
-import ./samples
-import ./ledger
-import ./minutes
 import ./weighings
 
 // The specimens are tiny, so that a cut often leaves exactly half, a hair less, or nothing.

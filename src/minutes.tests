@@ -2,17 +2,16 @@ import calls { Edit, Seen }
 import random
 import test_tabs { css }
 import server/scenarios { TestClient, anonymous, checkpoint }
-import ./account { mailed_code, signed_in }
-import ./decisions { backed, finalizing }
+import ./account
+import ./helpers {
+  Museum, backed, change_amount, confirming, finalizing, id_of, invited, mailed_code, recorded,
+  relabel, rename, signed_in, vote,
+}
 import ./main { play }
-import ./people { id_of, invited }
-import ./records { UserName }
-import ./requests { change_amount }
-import ./roles { Role }
-import ./returns { confirming }
-import ./specimens { recorded, relabel }
-import ./votes { Museum, vote }
+import ./people
 import ./reset
+import ./returns
+import ./roles { Role }
 import ./weighings
 
 with scenarios, test_tabs
@@ -180,10 +179,6 @@ test "whatever is done to accounts, the minutes follow just who is a manager" (s
       expect entries_on_managers(max, after: last) == expected
     }
   })
-}
-
-pub fn rename(person: TestClient, name: UserName) {
-  _ = person.send(Server.account.rename(Edit.of(person.send(Server.account.me()).name, name)))
 }
 
 test "a curator who borrows a colleague's name can't leave words in their mouth" {

@@ -1,16 +1,11 @@
 import server/scenarios { Checkpoint, checkpoint, last_as_reply, wait }
 import ../share/material { Mass }
-import ./account { signed_in }
-import ./decisions { backed, finalizing }
-import ./ledger { losing }
+import ./helpers {
+  Museum, amend, approve_by, backed, change_amount, confirming, cutting, entered, finalizing,
+  give_role, id_of, invited, losing, returned, signed_in, vote, weighing,
+}
 import ./main { play }
-import ./people { id_of, invited }
-import ./requests { change_amount, entered }
-import ./returns { confirming, returned }
-import ./samples { cutting }
-import ./specimens { amend }
-import ./votes { Museum, approve_by, give_role, vote }
-import ./weighings { weighing }
+import ./people
 
 with scenarios
 

@@ -9,17 +9,16 @@
 // characters. Its tests below give its names, numbers, ledger and minutes.
 import test_tabs { css }
 import server/scenarios { day, kill, start, wait, write_file }
-import ./account { signed_in }
-import ./decisions { remaining }
-import ./ledger { lines_on, weight }
+import ./account
+import ./helpers {
+  Museum, amend, confirming, cutting, lines_on, relabel, remaining, rename, returned, signed_in,
+  vote, weighed, weighing, weight,
+}
+import ./ledger
 import ./main { play }
-import ./minutes { rename }
-import ./votes { Museum, vote }
-import ./returns { confirming, returned }
-import ./samples { cutting }
-import ./specimens { amend, relabel }
-import ./weighings { weighed, weighing }
+import ./minutes
 import ./requests
+import ./specimens
 
 with scenarios
 

@@ -2,27 +2,14 @@ import calls { Edit }
 import tasks
 import test_tabs { css }
 import server/saved_state
-import server/scenarios { TestClient, anonymous, checkpoint, wait }
-import ./account { mailed_code, signed_in }
+import server/scenarios { anonymous, checkpoint, wait }
+import ./account
+import ./helpers {
+  Museum, changes_direction, id_of, invited, mailed_code, nothing_visible, rename, signed_in,
+}
 import ./main { play }
-import ./minutes { rename }
 import ./people
 import ./reset
-import ./roles { Role }
-import ./votes { Museum }
-
-// Returns someone whom the manager has invited, and their account's id.
-pub fn invited(name: Str, role: Role = :observer) -> (TestClient, Text) {
-  (manager, since) = (signed_in("manager"), checkpoint())
-  manager.send(Server.people.invite(name, "{name}@example.com", role))
-  anonymous().send(Server.reset.set_password(mailed_code(name, since), "a-password"))
-  (signed_in(name), id_of(manager, name))
-}
-
-pub fn id_of(manager: TestClient, name: Str) -> Text {
-  everyone = manager.send(Server.people.list())
-  copy (everyone.first_where(it => it.email == "{name}@example.com") else panic("not listed")).id
-}
 
 test "a manager invites a curator, makes them an observer, and disables them"
     with scenarios, test_tabs {
@@ -135,11 +122,6 @@ test "nobody is given a name that another account has, even a disabled one" with
     expect bo.send(Server.account.me()).name == "BO"
   })
 }
-
-pub const nothing_visible = "Nothing in that can be seen."
-
-pub const changes_direction =
-  "That has an invisible character that changes the direction of text. Please type it afresh."
 
 test "invisible characters don't give anyone a colleague's name, or no name at all" with scenarios {
   play(() => {

@@ -1,33 +1,13 @@
 import calls { Seen }
 import random
 import test_tabs { BrowserTab, css }
-import server/scenarios { TestClient }
-import ./account { signed_in }
+import server/scenarios
+import ./helpers { change_amount, described, entered, invited, numbered, recorded, signed_in }
 import ./main { play }
-import ./people { invited }
 import ./records { SpecimenDetails }
-import ./specimens { described, numbered, recorded }
+import ./specimens
 
 with scenarios
-
-pub fn proposed(amount: Amount) -> Proposal {
-  Proposal {
-    researcher: "Dr. Reyes",
-    institution: "Leiden",
-    method: "Ancient DNA",
-    purpose: "To find its nearest relatives.",
-    amount,
-  }
-}
-
-pub fn entered(manager: TestClient, specimen_id: Str, amount: Amount) -> Int {
-  manager.send(Server.requests.enter(specimen_id, proposed(amount)))
-}
-
-pub fn change_amount(manager: TestClient, number: Int, amount: Amount) {
-  seen = manager.send(Server.requests.one(number)).proposal
-  _ = manager.send(Server.requests.revise(number, Edit.of(seen, proposed(amount))))
-}
 
 test "one request can't ask for more than remains, though several together may" {
   play(() => {

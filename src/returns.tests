@@ -1,21 +1,15 @@
-import calls { ExportCall }
 import tasks
 import test_tabs { css }
-import server/scenarios { TestClient, kill, start }
-import ./decisions { backed, finalizing, finalizing_revised, remaining, ways_to_decide }
-import ./ledger { last_minutes, lines_on, losing, score, weight }
+import server/scenarios { kill, start }
+import ./helpers {
+  Museum, backed, confirming, cutting, finalizing, finalizing_revised, give_role, invited,
+  last_minutes, lines_on, losing, remaining, returned, score, vote, ways_to_decide, weight,
+  with_sample,
+}
 import ./main { play }
-import ./people { invited }
-import ./samples { cutting, with_sample }
-import ./votes { Museum, give_role, vote }
 import ./requests
 
 with scenarios
-
-// The manager enters a return against that line of the dodo's ledger.
-pub fn returned(museum: Museum, amount: Amount, against: Int) -> Int {
-  museum.manager.send(Server.returns.enter(museum.dodo, against, amount, "Found."))
-}
 
 test "a line's returns can't total more than it took, unless some were rejected or withdrawn" {
   play(() => {
@@ -71,11 +65,6 @@ test "only a curator rejects a return, only a manager withdraws one, and the fir
       expect person.send(call) fails e and e.message == "Return 1 has already been rejected."
     }
   })
-}
-
-// The call that confirms a return, from a curator who was told that it eases those requests.
-pub fn confirming(number: Int, eased: List<Int> = []) -> ExportCall<()> {
-  Server.returns.confirm(Seen.of(Confirmation { number, eased }))
 }
 
 test "a return is confirmed once, by a curator who didn't enter it" with test_tabs {

@@ -1,26 +1,13 @@
-import calls { ExportCall }
 import tasks
 import test_tabs { css }
 import server/scenarios
-import ./decisions { backed, finalizing, remaining, ways_to_decide }
-import ./ledger { last_minutes, lines_on, score, weight }
+import ./helpers {
+  Museum, backed, confirming, cutting, invited, last_minutes, lines_on, remaining, returned, score,
+  ways_to_decide, weight, with_sample,
+}
 import ./main { play }
-import ./people { invited }
-import ./returns { confirming, returned }
-import ./votes { Museum }
 
 with scenarios
-
-pub fn cutting(number: Int, amount: Mass, reason: Remarks = "The saw.") -> ExportCall<()> {
-  Server.samples.record_cut(number, amount, reason)
-}
-
-// A museum in which request 1 has been approved for that amount.
-pub fn with_sample(amount: Amount) -> Museum {
-  museum = Museum()
-  museum.manager.send(finalizing([backed(museum, amount, votes: 2)]))
-  museum
-}
 
 test "an excess is deducted at once, unless it's more than remains" with test_tabs {
   play(() => {

@@ -1,43 +1,12 @@
 import test_tabs { css }
-import server/scenarios { TestClient, anonymous, becomes_true, kill, start }
-import ../share/material { Amount }
-import ./account { signed_in }
-import ./decisions { backed, finalizing }
-import ./ledger { losing }
+import server/scenarios { anonymous, becomes_true, kill, start }
+import ./helpers {
+  Museum, backed, changes_direction, described, finalizing, invited, losing, nothing_visible,
+  numbered, recorded, relabel, signed_in,
+}
 import ./main { play }
-import ./people { changes_direction, invited, nothing_visible }
-import ./records { CatalogNumber, Title }
-import ./votes { Museum }
 
 with scenarios
-
-pub fn described(name: Str, original: Amount) -> SpecimenDetails {
-  SpecimenDetails {
-    catalog_number: "NH {name}",
-    name,
-    collection: "Birds",
-    description: "",
-    original,
-  }
-}
-
-pub fn recorded(manager: TestClient, name: Str, original: Amount) -> Text {
-  manager.send(Server.specimens.add(described(name, original)))
-}
-
-pub fn amend(manager: TestClient, id: Str, make_edit: fn(edit SpecimenDetails)) {
-  seen = manager.send(Server.specimens.one(id)).details
-  var details = copy seen
-  make_edit(edit details)
-  _ = manager.send(Server.specimens.update(id, Edit.of(seen, details)))
-}
-
-pub fn relabel(manager: TestClient, id: Str, name: Title, catalog_number: CatalogNumber) {
-  amend(manager, id, it => {
-    it.name = name
-    it.catalog_number = catalog_number
-  })
-}
 
 test "the register starts empty, and a visitor can't read it" with test_tabs {
   play(() => {
@@ -103,10 +72,6 @@ test "one manager can't overwrite or delete another's correction unseen" {
     expect second.send(Server.specimens.delete(id, Seen.of(seen))) fails e
       and e.code == "changed_elsewhere"
   })
-}
-
-pub fn numbered(catalog_number: CatalogNumber) -> SpecimenDetails {
-  SpecimenDetails { ..described("Dodo", 100), catalog_number }
 }
 
 test "a catalog number that was pasted from a document is still recognized" {

@@ -1,7 +1,7 @@
 // These tests break each rule on purpose. The mutations never do, so nothing else would notice if
 // one were weakened or removed.
+import ./helpers { proposed }
 import ./records { Label }
-import ./requests { proposed }
 
 // The records that a change starts from, with the accounts that go with them.
 type Museum { db: State, accounts: members.Members, curators: List<Text> }

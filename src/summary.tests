@@ -2,15 +2,15 @@
 import test_tabs { BrowserTab, css }
 import server/scenarios { becomes_true, wait }
 import ../share/material { mg }
-import ./decisions { backed, finalizing, remaining, ways_to_decide }
-import ./main { play }
-import ./people { invited }
-import ./records { Decision, Specimen }
-import ./requests { change_amount, entered, proposed }
-import ./specimens { described, recorded }
-import ./votes { Museum, approve_by }
+import ./helpers {
+  Museum, approve_by, backed, change_amount, described, entered, finalizing, invited, proposed,
+  recorded, remaining, ways_to_decide,
+}
 import ./ledger
+import ./main { play }
+import ./records { Decision, Specimen }
 import ./returns
+import ./specimens
 
 with scenarios, test_tabs
 

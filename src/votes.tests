@@ -4,45 +4,15 @@ import test_tabs { BrowserTab, css }
 import server/scenarios { TestClient, anonymous, becomes_true }
 import ../share/material { Milligrams }
 import ../share/voting { Tally }
-import ./account { signed_in }
-import ./decisions { finalizing, finalizing_revised, remaining, ways_to_decide }
+import ./helpers {
+  Museum, amend, approve_by, change_amount, entered, finalizing, finalizing_revised, give_role,
+  id_of, in_favor, invited, question_for, relabel, remaining, vote, ways_to_decide,
+}
 import ./main { play }
-import ./people { id_of, invited }
-import ./records { Reason }
-import ./requests { change_amount, entered }
-import ./roles { Role }
-import ./specimens { amend, recorded, relabel }
+import ./people
+import ./requests
 
 with scenarios
-
-// A manager, three curators, and the id of a specimen of 1,000 mg.
-pub data Museum { manager: TestClient, ann: TestClient, bo: TestClient, cy: TestClient, dodo: Text }
-
-pub fn Museum.new() -> Museum {
-  manager = signed_in("manager")
-  Museum {
-    ann: invited("ann", :curator).0,
-    bo: invited("bo", :curator).0,
-    cy: invited("cy", :curator).0,
-    dodo: recorded(manager, "Dodo", 1_000),
-    manager,
-  }
-}
-
-// Returns what the curator's screen has for the request now.
-pub fn question_for(curator: TestClient, number: Int) -> Seen<Question> {
-  Seen.of(curator.send(Server.votes.roll_call(number)).question else panic("they may vote"))
-}
-
-pub fn vote(curator: TestClient, number: Int, choice: Choice, reason: Reason = "I've read it.") {
-  curator.send(Server.votes.cast(question_for(curator, number), Ballot { choice, reason }))
-}
-
-pub fn approve_by(curators: [TestClient], number: Int) {
-  for curator in curators { vote(curator, number, :approve) }
-}
-
-pub const in_favor: Ballot = Ballot { choice: :approve, reason: "It's worth it." }
 
 fn tally(reader: TestClient, number: Int) -> Tally {
   reader.send(Server.requests.one(number)).standing.tally
@@ -166,10 +136,6 @@ test "curators who vote at the same moment are all counted" {
 }
 
 // ## Curators who leave
-
-pub fn give_role(manager: TestClient, name: Str, role: Role) {
-  manager.send(Server.people.set_role(id_of(manager, name), role))
-}
 
 fn expect_short(manager: TestClient, call: calls.ExportCall<()>, votes: Str) {
   expect manager.send(call) fails e and e.message.ends_with("so it needs {votes}.")

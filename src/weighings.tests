@@ -1,28 +1,18 @@
-import calls { ExportCall }
 import json
 import tasks
 import test_tabs { BrowserTab, css }
-import server/scenarios { becomes_true, kill, start, wait }
+import server/scenarios { kill, start, wait }
 import ../share/material { Amount }
-import ./decisions { backed, finalizing, remaining }
-import ./ledger { ShownLine, last_minutes, lines_on, losing, score }
+import ./helpers {
+  Museum, amend, backed, confirming, cutting, described, invited, last_minutes, lines_on, losing,
+  recorded, remaining, returned, score, weighed, weighing, with_sample,
+}
+import ./ledger { ShownLine }
 import ./main { play }
-import ./people { invited }
-import ./returns { confirming, returned }
-import ./samples { cutting, with_sample }
-import ./specimens { amend, described, recorded }
-import ./votes { Museum }
+import ./returns
+import ./specimens
 
 with scenarios
-
-pub fn weighing(
-  museum: Museum,
-  reading: Mass,
-  seen: Milligrams = 1_000,
-  note: Remarks = "",
-) -> ExportCall<()> {
-  Server.weighings.record(museum.dodo, Seen.of(seen), reading, note)
-}
 
 // What remains of the dodo, and what it should weigh.
 fn books(museum: Museum) -> (Mass, Milligrams) {
@@ -243,9 +233,6 @@ test "the longest note is kept whole" {
 }
 
 // ## On the screen
-
-// What the dodo's screen says of its last weighing.
-pub fn weighed(tab: BrowserTab) -> Text { tab.texts(css(".weighed, .card .alert")).join(" ") }
 
 // Opens the form on the dodo's screen, and types the reading.
 fn begin_weighing(museum: Museum, reading: Str) -> BrowserTab {
