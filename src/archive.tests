@@ -1,8 +1,6 @@
-import calls { Seen }
 import test_tabs { css }
 import server/scenarios { anonymous, becomes_true, wait }
-import ./decisions { Terms }
-import ./helpers { Museum, backed, cutting, entered, finalizing, recorded, relabel }
+import ./helpers { Museum, backed, cutting, entered, finalizing, recorded, relabel, withdrawing }
 import ./main { play }
 
 with scenarios
@@ -14,9 +12,7 @@ fn with_history() -> Museum {
   museum.manager.send(finalizing([second, first]))
   wait(24h)
   number = entered(museum.manager, recorded(museum.manager, "=Auk", 80), 8)
-  museum.manager.send(
-    Server.decisions.withdraw(Seen.of(Terms { number, revision: 1 }), "No grant.")
-  )
+  museum.manager.send(withdrawing(number))
   _ = backed(museum, 1, votes: 0)
   museum
 }

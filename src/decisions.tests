@@ -3,8 +3,9 @@ import tasks
 import server/scenarios { kill, start }
 import ../share/material { Amount, Mass }
 import ./helpers {
-  Museum, approve_by, as_entered, backed, change_amount, described, entered, finalizing, id_of,
+  Museum, approve_by, backed, change_amount, declining, described, entered, finalizing, id_of,
   in_favor, invited, question_for, recorded, remaining, signed_in, vote, ways_to_decide,
+  withdrawing,
 }
 import ./main { play }
 import ./people
@@ -148,12 +149,12 @@ test "a sample is cut once, even if the server crashes or its disk fails" {
 test "a request is declined only once it can't pass, and that takes no material" {
   play(() => {
     museum = Museum()
-    declining = Server.decisions.decline(as_entered(backed(museum, 100, votes: 1)), "")
+    call = declining(backed(museum, 100, votes: 1))
     vote(museum.bo, 1, :oppose)
-    expect museum.manager.send(declining) fails e and e.message.contains("can still pass")
+    expect museum.manager.send(call) fails e and e.message.contains("can still pass")
 
     vote(museum.cy, 1, :abstain)
-    museum.manager.send(declining)
+    museum.manager.send(call)
     expect museum.ann.send(Server.requests.one(1)).decision?.verdict == :declined
     expect remaining(museum) == 1_000
   })
@@ -162,9 +163,7 @@ test "a request is declined only once it can't pass, and that takes no material"
 test "a withdrawn request can't be finalized, though it had the votes" {
   play(() => {
     museum = Museum()
-    museum.manager.send(
-      Server.decisions.withdraw(as_entered(backed(museum, 100, votes: 3)), "No grant.")
-    )
+    museum.manager.send(withdrawing(backed(museum, 100, votes: 3)))
     expect museum.manager.send(finalizing([1])) fails e
       and e.message.contains("already been decided")
     expect remaining(museum) == 1_000

@@ -1,6 +1,7 @@
 // What the tests share. No other test file has helpers for others to import, apart from `play` in
 // main.tests and the model in model.tests.
 import calls { Edit, ExportCall, Seen }
+import json
 import test_tabs { BrowserTab, css }
 import server/scenarios {
   Checkpoint, TestClient, anonymous, as_user, becomes_true, checkpoint, last_as_reply,
@@ -174,21 +175,21 @@ pub fn backed(museum: Museum, amount: Amount, votes: Size) -> Int {
 
 // ## Decisions
 
-// The call that finalizes requests which haven't been edited.
-pub fn finalizing(numbers: [Int]) -> ExportCall<()> {
-  Server.decisions.finalize(Seen.of(numbers.map(number => Terms { number, revision: 1 })))
+// A request's revision goes up by one each time that its votes are set aside.
+pub fn finalizing(numbers: [Int], revision: Int = 1) -> ExportCall<()> {
+  Server.decisions.finalize(Seen.of(numbers.map(number => Terms { number, revision })))
 }
 
-// The same for one whose votes have been set aside once.
-pub fn finalizing_revised(number: Int) -> ExportCall<()> {
-  Server.decisions.finalize(Seen.of([Terms { number, revision: 2 }]))
+pub fn declining(number: Int) -> ExportCall<()> {
+  Server.decisions.decline(Seen.of(Terms { number, revision: 1 }), "")
 }
 
-pub fn as_entered(number: Int) -> Seen<Terms> { Seen.of(Terms { number, revision: 1 }) }
+pub fn withdrawing(number: Int) -> ExportCall<()> {
+  Server.decisions.withdraw(Seen.of(Terms { number, revision: 1 }), "No grant.")
+}
 
 pub fn ways_to_decide(number: Int) -> List<ExportCall<()>> {
-  seen = as_entered(number)
-  [finalizing([number]), Server.decisions.decline(seen, ""), Server.decisions.withdraw(seen, "No.")]
+  [finalizing([number]), declining(number), withdrawing(number)]
 }
 
 // ## The ledger
@@ -218,6 +219,16 @@ pub fn returned(museum: Museum, amount: Amount, against: Int) -> Int {
 // The call that confirms a return, from a curator who was told that it eases those requests.
 pub fn confirming(number: Int, eased: List<Int> = []) -> ExportCall<()> {
   Server.returns.confirm(Seen.of(Confirmation { number, eased }))
+}
+
+// ## Ways of calling
+
+// The manager sends the dodo's id with fields that the types wouldn't let a page send. Returns the
+// status.
+pub fn post_unchecked(museum: Museum, export_path: Str, fields: [(Str, Str)]) -> Int {
+  var body = json.object().put("specimen_id", museum.dodo)
+  for (name, value) in fields { body = body.put(name, value) }
+  museum.manager.post("/_calls/{export_path}", body.finish()).status()
 }
 
 // ## Reading back

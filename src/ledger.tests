@@ -1,11 +1,10 @@
 import calls { Seen }
-import json
 import tasks
 import test_tabs { BrowserTab, css }
-import server/scenarios { TestClient, wait }
+import server/scenarios { wait }
 import ./helpers {
-  Museum, amend, backed, described, finalizing, invited, last_minutes, lines_on, losing, recorded,
-  relabel, remaining, score,
+  Museum, amend, backed, described, finalizing, invited, last_minutes, lines_on, losing,
+  post_unchecked, recorded, relabel, remaining, score,
 }
 import ./main { play }
 import ./specimens
@@ -44,8 +43,9 @@ test "a loss is deducted at once, up to all that remains" with test_tabs {
     expect manager.send(losing(museum, 400.01)) fails e
       and e.message == "That's more than the 400 mg that remains."
     expect ann.send(losing(museum, 1)) fails e and e.kind is :forbidden
-    for (amount, reason, status) in [("0", "Dropped.", 400), ("1", " ", 400)] {
-      expect post_loss(manager, dodo, amount, reason) == status
+    for (amount, reason) in [("0", "Dropped."), ("1", " ")] {
+      fields: [(Str, Str)] = [("amount", amount), ("reason", reason)]
+      expect post_unchecked(museum, "ledger/record_loss", fields) == 400
     }
 
     expect amend(manager, dodo, it => { it.original = 2_000 }) fails e
@@ -54,18 +54,13 @@ test "a loss is deducted at once, up to all that remains" with test_tabs {
       and e.message == "This specimen's ledger has a line, so it stays in the register."
     expect remaining(museum) == 400 and score(museum, backed(museum, 10, votes: 0)) == (3, 0)
 
-    expect post_loss(manager, dodo, "400", "Fire.") == 200
+    expect post_unchecked(museum, "ledger/record_loss", [("amount", "400"), ("reason", "Fire.")])
+      == 200
     expect lines_on(ann.open_tab("/specimens/{dodo}")) == [
       "1 | Loss Cut in 1950 | Mar 1, 2027 | Collections manager | −600 mg | 400 mg",
       "2 | Loss Fire. | Mar 1, 2027 | Collections manager | −400 mg | 0 mg",
     ]
   })
-}
-
-// Sends what the types wouldn't let a page send, and returns the status.
-fn post_loss(manager: TestClient, specimen_id: Str, amount: Str, reason: Str) -> Int {
-  body = json.fill(`{"specimen_id": ?, "amount": ?, "reason": ?}`, specimen_id, amount, reason)
-  manager.post("/_calls/ledger/record_loss", body).status()
 }
 
 test "a loss reserves a specimen's former numbers" {

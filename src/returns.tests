@@ -2,9 +2,8 @@ import tasks
 import test_tabs { css }
 import server/scenarios { kill, start }
 import ./helpers {
-  Museum, backed, confirming, cutting, finalizing, finalizing_revised, give_role, invited,
-  last_minutes, lines_on, losing, remaining, returned, score, vote, ways_to_decide, weight,
-  with_sample,
+  Museum, backed, confirming, cutting, declining, finalizing, give_role, invited, last_minutes,
+  lines_on, losing, remaining, returned, score, vote, weight, with_sample,
 }
 import ./main { play }
 import ./requests
@@ -43,7 +42,7 @@ test "a waiting return doesn't stop a request that it would make fit from being 
     number = backed(museum, 900, votes: 3)
     museum.manager.send(losing(museum, 200))
     _ = returned(museum, 200, against: 1)
-    museum.manager.send(ways_to_decide(number)[1])
+    museum.manager.send(declining(number))
     expect last_minutes(museum.ann, 1) == ["Collections manager declined request 1"]
   })
 }
@@ -54,14 +53,14 @@ test "only a curator rejects a return, only a manager withdraws one, and the fir
     Museum { manager, ann, .. } = museum
     manager.send(losing(museum, 200))
     number = returned(museum, 120, against: 1)
-    (rejecting, withdrawing) =
+    (rejection, withdrawal) =
       (Server.returns.reject(number, "No."), Server.returns.withdraw(number, "No."))
-    for (person, call) in [(manager, rejecting), (olive, rejecting), (ann, withdrawing)] {
+    for (person, call) in [(manager, rejection), (olive, rejection), (ann, withdrawal)] {
       expect person.send(call) fails e and e.kind is :forbidden
     }
 
-    ann.send(rejecting)
-    for (person, call) in [(ann, rejecting), (manager, withdrawing)] {
+    ann.send(rejection)
+    for (person, call) in [(ann, rejection), (manager, withdrawal)] {
       expect person.send(call) fails e and e.message == "Return 1 has already been rejected."
     }
   })
@@ -108,7 +107,8 @@ test "a request that fits again starts its vote afresh" {
     expect score(museum, number) == (3, 0)
     expect ann.send(Server.minutes.of_request(number, none)).minutes[0].deed
       == "confirmed return 1, so request 2 now fits again, which sets aside any votes on it"
-    expect manager.send(finalizing_revised(number)) fails e and e.message.ends_with("and has 0.")
+    expect manager.send(finalizing([number], revision: 2)) fails e
+      and e.message.ends_with("and has 0.")
   })
 }
 
@@ -160,7 +160,7 @@ test "a curator is told which votes a shortfall's return sets aside, and the oth
     tab.click("Confirm and add")
     expect remaining(museum) == 700 and weight(museum) == "700 mg"
     expect score(museum, 2) == (2, 0) and score(museum, 3) == (2, 2)
-    for call in [finalizing([2]), finalizing_revised(2)] {
+    for call in [finalizing([2]), finalizing([2], revision: 2)] {
       expect manager.send(call) fails e and e.kind is :invalid
     }
 

@@ -3,7 +3,7 @@ import test_tabs { css }
 import server/scenarios
 import ./helpers {
   Museum, backed, confirming, cutting, invited, last_minutes, lines_on, remaining, returned, score,
-  ways_to_decide, weight, with_sample,
+  weight, with_sample, withdrawing,
 }
 import ./main { play }
 
@@ -43,7 +43,7 @@ test "only a manager records a cut, for an approved request, and says why it dif
     museum = with_sample(100)
     Museum { manager, ann, .. } = museum
     _ = (backed(museum, 10, votes: 3), backed(museum, 10, votes: 3))
-    manager.send(ways_to_decide(3)[2])
+    manager.send(withdrawing(3))
     for number in 2..=3 {
       expect manager.send(cutting(number, 10)) fails e and e.message.ends_with("been approved.")
     }

@@ -4,7 +4,7 @@ import server/scenarios { becomes_true, wait }
 import ../share/material { mg }
 import ./helpers {
   Museum, approve_by, backed, change_amount, described, entered, finalizing, invited, proposed,
-  recorded, remaining, ways_to_decide,
+  recorded, remaining, withdrawing,
 }
 import ./ledger
 import ./main { play }
@@ -124,7 +124,7 @@ test "the last question that a manager agreed to says what their finalizing did"
       :enter => _ = entered(manager, dodo, 950)
       :enlarge => change_amount(manager, small, 480)
       :shrink => change_amount(manager, near_half, 5)
-      :withdraw => manager.send(ways_to_decide(near_half)[2])
+      :withdraw => manager.send(withdrawing(near_half))
     }
 
     before = manager.send(Server.specimens.one(dodo)).requests

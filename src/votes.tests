@@ -5,8 +5,8 @@ import server/scenarios { TestClient, anonymous, becomes_true }
 import ../share/material { Milligrams }
 import ../share/voting { Tally }
 import ./helpers {
-  Museum, amend, approve_by, change_amount, entered, finalizing, finalizing_revised, give_role,
-  id_of, in_favor, invited, question_for, relabel, remaining, vote, ways_to_decide,
+  Museum, amend, approve_by, change_amount, declining, entered, finalizing, give_role, id_of,
+  in_favor, invited, question_for, relabel, remaining, vote,
 }
 import ./main { play }
 import ./people
@@ -107,7 +107,7 @@ test "votes don't follow a specimen to another name or catalog number" with test
 
     expect tally(ann, 1).approving == 0
     expect manager.send(finalizing([1])) fails e and e.code == "changed_elsewhere"
-    expect_short(manager, finalizing_revised(1), "2 of 3 votes, and has 0")
+    expect_short(manager, finalizing([1], revision: 2), "2 of 3 votes, and has 0")
     expect cy.send(Server.votes.cast(out_of_date, in_favor)) fails e
       and e.message.contains("Look again")
     expect cy.open_tab("/requests/1").texts(css(".timeline p"))[0]
@@ -156,7 +156,7 @@ test "curators who oppose or abstain keep their seats when they're taken off" wi
     expect not bo.open_tab("/requests/1").is_visible("Change my vote")
 
     // The decision keeps them as they were, though one of them then returns.
-    manager.send(ways_to_decide(1)[1])
+    manager.send(declining(1))
     give_role(manager, "bo", :curator)
     tab = ann.open_tab("/requests/1")
     expect tab.has_text(css(".alert"), "Declined")
@@ -178,12 +178,12 @@ test "an objection that an edit set aside keeps its seat too, until its curator 
     change_amount(manager, 1, 90)
     for name in ["bo", "cy"] { give_role(manager, name, :observer) }
     vote(ann, 1, :approve)
-    expect_short(manager, finalizing_revised(1), "2 of 3 votes, and has 1")
+    expect_short(manager, finalizing([1], revision: 2), "2 of 3 votes, and has 1")
 
     give_role(manager, "bo", :curator)
     expect tally(ann, 1) == Tally { curators: 3, approving: 1, withholding: 1 }
     vote(bo, 1, :approve)
-    manager.send(finalizing_revised(1))
+    manager.send(finalizing([1], revision: 2))
     expect tally(ann, 1) == Tally { curators: 3, approving: 2, withholding: 1 }
     expect remaining(museum) == 910
   })

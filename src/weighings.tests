@@ -1,11 +1,10 @@
-import json
 import tasks
 import test_tabs { BrowserTab, css }
 import server/scenarios { kill, start, wait }
 import ../share/material { Amount }
 import ./helpers {
   Museum, amend, backed, confirming, cutting, described, invited, last_minutes, lines_on, losing,
-  recorded, remaining, returned, score, weighed, weighing, with_sample,
+  post_unchecked, recorded, remaining, returned, score, weighed, weighing, with_sample,
 }
 import ./ledger { ShownLine }
 import ./main { play }
@@ -204,13 +203,6 @@ test "of a low reading and a return at the same moment, the reading is only save
   })
 }
 
-// Sends what the types wouldn't let a page send, and returns the status.
-fn post_reading(museum: Museum, reading: Str) -> Int {
-  body =
-    json.fill(`{"specimen_id": ?, "seen": "1000", "reading": ?, "note": ""}`, museum.dodo, reading)
-  museum.manager.post("/_calls/weighings/record", body).status()
-}
-
 test "only a manager records a weighing, of 0 mg or more" {
   play(() => {
     museum = Museum()
@@ -218,9 +210,13 @@ test "only a manager records a weighing, of 0 mg or more" {
       expect other.send(weighing(museum, 990)) fails e and e.kind is :forbidden
     }
 
-    for reading in ["-1", "5.001", ""] { expect post_reading(museum, reading) == 400 }
-    expect books(museum) == (1_000, 1_000)
-    expect post_reading(museum, "0") == 200 and books(museum) == (0, 0)
+    for (reading, status, left) in [
+      ("-1", 400, Mass(1_000)), ("5.001", 400, 1_000), ("", 400, 1_000), ("0", 200, 0),
+    ] {
+      fields: [(Str, Str)] = [("seen", "1000"), ("reading", reading), ("note", "")]
+      expect post_unchecked(museum, "weighings/record", fields) == status
+      expect books(museum) == (left, left)
+    }
   })
 }
 
