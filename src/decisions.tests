@@ -1,10 +1,9 @@
 import calls { Edit }
-import tasks
 import server/scenarios { kill, start }
 import ../share/material { Amount, Mass }
 import ./helpers {
   Museum, approve_by, backed, change_amount, declining, described, entered, finalizing, id_of,
-  in_favor, invited, question_for, recorded, remaining, signed_in, vote, ways_to_decide,
+  in_favor, invited, question_for, race, recorded, remaining, signed_in, vote, ways_to_decide,
   withdrawing,
 }
 import ./main { play }
@@ -42,14 +41,6 @@ test "of requests that are finalized in one call, each is judged on what the las
   })
 }
 
-// Two managers each finalize a request at the same moment. Returns how many of them succeed.
-fn race(museum: Museum, amount: Amount, votes: Size) -> Int {
-  managers = [museum.manager, invited("max", :manager).0]
-  numbers = [backed(museum, amount, votes), backed(museum, amount, votes)]
-  replies = tasks.map_index(2, i => managers[i].post_call(finalizing([numbers[i]])))
-  replies.count(reply => reply.status() == 200)
-}
-
 data Race { amount: Amount, votes: Size, approved: Int, left: Mass }
 
 test "when two managers finalize at once, the second is judged on what the first left" {
@@ -61,31 +52,28 @@ test "when two managers finalize at once, the second is judged on what the first
   )
 
   play(() => {
-    simulate(only: [], () => {
-      museum = Museum()
-      expect race(museum, case.amount, case.votes) == case.approved
-      expect remaining(museum) == case.left
-    })
+    (museum, (max, _)) = (Museum(), invited("max", :manager))
+    for _ in 1..=2 { _ = backed(museum, case.amount, case.votes) }
+    statuses = race(museum.manager.new_call(finalizing([1])), max.new_call(finalizing([2])))
+    expect statuses.count(it => it == 200) == case.approved
+    expect remaining(museum) == case.left
   })
 }
 
 test "of an objection and a finalizing at the same moment, only the first goes through" {
   play(() => {
-    simulate(only: [], () => {
-      museum = Museum()
-      number = backed(museum, 900, votes: 3)
-      objection = records.Ballot { choice: :oppose, reason: "Wait!" }
-      callers = [museum.manager, museum.cy]
-      racing = [finalizing([number]), Server.votes.cast(question_for(museum.cy, number), objection)]
-      first = each(0, 1)
-      statuses = tasks.map([first, 1 - first], i => callers[i].post_call(racing[i]).status())
-      expect statuses.sorted() == [200, 400]
+    museum = Museum()
+    Museum { manager, cy, .. } = museum
+    number = backed(museum, 900, votes: 3)
+    objection = records.Ballot { choice: :oppose, reason: "Wait!" }
+    objecting = Server.votes.cast(question_for(cy, number), objection)
+    statuses = race(manager.new_call(finalizing([number])), cy.new_call(objecting))
+    expect statuses.sorted() == [200, 400]
 
-      is_approved = statuses[first] == 200
-      expect remaining(museum) == if is_approved { 100 } else { 1_000 }
-      expect museum.cy.send(Server.requests.one(number)).standing.tally.approving
-        == if is_approved { 3 } else { 2 }
-    })
+    is_approved = statuses[0] == 200
+    expect remaining(museum) == if is_approved { 100 } else { 1_000 }
+    expect cy.send(Server.requests.one(number)).standing.tally.approving
+      == if is_approved { 3 } else { 2 }
   })
 }
 

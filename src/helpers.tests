@@ -2,9 +2,10 @@
 // main.tests and the model in model.tests.
 import calls { Edit, ExportCall, Seen }
 import json
+import tasks
 import test_tabs { BrowserTab, css }
 import server/scenarios {
-  Checkpoint, TestClient, anonymous, as_user, becomes_true, checkpoint, last_as_reply,
+  Call, Checkpoint, TestClient, anonymous, as_user, becomes_true, checkpoint, last_as_reply,
 }
 import ../share/material { Amount, Mass, Milligrams }
 import ./account
@@ -222,6 +223,14 @@ pub fn confirming(number: Int, eased: List<Int> = []) -> ExportCall<()> {
 }
 
 // ## Ways of calling
+
+// Sends two calls at the same moment, and returns their statuses in the order given. The test runs
+// with each of them starting first, and with the server's tasks in many orders.
+pub fn race(one: Call, other: Call) -> List<Int> {
+  (racing, first) = ([one, other], each(0, 1))
+  statuses = simulate(only: [], () => tasks.map([first, 1 - first], i => racing[i].send().status()))
+  [statuses[first], statuses[1 - first]]
+}
 
 // The manager sends the dodo's id with fields that the types wouldn't let a page send. Returns the
 // status.

@@ -1,10 +1,9 @@
 import calls { Seen }
-import tasks
 import test_tabs { BrowserTab, css }
 import server/scenarios { wait }
 import ./helpers {
   Museum, amend, backed, described, finalizing, invited, last_minutes, lines_on, losing,
-  post_unchecked, recorded, relabel, remaining, score,
+  post_unchecked, race, recorded, relabel, remaining, score,
 }
 import ./main { play }
 import ./specimens
@@ -87,17 +86,12 @@ test "a loss raises the bar on waiting requests, whose votes still count" {
 }
 
 test "of a finalizing and a loss that don't both fit, exactly one goes through" {
-  first = each(0, 1)
   play(() => {
-    museum = Museum()
-    callers = [museum.manager, invited("max", :manager).0]
-    racing = [finalizing([backed(museum, 600, votes: 3)]), losing(museum, 500)]
-    statuses = simulate(only: [], () => {
-      tasks.map([first, 1 - first], i => callers[i].post_call(racing[i]).status())
-    })
-
+    (museum, (max, _)) = (Museum(), invited("max", :manager))
+    approving = museum.manager.new_call(finalizing([backed(museum, 600, votes: 3)]))
+    statuses = race(approving, max.new_call(losing(museum, 500)))
     expect statuses.sorted() == [200, 400]
-    expect remaining(museum) == if statuses[first] == 200 { 400 } else { 500 }
+    expect remaining(museum) == if statuses[0] == 200 { 400 } else { 500 }
   })
 }
 

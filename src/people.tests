@@ -1,11 +1,10 @@
 import calls { Edit }
-import tasks
 import test_tabs { css }
 import server/saved_state
 import server/scenarios { anonymous, checkpoint, wait }
 import ./account
 import ./helpers {
-  Museum, changes_direction, id_of, invited, mailed_code, nothing_visible, rename, signed_in,
+  Museum, changes_direction, id_of, invited, mailed_code, nothing_visible, race, rename, signed_in,
 }
 import ./main { play }
 import ./people
@@ -68,21 +67,14 @@ test "a manager can disable another, even the first, but not change themselves" 
 
 test "when two managers remove each other at the same moment, one is left" with scenarios {
   play(() => {
-    simulate(only: [], () => {
-      ((ann, ann_id), first) = (invited("ann", :manager), signed_in("manager"))
-      (managers, first_id) = ([first, ann], id_of(ann, "manager"))
-      racing = [
-        Server.people.set_role(ann_id, :curator),
-        each(
-          Server.people.set_role(first_id, :curator),
-          Server.people.set_disabled(first_id, true),
-        ),
-      ]
-
-      have_won = tasks.map_index(2, i => managers[i].post_call(racing[i]).status() == 200)
-      expect have_won[0] != have_won[1]
-      expect managers.map(it => it.post_call(Server.people.list()).status() == 200) == have_won
-    })
+    ((ann, ann_id), first) = (invited("ann", :manager), signed_in("manager"))
+    first_id = id_of(ann, "manager")
+    removal =
+      each(Server.people.set_role(first_id, :curator), Server.people.set_disabled(first_id, true))
+    statuses = race(first.new_call(Server.people.set_role(ann_id, :curator)), ann.new_call(removal))
+    have_won = statuses.map(it => it == 200)
+    expect have_won[0] != have_won[1]
+    expect [first, ann].map(it => it.post_call(Server.people.list()).status() == 200) == have_won
   })
 }
 
@@ -175,12 +167,11 @@ test "an invitee holds their name until their invitation is withdrawn" with scen
 
 test "of two who take one name at the same moment, only the first gets it" with scenarios {
   play(() => {
-    simulate(only: [], () => {
-      curators = [invited("ann", :curator).0, invited("bo", :curator).0]
-      racing = ["ann", "bo"].map(name => Server.account.rename(Edit.of(name, "Eve")))
-      statuses = tasks.map_index(2, i => curators[i].post_call(racing[i]).status())
-      expect statuses.sorted() == [200, 400]
+    renamings = ["ann", "bo"].map(name => {
+      invited(name, :curator).0.new_call(Server.account.rename(Edit.of(name, "Eve")))
     })
+
+    expect race(renamings[0], renamings[1]).sorted() == [200, 400]
   })
 }
 

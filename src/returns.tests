@@ -1,9 +1,8 @@
-import tasks
 import test_tabs { css }
 import server/scenarios { kill, start }
 import ./helpers {
   Museum, backed, confirming, cutting, declining, finalizing, give_role, invited, last_minutes,
-  lines_on, losing, remaining, returned, score, vote, weight, with_sample,
+  lines_on, losing, race, remaining, returned, score, vote, weight, with_sample,
 }
 import ./main { play }
 import ./requests
@@ -77,15 +76,11 @@ test "a return is confirmed once, by a curator who didn't enter it" with test_ta
     for other in [manager, olive] { expect other.send(call) fails e and e.kind is :forbidden }
     expect remaining(museum) == 500
 
-    (curators, first) = ([ann, bo], each(0, 1))
-    statuses = simulate(only: [], () => {
-      tasks.map([first, 1 - first], i => curators[i].post_call(call).status())
-    })
-
+    statuses = race(ann.new_call(call), bo.new_call(call))
     expect statuses.sorted() == [200, 400] and remaining(museum) == 950
     kill()
     start([])
-    winner = if statuses[first] == 200 { "ann" } else { "bo" }
+    winner = if statuses[0] == 200 { "ann" } else { "bo" }
     expect remaining(museum) == 950
       and lines_on(olive.open_tab("/specimens/{dodo}")) == [
         "1 | Loss Dropped. | Mar 1, 2027 | Collections manager | −500 mg | 500 mg",

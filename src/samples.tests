@@ -1,9 +1,8 @@
-import tasks
 import test_tabs { css }
 import server/scenarios
 import ./helpers {
-  Museum, backed, confirming, cutting, invited, last_minutes, lines_on, remaining, returned, score,
-  weight, with_sample, withdrawing,
+  Museum, backed, confirming, cutting, invited, last_minutes, lines_on, race, remaining, returned,
+  score, weight, with_sample, withdrawing,
 }
 import ./main { play }
 
@@ -77,17 +76,11 @@ test "a shortfall, even of everything, waits as a return that its manager entere
 }
 
 test "of two managers who record one cut at the same moment, only one does" {
-  first = each(0, 1)
   play(() => {
-    museum = with_sample(100)
-    managers = [museum.manager, invited("max", :manager).0]
-    racing = [cutting(1, 130), cutting(1, 150)]
-    statuses = simulate(only: [], () => {
-      tasks.map([first, 1 - first], i => managers[i].post_call(racing[i]).status())
-    })
-
+    (museum, (max, _)) = (with_sample(100), invited("max", :manager))
+    statuses = race(museum.manager.new_call(cutting(1, 130)), max.new_call(cutting(1, 150)))
     expect statuses.sorted() == [200, 400]
-    expect remaining(museum) == if statuses[first] == 200 { 870 } else { 850 }
+    expect remaining(museum) == if statuses[0] == 200 { 870 } else { 850 }
   })
 }
 

@@ -1,10 +1,9 @@
-import tasks
 import test_tabs { BrowserTab, css }
 import server/scenarios { kill, start, wait }
 import ../share/material { Amount }
 import ./helpers {
   Museum, amend, backed, confirming, cutting, described, invited, last_minutes, lines_on, losing,
-  post_unchecked, recorded, remaining, returned, score, weighed, weighing, with_sample,
+  post_unchecked, race, recorded, remaining, returned, score, weighed, weighing, with_sample,
 }
 import ./ledger { ShownLine }
 import ./main { play }
@@ -170,35 +169,26 @@ test "nothing is saved if it should weigh something else than the manager saw" {
 }
 
 test "of two weighings against the same figure, exactly one is saved" {
-  first = each(0, 1)
   play(() => {
-    museum = Museum()
-    callers = [museum.manager, invited("max", :manager).0]
-    racing = [weighing(museum, 990), weighing(museum, 980)]
-    statuses = simulate(only: [], () => {
-      tasks.map([first, 1 - first], i => callers[i].post_call(racing[i]).status())
-    })
-
+    (museum, (max, _)) = (Museum(), invited("max", :manager))
+    statuses =
+      race(museum.manager.new_call(weighing(museum, 990)), max.new_call(weighing(museum, 980)))
     expect statuses.sorted() == [200, 400] and lines(museum).size == 1
-    expect remaining(museum) == if statuses[first] == 200 { 990 } else { 980 }
+    expect remaining(museum) == if statuses[0] == 200 { 990 } else { 980 }
   })
 }
 
 test "of a low reading and a return at the same moment, the reading is only saved if it's first" {
-  first = each(0, 1)
   play(() => {
     (museum, (max, _)) = (Museum(), invited("max", :manager))
     museum.manager.send(losing(museum, 100))
-    statuses = simulate(only: [], () => {
-      tasks.map([first, 1 - first], i => if i == 0 {
-        museum.manager.post_call(weighing(museum, 890, seen: 900)).status()
-      } else {
-        max.post_call(Server.returns.enter(museum.dodo, 1, 100, "Found.")).status()
-      })
-    })
+    statuses = race(
+      museum.manager.new_call(weighing(museum, 890, seen: 900)),
+      max.new_call(Server.returns.enter(museum.dodo, 1, 100, "Found.")),
+    )
 
-    is_saved = statuses[first] == 200
-    expect statuses[1 - first] == 200 and remaining(museum) == if is_saved { 890 } else { 900 }
+    is_saved = statuses[0] == 200
+    expect statuses[1] == 200 and remaining(museum) == if is_saved { 890 } else { 900 }
     expect last_minutes(max, 1)[0].starts_with("max entered return 1")
   })
 }
