@@ -4,10 +4,10 @@ import ./helpers { proposed }
 import ./records { Label }
 
 // The records that a change starts from, with the accounts that go with them.
-type Museum { db: State, accounts: members.Members, curators: List<Text> }
+type Snapshot { db: State, accounts: members.Members, curators: List<Text> }
 
 // Has one specimen of 100 mg, whose id is "dodo". Requests 1 and 2 each ask for 30 mg of it.
-fn Museum.new(curator_count: Int) -> Museum {
+fn Snapshot.new(curator_count: Int) -> Snapshot {
   var db = State {}, tx = saved_state.fake_tx("", Moment.epoch())
   for i in 0..curator_count {
     member = members.add_account(edit tx, "curator{i}@example.com", members.no_password(), database)
@@ -19,7 +19,7 @@ fn Museum.new(curator_count: Int) -> Museum {
   db.names.insert("mary", "Mary")
   db.specimens.insert("dodo", dodo(100))
   for number in 1..=2 { db.requests.insert(number, asking_for(30)) }
-  Museum { curators: db.curators.all().keys(), db, accounts: tx.members }
+  Snapshot { curators: db.curators.all().keys(), db, accounts: tx.members }
 }
 
 fn dodo(original: Int) -> Specimen {
@@ -58,7 +58,7 @@ fn put_vote(edit db: State, number: Int, voter_id: Str, choice: Choice = :approv
 }
 
 // Returns the name of the rule that the edit breaks, or "allowed".
-fn Museum.verdict(self, role: Role, user_id: Str, make_edit: fn(edit State)) -> Text {
+fn Snapshot.verdict(self, role: Role, user_id: Str, make_edit: fn(edit State)) -> Text {
   var after = copy @db, tx = saved_state.fake_tx(user_id, Moment.epoch(), role.rank)
   tx.members = copy @accounts
   make_edit(edit after)
@@ -66,33 +66,33 @@ fn Museum.verdict(self, role: Role, user_id: Str, make_edit: fn(edit State)) -> 
   if tx.broken_rule is some(rule) { "{rule.text()}" } else { "allowed" }
 }
 
-fn Museum.as_manager(self, make_edit: fn(edit State)) -> Text {
+fn Snapshot.as_manager(self, make_edit: fn(edit State)) -> Text {
   @verdict(:manager, "mary", make_edit)
 }
 
 test "only a manager sets someone else's name" {
-  museum = Museum(1)
-  expect museum.verdict(:observer, "ann", db => db.names.put("ann", "Ann")) == "allowed"
-  expect museum.as_manager(db => db.names.put("ann", "Ann")) == "allowed"
-  expect museum.verdict(:curator, "bo", db => db.names.put("ann", "Ann"))
+  saved = Snapshot(1)
+  expect saved.verdict(:observer, "ann", db => db.names.put("ann", "Ann")) == "allowed"
+  expect saved.as_manager(db => db.names.put("ann", "Ann")) == "allowed"
+  expect saved.verdict(:curator, "bo", db => db.names.put("ann", "Ann"))
     == "only a manager sets someone else's name"
 }
 
 test "only a manager keeps the records" {
-  (museum, role) = (Museum(1), each(Role.observer, Role.curator))
-  (ann, rule) = (museum.curators[0], "only a manager keeps the records")
-  expect museum.as_manager(db => correct(edit db, 5, [1, 2])) == "allowed"
-  expect museum.verdict(role, ann, db => db.specimens.put("dodo", dodo(5))) == rule
-  expect museum.verdict(role, ann, db => db.requests.put(3, asking_for(5))) == rule
-  expect museum.verdict(role, ann, db => db.curators.remove(ann)) == rule
-  expect museum.verdict(role, ann, db => db.former_numbers.put(("dodo", "2"), Moment.epoch()))
+  (saved, role) = (Snapshot(1), each(Role.observer, Role.curator))
+  (ann, rule) = (saved.curators[0], "only a manager keeps the records")
+  expect saved.as_manager(db => correct(edit db, 5, [1, 2])) == "allowed"
+  expect saved.verdict(role, ann, db => db.specimens.put("dodo", dodo(5))) == rule
+  expect saved.verdict(role, ann, db => db.requests.put(3, asking_for(5))) == rule
+  expect saved.verdict(role, ann, db => db.curators.remove(ann)) == rule
+  expect saved.verdict(role, ann, db => db.former_numbers.put(("dodo", "2"), Moment.epoch()))
     == rule
 }
 
 test "the committee is all of the curators" {
-  (museum, rule) = (Museum(2), "the committee is all of the curators")
-  expect museum.as_manager(db => db.curators.remove(museum.curators[0])) == rule
-  expect museum.as_manager(db => db.curators.put("mary", Moment.epoch())) == rule
+  (saved, rule) = (Snapshot(2), "the committee is all of the curators")
+  expect saved.as_manager(db => db.curators.remove(saved.curators[0])) == rule
+  expect saved.as_manager(db => db.curators.put("mary", Moment.epoch())) == rule
 }
 
 // The rule above is checked first, so no change reaches the one that calls this with a bad seat.
@@ -115,10 +115,10 @@ test "a seat only matches the account of a curator who isn't disabled" {
 }
 
 test "a request's specimen exists" {
-  (museum, rule) = (Museum(1), "a request's specimen exists")
-  expect museum.as_manager(db => db.requests.put(3, asking_for(5))) == "allowed"
-  expect museum.as_manager(db => db.requests.put(3, asking_for(5, "unicorn"))) == rule
-  expect museum.as_manager(db => db.specimens.remove("dodo")) == rule
+  (saved, rule) = (Snapshot(1), "a request's specimen exists")
+  expect saved.as_manager(db => db.requests.put(3, asking_for(5))) == "allowed"
+  expect saved.as_manager(db => db.requests.put(3, asking_for(5, "unicorn"))) == rule
+  expect saved.as_manager(db => db.specimens.remove("dodo")) == rule
 }
 
 fn put_specimen(edit db: State, id: Str, catalog_number: records.CatalogNumber, name: Str = "Auk") {
@@ -128,40 +128,40 @@ fn put_specimen(edit db: State, id: Str, catalog_number: records.CatalogNumber, 
 
 test "a specimen isn't given another's catalog number" {
   rule = "a specimen isn't given another's catalog number"
-  var museum = Museum(1)
-  expect museum.as_manager(db => put_specimen(edit db, "auk", "2")) == "allowed"
-  expect museum.as_manager(db => put_specimen(edit db, "auk", "1\u{200b}")) == rule
+  var saved = Snapshot(1)
+  expect saved.as_manager(db => put_specimen(edit db, "auk", "2")) == "allowed"
+  expect saved.as_manager(db => put_specimen(edit db, "auk", "1\u{200b}")) == rule
 
   // One that was saved with such a number can still be edited, or given a number of its own.
-  put_specimen(edit museum.db, "auk", "1\u{200b}")
-  expect museum.as_manager(db => put_specimen(edit db, "auk", "1\u{200b}", "Moa")) == "allowed"
-  expect museum.as_manager(db => put_specimen(edit db, "auk", "2")) == "allowed"
-  expect museum.as_manager(db => put_specimen(edit db, "auk", "1")) == rule
+  put_specimen(edit saved.db, "auk", "1\u{200b}")
+  expect saved.as_manager(db => put_specimen(edit db, "auk", "1\u{200b}", "Moa")) == "allowed"
+  expect saved.as_manager(db => put_specimen(edit db, "auk", "2")) == "allowed"
+  expect saved.as_manager(db => put_specimen(edit db, "auk", "1")) == rule
 }
 
 test "a new catalog number reads as it's spelled" {
   number = each("\u{202e}32", "\u{3164}")
-  var museum = Museum(1)
-  expect museum.as_manager(db => put_specimen(edit db, "auk", number))
+  var saved = Snapshot(1)
+  expect saved.as_manager(db => put_specimen(edit db, "auk", number))
     == "a new catalog number reads as it's spelled"
 
-  put_specimen(edit museum.db, "auk", number)
-  expect museum.as_manager(db => put_specimen(edit db, "auk", number, "Moa")) == "allowed"
+  put_specimen(edit saved.db, "auk", number)
+  expect saved.as_manager(db => put_specimen(edit db, "auk", number, "Moa")) == "allowed"
 }
 
 test "only a curator votes, and only in their own name" {
-  (museum, rule) = (Museum(2), "only a curator votes, and only in their own name")
-  (ann, bo) = (museum.curators[0], museum.curators[1])
-  expect museum.verdict(:curator, ann, db => put_vote(edit db, 1, ann)) == "allowed"
-  expect museum.verdict(:curator, ann, db => put_vote(edit db, 1, bo)) == rule
-  expect museum.as_manager(db => put_vote(edit db, 1, ann)) == rule
-  expect museum.as_manager(db => put_vote(edit db, 1, "mary")) == rule
+  (saved, rule) = (Snapshot(2), "only a curator votes, and only in their own name")
+  (ann, bo) = (saved.curators[0], saved.curators[1])
+  expect saved.verdict(:curator, ann, db => put_vote(edit db, 1, ann)) == "allowed"
+  expect saved.verdict(:curator, ann, db => put_vote(edit db, 1, bo)) == rule
+  expect saved.as_manager(db => put_vote(edit db, 1, ann)) == rule
+  expect saved.as_manager(db => put_vote(edit db, 1, "mary")) == rule
 }
 
 test "changing a request sets its votes aside" {
-  (museum, larger) = (Museum(1), asking_for(50))
-  expect museum.as_manager(db => db.requests.put(1, Request { ..larger, revision: 2 })) == "allowed"
-  expect museum.as_manager(db => db.requests.put(1, larger))
+  (saved, larger) = (Snapshot(1), asking_for(50))
+  expect saved.as_manager(db => db.requests.put(1, Request { ..larger, revision: 2 })) == "allowed"
+  expect saved.as_manager(db => db.requests.put(1, larger))
     == "changing a request sets its votes aside"
 }
 
@@ -175,17 +175,17 @@ fn correct(edit db: State, original: Int, setting_aside: [Int]) {
 
 test "changing a specimen sets votes aside" {
   (original, rule) = (each(50, 500), "changing a specimen sets votes aside")
-  var museum = Museum(1)
-  expect museum.as_manager(db => correct(edit db, original, [1, 2])) == "allowed"
-  expect museum.as_manager(db => correct(edit db, original, [1])) == rule
-  expect museum.as_manager(db => correct(edit db, original, [2])) == rule
+  var saved = Snapshot(1)
+  expect saved.as_manager(db => correct(edit db, original, [1, 2])) == "allowed"
+  expect saved.as_manager(db => correct(edit db, original, [1])) == rule
+  expect saved.as_manager(db => correct(edit db, original, [2])) == rule
 
-  force_decision(edit museum.db, 2, :withdrawn)
-  expect museum.as_manager(db => correct(edit db, original, [1])) == "allowed"
+  force_decision(edit saved.db, 2, :withdrawn)
+  expect saved.as_manager(db => correct(edit db, original, [1])) == "allowed"
 }
 
 test "only its collection and description can change under the votes" {
-  (museum, rule) = (Museum(1), "changing a specimen sets votes aside")
+  (saved, rule) = (Snapshot(1), "changing a specimen sets votes aside")
   details = dodo(100).details
   (changed, verdict) = each(
     (SpecimenDetails { ..details, name: "dodo" }, rule),
@@ -193,7 +193,7 @@ test "only its collection and description can change under the votes" {
     (SpecimenDetails { ..details, collection: "Eggs", description: "Cracked." }, "allowed"),
   )
 
-  expect museum.as_manager(db => db.specimens.put("dodo", Specimen {
+  expect saved.as_manager(db => db.specimens.put("dodo", Specimen {
     ..dodo(100),
     details: changed,
   })) == verdict
@@ -231,15 +231,15 @@ fn force_approval(edit db: State, number: Int, place: Int, judged_on: Int, left:
 }
 
 // That many of the curators have approved both requests, and the rest have abstained.
-fn approved_by(approving: Int, out_of: Int) -> Museum {
-  var museum = Museum(out_of)
-  for i, id in museum.curators {
+fn approved_by(approving: Int, out_of: Int) -> Snapshot {
+  var saved = Snapshot(out_of)
+  for i, id in saved.curators {
     for number in 1..=2 {
-      put_vote(edit museum.db, number, id, if i < approving { :approve } else { :abstain })
+      put_vote(edit saved.db, number, id, if i < approving { :approve } else { :abstain })
     }
   }
 
-  museum
+  saved
 }
 
 fn approve_first(edit db: State) {
@@ -265,50 +265,49 @@ test "an approval has the votes for what it leaves" {
 
 test "someone who objected and left is among those whom an approval needs" {
   (choice, revision) = (each(Choice.all), each(0, 1))
-  var museum = approved_by(1, out_of: 1)
-  put_vote(edit museum.db, 1, "a former curator", choice)
-  _ = museum.db.votes.update((1, "a former curator"), it => { it.revision = revision })
-  expect museum.as_manager(approve_first)
+  var saved = approved_by(1, out_of: 1)
+  put_vote(edit saved.db, 1, "a former curator", choice)
+  _ = saved.db.votes.update((1, "a former curator"), it => { it.revision = revision })
+  expect saved.as_manager(approve_first)
     == if choice is :approve { "allowed" } else { "an approval has the votes for what it leaves" }
 }
 
 test "an approval is judged on the material in the ledger" {
-  (museum, rule) =
-    (approved_by(2, out_of: 3), "an approval is judged on the material in the ledger")
-  expect museum.as_manager(db => {
+  (saved, rule) = (approved_by(2, out_of: 3), "an approval is judged on the material in the ledger")
+  expect saved.as_manager(db => {
     approve_first(edit db)
     force_approval(edit db, 2, place: 2, judged_on: 100, left: 40)
   }) == rule
 
-  expect museum.as_manager(db => {
+  expect saved.as_manager(db => {
     approve_first(edit db)
     force_approval(edit db, 2, place: 1, judged_on: 100, left: 70)
   }) == rule
 }
 
 test "a line follows on from what the last one left" {
-  (museum, rule) = (approved_by(3, out_of: 3), "a line follows on from what the last one left")
-  expect museum.as_manager(db => force_approval(edit db, 1, place: 1, judged_on: 90, left: 60))
+  (saved, rule) = (approved_by(3, out_of: 3), "a line follows on from what the last one left")
+  expect saved.as_manager(db => force_approval(edit db, 1, place: 1, judged_on: 90, left: 60))
     == rule
-  expect museum.as_manager(db => force_approval(edit db, 1, place: 2, judged_on: 100, left: 70))
+  expect saved.as_manager(db => force_approval(edit db, 1, place: 2, judged_on: 100, left: 70))
     == rule
-  expect museum.as_manager(db => db.ledger.put(("dodo", 1), Line { cause: :approval(1), left: 70 }))
+  expect saved.as_manager(db => db.ledger.put(("dodo", 1), Line { cause: :approval(1), left: 70 }))
     == rule
-  expect museum.as_manager(db => {
+  expect saved.as_manager(db => {
     approve_first(edit db)
     force_approval(edit db, 2, place: 2, judged_on: 100, left: 70)
   }) == rule
 }
 
 test "nothing that a decision rests on changes afterward" {
-  var museum = approved_by(3, out_of: 3)
-  approve_first(edit museum.db)
-  ann = museum.curators[0]
-  expect museum.as_manager(db => db.requests.put(1, asking_for(30))) == "a decision is final"
-  expect museum.as_manager(db => db.ledger.remove(("dodo", 1))) == "a ledger's lines never change"
-  expect museum.as_manager(db => correct(edit db, 500, [2]))
+  var saved = approved_by(3, out_of: 3)
+  approve_first(edit saved.db)
+  ann = saved.curators[0]
+  expect saved.as_manager(db => db.requests.put(1, asking_for(30))) == "a decision is final"
+  expect saved.as_manager(db => db.ledger.remove(("dodo", 1))) == "a ledger's lines never change"
+  expect saved.as_manager(db => correct(edit db, 500, [2]))
     == "the original amount is fixed by the first line"
-  expect museum.verdict(:curator, ann, db => put_vote(edit db, 1, ann, :oppose))
+  expect saved.verdict(:curator, ann, db => put_vote(edit db, 1, ann, :oppose))
     == "a vote is on a waiting request, as it now reads"
 }
 
@@ -319,17 +318,17 @@ fn renumber(edit db: State, catalog_number: records.CatalogNumber) {
 }
 
 test "a number that a sampled specimen gives up is kept, and is its own" {
-  var museum = approved_by(3, out_of: 3)
-  approve_first(edit museum.db)
+  var saved = approved_by(3, out_of: 3)
+  approve_first(edit saved.db)
   rule = "a sampled specimen's former numbers are kept"
-  expect museum.as_manager(db => renumber(edit db, "2")) == rule
+  expect saved.as_manager(db => renumber(edit db, "2")) == rule
 
-  renumber(edit museum.db, "2")
-  museum.db.former_numbers.put(("dodo", "1"), Moment.epoch())
-  expect museum.as_manager(db => db.former_numbers.remove(("dodo", "1"))) == rule
-  expect museum.as_manager(db => put_specimen(edit db, "auk", " 1"))
+  renumber(edit saved.db, "2")
+  saved.db.former_numbers.put(("dodo", "1"), Moment.epoch())
+  expect saved.as_manager(db => db.former_numbers.remove(("dodo", "1"))) == rule
+  expect saved.as_manager(db => put_specimen(edit db, "auk", " 1"))
     == "a specimen isn't given another's former number"
-  expect museum.as_manager(db => {
+  expect saved.as_manager(db => {
     renumber(edit db, "1")
     db.former_numbers.put(("dodo", "2"), Moment.epoch())
   }) == "allowed"
@@ -353,25 +352,25 @@ fn force_loss(edit db: State, amount: Int, left: Int, manager_id: Str = "mary") 
 
 test "a loss takes just its amount, and fixes the specimen in the register" {
   rule = "a line follows on from what the last one left"
-  var museum = Museum(1)
-  for number in 1..=2 { museum.db.requests.remove(number) }
-  expect museum.as_manager(db => force_loss(edit db, 40, left: 60)) == "allowed"
-  expect museum.as_manager(db => force_loss(edit db, 40, left: 61)) == rule
+  var saved = Snapshot(1)
+  for number in 1..=2 { saved.db.requests.remove(number) }
+  expect saved.as_manager(db => force_loss(edit db, 40, left: 60)) == "allowed"
+  expect saved.as_manager(db => force_loss(edit db, 40, left: 61)) == rule
 
-  force_loss(edit museum.db, 40, left: 60)
-  expect museum.as_manager(db => force_loss(edit db, 10, left: 50)) == "allowed"
-  expect museum.as_manager(db => force_loss(edit db, 10, left: 90)) == rule
+  force_loss(edit saved.db, 40, left: 60)
+  expect saved.as_manager(db => force_loss(edit db, 10, left: 50)) == "allowed"
+  expect saved.as_manager(db => force_loss(edit db, 10, left: 90)) == rule
 
-  museum.db.former_numbers.put(("dodo", "1"), Moment.epoch())
+  saved.db.former_numbers.put(("dodo", "1"), Moment.epoch())
   fixed = "the original amount is fixed by the first line"
-  expect museum.as_manager(db => correct(edit db, 500, [])) == fixed
-  expect museum.as_manager(db => db.specimens.remove("dodo")) == fixed
+  expect saved.as_manager(db => correct(edit db, 500, [])) == fixed
+  expect saved.as_manager(db => db.specimens.remove("dodo")) == fixed
 }
 
 test "only a manager records a loss, and in their own name" {
-  (museum, rule) = (Museum(1), "only a manager records a loss, and in their own name")
-  expect museum.verdict(:curator, "mary", db => force_loss(edit db, 40, left: 60)) == rule
-  expect museum.as_manager(db => force_loss(edit db, 40, left: 60, manager_id: "max")) == rule
+  (saved, rule) = (Snapshot(1), "only a manager records a loss, and in their own name")
+  expect saved.verdict(:curator, "mary", db => force_loss(edit db, 40, left: 60)) == rule
+  expect saved.as_manager(db => force_loss(edit db, 40, left: 60, manager_id: "max")) == rule
 }
 
 // ## Returns
@@ -401,18 +400,18 @@ fn put_answer(edit db: State, user_id: Str, ruling: records.Ruling, number: Int 
 }
 
 // The dodo has lost 40 mg, and a return of 10 mg of that is waiting.
-fn with_return() -> Museum {
-  var museum = Museum(2)
-  force_loss(edit museum.db, 40, left: 60)
-  put_return(edit museum.db, 10)
-  museum
+fn with_return() -> Snapshot {
+  var saved = Snapshot(2)
+  force_loss(edit saved.db, 40, left: 60)
+  put_return(edit saved.db, 10)
+  saved
 }
 
 test "a manager enters a return, and it then waits" {
-  (museum, rule) = (with_return(), "a manager enters a return, and it then waits")
-  expect museum.verdict(:curator, "mary", db => put_return(edit db, 5)) == rule
-  expect museum.as_manager(db => put_return(edit db, 5, manager_id: "max")) == rule
-  expect museum.as_manager(db => {
+  (saved, rule) = (with_return(), "a manager enters a return, and it then waits")
+  expect saved.verdict(:curator, "mary", db => put_return(edit db, 5)) == rule
+  expect saved.as_manager(db => put_return(edit db, 5, manager_id: "max")) == rule
+  expect saved.as_manager(db => {
     put_return(edit db, 5)
     put_answer(edit db, "mary", :withdrawn, 2)
   }) == rule
@@ -420,34 +419,34 @@ test "a manager enters a return, and it then waits" {
 
 test "a return only changes by its first answer" {
   rule = "a return only changes by its first answer"
-  var museum = with_return()
-  expect museum.as_manager(db => db.returns.remove(1)) == rule
-  expect museum.as_manager(db => {
+  var saved = with_return()
+  expect saved.as_manager(db => db.returns.remove(1)) == rule
+  expect saved.as_manager(db => {
     _ = db.returns.update(1, it => { it.amount = 40 })
   }) == rule
 
-  put_answer(edit museum.db, museum.curators[0], :rejected)
-  expect museum.as_manager(db => put_answer(edit db, "mary", :withdrawn)) == rule
+  put_answer(edit saved.db, saved.curators[0], :rejected)
+  expect saved.as_manager(db => put_answer(edit db, "mary", :withdrawn)) == rule
 }
 
 test "nothing gets back more than it took" {
   rule = "nothing gets back more than it took"
-  var museum = with_return()
-  expect museum.as_manager(db => put_return(edit db, 30)) == "allowed"
-  expect museum.as_manager(db => put_return(edit db, 31)) == rule
-  expect museum.as_manager(db => put_return(edit db, 1, against: 2)) == rule
-  put_answer(edit museum.db, "mary", :withdrawn)
-  expect museum.as_manager(db => put_return(edit db, 40)) == "allowed"
+  var saved = with_return()
+  expect saved.as_manager(db => put_return(edit db, 30)) == "allowed"
+  expect saved.as_manager(db => put_return(edit db, 31)) == rule
+  expect saved.as_manager(db => put_return(edit db, 1, against: 2)) == rule
+  put_answer(edit saved.db, "mary", :withdrawn)
+  expect saved.as_manager(db => put_return(edit db, 40)) == "allowed"
 }
 
 test "a return is answered by someone who may" {
-  (museum, rule) = (with_return(), "a return is answered by someone who may")
-  (ann, bo) = (museum.curators[0], museum.curators[1])
-  expect museum.verdict(:curator, ann, db => put_answer(edit db, ann, :rejected)) == "allowed"
-  expect museum.verdict(:curator, ann, db => put_answer(edit db, bo, :rejected)) == rule
-  expect museum.verdict(:curator, ann, db => put_answer(edit db, ann, :withdrawn)) == rule
-  expect museum.as_manager(db => put_answer(edit db, "mary", :withdrawn)) == "allowed"
-  expect museum.as_manager(db => put_answer(edit db, "mary", :rejected)) == rule
+  (saved, rule) = (with_return(), "a return is answered by someone who may")
+  (ann, bo) = (saved.curators[0], saved.curators[1])
+  expect saved.verdict(:curator, ann, db => put_answer(edit db, ann, :rejected)) == "allowed"
+  expect saved.verdict(:curator, ann, db => put_answer(edit db, bo, :rejected)) == rule
+  expect saved.verdict(:curator, ann, db => put_answer(edit db, ann, :withdrawn)) == rule
+  expect saved.as_manager(db => put_answer(edit db, "mary", :withdrawn)) == "allowed"
+  expect saved.as_manager(db => put_answer(edit db, "mary", :rejected)) == rule
 }
 
 // Confirms return 1, and sets aside the votes on just those requests.
@@ -460,26 +459,26 @@ fn force_return(edit db: State, user_id: Str, left: Int = 70, setting_aside: [In
 }
 
 test "a return is confirmed by a curator who didn't enter it, and adds its amount once" {
-  var museum = with_return()
-  (ann, bo) = (copy museum.curators[0], copy museum.curators[1])
-  _ = museum.db.returns.update(1, it => { it.manager_id = bo })
+  var saved = with_return()
+  (ann, bo) = (copy saved.curators[0], copy saved.curators[1])
+  _ = saved.db.returns.update(1, it => { it.manager_id = bo })
   (answered, rises) =
     ("a return is answered by someone who may", "material only rises by a curator's confirming")
-  expect museum.verdict(:curator, ann, db => force_return(edit db, ann)) == "allowed"
-  expect museum.verdict(:curator, bo, db => force_return(edit db, bo)) == answered
-  expect museum.as_manager(db => force_return(edit db, "mary")) == answered
-  expect museum.verdict(:curator, ann, db => put_answer(edit db, ann, :confirmed)) == answered
-  expect museum.verdict(:curator, ann, db => force_return(edit db, ann, left: 71))
+  expect saved.verdict(:curator, ann, db => force_return(edit db, ann)) == "allowed"
+  expect saved.verdict(:curator, bo, db => force_return(edit db, bo)) == answered
+  expect saved.as_manager(db => force_return(edit db, "mary")) == answered
+  expect saved.verdict(:curator, ann, db => put_answer(edit db, ann, :confirmed)) == answered
+  expect saved.verdict(:curator, ann, db => force_return(edit db, ann, left: 71))
     == "a line follows on from what the last one left"
 
   again = Line { cause: :returned(1), left: 80 }
-  expect museum.verdict(:curator, ann, db => {
+  expect saved.verdict(:curator, ann, db => {
     force_return(edit db, ann)
     db.add_line("dodo", again)
   }) == rises
 
-  force_return(edit museum.db, ann)
-  expect museum.verdict(:curator, ann, db => db.add_line("dodo", again)) == rises
+  force_return(edit saved.db, ann)
+  expect saved.verdict(:curator, ann, db => db.add_line("dodo", again)) == rises
 }
 
 test "a return sets aside the votes on just the requests whose bar it lowers" {
@@ -494,14 +493,14 @@ test "a return sets aside the votes on just the requests whose bar it lowers" {
     (70, true),
     (71, false),
   )
-  var museum = with_return()
-  ann = copy museum.curators[0]
-  museum.db.requests.put(1, asking_for(amount))
-  expect museum.verdict(:curator, ann, db => force_return(edit db, ann))
+  var saved = with_return()
+  ann = copy saved.curators[0]
+  saved.db.requests.put(1, asking_for(amount))
+  expect saved.verdict(:curator, ann, db => force_return(edit db, ann))
     == if is_lowered { "a return that lowers a bar sets votes aside" } else { "allowed" }
-  expect museum.verdict(:curator, ann, db => force_return(edit db, ann, setting_aside: [1]))
+  expect saved.verdict(:curator, ann, db => force_return(edit db, ann, setting_aside: [1]))
     == if is_lowered { "allowed" } else { "only a manager keeps the records" }
-  expect museum.verdict(:curator, ann, db => {
+  expect saved.verdict(:curator, ann, db => {
     force_return(edit db, ann)
     db.requests.put(1, Request { ..asking_for(5), revision: 2 })
   }) == "only a manager keeps the records"
@@ -510,10 +509,10 @@ test "a return sets aside the votes on just the requests whose bar it lowers" {
 // ## Cuts
 
 // Request 1 has been approved for 30 mg, and awaits its cut.
-fn with_sample() -> Museum {
-  var museum = approved_by(1, out_of: 1)
-  approve_first(edit museum.db)
-  museum
+fn awaiting_cut() -> Snapshot {
+  var saved = approved_by(1, out_of: 1)
+  approve_first(edit saved.db)
+  saved
 }
 
 fn put_cut(edit db: State, amount: Int, reason: Str = "The saw.", manager_id: Str = "mary") {
@@ -536,24 +535,24 @@ test "a new approval awaits its cut" {
 
 test "a manager records a cut once, and in their own name" {
   rule = "a manager records a cut once, and in their own name"
-  var museum = with_sample()
-  expect museum.as_manager(db => put_cut(edit db, 30)) == "allowed"
-  expect museum.as_manager(db => put_cut(edit db, 30, manager_id: "max")) == rule
-  expect museum.verdict(:curator, "mary", db => put_cut(edit db, 30)) == rule
-  expect museum.as_manager(db => db.samples.remove(1)) == rule
-  expect museum.as_manager(db => db.samples.put(2, Sample { specimen_id: "dodo" })) == rule
+  var saved = awaiting_cut()
+  expect saved.as_manager(db => put_cut(edit db, 30)) == "allowed"
+  expect saved.as_manager(db => put_cut(edit db, 30, manager_id: "max")) == rule
+  expect saved.verdict(:curator, "mary", db => put_cut(edit db, 30)) == rule
+  expect saved.as_manager(db => db.samples.remove(1)) == rule
+  expect saved.as_manager(db => db.samples.put(2, Sample { specimen_id: "dodo" })) == rule
 
-  put_cut(edit museum.db, 30)
-  expect museum.as_manager(db => put_cut(edit db, 30, "Again.")) == rule
+  put_cut(edit saved.db, 30)
+  expect saved.as_manager(db => put_cut(edit db, 30, "Again.")) == rule
 
   // This is how an approval was saved before cuts were recorded.
-  museum.db.samples.remove(1)
-  expect museum.as_manager(db => db.samples.put(1, Sample { specimen_id: "dodo" })) == rule
+  saved.db.samples.remove(1)
+  expect saved.as_manager(db => db.samples.put(1, Sample { specimen_id: "dodo" })) == rule
 }
 
 // Records a cut for the 30 mg, with a line that leaves that much, or a return of that much.
 fn verdict_on_cut(amount: Int, reason: Str, left: Int?, returned: Int?) -> Text {
-  with_sample().as_manager(db => {
+  awaiting_cut().as_manager(db => {
     put_cut(edit db, amount, reason)
     if left is some(rest) { put_excess(edit db, rest) }
     if returned is some(shortfall) { put_return(edit db, shortfall) }
@@ -575,16 +574,16 @@ test verdict_on_cut {
 
 test "an excess is deducted once, and a sample that awaits its cut gets nothing back" {
   rule = "an excess is deducted once, as its cut is recorded"
-  var museum = with_sample()
-  expect museum.as_manager(db => put_return(edit db, 1)) == "nothing gets back more than it took"
-  expect museum.as_manager(db => {
+  var saved = awaiting_cut()
+  expect saved.as_manager(db => put_return(edit db, 1)) == "nothing gets back more than it took"
+  expect saved.as_manager(db => {
     put_cut(edit db, 35)
     for left in [65, 60] { put_excess(edit db, left) }
   }) == rule
 
-  put_cut(edit museum.db, 35)
-  put_excess(edit museum.db, 65)
-  expect museum.as_manager(db => put_excess(edit db, 60)) == rule
+  put_cut(edit saved.db, 35)
+  put_excess(edit saved.db, 65)
+  expect saved.as_manager(db => put_excess(edit db, 60)) == rule
 }
 
 // ## Weighings
@@ -605,19 +604,19 @@ fn put_weighing(edit db: State, reading: Int, expected: Int, manager_id: Str = "
 
 test "a manager records a weighing, and it stays until the next" {
   rule = "a manager records a weighing, and it stays until the next"
-  var museum = Museum(1)
-  for number in 1..=2 { museum.db.requests.remove(number) }
-  expect museum.as_manager(db => put_weighing(edit db, 100, 100)) == "allowed"
-  expect museum.verdict(:curator, "mary", db => put_weighing(edit db, 100, 100)) == rule
-  expect museum.as_manager(db => put_weighing(edit db, 100, 100, manager_id: "max")) == rule
+  var saved = Snapshot(1)
+  for number in 1..=2 { saved.db.requests.remove(number) }
+  expect saved.as_manager(db => put_weighing(edit db, 100, 100)) == "allowed"
+  expect saved.verdict(:curator, "mary", db => put_weighing(edit db, 100, 100)) == rule
+  expect saved.as_manager(db => put_weighing(edit db, 100, 100, manager_id: "max")) == rule
 
-  put_weighing(edit museum.db, 100, 100)
-  expect museum.as_manager(db => {
+  put_weighing(edit saved.db, 100, 100)
+  expect saved.as_manager(db => {
     _ = db.weighings.update("dodo", it => { it.made_at += 1s })
   }) == rule
 
-  expect museum.as_manager(db => db.weighings.remove("dodo")) == rule
-  expect museum.as_manager(db => {
+  expect saved.as_manager(db => db.weighings.remove("dodo")) == rule
+  expect saved.as_manager(db => {
     db.weighings.remove("dodo")
     db.specimens.remove("dodo")
   }) == "allowed"
@@ -625,9 +624,9 @@ test "a manager records a weighing, and it stays until the next" {
 
 test "a weighing is against what the specimen should weigh" {
   rule = "a weighing is against what the specimen should weigh"
-  (museum, right, remaining) = each((with_sample(), 100, 70), (with_return(), 70, 60))
-  expect museum.as_manager(db => put_weighing(edit db, right, right)) == "allowed"
-  expect museum.as_manager(db => put_weighing(edit db, right, remaining)) == rule
+  (saved, right, remaining) = each((awaiting_cut(), 100, 70), (with_return(), 70, 60))
+  expect saved.as_manager(db => put_weighing(edit db, right, right)) == "allowed"
+  expect saved.as_manager(db => put_weighing(edit db, right, remaining)) == rule
 }
 
 // Mary records a loss from the dodo, which shows that reading and note.
@@ -641,7 +640,7 @@ fn put_weighed_loss(edit db: State, lost: Int, shown: Int, reason: Str = "Dusty.
 
 // Weighs the dodo of 100 mg, and records those losses.
 fn verdict_on_weighing(reading: Int, losses: List<Int>, shown: Int, reason: Str) -> Text {
-  Museum(1).as_manager(db => {
+  Snapshot(1).as_manager(db => {
     put_weighing(edit db, reading, 100)
     for lost in losses { put_weighed_loss(edit db, lost, shown, reason) }
   })
@@ -660,15 +659,15 @@ test verdict_on_weighing {
 }
 
 test "no weighing deducts while a return waits" {
-  var museum = with_return()
-  expect museum.as_manager(db => force_loss(edit db, 5, left: 55)) == "allowed"
-  expect museum.as_manager(db => {
+  var saved = with_return()
+  expect saved.as_manager(db => force_loss(edit db, 5, left: 55)) == "allowed"
+  expect saved.as_manager(db => {
     put_weighing(edit db, 65, 70)
     put_weighed_loss(edit db, 5, 65)
   }) == "no weighing deducts while a return waits"
 
-  put_answer(edit museum.db, "mary", :withdrawn)
-  expect museum.as_manager(db => {
+  put_answer(edit saved.db, "mary", :withdrawn)
+  expect saved.as_manager(db => {
     put_weighing(edit db, 55, 60)
     put_weighed_loss(edit db, 5, 55)
   }) == "allowed"
@@ -700,9 +699,9 @@ test "a decision lists exactly those who sat" {
   expect verdict_if_altered(is_approved, it => { it.committee[2] = it.committee[0] }) == rule
   expect verdict_if_altered(is_approved, it => it.kept_seats.push("mary")) == rule
 
-  var museum = Museum(1)
-  put_vote(edit museum.db, 1, "a former curator", :abstain)
-  expect museum.as_manager(db => {
+  var saved = Snapshot(1)
+  put_vote(edit saved.db, 1, "a former curator", :abstain)
+  expect saved.as_manager(db => {
     force_decision(edit db, 1, :withdrawn)
     _ = db.requests.update(1, request => {
       if edit request.decision is some(decision) { decision.kept_seats.clear() }
@@ -720,24 +719,24 @@ test "a decision keeps its specimen's name and number" {
 test "a request is closed on the material in the ledger" {
   rule = "a request is closed on the material in the ledger"
   outcome = each(records.Outcome.declined, :withdrawn)
-  var museum = approved_by(0, out_of: 3)
-  expect museum.as_manager(db => force_decision(edit db, 2, outcome, judged_on: 100)) == "allowed"
-  expect museum.as_manager(db => force_decision(edit db, 2, outcome, judged_on: 70)) == rule
+  var saved = approved_by(0, out_of: 3)
+  expect saved.as_manager(db => force_decision(edit db, 2, outcome, judged_on: 100)) == "allowed"
+  expect saved.as_manager(db => force_decision(edit db, 2, outcome, judged_on: 70)) == rule
 
-  approve_first(edit museum.db)
-  expect museum.as_manager(db => force_decision(edit db, 2, outcome, judged_on: 70)) == "allowed"
-  expect museum.as_manager(db => force_decision(edit db, 2, outcome, judged_on: 100)) == rule
+  approve_first(edit saved.db)
+  expect saved.as_manager(db => force_decision(edit db, 2, outcome, judged_on: 70)) == "allowed"
+  expect saved.as_manager(db => force_decision(edit db, 2, outcome, judged_on: 100)) == rule
 
-  museum.db.specimens.put("dodo", dodo(200))
-  expect museum.as_manager(db => force_decision(edit db, 2, outcome, judged_on: 70)) == rule
+  saved.db.specimens.put("dodo", dodo(200))
+  expect saved.as_manager(db => force_decision(edit db, 2, outcome, judged_on: 70)) == rule
 }
 
 // Declines a request for that amount, on which the first of the curators have made these choices.
 fn may_decline(amount: Int, curator_count: Int, choices: List<Choice>) -> Bool {
-  var museum = Museum(curator_count)
-  museum.db.requests.put(1, asking_for(amount))
-  for i, choice in choices { put_vote(edit museum.db, 1, museum.curators[i], choice) }
-  verdict = museum.as_manager(db => force_decision(edit db, 1, :declined))
+  var saved = Snapshot(curator_count)
+  saved.db.requests.put(1, asking_for(amount))
+  for i, choice in choices { put_vote(edit saved.db, 1, saved.curators[i], choice) }
+  verdict = saved.as_manager(db => force_decision(edit db, 1, :declined))
   expect verdict is "allowed" | "a request is declined only if it can't pass"
   verdict == "allowed"
 }
@@ -755,15 +754,15 @@ test may_decline {
 
 test "a request isn't declined on votes that no longer count" {
   rule = "a request is declined only if it can't pass"
-  var museum = approved_by(0, out_of: 1)
-  museum.db.requests.put(1, Request { ..asking_for(30), revision: 2 })
-  expect museum.as_manager(db => force_decision(edit db, 1, :declined)) == rule
+  var saved = approved_by(0, out_of: 1)
+  saved.db.requests.put(1, Request { ..asking_for(30), revision: 2 })
+  expect saved.as_manager(db => force_decision(edit db, 1, :declined)) == rule
 
-  museum.db.requests.put(3, asking_for(90))
-  put_vote(edit museum.db, 3, "a former curator", :approve)
-  expect museum.as_manager(db => force_decision(edit db, 3, :declined)) == rule
-  put_vote(edit museum.db, 3, "a former curator", :oppose)
-  expect museum.as_manager(db => force_decision(edit db, 3, :declined)) == "allowed"
+  saved.db.requests.put(3, asking_for(90))
+  put_vote(edit saved.db, 3, "a former curator", :approve)
+  expect saved.as_manager(db => force_decision(edit db, 3, :declined)) == rule
+  put_vote(edit saved.db, 3, "a former curator", :oppose)
+  expect saved.as_manager(db => force_decision(edit db, 3, :declined)) == "allowed"
 }
 
 // ## Minutes
@@ -778,12 +777,12 @@ test "the minutes are never changed" {
     made_at: Moment.epoch(),
   }
 
-  var museum = Museum(1)
-  museum.db.minutes.put("1", entry)
+  var saved = Snapshot(1)
+  saved.db.minutes.put("1", entry)
   rule = "the minutes are never changed"
-  expect museum.as_manager(db => db.minutes.put("2", entry)) == "allowed"
-  expect museum.as_manager(db => db.minutes.put("1", Entry { ..entry, author: "Ann" })) == rule
-  expect museum.as_manager(db => db.minutes.remove("1")) == rule
+  expect saved.as_manager(db => db.minutes.put("2", entry)) == "allowed"
+  expect saved.as_manager(db => db.minutes.put("1", Entry { ..entry, author: "Ann" })) == rule
+  expect saved.as_manager(db => db.minutes.remove("1")) == rule
 }
 
 fn alter_last_entry(edit db: State, alter: fn(edit Entry)) {
@@ -792,7 +791,7 @@ fn alter_last_entry(edit db: State, alter: fn(edit Entry)) {
 
 test "an entry says who wrote it, and when" {
   field = each("author_id", "author", "made_at")
-  expect Museum(1).as_manager(db => {
+  expect Snapshot(1).as_manager(db => {
     put_entry(edit db, "mary", "erred")
     alter_last_entry(edit db, entry => match field {
       "author_id" => entry.author_id = "max"
@@ -815,19 +814,19 @@ fn Slip.make(self, edit db: State, wrong_deed: Str) {
 }
 
 test "each vote is in the minutes" {
-  (museum, slip) = (Museum(1), each(Slip.all))
-  ann = museum.curators[0]
-  expect museum.verdict(:curator, ann, db => {
+  (saved, slip) = (Snapshot(1), each(Slip.all))
+  ann = saved.curators[0]
+  expect saved.verdict(:curator, ann, db => {
     put_vote(edit db, 1, ann, :oppose)
     slip.make(edit db, wrong_deed: "voted for request 1")
   }) == "each vote is in the minutes"
 }
 
 test "an earlier entry doesn't stand for a new vote" {
-  var museum = Museum(1)
-  ann = copy museum.curators[0]
-  for choice in [Choice.approve, :oppose] { put_vote(edit museum.db, 1, ann, choice) }
-  expect museum.verdict(:curator, ann, db => {
+  var saved = Snapshot(1)
+  ann = copy saved.curators[0]
+  for choice in [Choice.approve, :oppose] { put_vote(edit saved.db, 1, ann, choice) }
+  expect saved.verdict(:curator, ann, db => {
     put_vote(edit db, 1, ann, :approve)
     db.minutes.remove("3")
   }) == "each vote is in the minutes"
@@ -850,7 +849,7 @@ test "each decision is in the minutes" {
 
 test "each cut is in the minutes" {
   slip = each(Slip.all)
-  expect with_sample().as_manager(db => {
+  expect awaiting_cut().as_manager(db => {
     put_cut(edit db, 30)
     slip.make(edit db, wrong_deed: "recorded a cut of 3 mg for request 1, or so")
   }) == "each cut is in the minutes"
@@ -858,7 +857,7 @@ test "each cut is in the minutes" {
 
 test "each loss is in the minutes" {
   slip = each(Slip.left_out, :wrong_deed, :wrong_quote)
-  expect Museum(1).as_manager(db => {
+  expect Snapshot(1).as_manager(db => {
     force_loss(edit db, 40, left: 60)
     slip.make(edit db, wrong_deed: "recorded a loss of 4 mg, leaving 60 mg of Dodo (1)")
   }) == "each loss is in the minutes"
@@ -866,7 +865,7 @@ test "each loss is in the minutes" {
 
 test "each weighing is in the minutes" {
   slip = each(Slip.left_out, :wrong_deed, :wrong_quote)
-  expect Museum(1).as_manager(db => {
+  expect Snapshot(1).as_manager(db => {
     put_weighing(edit db, 110, 100)
     slip.make(
       edit db,
@@ -885,14 +884,14 @@ test "each return and its answer are in the minutes" {
 
 test "an entry that gives no catalog number, or another one, won't do" {
   wrong = each("Dodo", "Dodo (2)")
-  (museum, kind, rule) = each(
+  (saved, kind, rule) = each(
     (approved_by(1, out_of: 1), "approval", "each decision is in the minutes"),
-    (Museum(1), "loss", "each loss is in the minutes"),
-    (Museum(1), "weighing", "each weighing is in the minutes"),
+    (Snapshot(1), "loss", "each loss is in the minutes"),
+    (Snapshot(1), "weighing", "each weighing is in the minutes"),
     (with_return(), "return", "each return and its answer are in the minutes"),
   )
 
-  expect museum.as_manager(db => {
+  expect saved.as_manager(db => {
     match kind {
       "approval" => approve_first(edit db)
       "loss" => force_loss(edit db, 40, left: 60)
@@ -906,17 +905,17 @@ test "an entry that gives no catalog number, or another one, won't do" {
 
 // Disables or enables the only curator's account, and moves their seat to match.
 fn verdict_on_seat(is_seated: Bool, deed: Str?) -> Text {
-  var museum = Museum(1), tx = saved_state.fake_tx("", Moment.epoch())
-  id = copy museum.curators[0]
+  var saved = Snapshot(1), tx = saved_state.fake_tx("", Moment.epoch())
+  id = copy saved.curators[0]
   if is_seated {
-    museum.db.curators.remove(id)
+    saved.db.curators.remove(id)
   } else {
-    tx.members = copy museum.accounts
+    tx.members = copy saved.accounts
     members.disable(edit tx, id, members.allowed_by_app(), database)
-    museum.accounts = tx.members
+    saved.accounts = tx.members
   }
 
-  museum.as_manager(db => {
+  saved.as_manager(db => {
     if is_seated { db.curators.put(id, Moment.epoch()) } else { db.curators.remove(id) }
     if deed is some(words) { put_entry(edit db, "mary", words) }
   })
@@ -932,41 +931,41 @@ test "each change to the committee is in the minutes" {
   expect verdict_on_seat(is_seated, right.replace("Curator 0", "Mary")) == rule
 }
 
-fn rename(edit db: State, user_id: Str, deed: Str, name: UserName = "Eve") {
+fn put_name(edit db: State, user_id: Str, deed: Str, name: UserName = "Eve") {
   put_entry(edit db, "mary", deed)
   db.names.put(user_id, name)
 }
 
 test "each change of name is in the minutes" {
-  (museum, rule) = (Museum(1), "each change of name is in the minutes")
-  (ann, own) = (museum.curators[0], "changed their name to Eve")
-  expect museum.as_manager(db => rename(edit db, "mary", own)) == "allowed"
-  expect museum.as_manager(db => rename(edit db, ann, "changed Curator 0's name to Eve"))
+  (saved, rule) = (Snapshot(1), "each change of name is in the minutes")
+  (ann, own) = (saved.curators[0], "changed their name to Eve")
+  expect saved.as_manager(db => put_name(edit db, "mary", own)) == "allowed"
+  expect saved.as_manager(db => put_name(edit db, ann, "changed Curator 0's name to Eve"))
     == "allowed"
-  expect museum.as_manager(db => rename(edit db, ann, own)) == rule
-  expect museum.as_manager(db => db.names.put(ann, "Eve")) == rule
-  expect museum.as_manager(db => db.names.remove(ann)) == rule
+  expect saved.as_manager(db => put_name(edit db, ann, own)) == rule
+  expect saved.as_manager(db => db.names.put(ann, "Eve")) == rule
+  expect saved.as_manager(db => db.names.remove(ann)) == rule
 }
 
-fn Museum.verdict_on_name(self, user_id: Str, name: UserName) -> Text {
+fn Snapshot.verdict_on_name(self, user_id: Str, name: UserName) -> Text {
   @as_manager(
-    db => rename(edit db, user_id, "changed {@db.name_of(user_id)}'s name to {name}", name)
+    db => put_name(edit db, user_id, "changed {@db.name_of(user_id)}'s name to {name}", name)
   )
 }
 
 test "an account isn't given another's name" {
-  var museum = Museum(2)
-  (ann, bo) = (copy museum.curators[0], copy museum.curators[1])
-  museum.db.names.put(ann, "Ann")
-  museum.db.names.put("a withdrawn invitee", "Di")
-  expect museum.verdict_on_name(bo, " ANN") == "an account isn't given another's name"
-  expect museum.verdict_on_name(bo, "Di") == "allowed"
+  var saved = Snapshot(2)
+  (ann, bo) = (copy saved.curators[0], copy saved.curators[1])
+  saved.db.names.put(ann, "Ann")
+  saved.db.names.put("a withdrawn invitee", "Di")
+  expect saved.verdict_on_name(bo, " ANN") == "an account isn't given another's name"
+  expect saved.verdict_on_name(bo, "Di") == "allowed"
 
-  museum.db.names.put(bo, "Ann")
-  expect museum.verdict_on_name(bo, " ANN") == "allowed"
+  saved.db.names.put(bo, "Ann")
+  expect saved.verdict_on_name(bo, " ANN") == "allowed"
 }
 
 test "a new name reads as it's spelled" {
-  (museum, name) = (Museum(1), each("\u{202e}Curator 0", "\u{3164}"))
-  expect museum.verdict_on_name(museum.curators[0], name) == "a new name reads as it's spelled"
+  (saved, name) = (Snapshot(1), each("\u{202e}Curator 0", "\u{3164}"))
+  expect saved.verdict_on_name(saved.curators[0], name) == "a new name reads as it's spelled"
 }
