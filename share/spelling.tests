@@ -68,7 +68,7 @@ test "the kind of dash doesn't make a catalog number a new one" {
   }
 }
 
-test "a letter, a digit or another mark does" {
+test "adding a letter, a digit or a visible mark makes a catalog number a new one" {
   var keys = Set<Text>()
   marks = "abcdefghijklmnopqrstuvwxyzé0123456789-./:_,+#()"
   for char in marks.chars { expect keys.add(catalog_key("12{char}4")) }

@@ -32,7 +32,7 @@ test "decisions are listed newest first, each with what it left" with test_tabs 
   })
 }
 
-test "the spreadsheet has the same rows, runs no formula, and isn't for visitors" {
+test "the spreadsheet has a row for each decision, runs no formula, and isn't for visitors" {
   play(() => {
     museum = with_history()
     museum.manager.send(cutting(2, 160))

@@ -88,7 +88,7 @@ fn Question.put(self, museum: Museum) -> BrowserTab {
 
 fn entry_count(museum: Museum) -> Int { museum.bo.send(Server.minutes.latest(none)).minutes.size }
 
-test "whatever the question, leaving only raises an alarm between agreeing and the answer" {
+test "whatever the question, leaving the site only raises an alarm between agreeing and the answer" {
   set_time_limit(2m)
   (question, moment) = (each(Question.all), each("asking", "unanswered", "answered"))
   play(() => {
@@ -104,7 +104,7 @@ test "whatever the question, leaving only raises an alarm between agreeing and t
   })
 }
 
-test "nor does leaving when Finalize asks again, since what was agreed to has changed" {
+test "leaving the site raises no alarm when Finalize asks again after a change" {
   play(() => {
     museum = with_sample(100)
     tab = Question.finalize.put(museum)

@@ -61,7 +61,7 @@ test "a weighing only sends mail if its loss raises a bar" {
   })
 }
 
-test "a loss sends the same mail, and only about a bar that it raises" {
+test "a loss only sends mail about a request whose bar it raises" {
   play(() => {
     museum = Museum()
     _ = (backed(museum, 300, votes: 2), backed(museum, 10, votes: 0))
@@ -159,7 +159,7 @@ test "a curator who is taken off is mailed once, even if they're disabled or sea
   })
 }
 
-test "one who never accepted their invitation isn't" {
+test "a curator who never accepted their invitation isn't mailed about being taken off" {
   play(() => {
     manager = signed_in("manager")
     manager.send(Server.people.invite("cy", "cy@example.com", :curator))

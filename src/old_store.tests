@@ -41,7 +41,7 @@ fn old_museum(journal: [u8]) -> Museum {
   Museum { manager, ann: signed_in("ann"), bo: signed_in("bo"), cy: signed_in("cy"), dodo }
 }
 
-test "an old store has the same material, and the same bars raised" {
+test "a store from before cuts were recorded keeps its material and its raised bars" {
   play(() => {
     museum = old_museum(before_cuts)
     waiting = museum.ann.send(Server.requests.docket()).waiting

@@ -38,7 +38,7 @@ test "a manager records a specimen, corrects it and deletes it" with test_tabs {
   })
 }
 
-test "a mistake in the form is explained, and nothing is saved" with test_tabs {
+test "a mistake in a specimen's form is explained, and nothing is saved" with test_tabs {
   play(() => {
     manager = signed_in("manager")
     _ = recorded(manager, "Dodo", 100)
@@ -139,7 +139,7 @@ test "former numbers are listed oldest first, and a new spelling isn't a new num
   })
 }
 
-test "one that's given up before any sample is free for another" {
+test "a number that's given up while the ledger is empty is free for another specimen" {
   play(() => {
     museum = Museum()
     relabel(museum.manager, museum.dodo, "Dodo", "D 1")
@@ -169,7 +169,7 @@ test "an edit can still be saved if material is deducted while the amount is bei
   })
 }
 
-test "the form warns of a change that sets votes aside, and each request's history gives it"
+test "a specimen's form warns of a change that sets votes aside, and each request's history gives it"
     with test_tabs {
   play(() => {
     museum = Museum()

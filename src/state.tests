@@ -184,7 +184,7 @@ test "changing a specimen sets votes aside" {
   expect saved.as_manager(db => correct(edit db, original, [1])) == "allowed"
 }
 
-test "only its collection and description can change under the votes" {
+test "only a specimen's collection and description can change under the votes" {
   (saved, rule) = (Snapshot(1), "changing a specimen sets votes aside")
   details = dodo(100).details
   (changed, verdict) = each(
@@ -882,7 +882,7 @@ test "each return and its answer are in the minutes" {
   }) == "each return and its answer are in the minutes"
 }
 
-test "an entry that gives no catalog number, or another one, won't do" {
+test "an entry in the minutes has to give its specimen's own catalog number" {
   wrong = each("Dodo", "Dodo (2)")
   (saved, kind, rule) = each(
     (approved_by(1, out_of: 1), "approval", "each decision is in the minutes"),

@@ -225,8 +225,9 @@ test "an approval, an abstention and an objection each have their own mark" with
   })
 }
 
-test "the row has a mark for each line of the roll call that counts, of its kind" (seed: u32)
-    with test_tabs {
+test "the row of votes has a mark for each line of the roll call that counts, of its kind" (
+  seed: u32,
+) with test_tabs {
   set_time_limit(2m)
   play(() => {
     Museum { manager, ann, bo, cy, dodo } = Museum()

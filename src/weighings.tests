@@ -100,7 +100,7 @@ test "a low reading is refused while a return waits, so a mistyped cut isn't ded
   })
 }
 
-test "other readings are saved while a return waits, and a low one is once it's confirmed" {
+test "while a return waits, only a low reading has to wait for it to be confirmed" {
   play(() => {
     museum = Museum()
     Museum { manager, ann, .. } = museum
@@ -153,7 +153,7 @@ test "a reading that's short by more than remains is refused" {
   })
 }
 
-test "nothing is saved if it should weigh something else than the manager saw" {
+test "a weighing isn't saved if the specimen should weigh something else than its manager saw" {
   play(() => {
     museum = with_sample(100)
     Museum { manager, ann, .. } = museum
@@ -210,7 +210,7 @@ test "only a manager records a weighing, of 0 mg or more" {
   })
 }
 
-test "the longest note is kept whole" {
+test "a weighing's longest note is kept whole" {
   play(() => {
     (museum, note) = (Museum(), "é".repeat(2_000))
     museum.manager.send(weighing(museum, 990, note: note))
@@ -287,7 +287,8 @@ test "a manager is warned before a weighing's loss, as before any other" with te
   })
 }
 
-test "a manager whose figure changes before they agree is told to look again" with test_tabs {
+test "a manager whose figure changes before they agree to a weighing is told to look again"
+    with test_tabs {
   is_asking = each(true, false)
   play(() => {
     museum = Museum()
@@ -309,7 +310,7 @@ test "a manager whose figure changes before they agree is told to look again" wi
   })
 }
 
-test "so is one whose weighing is overtaken on its way" with test_tabs {
+test "a manager whose weighing is overtaken on its way is told to look again" with test_tabs {
   reading = each("980", "1,000")
   play(() => {
     (museum, (max, _)) = (Museum(), invited("max", :manager))
@@ -324,7 +325,8 @@ test "so is one whose weighing is overtaken on its way" with test_tabs {
   })
 }
 
-test "the form explains a reading that it refuses, and takes one of 0 mg" with test_tabs {
+test "the form for a weighing explains a reading that it refuses, and takes one of 0 mg"
+    with test_tabs {
   play(() => {
     museum = with_sample(400)
     tab = begin_weighing(museum, "")
@@ -351,7 +353,7 @@ test "the form explains a reading that it refuses, and takes one of 0 mg" with t
   })
 }
 
-test "the form names the returns to settle, and doesn't ask about a loss that it can't record"
+test "the form for a weighing names the returns to settle, and asks about no loss meanwhile"
     with test_tabs {
   play(() => {
     museum = Museum()
@@ -400,7 +402,8 @@ fn dates_on(tab: BrowserTab) -> List<Text> {
   tab.texts(css("tbody td")).chunks(7).map(cells => "{cells[0].cut(' ').0}: {cells[6]}")
 }
 
-test "the list gives each specimen's last weighing, and is sorted by its date" with test_tabs {
+test "the list of specimens gives each one's last weighing, and is sorted by its date"
+    with test_tabs {
   play(() => {
     museum = Museum()
     Museum { manager, ann, .. } = museum
