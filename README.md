@@ -85,7 +85,7 @@ These are tested on chosen cases:
 - That visitors see nothing, and that only managers see email addresses or change accounts. Everyone who signs in reads all of the app's own tables, so none is a private one.
 - That the question which a manager agrees to says what their finalizing, loss, weighing or excess then does, and that a curator is told whose votes a return sets aside.
 - That leaving the site at a question raises no alarm, and that leaving after agreeing, with no answer, does.
-- That a store from before cuts were recorded opens, and its approvals count as cut exactly. test/old_store has one, test/store_with_loss has one from before weighings, and test/store_with_namesakes has names and numbers that would now be refused.
+- That a store from before cuts were recorded opens, and its approvals count as cut exactly. test/old_stores has one, another from before weighings, and a third with names and numbers that would now be refused.
 - Invitations, the minutes' other entries, the emails, and all that the screens show.
 
 ## Reading it

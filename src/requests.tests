@@ -2,9 +2,13 @@ import calls { Seen }
 import random
 import test_tabs { BrowserTab, css }
 import server/scenarios
-import ./helpers { change_amount, described, entered, invited, numbered, recorded, signed_in }
+import ./helpers {
+  Museum, backed, change_amount, described, entered, invited, numbered, recorded, signed_in,
+}
+import ./ledger
 import ./main { play }
 import ./records { SpecimenDetails }
+import ./returns
 import ./specimens
 
 with scenarios
@@ -162,6 +166,38 @@ test "in any register, a whole number picks its specimen, and no match is left o
       expect Set.of(listed).size == listed.size and listed.all(it => matches.has(it))
       expect tab.has_text(css(".entry"), "Only {listed.size} of {matches.size} matches")
         == (listed.size < matches.size)
+    }
+  })
+}
+
+test "a request that's still open can only be withdrawn, and that takes a reason" with test_tabs {
+  play(() => {
+    museum = Museum()
+    tab = museum.manager.open_tab("/requests/{backed(museum, 100, votes: 1)}")
+    expect not tab.is_visible("Finalize") and not tab.is_visible("Decline")
+    tab.click("Withdraw")
+    tab.click("Withdraw request")
+    expect tab.is_visible("Say why, in up to 2,000 characters.")
+    tab.type("Reason", "The grant fell through.")
+    tab.click("Withdraw request")
+
+    later = museum.cy.open_tab("/requests/1")
+    expect later.is_visible("The grant fell through.") and not later.is_visible("Cast my vote")
+  })
+}
+
+test "the largest amounts and a long name fit on a phone" with test_tabs {
+  play(() => {
+    manager = Museum().manager
+    id = recorded(manager, "W".repeat(37), 1_000_000_000_000)
+    tab = manager.open_tab("/requests/{entered(manager, id, 499_999_999_999.99)}")
+    expect tab.texts(css(".stats dd"))[4..] == ["500,000,000,000.01 mg", "50%"]
+    manager.send(Server.ledger.record_loss(id, 999_999_999_999.99, "W".repeat(2_000)))
+    _ = manager.send(Server.returns.enter(id, 1, 999_999_999_999.99, "W".repeat(2_000)))
+    tab.resize(360, 740)
+    for path in [Text("/"), "/requests/1", "/specimens", "/specimens/{id}", "/minutes"] {
+      tab.visit(path)
+      expect not tab.overflows_horizontally(css("main"))
     }
   })
 }

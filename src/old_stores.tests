@@ -1,12 +1,5 @@
-// test/old_store has a store that was written, in a scene, by the last build that didn't record
-// cuts. It has `Museum()`, in which request 1 took 300 mg while request 2 waited for 250 mg with
-// two approvals. Request 3, for 600 mg, was entered afterward.
-//
-// test/store_with_loss has one by the last build that didn't record weighings. Its dodo has lost
-// 100 mg, and its spare journal was the same as the other's.
-//
-// test/store_with_namesakes has one by the last build that took U+2800 and U+202E for ordinary
-// characters. Its tests below give its names, numbers, ledger and minutes.
+// Data that earlier builds saved still opens. test/old_stores has the journal of each store, which
+// that build wrote in a scene, and the spare journal, which was the same for all of them.
 import test_tabs { css }
 import server/scenarios { day, kill, start, wait, write_file }
 import ./account
@@ -22,10 +15,19 @@ import ./specimens
 
 with scenarios
 
-const before_cuts: [u8] = embed "../test/old_store/state.0"
-const before_weighings: [u8] = embed "../test/store_with_loss/state.0"
-const with_namesakes: [u8] = embed "../test/store_with_namesakes/state.0"
-const spare_journal: [u8] = embed "../test/old_store/state.1"
+// By the last build that didn't record cuts. It has `Museum()`, in which request 1 took 300 mg
+// while request 2 waited for 250 mg with two approvals. Request 3, for 600 mg, was entered
+// afterward.
+const before_cuts: [u8] = embed "../test/old_stores/before_cuts.journal"
+
+// By the last build that didn't record weighings. Its dodo has lost 100 mg.
+const before_weighings: [u8] = embed "../test/old_stores/before_weighings.journal"
+
+// By the last build that took U+2800 and U+202E for ordinary characters. Its tests below give its
+// names, numbers, ledger and minutes.
+const with_namesakes: [u8] = embed "../test/old_stores/with_namesakes.journal"
+
+const spare_journal: [u8] = embed "../test/old_stores/spare.journal"
 
 // Starts the server again, on that store.
 fn old_museum(journal: [u8]) -> Museum {
