@@ -258,6 +258,11 @@ pub fn last_minutes(reader: TestClient, count: Size) -> List<Text> {
   entries.map(it => "{it.author} {it.deed}" + if it.quote == "" { "" } else { ": {it.quote}" })
 }
 
+// The subjects of the mails that they've been sent since then, in alphabetical order.
+pub fn subjects_to(name: Str, since: Checkpoint) -> List<Text> {
+  since.outgoing_calls("MAIL {name}@example.com").map(it => it.header("subject")).sorted()
+}
+
 // What the dodo's screen says that it should weigh.
 pub fn weight(museum: Museum) -> Text {
   sentence = museum.cy.open_tab("/specimens/{museum.dodo}").texts(css(".weight strong")).join("")

@@ -1,11 +1,13 @@
-import server/scenarios { Checkpoint, checkpoint, last_as_reply, wait }
-import ../share/material { Mass }
+import server/scenarios { Checkpoint, checkpoint, kill, last_as_reply, set_peer, start, wait }
+import ../share/material { Amount, Mass }
 import ./helpers {
   Museum, amend, approve_by, backed, change_amount, confirming, cutting, entered, finalizing,
-  give_role, id_of, invited, losing, returned, signed_in, vote, weighing,
+  give_role, id_of, invited, losing, returned, signed_in, subjects_to, vote, weighing, with_sample,
+  withdrawing,
 }
 import ./main { play }
 import ./people
+import ./returns
 
 with scenarios
 
@@ -174,5 +176,40 @@ test "a curator who never accepted their invitation isn't mailed about being tak
 
     manager.send(removal)
     expect mail_counts(since) == [0, 0, new_invitations, 0]
+  })
+}
+
+// Leaves mail of every kind in the queues, some of which is no longer called for.
+fn queue_mail_in_outage() {
+  museum = with_sample(100)
+  manager = museum.manager
+  wait(1m)
+  set_peer("smtp", :down)
+  manager.send(cutting(1, 130))
+  for amount in [Amount(50), 60] { _ = entered(manager, museum.dodo, amount) }
+  manager.send(withdrawing(3))
+  for _ in 1..=2 { _ = returned(museum, 10, against: 1) }
+  manager.send(Server.returns.withdraw(2, "No."))
+  give_role(manager, "cy", :observer)
+  wait(1m)
+}
+
+test "mail that's queued in an outage goes after a restart, if it's still called for" {
+  play(() => {
+    queue_mail_in_outage()
+    kill()
+    set_peer("smtp", :ok)
+    since = checkpoint()
+    start([])
+    wait(1h)
+    for name in ["ann", "bo"] {
+      expect subjects_to(name, since) == [
+        "Request 1 was cut beyond its approval",
+        "Request 2 needs your vote",
+        "Return 1 is waiting for a curator",
+      ]
+    }
+
+    expect subjects_to("cy", since) == ["You were taken off the committee"]
   })
 }

@@ -1,11 +1,11 @@
 // Data that earlier builds saved still opens. test/old_stores has the journal of each store, which
 // that build wrote in a scene, and the spare journal, which was the same for all of them.
 import test_tabs { css }
-import server/scenarios { day, kill, start, wait, write_file }
+import server/scenarios { checkpoint, day, kill, start, wait, write_file }
 import ./account
 import ./helpers {
   Museum, amend, confirming, cutting, lines_on, relabel, remaining, rename, returned, signed_in,
-  vote, weighed, weighing, weight,
+  subjects_to, vote, weighed, weighing, weight,
 }
 import ./ledger
 import ./main { play }
@@ -26,6 +26,10 @@ const before_weighings: [u8] = embed "../test/old_stores/before_weighings.journa
 // By the last build that took U+2800 and U+202E for ordinary characters. Its tests below give its
 // names, numbers, ledger and minutes.
 const with_namesakes: [u8] = embed "../test/old_stores/with_namesakes.journal"
+
+// By the last build whose queues all held one type of notice. It has what `queue_mail_in_outage`
+// leaves, in notices.tests.
+const with_queued_mail: [u8] = embed "../test/old_stores/with_queued_mail.journal"
 
 const spare_journal: [u8] = embed "../test/old_stores/spare.journal"
 
@@ -151,5 +155,21 @@ test "a weighing that deducted while a return waited keeps its line, and old ent
       "entered return 1, of 100 mg to Dodo, against line 1 of its ledger",
       "recorded a loss of 100 mg, leaving 900 mg of Dodo",
     ]
+  })
+}
+
+test "mail that an earlier build queued still goes after an upgrade" {
+  play(() => {
+    since = checkpoint()
+    _ = old_museum(with_queued_mail)
+    for name in ["ann", "bo"] {
+      expect subjects_to(name, since) == [
+        "Request 1 was cut beyond its approval",
+        "Request 2 needs your vote",
+        "Return 1 is waiting for a curator",
+      ]
+    }
+
+    expect subjects_to("cy", since) == ["You were taken off the committee"]
   })
 }
