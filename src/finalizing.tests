@@ -4,9 +4,10 @@ import server/scenarios { becomes_true, wait }
 import ../share/material { mg }
 import ./helpers {
   Museum, approve_by, backed, change_amount, entered, finalizing, invited, recorded, remaining,
-  withdrawing,
+  vote, withdrawing,
 }
 import ./main { play }
+import ./requests
 import ./specimens
 
 with scenarios, test_tabs
@@ -92,6 +93,33 @@ test "a manager who agreed to leave 600 mg is asked again before the last of it 
     expect slow.has_text(css("dialog"), "This leaves 0 mg, 0% of the original.")
     slow.click("Approve and deduct")
     expect remaining(museum) == 0
+  })
+}
+
+test "Finalize's question goes if the request loses its votes while that's open" {
+  play(() => {
+    museum = Museum()
+    tab = museum.manager.open_tab("/requests/{backed(museum, 100, votes: 2)}")
+    tab.click("Finalize")
+    expect tab.is_visible("Approve request 1?")
+    vote(museum.bo, 1, :oppose)
+    expect becomes_true(15s, () => tab.count(css("dialog")) == 0)
+    expect tab.has_text(
+      css("body"),
+      "This page changed before you could answer “Approve request 1?”",
+    )
+    expect museum.ann.send(Server.requests.one(1)).decision is none and remaining(museum) == 1_000
+  })
+}
+
+test "Finalize asks nothing, and sends nothing, if the votes went just before it was pressed" {
+  play(() => {
+    museum = Museum()
+    tab = museum.manager.open_tab("/requests/{backed(museum, 100, votes: 2)}")
+    vote(museum.bo, 1, :oppose)
+    tab.click("Finalize")
+    expect tab.has_text(css("body"), "Something has just changed. Look again before you finalize.")
+    expect tab.count(css("dialog")) == 0 and remaining(museum) == 1_000
   })
 }
 

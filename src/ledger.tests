@@ -154,3 +154,15 @@ test "a loss that's too large, or that the manager thinks better of, isn't recor
     expect not tab.is_visible("Delete") and not tab.is_visible("Record a loss")
   })
 }
+
+test "a loss that no longer fits once it's agreed to is left for the server to refuse"
+    with test_tabs {
+  play(() => {
+    museum = Museum()
+    tab = begin_loss(museum, "600")
+    museum.manager.send(losing(museum, 500))
+    tab.click("Record and deduct")
+    expect tab.texts(css(".field-error")) == ["That's more than the 500 mg that remains."]
+    expect remaining(museum) == 500
+  })
+}

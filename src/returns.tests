@@ -1,8 +1,8 @@
 import test_tabs { css }
 import server/scenarios { kill, start }
 import ./helpers {
-  Museum, backed, confirming, cutting, declining, finalizing, give_role, invited, last_minutes,
-  lines_on, losing, race, remaining, returned, score, vote, weight, with_sample,
+  Museum, backed, confirming, cutting, declining, entered, finalizing, give_role, invited,
+  last_minutes, lines_on, losing, race, remaining, returned, score, vote, weight, with_sample,
 }
 import ./main { play }
 import ./requests
@@ -231,5 +231,39 @@ test "a manager enters a return from the ledger, and each person gets just their
     office.type("Reason", "It was right.")
     office.click("Withdraw the return")
     expect weight(museum) == "495 mg" and office.count(css(".returns")) == 0
+  })
+}
+
+test "the form for a weighing names the waiting returns, and a return's question its requests"
+    with test_tabs {
+  play(() => {
+    museum = Museum()
+    Museum { manager, ann, dodo, .. } = museum
+    manager.send(losing(museum, 400))
+    for amount in [Amount(200), 250] { _ = entered(manager, dodo, amount) }
+    for amount in [Amount(10), 390] { _ = returned(museum, amount, against: 1) }
+    office = manager.open_tab("/specimens/{dodo}")
+    office.click("Record a weighing")
+    expect office.texts(css("dialog .alert"))
+      == ["A low reading can't be saved while returns 1 and 2 are waiting. Settle them first."]
+
+    tab = ann.open_tab("/specimens/{dodo}")
+    tab.click("Confirm return 2")
+    expect tab.is_visible(
+      "This adds 390 mg to what remains of Dodo. It lowers the bar on requests 1 and 2, where the votes are set aside and the committee is asked again. It can't be undone."
+    )
+
+    tab.click("Cancel")
+    tab.click("Confirm return 1")
+    expect tab.is_visible(
+      "This adds 10 mg to what remains of Dodo. No votes are set aside. It can't be undone."
+    )
+
+    // The page lists requests as its reader's language does, which here adds a comma.
+    tab.click("Cancel")
+    _ = entered(manager, dodo, 300)
+    tab.click("Confirm return 2")
+    expect tab.has_text(css("dialog"), "It lowers the bar on requests 1, 2, and 3, where")
+    expect remaining(museum) == 600
   })
 }

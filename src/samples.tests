@@ -123,3 +123,18 @@ test "a manager finds a sample that awaits its cut, and is warned before an exce
     }
   })
 }
+
+test "an excess that's more than remains is refused in the form, with no question" with test_tabs {
+  play(() => {
+    museum = with_sample(100)
+    earlier = last_minutes(museum.ann, 1)
+    tab = museum.manager.open_tab("/requests/1")
+    tab.click("Record the cut")
+    tab.type("Came off (mg)", "1,000.01")
+    tab.type("Reason, if it differs", "The saw.")
+    tab.click("Record")
+    expect tab.texts(css(".field-error")) == ["That would deduct more than remains."]
+    expect not tab.is_visible("Record and deduct")
+    expect remaining(museum) == 900 and last_minutes(museum.ann, 1) == earlier
+  })
+}

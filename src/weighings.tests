@@ -373,6 +373,21 @@ test "the form for a weighing names the returns to settle, and asks about no los
   })
 }
 
+test "a low reading isn't sent if a return came to wait while its question was open"
+    with test_tabs {
+  play(() => {
+    museum = with_sample(100)
+    tab = begin_weighing(museum, "990")
+    tab.click("Record")
+    museum.manager.send(cutting(1, 0))                  // It should still weigh 1,000 mg.
+    tab.set_network(:late_request(5s), optional: true)  // A save would arrive after the confirming.
+    tab.click("Record and deduct")
+    museum.ann.send(confirming(1))
+    wait(45s)
+    expect tab.texts(css(".field-error")) == [return_1_waits] and books(museum) == (1_000, 1_000)
+  })
+}
+
 test "the screen says that a high reading added nothing, until the books are put right"
     with test_tabs {
   play(() => {
