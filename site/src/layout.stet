@@ -1,4 +1,4 @@
-// The frame around the screens.
+// The frame around the screens, and the parts that their forms share.
 import avatar { Avatar }
 import icons { Icon }
 import router
@@ -73,4 +73,14 @@ pub view Field(label: Str, ...input) {<div><label>{label} <input .../></label></
 
 pub view LongField(label: Str, ...textarea) {
   <div><label>{label} <textarea rows="3" ...></textarea></label></div>
+}
+
+// Ends a form that can be canceled. `verb` is on the button that sends it.
+pub view FormFooter(verb: Str, is_destructive: Bool = false, on.cancel) {
+  <footer>
+    <button type="button" on.click={on.cancel()}>"Cancel"</button>
+    <button class={if is_destructive { "danger" } else { "primary" }}>
+      {verb}
+    </button>
+  </footer>
 }

@@ -7,7 +7,7 @@ import ../../src/returns
 import ../../src/samples
 import ../../src/summary { Summary }
 import ./finalizing
-import ./layout { Field, LongField }
+import ./layout { Field, FormFooter, LongField }
 
 pub view LossDialog(specimen_id: Text, on.close) {
   fn record(amount: Amount, reason: Reason) {
@@ -25,7 +25,7 @@ pub view LossDialog(specimen_id: Text, on.close) {
       </p>
       <Field label="Lost (mg)" name="amount" inputmode="decimal" required autofocus/>
       <LongField label="Reason" name="reason" required/>
-      <Buttons verb="Record" on.cancel={on.close()}/>
+      <FormFooter verb="Record" on.cancel={on.close()}/>
     </form>
   </Dialog>
 }
@@ -53,7 +53,7 @@ pub view CutDialog(request: Summary, on.close) {
       </p>
       <Field label="Came off (mg)" name="amount" inputmode="decimal" required autofocus/>
       <LongField label="Reason, if it differs" name="reason"/>
-      <Buttons verb="Record" on.cancel={on.close()}/>
+      <FormFooter verb="Record" on.cancel={on.close()}/>
     </form>
   </Dialog>
 }
@@ -73,14 +73,7 @@ pub view ReturnDialog(specimen_id: Text, against: Int, returnable: Mass, on.clos
       </p>
       <Field label="Returned (mg)" name="amount" inputmode="decimal" required autofocus/>
       <LongField label="Reason" name="reason" required/>
-      <Buttons verb="Put it to the curators" on.cancel={on.close()}/>
+      <FormFooter verb="Put it to the curators" on.cancel={on.close()}/>
     </form>
   </Dialog>
-}
-
-pub view Buttons(verb: Str, on.cancel) {
-  <footer>
-    <button type="button" on.click={on.cancel()}>"Cancel"</button>
-    <button class="primary">{verb}</button>
-  </footer>
 }

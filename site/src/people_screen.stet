@@ -7,7 +7,7 @@ import widgets/menus { Menu, MenuItem }
 import widgets/toasts
 import ../../src/people { Person }
 import ../../src/roles { Role }
-import ./layout { Field, Shell }
+import ./layout { Field, FormFooter, Shell }
 
 view PeopleScreen() at "/people" in Shell {
   live everyone = await Server.people.list()
@@ -121,10 +121,7 @@ view InvitationDialog(on.close) {
         </select>
       </label>
       <p class="muted">{role_hint(@role)}</p>
-      <footer>
-        <button type="button" on.click={on.close()}>"Cancel"</button>
-        <button class="primary">"Invite"</button>
-      </footer>
+      <FormFooter verb="Invite" on.cancel={on.close()}/>
     </form>
   </dialog.Dialog>
 }

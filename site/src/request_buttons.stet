@@ -4,12 +4,12 @@ import widgets/dialog { Dialog }
 import ../../src/decisions { Terms }
 import ../../src/summary { Summary }
 import ./finalizing
-import ./layout { LongField }
+import ./layout { FormFooter, LongField }
 import ./request_forms { RequestEditor }
 
 type Task = editing | declining | withdrawing
 
-pub view ManagerButtons(request: Summary) {
+pub view RequestButtons(request: Summary) {
   live decision = calls.deciding_on(finalizing.terms_of(request))
   live batch = calls.deciding_on<List<Terms>>([finalizing.terms_of(request)])
   var open: Task? = none
@@ -58,8 +58,5 @@ view ClosingFields(verb: Str, number: Int, label: Str, on.cancel) {
   <h2>"{verb} request {number}?"</h2>
   <p class="muted">"This ends the vote, and takes no material. It can't be undone."</p>
   <LongField label={label} name="note"/>
-  <footer>
-    <button type="button" on.click={on.cancel()}>"Cancel"</button>
-    <button class="danger">"{verb} request"</button>
-  </footer>
+  <FormFooter verb="{verb} request" is_destructive={true} on.cancel={on.cancel()}/>
 }

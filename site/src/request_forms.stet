@@ -11,7 +11,7 @@ import ../../src/records { Proposal }
 import ../../src/requests
 import ../../src/specimens { ListedSpecimen }
 import ../../src/summary { Summary }
-import ./layout { Field, LongField, Shell }
+import ./layout { Field, FormFooter, LongField, Shell }
 import ./request_list { Measures }
 
 view NewRequestScreen(edit specimen: Text = "") at "/new-request" in Shell {
@@ -42,10 +42,7 @@ view NewRequestScreen(edit specimen: Text = "") at "/new-request" in Shell {
         <button type="button" class="link" on.click={@specimen = ""}>"Choose another"</button>
       </div>
       <ProposalFields proposal={edit @draft} stock={listed.stock} curators={@curators}/>
-      <footer>
-        <button type="button" on.click={router.push("/")}>"Cancel"</button>
-        <button class="primary">"Put it to the curators"</button>
-      </footer>
+      <FormFooter verb="Put it to the curators" on.cancel={router.push("/")}/>
     } else {
       <SpecimenPicker register={@register} on.pick={@specimen = value}/>
     }
@@ -123,10 +120,7 @@ pub view RequestEditor(request: Summary, on.close) {
         stock={request.standing.stock}
         curators={request.standing.tally.curators}
       />
-      <footer>
-        <button type="button" on.click={on.close()}>"Cancel"</button>
-        <button class="primary">"Save"</button>
-      </footer>
+      <FormFooter verb="Save" on.cancel={on.close()}/>
     </form>
   </Dialog>
 }

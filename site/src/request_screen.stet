@@ -10,7 +10,7 @@ import ../../src/votes { Question }
 import ./gauge { Gauge }
 import ./layout { Shell }
 import ./minutes_screen { PageLinks, Timeline }
-import ./request_buttons { ManagerButtons }
+import ./request_buttons { RequestButtons }
 import ./roll_call { VoteForm, Voters }
 import ./sample_views { SampleSection }
 import ./standing { ProspectBadge, Seats, votes_text }
@@ -34,14 +34,14 @@ view RequestScreen(number: Int, before: Text? = none) at "/requests/{number}" in
       </p>
       if @request.relabeled_as is some(label) { <p>"The specimen is now {label}."</p> }
     </hgroup>
-    if @me.may_manage and @request.decision is none { <ManagerButtons request={@request}/> }
+    if @me.may_manage and @request.decision is none { <RequestButtons request={@request}/> }
   </header>
   if @request.decision is some(decision) {
     <DecisionNotice decision={decision}/>
   } else if @request.is_bar_raised {
     <RaisedNotice is_out_of_reach={@request.standing.bar() is none}/>
   }
-  <Material request={@request}/>
+  <RequestFigures request={@request}/>
   <div class="with-aside">
     <div>
       if @sample is some(sample) {
@@ -105,7 +105,7 @@ view RaisedNotice(is_out_of_reach: Bool) {
   </p>
 }
 
-view Material(request: Summary) {
+view RequestFigures(request: Summary) {
   live stock = request.standing.stock
   live amount = request.standing.amount
   live is_taken = request.decision?.verdict == :approved

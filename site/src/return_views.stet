@@ -7,8 +7,7 @@ import ../../src/account { Me }
 import ../../src/records { Reason }
 import ../../src/returns { ShownReturn }
 import ./finalizing { named }
-import ./layout { LongField }
-import ./ledger_forms { Buttons }
+import ./layout { FormFooter, LongField }
 
 pub view WaitingReturns(returns: List<ShownReturn>, me: Me) {
   if not returns.is_empty() {
@@ -100,7 +99,7 @@ view Answers(row: ShownReturn, is_curator: Bool) {
         <h2>"{@verb} return {row.number}?"</h2>
         <p class="muted">"What remains stays as it is. The first answer is final."</p>
         <LongField label="Reason" name="note" required autofocus/>
-        <Buttons verb="{@verb} the return" on.cancel={@is_refusing = false}/>
+        <FormFooter verb="{@verb} the return" on.cancel={@is_refusing = false}/>
       </form>
     </Dialog>
   }

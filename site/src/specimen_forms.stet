@@ -5,7 +5,7 @@ import widgets/dialog { Dialog }
 import ../../share/material { mg }
 import ../../src/records { SpecimenDetails }
 import ../../src/specimens { SpecimenFile }
-import ./layout { Field, LongField }
+import ./layout { Field, FormFooter, LongField }
 
 pub view NewSpecimenDialog(on.close) {
   var draft = Draft<SpecimenDetails>.blank()
@@ -21,10 +21,7 @@ pub view NewSpecimenDialog(on.close) {
     >
       <h2>"Record a specimen"</h2>
       <SpecimenFields specimen={edit @draft}/>
-      <footer>
-        <button type="button" on.click={on.close()}>"Cancel"</button>
-        <button class="primary">"Record"</button>
-      </footer>
+      <FormFooter verb="Record" on.cancel={on.close()}/>
     </form>
   </Dialog>
 }
@@ -71,10 +68,7 @@ pub view SpecimenEditor(file: SpecimenFile, on.close) {
           "Changing the name or the catalog number sets aside the votes on its waiting requests."
         </p>
       }
-      <footer>
-        <button type="button" on.click={on.close()}>"Cancel"</button>
-        <button class="primary">"Save"</button>
-      </footer>
+      <FormFooter verb="Save" on.cancel={on.close()}/>
     </form>
   </Dialog>
 }

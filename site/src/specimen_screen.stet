@@ -35,10 +35,10 @@ view SpecimenScreen(id: Text) at "/specimens/{id}" in Shell {
       <p>"{@specimen.catalog_number} · {@specimen.collection}"</p>
       if not @file.former_numbers.is_empty() { <p>"Formerly {@file.former_numbers.join(", ")}"</p> }
     </hgroup>
-    if @me.may_manage { <ManagerButtons file={@file} book={@book}/> }
+    if @me.may_manage { <SpecimenButtons file={@file} book={@book}/> }
   </header>
   if not @specimen.description.is_blank() { <p class="prose">{@specimen.description}</p> }
-  <Material stock={@file.stock} waiting={@waiting} book={@book}/>
+  <SpecimenFigures stock={@file.stock} waiting={@waiting} book={@book}/>
   <section>
     <header>
       <h2>"Waiting requests"</h2>
@@ -70,7 +70,7 @@ view SpecimenScreen(id: Text) at "/specimens/{id}" in Shell {
   }
 }
 
-view Material(stock: Stock, waiting: List<Summary>, book: Ledger) {
+view SpecimenFigures(stock: Stock, waiting: List<Summary>, book: Ledger) {
   live asked = waiting.sum(request => request.proposal.amount)
 
   <div class="card stack">
@@ -97,7 +97,7 @@ view Material(stock: Stock, waiting: List<Summary>, book: Ledger) {
   </div>
 }
 
-view ManagerButtons(file: SpecimenFile, book: Ledger) {
+view SpecimenButtons(file: SpecimenFile, book: Ledger) {
   live decision = calls.deciding_on(file.details)
   var is_editing = false
   var is_recording_loss = false

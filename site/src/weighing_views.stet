@@ -7,8 +7,7 @@ import ../../src/ledger { Ledger }
 import ../../src/records { Remarks }
 import ../../src/weighings
 import ./finalizing
-import ./layout { Field, LongField }
-import ./ledger_forms { Buttons }
+import ./layout { Field, FormFooter, LongField }
 
 pub view LastWeighing(book: Ledger) {
   if book.last_weighing is some(last) {
@@ -66,7 +65,7 @@ pub view WeighingButton(specimen_id: Text, book: Ledger) {
         }
         <Field label="Reading (mg)" name="reading" inputmode="decimal" required autofocus/>
         <LongField label="Note (optional)" name="note"/>
-        <Buttons verb="Record" on.cancel={@is_open = false}/>
+        <FormFooter verb="Record" on.cancel={@is_open = false}/>
       </form>
     </Dialog>
   }
