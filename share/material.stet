@@ -26,19 +26,6 @@ pub fn compared(cut: Mass, approved: Amount) -> Text {
   "exactly as approved"
 }
 
-// Says why a low reading is refused while these returns wait, or returns none if none does.
-pub fn settle_first(returns: [Int]) -> Text? {
-  claim (result is none) == returns.is_empty()
-
-  last = try returns.last()
-  if returns.size == 1 {
-    return "A low reading can't be saved while return {last} is waiting. Settle it first."
-  }
-
-  others = returns[..returns.size - 1].map(number => "{number}").join(", ")
-  "A low reading can't be saved while returns {others} and {last} are waiting. Settle them first."
-}
-
 // A specimen's material at one time.
 pub data Stock { original: Amount, remaining: Mass } where remaining <= original
 

@@ -1,7 +1,8 @@
 // What a specimen weighed on the balance, compared with what the books say that it should.
 import calls { Seen }
 import server/backend { Staff, Tx }
-import ../share/material { Mass, Milligrams, Stock, mg, settle_first }
+import ../share/material { Mass, Milligrams, Stock, mg }
+import ../share/wording { settle_first }
 import ./access
 import ./ledger
 import ./minutes

@@ -1,9 +1,9 @@
 // Asks a manager to confirm what finalizing, a loss or an excess will do, since it can't be undone.
 import calls
-import locale
 import widgets/dialog
-import ../../share/material { Amount, Milligrams, Stock, mg, settle_first }
+import ../../share/material { Amount, Milligrams, Stock, mg }
 import ../../share/voting { Standing }
+import ../../share/wording { requests_named, settle_first }
 import ../../src/decisions { Terms }
 import ../../src/ledger
 import ../../src/specimens
@@ -15,12 +15,6 @@ pub fn terms_of(request: Summary) -> Terms {
 
 pub fn is_ready(request: Summary) -> Bool {
   request.decision is none and request.standing.prospect() is :passes
-}
-
-// Gives "request 3" or "requests 3 and 5".
-pub fn named(numbers: [Int]) -> Text {
-  noun = if numbers.size == 1 { "request" } else { "requests" }
-  "{noun} {locale.list(numbers.map(number => "{number}"))}"
 }
 
 // Has a sentence for each of a specimen's requests whose bar would rise if `finalized` left `left`.
@@ -81,7 +75,7 @@ fn forecast(specimen_id: Text, deduction: Deduction) -> Text? {
 pub fn confirm(specimen_id: Text, finalized: List<Int>) -> Bool {
   told = await forecast(specimen_id, :approval(finalized))
     else fail calls.invalid("Something has just changed. Look again before you finalize.")
-  await ask(specimen_id, :approval(finalized), "Approve {named(finalized)}?", told)
+  await ask(specimen_id, :approval(finalized), "Approve {requests_named(finalized)}?", told)
 }
 
 // For a loss or an excess, from a form whose field is named "amount".

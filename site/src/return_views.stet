@@ -3,10 +3,10 @@ import calls { Seen }
 import locale
 import widgets/dialog { Dialog }
 import ../../share/material { mg }
+import ../../share/wording { requests_named }
 import ../../src/account { Me }
 import ../../src/records { Reason }
 import ../../src/returns { ShownReturn }
-import ./finalizing { named }
 import ./layout { FormFooter, LongField }
 
 pub view WaitingReturns(returns: List<ShownReturn>, me: Me) {
@@ -60,7 +60,7 @@ view Answers(row: ShownReturn, is_curator: Bool) {
     votes = if told.eased.is_empty() {
       Text("No votes are set aside.")
     } else {
-      "It lowers the bar on {named(told.eased)}, where the votes are set aside and the committee is asked again."
+      "It lowers the bar on {requests_named(told.eased)}, where the votes are set aside and the committee is asked again."
     }
 
     detail = "This adds {mg(row.amount)} to what remains of {row.specimen_name}. {votes} It can't be undone."

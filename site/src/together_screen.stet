@@ -5,10 +5,11 @@ import extra/sortable { Sortable }
 import widgets/toasts
 import ../../share/material { mg }
 import ../../share/voting { Standing }
+import ../../share/wording { requests_named }
 import ../../src/decisions
 import ../../src/specimens
 import ../../src/summary { Summary }
-import ./finalizing { named }
+import ./finalizing
 import ./gauge { Gauge }
 import ./layout { Shell }
 import ./request_list { Measures }
@@ -42,7 +43,7 @@ view TogetherScreen(id: Text) at "/specimens/{id}/finalize" in Shell {
     (asked, seen) = (copy @numbers, Seen.of(@terms))
     if await finalizing.confirm(id, asked) {
       await Server.decisions.finalize(seen)
-      toasts.show("Approved {named(asked)}.", kind: :success)
+      toasts.show("Approved {requests_named(asked)}.", kind: :success)
       router.push("/specimens/{id}")
     }
   }
@@ -79,7 +80,7 @@ view TogetherScreen(id: Text) at "/specimens/{id}/finalize" in Shell {
         <section class="card stack outcome">
           <h2>"In this order"</h2>
           <Gauge stock={@file.stock} asked={@file.stock.remaining - @left.remaining}/>
-          <p>"You approve {named(@numbers)}, and {mg(@left.remaining)} remains."</p>
+          <p>"You approve {requests_named(@numbers)}, and {mg(@left.remaining)} remains."</p>
           for effect in finalizing.knock_on_effects(@file.requests, @numbers, @left) {
             <p class="warning">{effect}</p>
           }

@@ -2,7 +2,8 @@
 import calls
 import locale
 import widgets/dialog { Dialog }
-import ../../share/material { Amount, Mass, mg, settle_first }
+import ../../share/material { Amount, Mass, mg }
+import ../../share/wording { settle_first }
 import ../../src/ledger { Ledger }
 import ../../src/records { Remarks }
 import ../../src/weighings
