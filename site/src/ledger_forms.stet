@@ -6,12 +6,12 @@ import ../../src/records { Reason, Remarks }
 import ../../src/returns
 import ../../src/samples
 import ../../src/summary { Summary }
-import ./finalizing
+import ./deductions
 import ./layout { Field, FormFooter, LongField }
 
 pub view LossDialog(specimen_id: Text, on.close) {
   fn record(amount: Amount, reason: Reason) {
-    if await finalizing.confirm_unvoted(specimen_id, amount, "Record a loss of {mg(amount)}?") {
+    if await deductions.confirm_loss(specimen_id, amount) {
       await Server.ledger.record_loss(specimen_id, amount, reason)
       await on.close()
     }
@@ -31,25 +31,18 @@ pub view LossDialog(specimen_id: Text, on.close) {
 }
 
 pub view CutDialog(request: Summary, on.close) {
-  live approved = request.proposal.amount
-
   fn record(amount: Mass, reason: Remarks) {
-    // Without a reason, the server refuses it, so there's nothing to warn of yet.
-    if amount > @approved and not reason.is_blank() {
-      excess = amount - @approved
-      title = "Record {mg(excess)} beyond the approval?"
-      if not await finalizing.confirm_unvoted(request.specimen_id, excess, title) { return }
+    if await deductions.confirm_cut(request, amount, reason) {
+      await Server.samples.record_cut(request.number, amount, reason)
+      await on.close()
     }
-
-    await Server.samples.record_cut(request.number, amount, reason)
-    await on.close()
   }
 
   <Dialog aria-label="The cut" on.close={on.close()}>
     <form on.submit={await record(form)}>
       <h2>"Record the cut for request {request.number}"</h2>
       <p class="muted">
-        "{mg(@approved)} was approved. Any more is deducted at once, and any less becomes a return for a curator to confirm. A cut is only recorded once."
+        "{mg(request.proposal.amount)} was approved. Any more is deducted at once, and any less becomes a return for a curator to confirm. A cut is only recorded once."
       </p>
       <Field label="Came off (mg)" name="amount" inputmode="decimal" required autofocus/>
       <LongField label="Reason, if it differs" name="reason"/>

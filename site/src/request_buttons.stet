@@ -3,6 +3,7 @@ import calls
 import widgets/dialog { Dialog }
 import ../../src/decisions { Terms }
 import ../../src/summary { Summary }
+import ./deductions
 import ./finalizing
 import ./layout { FormFooter, LongField }
 import ./request_forms { RequestEditor }
@@ -15,7 +16,7 @@ pub view RequestButtons(request: Summary) {
   var open: Task? = none
 
   fn finalize() {
-    if await finalizing.confirm(request.specimen_id, [request.number]) {
+    if await deductions.confirm_approval(request.specimen_id, [request.number]) {
       await Server.decisions.finalize(@batch.seen)
     }
   }

@@ -9,6 +9,7 @@ import ../../share/wording { requests_named }
 import ../../src/decisions
 import ../../src/specimens
 import ../../src/summary { Summary }
+import ./deductions
 import ./finalizing
 import ./gauge { Gauge }
 import ./layout { Shell }
@@ -41,7 +42,7 @@ view TogetherScreen(id: Text) at "/specimens/{id}/finalize" in Shell {
     // Only what the question names is sent, even if the screen changes behind it.
     // allow(unchecked-edit): the question restates these requests, and what they leave.
     (asked, seen) = (copy @numbers, Seen.of(@terms))
-    if await finalizing.confirm(id, asked) {
+    if await deductions.confirm_approval(id, asked) {
       await Server.decisions.finalize(seen)
       toasts.show("Approved {requests_named(asked)}.", kind: :success)
       router.push("/specimens/{id}")
@@ -81,7 +82,7 @@ view TogetherScreen(id: Text) at "/specimens/{id}/finalize" in Shell {
           <h2>"In this order"</h2>
           <Gauge stock={@file.stock} asked={@file.stock.remaining - @left.remaining}/>
           <p>"You approve {requests_named(@numbers)}, and {mg(@left.remaining)} remains."</p>
-          for effect in finalizing.knock_on_effects(@file.requests, @numbers, @left) {
+          for effect in deductions.knock_on_effects(@file.requests, @numbers, @left) {
             <p class="warning">{effect}</p>
           }
           <button class="primary" on.click={await finalize()}>

@@ -2,12 +2,12 @@
 import calls
 import locale
 import widgets/dialog { Dialog }
-import ../../share/material { Amount, Mass, mg }
+import ../../share/material { Mass, mg }
 import ../../share/wording { settle_first }
 import ../../src/ledger { Ledger }
 import ../../src/records { Remarks }
 import ../../src/weighings
-import ./finalizing
+import ./deductions
 import ./layout { Field, FormFooter, LongField }
 
 pub view LastWeighing(book: Ledger) {
@@ -38,12 +38,10 @@ pub view WeighingButton(specimen_id: Text, book: Ledger) {
 
   fn record(reading: Mass, note: Remarks) {
     seen = @decision.seen
-    if Amount.of(seen.value - reading) is some(missing) {
-      if not await finalizing.confirm_weighing(specimen_id, seen.value, missing) { return }
+    if await deductions.confirm_weighing(specimen_id, seen.value, reading) {
+      await Server.weighings.record(specimen_id, seen, reading, note)
+      @is_open = false
     }
-
-    await Server.weighings.record(specimen_id, seen, reading, note)
-    @is_open = false
   }
 
   <button class="ghost" on.click={@is_open = true}>"Record a weighing"</button>
