@@ -43,10 +43,7 @@ pub fn add(edit router: backend.Router) {
   weighings.add_routes(edit router)
   backend.add_sign_out(edit router, database)
   router.background(() => account_mail.send_links(database))
-  router.background(() => notices.send_calls_to_vote())
-  router.background(() => notices.send_calls_to_confirm())
-  router.background(() => notices.send_excesses())
-  router.background(() => notices.send_removals())
+  notices.add_senders(edit router)
 }
 
 // Says who sent each request.
