@@ -10,6 +10,7 @@ import ./returns { ShownReturn }
 import ./samples { Uncut }
 import ./state { State }
 import ./summary { Summary }
+import ./votes
 
 pub data Curator { key id: Text, name: Text }
 
@@ -72,17 +73,15 @@ export mutation revise(
   proposal = change.over(saved.proposal)
   if proposal == saved.proposal { return proposal }
 
-  var revised = Request { ..saved, proposal, revision: saved.revision + 1 }
+  var revised = Request { ..saved, proposal }
   if proposal.amount != saved.proposal.amount {
     check_fits(proposal.amount, db.stock(saved.specimen_id))
     revised.lines_before = db.line_count(saved.specimen_id)
   }
 
-  db.requests.put(number, revised)
   deed = "changed request {number} to {describe(proposal)}"
   new_purpose = if proposal.purpose == saved.proposal.purpose { "" } else { proposal.purpose }
-  minutes.record(edit db, edit tx, deed, request: number, quote: new_purpose)
-  notices.ask_for_votes(db, edit tx, number)
+  votes.set_aside(edit db, edit tx, number, revised, deed, quote: new_purpose)
   proposal
 }
 

@@ -8,6 +8,7 @@ import ./minutes
 import ./notices
 import ./records { Answer, Line, Reason, Remarks, Request, Return, Ruling }
 import ./state { State }
+import ./votes
 
 // `against` is the place of a loss or an approval in the ledger. Returns the new return's number.
 export mutation enter(
@@ -83,7 +84,7 @@ export mutation confirm(edit db: State, edit tx: Tx, seen: Seen<Confirmation>) {
   db.add_line(row.specimen_id, Line { cause: :returned(number), left: restored.remaining })
   answer(edit db, edit tx, number, row, :confirmed, note: "")
   record(edit db, edit tx, "confirmed", number, row, quote: "")
-  set_votes_aside(edit db, edit tx, row.specimen_id, stock, restored, number)
+  ask_again_about_eased(edit db, edit tx, row.specimen_id, stock, restored, number)
   proof passes_nothing(old db, db, row.specimen_id, stock, restored)
 }
 
@@ -149,7 +150,7 @@ fn eased_by(db: State, row: Return) -> List<Int> {
   })
 }
 
-fn set_votes_aside(
+fn ask_again_about_eased(
   edit db: State,
   edit tx: Tx,
   specimen_id: Str,
@@ -185,13 +186,11 @@ fn set_votes_aside(
 
     saved = access.request(db, number)
     if not lowers_bar(stock, restored, saved) { continue }
-    db.requests.put(number, Request { ..saved, revision: saved.revision + 1, lines_before })
 
     bar = voting.bar_for(restored, saved.proposal.amount)
     effect = if bar == :majority { "needs only a majority" } else { "fits again" }
     deed = "confirmed return {return_number}, so request {number} now {effect}, which sets aside any votes on it"
-    minutes.record(edit db, edit tx, deed, request: number)
-    notices.ask_for_votes(db, edit tx, number)
+    votes.set_aside(edit db, edit tx, number, Request { ..saved, lines_before }, deed)
   }
 }
 

@@ -6,10 +6,10 @@ import ../share/material { Stock, mg }
 import ../share/spelling
 import ./access
 import ./minutes
-import ./notices
 import ./records { Specimen, SpecimenDetails }
 import ./state { State }
 import ./summary { Summary }
+import ./votes
 
 pub data ListedSpecimen {
   key id: Text,
@@ -102,7 +102,7 @@ export mutation update(
   }
 
   if change_to_question(saved.details, details) is some(cause) {
-    set_votes_aside(edit db, edit tx, id, cause)
+    ask_again_about_all(edit db, edit tx, id, cause)
   }
 
   db.specimens.put(id, Specimen { ..saved, details })
@@ -122,7 +122,7 @@ fn change_to_question(was: SpecimenDetails, now: SpecimenDetails) -> Text? {
   }
 }
 
-fn set_votes_aside(edit db: State, edit tx: Tx, specimen_id: Str, cause: Str) {
+fn ask_again_about_all(edit db: State, edit tx: Tx, specimen_id: Str, cause: Str) {
   waiting = db.waiting_for(specimen_id)
   for done, number in waiting {
     // This never runs. It tells the prover that no request so far has been missed.
@@ -137,10 +137,8 @@ fn set_votes_aside(edit db: State, edit tx: Tx, specimen_id: Str, cause: Str) {
       }
     }
 
-    _ = db.requests.update(number, request => { request.revision += 1 })
     deed = "{cause}, which sets aside any votes on request {number}"
-    minutes.record(edit db, edit tx, deed, request: number)
-    notices.ask_for_votes(db, edit tx, number)
+    votes.set_aside(edit db, edit tx, number, access.request(db, number), deed)
   }
 }
 

@@ -4,6 +4,7 @@ import server/backend { Tx, User }
 import ../share/material { Mass, Stock }
 import ./access
 import ./minutes
+import ./notices
 import ./records { Ballot, Choice, Request, Vote }
 import ./state { State }
 
@@ -56,6 +57,21 @@ table in_minutes(choice: Choice) -> Str {
   :approve => "voted for"
   :oppose  => "voted against"
   :abstain => "abstained on"
+}
+
+// Saves a waiting request as its next revision, on which no vote so far counts, and asks the
+// committee again. `deed` and `quote` say why, in the minutes.
+pub fn set_aside(
+  edit db: State,
+  edit tx: Tx,
+  number: Int,
+  request: Request,
+  deed: Str,
+  quote: Str = "",
+) {
+  db.requests.put(number, Request { ..request, revision: request.revision + 1 })
+  minutes.record(edit db, edit tx, deed, request: number, quote: quote)
+  notices.ask_for_votes(db, edit tx, number)
 }
 
 pub type Weight = counts | request_changed | left_committee | seat_kept
