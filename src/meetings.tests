@@ -180,10 +180,10 @@ test "a few meetings reach each of the hard cases" {
   expect turns.any(it => not it.before.people.any(person => person.acts_as(:curator)))
   expect turns.any(it => it.step is :decline(_) and it.after is not none)
 
-  // This is only refused because a sampled specimen once had the number.
+  // This is only refused because a specimen had the number while its ledger had a line.
   expect turns.any(turn => {
     :relabel(specimen, label) = turn.step else return false
-    forgetful = Model { ..turn.before, numbers_since_sampled: [] }
+    forgetful = Model { ..turn.before, reserved_numbers: [] }
     turn.after is none and forgetful.after(turn.actor, :relabel(specimen, label)) is not none
   })
 

@@ -65,8 +65,8 @@ pub data Shown {
 pub data Model {
   people: List<Person>,
   specimens: List<Material>,
-  labels: List<Label>,                            // one for each specimen
-  numbers_since_sampled: List<(Int, Text)> = [],  // each number that a sampled specimen has had
+  labels: List<Label>,                       // one for each specimen
+  reserved_numbers: List<(Int, Text)> = [],  // each that a specimen has had since its first line
   requests: List<Request> = [],
   losses: List<Loss> = [],
   returns: List<Return> = [],
@@ -257,12 +257,10 @@ fn Model.relabel(edit self, specimen: Int, label: Label) -> Bool {
   }
 
   number = plain(label.catalog_number)
-  if @numbers_since_sampled.any(((owner, had)) => owner != specimen and had == number) {
-    return false
-  }
+  if @reserved_numbers.any(((owner, had)) => owner != specimen and had == number) { return false }
 
   if not @ledger(specimen).is_empty() {
-    @numbers_since_sampled.push((specimen, plain(@labels[specimen].catalog_number)))
+    @reserved_numbers.push((specimen, plain(@labels[specimen].catalog_number)))
   }
 
   @labels[specimen] = label

@@ -161,7 +161,7 @@ fn check_catalog(before: State, after: State, edit tx: saved_state.Tx) {
       or former_numbers.has((id, number))
   }) and former_numbers.all_changes(before.former_numbers, (_, _, row) => row is not none)
 
-  kept_numbers = tx.keeps_rule("a sampled specimen's former numbers are kept", are_remembered)
+  kept_numbers = tx.keeps_rule("former numbers are kept once a ledger has a line", are_remembered)
   proved require kept_numbers
 
   are_own = specimens.all_changes(before.specimens, (id, old_row, new_row) => {

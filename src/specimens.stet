@@ -42,7 +42,7 @@ pub data SpecimenFile {
   details: SpecimenDetails,
   former_numbers: List<Text>,
   stock: Stock,
-  is_fixed: Bool,  // Its ledger has a line, even if all of that has been returned.
+  is_fixed: Bool,  // Its ledger has a line.
   requests: List<Summary>,
 }
 
@@ -51,7 +51,7 @@ fn SpecimenFile.new(db: State, user_id: Str, id: Str) -> SpecimenFile {
   requests =
     access.requests_for(db, id).map(((number, request)) => Summary(db, user_id, number, request))
   former_numbers = former_numbers_of(db, id, details.catalog_number)
-  is_fixed = db.line_count(id) > 0
+  is_fixed = db.is_fixed(id)
   SpecimenFile { id, details, former_numbers, stock: db.stock(id), is_fixed, requests }
 }
 
@@ -92,12 +92,12 @@ export mutation update(
 
   if details.catalog_number != saved.details.catalog_number {
     check_new_number(db, id, details.catalog_number)
-    if db.line_count(id) > 0 {
+    if db.is_fixed(id) {
       db.former_numbers.put((id, saved.details.catalog_number), tx.now)
     }
   }
 
-  if details.original != saved.details.original and db.line_count(id) > 0 {
+  if details.original != saved.details.original and db.is_fixed(id) {
     fail calls.invalid("Its ledger has a line, so the original amount is fixed.", field: "original")
   }
 
@@ -156,7 +156,7 @@ export mutation delete(
     fail calls.invalid("This specimen has requests, so it stays in the register.")
   }
 
-  if db.line_count(id) > 0 {
+  if db.is_fixed(id) {
     fail calls.invalid("This specimen's ledger has a line, so it stays in the register.")
   }
 

@@ -100,7 +100,7 @@ test "invisible characters don't give a specimen another's number, or no number 
   })
 }
 
-test "a number that a sampled specimen gives up stays its own" with test_tabs {
+test "a number that a specimen gives up once its ledger has a line stays its own" with test_tabs {
   play(() => {
     museum = Museum()
     Museum { manager, dodo, .. } = museum

@@ -28,7 +28,7 @@ pub type State {
   // The committee, by user id, with when each took their seat.
   pub curators: store.Table<Text, Moment> = store.Table(),
   pub specimens: store.Table<Text, Specimen, store.InMemory, SpecimenIndexes> = store.Table(),
-  // When a sampled specimen last gave up a catalog number, by its id and that number as it was
+  // When a fixed specimen last gave up a catalog number, by its id and that number as it was
   // written. The row stays if the specimen takes the number back.
   pub former_numbers: store.Table<(Text, Text), Moment, store.InMemory, FormerNumberIndexes> =
     store.Table(),
@@ -97,6 +97,10 @@ pub fn State.details_of(self, specimen_id: Str) -> SpecimenDetails {
 
 pub fn State.line_count(self, specimen_id: Str) -> Int { @ledger.count_under(specimen_id) }
 
+// A specimen is fixed once its ledger has a line, even if all of that has been returned. It then
+// keeps its original amount, its place in the register, and any catalog number that it gives up.
+pub fn State.is_fixed(self, specimen_id: Str) -> Bool { @line_count(specimen_id) > 0 }
+
 pub fn State.add_line(edit self, specimen_id: Str, line: Line) {
   @ledger.insert((specimen_id, @line_count(specimen_id) + 1), line)
 }
@@ -119,8 +123,13 @@ pub fn State.should_weigh(self, specimen_id: Str) -> Milligrams {
     @requests.get(number)?.proposal.amount else panic("a sample has its request")
   })
 
-  waiting = @returns.all_with_key(it => it.waiting, specimen_id).values()
-  @stock(specimen_id).remaining + uncut.sum() + waiting.sum(row => row.amount)
+  waiting = @waiting_returns(specimen_id)
+  @stock(specimen_id).remaining + uncut.sum() + waiting.sum(((_, row)) => row.amount)
+}
+
+// A specimen's waiting returns, with their numbers. Oldest first.
+pub fn State.waiting_returns(self, specimen_id: Str) -> List<(Int, Return)> {
+  @returns.all_with_key(it => it.waiting, specimen_id).to_list()
 }
 
 // What a loss took, or a sample with any excess. Returns none for any other line, and for a sample

@@ -317,10 +317,10 @@ fn renumber(edit db: State, catalog_number: records.CatalogNumber) {
   _ = db.requests.update(2, it => { it.revision += 1 })
 }
 
-test "a number that a sampled specimen gives up is kept, and is its own" {
+test "a number that's given up once the ledger has a line is kept, and is its specimen's own" {
   var saved = approved_by(3, out_of: 3)
   approve_first(edit saved.db)
-  rule = "a sampled specimen's former numbers are kept"
+  rule = "former numbers are kept once a ledger has a line"
   expect saved.as_manager(db => renumber(edit db, "2")) == rule
 
   renumber(edit saved.db, "2")

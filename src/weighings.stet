@@ -65,7 +65,7 @@ export mutation record(
 
   // The balance can't tell whether a waiting return is real.
   missing = expected - reading
-  waiting = db.returns.all_with_key(it => it.waiting, specimen_id).keys()
+  waiting = db.waiting_returns(specimen_id).map(((number, _)) => number)
   if missing > 0 and settle_first(waiting) is some(refusal) {
     fail calls.invalid(refusal, field: "reading")
   }
