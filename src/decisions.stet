@@ -121,11 +121,7 @@ fn approve(edit db: State, edit tx: Tx, number: Int) {
   left = check_passes(number, standing)
   place = db.line_count(request.specimen_id) + 1
   decide(edit db, edit tx, number, request, :approved(place), note: "")
-  db.ledger.insert((request.specimen_id, place), Line {
-    cause: :approval(number),
-    left: left.remaining,
-  })
-
+  db.add_line(request.specimen_id, Line { cause: :approval(number), left: left.remaining })
   db.samples.insert(number, Sample { specimen_id: request.specimen_id })
 
   votes = "{standing.tally.approving} of {standing.tally.curators} in favor"

@@ -37,15 +37,16 @@ pub fn add(
   amount: Amount,
   reason: Reason,
 ) -> Int {
-  taken = db.taken_at(specimen_id, against)
+  room = db.returnable(specimen_id, against)
     else fail calls.invalid("A return has to be against a loss, or a sample that's been cut.")
-  room = taken - db.claimed_back(specimen_id, against)
   number = db.returns.size() + 1  // No return is ever removed.
   row = Return { specimen_id, against, amount, reason, manager_id: tx.user_id, entered_at: tx.now }
   db.returns.insert(number, row)
 
-  // The total now counts this return, and failing saves nothing.
-  if db.claimed_back(specimen_id, against) > taken {
+  // This is `amount > room`. It's asked after the insert because the prover can't follow an index's
+  // total through one, and needs it for "nothing gets back more than it took". Failing saves
+  // nothing.
+  if db.returnable(specimen_id, against) is some(spare) and spare < 0 {
     fail calls.invalid("Only {mg(room)} of that can still be returned.", field: "amount")
   }
 
