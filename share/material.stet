@@ -29,7 +29,7 @@ pub fn compared(cut: Mass, approved: Amount) -> Text {
 // A specimen's material at one time.
 pub data Stock { original: Amount, remaining: Mass } where remaining <= original
 
-// What cutting a sample would leave, or none if there isn't that much.
+// What deducting that amount would leave, or none if there isn't that much.
 pub fn Stock.after(self, amount: Amount) -> Stock? {
   claim (result is none) == (amount > @remaining)
   claim if result is some(left) {

@@ -1,11 +1,11 @@
 // How people's names and catalog numbers are compared, and which spellings are refused.
 import unicode
 
-// Two spellings of one catalog number have the same key. One that's pasted from a document may have
-// invisible characters, or another kind of dash.
-pub fn catalog_key(catalog_number: Str) -> Text {
+// Two spellings of one name or catalog number have the same key. One that's pasted from a document
+// may have invisible characters, or another kind of dash.
+pub fn comparison_key(text: Str) -> Text {
   var visible = ""
-  for char in catalog_number.chars {
+  for char in text.chars {
     if is_unseen(char) { continue }
     is_dash = unicode.category(char) is :dash_punctuation or char == '\u{2212}'
     visible.push_char(if is_dash { '-' } else { char })
@@ -15,7 +15,7 @@ pub fn catalog_key(catalog_number: Str) -> Text {
   unicode.name_key(visible)
 }
 
-expect catalog_key(" VP\u{a0}1204 a") == catalog_key("vp1204A")
+expect comparison_key(" VP\u{a0}1204 a") == comparison_key("vp1204A")
 
 fn is_unseen(char: Char) -> Bool {
   char.is_space()

@@ -34,7 +34,7 @@ test "nothing that can't be seen makes a name or a number a new one, wherever it
   for char in unseen_characters() {
     // This also puts it between a letter and its accent.
     spread = unicode.nfd(text).chars.list().map(it => "{char}{it}").join("")
-    expect catalog_key("{spread}{char}") == catalog_key(text)
+    expect comparison_key("{spread}{char}") == comparison_key(text)
   }
 }
 
@@ -64,13 +64,13 @@ test "a blank can't swap the words of a name that's written from right to left" 
 test "the kind of dash doesn't make a catalog number a new one" {
   minus_sign: List<Char> = ['\u{2212}']
   for char in characters_with("Dash_Punctuation") + minus_sign {
-    expect catalog_key("NH{char}1204") == catalog_key("NH-1204")
+    expect comparison_key("NH{char}1204") == comparison_key("NH-1204")
   }
 }
 
 test "adding a letter, a digit or a visible mark makes a catalog number a new one" {
   var keys = Set<Text>()
   marks = "abcdefghijklmnopqrstuvwxyzé0123456789-./:_,+#()"
-  for char in marks.chars { expect keys.add(catalog_key("12{char}4")) }
-  expect keys.add(catalog_key("124"))
+  for char in marks.chars { expect keys.add(comparison_key("12{char}4")) }
+  expect keys.add(comparison_key("124"))
 }

@@ -92,7 +92,8 @@ pub proof fn lost_means_hopeless(now: Standing, at_best: Standing) {
   claim now.is_lost() == (at_best.prospect() is not :passes)
 }
 
-// A request never gets easier to pass because another has been cut, or because it asks for more.
+// A request never gets easier to pass because another has been approved, or because it asks for
+// more.
 pub proof fn the_bar_never_falls(easier: Standing, harder: Standing) {
   require harder.tally == easier.tally and harder.stock.original == easier.stock.original
   require harder.stock.remaining <= easier.stock.remaining and harder.amount >= easier.amount

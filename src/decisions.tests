@@ -123,7 +123,7 @@ test "nothing is approved while there are no curators" {
   })
 }
 
-test "a sample is cut once, even if the server crashes or its disk fails" {
+test "an approval is deducted once, even if the server crashes or its disk fails" {
   play(() => {
     museum = Museum()
     call = finalizing([backed(museum, 100, votes: 2), backed(museum, 50, votes: 2)])

@@ -124,7 +124,7 @@ test "Finalize asks nothing, and sends nothing, if the votes went just before it
 }
 
 // What a colleague can do while a manager is being asked to confirm.
-type Interruption = nothing | cut | cut_elsewhere | enter | enlarge | shrink | withdraw
+type Interruption = nothing | approve | approve_elsewhere | enter | enlarge | shrink | withdraw
 
 test "the last question that a manager agreed to says what their finalizing did" {
   set_time_limit(2m)
@@ -140,8 +140,8 @@ test "the last question that a manager agreed to says what their finalizing did"
 
     match interruption {
       :nothing => {}
-      :cut => manager.send(finalizing([backed(museum, 20, votes: 2)]))
-      :cut_elsewhere => {
+      :approve => manager.send(finalizing([backed(museum, 20, votes: 2)]))
+      :approve_elsewhere => {
         number = entered(manager, recorded(manager, "Auk", 80), 8)
         approve_by([ann, bo, cy], number)
         manager.send(finalizing([number]))
@@ -159,7 +159,7 @@ test "the last question that a manager agreed to says what their finalizing did"
       tab.click("Approve and deduct")
     }
 
-    expect questions.size == if interruption is :nothing | :cut_elsewhere { 1 } else { 2 }
+    expect questions.size == if interruption is :nothing | :approve_elsewhere { 1 } else { 2 }
     (agreed, after) = (questions[questions.size - 1], manager.send(Server.specimens.one(dodo)))
     expect agreed.contains("This leaves {mg(after.stock.remaining)},")
     for i, request in after.requests {

@@ -24,7 +24,7 @@ import ./summary { Summary }
 import ./votes { Question }
 import ./weighings
 
-// The specimens are tiny, so that a cut often leaves exactly half, a hair less, or nothing.
+// The specimens are tiny, so that an approval often leaves exactly half, a hair less, or nothing.
 fn opening() -> Model {
   Model {
     people: [
@@ -360,7 +360,7 @@ fn shown(reader: TestClient, request: Summary) -> Shown {
     prospect: standing.prospect(),
     is_bar_raised: request.is_bar_raised,
     roll: voters.map(
-      voter => (copy voter.name, voter.vote.map(it => (it.ballot.choice, it.weight)))
+      voter => (copy voter.name, voter.vote.map(it => (it.ballot.choice, it.status)))
     ),
     decision: request.decision.map(it => (it.verdict, copy it.manager)),
   }

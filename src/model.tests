@@ -8,7 +8,7 @@ import ./ledger { Kind }
 import ./records { Choice, Label, Ruling }
 import ./roles { Role }
 import ./summary { Verdict }
-import ./votes { Weight }
+import ./votes { VoteStatus }
 
 pub type Step =
   | enter(specimen: Int, amount: Int)
@@ -58,7 +58,7 @@ pub data Shown {
   abstaining: Int,
   prospect: Prospect,
   is_bar_raised: Bool,
-  roll: List<(Text, (Choice, Weight)?)>,
+  roll: List<(Text, (Choice, VoteStatus)?)>,
   decision: (Verdict, Text)? = none,  // with the manager's name
 }
 
@@ -94,11 +94,11 @@ pub fn Model.shown(self, index: Int) -> Shown {
   request = @requests[index]
   if request.as_decided is some(shown) { return shown }
 
-  var roll = List<(Text, (Choice, Weight)?)>(), counted = List<Choice>(), kept = 0
+  var roll = List<(Text, (Choice, VoteStatus)?)>(), counted = List<Choice>(), kept = 0
   for i, person in @people {
     sits = person.acts_as(:curator)
     if request.votes.get(i) is some((choice, is_set_aside)) {
-      weight: Weight = if not sits {
+      status: VoteStatus = if not sits {
         if choice is :approve { :left_committee } else { :seat_kept }
       } else if is_set_aside {
         :request_changed
@@ -106,9 +106,9 @@ pub fn Model.shown(self, index: Int) -> Shown {
         :counts
       }
 
-      roll.push((person.name, (choice, weight)))
-      if weight is :counts | :seat_kept { counted.push(choice) }
-      if weight is :seat_kept { kept += 1 }
+      roll.push((person.name, (choice, status)))
+      if status is :counts | :seat_kept { counted.push(choice) }
+      if status is :seat_kept { kept += 1 }
     } else if sits {
       roll.push((person.name, none))
     }

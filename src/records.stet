@@ -1,7 +1,7 @@
 // The rows that the server saves. A form shows the message that follows each `where`.
 import server/store
 import ../share/material { Amount, Mass, Milligrams, Stock }
-import ../share/spelling { catalog_key }
+import ../share/spelling { comparison_key }
 
 pub type UserName = Text
   where not it.is_blank() and it.char_count() <= 100, "Enter a name of up to 100 characters."
@@ -25,7 +25,7 @@ pub data SpecimenDetails {
   name: Title,
   collection: Title,
   description: Remarks,
-  original: Amount,  // the usable material, before any sample was cut
+  original: Amount,  // the usable material, before anything was deducted
 }
 
 // What tells people which specimen is meant.
@@ -45,7 +45,7 @@ pub data SpecimenIndexes { catalog: store.Index<Text> }
 
 pub SpecimenIndexes is store.Indexes<Text, Specimen> {
   fn add_keys(edit self, _id: Text, specimen: Specimen) {
-    @catalog.add(catalog_key(specimen.details.catalog_number))
+    @catalog.add(comparison_key(specimen.details.catalog_number))
   }
 }
 
@@ -53,7 +53,7 @@ pub data FormerNumberIndexes { catalog: store.Index<Text> }
 
 pub FormerNumberIndexes is store.Indexes<(Text, Text), Moment> {
   fn add_keys(edit self, key: (Text, Text), _given_up_at: Moment) {
-    @catalog.add(catalog_key(key.1))
+    @catalog.add(comparison_key(key.1))
   }
 }
 
@@ -79,6 +79,7 @@ pub data Request {
   decision: Decision? = none,  // It's waiting until it has one.
 }
 
+// The field is saved under the name that it had when approvals were called cuts.
 pub Request is store.Row { lines_before as "cuts_before" }
 
 // Both are by the specimen's id.

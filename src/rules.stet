@@ -96,11 +96,11 @@ fn check_committee(before: State, after: State, edit tx: saved_state.Tx) {
   proved require kept_seats
 }
 
-// Names are compared as catalog numbers are. Two accounts that already share one may keep it.
+// Two accounts that already share one may keep it.
 fn check_names(before: State, after: State, edit tx: saved_state.Tx) {
   are_free = after.names.all_changes(before.names, (id, old_row, new_row) => {
-    key = spelling.catalog_key(new_row else return true)
-    if old_row is some(earlier) and spelling.catalog_key(earlier) == key { return true }
+    key = spelling.comparison_key(new_row else return true)
+    if old_row is some(earlier) and spelling.comparison_key(earlier) == key { return true }
     after.has_no_namesake(tx.members, id, key)
   })
 
@@ -119,7 +119,7 @@ fn State.has_no_namesake(self, accounts: members.Members, id: Str, key: Str) -> 
   claim result == no_other_account_is_named(@names, accounts, id, key)
 
   @names.all().to_list().all(((other, name)) => {
-    other == id or accounts.get(other) is none or spelling.catalog_key(name) != key
+    other == id or accounts.get(other) is none or spelling.comparison_key(name) != key
   })
 }
 
@@ -131,7 +131,7 @@ spec fn no_other_account_is_named(
 ) -> Bool {
   every other: Text {
     if other != id and names.row(other) is some(name) and accounts.get(other) is not none {
-      spelling.catalog_key(name) != key
+      spelling.comparison_key(name) != key
     }
   }
 }
@@ -140,7 +140,7 @@ fn check_catalog(before: State, after: State, edit tx: saved_state.Tx) {
   are_unique = after.specimens.all_new_values(
     before.specimens,
     it => it.details.catalog_number,
-    number => after.specimens.count_by(it => it.catalog, spelling.catalog_key(number)) == 1,
+    number => after.specimens.count_by(it => it.catalog, spelling.comparison_key(number)) == 1,
   )
 
   tx.guard_rule("a specimen isn't given another's catalog number", are_unique)
@@ -167,7 +167,7 @@ fn check_catalog(before: State, after: State, edit tx: saved_state.Tx) {
   are_own = specimens.all_changes(before.specimens, (id, old_row, new_row) => {
     number = new_row?.details.catalog_number else return true
     owners =
-      before.former_numbers.all_with_key(it => it.catalog, spelling.catalog_key(number)).keys()
+      before.former_numbers.all_with_key(it => it.catalog, spelling.comparison_key(number)).keys()
     old_row?.details.catalog_number == number or owners.all(key => key.0 == id)
   })
 

@@ -58,8 +58,8 @@ fn SpecimenFile.new(db: State, user_id: Str, id: Str) -> SpecimenFile {
 // Oldest first, with one spelling of each, and without the number that it has now.
 fn former_numbers_of(db: State, id: Str, present: Str) -> List<Text> {
   rows = db.former_numbers.all().under(id).to_list().sorted_by(row => row.1)
-  var spellings = Map.of(rows, (((_, number), _)) => (spelling.catalog_key(number), copy number))
-  present_key = spelling.catalog_key(present)
+  var spellings = Map.of(rows, (((_, number), _)) => (spelling.comparison_key(number), copy number))
+  present_key = spelling.comparison_key(present)
   spellings.retain((key, _) => key != present_key)
   spellings.values()
 }
@@ -171,7 +171,7 @@ fn describe(details: SpecimenDetails) -> Text {
 
 // A second record of one specimen would let its material be given out twice.
 fn check_new_number(db: State, id: Str, catalog_number: Str) {
-  key = spelling.catalog_key(catalog_number)
+  key = spelling.comparison_key(catalog_number)
   for (other_id, other) in db.specimens.all_with_key(it => it.catalog, key).to_list() {
     if other_id == id { continue }
     fail calls.invalid("That number belongs to “{other.details.name}”.", field: "catalog_number")

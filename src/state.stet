@@ -49,6 +49,7 @@ pub type State {
   pub minutes: store.Table<Text, Entry, store.InMemory, EntryIndexes> = store.Table(),
 }
 
+// The ledger is saved under the name that it had when it held only approvals, then called cuts.
 pub State is store.Tables { ledger as "cuts" }
 
 pub const database = saved_state.Database<State>.new()
@@ -66,19 +67,19 @@ pub fn State.name_of(self, user_id: Str) -> UserName {
   @names.get(user_id) else panic("every account is given a name")
 }
 
-// Names are compared as catalog numbers are. One's own can be respelled, and that of a withdrawn
-// invitee is free, since they have no account. One with a fault can only be kept.
+// One's own name can be respelled, and that of a withdrawn invitee is free, since they have no
+// account. One with a fault can only be kept.
 pub fn State.may_take_name(self, accounts: members.Members, user_id: Str, name: Str) -> Bool {
   spec is_free = (@names.row(user_id) is some(own)
-      and spelling.catalog_key(own) == spelling.catalog_key(name))
-    or no_other_account_is_named(@names, accounts, user_id, spelling.catalog_key(name))
+      and spelling.comparison_key(own) == spelling.comparison_key(name))
+    or no_other_account_is_named(@names, accounts, user_id, spelling.comparison_key(name))
   claim result == (is_free and (spelling.fault_in(name) is none or @names.row(user_id) == name))
 
   if spelling.fault_in(name) is not none { return @names.get(user_id) == name }
-  key = spelling.catalog_key(name)
-  if @names.get(user_id) is some(own) and spelling.catalog_key(own) == key { return true }
+  key = spelling.comparison_key(name)
+  if @names.get(user_id) is some(own) and spelling.comparison_key(own) == key { return true }
   not @names.all().to_list().any(((id, held)) => {
-    accounts.get(id) is not none and spelling.catalog_key(held) == key
+    accounts.get(id) is not none and spelling.comparison_key(held) == key
   })
 }
 

@@ -1,5 +1,6 @@
 // Curators' votes, and their reasons.
 import calls { Seen }
+import json { Json }
 import server/backend { Tx, User }
 import ../share/material { Mass, Stock }
 import ./access
@@ -74,9 +75,14 @@ pub fn set_aside(
   notices.ask_for_votes(db, edit tx, number)
 }
 
-pub type Weight = counts | request_changed | left_committee | seat_kept
+// Whether a vote counts, or else why not.
+pub type VoteStatus = counts | request_changed | left_committee | seat_kept
 
-pub data ShownVote { ballot: Ballot, weight: Weight, remaining: Mass, cast_at: Moment }
+pub data ShownVote { ballot: Ballot, status: VoteStatus, remaining: Mass, cast_at: Moment }
+
+// A page that was opened before an upgrade still reads it by that name.
+pub ShownVote is Json { status as "weight" }
+
 pub data Voter { key id: Text, name: Text, vote: ShownVote? }
 
 // `question` is none unless the user may vote.
@@ -92,7 +98,7 @@ export query roll_call(user: User, db: State, number: Int) -> RollCall {
     name: db.name_of(id),
     vote: db.votes.get((number, id)).map(vote => {
       is_current = vote.revision == request.revision
-      ShownVote(vote, weigh(committee.has(id), kept_seats.has(id), is_current))
+      ShownVote(vote, status_of(committee.has(id), kept_seats.has(id), is_current))
     }),
   })
 
@@ -103,11 +109,11 @@ export query roll_call(user: User, db: State, number: Int) -> RollCall {
   }
 }
 
-fn ShownVote.new(vote: Vote, weight: Weight) -> ShownVote {
-  ShownVote { ballot: vote.ballot, weight, remaining: vote.remaining, cast_at: vote.cast_at }
+fn ShownVote.new(vote: Vote, status: VoteStatus) -> ShownVote {
+  ShownVote { ballot: vote.ballot, status, remaining: vote.remaining, cast_at: vote.cast_at }
 }
 
-table weigh(is_on_committee: Bool, keeps_seat: Bool, is_current: Bool) -> Weight {
+table status_of(is_on_committee: Bool, keeps_seat: Bool, is_current: Bool) -> VoteStatus {
   false | true  | _     => :seat_kept
   false | false | _     => :left_committee
   true  | _     | false => :request_changed

@@ -52,7 +52,7 @@ test "an approval stops counting when its curator leaves the committee" with tes
     id = id_of(manager, "ann")
     manager.send(each(Server.people.set_disabled(id, true), Server.people.set_role(id, :manager)))
     expect tally(bo, 1) == Tally { curators: 2, approving: 1 }
-    expect bo.send(Server.votes.roll_call(1)).voters[2].vote?.weight == :left_committee
+    expect bo.send(Server.votes.roll_call(1)).voters[2].vote?.status == :left_committee
     expect bo.open_tab("/requests/1").texts(css(".voters .warning"))
       == ["Not counted: they left the committee"]
   })

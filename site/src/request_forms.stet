@@ -5,7 +5,7 @@ import text_search
 import widgets/combobox { Combobox }
 import widgets/dialog { Dialog }
 import ../../share/material { Stock, mg }
-import ../../share/spelling { catalog_key }
+import ../../share/spelling { comparison_key }
 import ../../share/voting { Standing, Tally }
 import ../../src/records { Proposal }
 import ../../src/requests
@@ -53,11 +53,11 @@ const most_listed = 50
 
 view SpecimenPicker(register: List<ListedSpecimen>, on.pick: Text) {
   var typed = ""
-  live keys = register.map(it => catalog_key(it.catalog_number))
+  live keys = register.map(it => comparison_key(it.catalog_number))
 
   // Enter picks the first, so a specimen whose whole number is typed goes there.
   live matches = {
-    key = catalog_key(@typed)
+    key = comparison_key(@typed)
     var whole = List<ListedSpecimen>(), partial = List<ListedSpecimen>()
     for i, listed in register {
       if key != "" and key == @keys[i] {

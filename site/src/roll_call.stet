@@ -73,7 +73,7 @@ pub view Voters(voters: List<Voter>, remaining: Mass) {
 view ChoiceBadge(vote: ShownVote) {
   live choice = vote.ballot.choice
 
-  if vote.weight is :counts | :seat_kept {
+  if vote.status is :counts | :seat_kept {
     <span
       class="choice badge"
       class.success={@choice is :approve}
@@ -95,7 +95,7 @@ view VoteDetail(vote: ShownVote, remaining: Mass) {
 }
 
 fn caveat(vote: ShownVote, remaining: Mass) -> Text? {
-  match vote.weight {
+  match vote.status {
     :left_committee => "Not counted: they left the committee"
     :seat_kept => "Left the committee, but their seat counts as withholding approval"
     :request_changed => "Not counted: cast before an edit, or a return that lowered the bar"
