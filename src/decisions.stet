@@ -121,7 +121,11 @@ fn approve(edit db: State, edit tx: Tx, number: Int) {
   left = check_passes(number, standing)
   place = db.line_count(request.specimen_id) + 1
   decide(edit db, edit tx, number, request, :approved(place), note: "")
-  db.add_line(request.specimen_id, Line { cause: :approval(number), left: left.remaining })
+
+  // With `add_line`, which counts the lines afresh, `stet prove --thorough` finds no proof that "a
+  // line follows on from what the last one left". So this puts it at the decision's own `place`.
+  line = Line { cause: :approval(number), left: left.remaining }
+  db.ledger.insert((request.specimen_id, place), line)
   db.samples.insert(number, Sample { specimen_id: request.specimen_id })
 
   votes = "{standing.tally.approving} of {standing.tally.curators} in favor"
