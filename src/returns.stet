@@ -290,7 +290,7 @@ pub fn ShownReturn.new(db: State, user_id: Str, number: Int, row: Return) -> Sho
 // For one specimen or for all. Oldest first.
 pub fn waiting(db: State, user_id: Str, specimen_id: Text?) -> List<ShownReturn> {
   rows = if specimen_id is some(id) {
-    db.waiting_returns(id)
+    db.waiting_returns(id).to_list()
   } else {
     db.returns.all_by(it => it.waiting).to_list().sorted_by(row => row.0)
   }

@@ -124,13 +124,18 @@ pub fn State.should_weigh(self, specimen_id: Str) -> Milligrams {
     @requests.get(number)?.proposal.amount else panic("a sample has its request")
   })
 
-  waiting = @waiting_returns(specimen_id)
-  @stock(specimen_id).remaining + uncut.sum() + waiting.sum(((_, row)) => row.amount)
+  waiting = @waiting_returns(specimen_id).values()
+  @stock(specimen_id).remaining + uncut.sum() + waiting.sum(row => row.amount)
 }
 
-// A specimen's waiting returns, with their numbers. Oldest first.
-pub fn State.waiting_returns(self, specimen_id: Str) -> List<(Int, Return)> {
-  @returns.all_with_key(it => it.waiting, specimen_id).to_list()
+// Oldest first. It's a walk, so a caller that only wants their numbers copies no rows.
+pub fn State.waiting_returns(
+  self,
+  specimen_id: Str,
+) -> store.Iter<Int, Return, store.InMemory, store.ByIndex<Int>> {
+  from self
+
+  @returns.all_with_key(it => it.waiting, specimen_id)
 }
 
 // What a loss took, or a sample with any excess. Returns none for any other line, and for a sample

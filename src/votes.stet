@@ -66,11 +66,12 @@ pub fn set_aside(
   edit db: State,
   edit tx: Tx,
   number: Int,
-  request: Request,
+  take request: Request,
   deed: Str,
   quote: Str = "",
 ) {
-  db.requests.put(number, Request { ..request, revision: request.revision + 1 })
+  request.revision += 1
+  db.requests.put(number, request)
   minutes.record(edit db, edit tx, deed, request: number, quote: quote)
   notices.ask_for_votes(db, edit tx, number)
 }

@@ -65,7 +65,13 @@ export mutation record(
 
   // The balance can't tell whether a waiting return is real.
   missing = expected - reading
-  waiting = db.waiting_returns(specimen_id).map(((number, _)) => number)
+  waiting = db.waiting_returns(specimen_id).keys()
+
+  // This never runs. It shows the prover a return that's waiting, if there is one.
+  prove waiting.is_empty()
+    or (db.returns.row(waiting[0]) is some(first)
+      and first.specimen_id == specimen_id
+      and first.answer is none)
   if missing > 0 and settle_first(waiting) is some(refusal) {
     fail calls.invalid(refusal, field: "reading")
   }
