@@ -1,95 +1,67 @@
 # The Last of the Specimen
 
-A museum's committee votes here on requests to cut samples from its specimens. Approval takes a majority of all the curators if at least half of the original material would remain, and every curator otherwise.
+Researchers sometimes need to destroy a small piece of a museum specimen to study it. This web app is where a museum's committee votes on those requests, and where it keeps account of what's left.
 
-- **A collections manager** records specimens, enters requests and finalizes them, alone or together in an order that they can try out first. They also record what really came off for each sample, record losses and weighings, and enter returns.
-- **Curators** vote and give their reasons. One of them confirms or rejects each return. They're emailed when a request or a return needs them, as when a bar has risen, when a cut goes beyond its approval, and when they're taken off the committee. A new curator isn't emailed about requests that were already waiting.
-- **Everyone, including observers,** sees what each request would leave, the votes that it needs, each specimen's ledger, what it should weigh and when it was last weighed, the past decisions and the minutes.
+Approval takes a majority of all the curators if at least half of the original material would remain, and every curator otherwise. So approving one request can raise the bar on another that's still waiting.
 
-A curator who opposes or abstains keeps their seat on that request even if they're taken off the committee. **That protection has a limit, since a manager appoints curators alone.** A manager can still add curators, remove one who hasn't objected, or withdraw a request and enter it again. They can unseat one who approved, and then decline the request. They could also appoint the curator who confirms their return. Each of those is in the minutes.
-
-A weighing that comes out low is deducted at once, as a loss. It's refused while the specimen has a waiting return, or if it's short by more than remains. **One that comes out high is recorded, and adds nothing,** since material only comes back by a return that a curator confirms.
+## Who does what
+- **A collections manager** invites people, records specimens and enters requests. They have no vote, but they finalize a request once it has the votes, which deducts its sample. They can finalize several together, in an order that they try out first. Later they record what really came off, and any losses and weighings. If material comes back, they enter a return.
+- **Curators** approve, oppose or abstain, and give their reasons. One of them confirms or rejects each return. They're emailed when a request or a return needs them, when a cut goes beyond its approval, and when they're taken off the committee.
+- **Observers** only read. Like everyone who signs in, they see the requests and their votes, the past decisions, each specimen's ledger of its material, and the minutes of who did what.
 
 [NOTES.md](NOTES.md) has the rules in full.
 
-## Starting it
+## Trying it
+You need Stet, and Node 22.15 or later. Start the app from this folder:
 
-    ADMIN_EMAIL=you@example.com ADMIN_PASSWORD='choose a password' stet run --watch
+    ADMIN_EMAIL=you@example.com ADMIN_PASSWORD='choose a password' stet run
 
-Open http://127.0.0.1:8081 and sign in with those, as the first collections manager. Give your name under your account, and invite the curators under People. `stet run` prints their invitations in place of mailing them. It needs Node 22.15 or later, and the tests need Chromium too.
+It saves in data/, and prints each mail in the terminal in place of sending it. On a first run, these steps take two requests as far as a decision.
+
+1. Open http://127.0.0.1:8080, and sign in as `you@example.com` with `choose a password`. You're the first collections manager.
+2. Under **People**, press **Invite someone**, and invite Ann as a curator, at `ann@example.com`. Do the same for Bo and Cy. All three count from now on, even before they accept.
+3. Under **Specimens**, press **Record a specimen**. Call it `Dodo`, give it the catalog number `AV 1`, the collection `Birds` and `1000` mg, and press **Record**.
+4. Press **Enter a request**. Ask for `300` mg, fill in the other fields as you like, and press **Put it to the curators**. Follow the link **AV 1** back to the specimen, and enter another for `250` mg. Each says "Majority: needs 2 of 3, has 0".
+5. In the terminal, find the link below `to "ann@example.com": "You're invited"`. Open it in a private window, choose a password, and sign in as Ann. Open **300 mg of Dodo**, choose **Approve**, give a reason, and press **Cast my vote**. Then do the same as Bo, with his link.
+6. Back in the manager's window, open **300 mg of Dodo** under **Requests**, and press **Finalize**. You're told "This leaves 700 mg, 70% of the original. Request 2 will then need every curator." Press **Approve and deduct**.
+7. Under **Requests**, the one for 250 mg is now marked "Bar raised". It would leave only 450 mg, so it says "Unanimity: needs 3 of 3, has 0".
+
+## Limits that a museum should know
+- **A manager appoints curators alone.** A curator who opposes or abstains keeps their seat on that request even if they're taken off. But a manager can add curators, remove one who hasn't objected, or withdraw a request and enter it again. They can unseat one who approved and then decline the request, or appoint the curator who confirms their return. Each of those is in the minutes.
+- **Record a cut before you weigh its specimen.** Until then the sample counts as being on the balance, so a weighing would deduct it a second time. The form only warns of that.
+- **A high reading adds nothing,** since material only comes back by a return that a curator confirms. A return that's still waiting doesn't stop a request from being declined for lack of material.
+- **The app knows accounts and records, and not the people and things behind them.** A manager could record one specimen twice under unrelated numbers. Two names or numbers that look the same can count as different, as with look-alike letters of another alphabet, or one that was saved long ago with a character that changes its direction.
+- **A specimen's or a researcher's name isn't checked for characters that change the direction of text,** since only a manager types those. Such a name can turn the rest of its entry in the minutes backward.
+- A new curator isn't emailed about requests that were already waiting.
+- The spreadsheet of decisions puts an apostrophe before most catalog numbers, so that they aren't read as dates.
+- Nothing limits how much one person writes in a day.
+
+## What's proved, and what's only tested
+A proof covers every change that this build's server can save. It takes Stet's store and accounts on trust, and says nothing of rows that an earlier build saved. The proofs mostly say what can't be saved, so it's only tested that a valid change goes through without a crash.
+
+**Decisions.** It's proved that a request is only approved with the votes that the rule calls for, and only declined if it can't pass. Each is judged on what remains at its turn, even when several are finalized together. A decision records who sat, who made it and when, and never changes. That requests are finalized in the manager's order is only tested.
+
+**Votes.** It's proved that only someone on the committee votes, in their own name, on a waiting request, and that their vote is saved as they sent it. Editing a request, or its specimen's name, number or original amount, sets its votes aside, and so does a return that lowers its bar. Taking off a curator who opposed or abstained never helps that request pass.
+
+**Material.** It's proved that each approval, excess, loss and confirmed return moves what remains by exactly its amount, once, and never below zero. After the first deduction, the original amount is fixed, and material only rises when a curator confirms a return that someone else entered. That nothing gets back more than it took is checked on every call. Adding up the earlier returns for that check is only tested.
+
+**Weighings.** It's proved that a low reading deducts exactly what's missing, that no weighing deducts while a return waits, and that none adds material. Working out what a specimen should weigh is only tested.
+
+**People, names and numbers.** It's proved that only a manager changes specimens or the committee, decides requests, or records cuts, losses and weighings. Nobody is given another account's name, and no specimen is given a number that another gave up after a deduction. Which spellings count as the same, and which characters are refused, is only tested. That the committee is exactly the active curators, and that a specimen isn't given another's present number, is checked on every change and not proved.
+
+**The minutes.** It's proved that each vote, decision, cut, loss, weighing, return, answer to a return, change to the committee and change of name gets an entry under the name of whoever made it, and that no entry ever changes. The other entries, and some of the figures, such as an approval's, are only tested.
+
+**Everything else is only tested.** That includes the screens and their questions, the mail, the spreadsheet, what visitors and each role can see, lost replies and crashes, people who act at the same moment, and opening an earlier build's data. The largest test draws meetings of 450 steps, and compares the server with a plain model after each.
+
+## Working on it
+Start with the rule, in share/voting.stet. The data is in src/records.stet and src/state.stet, and what every change must obey is in src/rules.stet and src/*_rules.stet. The other files in src/ export what the screens in site/src/ call. [AGENTS.md](AGENTS.md) has the project's habits.
+
+These commands check the proofs and run the tests, which need Chromium:
 
     stet prove --thorough
     stet test --thorough --scripts
-    stet accept    # after a change to the saved types
 
-## What's proved
-These hold for every change that the server can save, and they're also checked as each change is made.
-
-- A request is only approved with the votes of more than half of the committee, or of all of it if less than half of the original would remain. An empty committee approves nothing.
-- On each request, the committee includes anyone who has left and whose latest vote on it opposes or abstains, even if that was set aside. They count as withholding approval.
-- Each approval is judged on what the ledger's last line left, and deducts exactly its amount, once. That includes requests that are finalized together.
-- Each approval, excess, loss and confirmed return has one line in the ledger, which moves what the last one left by exactly its amount. Nothing else moves it, lines never change, and material never falls below zero.
-- Once a ledger has a line, what remains only rises when a curator confirms a return that someone else entered. Its specimen's original amount is then fixed, and the specimen isn't deleted.
-- A new approval awaits its cut, which a manager records once. One that differs has a reason, and either its excess is deducted or its shortfall is entered as a return.
-- A return is entered by a manager, against a loss or a sample that's been cut. Only a curator rejects it, only a manager withdraws it, and its first answer is final.
-- A return that takes a waiting request from unanimity to a majority, or makes it fit again, sets its votes aside. A curator's confirming changes no other request.
-- Only a manager records a weighing, in their own name. A reading below what the specimen should weigh adds one line: a loss of exactly the difference, with the reading and the note. Any other reading adds no line.
-- No weighing deducts anything while its specimen has a waiting return.
-- A request is only declined if too little remains, or if so many oppose or abstain that the rest couldn't carry it.
-- A decision lists exactly the committee that sat, those whose seats were kept, the manager who made it, its time, and its specimen's name and catalog number. One that declines or withdraws records the material that the ledger then had.
-- Only someone on the committee votes, in their own name, on a request that's waiting. A vote doesn't count if it was cast before the request was edited, or before its specimen's name, catalog number or original amount was changed.
-- A number that a specimen gives up after an approval or a loss is kept for good, and no other specimen is given it.
-- Nobody is given a name that another account has.
-- An account's new name, or a new catalog number, is only saved if it passes the check in share/spelling.stet. That the check refuses one with nothing visible, or with an invisible character that changes the direction of text, is only tested.
-- Only a manager records a loss, or changes specimens, the committee or someone else's name. The same goes for requests, apart from a return's setting votes aside.
-- Each vote, decision, cut, loss, weighing, return, answer to a return, change to the committee and change of name adds an entry to the minutes that says so, under the name of whoever did it.
-- A vote's entry has its choice and its reason. A weighing's has its reading, what it should have weighed and its note. The entry for a cut, a loss or a return has its amount and its reason. Those for an approval, a loss, a weighing and a return give the specimen's name and the catalog number that it has then. Other figures in the minutes, including an approval's, are only tested.
-- A decided request, its votes and the minutes never change. People's names can, and the screens show the present ones.
-- Someone is only put on the committee if their account is a curator's and isn't disabled, and only taken off if that's no longer so.
-
-These are proved of single functions.
-
-- The judging of a request passes exactly those that have the votes and the material, and says exactly when one is blocked, has too little left or has no curators. The number of votes that it says are needed is the fewest that pass.
-- With the same votes, less material never makes a request easier to pass. If a request is split in two, both parts only pass if the whole would.
-- The judging is given the right figures: the material in the ledger, the size of the committee with its kept seats, and how many of those approve and withhold. How many of those abstain is only tested.
-- Taking off a curator who opposed or abstained never gives that request the votes.
-- A vote is saved with the choice and the reason that were sent, on the wording that the curator saw, and changes no other vote.
-- A finalizing that succeeds approves every request that it names, and changes no other. That it takes them in the manager's order is only tested.
-- A waiting request that has the votes and the material isn't refused when a finalizing reaches it.
-- Confirming a return makes no request pass that didn't before. The proof assumes that the saved votes obey the rules above.
-- A cut, a loss and a return are saved with the amount and the reason that were sent. A loss is refused just when it's more than remains.
-- A weighing is refused in just three cases: what the specimen should weigh isn't the figure that the manager saw, the reading is low while a return waits, or it's short by more than remains.
-- A weighing is saved with the reading and the note that were sent, and never adds material. Right after a low one, the specimen should weigh exactly the reading, so the same reading again deducts nothing more.
-- The preview of finalizing together judges each request on what the last left.
-
-### Where the proofs stop
-- They take Stet's store and accounts on trust. They cover this build's changes, and not rows that an earlier one saved.
-- **A weighing can deduct a sample twice, if it has come off and its cut isn't recorded yet.** A sample that awaits its cut counts as being on the balance, and the form only warns of that. So record the cut before weighing.
-- **Two names or catalog numbers that look the same can count as different,** as with look-alike letters of another alphabet. One that was saved with a character that changes its direction is compared as it's spelled, and not as it's drawn. Which spellings count as the same is only tested.
-- **A specimen's or a researcher's name isn't checked for characters that change the direction of text,** since only a manager types those.
-- **That the committee is exactly the active curators is checked on every change, and only partly proved.** It's proved that when a manager invites someone, withdraws that, sets a role, or disables or enables an account, that person's seat is then made to match. The compiler refuses any other code that sets a role, or disables, enables or removes an account, apart from adding the first manager, which is only tested. It also refuses Stet's calls for setting another person's password or address. The prover can't show that Stet's library changes only the account that it's asked to.
-- **They're about accounts and records, and not the people and specimens that those stand for.** A manager chooses who has a curator's account, and could record one specimen twice under unrelated numbers.
-- **That nothing gets back more than it took is checked on every call that enters a return.** It's proved that none is saved if the total of that line's returns would then be more than it took. That the total counts just the confirmed and the waiting ones is only tested.
-- That a specimen isn't given the catalog number that another has now is checked on every change, and not proved.
-- **What a specimen should weigh is worked out by one function, which the screen, the weighing and its rule all use.** That it adds up the right samples and returns is only tested.
-- The proofs mostly say what can't be saved. That a valid change is saved, with no crash on the way, is only tested.
-- No proof covers the screens. That they show the right figures, and send the server just what a person saw and typed, is only tested.
-
-## What's only tested
-src/meetings.tests draws meetings of 450 steps, with votes, edits, corrections, renumberings, changes to the committee, decisions, cuts, losses, weighings and returns, some by people who may not make them. It compares what the server accepts and sends with a plain model, in src/model.tests. That covers the waiting requests and their roll calls after each step, the ledgers, what each specimen should weigh and its last weighing, and the decisions and the spreadsheet after a restart. It also checks that no new entry in the minutes names a specimen without its number.
-
-Other tests draw changes to accounts, and check that the minutes say just who became or stopped being a manager. They also draw votes, and compare the row of marks with the roll call. Drawn registers check which specimen "Enter a request" picks, and that it counts those it leaves out.
-
-These are tested on chosen cases:
-- Finalizing through a lost reply or a crash, and people who act at the same moment.
-- That visitors see nothing, and that only managers see email addresses or change accounts. Everyone who signs in reads all of the app's own tables, so none is a private one.
-- That the question which a manager agrees to says what their finalizing, loss, weighing or excess then does, and that a curator is told whose votes a return sets aside.
-- That leaving the site at a question raises no alarm, and that leaving after agreeing, with no answer, does.
-- That a store from before cuts were recorded opens, and its approvals count as cut exactly. test/old_stores has one, another from before weighings, and a third with names and numbers that would now be refused.
-- Invitations, the minutes' other entries, the emails, and all that the screens show.
-
-## Reading it
-Start with the rule, in share/voting.stet. src/records.stet and src/state.stet have the data, and src/rules.stet and src/*_rules.stet have what every change must obey. The other files in src/ export what the screens in site/src/ call.
+After a change to the saved types, run `stet accept`. To see edits as you make them, start it with `stet run --watch`, and open http://127.0.0.1:8081.
 
 The page uses Stet's look, data table, sortable list, combobox, dialogs, menus, toasts, avatars, relative times and icons. It leaves out tabs, since a curator should see the material and the reasons together, and tooltips, since each figure is written beside its drawing. With five screens in the menu, it has no need of shortcuts. The gauge and the marks for votes are its own, as there's no part for charts.
 
